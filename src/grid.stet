@@ -1,0 +1,61 @@
+// The counting grid. Its squares cover the whole picture, so those at the edges may be partial.
+import ./spot { Length, Spot }
+import ./tally
+
+pub type Extent = Length where it > 0
+
+// The grid's columns, or its rows. The first line is at the picture's edge, or before it.
+pub type Axis { first_line: Int, pub readonly spacing: Extent, pub readonly count: Extent }
+  where -spacing < first_line <= 0
+
+// `crossing` is the position of any one of the lines.
+pub fn Axis.new(extent: Extent, spacing: Extent, crossing: Length) -> Axis {
+  // The strips between the lines cover the picture, and none is wholly outside it.
+  claim result.line(0) <= 0 < result.line(1)
+  claim result.line(result.count - 1) < extent <= result.line(result.count)
+  claim result.spacing == spacing and (crossing - result.line(0)) % spacing == 0
+
+  offset = crossing % spacing
+  first_line = if offset == 0 { 0 } else { offset - spacing }
+  Axis { first_line, spacing, count: (extent - first_line).ceil_div(spacing) }
+}
+
+// Returns the position of the line at which a strip begins.
+pub fn Axis.line(self, strip: Int) -> Int { @first_line + strip * @spacing }
+
+// The rule of the counting chamber: a cell that touches a line belongs to the strip after that
+// line. The picture's far edge isn't a line, since there's no strip after it.
+pub fn Axis.strip_of(self, center: Length, radius: Length) -> Int {
+  claim 0 <= result < @count
+  claim @line(result) <= center + radius
+  claim result == @count - 1 or center + radius < @line(result + 1)
+
+  // A cell is never given to a strip that it doesn't reach into.
+  claim if center < @line(@count) { center - radius < @line(result + 1) }
+
+  min((center + radius - @first_line) / @spacing, @count - 1)
+}
+
+pub data Grid { columns: Axis, rows: Axis }
+
+pub fn Grid.square_count(self) -> Size { @rows.count * @columns.count }
+
+// Squares are numbered from 0, in reading order.
+pub fn Grid.square_of(self, cell: Spot) -> Int {
+  claim 0 <= result < @square_count()
+  claim result / @columns.count == @rows.strip_of(cell.y, cell.radius)
+  claim result % @columns.count == @columns.strip_of(cell.x, cell.radius)
+
+  @rows.strip_of(cell.y, cell.radius) * @columns.count + @columns.strip_of(cell.x, cell.radius)
+}
+
+// Returns the number of cells in each square, in reading order.
+pub fn Grid.counts(self, cells: [Spot]) -> List<Int> {
+  claim result.size == @square_count()
+  claim result.sum() == cells.size
+  claim every square in 0..result.size {
+    result[square] == cells.count(cell => @square_of(cell) == square)
+  }
+
+  tally.by_bin(cells, @square_count(), cell => @square_of(cell))
+}
