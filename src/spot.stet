@@ -23,3 +23,36 @@ pub fn in_pixels(length: Int) -> F64 { F64(length) / F64(per_pixel) }
 expect length_of(12.345678) == 1235
 expect length_of(-1.0) is none
 expect in_pixels(250) == 2.5
+
+fn Spot.squared_distance(self, other: Spot) -> i128 {
+  across = i128(@x - other.x)
+  down = i128(@y - other.y)
+  across * across + down * down
+}
+
+// Whether the two circles share a point. Circles that only touch count as overlapping.
+pub fn Spot.overlaps(self, other: Spot) -> Bool {
+  claim result
+    == ((@x - other.x) * (@x - other.x) + (@y - other.y) * (@y - other.y)
+      <= (@radius + other.radius) * (@radius + other.radius))
+  claim if result { @top() <= other.bottom() and other.top() <= @bottom() }
+
+  reach = i128(@radius + other.radius)
+  @squared_distance(other) <= reach * reach
+}
+
+// Whether these are one thing that was found twice. A round spot is never the same as a doubtful
+// one, so merging can't make a doubt go away.
+pub fn Spot.is_same_as(self, other: Spot) -> Bool {
+  claim result
+    == (@shape == other.shape
+      and 4 * ((@x - other.x) * (@x - other.x) + (@y - other.y) * (@y - other.y))
+        <= min(@radius, other.radius) * min(@radius, other.radius))
+  claim if result { @overlaps(other) }
+
+  smaller = i128(min(@radius, other.radius))
+  @shape == other.shape and 4 * @squared_distance(other) <= smaller * smaller
+}
+
+pub fn Spot.top(self) -> Int { @y - @radius }
+pub fn Spot.bottom(self) -> Int { @y + @radius }
