@@ -3,10 +3,8 @@
 // The blur doubles over each octave, in three steps, and then the picture is halved. A cell's peak
 // is in the difference whose blur is about 0.7 of its radius.
 import parallel
+import ./geometry { Circle, Point }
 import ./plane { Plane }
-
-// A place to look for a cell. This is in pixels, and only accurate to a step of its octave.
-pub data Peak { x: F64, y: F64, radius: F64 }
 
 // How blurred each octave's first plane is, in that octave's pixels.
 pub const base_blur = 1.0
@@ -18,10 +16,11 @@ const least_response = 0.07
 
 const block = 32
 
-// `base` has to be blurred by `base_blur` already. The smallest peaks have a radius of 2 pixels.
-pub fn find(base: Plane, max_radius: F64, min_contrast: F64) -> List<Peak> {
+// Returns the places to look for cells, each accurate to a step of its octave. The smallest have a
+// radius of 2 pixels. `base` has to be blurred by `base_blur` already.
+pub fn find(base: Plane, max_radius: F64, min_contrast: F64) -> List<Circle> {
   threshold = F32(least_response * min_contrast)
-  var found = List<Peak>(), pixel_size = 2.0
+  var found = List<Circle>(), pixel_size = 2.0
   var next = search_octave(base, 1.0, threshold, edit found)
   while pixel_size * radius_at(1) <= max_radius and max(next.width, next.height) > 1 {
     next = search_octave(next, pixel_size, threshold, edit found)
@@ -51,7 +50,7 @@ fn advance(edit blurred: Plane, level: Int) -> Plane {
 
 // Adds the octave's peaks to `found`, and returns the next octave's first plane. This searches one
 // level into the next octave, since otherwise each could leave a peak between them to the other.
-fn search_octave(base: Plane, pixel_size: F64, threshold: F32, edit found: List<Peak>) -> Plane {
+fn search_octave(base: Plane, pixel_size: F64, threshold: F32, edit found: List<Circle>) -> Plane {
   var blurred = next_level(base, 0), finer = copy base
   finer.subtract(blurred)
   var middle = advance(edit blurred, 1), next_base: Plane? = none
@@ -61,9 +60,8 @@ fn search_octave(base: Plane, pixel_size: F64, threshold: F32, edit found: List<
     rows = parallel.filled_by(base.height, y => peaks_in_row(finer, middle, coarser, y, threshold))
     for y, columns in rows {
       for x in columns {
-        found.push(Peak {
-          x: F64(x) * pixel_size + 0.5,
-          y: F64(y) * pixel_size + 0.5,
+        found.push(Circle {
+          center: Point { x: F64(x) * pixel_size + 0.5, y: F64(y) * pixel_size + 0.5 },
           radius: radius_at(level) * pixel_size,
         })
       }

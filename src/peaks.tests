@@ -2,7 +2,7 @@ import random
 import ./picture { Picture }
 import ./slides { Slide }
 
-fn peaks_of(source: Picture) -> List<Peak> {
+fn peaks_of(source: Picture) -> List<Circle> {
   find(Plane.of(source, :dark).blurred(base_blur), 30.0, 20.0)
 }
 
@@ -11,7 +11,8 @@ test "a disc of any size has a peak at its center, of about its radius" {
   var slide = Slide(110, 100)
   slide.disc(53.3, 48.6, radius)
   expect peaks_of(slide.photo()).any(peak => {
-    (peak.x - 53.3).hypot(peak.y - 48.6) < 0.4 * radius and 0.8 < peak.radius / radius < 1.3
+    peak.center.distance_to(Point { x: 53.3, y: 48.6 }) < 0.4 * radius
+      and 0.8 < peak.radius / radius < 1.3
   })
 }
 

@@ -1,4 +1,5 @@
 // A picture as floats, and the vector code that blurs and subtracts such pictures.
+import ./geometry { Point }
 import ./picture { Picture, Side }
 
 // The values are in reading order. Cells are always higher than their background.
@@ -32,6 +33,26 @@ pub fn Plane.nearest_row(self, y: Int) -> [F32] {
 }
 
 pub fn Plane.at(self, x: Int, y: Int) -> F32 { @nearest_row(y)[x.clamp(0, @width - 1)] }
+
+pub fn Plane.has(self, point: Point) -> Bool {
+  0.0 <= point.x < F64(@width) and 0.0 <= point.y < F64(@height)
+}
+
+// Interpolates between the four pixels around the point.
+pub fn Plane.sample(self, point: Point) -> F64 {
+  x = (point.x - 0.5).clamp(0.0, F64(@width - 1))
+  y = (point.y - 0.5).clamp(0.0, F64(@height - 1))
+  (left, top) = (x.to_int_clamped(0, @width - 1), y.to_int_clamped(0, @height - 1))
+  right = min(left + 1, @width - 1)
+  (upper, lower) = (top * @width, min(top + 1, @height - 1) * @width)
+  blend(
+    blend(F64(@values[upper + left]), F64(@values[upper + right]), x - F64(left)),
+    blend(F64(@values[lower + left]), F64(@values[lower + right]), x - F64(left)),
+    y - F64(top),
+  )
+}
+
+fn blend(from: F64, to: F64, share: F64) -> F64 { from + (to - from) * share }
 
 // Keeps every second pixel of every second row, starting with the first.
 pub fn Plane.halved(self) -> Plane {

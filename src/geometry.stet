@@ -1,0 +1,57 @@
+// Points and circles, in pixels. The pixel at the top left has its center at 0.5, 0.5.
+import math { tau }
+
+pub data Point { x: F64, y: F64 }
+pub data Circle { center: Point, radius: F64 }
+
+// Returns the direction, of length 1, that's a share of a full turn from the x axis.
+pub fn direction(turns: F64) -> Point { Point { x: (tau * turns).cos(), y: (tau * turns).sin() } }
+
+pub fn Point.moved(self, way: Point, distance: F64) -> Point {
+  Point { x: @x + way.x * distance, y: @y + way.y * distance }
+}
+
+pub fn Point.quarter_turned(self) -> Point { Point { x: -@y, y: @x } }
+
+pub fn Point.distance_to(self, other: Point) -> F64 {
+  ((@x - other.x) * (@x - other.x) + (@y - other.y) * (@y - other.y)).sqrt()
+}
+
+// How far the point is outside the circle, or negative if it's inside.
+pub fn Circle.gap_to(self, point: Point) -> F64 { @center.distance_to(point) - @radius }
+
+// Fits a circle by Kåsa's least squares. Returns none if the points lie on one straight line.
+pub fn fit_circle(points: [Point]) -> Circle? {
+  if points.size < 3 { return none }
+
+  count = F64(points.size)
+  mean = Point { x: points.sum(point => point.x) / count, y: points.sum(point => point.y) / count }
+  var xx = 0.0, xy = 0.0, yy = 0.0, pull_x = 0.0, pull_y = 0.0
+  for point in points {
+    (x, y) = (point.x - mean.x, point.y - mean.y)
+    xx += x * x
+    xy += x * y
+    yy += y * y
+    pull_x += x * (x * x + y * y) / 2.0
+    pull_y += y * (x * x + y * y) / 2.0
+  }
+
+  determinant = xx * yy - xy * xy
+  if determinant <= 1e-9 * (xx + yy) * (xx + yy) { return none }
+
+  right = (pull_x * yy - pull_y * xy) / determinant
+  down = (pull_y * xx - pull_x * xy) / determinant
+  Circle {
+    center: Point { x: mean.x + right, y: mean.y + down },
+    radius: (right * right + down * down + (xx + yy) / count).sqrt(),
+  }
+}
+
+test "a circle is recovered from any arc of it" {
+  center = Point { x: 5000.5, y: -3.0 }
+  arc = List.filled_by(each(3, 10, 40), i => center.moved(direction(F64(i) / 40.0), 7.25))
+  fitted = fit_circle(arc) else panic("an arc isn't straight")
+  expect fitted.center.distance_to(center) < 1e-6 and fitted.radius.is_near(7.25, 1e-6)
+}
+
+expect fit_circle(List.filled_by(5, i => Point { x: F64(i), y: 2.0 * F64(i) })) is none

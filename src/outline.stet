@@ -1,0 +1,90 @@
+// Traces a spot's outline, by following rays from its center until they reach the background.
+import ./geometry { Circle, Point, direction }
+import ./plane { Plane }
+
+pub const ray_count = 48
+pub const ways: List<Point> = List.filled_by(ray_count, i => direction(F64(i) / F64(ray_count)))
+
+// How high the plane is inside a spot, and around it.
+pub data Levels { inside: F64, background: F64 }
+
+pub fn Levels.contrast(self) -> F64 { @inside - @background }
+
+// The level that's a share of the way up from the background.
+pub fn Levels.at(self, share: F64) -> F64 { @background + share * @contrast() }
+
+// These are quantiles, so that a nucleus, a line or the neighbors don't shift them. In a crowd,
+// most of what's around a cell is other cells, so the background is a low one.
+pub fn levels_of(smooth: Plane, circle: Circle) -> Levels {
+  Levels {
+    inside: quantile_on_rings(smooth, circle, [0.3, 0.5, 0.7], 0.5),
+    background: quantile_on_rings(smooth, circle, [1.4, 1.8, 2.3], 0.2),
+  }
+}
+
+fn quantile_on_rings(smooth: Plane, circle: Circle, rings: [F64], share: F64) -> F64 {
+  var samples = List<F64>()
+  for ring in rings {
+    for i in 0..ray_count by 3 {
+      samples.push(smooth.sample(circle.center.moved(ways[i], ring * circle.radius)))
+    }
+  }
+
+  quantile(samples, share)
+}
+
+pub fn quantile(take values: List<F64>, share: F64) -> F64 {
+  require values.size > 0
+
+  values.sort_by(value => value)
+  values[(share * F64(values.size)).to_int_clamped(0, values.size - 1)]
+}
+
+// How a ray ended.
+pub type End =
+  | edge    // It found the outline, or went as far as it may.
+  | unseen  // It left the picture first.
+  | hollow  // It never got into the spot.
+
+pub data Ray { end: End, length: F64 }
+
+// Follows rays through what's higher than `level`, for at most `reach` pixels.
+pub data Tracer { smooth: read Plane, level: F64, reach: F64 }
+
+// The ray may begin below the level for up to `hole` pixels, as in a red cell's pale center.
+pub fn Tracer.follow(self, from: Point, way: Point, hole: F64 = 0.0) -> Ray {
+  var length = 0.0, last_inside: F64? = none
+  while length < @reach {
+    point = from.moved(way, length)
+    value = @smooth.sample(point)
+    is_in_view = @smooth.has(point)
+    if last_inside is some(last) {
+      if not is_in_view { return Ray { end: :unseen, length: length - 1.0 } }
+      if value < @level {
+        return Ray { end: :edge, length: length - (@level - value) / (last - value) }
+      }
+    } else if length > hole {
+      return Ray { end: if is_in_view { :hollow } else { :unseen }, length: 0.0 }
+    }
+
+    if is_in_view and value >= @level { last_inside = value }
+    length += 1.0
+  }
+
+  Ray { end: :edge, length: @reach }
+}
+
+// Returns a ray for each of `ways`.
+pub fn Tracer.trace(self, circle: Circle) -> List<Ray> {
+  ways.map(way => @follow(circle.center, way, hole: 0.7 * circle.radius))
+}
+
+// The points where the rays found the outline.
+pub fn edge_points(center: Point, rays: [Ray]) -> List<Point> {
+  var points = List<Point>()
+  for i, ray in rays {
+    if ray.end is :edge { points.push(center.moved(ways[i], ray.length)) }
+  }
+
+  points
+}
