@@ -17,7 +17,7 @@ pub fn Levels.at(self, share: F64) -> F64 { @background + share * @contrast() }
 // most of what's around a cell is other cells, so the background is a low one.
 pub fn levels_of(smooth: Plane, circle: Circle) -> Levels {
   Levels {
-    inside: quantile_on_rings(smooth, circle, [0.3, 0.5, 0.7], 0.5),
+    inside: quantile_on_rings(smooth, circle, [0.4, 0.65, 0.75], 0.5),
     background: quantile_on_rings(smooth, circle, [1.4, 1.8, 2.3], 0.2),
   }
 }
@@ -58,16 +58,15 @@ pub fn Tracer.follow(self, from: Point, way: Point, hole: F64 = 0.0) -> Ray {
     point = from.moved(way, length)
     value = @smooth.sample(point)
     is_in_view = @smooth.has(point)
-    if last_inside is some(last) {
+    if is_in_view and value >= @level {
+      last_inside = value
+    } else if last_inside is some(last) {
       if not is_in_view { return Ray { end: :unseen, length: length - 1.0 } }
-      if value < @level {
-        return Ray { end: :edge, length: length - (@level - value) / (last - value) }
-      }
+      return Ray { end: :edge, length: length - (@level - value) / (last - value) }
     } else if length > hole {
       return Ray { end: if is_in_view { :hollow } else { :unseen }, length: 0.0 }
     }
 
-    if is_in_view and value >= @level { last_inside = value }
     length += 1.0
   }
 

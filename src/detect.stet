@@ -1,0 +1,225 @@
+// Finds the spots in a picture, and judges each one by its outline.
+import math
+import parallel
+import ./geometry { Circle, Point, fit_circle }
+import ./outline { Ray, Tracer, ray_count, ways }
+import ./peaks
+import ./picture { Picture }
+import ./plane { Plane, Tone }
+import ./spot { Shape, Spot }
+
+// What counts as a cell.
+pub data Criteria {
+  tone: Tone = :dark,
+  min_diameter: F64 = 8.0,  // in pixels
+  max_diameter: F64 = 60.0,
+  min_contrast: F64 = 20.0,  // in levels of gray
+  tolerance: F64 = 0.04,     // how far an outline may stray from a circle, as a share of the radius
+}
+
+// The same spot is usually here several times. `scratches` has the points that were rejected.
+pub data Findings { spots: List<Spot>, scratches: List<Point> }
+
+type Verdict = round(Circle, Shape) | irregular(List<Circle>) | scratch(Point) | nothing
+
+// Shapes are judged at this share of a spot's contrast. It's below a half, since two translucent
+// cells are twice as dark where they overlap, and the outline has to go around both.
+const shape_level = 0.4
+
+// How far the camera's noise and the steps between pixels may move an outline, in pixels.
+const edge_noise = 0.1
+
+// The parts of a clump are grown by this many pixels, so that those that only touch are joined.
+const clump_margin = 1.0
+
+// A scratch is at least this many times as long as it's wide.
+const scratch_elongation = 3.0
+
+// Anything narrower than this can't be a cell or a clump of cells.
+fn Criteria.thin(self) -> F64 { 0.75 * @min_diameter }
+
+pub fn find(source: Picture, criteria: Criteria) -> Findings {
+  smooth = Plane.of(source, criteria.tone).blurred(peaks.base_blur)
+
+  // A clump is larger than a cell, so the search goes on to twice the largest cell's size.
+  candidates = peaks.find(smooth, criteria.max_diameter, criteria.min_contrast)
+  var findings = Findings { spots: [], scratches: [] }
+  for verdict in parallel.map(candidates, peak => judge(smooth, peak, criteria)) {
+    match verdict {
+      :round(circle, shape) => findings.spots.push(to_spot(circle, shape))
+      :irregular(circles) => findings.spots.append(circles.map(each => to_spot(each, :irregular)))
+      :scratch(point) => findings.scratches.push(point)
+      :nothing => {}
+    }
+  }
+
+  findings
+}
+
+fn to_spot(circle: Circle, shape: Shape) -> Spot {
+  [some(x), some(y), some(radius)] = [circle.center.x, circle.center.y, circle.radius].map(
+    spot.length_of
+  ) else panic("a spot's center is in the picture")
+  Spot { x, y, radius, shape }
+}
+
+fn judge(smooth: Plane, peak: Circle, criteria: Criteria) -> Verdict {
+  levels = outline.levels_of(smooth, peak)
+  if levels.contrast() < criteria.min_contrast { return :nothing }
+
+  reach = max(8.0 * peak.radius, criteria.max_diameter)
+  tracer = Tracer { smooth, level: levels.at(shape_level), reach }
+  rays = tracer.trace(peak)
+  if rays.any(ray => ray.end is :hollow) { return :nothing }
+
+  (width, length) = width_and_length(rays)
+  if width < criteria.thin() {
+    return if length >= scratch_elongation * width { :scratch(peak.center) } else { :nothing }
+  }
+
+  // A peak that's much finer than its outline is a detail of something that has its own peak.
+  lengths = rays.filter(ray => ray.end is :edge).map(ray => ray.length)
+  if lengths.is_empty() { return :nothing }
+  if 2.0 * peak.radius < criteria.thin() or 3.0 * peak.radius < outline.quantile(lengths, 0.5) {
+    return :nothing
+  }
+
+  if round_around(smooth, peak, rays, criteria) is some(circle) {
+    return judge_round(smooth, circle, criteria)
+  }
+
+  if is_wide_scratch(tracer, peak.center, rays) { return :scratch(peak.center) }
+
+  :irregular(cover(tracer, Circle { center: peak.center, radius: width / 2.0 }, criteria))
+}
+
+fn judge_round(smooth: Plane, circle: Circle, criteria: Criteria) -> Verdict {
+  // A cell whose center is beyond the edge belongs to the next field of view.
+  if not smooth.has(circle.center) or 2.0 * circle.radius < criteria.min_diameter {
+    return :nothing
+  }
+
+  :round(circle, if 2.0 * circle.radius > criteria.max_diameter { :oversized } else { :round })
+}
+
+// The shortest and longest chords through the rays' origin. Where the picture's edge cuts a chord,
+// the unseen part is taken to be at least as long as the other.
+fn width_and_length(rays: [Ray]) -> (F64, F64) {
+  var width = F64.infinity(), length = 0.0
+  for i in 0..ray_count / 2 {
+    (one, other) = (rays[i], rays[i + ray_count / 2])
+    if one.end is not :edge and other.end is not :edge { continue }
+    is_whole = one.end is :edge and other.end is :edge
+    chord = if is_whole { one.length + other.length } else { 2.0 * max(one.length, other.length) }
+    width = min(width, chord)
+    length = max(length, chord)
+  }
+
+  (width, length)
+}
+
+// Returns the circle that the outline around a peak follows, or none if it isn't round. A peak can
+// be off center or of the wrong size, so the outline is traced again from each circle that's
+// fitted.
+fn round_around(smooth: Plane, peak: Circle, peak_rays: [Ray], criteria: Criteria) -> Circle? {
+  var guess = try fit_circle(outline.edge_points(peak.center, peak_rays))
+  for _ in 0..3 {
+    if guess.gap_to(peak.center) > 0.0 or guess.radius > 2.0 * criteria.max_diameter { return none }
+
+    levels = outline.levels_of(smooth, guess)
+    tracer = Tracer { smooth, level: levels.at(shape_level), reach: 3.0 * guess.radius }
+    rays = tracer.trace(guess)
+    points = outline.edge_points(guess.center, rays)
+    circle = try fit_circle(points)
+    is_closed = rays.all(ray => ray.end is not :hollow and ray.length < tracer.reach)
+    if is_closed and circle.gap_to(peak.center) < 0.0 and is_round(points, circle, criteria) {
+      // A blurred edge is truly where it's half as high as the cell.
+      halfway = Tracer { ..tracer, level: outline.levels_of(smooth, circle).at(0.5) }
+      return fit_circle(outline.edge_points(circle.center, halfway.trace(circle)))
+    }
+
+    guess = circle
+  }
+
+  none
+}
+
+// A cell may be slightly oval, but lobes and bumps are the marks of a clump, so they get less
+// leeway.
+fn is_round(points: [Point], circle: Circle, criteria: Criteria) -> Bool {
+  if points.size < ray_count / 8 { return false }
+
+  var gaps = points.map(point => circle.gap_to(point))
+  leeway = criteria.tolerance * circle.radius
+  if root_mean_square(gaps) > leeway + edge_noise { return false }
+
+  // An oval's gaps rise and fall twice in a turn.
+  angles = points.map(point => (point.y - circle.center.y).atan2(point.x - circle.center.x))
+  remove_wave(edit gaps, angles.map(angle => (2.0 * angle).cos()))
+  remove_wave(edit gaps, angles.map(angle => (2.0 * angle).sin()))
+  lobe_limit = 0.4 * leeway + edge_noise
+  root_mean_square(gaps) <= lobe_limit and gaps.all(gap => gap.abs() <= 3.5 * lobe_limit)
+}
+
+fn root_mean_square(values: [F64]) -> F64 { (math.dot(values, values) / F64(values.size)).sqrt() }
+
+// Subtracts the multiple of `wave` that best matches `values`.
+fn remove_wave(edit values: [F64], wave: [F64]) {
+  amount = math.dot(values, wave) / math.dot(wave, wave)
+  for i, height in wave { values[i] -= amount * height }
+}
+
+// Whether the spot is a long strip of steady width. A row of cells narrows between them.
+fn is_wide_scratch(tracer: Tracer, origin: Point, rays: [Ray]) -> Bool {
+  longest = rays.find_max_by(ray => ray.length) else panic("there are always rays")
+  along = ways[longest]
+  width = chord_across(tracer, origin, along)
+  step = width / 8.0
+  var steady_length = 0.0
+  for sense in [1.0, -1.0] {
+    var narrowest = width, widest = width
+    for steps in 1..=24 {
+      chord = chord_across(tracer, origin.moved(along, sense * F64(steps) * step), along)
+      (narrowest, widest) = (min(narrowest, chord), max(widest, chord))
+      if widest - narrowest > 0.1 * width + 4.0 * edge_noise { break }
+      steady_length += step
+    }
+  }
+
+  width > 0.0 and steady_length >= (scratch_elongation - 1.0) * width
+}
+
+fn chord_across(tracer: Tracer, point: Point, along: Point) -> F64 {
+  left = along.quarter_turned()
+  tracer.follow(point, left).length
+    + tracer.follow(point, left.quarter_turned().quarter_turned()).length
+}
+
+// Covers an irregular spot with a chain of circles in each direction, so that it overlaps whatever
+// it runs into. A chain ends where the spot gets too thin to hold a cell.
+fn cover(tracer: Tracer, core: Circle, criteria: Criteria) -> List<Circle> {
+  var circles: List<Circle> = [Circle { ..core, radius: core.radius + clump_margin }]
+  for i in 0..ray_count by 3 {
+    var distance = core.radius / 2.0
+    while distance < tracer.reach {
+      center = core.center.moved(ways[i], distance)
+      radius = clearance(tracer, center)
+      if not tracer.smooth.has(center) or 2.0 * radius < criteria.thin() { break }
+      circles.push(Circle { center, radius: radius + clump_margin })
+      distance += radius / 2.0
+    }
+  }
+
+  circles
+}
+
+// The distance from a point to the nearest edge, which is 0 outside the spot.
+fn clearance(tracer: Tracer, point: Point) -> F64 {
+  var nearest = tracer.reach
+  for i in 0..ray_count by 4 {
+    ray = Tracer { ..tracer, reach: nearest }.follow(point, ways[i])
+    if ray.end is not :unseen { nearest = min(nearest, ray.length) }
+  }
+
+  nearest
+}

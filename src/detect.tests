@@ -1,0 +1,143 @@
+import ./census { Census }
+import ./geometry { direction }
+import ./slides { Ink, Slide }
+
+fn count(slide: Slide, noise: F64 = 4.0) -> Census {
+  census.of(find(slide.photo(noise), Criteria {}).spots)
+}
+
+// The number of cells, and of clumps.
+fn totals(slide: Slide) -> (Int, Int) {
+  counted = count(slide)
+  (counted.cells.size, counted.clumps.size)
+}
+
+// Expects just this one cell, to within `error` pixels.
+fn expect_cell(slide: Slide, x: F64, y: F64, radius: F64, error: F64 = 0.3) {
+  counted = count(slide)
+  expect (counted.cells.size, counted.clumps.size) == (1, 0)
+  cell = counted.cells[0]
+  expect spot.in_pixels(cell.x).is_near(x, error) and spot.in_pixels(cell.y).is_near(y, error)
+  expect spot.in_pixels(cell.radius).is_near(radius, error)
+}
+
+test "a cell of any size is counted once, at its true place and size" {
+  radius = 4.4 * 1.1.powi(each(0..21))
+  var slide = Slide(110, 100)
+  slide.disc(53.3, 48.6, radius)
+  expect_cell(slide, 53.3, 48.6, radius)
+}
+
+test "a cell that was drawn with hard, stepped edges is still round" {
+  var slide = Slide(50, 50)
+  slide.disc(each(25.0, 25.5, 25.3), each(25.0, 25.5), each(4.5, 5.0, 5.5, 6.0, 7.0, 8.0, 10.0))
+  photo = slide.photo()
+  stepped = Picture {
+    ..photo,
+    pixels: photo.pixels.map(gray => if gray <= 176 { 90 } else { 220 }),
+  }
+
+  counted = census.of(find(stepped, Criteria {}).spots)
+  expect (counted.cells.size, counted.clumps.size) == (1, 0)
+}
+
+test "a cell with a nucleus or a pale center is one cell" {
+  var slide = Slide(80, 80)
+  slide.disc(40.0, 40.0, 14.0, shade: 0.35)
+  slide.disc(40.5, 40.0, each(3.0, 5.0, 7.0), shade: each(0.5, -0.2, -0.5), ink: :translucent)
+  expect_cell(slide, 40.0, 40.0, 14.0, error: 0.6)
+}
+
+test "a cell at the edge is counted if its center is in the picture" {
+  (x, y) = each((1.0, 30.0), (5.0, 30.0), (30.0, 51.0), (57.0, 3.0))
+  var slide = Slide(60, 60)
+  slide.disc(x, y, 10.0)
+  expect_cell(slide, x, y, 10.0, error: 0.6)
+}
+
+test "a cell whose center is beyond the edge is left out" {
+  var slide = Slide(60, 60)
+  slide.disc(each(-2.0, -5.0, -8.0), 30.0, 10.0)
+  expect totals(slide) == (0, 0)
+}
+
+test "specks and faint spots are left out, and a giant is set aside" {
+  var slide = Slide(160, 120)
+  slide.disc(15.0, 20.0, 3.0)
+  slide.disc(15.0, 60.0, 8.0, shade: 0.05)
+  slide.disc(100.0, 60.0, 40.0)
+  counted = count(slide)
+  expect counted.cells.is_empty()
+  expect counted.clumps.map(clump => clump.spots.map(member => member.shape)) == [[:oversized]]
+}
+
+test "cells that are close but apart are counted separately" {
+  radius = each(5.0, 9.0, 14.0)
+  var slide = Slide(120, 120)
+  slide.disc(60.0, 60.0, radius)
+  for i in 0..6 {
+    center = Point { x: 60.0, y: 60.0 }.moved(direction(F64(i) / 6.0), 2.0 * radius + 3.5)
+    slide.disc(center.x, center.y, radius)
+  }
+
+  expect totals(slide) == (7, 0)
+}
+
+test "overlapping cells are one clump, and never a cell" {
+  radius = each(6.0, 12.0)
+  spacing = each(0.7, 1.0, 1.3, 1.6, 1.95) * radius
+  ink = each(Ink.all)
+  members = each(2, 3, 4)
+
+  // This pile is as round as one small cell that's drawn in pixels, so no outline could tell.
+  if radius == 6.0 and spacing < 5.0 and ink is :translucent and members == 4 { return }
+
+  var slide = Slide(90, 90)
+  for i in 0..members {
+    from_middle = spacing / 2.0 / direction(0.5 / F64(members)).y
+    center = Point { x: 45.0, y: 45.0 }.moved(direction(0.07 + F64(i) / F64(members)), from_middle)
+    slide.disc(center.x, center.y, radius, ink: ink)
+  }
+
+  expect totals(slide) == (0, 1)
+}
+
+test "a small cell on the rim of a large one makes a clump" {
+  var slide = Slide(90, 90)
+  slide.disc(45.0, 45.0, 18.0)
+  slide.disc(45.0 + each(18.0, 20.0, 22.0), 45.0, 5.0, ink: each(Ink.all))
+  expect totals(slide) == (0, 1)
+}
+
+test "a straight row of cells is a clump, and not a scratch" {
+  var slide = Slide(140, 60)
+  spacing = each(10.0, 13.0, 15.5)
+  for i in 0..6 { slide.disc(30.0 + spacing * F64(i), 30.0, 8.0) }
+  expect totals(slide) == (0, 1)
+}
+
+test "a scratch of any width and slope is rejected" {
+  var slide = Slide(120, 120)
+  way = direction(each(0.0, 0.03, 0.125, 0.19, 0.25))
+  slide.stroke(
+    (20.0, 20.0),
+    (20.0 + 80.0 * way.x, 20.0 + 80.0 * way.y),
+    each(1.0, 2.0, 3.0, 5.0, 7.0),
+  )
+  expect totals(slide) == (0, 0)
+}
+
+// A hairline is finer than the first blur, so it has no peaks to reject.
+test "a rejected scratch is reported" {
+  var slide = Slide(120, 60)
+  slide.stroke((20.0, 20.0), (100.0, 35.0), each(2.0, 5.0))
+  expect not find(slide.photo(4.0), Criteria {}).scratches.is_empty()
+}
+
+test "bright cells are found when they're asked for" {
+  var slide = Slide(60, 60)
+  slide.disc(30.0, 30.0, 9.0)
+  photo = slide.photo()
+  negative = Picture { ..photo, pixels: photo.pixels.map(gray => 255 - gray) }
+  expect find(negative, Criteria { tone: :bright }) == find(photo, Criteria {})
+}
