@@ -2,7 +2,8 @@
 import math
 import parallel
 import ./geometry { Circle, Point, fit_circle }
-import ./outline { Ray, Tracer, ray_count, ways }
+import ./lines { Line }
+import ./outline { Levels, Ray, Tracer, ray_count, ways }
 import ./peaks
 import ./picture { Picture }
 import ./plane { Plane, Tone }
@@ -32,6 +33,9 @@ const edge_noise = 0.1
 // The parts of a clump are grown by this many pixels, so that those that only touch are joined.
 const clump_margin = 1.0
 
+// A shape can't be judged from less of its outline than this.
+const min_rays_seen = ray_count / 8
+
 // A scratch is at least this many times as long as it's wide.
 const scratch_elongation = 3.0
 
@@ -43,17 +47,32 @@ pub fn find(source: Picture, criteria: Criteria) -> Findings {
 
   // A clump is larger than a cell, so the search goes on to twice the largest cell's size.
   candidates = peaks.find(smooth, criteria.max_diameter, criteria.min_contrast)
+  verdicts = parallel.map(candidates, peak => judge(smooth, peak, criteria))
+  cells = verdicts
+    .filter_map(verdict => if verdict is :round(circle, :round) { circle } else { none })
+    .sorted_by(cell => cell.center.y)
   var findings = Findings { spots: [], scratches: [] }
-  for verdict in parallel.map(candidates, peak => judge(smooth, peak, criteria)) {
+  for at, verdict in verdicts {
     match verdict {
       :round(circle, shape) => findings.spots.push(to_spot(circle, shape))
-      :irregular(circles) => findings.spots.append(circles.map(each => to_spot(each, :irregular)))
+      :irregular(circles) => if not is_texture(candidates[at], cells, criteria) {
+        findings.spots.append(circles.map(each => to_spot(each, :irregular)))
+      }
       :scratch(point) => findings.scratches.push(point)
       :nothing => {}
     }
   }
 
   findings
+}
+
+// Whether a peak is a small part of a round cell, such as the rim around a red cell's pale center.
+// `cells` are in order of their centers, from the top down.
+fn is_texture(peak: Circle, cells: [Circle], criteria: Criteria) -> Bool {
+  reach = criteria.max_diameter / 2.0
+  first = cells.partition_point(cell => cell.center.y < peak.center.y - reach)
+  end = cells.partition_point(cell => cell.center.y <= peak.center.y + reach)
+  cells[first..end].any(cell => peak.radius < 0.7 * cell.radius and cell.gap_to(peak.center) < 0.0)
 }
 
 fn to_spot(circle: Circle, shape: Shape) -> Spot {
@@ -84,11 +103,14 @@ fn judge(smooth: Plane, peak: Circle, criteria: Criteria) -> Verdict {
     return :nothing
   }
 
-  if round_around(smooth, peak, rays, criteria) is some(circle) {
+  if round_around(smooth, peak, criteria) is some(circle) {
     return judge_round(smooth, circle, criteria)
   }
 
-  if is_wide_scratch(tracer, peak.center, rays) { return :scratch(peak.center) }
+  // Where two lines cross, they're wider than either one.
+  passing = lines_around(smooth, peak, levels, criteria)
+  is_crossing = passing.any(line => line.covers(peak.center) and width <= 3.0 * line.margin)
+  if is_crossing or is_wide_scratch(tracer, peak.center, rays) { return :scratch(peak.center) }
 
   :irregular(cover(tracer, Circle { center: peak.center, radius: width / 2.0 }, criteria))
 }
@@ -121,21 +143,33 @@ fn width_and_length(rays: [Ray]) -> (F64, F64) {
 // Returns the circle that the outline around a peak follows, or none if it isn't round. A peak can
 // be off center or of the wrong size, so the outline is traced again from each circle that's
 // fitted.
-fn round_around(smooth: Plane, peak: Circle, peak_rays: [Ray], criteria: Criteria) -> Circle? {
-  var guess = try fit_circle(outline.edge_points(peak.center, peak_rays))
-  for _ in 0..3 {
-    if guess.gap_to(peak.center) > 0.0 or guess.radius > 2.0 * criteria.max_diameter { return none }
-
+fn round_around(smooth: Plane, peak: Circle, criteria: Criteria) -> Circle? {
+  var guess = peak
+  for _ in 0..4 {
     levels = outline.levels_of(smooth, guess)
-    tracer = Tracer { smooth, level: levels.at(shape_level), reach: 3.0 * guess.radius }
+    passing = lines_around(smooth, guess, levels, criteria)
+    tracer = Tracer {
+      smooth,
+      level: levels.at(shape_level),
+      reach: 6.0 * guess.radius,
+      lines: passing,
+    }
+
     rays = tracer.trace(guess)
     points = outline.edge_points(guess.center, rays)
     circle = try fit_circle(points)
-    is_closed = rays.all(ray => ray.end is not :hollow and ray.length < tracer.reach)
-    if is_closed and circle.gap_to(peak.center) < 0.0 and is_round(points, circle, criteria) {
+    has_strayed =
+      circle.gap_to(peak.center) > peak.radius / 2.0 or circle.radius > 6.0 * peak.radius
+    if has_strayed { return none }
+
+    is_settled = guess.center.distance_to(circle.center) + (guess.radius - circle.radius).abs()
+      < 0.1 * circle.radius + 0.5
+    if is_settled
+        and rays.all(ray => ray.end is not :hollow)
+        and is_round(points, circle, criteria) {
       // A blurred edge is truly where it's half as high as the cell.
-      halfway = Tracer { ..tracer, level: outline.levels_of(smooth, circle).at(0.5) }
-      return fit_circle(outline.edge_points(circle.center, halfway.trace(circle)))
+      halfway = Tracer { ..tracer, level: levels.at(0.5) }
+      return fit_circle(outline.edge_points(guess.center, halfway.trace(guess)))
     }
 
     guess = circle
@@ -144,10 +178,21 @@ fn round_around(smooth: Plane, peak: Circle, peak_rays: [Ray], criteria: Criteri
   none
 }
 
+// A line that's fainter than this doesn't move the outline enough to matter.
+fn lines_around(smooth: Plane, circle: Circle, levels: Levels, criteria: Criteria) -> List<Line> {
+  min_height = max(0.12 * levels.contrast(), 0.4 * criteria.min_contrast)
+  lines.Search {
+    smooth,
+    background: levels.background,
+    min_height,
+    max_width: criteria.thin(),
+  }.around(circle)
+}
+
 // A cell may be slightly oval, but lobes and bumps are the marks of a clump, so they get less
 // leeway.
 fn is_round(points: [Point], circle: Circle, criteria: Criteria) -> Bool {
-  if points.size < ray_count / 8 { return false }
+  if points.size < min_rays_seen { return false }
 
   var gaps = points.map(point => circle.gap_to(point))
   leeway = criteria.tolerance * circle.radius
@@ -191,8 +236,7 @@ fn is_wide_scratch(tracer: Tracer, origin: Point, rays: [Ray]) -> Bool {
 
 fn chord_across(tracer: Tracer, point: Point, along: Point) -> F64 {
   left = along.quarter_turned()
-  tracer.follow(point, left).length
-    + tracer.follow(point, left.quarter_turned().quarter_turned()).length
+  tracer.follow(point, left).length + tracer.follow(point, left.reversed()).length
 }
 
 // Covers an irregular spot with a chain of circles in each direction, so that it overlaps whatever

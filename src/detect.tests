@@ -1,3 +1,4 @@
+import random
 import ./census { Census }
 import ./geometry { direction }
 import ./slides { Ink, Slide }
@@ -140,4 +141,116 @@ test "bright cells are found when they're asked for" {
   photo = slide.photo()
   negative = Picture { ..photo, pixels: photo.pixels.map(gray => 255 - gray) }
   expect find(negative, Criteria { tone: :bright }) == find(photo, Criteria {})
+}
+
+test "a cell on a line is still one cell, wherever the line cuts it" {
+  radius = each(6.0, 12.0)
+  way = direction(each(0.0, 0.1))
+  middle = Point { x: 45.0, y: 45.0 }.moved(way.quarter_turned(), each(0.0, 0.5, 0.9, 1.1) * radius)
+  (from, to) = (middle.moved(way, -70.0), middle.moved(way, 70.0))
+  (shade, ink) =
+    each((0.4, Ink.opaque), (0.25, Ink.translucent), (0.6, Ink.opaque), (-0.15, Ink.translucent))
+  var slide = Slide(90, 90)
+  slide.disc(45.0, 45.0, radius)
+  slide.stroke((from.x, from.y), (to.x, to.y), each(0.5, 1.25), shade, ink)
+  expect_cell(slide, 45.0, 45.0, radius, error: 0.6)
+}
+
+fn with_crossing(half_width: F64, ink: Ink) -> Slide {
+  var slide = Slide(90, 90)
+  slide.stroke((45.0, 0.0), (45.0, 90.0), half_width, ink: ink)
+  slide.stroke((0.0, 45.0), (90.0, 45.0), half_width, ink: ink)
+  slide
+}
+
+test "a crossing of lines is neither a cell nor a clump" {
+  expect totals(with_crossing(each(0.5, 1.0, 1.5, 2.0, 2.5), each(Ink.all))) == (0, 0)
+}
+
+test "a cell on a crossing is one cell" {
+  ink = each(Ink.all)
+  (x, y) = each((45.0, 45.0), (49.0, 42.0), (53.0, 53.0))
+  var slide = with_crossing(1.0, ink)
+  slide.disc(x, y, 8.0, ink: ink)
+  expect_cell(slide, x, y, 8.0, error: 0.6)
+}
+
+test "a clump on a crossing is still a clump" {
+  ink = each(Ink.all)
+  way = direction(each(0.0, 0.06, 0.125))
+  second = Point { x: 45.0, y: 45.0 }.moved(way, each(7.0, 11.0, 16.0))
+  var slide = with_crossing(1.0, ink)
+  slide.disc(45.0, 45.0, 9.0, ink: ink)
+  slide.disc(second.x, second.y, 9.0, ink: ink)
+  expect totals(slide) == (0, 1)
+}
+
+// Scatters cells and pairs of cells over a slide with a printed grid and some scratches.
+data Scene { slide: Slide, singles: List<Circle>, pairs: List<Circle> }
+
+fn scene(seed: Int, ink: Ink) -> Scene {
+  var rng = random.new(seed), slide = Slide(400, 400)
+  for i in 1..4 {
+    at = 100.0 * F64(i)
+    slide.stroke((at, 0.0), (at, 400.0), 1.0, 0.25, ink)
+    slide.stroke((0.0, at), (400.0, at), 1.0, 0.25, ink)
+  }
+
+  for _ in 0..3 {
+    from = Point { x: 400.0 * rng.float(), y: 400.0 * rng.float() }
+    to = from.moved(direction(rng.float()), 150.0)
+    slide.stroke((from.x, from.y), (to.x, to.y), 0.5 + rng.float(), 0.2 + 0.3 * rng.float(), ink)
+  }
+
+  var singles = List<Circle>(), pairs = List<Circle>()
+  for _ in 0..120 {
+    center = Point { x: 15.0 + 370.0 * rng.float(), y: 15.0 + 370.0 * rng.float() }
+    radius = 6.0 + 7.0 * rng.float()
+    is_pair = rng.chance(0.2)
+    room = Circle { center, radius: if is_pair { 2.0 * radius } else { radius } }
+    if (singles + pairs).any(other => other.gap_to(center) < room.radius + 4.0) { continue }
+
+    shade = 0.3 + 0.25 * rng.float()
+    if is_pair {
+      (way, offset) = (direction(rng.float()), (0.4 + 0.55 * rng.float()) * radius)
+      for member in [center.moved(way, offset), center.moved(way, -offset)] {
+        slide.disc(member.x, member.y, radius, shade, ink)
+      }
+
+      pairs.push(room)
+    } else {
+      slide.disc(center.x, center.y, radius, shade, ink)
+      singles.push(room)
+    }
+  }
+
+  Scene { slide, singles, pairs }
+}
+
+fn center_of(found: Spot) -> Point {
+  Point { x: spot.in_pixels(found.x), y: spot.in_pixels(found.y) }
+}
+
+test "on a busy slide, nothing is lost or made up, and few cells are doubted" {
+  var singles = 0, cells = 0
+  for seed in 0..16 {
+    made = scene(seed, Ink.all[seed % 2])
+    counted = count(made.slide, noise: 6.0)
+    set_aside = counted.clumps.flat_map(clump => clump.spots).map(member => center_of(member))
+    for cell in counted.cells {
+      expect made.singles.any(single => single.center.distance_to(center_of(cell)) < 1.5)
+    }
+
+    for single in made.singles {
+      times_counted = counted.cells.count(cell => single.gap_to(center_of(cell)) < 0.0)
+      is_set_aside = set_aside.any(point => single.gap_to(point) < 0.0)
+      expect times_counted + Int(is_set_aside) == 1
+    }
+
+    for pair in made.pairs { expect set_aside.any(point => pair.gap_to(point) < 0.0) }
+    singles += made.singles.size
+    cells += counted.cells.size
+  }
+
+  expect 100 * cells >= 99 * singles
 }

@@ -12,6 +12,7 @@ pub fn Point.moved(self, way: Point, distance: F64) -> Point {
 }
 
 pub fn Point.quarter_turned(self) -> Point { Point { x: -@y, y: @x } }
+pub fn Point.reversed(self) -> Point { Point { x: -@x, y: -@y } }
 
 pub fn Point.distance_to(self, other: Point) -> F64 {
   ((@x - other.x) * (@x - other.x) + (@y - other.y) * (@y - other.y)).sqrt()

@@ -1,5 +1,6 @@
 // Traces a spot's outline, by following rays from its center until they reach the background.
 import ./geometry { Circle, Point, direction }
+import ./lines { Line }
 import ./plane { Plane }
 
 pub const ray_count = 48
@@ -43,28 +44,35 @@ pub fn quantile(take values: List<F64>, share: F64) -> F64 {
 // How a ray ended.
 pub type End =
   | edge    // It found the outline, or went as far as it may.
-  | unseen  // It left the picture first.
+  | unseen  // It left the picture first, or a line hides its end.
   | hollow  // It never got into the spot.
 
 pub data Ray { end: End, length: F64 }
 
-// Follows rays through what's higher than `level`, for at most `reach` pixels.
-pub data Tracer { smooth: read Plane, level: F64, reach: F64 }
+// Follows rays through what's higher than `level`, for at most `reach` pixels. It can't see what's
+// under `lines`.
+pub data Tracer { smooth: read Plane, level: F64, reach: F64, lines: [Line] = [] }
 
-// The ray may begin below the level for up to `hole` pixels, as in a red cell's pale center.
-pub fn Tracer.follow(self, from: Point, way: Point, hole: F64 = 0.0) -> Ray {
-  var length = 0.0, last_inside: F64? = none
+// `radius` is the length that's expected. The ray may be below the level for the first part of
+// that, as in a red cell's pale center.
+pub fn Tracer.follow(self, from: Point, way: Point, radius: F64 = 0.0) -> Ray {
+  var length = 0.0, last_inside: F64? = none, was_hidden = false
   while length < @reach {
     point = from.moved(way, length)
     value = @smooth.sample(point)
     is_in_view = @smooth.has(point)
-    if is_in_view and value >= @level {
+    if is_in_view and @lines.any(line => line.covers(point)) {
+      // A line is no excuse for a ray that has already gone too far.
+      if length > radius + 3.0 and last_inside is not none { return Ray { end: :edge, length } }
+      if length > radius + 1.0 { return Ray { end: :unseen, length } }
+      (last_inside, was_hidden) = (none, true)
+    } else if is_in_view and value >= @level {
       last_inside = value
     } else if last_inside is some(last) {
       if not is_in_view { return Ray { end: :unseen, length: length - 1.0 } }
       return Ray { end: :edge, length: length - (@level - value) / (last - value) }
-    } else if length > hole {
-      return Ray { end: if is_in_view { :hollow } else { :unseen }, length: 0.0 }
+    } else if length > 0.7 * radius {
+      return Ray { end: if is_in_view and not was_hidden { :hollow } else { :unseen }, length: 0.0 }
     }
 
     length += 1.0
@@ -75,7 +83,7 @@ pub fn Tracer.follow(self, from: Point, way: Point, hole: F64 = 0.0) -> Ray {
 
 // Returns a ray for each of `ways`.
 pub fn Tracer.trace(self, circle: Circle) -> List<Ray> {
-  ways.map(way => @follow(circle.center, way, hole: 0.7 * circle.radius))
+  ways.map(way => @follow(circle.center, way, circle.radius))
 }
 
 // The points where the rays found the outline.
