@@ -5,6 +5,38 @@ import ./spot { Spot }
 // Spots that overlap one another, or a single spot whose shape is doubtful.
 pub data Clump { spots: List<Spot> }
 
+// The smallest upright box around a clump. It may reach beyond the picture.
+pub data Bounds { left: Int, top: Int, right: Int, bottom: Int }
+
+pub fn Clump.bounds(self) -> Bounds {
+  first = @spots[0]
+  var box = Bounds { left: first.x, top: first.y, right: first.x, bottom: first.y }
+  for member in @spots {
+    box = Bounds {
+      left: min(box.left, member.x - member.radius),
+      top: min(box.top, member.top()),
+      right: max(box.right, member.x + member.radius),
+      bottom: max(box.bottom, member.bottom()),
+    }
+  }
+
+  box
+}
+
+// Halfway between the outermost spots' centers, so always in the picture.
+pub fn Clump.middle(self) -> Spot {
+  Spot {
+    x: midrange(@spots.map(member => member.x)),
+    y: midrange(@spots.map(member => member.y)),
+    radius: 0,
+  }
+}
+
+fn midrange(values: [Int]) -> Int {
+  (some(low), some(high)) = (values.min(), values.max()) else panic("a clump has spots")
+  (low + high) / 2
+}
+
 // Both lists run from the top of the picture down.
 pub data Census { cells: List<Spot>, clumps: List<Clump> }
 

@@ -49,6 +49,13 @@ pub fn Grid.square_of(self, cell: Spot) -> Int {
   @rows.strip_of(cell.y, cell.radius) * @columns.count + @columns.strip_of(cell.x, cell.radius)
 }
 
+// The row and the column of a cell's square, as people count them, from 1.
+pub fn Grid.place_of(self, cell: Spot) -> (Int, Int) {
+  claim (result.0 - 1) * @columns.count + (result.1 - 1) == @square_of(cell)
+
+  (@rows.strip_of(cell.y, cell.radius) + 1, @columns.strip_of(cell.x, cell.radius) + 1)
+}
+
 // Returns the number of cells in each square, in reading order.
 pub fn Grid.counts(self, cells: [Spot]) -> List<Int> {
   claim result.size == @square_count()

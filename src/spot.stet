@@ -7,11 +7,8 @@ pub const per_pixel = 100
 // A PNG's side has fewer than 2^31 pixels, so this leaves room for any picture.
 pub type Length = Int where 0 <= it <= 1 << 40
 
-pub table Shape | description: Str {
-  round         | "round"
-  irregular     | "not round"
-  oversized     | "too large"
-}
+// Only a round spot can be a cell. An oversized one is round too, but larger than any cell.
+pub type Shape = round | irregular | oversized
 
 pub data Spot { x: Length, y: Length, radius: Length, shape: Shape = :round }
 
