@@ -12,6 +12,7 @@ import ./grid { Axis, Grid }
 import ./netpbm
 import ./picture { Picture }
 import ./plane { Tone }
+import ./png
 import ./sheet { Sheet }
 import ./sizes { MicronsPerPixel, Unit }
 import ./spot
@@ -118,7 +119,10 @@ fn find_clash(options: Options) -> Text? {
   none
 }
 
-fn read_picture(file: cli.File) -> Picture { netpbm.decode(io.read(file.path())) }
+fn read_picture(file: cli.File) -> Picture {
+  contents = io.read(file.path())
+  if png.has_signature(contents) { png.decode(contents) } else { netpbm.decode(contents) }
+}
 
 // Counts one picture and saves its answers. Returns a line that sums them up.
 fn answer(options: Options, file: cli.File, source: Picture) -> Text {

@@ -10,6 +10,7 @@ pub data Picture { width: Side, height: Side, pixels: List<u8> } where pixels.si
 pub table Problem | message: LogLine {
   unknown_format  | "it isn't a PNG, or a binary PGM or PPM picture"
   cut_short       | "the file is cut short"
+  bad_checksum    | "the file is damaged: a checksum doesn't match"
   bad_header      | "its header is damaged"
   bad_pixels      | "its pixels are damaged"
   extra_data      | "there's more after the picture, perhaps a second one"
