@@ -1,4 +1,4 @@
-// Reads PNG pictures of every color type and depth, interlaced or not, as gray.
+// Reads PNG pictures of every color type and depth as gray, and writes them with a palette.
 import crc
 import cursor { Cursor }
 import ./picture { Picture, Problem, Side }
@@ -182,4 +182,31 @@ inline fn sample(row: [u8], index: Int, depth: Int) -> Int {
 
 fn over_white(gray: u8, opacity: u8) -> u8 {
   255 - picture.to_gray(Int(255 - gray) * opacity, 255 * 255)
+}
+
+// `indexes` has each pixel's place in the palette, whose colors are red, green and blue.
+pub fn encode(width: Side, height: Side, indexes: [u8], palette: [[u8; 3]]) -> List<u8> {
+  require indexes.size == width * height, 1 <= palette.size <= 256
+
+  var rows = List<u8>()
+  for row in indexes.chunks(width) {
+    rows.push(0)  // no filter
+    rows.extend(row)
+  }
+
+  var file = copy signature[..]
+  format: [u8; 5] = [8, ColorType.indexed.code, 0, 0, 0]
+  add_chunk(edit file, "IHDR", concat([u32(width).be_bytes(), u32(height).be_bytes(), format]))
+  add_chunk(edit file, "PLTE", palette.flat_map(color => copy color[..]))
+  stream = zlib.store(rows)
+  for piece in stream.chunks(1 << 20) { add_chunk(edit file, "IDAT", piece) }
+  add_chunk(edit file, "IEND", [])
+  file
+}
+
+fn add_chunk(edit file: List<u8>, name: [u8], body: [u8]) {
+  file.put_be32(u32(body.size))
+  file.extend(name)
+  file.extend(body)
+  file.put_be32(crc.crc32(crc.crc32(0, name), body))
 }

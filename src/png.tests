@@ -51,3 +51,8 @@ test "a huge size is refused without reserving room for it" {
     (9, 6),
   ])) fails Problem.bad_header
 }
+
+test "a picture that's written reads back" {
+  grays = List.filled_by(256, i => [u8(i); 3])
+  expect decode(encode(11, 10, pattern().pixels, grays)) == pattern()
+}

@@ -144,6 +144,23 @@ inline fn read_range(edit bits: Reader, range: Int, group_size: Int) -> Int {
   ((group_size + range % group_size) << extra_bits) + bits.unsigned(extra_bits)
 }
 
+// Wraps bytes in a stream without compressing them, since a camera's noise hardly compresses.
+pub fn store(bytes: [u8]) -> List<u8> {
+  var stream: List<u8> = [0x78, 0x01], rest = bytes
+  loop {
+    block = rest.first_items(0xffff)
+    rest = rest[block.size..]
+    stream.push(if rest.is_empty() { 1 } else { 0 })
+    stream.put_le16(u16(block.size))
+    stream.put_le16(~u16(block.size))
+    stream.extend(block)
+    if rest.is_empty() { break }
+  }
+
+  stream.put_be32(adler32(bytes))
+  stream
+}
+
 fn adler32(bytes: [u8]) -> u32 {
   var low = 1, high = 0
   for chunk in bytes.chunks(4096) {

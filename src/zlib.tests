@@ -32,3 +32,8 @@ test "a changed byte is refused, unless the checksum still matches" (position: u
 }
 
 expect adler32("Wikipedia") == 0x11e60398
+
+test "stored bytes read back, across the ends of blocks" {
+  bytes = List.filled_by(each(0, 1, 65_535, 65_536, 140_000), i => u8(i % 251))
+  expect decompress(store(bytes), bytes.size) == bytes
+}
