@@ -9,6 +9,7 @@ import unicode
 import ./census
 import ./detect { Criteria }
 import ./grid { Axis, Grid }
+import ./marks
 import ./netpbm
 import ./picture { Picture }
 import ./plane { Tone }
@@ -70,6 +71,7 @@ fn Options.grid_over(self, source: Picture) -> Grid {
 
 // What's saved for each picture. The sheet comes last, so that it's never newer than the others.
 table Answer | suffix: Str {
+  marked     | "-marked.png"
   cell_list  | "-cells.csv"
   sheet      | "-sheet.txt"
 }
@@ -136,7 +138,9 @@ fn answer(options: Options, file: cli.File, source: Picture) -> Text {
     criteria: options.criteria(),
   }
 
+  marked = marks.draw(source, counted, findings.scratches, answers.grid)
   io.make_folders(options.out.path())
+  io.save(answer_path(options, file, :marked), marked.to_png())
   io.save(answer_path(options, file, :cell_list), answers.cells_csv())
   io.save(answer_path(options, file, :sheet), answers.text())
   cells = counted.cells.size.with_noun("cell", "cells")

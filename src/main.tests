@@ -23,12 +23,13 @@ const sample_summary = "a.pgm: 3 cells counted, 1 clump set aside\n"
 
 fn sample_sheet() -> Text { read_file("out/a-sheet.txt") else "" }
 
-test "a picture gets a sheet and a list of its cells" with scenarios {
+test "a picture gets a sheet, a list of its cells and a marked copy" with scenarios {
   with_tool(() => {
     expect run_command("a.pgm --out out --grid 50") == CommandResult { stdout: sample_summary }
     expect sample_sheet().contains("    1  1  2      3\n    2  0  0      0\nTotal  1  2      3\n")
     expect sample_sheet().contains("12.00  13.00      3  ###\n")
     expect read_file("out/a-cells.csv")?.lines().size == 4
+    expect png.decode(scenarios.read_file_bytes("out/a-marked.png") else []).width == 100
   })
 }
 
