@@ -26,6 +26,7 @@ type Verdict = round(Circle, Shape) | irregular(List<Circle>) | scratch(Point) |
 // Shapes are judged at this share of a spot's contrast. It's below a half, since two translucent
 // cells are twice as dark where they overlap, and the outline has to go around both.
 const shape_level = 0.4
+const clump_level = 0.3
 
 // How far the camera's noise and the steps between pixels may move an outline, in pixels.
 const edge_noise = 0.1
@@ -112,7 +113,8 @@ fn judge(smooth: Plane, peak: Circle, criteria: Criteria) -> Verdict {
   is_crossing = passing.any(line => line.covers(peak.center) and width <= 3.0 * line.margin)
   if is_crossing or is_wide_scratch(tracer, peak.center, rays) { return :scratch(peak.center) }
 
-  :irregular(cover(tracer, Circle { center: peak.center, radius: width / 2.0 }, criteria))
+  // A clump's peaks are in its darkest parts, so its fainter cells need a lower level.
+  :irregular(cover(Tracer { ..tracer, level: levels.at(clump_level) }, peak.center, criteria))
 }
 
 fn judge_round(smooth: Plane, circle: Circle, criteria: Criteria) -> Verdict {
@@ -239,22 +241,26 @@ fn chord_across(tracer: Tracer, point: Point, along: Point) -> F64 {
   tracer.follow(point, left).length + tracer.follow(point, left.reversed()).length
 }
 
-// Covers an irregular spot with a chain of circles in each direction, so that it overlaps whatever
-// it runs into. A chain ends where the spot gets too thin to hold a cell.
-fn cover(tracer: Tracer, core: Circle, criteria: Criteria) -> List<Circle> {
-  var circles: List<Circle> = [Circle { ..core, radius: core.radius + clump_margin }]
-  for i in 0..ray_count by 3 {
-    var distance = core.radius / 2.0
-    while distance < tracer.reach {
-      center = core.center.moved(ways[i], distance)
+// Fills an irregular spot with circles, each begun inside an earlier one, so that the spot overlaps
+// whatever it runs into. The filling stops where the spot gets too thin to hold a cell.
+fn cover(tracer: Tracer, origin: Point, criteria: Criteria) -> List<Circle> {
+  core = Circle { center: origin, radius: max(clearance(tracer, origin), criteria.thin() / 2.0) }
+  var circles: List<Circle> = [core], grown = 0
+  while grown < circles.size {
+    parent = circles[grown]
+    grown += 1
+    for i in 0..ray_count by 4 {
+      center = parent.center.moved(ways[i], 0.8 * parent.radius)
+      if not tracer.smooth.has(center) or center.distance_to(origin) > tracer.reach { continue }
+
+      if circles.any(other => other.center.distance_to(center) < 0.6 * other.radius) { continue }
+
       radius = clearance(tracer, center)
-      if not tracer.smooth.has(center) or 2.0 * radius < criteria.thin() { break }
-      circles.push(Circle { center, radius: radius + clump_margin })
-      distance += radius / 2.0
+      if 2.0 * radius >= criteria.thin() { circles.push(Circle { center, radius }) }
     }
   }
 
-  circles
+  circles.map(circle => Circle { ..circle, radius: circle.radius + clump_margin })
 }
 
 // The distance from a point to the nearest edge, which is 0 outside the spot.

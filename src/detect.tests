@@ -103,6 +103,50 @@ test "overlapping cells are one clump, and never a cell" {
   expect totals(slide) == (0, 1)
 }
 
+test "a clump's box holds all of it, even if it's a ring" {
+  members = each(5, 6, 8)
+  spacing = each(12.0, 15.0)
+  from_middle = spacing / 2.0 / direction(0.5 / F64(members)).y
+  ink = each(Ink.all)
+  var slide = Slide(90, 90)
+  for i in 0..members {
+    center = Point { x: 45.0, y: 45.0 }.moved(direction(F64(i) / F64(members)), from_middle)
+    slide.disc(center.x, center.y, 9.0, ink: ink)
+  }
+
+  expect totals(slide) == (0, 1)
+  box = count(slide).clumps[0].bounds()
+  for span in [box.right - box.left, box.bottom - box.top] {
+    expect spot.in_pixels(span).is_near(2.0 * from_middle + 18.0, 5.0)
+  }
+}
+
+test "a heap of unlike cells is one clump" {
+  seed = each(0..100)
+  var rng = random.new(seed), slide = Slide(130, 130)
+  size = 5.0 + 8.0 * rng.float()
+  var heap: List<Circle> = [Circle { center: Point { x: 65.0, y: 65.0 }, radius: size }]
+  for _ in 0..1 + rng.below(if seed % 3 == 0 { 9 } else { 2 }) {
+    parent = heap[rng.below(heap.size)]
+    radius = max(5.0, size * (0.75 + 0.5 * rng.float()))
+    way = direction(rng.float())
+    distance = (parent.radius + radius) * (0.45 + 0.5 * rng.float())
+    heap.push(Circle { center: parent.center.moved(way, distance), radius })
+  }
+
+  for cell in heap {
+    slide.disc(
+      cell.center.x,
+      cell.center.y,
+      cell.radius,
+      0.25 + 0.3 * rng.float(),
+      Ink.all[seed % 2],
+    )
+  }
+
+  expect totals(slide) == (0, 1)
+}
+
 test "a small cell on the rim of a large one makes a clump" {
   var slide = Slide(90, 90)
   slide.disc(45.0, 45.0, 18.0)

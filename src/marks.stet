@@ -2,7 +2,7 @@
 import ./canvas { Canvas }
 import ./census { Census, Clump }
 import ./geometry { Point }
-import ./grid { Grid }
+import ./grid { Axis, Grid }
 import ./picture { Picture }
 import ./spot { in_pixels, per_pixel }
 
@@ -12,7 +12,12 @@ pub fn draw(source: Picture, counted: Census, scratches: [Point], squares: Grid)
   // A large picture is seen scaled down, so its marks are thicker.
   pen = (min(source.width, source.height) / 700 + 1).clamp(1, 3)
   var marked = Canvas(source)
-  for point in scratches { marked.ring(point.x, point.y, 0.0, 1.0 + F64(pen), :orange) }
+  for point in scratches {
+    // The printed grid is rejected as scratches too, which needs no pointing out.
+    if is_on_line(squares.columns, point.x) or is_on_line(squares.rows, point.y) { continue }
+    marked.ring(point.x, point.y, 0.0, 0.5 + F64(pen), :orange)
+  }
+
   draw_grid(edit marked, squares, squares.counts(counted.cells), pen)
   for cell in counted.cells {
     inner = in_pixels(cell.radius) + 0.5
@@ -21,6 +26,12 @@ pub fn draw(source: Picture, counted: Census, scratches: [Point], squares: Grid)
 
   for at, clump in counted.clumps { draw_clump(edit marked, clump, at + 1, pen) }
   marked
+}
+
+fn is_on_line(axis: Axis, position: F64) -> Bool {
+  spacing = in_pixels(axis.spacing)
+  past_line = (position - in_pixels(axis.line(0))).floor_mod(spacing)
+  min(past_line, spacing - past_line) < 3.0
 }
 
 fn draw_grid(edit marked: Canvas, squares: Grid, counts: [Int], pen: Int) {

@@ -1,11 +1,10 @@
-import ./grid { Axis }
 import ./png
 import ./spot { Spot }
 
 fn marked_with(spots: [Spot]) -> Canvas {
   source = Picture { width: 100, height: 60, pixels: List.filled(6000, u8(200)) }
   squares = Grid { columns: Axis(10_000, 5000, 0), rows: Axis(6000, 5000, 0) }
-  draw(source, census.of(spots), [Point { x: 90.0, y: 20.0 }], squares)
+  draw(source, census.of(spots), [Point { x: 90.0, y: 20.0 }, Point { x: 48.5, y: 20.5 }], squares)
 }
 
 test "each kind of thing has its own mark, and the cells still show" {
@@ -14,7 +13,7 @@ test "each kind of thing has its own mark, and the cells still show" {
   expect marked.color_at(34, 25) == :green and marked.color_at(25, 25) is none
   expect marked.color_at(61, 35) == :red and marked.color_at(70, 35) is none
   expect marked.color_at(50, 30) == :blue and marked.color_at(20, 50) == :blue
-  expect marked.color_at(90, 20) == :orange
+  expect marked.color_at(90, 20) == :orange and marked.color_at(48, 20) is none
   expect png.decode(marked.to_png()).pixels[25 * 100 + 25] == 200
 }
 

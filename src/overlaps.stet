@@ -30,6 +30,10 @@ pub fn later_neighbors(spots: [Spot], at: Size) -> List<Int> {
 pub fn merge_repeats(found: [Spot]) -> List<Spot> {
   claim is_top_down(result)
   claim every kept in result { found.has(kept) }
+  claim every each in found {
+    if each.shape is :irregular { result.has(each) }
+  }
+
   claim every j in 0..result.size {
     every i in 0..j { not result[i].is_same_as(result[j]) }
   }
@@ -39,6 +43,14 @@ pub fn merge_repeats(found: [Spot]) -> List<Spot> {
   for at, current in spots {
     invariant is_repeat.size == spots.size and is_top_down(kept)
     invariant every earlier in kept { found.has(earlier) }
+    invariant every i in 0..spots.size {
+      if spots[i].shape is :irregular { not is_repeat[i] }
+    }
+
+    invariant every i in 0..at {
+      if spots[i].shape is :irregular { kept.has(spots[i]) }
+    }
+
     invariant every j in 0..kept.size {
       every i in 0..j { not kept[i].is_same_as(kept[j]) }
     }
@@ -62,6 +74,10 @@ fn mark_repeats(spots: [Spot], at: Size, edit is_repeat: [Bool]) {
   proved require at < spots.size and is_repeat.size == spots.size and is_top_down(spots)
   claim every i in 0..spots.size {
     if (old is_repeat)[i] { is_repeat[i] }
+  }
+
+  claim every i in 0..spots.size {
+    if spots[i].shape is :irregular { is_repeat[i] == (old is_repeat)[i] }
   }
 
   claim every other in at + 1..spots.size {

@@ -38,17 +38,20 @@ pub fn Spot.overlaps(self, other: Spot) -> Bool {
   @squared_distance(other) <= reach * reach
 }
 
-// Whether these are one thing that was found twice. A round spot is never the same as a doubtful
-// one, so merging can't make a doubt go away.
+// Whether these are one thing that was found twice. An irregular spot is never merged, since that
+// could make a doubt go away, or drop the piece that holds a clump together.
 pub fn Spot.is_same_as(self, other: Spot) -> Bool {
   claim result
     == (@shape == other.shape
+      and @shape is not :irregular
       and 4 * ((@x - other.x) * (@x - other.x) + (@y - other.y) * (@y - other.y))
         <= min(@radius, other.radius) * min(@radius, other.radius))
   claim if result { @overlaps(other) }
 
   smaller = i128(min(@radius, other.radius))
-  @shape == other.shape and 4 * @squared_distance(other) <= smaller * smaller
+  @shape == other.shape
+    and @shape is not :irregular
+    and 4 * @squared_distance(other) <= smaller * smaller
 }
 
 pub fn Spot.top(self) -> Int { @y - @radius }
