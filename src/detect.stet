@@ -1,6 +1,7 @@
 // Finds the spots in a picture, and judges each one by its outline.
 import math
 import parallel
+import ./cover { Seed }
 import ./geometry { Circle, Point, fit_circle }
 import ./lines { Line }
 import ./outline { Levels, Ray, Tracer, ray_count, ways }
@@ -21,7 +22,7 @@ pub data Criteria {
 // The same spot is usually here several times. `scratches` has the points that were rejected.
 pub data Findings { spots: List<Spot>, scratches: List<Point> }
 
-type Verdict = round(Circle, Shape) | irregular(List<Circle>) | scratch(Point) | nothing
+type Verdict = round(Circle, Shape) | irregular(Seed) | scratch(Point) | nothing
 
 // Shapes are judged at this share of a spot's contrast. It's below a half, since two translucent
 // cells are twice as dark where they overlap, and the outline has to go around both.
@@ -30,9 +31,6 @@ const clump_level = 0.3
 
 // How far the camera's noise and the steps between pixels may move an outline, in pixels.
 const edge_noise = 0.1
-
-// The parts of a clump are grown by this many pixels, so that those that only touch are joined.
-const clump_margin = 1.0
 
 // A shape can't be judged from less of its outline than this.
 const min_rays_seen = ray_count / 8
@@ -43,6 +41,9 @@ const scratch_elongation = 3.0
 // Anything narrower than this can't be a cell or a clump of cells.
 fn Criteria.thin(self) -> F64 { 0.75 * @min_diameter }
 
+// The widest line that a cell may lie on. The first blur makes even a hairline a few pixels wide.
+fn Criteria.line_width(self) -> F64 { max(@thin(), 6.0) }
+
 pub fn find(source: Picture, criteria: Criteria) -> Findings {
   smooth = Plane.of(source, criteria.tone).blurred(peaks.base_blur)
 
@@ -52,16 +53,18 @@ pub fn find(source: Picture, criteria: Criteria) -> Findings {
   cells = verdicts
     .filter_map(verdict => if verdict is :round(circle, :round) { circle } else { none })
     .sorted_by(cell => cell.center.y)
-  var findings = Findings { spots: [], scratches: [] }
+  var findings = Findings { spots: [], scratches: [] }, seeds = List<Seed>()
   for at, verdict in verdicts {
     match verdict {
       :round(circle, shape) => findings.spots.push(to_spot(circle, shape))
-      :irregular(circles) => if not is_texture(candidates[at], cells, criteria) {
-        findings.spots.append(circles.map(each => to_spot(each, :irregular)))
-      }
+      :irregular(seed) => if not is_texture(candidates[at], cells, criteria) { seeds.push(seed) }
       :scratch(point) => findings.scratches.push(point)
       :nothing => {}
     }
+  }
+
+  for piece in cover.fill(smooth, seeds, criteria.line_width()) {
+    findings.spots.push(to_spot(piece, :irregular))
   }
 
   findings
@@ -114,7 +117,16 @@ fn judge(smooth: Plane, peak: Circle, criteria: Criteria) -> Verdict {
   if is_crossing or is_wide_scratch(tracer, peak.center, rays) { return :scratch(peak.center) }
 
   // A clump's peaks are in its darkest parts, so its fainter cells need a lower level.
-  :irregular(cover(Tracer { ..tracer, level: levels.at(clump_level) }, peak.center, criteria))
+  :irregular(Seed { origin: solid_point(tracer, peak), level: levels.at(clump_level), reach })
+}
+
+// The peak's center, unless that's a hole, as it is in a ring of cells.
+fn solid_point(tracer: Tracer, peak: Circle) -> Point {
+  if tracer.smooth.sample(peak.center) >= tracer.level { return peak.center }
+
+  around = ways.map(way => peak.center.moved(way, 0.7 * peak.radius))
+  in_view = around.filter(point => tracer.smooth.has(point))
+  in_view.max_by(point => tracer.smooth.sample(point)) else peak.center
 }
 
 fn judge_round(smooth: Plane, circle: Circle, criteria: Criteria) -> Verdict {
@@ -187,7 +199,7 @@ fn lines_around(smooth: Plane, circle: Circle, levels: Levels, criteria: Criteri
     smooth,
     background: levels.background,
     min_height,
-    max_width: criteria.thin(),
+    max_width: criteria.line_width(),
   }.around(circle)
 }
 
@@ -239,37 +251,4 @@ fn is_wide_scratch(tracer: Tracer, origin: Point, rays: [Ray]) -> Bool {
 fn chord_across(tracer: Tracer, point: Point, along: Point) -> F64 {
   left = along.quarter_turned()
   tracer.follow(point, left).length + tracer.follow(point, left.reversed()).length
-}
-
-// Fills an irregular spot with circles, each begun inside an earlier one, so that the spot overlaps
-// whatever it runs into. The filling stops where the spot gets too thin to hold a cell.
-fn cover(tracer: Tracer, origin: Point, criteria: Criteria) -> List<Circle> {
-  core = Circle { center: origin, radius: max(clearance(tracer, origin), criteria.thin() / 2.0) }
-  var circles: List<Circle> = [core], grown = 0
-  while grown < circles.size {
-    parent = circles[grown]
-    grown += 1
-    for i in 0..ray_count by 4 {
-      center = parent.center.moved(ways[i], 0.8 * parent.radius)
-      if not tracer.smooth.has(center) or center.distance_to(origin) > tracer.reach { continue }
-
-      if circles.any(other => other.center.distance_to(center) < 0.6 * other.radius) { continue }
-
-      radius = clearance(tracer, center)
-      if 2.0 * radius >= criteria.thin() { circles.push(Circle { center, radius }) }
-    }
-  }
-
-  circles.map(circle => Circle { ..circle, radius: circle.radius + clump_margin })
-}
-
-// The distance from a point to the nearest edge, which is 0 outside the spot.
-fn clearance(tracer: Tracer, point: Point) -> F64 {
-  var nearest = tracer.reach
-  for i in 0..ray_count by 4 {
-    ray = Tracer { ..tracer, reach: nearest }.follow(point, ways[i])
-    if ray.end is not :unseen { nearest = min(nearest, ray.length) }
-  }
-
-  nearest
 }

@@ -298,3 +298,18 @@ test "on a busy slide, nothing is lost or made up, and few cells are doubted" {
 
   expect 100 * cells >= 99 * singles
 }
+
+test "asking for smaller cells doesn't turn the grid into clumps" {
+  var slide = with_crossing(1.0, :translucent)
+  slide.disc(45.0, 20.0, 8.0)
+  slide.disc(20.0, 20.0, 2.8)
+  counted = census.of(find(slide.photo(4.0), Criteria { min_diameter: 4.0 }).spots)
+  expect (counted.cells.size, counted.clumps.size) == (2, 0)
+}
+
+test "a tangle that fills the picture is only covered once" {
+  var rng = random.new(1)
+  blocks = rng.bytes(400)
+  pixels = List.filled_by(200 * 200, i => blocks[i / 2000 * 20 + i % 200 / 10])
+  expect find(Picture { width: 200, height: 200, pixels }, Criteria {}).spots.size < 200 * 200 / 20
+}
