@@ -1,0 +1,68 @@
+#!/usr/bin/env python3
+"""Compares the built program's answers with what was painted, on small slides and a large one."""
+import csv
+import math
+import os
+import subprocess
+import sys
+import time
+
+sys.dont_write_bytecode = True
+from practice import SQUARE, Slide, save_png
+
+
+def count(name):
+    """Checks that the answers add up. Returns the list of cells, and each clump's x and y."""
+    subprocess.run([os.environ["PROGRAM"], f"{name}.png", "--out", "answers"], check=True)
+    with open(f"answers/{name}-cells.csv") as file:
+        cells = [{key: float(value) for key, value in row.items()} for row in csv.DictReader(file)]
+    with open(f"answers/{name}-sheet.txt") as file:
+        _, summary, grid, sizes, clumps, _ = [part.splitlines() for part in file.read().split("\n\n")]
+
+    squares = {(int(row[0]), column): int(number)
+               for row in map(str.split, grid[3:-1]) for column, number in enumerate(row[1:-1], 1)}
+    assert summary[0] == f"Cells counted: {len(cells)}"
+    assert sum(squares.values()) == int(grid[-1].split()[-1]) == len(cells)
+    assert sum(int(line.split()[2]) for line in sizes[3:]) == len(cells)
+    for square, number in squares.items():
+        assert number == sum((cell["row"], cell["column"]) == square for cell in cells), square
+    return cells, [tuple(map(int, line.split()[3:5])) for line in clumps[3:]]
+
+
+def strips(far_edge):
+    """The rows or columns that a cell may be given. One that only grazes a line may go either way."""
+    return {(far_edge + error) // SQUARE + 1 for error in (-0.6, 0.6)}
+
+
+def check_small_slide(seed):
+    slide = Slide(600, 400, seed)
+    save_png("small.png", slide.rows())
+    cells, clumps = count("small")
+    counted = 0
+    for x, y, radius in slide.cells:
+        found = [cell for cell in cells if math.hypot(cell["x_px"] - x, cell["y_px"] - y) < 1]
+        set_aside = [clump for clump in clumps if math.dist(clump, (x, y)) < radius]
+        assert len(found) + len(set_aside) == 1, (seed, x, y)
+        for cell in found:
+            assert abs(cell["diameter_px"] - 2 * radius) < 1, (seed, x, y)
+            assert cell["column"] in strips(x + radius) and cell["row"] in strips(y + radius)
+            counted += 1
+    assert counted == len(cells) >= 0.97 * len(slide.cells), seed
+    for x, y, radius in slide.clumps:
+        assert any(math.dist(clump, (x, y)) < radius for clump in clumps), (seed, x, y)
+
+
+def check_large_slide():
+    """A 24-megapixel picture that's tiled from one slide has that slide's cells in each tile."""
+    rows = Slide(600, 400, seed=1).rows()
+    save_png("tile.png", rows)
+    save_png("large.png", [row * 10 for row in rows] * 10)
+    cells_in_tile = len(count("tile")[0])
+    start = time.monotonic()
+    assert len(count("large")[0]) == 100 * cells_in_tile
+    print(f"24 megapixels took {time.monotonic() - start:.1f} s, with the checks")
+
+
+for seed in range(1, 5):
+    check_small_slide(seed)
+check_large_slide()
