@@ -34,9 +34,10 @@ pub fn Spot.overlaps(self, other: Spot) -> Bool {
       <= (@radius + other.radius) * (@radius + other.radius))
   claim if result { @top() <= other.bottom() and other.top() <= @bottom() }
 
-  // Most pairs are far apart, which the first test shows without multiplying.
+  // Most pairs are far apart, which shows without multiplying.
   reach = @radius + other.radius
-  (@x - other.x).abs() <= reach and @squared_distance(other) <= i128(reach) * i128(reach)
+  if (@x - other.x).abs() > reach or (@y - other.y).abs() > reach { return false }
+  @squared_distance(other) <= i128(reach) * i128(reach)
 }
 
 // Whether these are one thing that was found twice. An irregular spot is never merged, since that
