@@ -38,6 +38,7 @@ test "the options reach the count" with scenarios {
     _ = run_command("a.pgm -o out --grid 70 --grid-x 30 --grid-y 5 --scale 0.5")
     expect sample_sheet().contains("    1  0  0      0\n    2  1  2      3\n")
     expect sample_sheet().contains("6.00   6.50      3  ###\n")
+    expect sample_sheet().ends_with("corner is at -40, -65. A pixel is 0.5 µm.\n")
     expect run_command("a.pgm -o out --contrast 100").stdout.contains(" 0 cells counted, 0 clumps")
     expect run_command("a.pgm -o out --min-diameter 14").stdout.contains(" 0 cells counted")
     expect run_command("a.pgm -o out --max-diameter 11").stdout

@@ -129,10 +129,11 @@ fn reason(clump: Clump) -> Str {
 fn Sheet.settings(self) -> Text {
   (columns, rows) = (@grid.columns, @grid.rows)
   corner = "{spot.in_pixels(columns.line(0))}, {spot.in_pixels(rows.line(0))}"
+  scale = if @unit is :microns(per_pixel) { " A pixel is {per_pixel} µm." } else { "" }
   """
     SETTINGS
     Cells are {@criteria.tone.name}, {@criteria.min_diameter} to {@criteria.max_diameter} px across, with a contrast of at least {@criteria.min_contrast}, and round to within {(100.0 * @criteria.tolerance).round_to(4)}%.
-    Squares are {spot.in_pixels(columns.spacing)} px wide, and the first one's top left corner is at {corner}.
+    Squares are {spot.in_pixels(columns.spacing)} px wide, and the first one's top left corner is at {corner}.{scale}
 
     """
 }
