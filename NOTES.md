@@ -19,3 +19,21 @@
 6. A damaged picture is refused with a reason, and never gets an answer sheet.
 7. The answers never overwrite a picture that's being counted, or another picture's answers from the
    same run.
+
+## Other rules that a user would notice
+- The grid covers the whole picture, so squares at the edges may be partial. The picture's edge isn't
+  a line: a cell that touches the right or bottom edge stays in the last square.
+- A cell that the picture's edge cuts is counted if its center is in the picture.
+- Cells that only touch are a clump. The sheet doesn't guess how many cells a clump holds.
+- A nucleus or a pale center is part of its cell. A round spot that's well off a cell's center may be
+  a second cell, so the two are set aside.
+- A strip of steady width that's three times as long as it's wide is a scratch, however wide it is.
+- A diameter is measured where the edge is half as strong as the cell's body.
+- The histogram's bars are the first of 1, 2, 5, 10 and so on, times a hundredth of the unit, that's
+  at least a pixel wide. They run from the smallest cell to the largest.
+- Clumps are numbered from the top down, and a clump's square is the one that its middle is in.
+- A color's gray is the mean of its red, green and blue. Transparency shows white, and 16-bit values
+  are scaled to 8 bits, so a dim 16-bit picture needs a lower `--contrast`.
+- Answers are named after the picture, without its folder or extension. If two pictures would share
+  names, whatever their case, or an answer would replace a picture, nothing is counted or written.
+- A picture that's refused leaves any answers from an earlier run as they were.
