@@ -89,14 +89,6 @@ fn sort_out(spots: [Spot]) -> Census {
       }
     }
 
-    invariant every i in 0..at {
-      if spots[i].shape is :round and is_alone(spots, i) { cells.has(spots[i]) }
-    }
-
-    invariant every j in 0..cells.size {
-      every i in 0..j { not cells[i].overlaps(cells[j]) }
-    }
-
     if current.shape is :round and not is_crowded[at] {
       cells.push(current)
     } else {

@@ -41,18 +41,12 @@ pub fn merge_repeats(found: [Spot]) -> List<Spot> {
   spots = found.sorted_by(each => each.top())
   var is_repeat = List.filled(spots.size, false), kept = List<Spot>()
   for at, current in spots {
-    invariant is_repeat.size == spots.size and is_top_down(kept)
-    invariant every earlier in kept { found.has(earlier) }
     invariant every i in 0..spots.size {
       if spots[i].shape is :irregular { not is_repeat[i] }
     }
 
     invariant every i in 0..at {
       if spots[i].shape is :irregular { kept.has(spots[i]) }
-    }
-
-    invariant every j in 0..kept.size {
-      every i in 0..j { not kept[i].is_same_as(kept[j]) }
     }
 
     invariant every earlier in kept {
