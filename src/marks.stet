@@ -9,8 +9,9 @@ import ./spot { in_pixels, per_pixel }
 // Cells get green rings, clumps get numbered red boxes, and scratches get orange dots. Each square
 // has its count in blue, in its top left corner.
 pub fn draw(source: Picture, counted: Census, scratches: [Point], squares: Grid) -> Canvas {
-  // A large picture is seen scaled down, so its marks are thicker.
-  pen = (min(source.width, source.height) / 700 + 1).clamp(1, 3)
+  // A large picture is seen scaled down, so its marks are thicker. Any more, and the labels would
+  // hide cells.
+  pen = if min(source.width, source.height) < 1000 { 1 } else { 2 }
   var marked = Canvas(source)
   for point in scratches {
     // The printed grid is rejected as scratches too, which needs no pointing out.
