@@ -1,7 +1,6 @@
 // Finds the thin lines that pass by a spot: scratches, and a grid that's printed on the slide. A
 // cell on a line would look like a clump unless the part of its outline that the line hides is left
 // out.
-import arrays
 import math { tau }
 import ./geometry { Circle, Point, direction }
 import ./plane { Plane }
@@ -81,11 +80,14 @@ type Ridge { smooth: read Plane, foot: F64, height: F64 }
 // This is 1 on the ridge, and 0 beside it. It goes no higher, or a nearby cell would turn the line.
 fn Ridge.share_at(self, point: Point) -> F64 { min((@smooth.sample(point) - @foot) / @height, 1.0) }
 
+// The ridge's share at a few points on each side of `point`.
 fn Ridge.run(self, point: Point, along: Point) -> [F64; 6] {
-  arrays.map(
-    [-1.0, -0.7, -0.4, 0.4, 0.7, 1.0],
-    part => @share_at(point.moved(along, part * F64(half_run))),
-  )
+  var shares = [0.0; 6]
+  for i, part in [-1.0, -0.7, -0.4, 0.4, 0.7, 1.0] {
+    shares[i] = @share_at(point.moved(along, part * F64(half_run)))
+  }
+
+  shares
 }
 
 // How far it is to where the ridge has fallen to half of its height.
