@@ -95,3 +95,21 @@ test "answers that can't be saved end the run with 3" with scenarios {
     expect result.exit_code == 3 and result.stdout.is_empty()
   })
 }
+
+// Slides that a teacher sent in.
+const teachers_slides = embed "../test/slides/"
+
+// Counts one of them, and expects this summary.
+fn expect_count(name: Str, summary: Str, options: Str = "") {
+  slide = teachers_slides.first_where(file => file.0 == name) else panic("no such slide")
+  write_file(name, slide.1)
+  expect run_command("{name} --out answers{options}")
+    == CommandResult { stdout: "{name}: {summary} set aside\n" }
+}
+
+test "a pair is a clump when a line passes where its cells meet" with scenarios {
+  with_tool(() => {
+    expect_count("pair-on-line.pgm", "0 cells counted, 1 clump")
+    expect_count("pair-and-cell.pgm", "1 cell counted, 1 clump")
+  })
+}
