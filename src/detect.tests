@@ -22,6 +22,35 @@ fn expect_cell(slide: Slide, x: F64, y: F64, radius: F64, error: F64 = 0.3) {
   expect spot.in_pixels(cell.radius).is_near(radius, error)
 }
 
+// Expects no cell, and one clump whose box holds all of these, to within a few pixels.
+fn expect_clump(counted: Census, members: [Circle]) {
+  expect (counted.cells.size, counted.clumps.size) == (0, 1)
+  box = counted.clumps[0].bounds()
+  for member in members {
+    (center, reach) = (member.center, member.radius - 3.0)
+    expect spot.in_pixels(box.left) < center.x - reach
+      and center.x + reach < spot.in_pixels(box.right)
+    expect spot.in_pixels(box.top) < center.y - reach
+      and center.y + reach < spot.in_pixels(box.bottom)
+  }
+}
+
+fn between(edit rng: random.Rng, low: F64, high: F64) -> F64 { low + (high - low) * rng.float() }
+
+// Paints a straight strip that reaches `reach` pixels each way from its middle.
+fn Slide.strip(
+  edit self,
+  middle: Point,
+  way: Point,
+  reach: F64,
+  width: F64,
+  shade: F64,
+  ink: Ink = :opaque,
+) {
+  (from, to) = (middle.moved(way, -reach), middle.moved(way, reach))
+  @stroke((from.x, from.y), (to.x, to.y), width / 2.0, shade, ink)
+}
+
 test "a cell of any size is counted once, at its true place and size" {
   radius = 4.4 * 1.1.powi(each(0..21))
   var slide = Slide(110, 100)
@@ -227,6 +256,36 @@ test "a clump on a crossing is still a clump" {
   slide.disc(45.0, 45.0, 9.0, ink: ink)
   slide.disc(second.x, second.y, 9.0, ink: ink)
   expect totals(slide) == (0, 1)
+}
+
+test "a pair is one clump with both cells in its box, wherever a line or a scratch crosses it" {
+  var rng = random.new(each(0..300)), slide = Slide(90, 90)
+  (middle, way, ink) = (Point { x: 45.0, y: 45.0 }, direction(rng.float()), Ink.all[rng.below(2)])
+  radius = between(edit rng, 6.0, 14.0)
+  offset = between(edit rng, 0.5, 0.95) * radius
+  pair = [-offset, offset].map(each => Circle { center: middle.moved(way, each), radius })
+  for at, shade in [0.6, between(edit rng, 0.35, 0.6)] {
+    slide.disc(pair[at].center.x, pair[at].center.y, radius, shade, ink)
+  }
+
+  slide.strip(
+    middle.moved(way, between(edit rng, -0.7, 0.7) * radius),
+    if rng.chance(0.5) { way.quarter_turned() } else { direction(rng.float()) },
+    reach: between(edit rng, 35.0, 70.0),
+    width: between(edit rng, 1.0, 3.5),
+    shade: between(edit rng, 0.15, 0.6),
+    ink: ink,
+  )
+  expect_clump(count(slide), pair)
+}
+
+test "two cells that only share a line between them are both counted" {
+  var slide = Slide(90, 60)
+  slide.strip(Point { x: 45.0, y: 30.0 }, direction(0.25), 40.0, 2.0, 0.25)
+  offset = each(12.0, 13.0, 15.0)
+  slide.disc(45.0 - offset, 30.0, 10.0, 0.6)
+  slide.disc(45.0 + offset, 30.0, 10.0, 0.45)
+  expect totals(slide) == (2, 0)
 }
 
 // Scatters cells and pairs of cells over a slide with a printed grid and some scratches.
