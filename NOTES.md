@@ -25,6 +25,7 @@
   a line: a cell that touches the right or bottom edge stays in the last square.
 - A cell that the picture's edge cuts is counted if its center is in the picture.
 - Cells that only touch are a clump. The sheet doesn't guess how many cells a clump holds.
+- A cell on a line is set aside if something other than a round cell lies against the line's far side.
 - A nucleus or a pale center is part of its cell. A round spot that's well off a cell's center may be
   a second cell, so the two are set aside.
 - A strip of steady width that's three times as long as it's wide is a scratch, however wide it is.

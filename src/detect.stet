@@ -22,7 +22,10 @@ pub data Criteria {
 // The same spot is usually here several times. `scratches` has the points that were rejected.
 pub data Findings { spots: List<Spot>, scratches: List<Point> }
 
-type Verdict = round(Circle, Shape) | irregular(Seed) | scratch(Point) | nothing
+// `beyond` has a seed for whatever lies just across a line that hides part of the outline.
+type Round { circle: Circle, beyond: List<Seed> }
+
+type Verdict = round(Round, Shape) | irregular(Seed) | scratch(Point) | nothing
 
 // Shapes are judged at this share of a spot's contrast. It's below a half, since two translucent
 // cells are twice as dark where they overlap, and the outline has to go around both.
@@ -51,12 +54,17 @@ pub fn find(source: Picture, criteria: Criteria) -> Findings {
   candidates = peaks.find(smooth, criteria.max_diameter, criteria.min_contrast)
   verdicts = parallel.map(candidates, peak => judge(smooth, peak, criteria))
   cells = verdicts
-    .filter_map(verdict => if verdict is :round(circle, :round) { circle } else { none })
+    .filter_map(verdict => if verdict is :round(round, :round) { round.circle } else { none })
     .sorted_by(cell => cell.center.y)
   var findings = Findings { spots: [], scratches: [] }, seeds = List<Seed>()
   for at, verdict in verdicts {
     match verdict {
-      :round(circle, shape) => findings.spots.push(to_spot(circle, shape))
+      :round(round, shape) => {
+        findings.spots.push(to_spot(round.circle, shape))
+
+        // The cell that's across the line may have no peak of its own.
+        seeds.extend(round.beyond.filter(seed => not is_in_cell(seed.origin, cells, criteria)))
+      }
       :irregular(seed) => if not is_texture(candidates[at], cells, criteria) { seeds.push(seed) }
       :scratch(point) => findings.scratches.push(point)
       :nothing => {}
@@ -71,12 +79,24 @@ pub fn find(source: Picture, criteria: Criteria) -> Findings {
 }
 
 // Whether a peak is a small part of a round cell, such as the rim around a red cell's pale center.
-// `cells` are in order of their centers, from the top down.
 fn is_texture(peak: Circle, cells: [Circle], criteria: Criteria) -> Bool {
-  reach = criteria.max_diameter / 2.0
-  first = cells.partition_point(cell => cell.center.y < peak.center.y - reach)
-  end = cells.partition_point(cell => cell.center.y <= peak.center.y + reach)
-  cells[first..end].any(cell => peak.radius < 0.7 * cell.radius and cell.gap_to(peak.center) < 0.0)
+  level_with(peak.center, cells, criteria).any(cell => {
+    peak.radius < 0.7 * cell.radius and cell.gap_to(peak.center) < 0.0
+  })
+}
+
+// Whether a point is in a round cell, or in the blur around it.
+fn is_in_cell(point: Point, cells: [Circle], criteria: Criteria) -> Bool {
+  level_with(point, cells, criteria).any(cell => cell.gap_to(point) < outline.blur_reach)
+}
+
+// The cells that aren't too far above or below a point to reach it. `cells` are in order of their
+// centers, from the top down.
+fn level_with(point: Point, cells: [Circle], criteria: Criteria) -> [Circle] {
+  reach = criteria.max_diameter / 2.0 + outline.blur_reach
+  first = cells.partition_point(cell => cell.center.y < point.y - reach)
+  end = cells.partition_point(cell => cell.center.y <= point.y + reach)
+  cells[first..end]
 }
 
 fn to_spot(circle: Circle, shape: Shape) -> Spot {
@@ -107,8 +127,8 @@ fn judge(smooth: Plane, peak: Circle, criteria: Criteria) -> Verdict {
     return :nothing
   }
 
-  if round_around(smooth, peak, criteria) is some(circle) {
-    return judge_round(smooth, circle, criteria)
+  if round_around(smooth, peak, criteria) is some(round) {
+    return judge_round(smooth, round, criteria)
   }
 
   // Where two lines cross, they're wider than either one.
@@ -129,13 +149,15 @@ fn solid_point(tracer: Tracer, peak: Circle) -> Point {
   in_view.max_by(point => tracer.smooth.sample(point)) else peak.center
 }
 
-fn judge_round(smooth: Plane, circle: Circle, criteria: Criteria) -> Verdict {
+fn judge_round(smooth: Plane, round: Round, criteria: Criteria) -> Verdict {
+  circle = round.circle
+
   // A cell whose center is beyond the edge belongs to the next field of view.
   if not smooth.has(circle.center) or 2.0 * circle.radius < criteria.min_diameter {
     return :nothing
   }
 
-  :round(circle, if 2.0 * circle.radius > criteria.max_diameter { :oversized } else { :round })
+  :round(round, if 2.0 * circle.radius > criteria.max_diameter { :oversized } else { :round })
 }
 
 // The shortest and longest chords through the rays' origin. Where the picture's edge cuts a chord,
@@ -157,7 +179,7 @@ fn width_and_length(rays: [Ray]) -> (F64, F64) {
 // Returns the circle that the outline around a peak follows, or none if it isn't round. A peak can
 // be off center or of the wrong size, so the outline is traced again from each circle that's
 // fitted.
-fn round_around(smooth: Plane, peak: Circle, criteria: Criteria) -> Circle? {
+fn round_around(smooth: Plane, peak: Circle, criteria: Criteria) -> Round? {
   var guess = peak
   for _ in 0..4 {
     levels = outline.levels_of(smooth, guess)
@@ -183,7 +205,12 @@ fn round_around(smooth: Plane, peak: Circle, criteria: Criteria) -> Circle? {
         and is_round(points, circle, criteria) {
       // A blurred edge is truly where it's half as high as the cell.
       halfway = Tracer { ..tracer, level: levels.at(0.5) }
-      return fit_circle(outline.edge_points(guess.center, halfway.trace(guess)))
+      measured = try fit_circle(outline.edge_points(guess.center, halfway.trace(guess)))
+      beyond = tracer.beyond_lines(measured).map(origin => {
+        Seed { origin, level: levels.at(clump_level), reach: tracer.reach }
+      })
+
+      return Round { circle: measured, beyond }
     }
 
     guess = circle

@@ -6,6 +6,9 @@ import ./plane { Plane }
 pub const ray_count = 48
 pub const ways: List<Point> = List.filled_by(ray_count, i => direction(F64(i) / F64(ray_count)))
 
+// How far a blurred edge shows beyond its true place, in pixels.
+pub const blur_reach = 2.0
+
 // How high the plane is inside a spot, and around it.
 pub data Levels { inside: F64, background: F64 }
 
@@ -61,7 +64,7 @@ pub fn Tracer.follow(self, from: Point, way: Point, radius: F64 = 0.0) -> Ray {
     point = from.moved(way, length)
     value = @smooth.sample(point)
     is_in_view = @smooth.has(point)
-    if is_in_view and @lines.any(line => line.covers(point)) {
+    if is_in_view and @is_hidden(point) {
       // A line is no excuse for a ray that has already gone too far.
       if length > radius + 3.0 and last_inside is not none { return Ray { end: :edge, length } }
       if length > radius + 1.0 { return Ray { end: :unseen, length } }
@@ -72,7 +75,9 @@ pub fn Tracer.follow(self, from: Point, way: Point, radius: F64 = 0.0) -> Ray {
       if not is_in_view { return Ray { end: :unseen, length: length - 1.0 } }
       return Ray { end: :edge, length: length - (@level - value) / (last - value) }
     } else if length > 0.7 * radius {
-      return Ray { end: if is_in_view and not was_hidden { :hollow } else { :unseen }, length: 0.0 }
+      // The edge may be under the line that was just passed, unless that's far too soon.
+      is_unseen = not is_in_view or (was_hidden and length > radius - blur_reach)
+      return Ray { end: if is_unseen { :unseen } else { :hollow }, length: 0.0 }
     }
 
     length += 1.0
@@ -85,6 +90,31 @@ pub fn Tracer.follow(self, from: Point, way: Point, radius: F64 = 0.0) -> Ray {
 pub fn Tracer.trace(self, circle: Circle) -> List<Ray> {
   ways.map(way => @follow(circle.center, way, circle.radius))
 }
+
+// Looks across the lines that hide parts of a circle's outline. Returns the points where the spot
+// goes on beyond them.
+pub fn Tracer.beyond_lines(self, circle: Circle) -> List<Point> {
+  widest = @lines.map(line => 2.0 * line.margin).max() else return []
+  ways.filter_map(way => {
+    var length = circle.radius, was_hidden = false
+    while length < circle.radius + 2.0 * widest {
+      point = circle.center.moved(way, length)
+      if @is_hidden(point) {
+        was_hidden = true
+      } else if not @smooth.has(point) or @smooth.sample(point) < @level {
+        break
+      } else if was_hidden and length >= circle.radius + blur_reach {
+        return point
+      }
+
+      length += 0.5
+    }
+
+    none
+  })
+}
+
+fn Tracer.is_hidden(self, point: Point) -> Bool { @lines.any(line => line.covers(point)) }
 
 // The points where the rays found the outline.
 pub fn edge_points(center: Point, rays: [Ray]) -> List<Point> {
