@@ -113,3 +113,8 @@ test "a pair is a clump when a line passes where its cells meet" with scenarios 
     expect_count("pair-and-cell.pgm", "1 cell counted, 1 clump")
   })
 }
+
+test "a small pair, a tight row and a wide strip are each a clump" with scenarios {
+  name = each("small-pair.pgm", "row.pgm", "strips.pgm")
+  with_tool(() => expect_count(name, "0 cells counted, 1 clump"))
+}
