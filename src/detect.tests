@@ -190,21 +190,51 @@ test "a straight row of cells is a clump, and not a scratch" {
   expect totals(slide) == (0, 1)
 }
 
-test "a scratch of any width and slope is rejected" {
+test "a row of cells is one clump, however tight it is" {
+  var rng = random.new(each(0..60)), slide = Slide(150, 150)
+  (way, ink) = (direction(rng.float()), Ink.all[rng.below(2)])
+  radius = between(edit rng, 4.6, 11.0)
+  spacing = between(edit rng, 0.3, 1.3) * radius
+  members = 4 + rng.below(6)
+  row = List.filled_by(members, i => {
+    place = (F64(i) - F64(members - 1) / 2.0) * spacing
+    Circle { center: Point { x: 75.0, y: 75.0 }.moved(way, place), radius }
+  })
+
+  for cell in row { slide.disc(cell.center.x, cell.center.y, radius, 0.3, ink) }
+  expect_clump(count(slide), row)
+}
+
+test "a strip is a clump if it's 8 pixels wide and as wide as a cell, however long it is" {
+  (min_diameter, limit) = each((4.0, 8.0), (8.0, 8.0), (14.0, 14.0))
+  width = limit + each(-2.0, -0.55, 0.55, 6.0)
+  (middle, way) = (Point { x: 200.0, y: 50.0 }, direction(each(0.0, 0.025)))
+  reach = each(30.0, 180.0)
+  var slide = Slide(400, 100)
+  slide.strip(middle, way, reach, width, 0.4)
+
+  // Without noise, a long strip only has peaks at its ends.
+  counted = census.of(find(slide.photo(each(0.0, 4.0)), Criteria { min_diameter }).spots)
+  if width < limit {
+    expect counted.cells.is_empty() and counted.clumps.is_empty()
+  } else {
+    ends =
+      [-reach, reach].map(end => Circle { center: middle.moved(way, end), radius: width / 2.0 })
+    expect_clump(counted, ends)
+  }
+}
+
+test "a narrow scratch of any slope is rejected" {
   var slide = Slide(120, 120)
   way = direction(each(0.0, 0.03, 0.125, 0.19, 0.25))
-  slide.stroke(
-    (20.0, 20.0),
-    (20.0 + 80.0 * way.x, 20.0 + 80.0 * way.y),
-    each(1.0, 2.0, 3.0, 5.0, 7.0),
-  )
+  slide.stroke((20.0, 20.0), (20.0 + 80.0 * way.x, 20.0 + 80.0 * way.y), each(1.0, 2.0, 3.0, 3.7))
   expect totals(slide) == (0, 0)
 }
 
 // A hairline is finer than the first blur, so it has no peaks to reject.
 test "a rejected scratch is reported" {
   var slide = Slide(120, 60)
-  slide.stroke((20.0, 20.0), (100.0, 35.0), each(2.0, 5.0))
+  slide.stroke((20.0, 20.0), (100.0, 35.0), each(2.0, 3.5))
   expect not find(slide.photo(4.0), Criteria {}).scratches.is_empty()
 }
 

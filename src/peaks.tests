@@ -1,4 +1,5 @@
 import random
+import ./geometry
 import ./picture { Picture }
 import ./slides { Slide }
 
@@ -14,6 +15,24 @@ test "a disc of any size has a peak at its center, of about its radius" {
     peak.center.distance_to(Point { x: 53.3, y: 48.6 }) < 0.4 * radius
       and 0.8 < peak.radius / radius < 1.3
   })
+}
+
+// A pair stands out about equally at several sizes, and these span the seam between two octaves.
+test "no pair of cells is without a peak" {
+  var rng = random.new(each(0..20))
+  for _ in 0..150 {
+    middle = Point { x: 20.0 + 4.0 * rng.float(), y: 20.0 + 4.0 * rng.float() }
+    (way, radius) = (geometry.direction(rng.float()), 6.0 + 1.5 * rng.float())
+    offset = (0.65 + 0.25 * rng.float()) * radius
+    var slide = Slide(44, 44)
+    for center in [middle.moved(way, offset), middle.moved(way, -offset)] {
+      slide.disc(center.x, center.y, radius, 0.45 + 0.1 * rng.float())
+    }
+
+    expect peaks_of(slide.photo()).any(peak => {
+      peak.center.distance_to(middle) < offset + radius and peak.radius > radius / 2.0
+    })
+  }
 }
 
 test "an empty slide has no peaks" {
