@@ -28,7 +28,8 @@
 - A cell on a line is set aside if something other than a round cell lies against the line's far side.
 - A nucleus or a pale center is part of its cell. A round spot that's well off a cell's center may be
   a second cell, so the two are set aside.
-- A strip of steady width that's three times as long as it's wide is a scratch, however wide it is.
+- A strip is something of steady width that's three times as long as it's wide. A shorter one that's
+  at least three quarters of `--min-diameter` wide is a clump.
 - A diameter is measured where the edge is half as strong as the cell's body.
 - The histogram's bars are the first of 1, 2, 5, 10 and so on, times a hundredth of the unit, that's
   at least a pixel wide. They run from the smallest cell to the largest.

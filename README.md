@@ -38,7 +38,7 @@ seconds on four cores, and 520 MB.
 1. It blurs the picture by increasing amounts, subtracts neighboring blurs, and finds the points that
    stand out in both position and size. This part uses SIMD (src/plane.stet, src/peaks.stet).
 2. It traces the outline around each point, leaving out what a thin line hides. A circle is a cell, a
-   long strip is a scratch, and anything else is doubtful (src/detect.stet).
+   narrow strip is a scratch, and anything else is doubtful (src/detect.stet).
 3. It merges the spots that were found twice, and sets aside those that overlap or are doubtful
    (src/overlaps.stet, src/census.stet).
 
@@ -47,6 +47,9 @@ Look over the marked picture before you hand out a sheet.
 - A pile whose outline is as round as one cell is counted as one. That happens to two cells whose
   centers are less than about half a radius apart, and to four or five small ones up to a radius apart.
 - A cell that's less than half as strong as one that it overlaps may go unnoticed.
+- A tight row of cells looks like a wide scratch. So a strip that's at least 8 pixels wide, and at
+  least `--min-diameter` wide, is listed as a clump, however long it is. A narrower one is a scratch.
+  Within half a pixel of that width, it may be either.
 - Keep printed lines under 6 pixels wide, and under a third of a cell's width. On wider ones, cells
   are set aside, and a cell that's hardly larger than the crossing that it's on is missed.
 

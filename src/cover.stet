@@ -17,31 +17,53 @@ pub data Seed { origin: Point, level: F64, reach: F64 }
 type Cover { smooth: read Plane, is_taken: List<Bool>, circles: List<Circle> = [] }
 
 // Every seed ends up inside a circle. The filling stops where a spot is narrower than `min_width`.
-pub fn fill(smooth: Plane, seeds: [Seed], min_width: F64) -> List<Circle> {
+//
+// One level doesn't suit a whole slide, so a seed only reaches so far. But a long strip may have no
+// other peak, so `reseed` is asked for a new seed wherever a spot goes on beyond that.
+pub fn fill(
+  smooth: Plane,
+  seeds: [Seed],
+  min_width: F64,
+  reseed: fn(Circle) -> Seed?,
+) -> List<Circle> {
   var cover = Cover { smooth, is_taken: List.filled(smooth.values.size, false) }
 
   // The lowest level goes first, as it reaches the most.
-  for seed in seeds.sorted_by(each => each.level) { cover.spread(seed, min_width / 2.0) }
+  var frontier = List<Circle>()
+  for seed in seeds.sorted_by(each => each.level) {
+    frontier.append(cover.spread(seed, min_width / 2.0))
+  }
+
+  while frontier.pop() is some(piece) {
+    if cover.is_free(piece.center) and reseed(piece) is some(seed) {
+      frontier.append(cover.spread(seed, min_width / 2.0))
+    }
+  }
+
   cover.circles.map(circle => Circle { ..circle, radius: circle.radius + margin })
 }
 
-fn Cover.spread(edit self, seed: Seed, min_radius: F64) {
-  if not @is_free(seed.origin) { return }
+// Returns the circles that would have fitted, but are beyond the seed's reach.
+fn Cover.spread(edit self, seed: Seed, min_radius: F64) -> List<Circle> {
+  if not @is_free(seed.origin) { return [] }
 
   tracer = Tracer { smooth: @smooth, level: seed.level, reach: seed.reach }
-  var next = @circles.size
+  var next = @circles.size, frontier = List<Circle>()
   @add(Circle { center: seed.origin, radius: max(clearance(tracer, seed.origin), min_radius) })
   while next < @circles.size {
     parent = @circles[next]
     next += 1
     for i in 0..ray_count by 4 {
       center = parent.center.moved(ways[i], 0.8 * parent.radius)
-      if center.distance_to(seed.origin) > seed.reach or not @is_free(center) { continue }
+      if not @is_free(center) { continue }
 
-      radius = clearance(tracer, center)
-      if radius >= min_radius { @add(Circle { center, radius }) }
+      piece = Circle { center, radius: clearance(tracer, center) }
+      if piece.radius < min_radius { continue }
+      if center.distance_to(seed.origin) > seed.reach { frontier.push(piece) } else { @add(piece) }
     }
   }
+
+  frontier
 }
 
 fn Cover.is_free(self, point: Point) -> Bool {

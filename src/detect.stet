@@ -44,6 +44,9 @@ const scratch_elongation = 3.0
 // Anything narrower than this can't be a cell or a clump of cells.
 fn Criteria.thin(self) -> F64 { 0.75 * @min_diameter }
 
+// A picture can't tell a tight row of cells from a scratch, so a strip that's this wide is a clump.
+fn Criteria.row_width(self) -> F64 { max(@min_diameter, 8.0) }
+
 // The widest line that a cell may lie on. The first blur makes even a hairline a few pixels wide.
 fn Criteria.line_width(self) -> F64 { max(@thin(), 6.0) }
 
@@ -71,9 +74,13 @@ pub fn find(source: Picture, criteria: Criteria) -> Findings {
     }
   }
 
-  for piece in cover.fill(smooth, seeds, criteria.line_width()) {
-    findings.spots.push(to_spot(piece, :irregular))
-  }
+  pieces = cover.fill(smooth, seeds, criteria.line_width(), piece => {
+    // A strip's peak is about 1.4 times as wide as the strip.
+    verdict = judge(smooth, Circle { ..piece, radius: 1.4 * piece.radius }, criteria)
+    if verdict is :irregular(seed) { seed } else { none }
+  })
+
+  for piece in pieces { findings.spots.push(to_spot(piece, :irregular)) }
 
   findings
 }
@@ -134,7 +141,9 @@ fn judge(smooth: Plane, peak: Circle, criteria: Criteria) -> Verdict {
   // Where two lines cross, they're wider than either one.
   passing = lines_around(smooth, peak, levels, criteria)
   is_crossing = passing.any(line => line.covers(peak.center) and width <= 3.0 * line.margin)
-  if is_crossing or is_wide_scratch(tracer, peak.center, rays) { return :scratch(peak.center) }
+  is_scratch =
+    strip_width(tracer, peak.center, rays, levels) is some(across) and across < criteria.row_width()
+  if is_crossing or is_scratch { return :scratch(peak.center) }
 
   // A clump's peaks are in its darkest parts, so its fainter cells need a lower level.
   :irregular(Seed { origin: solid_point(tracer, peak), level: levels.at(clump_level), reach })
@@ -255,24 +264,31 @@ fn remove_wave(edit values: [F64], wave: [F64]) {
   for i, height in wave { values[i] -= amount * height }
 }
 
-// Whether the spot is a long strip of steady width. A row of cells narrows between them.
-fn is_wide_scratch(tracer: Tracer, origin: Point, rays: [Ray]) -> Bool {
+// The spot's width, if it's a long and steady strip.
+fn strip_width(tracer: Tracer, origin: Point, rays: [Ray], levels: Levels) -> F64? {
   longest = rays.find_max_by(ray => ray.length) else panic("there are always rays")
   along = ways[longest]
   width = chord_across(tracer, origin, along)
   step = width / 8.0
-  var steady_length = 0.0
+  var steady = List<Point>()
   for sense in [1.0, -1.0] {
     var narrowest = width, widest = width
     for steps in 1..=24 {
-      chord = chord_across(tracer, origin.moved(along, sense * F64(steps) * step), along)
+      point = origin.moved(along, sense * F64(steps) * step)
+      chord = chord_across(tracer, point, along)
       (narrowest, widest) = (min(narrowest, chord), max(widest, chord))
       if widest - narrowest > 0.1 * width + 4.0 * edge_noise { break }
-      steady_length += step
+      steady.push(point)
     }
   }
 
-  width > 0.0 and steady_length >= (scratch_elongation - 1.0) * width
+  if width == 0.0 or F64(steady.size) * step < (scratch_elongation - 1.0) * width { return none }
+
+  // A peak's rings reach a strip's blurred edges, so its true height is taken along its middle. The
+  // quantiles lean toward a row of cells, which is darker and narrower where they overlap.
+  inside = outline.quantile(steady.map(point => tracer.smooth.sample(point)), 0.1)
+  halfway = Tracer { ..tracer, level: Levels { ..levels, inside }.at(0.5) }
+  outline.quantile(steady.map(point => chord_across(halfway, point, along)), 0.75)
 }
 
 fn chord_across(tracer: Tracer, point: Point, along: Point) -> F64 {

@@ -14,6 +14,11 @@ const steps_per_octave = 3
 // A disc's peak is about 0.17 of its contrast. Neighbors lower it, so this asks for less than half.
 const least_response = 0.07
 
+// The next octave has a quarter of the samples, and may see a flat peak on this side of the seam
+// while this one sees it on the other. So an octave's last level keeps a peak that the next level
+// only beats by this factor.
+const seam_slack: F32 = 1.08
+
 const block = 32
 
 // Returns the places to look for cells, each accurate to a step of its octave. The smallest have a
@@ -57,7 +62,11 @@ fn search_octave(base: Plane, pixel_size: F64, threshold: F32, edit found: List<
   for level in 1..=steps_per_octave + 1 {
     coarser = advance(edit blurred, level + 1)
     if level + 2 == steps_per_octave { next_base = blurred.halved() }
-    rows = parallel.filled_by(base.height, y => peaks_in_row(finer, middle, coarser, y, threshold))
+    slack = if level == steps_per_octave + 1 { seam_slack } else { F32(1) }
+    rows = parallel.filled_by(
+      base.height,
+      y => peaks_in_row(finer, middle, coarser, y, threshold, slack),
+    )
     for y, columns in rows {
       for x in columns {
         found.push(Circle {
@@ -74,7 +83,15 @@ fn search_octave(base: Plane, pixel_size: F64, threshold: F32, edit found: List<
 }
 
 // Returns the columns where `middle` reaches the threshold, and none of its 26 neighbors is higher.
-fn peaks_in_row(finer: Plane, middle: Plane, coarser: Plane, y: Int, threshold: F32) -> List<Int> {
+// Those in `coarser` may be `slack` times as high.
+fn peaks_in_row(
+  finer: Plane,
+  middle: Plane,
+  coarser: Plane,
+  y: Int,
+  threshold: F32,
+  slack: F32 = 1.0,
+) -> List<Int> {
   row = middle.row(y)
   summits(middle.nearest_row(y - 1), row, middle.nearest_row(y + 1), threshold).filter(x => {
     // Of a level run, as along a perfect line, only the first pixel counts.
@@ -82,7 +99,7 @@ fn peaks_in_row(finer: Plane, middle: Plane, coarser: Plane, y: Int, threshold: 
     not is_tied
       and is_highest(row[x], middle, x, y)
       and is_highest(row[x], finer, x, y)
-      and is_highest(row[x], coarser, x, y)
+      and is_highest(slack * row[x], coarser, x, y)
   })
 }
 
