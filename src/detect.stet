@@ -1,10 +1,11 @@
 // Finds the spots in a picture, and judges each one by its outline.
 import math
 import parallel
+import ./circles { Circles }
 import ./cover { Seed }
 import ./geometry { Circle, Point, fit_circle }
 import ./lines { Line }
-import ./outline { Levels, Ray, Tracer, ray_count, ways }
+import ./outline { Levels, Ray, Tracer, blur_reach, ray_count, ways }
 import ./peaks
 import ./picture { Picture }
 import ./plane { Plane, Tone }
@@ -26,6 +27,10 @@ pub data Findings { spots: List<Spot>, scratches: List<Point> }
 type Round { circle: Circle, beyond: List<Seed> }
 
 type Verdict = round(Round, Shape) | irregular(Seed) | scratch(Point) | nothing
+
+fn Verdict.cell(self) -> Circle? {
+  if self is :round(round, :round) { round.circle } else { none }
+}
 
 // Shapes are judged at this share of a spot's contrast. It's below a half, since two translucent
 // cells are twice as dark where they overlap, and the outline has to go around both.
@@ -56,9 +61,7 @@ pub fn find(source: Picture, criteria: Criteria) -> Findings {
   // A clump is larger than a cell, so the search goes on to twice the largest cell's size.
   candidates = peaks.find(smooth, criteria.max_diameter, criteria.min_contrast)
   verdicts = parallel.map(candidates, peak => judge(smooth, peak, criteria))
-  cells = verdicts
-    .filter_map(verdict => if verdict is :round(round, :round) { round.circle } else { none })
-    .sorted_by(cell => cell.center.y)
+  cells = Circles.of(verdicts.filter_map(verdict => verdict.cell()))
   var findings = Findings { spots: [], scratches: [] }, seeds = List<Seed>()
   for at, verdict in verdicts {
     match verdict {
@@ -66,9 +69,9 @@ pub fn find(source: Picture, criteria: Criteria) -> Findings {
         findings.spots.push(to_spot(round.circle, shape))
 
         // The cell that's across the line may have no peak of its own.
-        seeds.extend(round.beyond.filter(seed => not is_in_cell(seed.origin, cells, criteria)))
+        seeds.extend(round.beyond.filter(seed => cells.around(seed.origin, blur_reach).is_empty()))
       }
-      :irregular(seed) => if not is_texture(candidates[at], cells, criteria) { seeds.push(seed) }
+      :irregular(seed) => if not is_texture(candidates[at], cells) { seeds.push(seed) }
       :scratch(point) => findings.scratches.push(point)
       :nothing => {}
     }
@@ -86,24 +89,8 @@ pub fn find(source: Picture, criteria: Criteria) -> Findings {
 }
 
 // Whether a peak is a small part of a round cell, such as the rim around a red cell's pale center.
-fn is_texture(peak: Circle, cells: [Circle], criteria: Criteria) -> Bool {
-  level_with(peak.center, cells, criteria).any(cell => {
-    peak.radius < 0.7 * cell.radius and cell.gap_to(peak.center) < 0.0
-  })
-}
-
-// Whether a point is in a round cell, or in the blur around it.
-fn is_in_cell(point: Point, cells: [Circle], criteria: Criteria) -> Bool {
-  level_with(point, cells, criteria).any(cell => cell.gap_to(point) < outline.blur_reach)
-}
-
-// The cells that aren't too far above or below a point to reach it. `cells` are in order of their
-// centers, from the top down.
-fn level_with(point: Point, cells: [Circle], criteria: Criteria) -> [Circle] {
-  reach = criteria.max_diameter / 2.0 + outline.blur_reach
-  first = cells.partition_point(cell => cell.center.y < point.y - reach)
-  end = cells.partition_point(cell => cell.center.y <= point.y + reach)
-  cells[first..end]
+fn is_texture(peak: Circle, cells: Circles) -> Bool {
+  cells.around(peak.center, 0.0).any(cell => peak.radius < 0.7 * cell.radius)
 }
 
 fn to_spot(circle: Circle, shape: Shape) -> Spot {

@@ -3,6 +3,7 @@
 // The blur doubles over each octave, in three steps, and then the picture is halved. A cell's peak
 // is in the difference whose blur is about 0.7 of its radius.
 import parallel
+import ./circles { Circles }
 import ./geometry { Circle, Point }
 import ./plane { Plane }
 
@@ -25,15 +26,24 @@ const block = 32
 // radius of 2 pixels. `base` has to be blurred by `base_blur` already.
 pub fn find(base: Plane, max_radius: F64, min_contrast: F64) -> List<Circle> {
   threshold = F32(least_response * min_contrast)
-  var found = List<Circle>(), pixel_size = 2.0
+  var found = Found {}, pixel_size = 2.0
   var next = search_octave(base, 1.0, threshold, edit found)
   while pixel_size * radius_at(1) <= max_radius and max(next.width, next.height) > 1 {
     next = search_octave(next, pixel_size, threshold, edit found)
     pixel_size *= 2.0
   }
 
-  found
+  // Most near misses are parts of a spot whose peak a later octave did find.
+  sure = Circles.of(found.peaks.filter(peak => peak.radius > radius_at(steps_per_octave)))
+  missed = parallel.filter(found.near_misses, miss => {
+    not sure.around(miss.center, 0.0).any(peak => miss.radius <= peak.radius < 3.5 * miss.radius)
+  })
+
+  found.peaks + missed
 }
+
+// A near miss is only a peak by `seam_slack`.
+type Found { peaks: List<Circle> = [], near_misses: List<Circle> = [] }
 
 fn blur_at(level: F64) -> F64 { base_blur * (level / F64(steps_per_octave)).exp2() }
 
@@ -55,7 +65,7 @@ fn advance(edit blurred: Plane, level: Int) -> Plane {
 
 // Adds the octave's peaks to `found`, and returns the next octave's first plane. This searches one
 // level into the next octave, since otherwise each could leave a peak between them to the other.
-fn search_octave(base: Plane, pixel_size: F64, threshold: F32, edit found: List<Circle>) -> Plane {
+fn search_octave(base: Plane, pixel_size: F64, threshold: F32, edit found: Found) -> Plane {
   var blurred = next_level(base, 0), finer = copy base
   finer.subtract(blurred)
   var middle = advance(edit blurred, 1), next_base: Plane? = none
@@ -69,7 +79,13 @@ fn search_octave(base: Plane, pixel_size: F64, threshold: F32, edit found: List<
     )
     for y, columns in rows {
       for x in columns {
-        found.push(Circle {
+        edit list = if is_highest(middle.at(x, y), coarser, x, y) {
+          found.peaks
+        } else {
+          found.near_misses
+        }
+
+        list.push(Circle {
           center: Point { x: F64(x) * pixel_size + 0.5, y: F64(y) * pixel_size + 0.5 },
           radius: radius_at(level) * pixel_size,
         })
