@@ -118,3 +118,16 @@ test "a small pair, a tight row and a wide strip are each a clump" with scenario
   name = each("small-pair.pgm", "row.pgm", "strips.pgm")
   with_tool(() => expect_count(name, "0 cells counted, 1 clump"))
 }
+
+test "a cell that's drawn as an outline is counted, and two that overlap are a clump"
+    with scenarios {
+  with_tool(() => {
+    expect_count("outline.pgm", "1 cell counted, 0 clumps")
+    expect_count("outline-size.pgm", "1 cell counted, 0 clumps", " --max-diameter 42")
+    expect_count("two-outlines.pgm", "0 cells counted, 1 clump")
+
+    row = (read_file("answers/outline-size-cells.csv") else "").lines()[1]
+    diameter = row.split(',').get(2)?.to_float() else panic("a row has a diameter")
+    expect diameter.is_near(40.0, 0.5)
+  })
+}
