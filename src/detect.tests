@@ -402,3 +402,140 @@ test "a tangle that fills the picture is only covered once" {
   pixels = List.filled_by(200 * 200, i => blocks[i / 2000 * 20 + i % 200 / 10])
   expect find(Picture { width: 200, height: 200, pixels }, Criteria {}).spots.size < 200 * 200 / 20
 }
+
+fn circle_at(x: F64, y: F64, radius: F64) -> Circle { Circle { center: Point { x, y }, radius } }
+
+test "an outline of any size and thickness is one cell, as large as its outer edge" {
+  var rng = random.new(each(0..100)), slide = Slide(90, 90)
+  cell = circle_at(
+    between(edit rng, 40.0, 50.0),
+    between(edit rng, 40.0, 50.0),
+    between(edit rng, 4.5, 29.5),
+  )
+  thickness = if rng.chance(0.5) { 2.0 } else { between(edit rng, 2.0, 0.6 * cell.radius) }
+  inside = if rng.chance(0.5) { 0.0 } else { between(edit rng, 0.0, 0.4) }
+  slide.ring(cell, thickness, between(edit rng, 0.15, 0.7), inside: inside)
+  expect_cell(slide, cell.center.x, cell.center.y, cell.radius)
+}
+
+test "an outline is still one cell on a line or a crossing, wherever they cut it" {
+  var rng = random.new(each(0..150)), slide = Slide(100, 100)
+  (cell, ink) = (circle_at(50.0, 50.0, between(edit rng, 9.0, 25.0)), Ink.all[rng.below(2)])
+  slide.ring(
+    cell,
+    between(edit rng, 2.0, 4.0),
+    0.5,
+    ink,
+    inside: if rng.chance(0.5) { 0.0 } else { 0.2 },
+  )
+  (way, shade) =
+    (direction(if rng.chance(0.5) { 0.0 } else { rng.float() }), between(edit rng, 0.15, 0.5))
+  for along in [way, way.quarter_turned()][..1 + rng.below(2)] {
+    middle = cell.center.moved(along.quarter_turned(), between(edit rng, 0.0, cell.radius + 3.0))
+    slide.strip(middle, along, 100.0, 2.0, shade, ink)
+  }
+
+  expect_cell(slide, 50.0, 50.0, cell.radius, error: 0.6)
+}
+
+test "outlines that overlap each other or a filled cell are one clump" {
+  var rng = random.new(each(0..150)), slide = Slide(110, 110)
+  (way, ink) = (direction(rng.float()), Ink.all[rng.below(2)])
+  first = circle_at(55.0, 55.0, between(edit rng, 7.0, 17.0))
+  radius = between(edit rng, 7.0, 17.0)
+  distance = (first.radius + radius) * between(edit rng, 0.5, 0.95)
+  second = Circle { center: first.center.moved(way, distance), radius }
+  slide.ring(first, between(edit rng, 2.0, 4.0), 0.5, ink)
+  slide.ring(
+    second,
+    if rng.chance(0.5) { 2.0 } else { 2.0 * radius },
+    between(edit rng, 0.3, 0.6),
+    ink,
+  )
+  if rng.chance(0.5) {
+    slide.strip(first.center.moved(way, first.radius), way.quarter_turned(), 100.0, 2.0, 0.25, ink)
+  }
+
+  expect_clump(count(slide), [first, second])
+}
+
+test "outlines that are close but apart are counted separately" {
+  radius = each(7.0, 11.0, 16.0)
+  var slide = Slide(130, 130)
+  middle = circle_at(65.0, 65.0, radius)
+  slide.ring(middle, 2.0)
+  for i in 0..6 {
+    center = middle.center.moved(direction(F64(i) / 6.0), 2.0 * radius + 3.5)
+    slide.ring(Circle { center, radius }, 2.0)
+  }
+
+  expect totals(slide) == (7, 0)
+}
+
+test "an outline has the same limits of size and contrast as any cell" {
+  var slide = Slide(70, 70)
+  slide.ring(circle_at(35.2, 34.7, 15.0), each(2.0, 5.0), shade: 30.0 / 220.0)
+  (criteria, expected) = each(
+    (Criteria { min_diameter: 29.0, max_diameter: 31.0, min_contrast: 30.0 }, (1, 0)),
+    (Criteria { min_diameter: 31.0 }, (0, 0)),
+    (Criteria { max_diameter: 29.0 }, (0, 1)),
+    (Criteria { min_contrast: 34.0 }, (0, 0)),
+  )
+
+  counted = census.of(find(slide.photo(), criteria).spots)
+  expect (counted.cells.size, counted.clumps.size) == expected
+}
+
+test "an outline may be bright, hold a nucleus, or be cut by the picture's edge" {
+  cell = circle_at(each(30.0, 8.0, 2.0), 30.0, 14.0)
+  var slide = Slide(60, 60)
+  slide.ring(cell, 2.0)
+  if each(false, true) { slide.disc(cell.center.x, 30.0, 5.0) }
+  expect_cell(slide, cell.center.x, 30.0, 14.0)
+
+  photo = slide.photo()
+  negative = Picture { ..photo, pixels: photo.pixels.map(gray => 255 - gray) }
+  expect find(negative, Criteria { tone: :bright }) == find(photo, Criteria {})
+}
+
+test "a thinner rim is a cell if it's strong enough" {
+  var slide = Slide(60, 60)
+  slide.ring(circle_at(30.0, 30.0, 15.0), 1.0)
+  expect_cell(slide, 30.0, 30.0, 15.0, error: 0.6)
+}
+
+test "a broken rim is set aside, and a short arc is a scratch" {
+  (drawn, clumps) = each((0.9, 1), (0.75, 1), (0.5, 1), (0.2, 0))
+  var slide = Slide(80, 80)
+  slide.ring(circle_at(40.0, 40.0, each(10.0, 25.0)), each(2.0, 3.0), drawn: drawn)
+  expect totals(slide) == (0, clumps)
+}
+
+test "a ring of cells is a clump, even if it's nearly as round as a rim" {
+  (members, radius) = each((8, 7.0), (12, 5.0), (14, 7.0))
+  from_middle = each(1.25, 1.6) * radius / 2.0 / direction(0.5 / F64(members)).y
+  var slide = Slide(100, 100)
+  ring = List.filled_by(members, i => {
+    Circle {
+      center: Point { x: 50.0, y: 50.0 }.moved(direction(F64(i) / F64(members)), from_middle),
+      radius,
+    }
+  })
+
+  for cell in ring { slide.disc(cell.center.x, cell.center.y, radius) }
+  expect_clump(count(slide), ring)
+}
+
+test "an empty square of the grid is nothing, whatever its size" {
+  side = each(16.0, 24.0, 40.0, 58.0)
+  var slide = Slide(150, 150)
+  (middle, way) = (Point { x: 75.0, y: 75.0 }, direction(each(0.0, 0.04)))
+  (width, ink) = (each(1.0, 2.0), each(Ink.all))
+  for along in [way, way.quarter_turned()] {
+    for offset in [-side / 2.0, side / 2.0] {
+      slide.strip(middle.moved(along.quarter_turned(), offset), along, 100.0, width, 0.4, ink)
+    }
+  }
+
+  expect totals(slide) == (0, 0)
+}

@@ -1,5 +1,7 @@
 // Paints made-up slides for the tests, so that the right answers are known.
+import math { tau }
 import random
+import ./geometry { Circle, Point }
 import ./picture { Picture, Side }
 
 // A light slide. `light` is the share of the lamp's light that gets through each pixel.
@@ -31,15 +33,40 @@ pub fn Slide.stroke(
       (across, down) = (F64(x) + 0.5 - from.0, F64(y) + 0.5 - from.1)
       along = ((across * run + down * rise) / max(run * run + rise * rise, 1e-9)).clamp(0.0, 1.0)
       distance = (across - along * run).hypot(down - along * rise)
-      passed = 1.0 - shade * (radius + 0.5 - distance).clamp(0.0, 1.0)
-      edit light = @light[y * @width + x]
-      light = if ink is :opaque { min(light, passed) } else { light * passed }
+      @darken(y * @width + x, shade * (radius + 0.5 - distance).clamp(0.0, 1.0), ink)
     }
   }
 }
 
+fn Slide.darken(edit self, at: Int, shade: F64, ink: Ink) {
+  edit light = @light[at]
+  light = if ink is :opaque { min(light, 1.0 - shade) } else { light * (1.0 - shade) }
+}
+
 pub fn Slide.disc(edit self, x: F64, y: F64, radius: F64, shade: F64 = 0.4, ink: Ink = :opaque) {
   @stroke((x, y), (x, y), radius, shade, ink)
+}
+
+// Paints an outline whose outer edge is `circle`. `inside` is the share of the rim's shade that
+// fills it, and `drawn` is the share of the way around that it goes.
+pub fn Slide.ring(
+  edit self,
+  circle: Circle,
+  thickness: F64,
+  shade: F64 = 0.4,
+  ink: Ink = :opaque,
+  inside: F64 = 0.0,
+  drawn: F64 = 1.0,
+) {
+  for at in 0..@light.size {
+    pixel = Point { x: F64(at % @width) + 0.5, y: F64(at / @width) + 0.5 }
+    depth = 0.5 - circle.gap_to(pixel)
+    if depth <= 0.0 { continue }
+
+    turns = 0.5 + (pixel.y - circle.center.y).atan2(pixel.x - circle.center.x) / tau
+    cover = min(depth, 1.0) - (1.0 - inside) * (depth - thickness).clamp(0.0, 1.0)
+    if turns <= drawn { @darken(at, shade * cover, ink) }
+  }
 }
 
 // `noise` is the camera's, as a standard deviation in levels of gray.
