@@ -18,6 +18,19 @@ pub fn Point.distance_to(self, other: Point) -> F64 {
   ((@x - other.x) * (@x - other.x) + (@y - other.y) * (@y - other.y)).sqrt()
 }
 
+pub fn Point.dot(self, other: Point) -> F64 { @x * other.x + @y * other.y }
+pub fn Point.length(self) -> F64 { @dot(self).sqrt() }
+
+// The same direction, with a length of 1.
+pub fn Point.unit(self) -> Point { Point { x: @x / @length(), y: @y / @length() } }
+
+pub fn Point.way_to(self, other: Point) -> Point { other.moved(self, -1.0).unit() }
+
+// The farthest that either circle's edge is from the other's.
+pub fn Circle.differs_by(self, other: Circle) -> F64 {
+  @center.distance_to(other.center) + (@radius - other.radius).abs()
+}
+
 // How far the point is outside the circle, or negative if it's inside.
 pub fn Circle.gap_to(self, point: Point) -> F64 { @center.distance_to(point) - @radius }
 

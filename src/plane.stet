@@ -52,6 +52,14 @@ pub fn Plane.sample(self, point: Point) -> F64 {
   )
 }
 
+// How much the plane rises in a pixel to the right, and in a pixel down.
+pub fn Plane.slope_at(self, point: Point) -> Point {
+  Point {
+    x: @sample(Point { ..point, x: point.x + 0.5 }) - @sample(Point { ..point, x: point.x - 0.5 }),
+    y: @sample(Point { ..point, y: point.y + 0.5 }) - @sample(Point { ..point, y: point.y - 0.5 }),
+  }
+}
+
 fn blend(from: F64, to: F64, share: F64) -> F64 { from + (to - from) * share }
 
 // Keeps every second pixel of every second row, starting with the first.
