@@ -1,26 +1,22 @@
 # Notes
 
 ## Open questions about the spec
-- **Which square gets a cell that's on a line?** The spec only says "exactly one". We follow the rule
-  that's taught for counting chambers: a square counts the cells that touch its top or left line, and
-  not those that touch its bottom or right line. A workshop that goes by a cell's center would get
-  the same total, but other counts for some squares.
-- **Where is the grid?** The user gives its spacing and one crossing. It isn't found in the picture.
-- **Which picture formats?** None is named. We read PNG and binary PGM and PPM, and not JPEG or TIFF.
+None.
 
 ## Rules that must always hold
 1. Every cell is counted in exactly one square, even on a grid line, so the squares add up to the
    total. So does the size histogram.
 2. A cell that's found at several scales is counted once.
-3. A clump is never counted as a cell. Spots that overlap, or whose outline is doubtful, are listed
-   separately, and none of them goes missing.
+3. Cells that visibly overlap are listed as a clump, as is a spot whose outline is doubtful. They're
+   never counted as one cell and never dropped, apart from the limits that README.md gives.
 4. A scratch or a printed grid line is never counted as a cell.
-5. A clear, round cell that lies by itself is counted, at its true place and size.
+5. A clear, round cell that lies by itself, filled or outlined, is counted once, at its true place and size.
 6. A damaged picture is refused with a reason, and never gets an answer sheet.
 7. The answers never overwrite a picture that's being counted, or another picture's answers from the
    same run.
 
 ## Other rules that a user would notice
+- The user gives the grid's spacing and one crossing. It isn't found in the picture.
 - The grid covers the whole picture, so squares at the edges may be partial. The picture's edge isn't
   a line: a cell that touches the right or bottom edge stays in the last square.
 - A cell that the picture's edge cuts is counted if its center is in the picture.
@@ -30,7 +26,8 @@
   a second cell, so the two are set aside.
 - A strip is something of steady width that's three times as long as it's wide. A shorter one that's
   at least three quarters of `--min-diameter` wide is a clump.
-- A diameter is measured where the edge is half as strong as the cell's body.
+- A diameter is measured where the edge is half as strong as the cell's body, or as its rim.
+- A rim is up to 8% fainter than `--contrast` before it's ignored, since pixels blur a thin one.
 - The histogram's bars are the first of 1, 2, 5, 10 and so on, times a hundredth of the unit, that's
   at least a pixel wide. They run from the smallest cell to the largest.
 - Clumps are numbered from the top down, and a clump's square is the one that its middle is in.

@@ -15,6 +15,12 @@ That prints `slide.png: 70 cells counted, 7 clumps set aside`, and saves three f
 | slide-marked.png | The picture in gray. Cells have green rings, clumps have numbered red boxes, scratches have orange dots, and the grid and its counts are blue |
 | slide-cells.csv | Each cell's center, diameter, row and column |
 
+A cell may be filled, or drawn as an outline: a closed, round rim that's at least 2 pixels thick and
+stands out by `--contrast`, with a blank or faintly shaded inside. Its diameter is that of the rim's
+outer edge. A thinner rim looks fainter than its ink, so it's only counted if it still stands out,
+which takes about twice the contrast at 1 pixel. A rim with a break of more than a pixel or two is
+set aside as a clump. If less than about a third of it is there, it's a scratch.
+
 Name as many pictures as you like: PNG, or binary PGM or PPM. A square counts the cells that touch
 its top or left line, and not those that touch its bottom or right line, as in a counting chamber.
 
@@ -39,7 +45,9 @@ seconds on four cores, and 520 MB.
    stand out in both position and size. This part uses SIMD (src/plane.stet, src/peaks.stet).
 2. It traces the outline around each point, leaving out what a thin line hides. A circle is a cell, a
    narrow strip is a scratch, and anything else is doubtful (src/detect.stet).
-3. It merges the spots that were found twice, and sets aside those that overlap or are doubtful
+3. An outlined cell has no such point at its center. So it also follows edges to find arcs, grows them
+   into rims, and judges those (src/arcs.stet, src/rims.stet, src/outlined.stet).
+4. It merges the spots that were found twice, and sets aside those that overlap or are doubtful
    (src/overlaps.stet, src/census.stet).
 
 ## What it can't see

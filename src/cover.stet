@@ -40,8 +40,10 @@ pub fn fill(
     }
   }
 
-  cover.circles.map(circle => Circle { ..circle, radius: circle.radius + margin })
+  cover.circles.map(circle => grown(circle))
 }
+
+pub fn grown(circle: Circle) -> Circle { Circle { ..circle, radius: circle.radius + margin } }
 
 // Returns the circles that would have fitted, but are beyond the seed's reach.
 fn Cover.spread(edit self, seed: Seed, min_radius: F64) -> List<Circle> {

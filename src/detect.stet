@@ -1,4 +1,6 @@
 // Finds the spots in a picture, and judges each one by its outline.
+part outlined
+
 import math
 import parallel
 import ./circles { Circles }
@@ -9,6 +11,7 @@ import ./outline { Levels, Ray, Tracer, blur_reach, ray_count, ways }
 import ./peaks
 import ./picture { Picture }
 import ./plane { Plane, Tone }
+import ./rims { Rim }
 import ./spot { Shape, Spot }
 
 // What counts as a cell.
@@ -40,6 +43,9 @@ const clump_level = 0.3
 // How far the camera's noise and the steps between pixels may move an outline, in pixels.
 const edge_noise = 0.1
 
+// The same at its worst, for an outline that was drawn with hard, stepped edges.
+const step_noise = 0.26
+
 // A shape can't be judged from less of its outline than this.
 const min_rays_seen = ray_count / 8
 
@@ -56,11 +62,19 @@ fn Criteria.row_width(self) -> F64 { max(@min_diameter, 8.0) }
 fn Criteria.line_width(self) -> F64 { max(@thin(), 6.0) }
 
 pub fn find(source: Picture, criteria: Criteria) -> Findings {
-  smooth = Plane.of(source, criteria.tone).blurred(peaks.base_blur)
+  (smooth, found_rims) = smooth_and_rims(source, criteria)
+  judged_rims = parallel.map(found_rims, rim => whole_rim(smooth, rim, criteria))
+  whole_rims = judged_rims.filter_map(round => round)
+  outlined = Circles.of(whole_rims.map(round => round.circle))
 
   // A clump is larger than a cell, so the search goes on to twice the largest cell's size.
   candidates = peaks.find(smooth, criteria.max_diameter, criteria.min_contrast)
-  verdicts = parallel.map(candidates, peak => judge(smooth, peak, criteria))
+  var verdicts = parallel.map(candidates, peak => {
+    verdict = judge(smooth, peak, criteria)
+    if is_from_rim(smooth, peak, verdict, outlined, criteria) { Verdict.nothing } else { verdict }
+  })
+
+  for round in whole_rims { verdicts.push(judge_round(smooth, round, criteria)) }
   cells = Circles.of(verdicts.filter_map(verdict => verdict.cell()))
   var findings = Findings { spots: [], scratches: [] }, seeds = List<Seed>()
   for at, verdict in verdicts {
@@ -77,15 +91,31 @@ pub fn find(source: Picture, criteria: Criteria) -> Findings {
     }
   }
 
-  pieces = cover.fill(smooth, seeds, criteria.line_width(), piece => {
+  var pieces = cover.fill(smooth, seeds, criteria.line_width(), piece => {
     // A strip's peak is about 1.4 times as wide as the strip.
     verdict = judge(smooth, Circle { ..piece, radius: 1.4 * piece.radius }, criteria)
     if verdict is :irregular(seed) { seed } else { none }
   })
 
-  for piece in pieces { findings.spots.push(to_spot(piece, :irregular)) }
+  for at, rim in found_rims {
+    is_set_aside = judged_rims[at] is none and is_doubtful(rim, cells, criteria)
+    if is_set_aside and is_listed(smooth, rim.circle, criteria) {
+      pieces.push(cover.grown(rim.circle))
+    }
+  }
 
+  for piece in pieces { findings.spots.push(to_spot(piece, :irregular)) }
   findings
+}
+
+// The sharp plane is dropped here, before the search for peaks needs the memory.
+fn smooth_and_rims(source: Picture, criteria: Criteria) -> (Plane, List<Rim>) {
+  sharp = Plane.of(source, criteria.tone)
+  smooth = sharp.blurred(peaks.base_blur)
+  max_radius = min(criteria.max_diameter, F64(source.width + source.height))
+  min_contrast = criteria.min_contrast
+  found = rims.Search { sharp, smooth, max_radius, min_contrast }.all()
+  (smooth, found)
 }
 
 // Whether a peak is a small part of a round cell, such as the rim around a red cell's pale center.
@@ -147,13 +177,14 @@ fn solid_point(tracer: Tracer, peak: Circle) -> Point {
 
 fn judge_round(smooth: Plane, round: Round, criteria: Criteria) -> Verdict {
   circle = round.circle
-
-  // A cell whose center is beyond the edge belongs to the next field of view.
-  if not smooth.has(circle.center) or 2.0 * circle.radius < criteria.min_diameter {
-    return :nothing
-  }
+  if not is_listed(smooth, circle, criteria) { return :nothing }
 
   :round(round, if 2.0 * circle.radius > criteria.max_diameter { :oversized } else { :round })
+}
+
+// A cell whose center is beyond the edge belongs to the next field of view.
+fn is_listed(smooth: Plane, circle: Circle, criteria: Criteria) -> Bool {
+  smooth.has(circle.center) and 2.0 * circle.radius >= criteria.min_diameter
 }
 
 // The shortest and longest chords through the rays' origin. Where the picture's edge cuts a chord,
@@ -198,7 +229,9 @@ fn round_around(smooth: Plane, peak: Circle, criteria: Criteria) -> Round? {
       < 0.1 * circle.radius + 0.5
     if is_settled
         and rays.all(ray => ray.end is not :hollow)
-        and is_round(points, circle, criteria) {
+        and is_round(points, circle, criteria.tolerance * circle.radius) {
+      if is_ring_of_cells(smooth, points, circle, levels) { return none }
+
       // A blurred edge is truly where it's half as high as the cell.
       halfway = Tracer { ..tracer, level: levels.at(0.5) }
       measured = try fit_circle(outline.edge_points(guess.center, halfway.trace(guess)))
@@ -228,19 +261,31 @@ fn lines_around(smooth: Plane, circle: Circle, levels: Levels, criteria: Criteri
 
 // A cell may be slightly oval, but lobes and bumps are the marks of a clump, so they get less
 // leeway.
-fn is_round(points: [Point], circle: Circle, criteria: Criteria) -> Bool {
+fn is_round(points: [Point], circle: Circle, leeway: F64) -> Bool {
   if points.size < min_rays_seen { return false }
+  if root_mean_square(points.map(point => circle.gap_to(point))) > leeway + edge_noise {
+    return false
+  }
 
+  gaps = lobes(points, circle)
+  lobe_limit = 0.4 * leeway + edge_noise
+  root_mean_square(gaps) <= lobe_limit and gaps.all(gap => gap.abs() <= 3.5 * lobe_limit)
+}
+
+// A tight ring of cells is about as round as an outlined cell, but it has bumps that a rim doesn't.
+fn is_ring_of_cells(smooth: Plane, points: [Point], circle: Circle, levels: Levels) -> Bool {
+  smooth.sample(circle.center) < levels.at(0.2)
+    and root_mean_square(lobes(points, circle)) > step_noise
+}
+
+// How far each point is from the circle, apart from an oval's gaps, which rise and fall twice in a
+// turn.
+fn lobes(points: [Point], circle: Circle) -> List<F64> {
   var gaps = points.map(point => circle.gap_to(point))
-  leeway = criteria.tolerance * circle.radius
-  if root_mean_square(gaps) > leeway + edge_noise { return false }
-
-  // An oval's gaps rise and fall twice in a turn.
   angles = points.map(point => (point.y - circle.center.y).atan2(point.x - circle.center.x))
   remove_wave(edit gaps, angles.map(angle => (2.0 * angle).cos()))
   remove_wave(edit gaps, angles.map(angle => (2.0 * angle).sin()))
-  lobe_limit = 0.4 * leeway + edge_noise
-  root_mean_square(gaps) <= lobe_limit and gaps.all(gap => gap.abs() <= 3.5 * lobe_limit)
+  gaps
 }
 
 fn root_mean_square(values: [F64]) -> F64 { (math.dot(values, values) / F64(values.size)).sqrt() }

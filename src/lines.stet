@@ -12,6 +12,8 @@ pub fn Line.covers(self, point: Point) -> Bool {
   ((point.x - @through.x) * @along.y - (point.y - @through.y) * @along.x).abs() < @margin
 }
 
+pub fn hide(passing: [Line], point: Point) -> Bool { passing.any(line => line.covers(point)) }
+
 // What to look for. A line stands at least `min_height` above both of its sides, or below them. One
 // that's below has to be below the background too, or it may just be the gap between two cells.
 pub data Search { smooth: read Plane, background: F64, min_height: F64, max_width: F64 }

@@ -64,7 +64,7 @@ pub fn Tracer.follow(self, from: Point, way: Point, radius: F64 = 0.0) -> Ray {
     point = from.moved(way, length)
     value = @smooth.sample(point)
     is_in_view = @smooth.has(point)
-    if is_in_view and @is_hidden(point) {
+    if is_in_view and lines.hide(@lines, point) {
       // A line is no excuse for a ray that has already gone too far.
       if length > radius + 3.0 and last_inside is not none { return Ray { end: :edge, length } }
       if length > radius + 1.0 { return Ray { end: :unseen, length } }
@@ -99,7 +99,7 @@ pub fn Tracer.beyond_lines(self, circle: Circle) -> List<Point> {
     var length = circle.radius, was_hidden = false
     while length < circle.radius + 2.0 * widest {
       point = circle.center.moved(way, length)
-      if @is_hidden(point) {
+      if lines.hide(@lines, point) {
         was_hidden = true
       } else if not @smooth.has(point) or @smooth.sample(point) < @level {
         break
@@ -113,8 +113,6 @@ pub fn Tracer.beyond_lines(self, circle: Circle) -> List<Point> {
     none
   })
 }
-
-fn Tracer.is_hidden(self, point: Point) -> Bool { @lines.any(line => line.covers(point)) }
 
 // The points where the rays found the outline.
 pub fn edge_points(center: Point, rays: [Ray]) -> List<Point> {
