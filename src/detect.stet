@@ -163,7 +163,10 @@ fn judge(smooth: Plane, peak: Circle, criteria: Criteria) -> Verdict {
   if is_crossing or is_scratch { return :scratch(peak.center) }
 
   // A clump's peaks are in its darkest parts, so its fainter cells need a lower level.
-  :irregular(Seed { origin: solid_point(tracer, peak), level: levels.at(clump_level), reach })
+  // But a clump of outlines is mostly blank, and too low a level would take in the slide around it.
+  darkest = Levels { ..levels, inside: outline.height_inside(smooth, peak, 0.9) }
+  level = max(levels.at(clump_level), darkest.at(0.6 * clump_level))
+  :irregular(Seed { origin: solid_point(tracer, peak), level, reach })
 }
 
 // The peak's center, unless that's a hole, as it is in a ring of cells.

@@ -539,3 +539,10 @@ test "an empty square of the grid is nothing, whatever its size" {
 
   expect totals(slide) == (0, 0)
 }
+
+test "the search for rims ends on pure noise, with the widest options" {
+  var rng = random.new(each(0..3))
+  noise = Picture { width: 200, height: 200, pixels: rng.bytes(200 * 200) }
+  widest = Criteria { min_diameter: 4.0, max_diameter: 2e9, min_contrast: 1.0, tolerance: 1.0 }
+  expect find(noise, widest).spots.size < 200 * 200 / 20
+}

@@ -21,9 +21,14 @@ pub fn Levels.at(self, share: F64) -> F64 { @background + share * @contrast() }
 // most of what's around a cell is other cells, so the background is a low one.
 pub fn levels_of(smooth: Plane, circle: Circle) -> Levels {
   Levels {
-    inside: quantile_on_rings(smooth, circle, [0.4, 0.65, 0.75], 0.5),
+    inside: height_inside(smooth, circle, 0.5),
     background: quantile_on_rings(smooth, circle, [1.4, 1.8, 2.3], 0.2),
   }
+}
+
+// How high a share of a spot's body is at most.
+pub fn height_inside(smooth: Plane, circle: Circle, share: F64) -> F64 {
+  quantile_on_rings(smooth, circle, [0.4, 0.65, 0.75], share)
 }
 
 fn quantile_on_rings(smooth: Plane, circle: Circle, rings: [F64], share: F64) -> F64 {

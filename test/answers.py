@@ -34,8 +34,8 @@ def strips(far_edge):
     return {(far_edge + error) // SQUARE + 1 for error in (-0.6, 0.6)}
 
 
-def check_small_slide(seed):
-    slide = Slide(600, 400, seed)
+def check_small_slide(seed, rim):
+    slide = Slide(600, 400, seed, rim=rim)
     save_png("small.png", slide.rows())
     cells, clumps = count("small")
     counted = 0
@@ -44,7 +44,7 @@ def check_small_slide(seed):
         set_aside = [clump for clump in clumps if math.dist(clump, (x, y)) < radius]
         assert len(found) + len(set_aside) == 1, (seed, x, y)
         for cell in found:
-            assert abs(cell["diameter_px"] - 2 * radius) < 1, (seed, x, y)
+            assert abs(cell["diameter_px"] - 2 * radius) < (1 if rim == math.inf else 1.5), (seed, x, y)
             assert cell["column"] in strips(x + radius) and cell["row"] in strips(y + radius)
             counted += 1
     assert counted == len(cells) >= 0.97 * len(slide.cells), seed
@@ -52,9 +52,9 @@ def check_small_slide(seed):
         assert any(math.dist(clump, (x, y)) < radius for clump in clumps), (seed, x, y)
 
 
-def check_large_slide():
+def check_large_slide(rim):
     """A 24-megapixel picture that's tiled from one slide has that slide's cells in each tile."""
-    rows = Slide(600, 400, seed=1).rows()
+    rows = Slide(600, 400, seed=1, rim=rim).rows()
     save_png("tile.png", rows)
     save_png("large.png", [row * 10 for row in rows] * 10)
     cells_in_tile = len(count("tile")[0])
@@ -63,6 +63,7 @@ def check_large_slide():
     print(f"24 megapixels took {time.monotonic() - start:.1f} s, with the checks")
 
 
-for seed in range(1, 5):
-    check_small_slide(seed)
-check_large_slide()
+for rim in math.inf, 3:
+    for seed in range(1, 5):
+        check_small_slide(seed, rim)
+    check_large_slide(rim)

@@ -14,7 +14,9 @@ SQUARE = 100
 class Slide:
     """A stained slide under uneven light, with a printed grid, cells, clumps and scratches."""
 
-    def __init__(self, width, height, seed, softness=1.0, tries=None):
+    def __init__(self, width, height, seed, softness=1.0, tries=None, rim=math.inf):
+        """Cells are drawn as outlines if their `rim` has a thickness."""
+        self.rim = rim
         self.width, self.height, self.softness = width, height, softness
         self.random = random.Random(seed)
         self.light = [[1.0] * width for _ in range(height)]
@@ -44,18 +46,19 @@ class Slide:
         for member in range(members):
             angle = math.tau * (turn + member / members)
             u, v = x + offset * math.cos(angle), y + offset * math.sin(angle)
-            self.stroke(u, v, u, v, radius, shade)
+            self.stroke(u, v, u, v, radius, shade, self.rim)
         (self.cells if members == 1 else self.clumps).append((x, y, radius + offset))
 
-    def stroke(self, x0, y0, x1, y1, radius, shade):
+    def stroke(self, x0, y0, x1, y1, radius, shade, rim=math.inf):
         run, rise, reach = x1 - x0, y1 - y0, radius + 3 * self.softness
         for y in range(max(int(min(y0, y1) - reach), 0), min(int(max(y0, y1) + reach) + 1, self.height)):
             for x in range(max(int(min(x0, x1) - reach), 0), min(int(max(x0, x1) + reach) + 1, self.width)):
                 u, v = x + 0.5 - x0, y + 0.5 - y0
                 along = min(max((u * run + v * rise) / (run * run + rise * rise or 1), 0), 1)
                 distance = math.hypot(u - along * run, v - along * rise)
-                cover = math.erfc((distance - radius) / self.softness / math.sqrt(2)) / 2
-                self.light[y][x] *= 1 - shade * cover
+                outer, inner = (math.erfc((distance - edge) / self.softness / math.sqrt(2)) / 2
+                                for edge in (radius, radius - rim))
+                self.light[y][x] *= 1 - shade * (outer - inner)
 
     def rows(self, noise=4):
         """Returns each row as red, green and blue bytes."""
