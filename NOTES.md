@@ -20,14 +20,16 @@ None.
 - The grid covers the whole picture, so squares at the edges may be partial. The picture's edge isn't
   a line: a cell that touches the right or bottom edge stays in the last square.
 - A cell that the picture's edge cuts is counted if its center is in the picture.
+- A bent scratch that goes a third of the way around a cell-sized circle is listed as a broken rim.
 - Cells that only touch are a clump. The sheet doesn't guess how many cells a clump holds.
-- A cell on a line is set aside if something other than a round cell lies against the line's far side.
+- If something other than a round cell lies against the far side of the line that a cell is on, it's
+  listed as a clump, with the cell if they join.
 - A nucleus or a pale center is part of its cell. A round spot that's well off a cell's center may be
   a second cell, so the two are set aside.
 - A strip is something of steady width that's three times as long as it's wide. A shorter one that's
   at least three quarters of `--min-diameter` wide is a clump.
 - A diameter is measured where the edge is half as strong as the cell's body, or as its rim.
-- A rim is up to 8% fainter than `--contrast` before it's ignored, since pixels blur a thin one.
+- A rim may be up to 8% fainter than `--contrast`, since pixels blur a thin one.
 - The histogram's bars are the first of 1, 2, 5, 10 and so on, times a hundredth of the unit, that's
   at least a pixel wide. They run from the smallest cell to the largest.
 - Clumps are numbered from the top down, and a clump's square is the one that its middle is in.

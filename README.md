@@ -17,9 +17,9 @@ That prints `slide.png: 70 cells counted, 7 clumps set aside`, and saves three f
 
 A cell may be filled, or drawn as an outline: a closed, round rim that's at least 2 pixels thick and
 stands out by `--contrast`, with a blank or faintly shaded inside. Its diameter is that of the rim's
-outer edge. A thinner rim looks fainter than its ink, so it's only counted if it still stands out,
-which takes about twice the contrast at 1 pixel. A rim with a break of more than a pixel or two is
-set aside as a clump. If less than about a third of it is there, it's a scratch.
+outer edge. A thinner rim is counted if it still stands out, which at 1 pixel takes one and a half
+times `--contrast`, and is ignored otherwise. A rim with a break of more than 2 or 3 pixels is set
+aside as a clump, but if less than about a third of it is there, it's ignored as a scratch.
 
 Name as many pictures as you like: PNG, or binary PGM or PPM. A square counts the cells that touch
 its top or left line, and not those that touch its bottom or right line, as in a counting chamber.
@@ -38,7 +38,7 @@ its top or left line, and not those that touch its bottom or right line, as in a
 
 It exits with 1 if a picture can't be read, after counting the others, with 2 for a wrong command
 line, and with 3 if answers can't be saved. A 24-megapixel picture with 8,000 cells takes about 2
-seconds on four cores, and 520 MB.
+seconds on four cores, and 520 MB, or 580 MB if they're outlines.
 
 ## How it works
 1. It blurs the picture by increasing amounts, subtracts neighboring blurs, and finds the points that
@@ -54,12 +54,17 @@ seconds on four cores, and 520 MB.
 Look over the marked picture before you hand out a sheet.
 - A pile whose outline is as round as one cell is counted as one. That happens to two cells whose
   centers are less than about half a radius apart, and to four or five small ones up to a radius apart.
-- A cell that's less than half as strong as one that it overlaps may go unnoticed.
+  So is a ring of cells that are packed so tightly that its outside is smooth.
+- A cell that's less than half as strong as one that it overlaps may go unnoticed. So may one
+  that hardly sticks out beyond a line or a crossing, or an outline that's mostly hidden by others.
+  A pale strip may be lost if a much darker line runs along it.
 - A tight row of cells looks like a wide scratch. So a strip that's at least 8 pixels wide, and at
   least `--min-diameter` wide, is listed as a clump, however long it is. A narrower one is a scratch.
-  Within half a pixel of that width, it may be either.
+  Within half a pixel of that width, it may be either. A scratch of 6 pixels or more may also be listed
+  where it meets a line or the picture's edge.
 - Keep printed lines under 6 pixels wide, and under a third of a cell's width. On wider ones, cells
-  are set aside, and a cell that's hardly larger than the crossing that it's on is missed.
+  are set aside, and a cell that's hardly larger than the crossing that it's on is missed. So is a small,
+  faint outline under a much darker line.
 
 ## What's proved, and what's tested
 These are proved for any list of spots, and for every call that returns:
@@ -74,6 +79,8 @@ The rest is only tested:
 - Finding the spots, measuring them, and judging which are round, on painted slides with known
   answers. On busy ones with noise, a grid and scratches, no clump was counted as a cell, and no cell
   was lost or made up. About 1 lone cell in 200 was set aside needlessly, or 1 in 40 in a dense crowd.
+  Outlined cells do about as well. On about one slide in two, a stray clump is listed, mostly where
+  lines meet.
 - The vector code, against plain versions.
 - That merging drops a round spot only in favor of another at the same place, and which clump each
   spot goes in.
