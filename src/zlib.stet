@@ -1,147 +1,274 @@
 // The compression inside a PNG: zlib (RFC 1950) around DEFLATE (RFC 1951).
-import cursor/low_bits { Reader }
+import ./huffman { Code }
 
 pub type Damaged {}
 
-// Fails unless `stream` is intact and holds exactly `size` bytes. The output grows as it's decoded,
-// so a false size can't reserve memory.
-pub fn decompress(stream: [u8], size: Int) -> List<u8> fails Damaged {
-  header = stream.be16(0) else fail Damaged {}
+// A match reaches at most this far back.
+const history = 32 * 1024
+
+// How much is read or passed on at a time. The buffers stay in the cache.
+const piece_size = 96 * 1024
+
+// The longest block header and the longest match fit in these, with a word or a vector to spare.
+const input_margin = 1024
+const output_margin = 320
+
+const input_size = piece_size + 2 * input_margin
+const output_end = history + piece_size
+const output_size = output_end + output_margin
+
+// `position` counts the bits of `input` that are used. Once the stream has ended, zeros follow it.
+// `output` is filled up to `written`, and passed on up to `passed`. `owed` bytes are yet to be.
+type Inflater {
+  input: List<u8> = List.filled(input_size, u8(0)),
+  position: Int = 0,
+  filled: Int = 0,
+  has_ended: Bool = false,
+  output: List<u8> = List.filled(output_size, u8(0)),
+  written: Int = 0,
+  passed: Int = 0,
+  owed: Int,
+  checksum: u32 = 1,
+}
+
+// Passes a stream's contents to `add`, a piece at a time. Fails unless the stream is intact and
+// holds exactly `size` bytes. `read` puts the stream's next bytes in a buffer, and returns how
+// many, which is 0 at the end.
+pub fn inflate<E>(
+  size: Int,
+  read: fn(edit [u8]) -> Int fails E | Damaged,
+  add: fn([u8]) fails E | Damaged,
+) fails E | Damaged {
+  var inflater = Inflater { owed: size }, is_last = false
+  inflater.top_up(read)
+  header = 256 * inflater.unsigned(8) + inflater.unsigned(8)
   is_deflate = (header & 0x8f00) == 0x0800
   has_dictionary = (header & 0x20) != 0
   if header % 31 != 0 or not is_deflate or has_dictionary { fail Damaged {} }
 
-  var bits = low_bits.reader(stream[2..]), out = List<u8>()
-  read_blocks(edit bits, edit out, size) catch _ { fail Damaged {} }
-  if out.size != size or stream.be32(2 + bits.bytes_read().size) != adler32(out) { fail Damaged {} }
-  out
-}
-
-fn read_blocks(edit bits: Reader, edit out: List<u8>, max_size: Int) {
-  loop {
-    is_last = bits.unsigned(1) == 1
-    match bits.unsigned(2) {
-      0 => read_stored(edit bits, edit out)
-      1 => read_coded(edit bits, edit out, max_size, Code(fixed_lengths), Code([5; 32]))
-      2 => {
-        (symbols, distances) = read_codes(edit bits)
-        read_coded(edit bits, edit out, max_size, symbols, distances)
+  while not is_last {
+    inflater.top_up(read)
+    is_last = inflater.unsigned(1) == 1
+    kind = inflater.unsigned(2)
+    if kind == 0 {
+      var left = inflater.stored_size()
+      while left > 0 {
+        left -= inflater.copy_stored(left)
+        inflater.make_room(read, add)
       }
-      else => fail Damaged {}
-    }
-
-    if is_last { return }
-  }
-}
-
-fn read_stored(edit bits: Reader, edit out: List<u8>) {
-  _ = bits.align()
-  size = bits.unsigned(16)
-  if bits.unsigned(16) != 0xffff - size { fail Damaged {} }
-  bits.skip(8 * size)
-  out.extend(bits.bytes_read().last_items(size))
-}
-
-// A Huffman code, as a table that's indexed by the next bits. An entry is a symbol times 16, plus
-// the length of its code. It's 0 where no code begins with those bits.
-type Code { entries: List<u16> }
-
-const fixed_lengths: List<Int> =
-  List.filled(144, 8) + List.filled(112, 9) + List.filled(24, 7) + List.filled(8, 8)
-
-// `lengths` has the length of each symbol's code, from 1 to 15, or 0 if it has none.
-fn Code.new(lengths: [Int]) -> Code {
-  longest = lengths.max() else 0
-  var entries = List.filled(1 << longest, u16(0)), next_code = 0
-  for length in 1..=longest {
-    next_code *= 2
-    for symbol, its_length in lengths {
-      if its_length != length { continue }
-      if next_code >= 1 << length { fail Damaged {} }
-
-      // A code's highest bit comes first in the stream, so it's the lowest of the index.
-      first = Int(u16(next_code).reverse_bits() >> (16 - length))
-      for rest in 0..entries.size >> length {
-        entries[first + (rest << length)] = u16(16 * symbol + length)
+    } else {
+      block = inflater.read_codes(kind) catch huffman.Invalid(_) { fail Damaged {} }
+      while not (inflater.read_coded(block) catch huffman.Invalid(_) { fail Damaged {} }) {
+        inflater.make_room(read, add)
       }
-
-      next_code += 1
     }
   }
 
-  Code { entries }
+  inflater.pass_on(add)
+  inflater.top_up(read)
+  inflater.position = inflater.position.round_up(8)
+  checksum = u32(inflater.unsigned(32)).swap_bytes()
+  inflater.top_up(read)
+  if inflater.owed != 0 or checksum != inflater.checksum { fail Damaged {} }
 }
 
-inline fn Code.read(self, edit bits: Reader) -> Int {
-  entry = Int(@entries[Int(bits.peek() & u64(@entries.size - 1))])
-  if entry == 0 { fail Damaged {} }
-  bits.skip(entry % 16)
-  entry / 16
+// Reads on if the input is running low. Fails if more has been used than the stream has.
+fn Inflater.top_up<E>(edit self, read: fn(edit [u8]) -> Int fails E | Damaged) fails E | Damaged {
+  if @position > 8 * @filled { fail Damaged {} }
+
+  used = @position / 8
+  if @has_ended or @filled - used > input_margin { return }
+
+  @input.copy_items(used, 0, @filled - used)
+  (@position, @filled) = (@position % 8, @filled - used)
+  while not @has_ended and @filled < piece_size {
+    count = read(edit @input[@filled..piece_size])
+    @filled += count
+    @has_ended = count == 0
+  }
+
+  @input[@filled..@filled + input_margin].fill(0)
 }
+
+fn Inflater.pass_on<E>(edit self, add: fn([u8]) fails E | Damaged) fails E | Damaged {
+  piece = @output[@passed..@written]
+  if piece.size > @owed { fail Damaged {} }
+  add(piece)
+  @checksum = adler32(piece, @checksum)
+  @owed -= piece.size
+  @passed = @written
+}
+
+fn Inflater.make_room<E>(
+  edit self,
+  read: fn(edit [u8]) -> Int fails E | Damaged,
+  add: fn([u8]) fails E | Damaged,
+) fails E | Damaged {
+  @top_up(read)
+  if @written < output_end { return }
+
+  @pass_on(add)
+  @output.copy_items(@written - history, 0, history)
+  (@written, @passed) = (history, history)
+}
+
+// At least the next 57 bits.
+inline fn Inflater.peek(self) -> u64 { @input.load_le64(@position / 8) >> (@position % 8) }
+
+inline fn Inflater.unsigned(edit self, count: Int) -> Int {
+  value = Int(@peek() & ((u64(1) << count) - 1))
+  @position += count
+  value
+}
+
+inline fn Inflater.symbol(edit self, code: Code) -> Int {
+  (symbol, length) = code.find(@peek())
+  @position += length
+  symbol
+}
+
+inline fn Inflater.in_range(edit self, number: Int, group_size: Int) -> Int {
+  (start, extra_bits) = huffman.range(number, group_size)
+  start + @unsigned(extra_bits)
+}
+
+fn Inflater.stored_size(edit self) -> Int {
+  @position = @position.round_up(8)
+  size = @unsigned(16)
+  if @unsigned(16) != 0xffff - size { fail Damaged {} }
+  size
+}
+
+// Copies what the buffers allow of the bytes that a stored block has `left`, and returns how many.
+fn Inflater.copy_stored(edit self, left: Int) -> Int {
+  start = @position / 8
+  if start >= @filled { fail Damaged {} }
+
+  count = min(left, min(@filled - start, output_size - @written))
+  @output[@written..@written + count].copy_from(@input[start..start + count])
+  @position += 8 * count
+  @written += count
+  count
+}
+
+// A block's code for bytes and lengths, its code for distances, and their tables.
+type Block { symbols: Code, distances: Code, steps: [u32; huffman.table_size], ranges: [u32; 256] }
+
+fn Block.new(symbol_lengths: [u8], distance_lengths: [u8]) -> Block {
+  (symbols, distances) = (Code(symbol_lengths), Code(distance_lengths))
+  Block { steps: symbols.steps(), ranges: distances.distance_ranges(), symbols, distances }
+}
+
+const fixed_lengths: List<u8> =
+  List.filled(144, u8(8)) + List.filled(112, u8(9)) + List.filled(24, u8(7)) + List.filled(8, u8(8))
 
 const length_order = [16, 17, 18, 0, 8, 7, 9, 6, 10, 5, 11, 4, 12, 3, 13, 2, 14, 1, 15]
 
-// Reads a block's code for bytes and lengths, and its code for distances.
-fn read_codes(edit bits: Reader) -> (Code, Code) {
-  symbol_count = bits.unsigned(5) + 257
-  total = symbol_count + bits.unsigned(5) + 1
-  var length_lengths = [0; 19]
-  for symbol in length_order[..bits.unsigned(4) + 4] { length_lengths[symbol] = bits.unsigned(3) }
+fn Inflater.read_codes(edit self, kind: Int) -> Block {
+  if kind == 1 { return Block(fixed_lengths, [5; 32]) }
+  if kind != 2 { fail Damaged {} }
+
+  symbol_count = @unsigned(5) + 257
+  total = symbol_count + @unsigned(5) + 1
+  var length_lengths = [u8(0); 19]
+  for symbol in length_order[..@unsigned(4) + 4] { length_lengths[symbol] = u8(@unsigned(3)) }
 
   length_code = Code(length_lengths)
-  var lengths = List<Int>()
+  var lengths = List<u8>()
   while lengths.size < total {
-    match length_code.read(edit bits) {
+    match @symbol(length_code) {
       16 => {
         previous = lengths.last() else fail Damaged {}
-        lengths.grow_by(bits.unsigned(2) + 3, previous)
+        lengths.grow_by(@unsigned(2) + 3, previous)
       }
-      17 => lengths.grow_by(bits.unsigned(3) + 3, 0)
-      18 => lengths.grow_by(bits.unsigned(7) + 11, 0)
-      length => lengths.push(length)
+      17 => lengths.grow_by(@unsigned(3) + 3, 0)
+      18 => lengths.grow_by(@unsigned(7) + 11, 0)
+      length => lengths.push(u8(length))
     }
   }
 
   if lengths.size > total { fail Damaged {} }
-  (Code(lengths[..symbol_count]), Code(lengths[symbol_count..]))
+  Block(lengths[..symbol_count], lengths[symbol_count..])
 }
 
 const end_of_block = 256
 
-fn read_coded(
-  edit bits: Reader,
-  edit out: List<u8>,
-  max_size: Int,
-  symbols: Code,
-  distances: Code,
-) {
-  while out.size <= max_size {
-    symbol = symbols.read(edit bits)
+// Returns true at the block's end, and false if a buffer needs attention first.
+simd fn Inflater.read_coded(edit self, block: Block) -> Bool {
+  last_start = if @has_ended { @filled } else { @filled - 16 }
+  while @position / 8 <= last_start and @written < output_end {
+    (@position, @written) =
+      take_steps(block, @input[..@filled], @position, edit @output[..output_end], @written)
+    symbol = @symbol(block.symbols)
+    if symbol == end_of_block { return true }
+    if symbol > 285 { fail Damaged {} }
     if symbol < end_of_block {
-      out.push(u8(symbol))
+      @output[@written] = u8(symbol)
+      @written += 1
       continue
     }
 
-    if symbol == end_of_block { return }
-    if symbol > 285 { fail Damaged {} }
-    length = if symbol == 285 { 258 } else { 3 + read_range(edit bits, symbol - 257, 4) }
-
-    distance_symbol = distances.read(edit bits)
-    if distance_symbol > 29 { fail Damaged {} }
-    distance = 1 + read_range(edit bits, distance_symbol, 2)
-    if distance > out.size { fail Damaged {} }
-    for _ in 0..length { out.push(out[out.size - distance]) }
+    length = if symbol == 285 { 258 } else { 3 + @in_range(symbol - 257, 4) }
+    distance_symbol = @symbol(block.distances)
+    if distance_symbol >= huffman.distance_symbols { fail Damaged {} }
+    distance = 1 + @in_range(distance_symbol, 2)
+    if distance > @written { fail Damaged {} }
+    repeat(edit @output, @written, distance, length)
+    @written += length
   }
 
-  fail Damaged {}
+  false
 }
 
-// Lengths and distances are coded as a range and then a place in it. The ranges come in groups, and
-// after the first two groups, each group's ranges are twice as wide as the last one's.
-inline fn read_range(edit bits: Reader, range: Int, group_size: Int) -> Int {
-  if range < 2 * group_size { return range }
-  extra_bits = range / group_size - 1
-  ((group_size + range % group_size) << extra_bits) + bits.unsigned(extra_bits)
+// Copies a match, and may spoil a few bytes after it. A close one doubles until vectors can go on.
+inline fn repeat(edit output: [u8], at: Int, distance: Int, length: Int) {
+  var done = 0, period = distance
+  while done < length {
+    output.copy16(at + done - period, at + done)
+    done += min(period, 16)
+    if period < 16 { period *= 2 }
+  }
+}
+
+// Decodes steps until something unusual comes, or a buffer runs low, and returns the new position
+// and count. In a noisy picture, nothing could predict whether a match is next. So every step has
+// one, which may be empty.
+inline fn take_steps(
+  block: Block,
+  input: [u8],
+  position: Int,
+  edit output: [u8],
+  written: Int,
+) -> (Int, Int) {
+  if position / 8 + 32 > input.size { return (position, written) }
+
+  // `bits` holds `count` bits from before `next`, and is topped up to at least 56 in each step.
+  var bits = input.load_le64(position / 8) >> (position % 8), next: Size = position / 8 + 7
+  var count = u64(56 - position % 8), at: Size = written
+  var step = block.steps[Int(bits % huffman.table_size)]
+  while next + 24 <= input.size and at + 20 <= output.size {
+    bits |= input.load_le64(next) <<% Int(count % 64)
+    next += Int((~count % 64) / 8)
+    count |= 56
+
+    length = Int((step >> 8) % 256)
+    match_mask = u32.wrap((0 - length) >> 8)
+    rest = bits >> Int(step % 64)
+    range = block.ranges[Int(rest % 256)] & match_mask
+    place = (rest & ((u64(1) << Int(range % 64)) - 1)) >> Int((range >> 8) % 64)
+    distance = Int(range >> 16) + Int(u16.wrap(place))
+    to = at + Int((step >> 6) % 4)
+    if length > 16 or length > distance or distance > to { break }
+
+    output.store_le16(at, u16(step >> 16))
+    output.copy16((to - distance) & Int(match_mask), to)
+    at = to + length
+    count = count -% step -% range
+    bits = rest >> Int(range % 64)
+    step = block.steps[Int(bits % huffman.table_size)]
+  }
+
+  (8 * next - Int(count % 64), at)
 }
 
 // Wraps bytes in a stream without compressing them, since a camera's noise hardly compresses.
@@ -161,17 +288,54 @@ pub fn store(bytes: [u8]) -> List<u8> {
   stream
 }
 
-fn adler32(bytes: [u8]) -> u32 {
-  var low = 1, high = 0
-  for chunk in bytes.chunks(4096) {
-    for byte in chunk {
+const adler_modulus = 65_521
+const lanes = 64
+
+// Each lane sums every 64th byte. Over this many rows, the sum of its sums fits in 32 bits.
+const adler_rows = 4096
+
+// `before` is the checksum of the bytes that came earlier.
+simd fn adler32(bytes: [u8], before: u32 = 1) -> u32 {
+  var low = Int(before % 65_536), high = Int(before >> 16)
+  for chunk in bytes.chunks(adler_rows * lanes) {
+    rows = chunk.size / lanes
+    var sums = [u32(0); lanes], earlier = [u32(0); lanes]
+    for row in 0..rows {
+      run = chunk[row * lanes..][..lanes]
+      for k in 0..lanes { earlier[k] = earlier[k] +% sums[k] }
+      for k in 0..lanes { sums[k] = sums[k] +% u32(run[k]) }
+    }
+
+    high += low * rows * lanes
+    for k in 0..lanes {
+      low += sums[k]
+      high += lanes * Int(earlier[k]) + (lanes - k) * Int(sums[k])
+    }
+
+    for byte in chunk[rows * lanes..] {
       low += byte
       high += low
     }
 
-    low %= 65_521
-    high %= 65_521
+    (low, high) = (low % adler_modulus, high % adler_modulus)
   }
 
   u32((high << 16) | low)
+}
+
+// Returns all of a stream's contents. They grow as they're decoded, so a false size can't reserve
+// memory.
+pub fn decompress(stream: [u8], size: Int) -> List<u8> fails Damaged {
+  var rest = stream, contents = List<u8>()
+  inflate(
+    size,
+    (edit buffer) => {
+      count = min(rest.size, buffer.size)
+      buffer[..count].copy_from(rest[..count])
+      rest = rest[count..]
+      count
+    },
+    piece => contents.extend(piece),
+  )
+  contents
 }

@@ -1,4 +1,7 @@
 import codec
+import random
+import cursor/low_bits { Writer }
+import ./plain/zlib as plain_zlib
 
 // These streams were made by the zlib library.
 const stored = "7801010400fbff63656c6c040301a1"
@@ -36,4 +39,72 @@ expect adler32("Wikipedia") == 0x11e60398
 test "stored bytes read back, across the ends of blocks" {
   bytes = List.filled_by(each(0, 1, 65_535, 65_536, 140_000), i => u8(i % 251))
   expect decompress(store(bytes), bytes.size) == bytes
+}
+
+// Writes a symbol of the fixed code, whose highest bit comes first.
+fn put_code(edit bits: Writer, code: Int, length: Int) {
+  bits.put(Int(u16(code).reverse_bits() >> (16 - length)), length)
+}
+
+// A stream in the fixed code, with matches of every length and distance, and what it holds.
+fn drawn_stream(seed: Int, size: Int) -> (List<u8>, List<u8>) {
+  var rng = random.new(seed), bits = Writer.append_to([0x78, 0x01]), contents = List<u8>()
+  bits.put(3, 3)
+  while contents.size < size {
+    length_ranges = if rng.chance(0.9) { 8 } else { 28 }
+    (length_range, distance_range) = (rng.below(length_ranges), rng.below(30))
+    (least_length, length_bits) = huffman.range(length_range, 4)
+    (least_distance, distance_bits) = huffman.range(distance_range, 2)
+    (longer, farther) = (rng.below(1 << length_bits), rng.below(1 << distance_bits))
+    distance = 1 + least_distance + farther
+    if rng.chance(0.6) or distance > contents.size {
+      byte = rng.below(256)
+      if byte < 144 {
+        put_code(edit bits, 48 + byte, 8)
+      } else {
+        put_code(edit bits, 256 + byte, 9)
+      }
+
+      contents.push(u8(byte))
+      continue
+    }
+
+    if length_range < 23 {
+      put_code(edit bits, 1 + length_range, 7)
+    } else {
+      put_code(edit bits, 169 + length_range, 8)
+    }
+
+    bits.put(longer, length_bits)
+    put_code(edit bits, distance_range, 5)
+    bits.put(farther, distance_bits)
+    for _ in 0..3 + least_length + longer { contents.push(contents[contents.size - distance]) }
+  }
+
+  put_code(edit bits, 0, 7)
+  (concat([bits.finish(), adler32(contents).be_bytes()]), contents)
+}
+
+test "matches of every kind are read, across the ends of the buffers" (seed: u32) {
+  (stream, contents) = drawn_stream(seed, each(300, 5 * piece_size))
+  expect decompress(stream, contents.size) == contents
+  expect plain_zlib.decompress(stream, contents.size) == contents
+}
+
+// The zlib library packed this from noise of several strengths, so that some codes are very long.
+const noisy: [u8] = embed "../test/noise.zlib"
+const noisy_size = 12_000
+
+test "a damaged stream is read or refused just as by the plain code" (changes: [(u16, u8)]) {
+  var stream = copy noisy
+  expect decompress(stream, noisy_size).size == noisy_size
+  for (at, byte) in changes.first_items(2) { stream[Int(at) % stream.size] = byte }
+  fast: List<u8>? = decompress(stream, noisy_size) catch _ { none }
+  plain: List<u8>? = plain_zlib.decompress(stream, noisy_size) catch _ { none }
+  expect fast == plain
+}
+
+test "the checksum's sums don't overflow" {
+  bytes = List.filled(2 * adler_rows * lanes + 77, u8(255))
+  expect store(bytes) == plain_zlib.store(bytes)
 }
