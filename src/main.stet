@@ -121,7 +121,38 @@ fn find_clash(options: Options) -> Text? {
   none
 }
 
+// Decodes a PNG as it's read. Returns none if it's something else, or can't be read that way.
+fn stream_png(path: Path) -> Picture? fails picture.Problem {
+  {
+    stat = try io.stat(path)
+    if stat.kind is not :file { return none }
+
+    file = io.open(path)
+    if not png.has_signature(try file.read_exact(0, png.signature.size)) { return none }
+
+    // The file's own failure is the better reason, if it's changing.
+    outcome = file.fail_if_changed(() => {
+      Decoded.picture(
+        png.read(stat.size, (at, edit into) => file.read_at(at, edit into))
+      ) catch picture.Problem(problem) {
+        Decoded.refused(problem)
+      }
+    })
+
+    match take outcome {
+      :picture(source) => source
+      :refused(problem) => fail problem
+    }
+  } catch io.Error(_) {
+    none
+  }
+}
+
+type Decoded = picture(Picture) | refused(picture.Problem)
+
 fn read_picture(file: cli.File) -> Picture {
+  if stream_png(file.path()) is some(source) { return source }
+
   contents = io.read(file.path())
   if png.has_signature(contents) { png.decode(contents) } else { netpbm.decode(contents) }
 }

@@ -22,3 +22,20 @@ pub fn to_gray(value: Int, max_value: Int) -> u8 {
 
   u8((255 * value + max_value / 2) / max_value)
 }
+
+// Sets each gray to the mean of a red, a green and a blue byte, as `to_gray` rounds it.
+pub simd fn mean_of_colors(colors: [u8], edit grays: [u8]) {
+  require colors.size >= 3 * grays.size
+
+  for x in 0..grays.size {
+    sum = u16(colors[3 * x]) + u16(colors[3 * x + 1]) + u16(colors[3 * x + 2])
+    grays[x] = u8((sum + 1) / 3)
+  }
+}
+
+test "the mean of three bytes is rounded like any other value" {
+  colors = List.filled_by(3 * 766, at => u8((at / 3 + at % 3) / 3))
+  var grays = List.filled(766, u8(0))
+  mean_of_colors(colors, edit grays)
+  expect grays == List.filled_by(766, sum => to_gray(sum, 765))
+}

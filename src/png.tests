@@ -1,3 +1,6 @@
+import random
+import ./plain/png as plain_png
+
 // One pattern, saved in several of PNG's ways by another encoder. Its rows use every filter. In
 // some, the white is made by transparency.
 const samples = embed "../test/pictures/"
@@ -55,4 +58,69 @@ test "a huge size is refused without reserving room for it" {
 test "a picture that's written reads back" {
   grays = List.filled_by(256, i => [u8(i); 3])
   expect decode(encode(11, 10, pattern().pixels, grays)) == pattern()
+}
+
+test "the guess and the blend are the plain ones, for any bytes" (a: u8, b: u8, c: u8) {
+  near = Int(b) + Int(c) % 9 - 4
+  for corner in [Int(c), near.clamp(0, 255), (2 * Int(a) + b) / 3, (Int(a) + 2 * Int(b)) / 3] {
+    expect Int(paeth(i16(a), i16(b), i16(corner))) == plain_png.paeth(a, b, corner)
+  }
+
+  expect over_white(a, b) == plain_png.over_white(a, b)
+}
+
+// A PNG of any kind whose rows are random bytes. Its chunks are cut anywhere and come in any order.
+fn drawn_png(edit rng: random.Rng, width: Side, height: Side) -> List<u8> {
+  color_type = ColorType.all[rng.below(5)]
+  depth = [1, 2, 4, 8, 8, 8, 16][rng.below(7)].clamp(color_type.min_depth, color_type.max_depth)
+  header = Header { width, height, depth, color_type, is_interlaced: rng.chance(0.3) }
+  var rows = List<u8>()
+  for pass in passes_of(header) {
+    for _ in 0..pass.height {
+      rows.push(u8(rng.below(if rng.chance(0.002) { 256 } else { 5 })))
+      rows.append(rng.bytes(header.row_bytes(pass.width)))
+    }
+  }
+
+  stream = zlib.store(rows)
+  var chunks: List<(Text, List<u8>)> =
+    stream.chunks(1 + rng.below(stream.size)).map(piece => ("IDAT", copy piece))
+  for (name, chance, size) in [("PLTE", 0.9, 768), ("tRNS", 0.3, 6), ("tEXt", 0.3, 9)] {
+    place = if rng.chance(0.7) { 0 } else { rng.below(chunks.size + 1) }
+    if rng.chance(chance) {
+      chunks.insert(place, (name, rng.bytes(size).map(byte => byte & 0xc1)))
+    }
+  }
+
+  var file = copy signature[..]
+  format: [u8; 5] = [u8(depth), color_type.code, 0, 0, u8(Int(header.is_interlaced))]
+  add_chunk(edit file, "IHDR", concat([u32(width).be_bytes(), u32(height).be_bytes(), format]))
+  for (name, body) in chunks { add_chunk(edit file, name, body) }
+  add_chunk(edit file, "IEND", [])
+  file
+}
+
+fn expect_plain_outcome(file: [u8]) {
+  plain = plain_png.decode(file) catch problem {
+    _ = decode(file) catch found {
+      expect found == problem
+      return
+    }
+
+    panic("only the plain reader refused it")
+  }
+
+  expect decode(file) == plain
+}
+
+test "any PNG, whole or damaged, gets the plain reader's grays or reason" (seed: u32) {
+  var rng = random.new(seed)
+  for size in [3, 9, 20, 40, 300] {
+    var file = drawn_png(edit rng, 1 + rng.below(size), 1 + rng.below(size))
+    expect_plain_outcome(file)
+    expect_plain_outcome(file[..rng.below(file.size)])
+    at = rng.below(file.size)
+    file[at] ^= 4
+    expect_plain_outcome(file)
+  }
 }

@@ -1,7 +1,7 @@
 // The compression inside a PNG: zlib (RFC 1950) around DEFLATE (RFC 1951).
 import ./huffman { Code }
 
-pub type Damaged {}
+pub data Damaged {}
 
 // A match reaches at most this far back.
 const history = 32 * 1024

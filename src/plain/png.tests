@@ -137,7 +137,7 @@ inline fn add_guesses(edit row: [u8], above: [u8], step: Int, guess: fn(Int, Int
   }
 }
 
-fn paeth(left: Int, up: Int, corner: Int) -> Int {
+pub fn paeth(left: Int, up: Int, corner: Int) -> Int {
   estimate = left + up - corner
   nearer = if (estimate - left).abs() <= (estimate - up).abs() { left } else { up }
   if (estimate - nearer).abs() <= (estimate - corner).abs() { nearer } else { corner }
@@ -180,7 +180,7 @@ inline fn sample(row: [u8], index: Int, depth: Int) -> Int {
   }
 }
 
-fn over_white(gray: u8, opacity: u8) -> u8 {
+pub fn over_white(gray: u8, opacity: u8) -> u8 {
   255 - picture.to_gray(Int(255 - gray) * opacity, 255 * 255)
 }
 
