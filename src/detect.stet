@@ -9,8 +9,8 @@ import ./geometry { Circle, Point, fit_circle }
 import ./lines { Line }
 import ./outline { Levels, Ray, Tracer, blur_reach, ray_count, ways }
 import ./peaks
-import ./picture { Picture }
-import ./plane { Plane, Tone }
+import ./picture { Picture, Tone }
+import ./plane { Plane }
 import ./rims { Rim }
 import ./spot { Shape, Spot }
 
@@ -68,7 +68,7 @@ pub fn find(source: Picture, criteria: Criteria) -> Findings {
   outlined = Circles.of(whole_rims.map(round => round.circle))
 
   // A clump is larger than a cell, so the search goes on to twice the largest cell's size.
-  candidates = peaks.find(smooth, criteria.max_diameter, criteria.min_contrast)
+  candidates = peaks.find(source, criteria.tone, criteria.max_diameter, criteria.min_contrast)
   var verdicts = parallel.map(candidates, peak => {
     verdict = judge(smooth, peak, criteria)
     if is_from_rim(smooth, peak, verdict, outlined, criteria) { Verdict.nothing } else { verdict }

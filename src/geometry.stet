@@ -4,6 +4,24 @@ import math { tau }
 pub data Point { x: F64, y: F64 }
 pub data Circle { center: Point, radius: F64 }
 
+// Whole pixels, from `left` up to `right` and from `top` up to `bottom`.
+pub data Area { left: Int, top: Int, right: Int, bottom: Int }
+
+pub fn Area.width(self) -> Int { @right - @left }
+pub fn Area.height(self) -> Int { @bottom - @top }
+pub fn Area.size(self) -> Int { @width() * @height() }
+pub fn Area.has(self, x: Int, y: Int) -> Bool { @left <= x < @right and @top <= y < @bottom }
+
+// The area's even columns and rows, in a plane of half the size.
+pub fn Area.halved(self) -> Area {
+  Area {
+    left: @left.ceil_div(2),
+    top: @top.ceil_div(2),
+    right: @right.ceil_div(2),
+    bottom: @bottom.ceil_div(2),
+  }
+}
+
 // Returns the direction, of length 1, that's a share of a full turn from the x axis.
 pub fn direction(turns: F64) -> Point { Point { x: (tau * turns).cos(), y: (tau * turns).sin() } }
 

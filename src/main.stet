@@ -11,8 +11,7 @@ import ./detect { Criteria }
 import ./grid { Axis, Grid }
 import ./marks
 import ./netpbm
-import ./picture { Picture }
-import ./plane { Tone }
+import ./picture { Picture, Tone }
 import ./png
 import ./sheet { Sheet }
 import ./sizes { MicronsPerPixel, Unit }

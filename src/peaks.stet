@@ -2,10 +2,15 @@
 //
 // The blur doubles over each octave, in three steps, and then the picture is halved. A cell's peak
 // is in the difference whose blur is about 0.7 of its radius.
+//
+// No blur is ever held whole. Each tile of an octave is blurred a few rows at a time, and searched
+// while those are in the cache.
+import masks
 import parallel
 import ./circles { Circles }
-import ./geometry { Circle, Point }
-import ./plane { Plane }
+import ./geometry { Area, Circle, Point }
+import ./picture { Picture, Side, Tone }
+import ./strip { Scratch, Strip, batch, gaussian, lanes }
 
 // How blurred each octave's first plane is, in that octave's pixels.
 pub const base_blur = 1.0
@@ -20,145 +25,302 @@ const least_response = 0.07
 // only beats by this factor.
 const seam_slack: F32 = 1.08
 
-const block = 32
-
-// Returns the places to look for cells, each accurate to a step of its octave. The smallest have a
-// radius of 2 pixels. `base` has to be blurred by `base_blur` already.
-pub fn find(base: Plane, max_radius: F64, min_contrast: F64) -> List<Circle> {
-  threshold = F32(least_response * min_contrast)
-  var found = Found {}, pixel_size = 2.0
-  var next = search_octave(base, 1.0, threshold, edit found)
-  while pixel_size * radius_at(1) <= max_radius and max(next.width, next.height) > 1 {
-    next = search_octave(next, pixel_size, threshold, edit found)
-    pixel_size *= 2.0
-  }
-
-  // Most near misses are parts of a spot whose peak a later octave did find.
-  sure = Circles.of(found.peaks.filter(peak => peak.radius > radius_at(steps_per_octave)))
-  missed = parallel.filter(found.near_misses, miss => {
-    not sure.around(miss.center, 0.0).any(peak => miss.radius <= peak.radius < 3.5 * miss.radius)
-  })
-
-  found.peaks + missed
-}
-
-// A near miss is only a peak by `seam_slack`.
-type Found { peaks: List<Circle> = [], near_misses: List<Circle> = [] }
-
 fn blur_at(level: F64) -> F64 { base_blur * (level / F64(steps_per_octave)).exp2() }
 
 // The radius of the disc that gives the strongest difference between this level and the next.
 fn radius_at(level: Int) -> F64 { 2.0.sqrt() * blur_at(F64(level) + 0.5) }
 
-// Blurs a level's plane by just enough to make the next level's.
-fn next_level(blurred: Plane, level: Int) -> Plane {
-  blurred.blurred((blur_at(F64(level + 1)).powi(2) - blur_at(F64(level)).powi(2)).sqrt())
+// Blurs the level before by just enough to make this one.
+fn weights_for<n>(level: Int) -> [F32; n] {
+  gaussian<n>((blur_at(F64(level)).powi(2) - blur_at(F64(level - 1)).powi(2)).sqrt())
 }
 
-// Moves `blurred` on from `level` to the next, and returns the difference between the two.
-fn advance(edit blurred: Plane, level: Int) -> Plane {
-  next = next_level(blurred, level)
-  var difference = replace(edit blurred, next)
-  difference.subtract(blurred)
-  difference
-}
+pub const base_weights = gaussian<5>(base_blur)
+const weights_1 = weights_for<4>(1)
+const weights_2 = weights_for<5>(2)
+const weights_3 = weights_for<6>(3)
+const weights_4 = weights_for<7>(4)
+const weights_5 = weights_for<8>(5)
+const weights_6 = weights_for<10>(6)
 
-// Adds the octave's peaks to `found`, and returns the next octave's first plane. This searches one
-// level into the next octave, since otherwise each could leave a peak between them to the other.
-fn search_octave(base: Plane, pixel_size: F64, threshold: F32, edit found: Found) -> Plane {
-  var blurred = next_level(base, 0), finer = copy base
-  finer.subtract(blurred)
-  var middle = advance(edit blurred, 1), next_base: Plane? = none
-  for level in 1..=steps_per_octave + 1 {
-    coarser = advance(edit blurred, level + 1)
-    if level + 2 == steps_per_octave { next_base = blurred.halved() }
-    slack = if level == steps_per_octave + 1 { seam_slack } else { F32(1) }
-    rows = parallel.filled_by(
-      base.height,
-      y => peaks_in_row(finer, middle, coarser, y, threshold, slack),
-    )
-    for y, columns in rows {
-      for x in columns {
-        edit list = if is_highest(middle.at(x, y), coarser, x, y) {
-          found.peaks
-        } else {
-          found.near_misses
-        }
+// An octave is searched one level into the next, since otherwise each could leave a peak between
+// them to the other.
+const last_level = steps_per_octave + 1
 
-        list.push(Circle {
-          center: Point { x: F64(x) * pixel_size + 0.5, y: F64(y) * pixel_size + 0.5 },
-          radius: radius_at(level) * pixel_size,
-        })
-      }
-    }
+// How far from a pixel each level is needed, to tell if there's a peak: the reach of all the later
+// blurs, and one more for the pixel's neighbors. The picture itself is needed 4 pixels farther.
+const leads = [35, 32, 28, 23, 17, 10, 1]
+const margin = 40
 
-    finer = replace(edit middle, coarser)
+const tile_width = strip.max_stride - 2 * margin
+const band_height = 1024
+
+// Returns the places to look for cells, each accurate to a step of its octave. The smallest have a
+// radius of 2 pixels.
+pub fn find(source: Picture, tone: Tone, max_radius: F64, min_contrast: F64) -> List<Circle> {
+  var octaves: List<Octave> = [Octave { width: source.width, height: source.height }]
+  loop {
+    next = octaves[octaves.size - 1].halved()
+    if next.pixel_size * radius_at(1) > max_radius or max(next.width, next.height) == 1 { break }
+    octaves.push(next)
   }
 
-  next_base else panic("an octave passes through twice its first blur")
+  // Each octave keeps up with the one before, so that little of its first plane is held at once.
+  search = Search { source, tone, threshold: F32(least_response * min_contrast) }
+  while octaves[0].searched < source.height {
+    var pieces = List<Piece>(), known = min(octaves[0].searched + band_height, source.height)
+    for edit octave in octaves {
+      octave.pieces.append(pieces)
+      pieces = octave.search_up_to(known, search)
+      known = octave.searched.ceil_div(2)
+    }
+  }
+
+  peaks = octaves.flat_map(octave => octave.circles(octave.peaks))
+  near_misses = octaves.flat_map(octave => octave.circles(octave.near_misses))
+
+  // Most near misses are parts of a spot whose peak a later octave did find.
+  sure = Circles.of(peaks.filter(peak => peak.radius > radius_at(steps_per_octave)))
+  missed = parallel.filter(near_misses, miss => {
+    not sure.around(miss.center, 0.0).any(peak => miss.radius <= peak.radius < 3.5 * miss.radius)
+  })
+
+  peaks + missed
 }
 
-// Returns the columns where `middle` reaches the threshold, and none of its 26 neighbors is higher.
-// Those in `coarser` may be `slack` times as high.
-fn peaks_in_row(
-  finer: Plane,
-  middle: Plane,
-  coarser: Plane,
-  y: Int,
-  threshold: F32,
-  slack: F32 = 1.0,
-) -> List<Int> {
-  row = middle.row(y)
-  summits(middle.nearest_row(y - 1), row, middle.nearest_row(y + 1), threshold).filter(x => {
-    // Of a level run, as along a perfect line, only the first pixel counts.
-    is_tied = (x > 0 and row[x - 1] == row[x]) or (y > 0 and middle.at(x, y - 1) == row[x])
-    not is_tied
-      and is_highest(row[x], middle, x, y)
-      and is_highest(row[x], finer, x, y)
-      and is_highest(slack * row[x], coarser, x, y)
+type Search { source: read Picture, tone: Tone, threshold: F32 }
+
+type Peak { level: u8, x: u32, y: u32 }
+
+// The rows above `searched` are done. `pieces` has what's still needed of the first plane, unless
+// that's the picture. A near miss is only a peak by `seam_slack`.
+type Octave {
+  width: Side,
+  height: Side,
+  pixel_size: F64 = 1.0,
+  searched: Int = 0,
+  pieces: List<Piece> = [],
+  peaks: List<Peak> = [],
+  near_misses: List<Peak> = [],
+}
+
+fn Octave.halved(self) -> Octave {
+  Octave { width: @width.ceil_div(2), height: @height.ceil_div(2), pixel_size: 2.0 * @pixel_size }
+}
+
+// The peaks' circles, from the finest level up, and then in reading order.
+fn Octave.circles(self, found: [Peak]) -> List<Circle> {
+  radii = List.filled_by(last_level + 1, level => radius_at(level) * @pixel_size)
+  var sorted = copy found
+  sorted.sort_by_int(peak => (Int(peak.level) * @height + peak.y) * @width + peak.x)
+  sorted.map(peak => Circle {
+    center: Point { x: F64(peak.x) * @pixel_size + 0.5, y: F64(peak.y) * @pixel_size + 0.5 },
+    radius: radii[peak.level],
   })
 }
 
-fn is_highest(value: F32, around: Plane, x: Int, y: Int) -> Bool {
-  for down in -1..=1 {
-    for across in -1..=1 {
-      if around.at(x + across, y + down) > value { return false }
-    }
+// Searches as far down as it can with this many rows. Returns what that gives of the next octave.
+fn Octave.search_up_to(edit self, known: Int, search: Search) -> List<Piece> {
+  bottom = if known == @height { known } else { (known - leads[0]) / 2 * 2 }
+  if bottom <= @searched { return [] }
+
+  width = @width.ceil_div(@width.ceil_div(tile_width)).round_up(2)
+  tiles = parallel.filled_by(@width.ceil_div(width), at => {
+    area = Area { left: at * width, right: min((at + 1) * width, @width), top: @searched, bottom }
+    search.tile(self, area)
+  })
+
+  @searched = bottom
+  for edit piece in @pieces { piece.drop_above(bottom - leads[0]) }
+  @pieces.retain(piece => not piece.values.is_empty())
+  var pieces = List<Piece>()
+  for tile in take tiles {
+    @peaks.extend(tile.peaks)
+    @near_misses.extend(tile.near_misses)
+    pieces.push(take tile.halved)
   }
 
-  true
+  pieces
 }
 
-// Rules out nearly all of a row, a block at a time. Returns the columns that reach the threshold
-// and their four nearest neighbors, along with the columns at either end that don't fill a block.
-simd fn summits(above: [F32], row: [F32], below: [F32], threshold: F32) -> List<Int> {
-  require above.size == row.size, below.size == row.size, row.size > 0
+// Part of an octave's first plane, in reading order.
+type Piece { area: Area, values: List<F32> }
 
-  var columns = List<Int>(), start: Size = 1
-  if row[0] >= threshold { columns.push(0) }
-  while start + block < row.size {
-    var mask: u32 = 0
-    for k in 0..block {
-      x = start + k
-      is_summit = (row[x] >= threshold)
-        & (row[x] >= row[x - 1])
-        & (row[x] >= row[x + 1])
-        & (row[x] >= above[x])
-        & (row[x] >= below[x])
-      mask |= if is_summit { u32(1) << k } else { 0 }
+fn Piece.drop_above(edit self, y: Int) {
+  top = y.clamp(@area.top, @area.bottom)
+  @values = copy @values[(top - @area.top) * @area.width()..]
+  @area.top = top
+}
+
+// Copies what the piece has of a row, whose first value is in the column `left`.
+fn Piece.copy_row(self, y: Int, left: Int, edit row: [F32]) {
+  (first, end) = (max(left, @area.left), min(left + row.size, @area.right))
+  if first >= end or y < @area.top or y >= @area.bottom { return }
+
+  start = (y - @area.top) * @area.width() - @area.left
+  row[first - left..end - left].copy_from(@values[start + first..start + end])
+}
+
+// `halved` has every second pixel of every second row, at twice the first blur.
+type Tile { area: Area, halved: Piece, peaks: List<Peak> = [], near_misses: List<Peak> = [] }
+
+fn Search.tile(self, octave: Octave, area: Area) -> Tile {
+  blank = Strip(area.left - margin, area.right + margin, octave.width, octave.height)
+  var tile = Tile { area, halved: Piece { area: area.halved(), values: [] } }
+  tile.halved.values.reserve_exact(tile.halved.area.size())
+  var levels = List.filled(last_level + 2, blank)
+  var sharp = copy blank
+  var scratch = Scratch(blank.stride)
+
+  // Each level stays `leads` ahead of `y`, and begins as far above the tile.
+  for y in area.top - 2 * margin..area.bottom by batch {
+    if octave.pixel_size == 1.0 { sharp.add_grays(@source, @tone, y + leads[0] + 4) }
+    for level in 0..levels.size {
+      top = y + leads[level]
+      if top + batch <= max(area.top - leads[level], 0) or top >= octave.height { continue }
+
+      if level > 0 {
+        add_level(levels[level - 1], level, top, edit levels[level], edit scratch)
+      } else if octave.pixel_size == 1.0 {
+        levels[0].add_blurred<5, 16>(sharp, base_weights, top, edit scratch)
+      } else {
+        for row in top..top + batch {
+          levels[0].add_row(row, (edit values) => {
+            for piece in octave.pieces { piece.copy_row(row, max(blank.left, 0), edit values) }
+          })
+        }
+      }
     }
 
-    while mask != 0 {
-      columns.push(start + mask.trailing_zeros())
-      mask &= mask - 1
+    tile.add_halved(levels[steps_per_octave], y + leads[steps_per_octave])
+    for level in 1..=last_level {
+      tile.search(levels, level, y + leads[level + 2] - 1, @threshold)
+    }
+  }
+
+  tile
+}
+
+fn add_level(finer: Strip, level: Int, top: Int, edit blurred: Strip, edit scratch: Scratch) {
+  match level {
+    1 => blurred.add_blurred<4, 14>(finer, weights_1, top, edit scratch)
+    2 => blurred.add_blurred<5, 16>(finer, weights_2, top, edit scratch)
+    3 => blurred.add_blurred<6, 18>(finer, weights_3, top, edit scratch)
+    4 => blurred.add_blurred<7, 20>(finer, weights_4, top, edit scratch)
+    else => blurred.add_blurred<8, 22>(finer, weights_5, top, edit scratch)
+  }
+}
+
+simd fn Tile.add_halved(edit self, blurred: Strip, top: Int) {
+  for y in max(top, @area.top).round_up(2)..min(top + batch, @area.bottom) by 2 {
+    row = blurred.row(y)[margin..][..2 * @halved.area.width()]
+    for x in 0..row.size / 2 { @halved.values.push(row[2 * x]) }
+  }
+}
+
+inline fn higher(one: F32, other: F32) -> F32 {
+  if one > other { one } else { other }
+}
+
+// Searches a batch of rows in the difference between `level` and the next. Vectors rule out all but
+// the pixels that reach the threshold, their neighbors in that difference, and the finer one's.
+simd fn Tile.search(edit self, levels: [Strip], level: Int, top: Int, threshold: F32) {
+  if top + batch <= @area.top or top >= @area.bottom { return }
+
+  (finer, upper, lower) = (levels[level - 1], levels[level], levels[level + 1])
+  var starts = [u16(0); batch + 2]
+  for at in 0..batch + 2 { starts[at] = u16(upper.start(top - 1 + at)) }
+  uppers = upper.values[..]
+  (finers, lowers) = (finer.values[..uppers.size], lower.values[..uppers.size])
+  for block in margin / lanes..(margin + @area.width()).ceil_div(lanes) {
+    var middles = [[F32(0); lanes]; batch + 2], highest = [-F32.infinity(); lanes]
+    for at in 0..batch + 2 {
+      start = Int(starts[at]) + block * lanes
+      (high, low) = (uppers[start..][..lanes], lowers[start..][..lanes])
+      for k in 0..lanes { middles[at][k] = high[k] - low[k] }
+      for k in 0..lanes { highest[k] = higher(highest[k], middles[at][k]) }
     }
 
-    start += block
+    if masks.bitmask_x16(k => highest[k] >= threshold) == 0 { continue }
+
+    var widest = [[F32(0); lanes]; batch + 2], found = [u16(0); batch], any_found: u16 = 0
+    for at in 0..batch + 2 {
+      start = Int(starts[at]) + block * lanes - 1
+      (high, low) = (uppers[start..][..lanes + 2], lowers[start..][..lanes + 2])
+      for k in 0..lanes {
+        widest[at][k] = higher(middles[at][k], higher(high[k] - low[k], high[k + 2] - low[k + 2]))
+      }
+    }
+
+    for at in 0..batch {
+      start = Int(starts[at + 1]) + block * lanes
+      (high, low) = (finers[start..][..lanes], uppers[start..][..lanes])
+      summits = masks.bitmask_x16(k => {
+        around = higher(higher(widest[at][k], widest[at + 1][k]), widest[at + 2][k])
+        middles[at + 1][k] >= higher(around, higher(high[k] - low[k], threshold))
+      })
+
+      found[at] = summits
+      any_found |= summits
+    }
+
+    if any_found != 0 {
+      @add_summits(levels, level, upper.left + block * lanes, top, found)
+    }
+  }
+}
+
+// `found` has a row's summits in each item, and its lowest bit is for the column `left`.
+fn Tile.add_summits(edit self, levels: [Strip], level: Int, left: Int, top: Int, found: [u16]) {
+  for half in 0..2 {
+    var bits: u64 = 0
+    for at in 0..4 { bits |= u64(found[4 * half + at]) << (lanes * at) }
+    while bits != 0 {
+      place = bits.trailing_zeros()
+      bits &= bits - 1
+      (x, y) = (left + place % lanes, top + 4 * half + place / lanes)
+      if @area.has(x, y) { @add_if_peak(levels, level, x, y) }
+    }
+  }
+}
+
+// Adds a summit if none of its neighbors in size is higher either.
+fn Tile.add_if_peak(edit self, levels: [Strip], level: Int, x: Int, y: Int) {
+  value = difference(levels, level, x, y)
+
+  // Of a level run, as along a perfect line, only the first pixel counts.
+  is_tied = (x > 0 and difference(levels, level, x - 1, y) == value)
+    or (y > 0 and difference(levels, level, x, y - 1) == value)
+  if is_tied or (level < last_level and difference(levels, level + 1, x, y) > value) { return }
+  if highest_around(levels, level - 1, x, y) > value { return }
+
+  // The coarsest blur is only needed here, so that's the only place where it's made.
+  peak = Peak { level: u8(level), x: u32(x), y: u32(y) }
+  coarser = if level == last_level {
+    levels[level + 1].highest_over_blur(weights_6, x, y)
+  } else {
+    highest_around(levels, level + 1, x, y)
   }
 
-  for x in start..row.size {
-    if row[x] >= threshold { columns.push(x) }
+  if coarser <= value {
+    @peaks.push(peak)
+  } else if level == last_level and coarser <= seam_slack * value {
+    @near_misses.push(peak)
+  }
+}
+
+inline fn difference(levels: [Strip], level: Int, x: Int, y: Int) -> F32 {
+  at = levels[level].start(y) + x - levels[level].left
+  levels[level].values[at] - levels[level + 1].values[at]
+}
+
+inline fn highest_around(levels: [Strip], level: Int, x: Int, y: Int) -> F32 {
+  var highest = -F32.infinity()
+  for down in -1..=1 {
+    at = levels[level].start(y + down) + x - 1 - levels[level].left
+    (high, low) = (levels[level].values[at..][..3], levels[level + 1].values[at..][..3])
+    for k in 0..3 { highest = higher(highest, high[k] - low[k]) }
   }
 
-  columns
+  highest
 }

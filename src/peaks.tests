@@ -1,11 +1,10 @@
 import random
 import ./geometry
-import ./picture { Picture }
+import ./plain/peaks as plain_peaks
+import ./plain/plane as plain_plane
 import ./slides { Slide }
 
-fn peaks_of(source: Picture) -> List<Circle> {
-  find(Plane.of(source, :dark).blurred(base_blur), 30.0, 20.0)
-}
+fn peaks_of(source: Picture) -> List<Circle> { find(source, :dark, 30.0, 20.0) }
 
 test "a disc of any size has a peak at its center, of about its radius" {
   radius = 2.5 * 1.1.powi(each(0..24))
@@ -39,19 +38,23 @@ test "an empty slide has no peaks" {
   expect peaks_of(Slide(each(1, 2, 70), each(1, 50)).photo(noise: 2.0)).is_empty()
 }
 
-test "the vector search finds the same peaks as a look at every pixel" {
-  width = each(1, 32, 33, 34, 100)
+// Noise has peaks everywhere, so a slip at any seam between tiles, bands or batches shows.
+test "the peaks are the plain search's, in the same order" {
+  set_time_limit(120s)
+  (width, height) = each(
+    (1, 1),
+    (2, 9),
+    (33, 1),
+    (100, 75),
+    (tile_width + 1, 45),
+    (3100, 20),
+    (21, 2 * band_height + 77),
+  )
   var rng = random.new(width)
-  planes = List.filled_by(3, _ => {
-    Plane { width, height: 9, values: List.filled_by(width * 9, _ => F32(rng.float())) }
-  })
-
-  for y in 0..9 {
-    plain = List.filled_by(width, x => x).filter(x => {
-      value = planes[1].at(x, y)
-      value >= 0.95 and planes.all(level => is_highest(value, level, x, y))
-    })
-
-    expect peaks_in_row(planes[0], planes[1], planes[2], y, 0.95) == plain
-  }
+  (noise, block) = (rng.bytes(width * height), each(1, 3, 9))
+  pixels =
+    List.filled_by(width * height, at => noise[at / width / block * width + at % width / block])
+  source = Picture { width, height, pixels }
+  base = plain_plane.Plane.of(source, :dark).blurred(base_blur)
+  expect find(source, :dark, 1000.0, 1.0) == plain_peaks.find(base, 1000.0, 1.0)
 }

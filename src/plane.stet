@@ -1,12 +1,9 @@
 // A picture as floats, and the vector code that blurs and subtracts such pictures.
 import ./geometry { Point }
-import ./picture { Picture, Side }
+import ./picture { Picture, Side, Tone }
 
 // The values are in reading order. Cells are always higher than their background.
 pub data Plane { width: Side, height: Side, values: List<F32> } where values.size == width * height
-
-// Whether cells are darker or brighter than their background.
-pub type Tone = dark | bright
 
 // Four AVX2 vectors, so that four sums are in progress at once.
 const lanes = 32
@@ -61,18 +58,6 @@ pub fn Plane.slope_at(self, point: Point) -> Point {
 }
 
 fn blend(from: F64, to: F64, share: F64) -> F64 { from + (to - from) * share }
-
-// Keeps every second pixel of every second row, starting with the first.
-pub fn Plane.halved(self) -> Plane {
-  width = @width.ceil_div(2)
-  var values = List<F32>()
-  for y in 0..@height by 2 {
-    row = @row(y)
-    for x in 0..width { values.push(row[2 * x]) }
-  }
-
-  Plane { width, height: @height.ceil_div(2), values }
-}
 
 // Returns the Gaussian's weights from its center outward. With their mirror image, they add up
 // to 1.
@@ -133,18 +118,4 @@ simd fn weigh(edit out: [F32], weights: [F32], source: [F32], start_of: pure fn(
 
     out[rest] = sum
   }
-}
-
-pub fn Plane.subtract(edit self, other: Plane) {
-  require other.width == @width, other.height == @height
-
-  @values.parallel_chunks(band_rows * @width, (start, edit band) => {
-    subtract_run(edit band, other.values[start..start + band.size])
-  })
-}
-
-simd fn subtract_run(edit values: [F32], other: [F32]) {
-  require other.size == values.size
-
-  for i in 0..values.size { values[i] -= other[i] }
 }

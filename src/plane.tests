@@ -30,17 +30,3 @@ test "the vector blur agrees with a plain one, at the edges too" {
     }
   }
 }
-
-test "subtracting works on every pixel" {
-  before = speckled(37, 70, 1)
-  other = speckled(37, 70, 2)
-  var after = copy before
-  after.subtract(other)
-  expect after.values == List.filled_by(37 * 70, i => before.values[i] - other.values[i])
-}
-
-test "halving keeps the even rows and columns, and dark cells become high values" {
-  source = Picture { width: 3, height: 3, pixels: [0, 1, 2, 3, 4, 5, 6, 7, 8] }
-  expect Plane.of(source, :bright).halved().values == [0.0, 2.0, 6.0, 8.0]
-  expect Plane.of(source, :dark).halved().values == [255.0, 253.0, 249.0, 247.0]
-}

@@ -3,6 +3,7 @@
 // The blur doubles over each octave, in three steps, and then the picture is halved. A cell's peak
 // is in the difference whose blur is about 0.7 of its radius.
 import parallel
+import random
 import ./circles { Circles }
 import ../geometry { Circle, Point }
 import ./plane { Plane }
@@ -161,4 +162,21 @@ simd fn summits(above: [F32], row: [F32], below: [F32], threshold: F32) -> List<
   }
 
   columns
+}
+
+test "the vector search finds the same peaks as a look at every pixel" {
+  width = each(1, 32, 33, 34, 100)
+  var rng = random.new(width)
+  planes = List.filled_by(3, _ => {
+    Plane { width, height: 9, values: List.filled_by(width * 9, _ => F32(rng.float())) }
+  })
+
+  for y in 0..9 {
+    plain = List.filled_by(width, x => x).filter(x => {
+      value = planes[1].at(x, y)
+      value >= 0.95 and planes.all(level => is_highest(value, level, x, y))
+    })
+
+    expect peaks_in_row(planes[0], planes[1], planes[2], y, 0.95) == plain
+  }
 }

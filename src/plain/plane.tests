@@ -1,7 +1,7 @@
 // A picture as floats, and the vector code that blurs and subtracts such pictures.
+import random
 import ../geometry { Point }
-import ../picture { Picture, Side }
-import ../plane { Tone }
+import ../picture { Picture, Side, Tone }
 
 // The values are in reading order. Cells are always higher than their background.
 pub data Plane { width: Side, height: Side, values: List<F32> } where values.size == width * height
@@ -145,4 +145,23 @@ simd fn subtract_run(edit values: [F32], other: [F32]) {
   require other.size == values.size
 
   for i in 0..values.size { values[i] -= other[i] }
+}
+
+fn speckled(width: Side, height: Side, seed: Int) -> Plane {
+  var rng = random.new(seed)
+  Plane.of(Picture { width, height, pixels: rng.bytes(width * height) }, :bright)
+}
+
+test "subtracting works on every pixel" {
+  before = speckled(37, 70, 1)
+  other = speckled(37, 70, 2)
+  var after = copy before
+  after.subtract(other)
+  expect after.values == List.filled_by(37 * 70, i => before.values[i] - other.values[i])
+}
+
+test "halving keeps the even rows and columns, and dark cells become high values" {
+  source = Picture { width: 3, height: 3, pixels: [0, 1, 2, 3, 4, 5, 6, 7, 8] }
+  expect Plane.of(source, :bright).halved().values == [0.0, 2.0, 6.0, 8.0]
+  expect Plane.of(source, :dark).halved().values == [255.0, 253.0, 249.0, 247.0]
 }
