@@ -19,16 +19,21 @@ const least_turn = 0.5
 const wobble = 0.3
 
 // Returns the points in part of a row where the plane is steepest, if it rises or falls there by at
-// least `min_slope` a pixel.
+// least `min_slope` a pixel. The plane has to hold them, and two more pixels on each side.
 pub fn edges_in_row(smooth: Plane, y: Int, left: Int, right: Int, min_slope: F64) -> List<Point> {
-  row = smooth.row(y)
+  (first, end) = (max(left, 2), min(right, smooth.width - 2))
+  if first >= end { return [] }
+
+  row = smooth.run(y, first - 2, end + 2)
   least = F32(2.0 * min_slope)
   var found = List<Point>()
-  for x in max(left, 2)..min(right, row.size - 2) {
-    rise = row[x + 1] - row[x - 1]
+  for x in first..end {
+    at = x - first + 2
+    rise = row.at(at + 1) - row.at(at - 1)
     if rise.abs() < least { continue }
 
-    if rise.abs() > (row[x] - row[x - 2]).abs() and rise.abs() >= (row[x + 2] - row[x]).abs() {
+    (before, after) = (row.at(at) - row.at(at - 2), row.at(at + 2) - row.at(at))
+    if rise.abs() > before.abs() and rise.abs() >= after.abs() {
       // The foot of an edge is smoother than its shoulder, which follows every change in a rim.
       found.push(Point { x: F64(x) + if rise > 0 { 0.0 } else { 1.0 }, y: F64(y) + 0.5 })
     }

@@ -1,8 +1,8 @@
-import ./peaks
-import ./slides { Slide }
+import ./slides { Slide, smoothed }
 
 fn arcs_in_row(slide: Slide, y: Int, max_radius: F64 = 60.0) -> List<Arc> {
-  smooth = Plane.of(slide.photo(), :dark).blurred(peaks.base_blur)
+  photo = slide.photo()
+  smooth = smoothed(photo)
   starts = edges_in_row(smooth, y, 0, smooth.width, 3.0)
   starts.filter_map(start => through(smooth, start, max_radius))
 }

@@ -1,5 +1,5 @@
 // Fills irregular spots with circles, so that each one overlaps whatever it runs into.
-import ./geometry { Circle, Point }
+import ./geometry { Area, Circle, Point }
 import ./outline { Tracer, ray_count, ways }
 import ./plane { Plane }
 
@@ -14,7 +14,7 @@ pub data Seed { origin: Point, level: F64, reach: F64 }
 
 // `is_taken` marks the pixels where no more circles may begin. It's shared by all of the seeds, or
 // a wide tangle with thousands of peaks would be filled thousands of times.
-type Cover { smooth: read Plane, is_taken: List<Bool>, circles: List<Circle> = [] }
+type Cover { smooth: Plane, is_taken: List<Bool>, circles: List<Circle> = [] }
 
 // Every seed ends up inside a circle. The filling stops where a spot is narrower than `min_width`.
 //
@@ -26,7 +26,10 @@ pub fn fill(
   min_width: F64,
   reseed: fn(Circle) -> Seed?,
 ) -> List<Circle> {
-  var cover = Cover { smooth, is_taken: List.filled(smooth.values.size, false) }
+  var cover = Cover {
+    smooth: copy smooth,
+    is_taken: List.filled(smooth.width * smooth.height, false),
+  }
 
   // The lowest level goes first, as it reaches the most.
   var frontier = List<Circle>()
@@ -49,23 +52,31 @@ pub fn grown(circle: Circle) -> Circle { Circle { ..circle, radius: circle.radiu
 fn Cover.spread(edit self, seed: Seed, min_radius: F64) -> List<Circle> {
   if not @is_free(seed.origin) { return [] }
 
-  tracer = Tracer { smooth: @smooth, level: seed.level, reach: seed.reach }
+  @move_to(seed.origin, 16.0)
   var next = @circles.size, frontier = List<Circle>()
-  @add(Circle { center: seed.origin, radius: max(clearance(tracer, seed.origin), min_radius) })
+  @add(Circle { center: seed.origin, radius: max(@clearance(seed, seed.origin), min_radius) })
   while next < @circles.size {
     parent = @circles[next]
     next += 1
+    @move_to(parent.center, 2.0 * parent.radius + 2.0)
     for i in 0..ray_count by 4 {
       center = parent.center.moved(ways[i], 0.8 * parent.radius)
       if not @is_free(center) { continue }
 
-      piece = Circle { center, radius: clearance(tracer, center) }
+      piece = Circle { center, radius: @clearance(seed, center) }
       if piece.radius < min_radius { continue }
       if center.distance_to(seed.origin) > seed.reach { frontier.push(piece) } else { @add(piece) }
     }
   }
 
   frontier
+}
+
+// Has the plane hold what's around a point, with room to go on for a while.
+fn Cover.move_to(edit self, point: Point, reach: F64) {
+  if not @smooth.holds(Area.around(point, reach)) {
+    @smooth.hold(Area.around(point, 1.5 * reach + 16.0))
+  }
 }
 
 fn Cover.is_free(self, point: Point) -> Bool {
@@ -89,7 +100,8 @@ fn Cover.add(edit self, circle: Circle) {
 }
 
 // The distance from a point to the nearest edge, which is 0 outside the spot.
-fn clearance(tracer: Tracer, point: Point) -> F64 {
+fn Cover.clearance(self, seed: Seed, point: Point) -> F64 {
+  tracer = Tracer { smooth: @smooth, level: seed.level, reach: seed.reach }
   var nearest = min(tracer.reach, F64(max(tracer.smooth.width, tracer.smooth.height)))
   for i in 0..ray_count by 4 {
     ray = Tracer { ..tracer, reach: nearest }.follow(point, ways[i])

@@ -1,11 +1,11 @@
 // Finds the spots in a picture, and judges each one by its outline.
-part outlined
+part outlined, survey
 
 import math
 import parallel
 import ./circles { Circles }
 import ./cover { Seed }
-import ./geometry { Circle, Point, fit_circle }
+import ./geometry { Area, Circle, Point, fit_circle }
 import ./lines { Line }
 import ./outline { Levels, Ray, Tracer, blur_reach, ray_count, ways }
 import ./peaks
@@ -62,30 +62,32 @@ fn Criteria.row_width(self) -> F64 { max(@min_diameter, 8.0) }
 fn Criteria.line_width(self) -> F64 { max(@thin(), 6.0) }
 
 pub fn find(source: Picture, criteria: Criteria) -> Findings {
-  (smooth, found_rims) = smooth_and_rims(source, criteria)
-  judged_rims = parallel.map(found_rims, rim => whole_rim(smooth, rim, criteria))
-  whole_rims = judged_rims.filter_map(round => round)
-  outlined = Circles.of(whole_rims.map(round => round.circle))
-
   // A clump is larger than a cell, so the search goes on to twice the largest cell's size.
   candidates = peaks.find(source, criteria.tone, criteria.max_diameter, criteria.min_contrast)
-  var verdicts = parallel.map(candidates, peak => {
-    verdict = judge(smooth, peak, criteria)
-    if is_from_rim(smooth, peak, verdict, outlined, criteria) { Verdict.nothing } else { verdict }
+  smooth = Plane.smooth(source, criteria.tone)
+  Survey { peaks: found_peaks, tiles } = take survey(smooth, candidates, criteria)
+  outlined = Outlined.of(tiles)
+  var judged = found_peaks.into_filtered(peak => {
+    not is_from_rim(smooth, candidates[peak.place], peak.verdict, outlined, criteria)
   })
 
-  for round in whole_rims { verdicts.push(judge_round(smooth, round, criteria)) }
-  cells = Circles.of(verdicts.filter_map(verdict => verdict.cell()))
+  for tile in tiles {
+    for each in tile.outlines {
+      judged.push(Judged { place: 0, verdict: judge_round(smooth, each.round, criteria) })
+    }
+  }
+
+  cells = Circles.of(judged.filter_map(each => each.verdict.cell()))
   var findings = Findings { spots: [], scratches: [] }, seeds = List<Seed>()
-  for at, verdict in verdicts {
-    match verdict {
+  for each in judged {
+    match each.verdict {
       :round(round, shape) => {
         findings.spots.push(to_spot(round.circle, shape))
 
         // The cell that's across the line may have no peak of its own.
-        seeds.extend(round.beyond.filter(seed => cells.around(seed.origin, blur_reach).is_empty()))
+        seeds.extend(round.beyond.filter(seed => not cells.are_near(seed.origin, blur_reach)))
       }
-      :irregular(seed) => if not is_texture(candidates[at], cells) { seeds.push(seed) }
+      :irregular(seed) => if not is_texture(candidates[each.place], cells) { seeds.push(seed) }
       :scratch(point) => findings.scratches.push(point)
       :nothing => {}
     }
@@ -97,10 +99,11 @@ pub fn find(source: Picture, criteria: Criteria) -> Findings {
     if verdict is :irregular(seed) { seed } else { none }
   })
 
-  for at, rim in found_rims {
-    is_set_aside = judged_rims[at] is none and is_doubtful(rim, cells, criteria)
-    if is_set_aside and is_listed(smooth, rim.circle, criteria) {
-      pieces.push(cover.grown(rim.circle))
+  for tile in tiles {
+    for rim in tile.fragments {
+      if is_listed(smooth, rim.circle, criteria) and is_doubtful(rim, cells, criteria) {
+        pieces.push(cover.grown(rim.circle))
+      }
     }
   }
 
@@ -108,19 +111,9 @@ pub fn find(source: Picture, criteria: Criteria) -> Findings {
   findings
 }
 
-// The sharp plane is dropped here, before the search for peaks needs the memory.
-fn smooth_and_rims(source: Picture, criteria: Criteria) -> (Plane, List<Rim>) {
-  sharp = Plane.of(source, criteria.tone)
-  smooth = sharp.blurred(peaks.base_blur)
-  max_radius = min(criteria.max_diameter, F64(source.width + source.height))
-  min_contrast = criteria.min_contrast
-  found = rims.Search { sharp, smooth, max_radius, min_contrast }.all()
-  (smooth, found)
-}
-
 // Whether a peak is a small part of a round cell, such as the rim around a red cell's pale center.
 fn is_texture(peak: Circle, cells: Circles) -> Bool {
-  cells.around(peak.center, 0.0).any(cell => peak.radius < 0.7 * cell.radius)
+  cells.any_near(peak.center, 0.0, (_, cell) => peak.radius < 0.7 * cell.radius)
 }
 
 fn to_spot(circle: Circle, shape: Shape) -> Spot {
@@ -134,6 +127,15 @@ fn judge(smooth: Plane, peak: Circle, criteria: Criteria) -> Verdict {
   levels = outline.levels_of(smooth, peak)
   if levels.contrast() < criteria.min_contrast { return :nothing }
 
+  if smooth.holds(Area.around(peak.center, 1.5 * peak.radius + 16.0)) {
+    judge_outline(smooth, peak, levels, criteria)
+  } else {
+    nearby = smooth.holding(Area.around(peak.center, 3.0 * peak.radius + 20.0))
+    judge_outline(nearby, peak, levels, criteria)
+  }
+}
+
+fn judge_outline(smooth: Plane, peak: Circle, levels: Levels, criteria: Criteria) -> Verdict {
   reach = max(8.0 * peak.radius, criteria.max_diameter)
   tracer = Tracer { smooth, level: levels.at(shape_level), reach }
   rays = tracer.trace(peak)

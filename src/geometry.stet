@@ -12,6 +12,40 @@ pub fn Area.height(self) -> Int { @bottom - @top }
 pub fn Area.size(self) -> Int { @width() * @height() }
 pub fn Area.has(self, x: Int, y: Int) -> Bool { @left <= x < @right and @top <= y < @bottom }
 
+pub fn Area.covers(self, other: Area) -> Bool {
+  @left <= other.left and other.right <= @right and @top <= other.top and other.bottom <= @bottom
+}
+
+pub fn Area.grown(self, margin: Int) -> Area {
+  Area {
+    left: @left - margin,
+    top: @top - margin,
+    right: @right + margin,
+    bottom: @bottom + margin,
+  }
+}
+
+// The part that's in a picture of this size.
+pub fn Area.within(self, width: Size, height: Size) -> Area {
+  Area {
+    left: @left.clamp(0, width),
+    top: @top.clamp(0, height),
+    right: @right.clamp(0, width),
+    bottom: @bottom.clamp(0, height),
+  }
+}
+
+// The pixels that it takes to sample a picture anywhere within `reach` of a point.
+pub fn Area.around(point: Point, reach: F64) -> Area {
+  far = 1 << 32  // beyond any picture
+  Area {
+    left: (point.x - reach - 2.0).to_int_clamped(-far, far),
+    top: (point.y - reach - 2.0).to_int_clamped(-far, far),
+    right: (point.x + reach + 2.0).to_int_clamped(-far, far),
+    bottom: (point.y + reach + 2.0).to_int_clamped(-far, far),
+  }
+}
+
 // The area's even columns and rows, in a plane of half the size.
 pub fn Area.halved(self) -> Area {
   Area {

@@ -1,10 +1,8 @@
-import ./peaks
-import ./slides { Slide }
-
-fn smoothed(slide: Slide) -> Plane { Plane.of(slide.photo(), :dark).blurred(peaks.base_blur) }
+import ./slides { Slide, smoothed }
 
 fn rays_of(slide: Slide, circle: Circle) -> List<Ray> {
-  smooth = smoothed(slide)
+  photo = slide.photo()
+  smooth = smoothed(photo)
   Tracer { smooth, level: levels_of(smooth, circle).at(0.5), reach: 30.0 }.trace(circle)
 }
 
@@ -15,7 +13,7 @@ test "the levels are those of the cell and the slide, whatever is beside it" {
   slide.disc(40.0, 40.0, 10.0)
   slide.disc(40.0, 40.0, 3.0, shade: 0.9)
   slide.disc(62.0, 40.0, 10.0)
-  levels = levels_of(smoothed(slide), middle)
+  levels = levels_of(smoothed(slide.photo()), middle)
   expect levels.background.is_near(35.0, 0.5) and levels.contrast().is_near(88.0, 2.0)
 }
 
@@ -36,6 +34,7 @@ test "the gap between two cells is hollow" {
   var slide = Slide(80, 80)
   slide.disc(40.0, 29.0, 8.0)
   slide.disc(40.0, 51.0, 8.0)
-  smooth = smoothed(slide)
+  photo = slide.photo()
+  smooth = smoothed(photo)
   expect Tracer { smooth, level: 80.0, reach: 30.0 }.trace(middle)[0].end == :hollow
 }

@@ -84,7 +84,7 @@ fn Edges.are_round(self, criteria: Criteria) -> Bool {
 
 // Whether a rim that isn't whole is enough of a cell to list. What's in a round cell is part of it.
 fn is_doubtful(rim: Rim, cells: Circles, criteria: Criteria) -> Bool {
-  loose = rim.curved.count(point => cells.around(point, blur_reach).is_empty())
+  loose = rim.curved.count(point => not cells.are_near(point, blur_reach))
   is_large = 2.0 * rim.circle.radius > criteria.max_diameter
   share = if is_large { large_doubtful_share } else { doubtful_share }
 
@@ -92,37 +92,63 @@ fn is_doubtful(rim: Rim, cells: Circles, criteria: Criteria) -> Bool {
   F64(loose) >= share * F64(rims.rays_for(rim.circle)) or (rim.is_closed and loose >= min_curved)
 }
 
+// A whole rim, and how high the plane is just outside it.
+type Outline { round: Round, surround: F64 }
+
+// All of the whole rims.
+type Outlined { circles: Circles, surrounds: List<F64> }
+
+fn Outlined.of(tiles: [TileRims]) -> Outlined {
+  Outlined {
+    circles: Circles.of(tiles.flat_map(tile => tile.outlines.map(each => each.round.circle))),
+    surrounds: tiles.flat_map(tile => tile.outlines.map(each => each.surround)),
+  }
+}
+
+// Whether a point is in or near a rim that doesn't lie in something as high as `level`.
+fn Outlined.stands_clear(self, point: Point, margin: F64, level: F64) -> Bool {
+  @circles.any_near(point, margin, (at, _) => not (@surrounds[at] >= level))
+}
+
 // Whether a peak only comes from one of these whole rims, which says more than the peak can.
 fn is_from_rim(
   smooth: Plane,
   peak: Circle,
   verdict: Verdict,
-  outlined: Circles,
+  outlined: Outlined,
   criteria: Criteria,
 ) -> Bool {
   match verdict {
     // A nucleus is clear of the rim, and stands out from the shade around it. The rim may also be
     // the nucleus of a much larger cell.
-    :round(Round { circle, .. }, _) => outlined.around(circle.center, blur_reach).any(rim => {
-      level = outline.levels_of(smooth, circle).inside - criteria.min_contrast / 2.0
-      is_nucleus = rim.gap_to(circle.center) + circle.radius < -blur_reach
-        and not is_embedded(smooth, circle, level)
-      not is_nucleus and circle.radius < 1.3 * rim.radius + blur_reach
-    })
-    :irregular(seed) => {
-      // Lines that pass close by merge with the rim into one blot, whose peak is just outside it.
-      near = outlined.around(peak.center, blur_reach + peak.radius / 4.0)
-        + outlined.around(seed.origin, blur_reach)
-      near.any(rim => not is_embedded(smooth, rim, seed.level))
-    }
-    :scratch(point) => not outlined.around(point, blur_reach).is_empty()
+    :round(Round { circle, .. }, _) => outlined.circles.any_near(
+      circle.center,
+      blur_reach,
+      (_, rim) => {
+        is_nucleus = rim.gap_to(circle.center) + circle.radius < -blur_reach
+          and not is_embedded(smooth, circle, criteria)
+        not is_nucleus and circle.radius < 1.3 * rim.radius + blur_reach
+      },
+    )
+    // Lines that pass close by merge with the rim into one blot, whose peak is just outside it.
+    :irregular(seed) => outlined.stands_clear(
+      peak.center,
+      blur_reach + peak.radius / 4.0,
+      seed.level,
+    ) or outlined.stands_clear(seed.origin, blur_reach, seed.level)
+    :scratch(point) => outlined.circles.are_near(point, blur_reach)
     :nothing => false
   }
 }
 
-// Whether a circle lies in something that's as high as `level`.
-fn is_embedded(smooth: Plane, circle: Circle, level: F64) -> Bool {
+// Whether a circle lies in something that's nearly as high as it is.
+fn is_embedded(smooth: Plane, circle: Circle, criteria: Criteria) -> Bool {
+  level = outline.height_inside(smooth, circle, 0.5) - criteria.min_contrast / 2.0
+  height_around(smooth, circle) >= level
+}
+
+fn height_around(smooth: Plane, circle: Circle) -> F64 {
   outside =
     ways.map(way => smooth.sample(circle.center.moved(way, circle.radius + blur_reach + 1.0)))
-  outline.quantile(outside, 0.3) >= level
+  outline.quantile(outside, 0.3)
 }

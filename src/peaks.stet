@@ -10,10 +10,8 @@ import parallel
 import ./circles { Circles }
 import ./geometry { Area, Circle, Point }
 import ./picture { Picture, Side, Tone }
+import ./plane { base_blur, base_reach, base_weights }
 import ./strip { Scratch, Strip, batch, gaussian, lanes }
-
-// How blurred each octave's first plane is, in that octave's pixels.
-pub const base_blur = 1.0
 
 const steps_per_octave = 3
 
@@ -25,6 +23,7 @@ const least_response = 0.07
 // only beats by this factor.
 const seam_slack: F32 = 1.08
 
+// Each octave's first plane has the first blur, in that octave's pixels.
 fn blur_at(level: F64) -> F64 { base_blur * (level / F64(steps_per_octave)).exp2() }
 
 // The radius of the disc that gives the strongest difference between this level and the next.
@@ -35,7 +34,6 @@ fn weights_for<n>(level: Int) -> [F32; n] {
   gaussian<n>((blur_at(F64(level)).powi(2) - blur_at(F64(level - 1)).powi(2)).sqrt())
 }
 
-pub const base_weights = gaussian<5>(base_blur)
 const weights_1 = weights_for<4>(1)
 const weights_2 = weights_for<5>(2)
 const weights_3 = weights_for<6>(3)
@@ -48,7 +46,7 @@ const weights_6 = weights_for<10>(6)
 const last_level = steps_per_octave + 1
 
 // How far from a pixel each level is needed, to tell if there's a peak: the reach of all the later
-// blurs, and one more for the pixel's neighbors. The picture itself is needed 4 pixels farther.
+// blurs, and one more for the pixel's neighbors. The picture itself is needed a little farther.
 const leads = [35, 32, 28, 23, 17, 10, 1]
 const margin = 40
 
@@ -82,7 +80,7 @@ pub fn find(source: Picture, tone: Tone, max_radius: F64, min_contrast: F64) -> 
   // Most near misses are parts of a spot whose peak a later octave did find.
   sure = Circles.of(peaks.filter(peak => peak.radius > radius_at(steps_per_octave)))
   missed = parallel.filter(near_misses, miss => {
-    not sure.around(miss.center, 0.0).any(peak => miss.radius <= peak.radius < 3.5 * miss.radius)
+    not sure.any_near(miss.center, 0.0, (_, peak) => miss.radius <= peak.radius < 3.5 * miss.radius)
   })
 
   peaks + missed
@@ -174,7 +172,7 @@ fn Search.tile(self, octave: Octave, area: Area) -> Tile {
 
   // Each level stays `leads` ahead of `y`, and begins as far above the tile.
   for y in area.top - 2 * margin..area.bottom by batch {
-    if octave.pixel_size == 1.0 { sharp.add_grays(@source, @tone, y + leads[0] + 4) }
+    if octave.pixel_size == 1.0 { sharp.add_grays(@source, @tone, y + leads[0] + base_reach) }
     for level in 0..levels.size {
       top = y + leads[level]
       if top + batch <= max(area.top - leads[level], 0) or top >= octave.height { continue }

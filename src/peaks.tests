@@ -55,6 +55,6 @@ test "the peaks are the plain search's, in the same order" {
   pixels =
     List.filled_by(width * height, at => noise[at / width / block * width + at % width / block])
   source = Picture { width, height, pixels }
-  base = plain_plane.Plane.of(source, :dark).blurred(base_blur)
+  base = plain_plane.Plane.of(source, :dark).blurred(plain_peaks.base_blur)
   expect find(source, :dark, 1000.0, 1.0) == plain_peaks.find(base, 1000.0, 1.0)
 }

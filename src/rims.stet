@@ -1,9 +1,8 @@
 // Finds the rims of cells that are drawn as outlines. Each is grown from an arc of its outer edge,
 // so it's still found when lines or other cells cut it into pieces.
 import math { tau }
-import parallel
 import ./arcs
-import ./geometry { Circle, Point, direction, fit_circle }
+import ./geometry { Area, Circle, Point, direction, fit_circle }
 import ./outline { Levels, blur_reach, quantile, ray_count, ways }
 import ./plane { Plane }
 
@@ -31,11 +30,10 @@ pub fn rays_for(circle: Circle) -> Int {
   max(ray_count, (tau * circle.radius / 1.5).to_int_clamped())
 }
 
-// `sharp` is the picture as it was taken, and `smooth` is the same after the first blur.
-pub data Search { sharp: read Plane, smooth: read Plane, max_radius: F64, min_contrast: F64 }
+pub data Search { smooth: read Plane, max_radius: F64, min_contrast: F64 }
 
 // A thread takes a square of this many pixels at a time.
-const tile = 240
+pub const tile = 240
 
 // Arcs are begun in one row out of this many.
 const row_step = 3
@@ -59,17 +57,9 @@ const thin_rim_share = 0.92
 const max_tries = 5
 const rough_rays = 24
 
-// The same rim may be here several times.
-pub fn Search.all(self) -> List<Rim> {
-  across = @smooth.width.ceil_div(tile)
-  tiles = parallel.filled_by(across * @smooth.height.ceil_div(tile), at => {
-    @in_tile(at % across * tile, at / across * tile)
-  })
-
-  tiles.flat_map(found => found)
-}
-
-fn Search.in_tile(self, left: Int, top: Int) -> List<Rim> {
+// The plane has to hold the tile, and two more pixels on each side. The same rim may be found
+// several times, and in several tiles.
+pub fn Search.in_tile(self, left: Int, top: Int) -> List<Rim> {
   var found = List<Rim>()
   for y in top..min(top + tile, @smooth.height) by row_step {
     for start in arcs.edges_in_row(@smooth, y, left, left + tile, least_slope * @min_contrast) {
@@ -254,8 +244,14 @@ fn Search.is_closed(self, circle: Circle, section: Section) -> Bool {
 // there.
 fn Search.bleed(self, center: Point, edge: [Point], section: Section) -> F64? {
   depths = List.filled_by(4 * (section.depth.to_int_clamped() + 1), i => F64(i) / 4.0 - 1.0)
+  farthest = edge.map(point => point.distance_to(center)).max() else 0.0
+
+  // A huge circle has more pixels inside it than there are samples to take.
+  around = Area.around(center, farthest + 1.0).within(@smooth.width, @smooth.height)
+  var sharp = @smooth.sharp()
+  if around.size() < 256 * edge.size { sharp.hold(around) }
   heights = depths.map(depth => {
-    values = edge.map(point => @sharp.sample(point.moved(point.way_to(center), depth)))
+    values = edge.map(point => sharp.sample(point.moved(point.way_to(center), depth)))
     quantile(values, 0.5) - section.foot
   })
 

@@ -1,11 +1,17 @@
 import random
-import ./peaks
 import ./picture { Picture }
-import ./slides { Slide }
+import ./slides { Slide, smoothed }
 
 fn rims_of(source: Picture, min_contrast: F64 = 20.0) -> List<Rim> {
-  sharp = Plane.of(source, :dark)
-  Search { sharp, smooth: sharp.blurred(peaks.base_blur), max_radius: 60.0, min_contrast }.all()
+  smooth = smoothed(source)
+  var found = List<Rim>()
+  for top in 0..source.height by tile {
+    for left in 0..source.width by tile {
+      found.append(Search { smooth, max_radius: 60.0, min_contrast }.in_tile(left, top))
+    }
+  }
+
+  found
 }
 
 fn Rim.true_circle(self) -> Circle { Circle { ..@circle, radius: @circle.radius - @bleed } }

@@ -1,8 +1,9 @@
 // Paints made-up slides for the tests, so that the right answers are known.
 import math { tau }
 import random
-import ./geometry { Circle, Point }
+import ./geometry { Area, Circle, Point }
 import ./picture { Picture, Side }
+import ./plane { Plane }
 
 // A light slide. `light` is the share of the lamp's light that gets through each pixel.
 pub type Slide { width: Side, height: Side, light: List<F64> }
@@ -77,4 +78,12 @@ pub fn Slide.photo(self, noise: F64 = 0.0, seed: Int = 1) -> Picture {
   }
 
   Picture { width: @width, height: @height, pixels }
+}
+
+// The picture after the first blur, with all of it held.
+pub fn smoothed(source: Picture) -> Plane {
+  whole = Area { left: 0, top: 0, right: source.width, bottom: source.height }
+  var smooth = Plane.smooth(source, :dark)
+  smooth.hold(whole)
+  smooth
 }

@@ -56,17 +56,20 @@ inline fn Strip.repeat_edges(edit self, y: Int) {
 }
 
 // Cells are always higher than their background.
-pub inline fn to_heights(grays: [u8], tone: Tone, edit heights: [F32]) {
+pub inline fn height_of(gray: u8, tone: Tone) -> F32 {
+  F32(gray ^ if tone is :dark { 255 } else { 0 })
+}
+
+inline fn to_heights(grays: [u8], tone: Tone, edit heights: [F32]) {
   require grays.size == heights.size
 
-  flip: u8 = if tone is :dark { 255 } else { 0 }
   var x: Size = 0
   while x + lanes <= grays.size {
-    for k in 0..lanes { heights[x + k] = F32(grays[x + k] ^ flip) }
+    for k in 0..lanes { heights[x + k] = height_of(grays[x + k], tone) }
     x += lanes
   }
 
-  for rest in x..grays.size { heights[rest] = F32(grays[rest] ^ flip) }
+  for rest in x..grays.size { heights[rest] = height_of(grays[rest], tone) }
 }
 
 // Adds a batch of the picture's rows, from `top` down.

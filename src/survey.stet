@@ -1,0 +1,77 @@
+// Goes over the picture a region at a time, and judges its rims and peaks while it's in the cache.
+part of detect
+
+// A peak's place in the list of candidates, and its verdict.
+type Judged { place: Int, verdict: Verdict }
+
+// What a tile has. `number` is its place in reading order. A fragment is a rim that isn't whole.
+type TileRims { number: Int, outlines: List<Outline> = [], fragments: List<Rim> = [] }
+
+// The peaks that are nothing are left out.
+type Survey { peaks: List<Judged> = [], tiles: List<TileRims> = [] }
+
+// Both lists are in order, however the regions are cut.
+fn survey(smooth: Plane, candidates: [Circle], criteria: Criteria) -> Survey {
+  // Nearly all that's sampled for a cell is within this margin of its peak or its edge.
+  margin = (0.8 * criteria.max_diameter).to_int_clamped(32, 32 + smooth.width + smooth.height)
+  side = (8 * margin).round_up(rims.tile)
+  across = smooth.width.ceil_div(side)
+  var places = List.filled(across * smooth.height.ceil_div(side), List<u32>())
+  for place, peak in candidates {
+    (x, y) = (peak.center.x.to_int_clamped(), peak.center.y.to_int_clamped())
+    places[y / side * across + x / side].push(u32(place))
+  }
+
+  regions = parallel.filled_by(places.size, at => {
+    (left, top) = (at % across * side, at / across * side)
+    region =
+      Area { left, top, right: left + side, bottom: top + side }.within(smooth.width, smooth.height)
+    survey_region(smooth.holding(region.grown(margin)), region, candidates, places[at], criteria)
+  })
+
+  var whole = Survey {}
+  whole.peaks.reserve_exact(regions.sum(region => region.peaks.size))
+  for region in take regions {
+    whole.peaks.append(take region.peaks)
+    whole.tiles.append(take region.tiles)
+  }
+
+  whole.peaks.sort_by_int(peak => peak.place)
+  whole.tiles.sort_by_int(tile => tile.number)
+  whole
+}
+
+fn survey_region(
+  smooth: Plane,
+  region: Area,
+  candidates: [Circle],
+  places: [u32],
+  criteria: Criteria,
+) -> Survey {
+  across = region.width().ceil_div(rims.tile)
+  tiles = parallel.filled_by(across * region.height().ceil_div(rims.tile), at => {
+    (left, top) = (region.left + at % across * rims.tile, region.top + at / across * rims.tile)
+    rims_in_tile(smooth, left, top, criteria)
+  })
+
+  judged = parallel.map(places, place => {
+    Judged { place, verdict: judge(smooth, candidates[place], criteria) }
+  })
+
+  Survey { peaks: judged.into_filtered(peak => peak.verdict is not :nothing), tiles }
+}
+
+fn rims_in_tile(smooth: Plane, left: Int, top: Int, criteria: Criteria) -> TileRims {
+  max_radius = min(criteria.max_diameter, F64(smooth.width + smooth.height))
+  search = rims.Search { smooth, max_radius, min_contrast: criteria.min_contrast }
+  var tile = TileRims { number: (top * smooth.width.ceil_div(rims.tile) + left) / rims.tile }
+  for rim in take search.in_tile(left, top) {
+    if whole_rim(smooth, rim, criteria) is some(round) {
+      tile.outlines.push(Outline { surround: height_around(smooth, round.circle), round })
+    } else {
+      tile.fragments.push(Rim { ..rim, crossings: [] })
+    }
+  }
+
+  tile
+}
