@@ -12,6 +12,7 @@ import ./peaks
 import ./picture { Picture, Tone }
 import ./plane { Plane }
 import ./rims { Rim }
+import ./rows
 import ./spot { Shape, Spot }
 
 // What counts as a cell.
@@ -149,7 +150,7 @@ fn judge_outline(smooth: Plane, peak: Circle, levels: Levels, criteria: Criteria
   // A peak that's much finer than its outline is a detail of something that has its own peak.
   lengths = rays.filter(ray => ray.end is :edge).map(ray => ray.length)
   if lengths.is_empty() { return :nothing }
-  if 2.0 * peak.radius < criteria.thin() or 3.0 * peak.radius < outline.quantile(lengths, 0.5) {
+  if 2.0 * peak.radius < criteria.thin() or 3.0 * peak.radius < rows.quantile(lengths, 0.5) {
     return :nothing
   }
 
@@ -323,9 +324,9 @@ fn strip_width(tracer: Tracer, origin: Point, rays: [Ray], levels: Levels) -> F6
 
   // A peak's rings reach a strip's blurred edges, so its true height is taken along its middle. The
   // quantiles lean toward a row of cells, which is darker and narrower where they overlap.
-  inside = outline.quantile(steady.map(point => tracer.smooth.sample(point)), 0.1)
+  inside = rows.quantile(steady.map(point => tracer.smooth.sample(point)), 0.1)
   halfway = Tracer { ..tracer, level: Levels { ..levels, inside }.at(0.5) }
-  outline.quantile(steady.map(point => chord_across(halfway, point, along)), 0.75)
+  rows.quantile(steady.map(point => chord_across(halfway, point, along)), 0.75)
 }
 
 fn chord_across(tracer: Tracer, point: Point, along: Point) -> F64 {

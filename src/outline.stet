@@ -2,6 +2,7 @@
 import ./geometry { Circle, Point, direction }
 import ./lines { Line }
 import ./plane { Plane }
+import ./rows { Points }
 
 pub const ray_count = 48
 pub const ways: List<Point> = List.filled_by(ray_count, i => direction(F64(i) / F64(ray_count)))
@@ -22,31 +23,30 @@ pub fn Levels.at(self, share: F64) -> F64 { @background + share * @contrast() }
 pub fn levels_of(smooth: Plane, circle: Circle) -> Levels {
   Levels {
     inside: height_inside(smooth, circle, 0.5),
-    background: quantile_on_rings(smooth, circle, [1.4, 1.8, 2.3], 0.2),
+    background: quantile_on_rings(smooth, circle, outer_rings, 0.2),
   }
 }
 
 // How high a share of a spot's body is at most.
 pub fn height_inside(smooth: Plane, circle: Circle, share: F64) -> F64 {
-  quantile_on_rings(smooth, circle, [0.4, 0.65, 0.75], share)
+  quantile_on_rings(smooth, circle, inner_rings, share)
 }
 
-fn quantile_on_rings(smooth: Plane, circle: Circle, rings: [F64], share: F64) -> F64 {
-  var samples = List<F64>()
-  for ring in rings {
-    for i in 0..ray_count by 3 {
-      samples.push(smooth.sample(circle.center.moved(ways[i], ring * circle.radius)))
-    }
-  }
+// Sixteen points on each of three rings, whose radii are shares of the spot's.
+const ring_ways = Points<48>.of(k => direction(F64(3 * (k % 16)) / F64(ray_count)))
+const inner_rings = List.filled_by(48, k => [0.4, 0.65, 0.75][k / 16])
+const outer_rings = List.filled_by(48, k => [1.4, 1.8, 2.3][k / 16])
 
-  quantile(samples, share)
+inline fn on_rings(smooth: Plane, circle: Circle, rings: [F64]) -> [F64; 48] {
+  require rings.size == 48
+
+  smooth.sample_row(
+    Points<48>.of(k => circle.center.moved(ring_ways.at(k), rings[k] * circle.radius))
+  )
 }
 
-pub fn quantile(take values: List<F64>, share: F64) -> F64 {
-  require values.size > 0
-
-  values.sort_by(value => value)
-  values[(share * F64(values.size)).to_int_clamped(0, values.size - 1)]
+simd fn quantile_on_rings(smooth: Plane, circle: Circle, rings: [F64], share: F64) -> F64 {
+  rows.row_quantile(on_rings(smooth, circle, rings), 48, share)
 }
 
 // How a ray ended.

@@ -150,5 +150,5 @@ fn is_embedded(smooth: Plane, circle: Circle, criteria: Criteria) -> Bool {
 fn height_around(smooth: Plane, circle: Circle) -> F64 {
   outside =
     ways.map(way => smooth.sample(circle.center.moved(way, circle.radius + blur_reach + 1.0)))
-  outline.quantile(outside, 0.3)
+  rows.quantile(outside, 0.3)
 }

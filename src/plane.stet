@@ -5,6 +5,7 @@
 // same height as ever, but it's worked out from the picture each time, which is slow.
 import ./geometry { Area, Point }
 import ./picture { Picture, Side, Tone }
+import ./rows { Points, lanes }
 import ./strip { Scratch, Strip, batch }
 
 // How blurred a smooth plane is, in pixels.
@@ -79,9 +80,9 @@ simd fn Plane.fill(edit self, left: Int, right: Int) {
   }
 }
 
-inline fn Plane.keep(edit self, rows: Strip, left: Int, right: Int, top: Int) {
+inline fn Plane.keep(edit self, latest: Strip, left: Int, right: Int, top: Int) {
   for y in top..min(top + batch, @area.bottom) {
-    values = rows.row(y)[base_reach..][..right - left]
+    values = latest.row(y)[base_reach..][..right - left]
     start = @place(left, y)
     store_floats(values, edit @held[start..start + 4 * values.size])
   }
@@ -112,9 +113,127 @@ pub inline fn Plane.has(self, point: Point) -> Bool {
   0.0 <= point.x < F64(@width) and 0.0 <= point.y < F64(@height)
 }
 
+// The mask of the points that are in the picture.
+pub inline fn Plane.has_each<n>(self, points: Points<n>) -> u64 {
+  (width, height) = (F64(@width), F64(@height))
+  rows.mask<n>(k => 0.0 <= points.xs[k])
+    & rows.mask<n>(k => points.xs[k] < width)
+    & rows.mask<n>(k => 0.0 <= points.ys[k])
+    & rows.mask<n>(k => points.ys[k] < height)
+}
+
+// Whether the picture has all that's within `reach` of a point, with a pixel to spare.
+pub inline fn Plane.has_around(self, point: Point, reach: F64) -> Bool {
+  room = reach.abs() + 1.0
+  room < point.x < F64(@width) - room and room < point.y < F64(@height) - room
+}
+
 // Interpolates between the four pixels around the point. Beyond its edges, a plane repeats its
 // outermost pixels.
 pub fn Plane.sample(self, point: Point) -> F64 {
+  (x, y) = (point.x - 0.5, point.y - 0.5)
+  is_held =
+    F64(@area.left) <= x < F64(@area.right - 1) and F64(@area.top) <= y < F64(@area.bottom - 1)
+  if not is_held { return @sample_anywhere(point) }
+
+  (left, top) = (x.floor(), y.floor())
+  at = @place(left.to_int_clamped(), top.to_int_clamped())
+  interpolate(@held.load_le64(at), @held.load_le64(at + 4 * @area.width()), x - left, y - top)
+}
+
+// `upper` and `lower` each have two neighbors.
+inline fn interpolate(upper: u64, lower: u64, across: F64, down: F64) -> F64 {
+  blend(blend_pair(upper, across), blend_pair(lower, across), down)
+}
+
+inline fn blend_pair(pair: u64, share: F64) -> F64 {
+  blend(F64(F32.from_bits(u32.wrap(pair))), F64(F32.from_bits(u32.wrap(pair >> 32))), share)
+}
+
+// The samples at a row's first `count` points. The rest of the row means nothing.
+pub inline fn Plane.sample_row<n>(self, points: Points<n>, count: Int = 1 << 30) -> [F64; n] {
+  var heights = [0.0; n]
+  size = min(count.round_up(lanes), n)
+  @sample_all(points.xs[..size], points.ys[..size], edit heights[..size])
+  heights
+}
+
+// Adding this to a whole number leaves it in the low bits of the float.
+const whole_bits = 4_503_599_627_370_496.0
+
+const chunk = 64
+
+// Vectors find each point's pixels, a plain loop fetches them, and vectors blend them.
+pub simd fn Plane.sample_all(self, xs: [F64], ys: [F64], edit heights: [F64]) {
+  require ys.size == xs.size, heights.size == xs.size, xs.size % lanes == 0
+
+  width = F64(@area.width())
+  (middle, half) = (F64(@area.left + @area.right - 1) / 2.0, (width - 1.0) / 2.0)
+  origin = whole_bits - (F64(@area.top) * width + F64(@area.left))
+  lowers = @held[min(4 * @area.width(), @held.size)..]
+  uppers = @held[..lowers.size]
+  end = u64(max(lowers.size / 4 - 1, 0))
+  var acrosses = [0.0; chunk]
+  var downs = [0.0; chunk]
+  var upper = [u64(0); chunk]
+  var lower = [u64(0); chunk]
+  for start in 0..xs.size by chunk {
+    groups = min(xs.size - start, chunk) / lanes
+    for group in 0..groups {
+      (x_run, y_run) = (xs[start + group * lanes..][..lanes], ys[start + group * lanes..][..lanes])
+      var across = [0.0; lanes], down = [0.0; lanes], place = [u64(0); lanes]
+      for k in 0..lanes {
+        (x, y) = (x_run[k] - 0.5, y_run[k] - 0.5)
+        (left, top) = (x.floor(), y.floor())
+        across[k] = x - left
+        down[k] = y - top
+
+        // A point that's beside the area gets a place beyond its end, as one above or below does.
+        shifted = if (x - middle).abs() < half { top * width + left + origin } else { 0.0 }
+        place[k] = shifted.bits() -% whole_bits.bits()
+      }
+
+      for k in 0..lanes { acrosses[group * lanes + k] = across[k] }
+      for k in 0..lanes { downs[group * lanes + k] = down[k] }
+      for k in 0..lanes { upper[group * lanes + k] = place[k] }
+    }
+
+    var missed: u64 = 0
+    for group in 0..groups {
+      for k in 0..lanes {
+        at = group * lanes + k
+        place = upper[at]
+        if place < end {
+          upper[at] = uppers.load_le64(4 * Int(place))
+          lower[at] = lowers.load_le64(4 * Int(place))
+        } else {
+          missed |= u64(1) << at
+        }
+      }
+    }
+
+    for group in 0..groups {
+      var blended = [0.0; lanes]
+      for k in 0..lanes {
+        at = group * lanes + k
+        blended[k] = interpolate(upper[at], lower[at], acrosses[at], downs[at])
+      }
+
+      edit run = heights[start + group * lanes..][..lanes]
+      for k in 0..lanes { run[k] = blended[k] }
+    }
+
+    if missed != 0 {
+      @sample_missed(xs[start..], ys[start..], missed, edit heights[start..])
+    }
+  }
+}
+
+fn Plane.sample_missed(self, xs: [F64], ys: [F64], missed: u64, edit heights: [F64]) {
+  rows.each_place(missed, k => { heights[k] = @sample_anywhere(Point { x: xs[k], y: ys[k] }) })
+}
+
+fn Plane.sample_anywhere(self, point: Point) -> F64 {
   x = (point.x - 0.5).clamp(0.0, F64(@width - 1))
   y = (point.y - 0.5).clamp(0.0, F64(@height - 1))
   (left, top) = (x.to_int_clamped(0, @width - 1), y.to_int_clamped(0, @height - 1))
@@ -136,7 +255,7 @@ inline fn blend(from: F64, to: F64, share: F64) -> F64 { from + (to - from) * sh
 // The heights of a square of four pixels, from the picture itself. This adds in the same order as a
 // strip's blur. A pixel that's beyond the edge is wrong, but a sample gives it no weight.
 simd fn Plane.work_out(self, left: Int, top: Int) -> [F32; 4] {
-  var rows = [[F32(0); 16]; 10]
+  var patch = [[F32(0); 16]; 10]
   first = left - base_reach
   for at in 0..10 {
     grays = @source.row((top - base_reach + at).clamp(0, @height - 1))
@@ -147,18 +266,18 @@ simd fn Plane.work_out(self, left: Int, top: Int) -> [F32; 4] {
       for k in 0..10 { run[k] = grays[(first + k).clamp(0, @width - 1)] }
     }
 
-    for k in 0..16 { rows[at][k] = strip.height_of(run[k], @tone) }
+    for k in 0..16 { patch[at][k] = strip.height_of(run[k], @tone) }
   }
 
-  if not @is_smooth { return [rows[4][4], rows[4][5], rows[5][4], rows[5][5]] }
+  if not @is_smooth { return [patch[4][4], patch[4][5], patch[5][4], patch[5][5]] }
 
   var corners = [F32(0); 4]
   for down in 0..2 {
     var sums = [F32(0); 16]
-    for k in 0..16 { sums[k] = base_weights[0] * rows[4 + down][k] }
+    for k in 0..16 { sums[k] = base_weights[0] * patch[4 + down][k] }
     for step in 1..5 {
       for k in 0..16 {
-        sums[k] += base_weights[step] * (rows[4 + down - step][k] + rows[4 + down + step][k])
+        sums[k] += base_weights[step] * (patch[4 + down - step][k] + patch[4 + down + step][k])
       }
     }
 

@@ -42,7 +42,8 @@ test "a sample is the plain plane's, whatever area is held" (seed: u32) {
   sharp = smooth.sharp().holding(smooth.area)
   plain_sharp = plain_plane.Plane.of(source, tone)
   plain_smooth = plain_sharp.blurred(base_blur)
-  for _ in 0..300 {
+  var points = Points<304>.zeros()
+  for k in 0..304 {
     // Half of the points are on the lines between pixels, or through their centers.
     steps = if rng.chance(0.5) { 2 } else { 997 }
     point = Point {
@@ -52,5 +53,8 @@ test "a sample is the plain plane's, whatever area is held" (seed: u32) {
 
     expect smooth.sample(point) == plain_smooth.sample(point)
     expect sharp.sample(point) == plain_sharp.sample(point)
+    points.put(k, point)
   }
+
+  expect smooth.sample_row(points)[..] == List.filled_by(304, k => smooth.sample(points.at(k)))
 }

@@ -3,8 +3,9 @@
 import math { tau }
 import ./arcs
 import ./geometry { Area, Circle, Point, direction, fit_circle }
-import ./outline { Levels, blur_reach, quantile, ray_count, ways }
+import ./outline { Levels, blur_reach, ray_count, ways }
 import ./plane { Plane }
+import ./rows { quantile }
 
 // What a ray from a rim's center meets where the rim should be.
 pub type Crossing =
