@@ -60,7 +60,7 @@ fn Cover.spread(edit self, seed: Seed, min_radius: F64) -> List<Circle> {
     next += 1
     @move_to(parent.center, 2.0 * parent.radius + 2.0)
     for i in 0..ray_count by 4 {
-      center = parent.center.moved(ways[i], 0.8 * parent.radius)
+      center = parent.center.moved(ways.at(i), 0.8 * parent.radius)
       if not @is_free(center) { continue }
 
       piece = Circle { center, radius: @clearance(seed, center) }
@@ -104,7 +104,7 @@ fn Cover.clearance(self, seed: Seed, point: Point) -> F64 {
   tracer = Tracer { smooth: @smooth, level: seed.level, reach: seed.reach }
   var nearest = min(tracer.reach, F64(max(tracer.smooth.width, tracer.smooth.height)))
   for i in 0..ray_count by 4 {
-    ray = Tracer { ..tracer, reach: nearest }.follow(point, ways[i])
+    ray = Tracer { ..tracer, reach: nearest }.follow(point, ways.at(i))
     if ray.end is not :unseen { nearest = min(nearest, ray.length) }
   }
 

@@ -7,12 +7,12 @@ import ./circles { Circles }
 import ./cover { Seed }
 import ./geometry { Area, Circle, Point, fit_circle }
 import ./lines { Line }
-import ./outline { Levels, Ray, Tracer, blur_reach, ray_count, ways }
+import ./outline { Fan, Levels, Rays, Tracer, blur_reach, ray_count, ways }
 import ./peaks
 import ./picture { Picture, Tone }
 import ./plane { Plane }
 import ./rims { Rim }
-import ./rows
+import ./rows { Points }
 import ./spot { Shape, Spot }
 
 // What counts as a cell.
@@ -136,11 +136,12 @@ fn judge(smooth: Plane, peak: Circle, criteria: Criteria) -> Verdict {
   }
 }
 
-fn judge_outline(smooth: Plane, peak: Circle, levels: Levels, criteria: Criteria) -> Verdict {
+simd fn judge_outline(smooth: Plane, peak: Circle, levels: Levels, criteria: Criteria) -> Verdict {
   reach = max(8.0 * peak.radius, criteria.max_diameter)
   tracer = Tracer { smooth, level: levels.at(shape_level), reach }
-  rays = tracer.trace(peak)
-  if rays.any(ray => ray.end is :hollow) { return :nothing }
+  var view = View(smooth, peak, levels)
+  rays = tracer.trace(edit view.fan)
+  if rays.hollows != 0 { return :nothing }
 
   (width, length) = width_and_length(rays)
   if width < criteria.thin() {
@@ -148,18 +149,16 @@ fn judge_outline(smooth: Plane, peak: Circle, levels: Levels, criteria: Criteria
   }
 
   // A peak that's much finer than its outline is a detail of something that has its own peak.
-  lengths = rays.filter(ray => ray.end is :edge).map(ray => ray.length)
-  if lengths.is_empty() { return :nothing }
-  if 2.0 * peak.radius < criteria.thin() or 3.0 * peak.radius < rows.quantile(lengths, 0.5) {
-    return :nothing
-  }
+  short = rays.edges & rows.mask<ray_count>(k => rays.lengths[k] <= 3.0 * peak.radius)
+  is_detail = short.count_ones() <= rays.edges.count_ones() / 2
+  if 2.0 * peak.radius < criteria.thin() or is_detail { return :nothing }
 
-  if round_around(smooth, peak, criteria) is some(round) {
+  passing = lines_around(smooth, peak, levels, criteria)
+  if round_around(smooth, view, passing, criteria) is some(round) {
     return judge_round(smooth, round, criteria)
   }
 
   // Where two lines cross, they're wider than either one.
-  passing = lines_around(smooth, peak, levels, criteria)
   is_crossing = passing.any(line => line.covers(peak.center) and width <= 3.0 * line.margin)
   is_scratch =
     strip_width(tracer, peak.center, rays, levels) is some(across) and across < criteria.row_width()
@@ -176,7 +175,7 @@ fn judge_outline(smooth: Plane, peak: Circle, levels: Levels, criteria: Criteria
 fn solid_point(tracer: Tracer, peak: Circle) -> Point {
   if tracer.smooth.sample(peak.center) >= tracer.level { return peak.center }
 
-  around = ways.map(way => peak.center.moved(way, 0.7 * peak.radius))
+  around = List.filled_by(ray_count, k => peak.center.moved(ways.at(k), 0.7 * peak.radius))
   in_view = around.filter(point => tracer.smooth.has(point))
   in_view.max_by(point => tracer.smooth.sample(point)) else peak.center
 }
@@ -195,28 +194,34 @@ fn is_listed(smooth: Plane, circle: Circle, criteria: Criteria) -> Bool {
 
 // The shortest and longest chords through the rays' origin. Where the picture's edge cuts a chord,
 // the unseen part is taken to be at least as long as the other.
-fn width_and_length(rays: [Ray]) -> (F64, F64) {
+fn width_and_length(rays: Rays) -> (F64, F64) {
+  half = ray_count / 2
+  (ones, others) = (rays.edges & rows.first(half), rays.edges >> half)
   var width = F64.infinity(), length = 0.0
-  for i in 0..ray_count / 2 {
-    (one, other) = (rays[i], rays[i + ray_count / 2])
-    if one.end is not :edge and other.end is not :edge { continue }
-    is_whole = one.end is :edge and other.end is :edge
-    chord = if is_whole { one.length + other.length } else { 2.0 * max(one.length, other.length) }
-    width = min(width, chord)
-    length = max(length, chord)
-  }
+  rows.each_place(ones | others, k => {
+    (one, other) = (rays.lengths[k], rays.lengths[k + half])
+    chord = if rows.has(ones & others, k) { one + other } else { 2.0 * rows.higher(one, other) }
+    (width, length) = (rows.lower(width, chord), rows.higher(length, chord))
+  })
 
   (width, length)
+}
+
+// A guess at a spot's circle, and what's been sampled around it.
+type View { fan: Fan, levels: Levels }
+
+fn View.new(smooth: Plane, circle: Circle, levels: Levels) -> View {
+  View { fan: Fan(smooth, circle, max(levels.at(shape_level), levels.at(0.5))), levels }
 }
 
 // Returns the circle that the outline around a peak follows, or none if it isn't round. A peak can
 // be off center or of the wrong size, so the outline is traced again from each circle that's
 // fitted.
-fn round_around(smooth: Plane, peak: Circle, criteria: Criteria) -> Round? {
-  var guess = peak
-  for _ in 0..4 {
-    levels = outline.levels_of(smooth, guess)
-    passing = lines_around(smooth, guess, levels, criteria)
+fn round_around(smooth: Plane, take at_peak: View, by_peak: [Line], criteria: Criteria) -> Round? {
+  peak = at_peak.fan.circle
+  var view = at_peak, passing = copy by_peak
+  for tries in 1..=4 {
+    (guess, levels) = (view.fan.circle, view.levels)
     tracer = Tracer {
       smooth,
       level: levels.at(shape_level),
@@ -224,8 +229,8 @@ fn round_around(smooth: Plane, peak: Circle, criteria: Criteria) -> Round? {
       lines: passing,
     }
 
-    rays = tracer.trace(guess)
-    points = outline.edge_points(guess.center, rays)
+    rays = tracer.trace(edit view.fan)
+    points = rays.edge_points(guess.center)
     circle = try fit_circle(points)
     has_strayed =
       circle.gap_to(peak.center) > peak.radius / 2.0 or circle.radius > 6.0 * peak.radius
@@ -234,13 +239,13 @@ fn round_around(smooth: Plane, peak: Circle, criteria: Criteria) -> Round? {
     is_settled = guess.center.distance_to(circle.center) + (guess.radius - circle.radius).abs()
       < 0.1 * circle.radius + 0.5
     if is_settled
-        and rays.all(ray => ray.end is not :hollow)
+        and rays.hollows == 0
         and is_round(points, circle, criteria.tolerance * circle.radius) {
       if is_ring_of_cells(smooth, points, circle, levels) { return none }
 
       // A blurred edge is truly where it's half as high as the cell.
       halfway = Tracer { ..tracer, level: levels.at(0.5) }
-      measured = try fit_circle(outline.edge_points(guess.center, halfway.trace(guess)))
+      measured = try fit_circle(halfway.trace(edit view.fan).edge_points(guess.center))
       beyond = tracer.beyond_lines(measured).map(origin => {
         Seed { origin, level: levels.at(clump_level), reach: tracer.reach }
       })
@@ -248,7 +253,10 @@ fn round_around(smooth: Plane, peak: Circle, criteria: Criteria) -> Round? {
       return Round { circle: measured, beyond }
     }
 
-    guess = circle
+    if tries < 4 {
+      view = View(smooth, circle, outline.levels_of(smooth, circle))
+      passing = lines_around(smooth, circle, view.levels, criteria)
+    }
   }
 
   none
@@ -303,9 +311,9 @@ fn remove_wave(edit values: [F64], wave: [F64]) {
 }
 
 // The spot's width, if it's a long and steady strip.
-fn strip_width(tracer: Tracer, origin: Point, rays: [Ray], levels: Levels) -> F64? {
-  longest = rays.find_max_by(ray => ray.length) else panic("there are always rays")
-  along = ways[longest]
+fn strip_width(tracer: Tracer, origin: Point, rays: Rays, levels: Levels) -> F64? {
+  longest = rays.lengths.find_max_by(length => length) else panic("there are always rays")
+  along = ways.at(longest)
   width = chord_across(tracer, origin, along)
   step = width / 8.0
   var steady = List<Point>()

@@ -5,7 +5,8 @@ import ./plane { Plane }
 import ./rows { Points }
 
 pub const ray_count = 48
-pub const ways: List<Point> = List.filled_by(ray_count, i => direction(F64(i) / F64(ray_count)))
+pub const ways = Points<ray_count>.of(k => direction(F64(k) / F64(ray_count)))
+const all_rays = rows.first(ray_count)
 
 // How far a blurred edge shows beyond its true place, in pixels.
 pub const blur_reach = 2.0
@@ -33,7 +34,7 @@ pub fn height_inside(smooth: Plane, circle: Circle, share: F64) -> F64 {
 }
 
 // Sixteen points on each of three rings, whose radii are shares of the spot's.
-const ring_ways = Points<48>.of(k => direction(F64(3 * (k % 16)) / F64(ray_count)))
+const ring_ways = Points<48>.of(k => ways.at(3 * (k % 16)))
 const inner_rings = List.filled_by(48, k => [0.4, 0.65, 0.75][k / 16])
 const outer_rings = List.filled_by(48, k => [1.4, 1.8, 2.3][k / 16])
 
@@ -61,70 +62,182 @@ pub data Ray { end: End, length: F64 }
 // under `lines`.
 pub data Tracer { smooth: read Plane, level: F64, reach: F64, lines: [Line] = [] }
 
+// How far a ray has come. `last_inside` is the height at its last step, if that was in the spot.
+type Progress { length: F64 = 0.0, last_inside: F64? = none, was_hidden: Bool = false }
+
+// A ray is sampled this many steps at a time.
+const stride = 16
+const stride_steps = List.filled_by(stride, k => F64(k))
+
 // `radius` is the length that's expected. The ray may be below the level for the first part of
 // that, as in a red cell's pale center.
 pub fn Tracer.follow(self, from: Point, way: Point, radius: F64 = 0.0) -> Ray {
-  var length = 0.0, last_inside: F64? = none, was_hidden = false
-  while length < @reach {
-    point = from.moved(way, length)
-    value = @smooth.sample(point)
-    is_in_view = @smooth.has(point)
-    if is_in_view and lines.hide(@lines, point) {
-      // A line is no excuse for a ray that has already gone too far.
-      if length > radius + 3.0 and last_inside is not none { return Ray { end: :edge, length } }
-      if length > radius + 1.0 { return Ray { end: :unseen, length } }
-      (last_inside, was_hidden) = (none, true)
-    } else if is_in_view and value >= @level {
-      last_inside = value
-    } else if last_inside is some(last) {
-      if not is_in_view { return Ray { end: :unseen, length: length - 1.0 } }
-      return Ray { end: :edge, length: length - (@level - value) / (last - value) }
-    } else if length > 0.7 * radius {
-      // The edge may be under the line that was just passed, unless that's far too soon.
-      is_unseen = not is_in_view or (was_hidden and length > radius - blur_reach)
-      return Ray { end: if is_unseen { :unseen } else { :hollow }, length: 0.0 }
-    }
+  @follow_on(from, way, radius, Progress {})
+}
 
-    length += 1.0
+simd fn Tracer.follow_on(self, from: Point, way: Point, radius: F64, progress: Progress) -> Ray {
+  var length = progress.length, last_inside = progress.last_inside, was_hidden = progress.was_hidden
+  while length < @reach {
+    points = Points<stride>.of(k => from.moved(way, length + stride_steps[k]))
+    values = @smooth.sample_row(points)
+    in_view = @smooth.has_each(points)
+    hidden = in_view & lines.hide_each(@lines, points)
+    high = in_view & ~hidden & rows.mask<stride>(k => values[k] >= @level)
+    var step = 0
+    while step < stride and length < @reach {
+      if rows.has(high, step) {
+        run = (~(high >> step)).trailing_zeros()
+        last_inside = values[step + run - 1]
+        (step, length) = (step + run, length + F64(run))
+        continue
+      }
+
+      if rows.has(hidden, step) {
+        // A line is no excuse for a ray that has already gone too far.
+        if length > radius + 3.0 and last_inside is not none { return Ray { end: :edge, length } }
+        if length > radius + 1.0 { return Ray { end: :unseen, length } }
+        (last_inside, was_hidden) = (none, true)
+      } else if last_inside is some(last) {
+        if not rows.has(in_view, step) { return Ray { end: :unseen, length: length - 1.0 } }
+        return Ray { end: :edge, length: @crossing(length, last, values[step]) }
+      } else if length > 0.7 * radius {
+        // The edge may be under the line that was just passed, unless that's far too soon.
+        is_unseen = not rows.has(in_view, step) or (was_hidden and length > radius - blur_reach)
+        return Ray { end: if is_unseen { :unseen } else { :hollow }, length: 0.0 }
+      }
+
+      (step, length) = (step + 1, length + 1.0)
+    }
   }
 
   Ray { end: :edge, length: @reach }
 }
 
-// Returns a ray for each of `ways`.
-pub fn Tracer.trace(self, circle: Circle) -> List<Ray> {
-  ways.map(way => @follow(circle.center, way, circle.radius))
+// Where a ray fell through the level, if it had `value` at `length` and `last` a step before.
+pub inline fn Tracer.crossing(self, length: F64, last: F64, value: F64) -> F64 {
+  length - (@level - value) / (last - value)
+}
+
+// The samples around a circle's center at each step from `first` on, which traces at several levels
+// can share. Up to that step, every ray is known to be in the spot.
+pub type Fan { pub readonly circle: Circle, first: Int, steps: List<[F64; ray_count]> = [] }
+
+// It's for levels up to `highest`.
+pub fn Fan.new(smooth: Plane, circle: Circle, highest: F64) -> Fan {
+  var fan = Fan { circle, first: smooth.solid_radius(circle.center, circle.radius, highest) }
+  fan.steps.reserve_exact(10)
+  fan
+}
+
+// A ray for each of `ways`. Those that are in neither mask are unseen.
+pub data Rays { lengths: [F64; ray_count], edges: u64 = 0, hollows: u64 = 0 }
+
+pub fn Rays.at(self, k: Int) -> Ray {
+  end: End = if rows.has(@edges, k) {
+    :edge
+  } else if rows.has(@hollows, k) {
+    :hollow
+  } else {
+    :unseen
+  }
+
+  Ray { end, length: @lengths[k] }
+}
+
+// Follows all of the rays a step at a time, by the same rules as `follow`, until few are left.
+pub simd fn Tracer.trace(self, edit fan: Fan) -> Rays {
+  (center, radius) = (fan.circle.center, fan.circle.radius)
+  var rays = Rays { lengths: [0.0; ray_count] }, step = 0
+  var going = all_rays, inside: u64 = 0, were_hidden: u64 = 0
+  while going != 0 and F64(fan.first + step) < @reach {
+    length = F64(fan.first + step)
+    points = ways.from(center, length)
+    if step == fan.steps.size {
+      if going.count_ones() <= (if length > radius + 3.0 { 12 } else { 2 }) { break }
+      fan.steps.push(@smooth.sample_row(points))
+    }
+
+    (values, lasts) = (fan.steps[step], fan.steps[max(step - 1, 0)])
+    in_view = if @smooth.has_around(center, length) { all_rays } else { @smooth.has_each(points) }
+    hidden = going & in_view & lines.hide_each(@lines, points)
+    high = going & in_view & ~hidden & rows.mask<ray_count>(k => values[k] >= @level)
+    low = going & ~hidden & ~high
+    if length > radius + 1.0 {
+      rows.each_place(hidden, k => { rays.lengths[k] = length })
+      if length > radius + 3.0 { rays.edges |= hidden & inside }
+      going &= ~hidden
+    }
+
+    rows.each_place(low & inside & ~in_view, k => { rays.lengths[k] = length - 1.0 })
+    rows.each_place(low & inside & in_view, k => {
+      rays.lengths[k] = @crossing(length, lasts[k], values[k])
+    })
+
+    rays.edges |= low & inside & in_view
+    going &= ~(low & inside)
+    if length > 0.7 * radius {
+      excused = if length > radius - blur_reach { were_hidden } else { 0 }
+      rays.hollows |= low & ~inside & in_view & ~excused
+      going &= ~low
+    }
+
+    (inside, were_hidden) = (high, were_hidden | hidden)
+    step += 1
+  }
+
+  rows.each_place(going, k => {
+    ray = @follow_on(center, ways.at(k), radius, Progress {
+      length: F64(fan.first + step),
+      last_inside: if rows.has(inside, k) { fan.steps[step - 1][k] } else { none },
+      was_hidden: rows.has(were_hidden, k),
+    })
+
+    rays.lengths[k] = ray.length
+    rays.edges |= u64(Int(ray.end is :edge)) << k
+    rays.hollows |= u64(Int(ray.end is :hollow)) << k
+  })
+
+  rays
 }
 
 // Looks across the lines that hide parts of a circle's outline. Returns the points where the spot
 // goes on beyond them.
-pub fn Tracer.beyond_lines(self, circle: Circle) -> List<Point> {
+pub simd fn Tracer.beyond_lines(self, circle: Circle) -> List<Point> {
   widest = @lines.map(line => 2.0 * line.margin).max() else return []
-  ways.filter_map(way => {
-    var length = circle.radius, was_hidden = false
-    while length < circle.radius + 2.0 * widest {
-      point = circle.center.moved(way, length)
-      if lines.hide(@lines, point) {
-        was_hidden = true
-      } else if not @smooth.has(point) or @smooth.sample(point) < @level {
-        break
-      } else if was_hidden and length >= circle.radius + blur_reach {
-        return point
-      }
-
-      length += 0.5
+  var length = circle.radius, going = all_rays, were_hidden: u64 = 0
+  var found: u64 = 0, lengths = [0.0; ray_count]
+  while going != 0 and length < circle.radius + 2.0 * widest {
+    points = ways.from(circle.center, length)
+    hidden = going & lines.hide_each(@lines, points)
+    clear = going & ~hidden
+    var high: u64 = 0
+    if clear.count_ones() > 6 {
+      values = @smooth.sample_row(points)
+      high = clear & @smooth.has_each(points) & rows.mask<ray_count>(k => values[k] >= @level)
+    } else {
+      rows.each_place(clear, k => {
+        point = circle.center.moved(ways.at(k), length)
+        high |= u64(Int(@smooth.has(point) and @smooth.sample(point) >= @level)) << k
+      })
     }
 
-    none
-  })
+    beyond = if length >= circle.radius + blur_reach { high & were_hidden } else { 0 }
+    rows.each_place(beyond, k => { lengths[k] = length })
+    (found, going, were_hidden) = (found | beyond, hidden | (high & ~beyond), were_hidden | hidden)
+    length += 0.5
+  }
+
+  points_at(circle.center, lengths, found)
 }
 
 // The points where the rays found the outline.
-pub fn edge_points(center: Point, rays: [Ray]) -> List<Point> {
-  var points = List<Point>()
-  for i, ray in rays {
-    if ray.end is :edge { points.push(center.moved(ways[i], ray.length)) }
-  }
+pub fn Rays.edge_points(self, center: Point) -> List<Point> { points_at(center, @lengths, @edges) }
 
-  points
+fn points_at(center: Point, lengths: [F64; ray_count], chosen: u64) -> List<Point> {
+  var rest = chosen
+  List.filled_by(chosen.count_ones(), _ => {
+    k = rest.trailing_zeros()
+    rest &= rest - 1
+    center.moved(ways.at(k), lengths[k])
+  })
 }

@@ -3,7 +3,13 @@ import ./slides { Slide, smoothed }
 fn rays_of(slide: Slide, circle: Circle) -> List<Ray> {
   photo = slide.photo()
   smooth = smoothed(photo)
-  Tracer { smooth, level: levels_of(smooth, circle).at(0.5), reach: 30.0 }.trace(circle)
+  trace_at(smooth, circle, levels_of(smooth, circle).at(0.5))
+}
+
+fn trace_at(smooth: Plane, circle: Circle, level: F64) -> List<Ray> {
+  var fan = Fan(smooth, circle, level)
+  rays = Tracer { smooth, level, reach: 30.0 }.trace(edit fan)
+  List.filled_by(ray_count, k => rays.at(k))
 }
 
 const middle = Circle { center: Point { x: 40.0, y: 40.0 }, radius: 10.0 }
@@ -36,5 +42,5 @@ test "the gap between two cells is hollow" {
   slide.disc(40.0, 51.0, 8.0)
   photo = slide.photo()
   smooth = smoothed(photo)
-  expect Tracer { smooth, level: 80.0, reach: 30.0 }.trace(middle)[0].end == :hollow
+  expect trace_at(smooth, middle, 80.0)[0].end == :hollow
 }

@@ -147,8 +147,7 @@ fn is_embedded(smooth: Plane, circle: Circle, criteria: Criteria) -> Bool {
   height_around(smooth, circle) >= level
 }
 
-fn height_around(smooth: Plane, circle: Circle) -> F64 {
-  outside =
-    ways.map(way => smooth.sample(circle.center.moved(way, circle.radius + blur_reach + 1.0)))
+simd fn height_around(smooth: Plane, circle: Circle) -> F64 {
+  outside = smooth.sample_row(ways.from(circle.center, circle.radius + blur_reach + 1.0))
   rows.quantile(outside, 0.3)
 }

@@ -294,6 +294,34 @@ simd fn Plane.work_out(self, left: Int, top: Int) -> [F32; 4] {
   corners
 }
 
+// A whole number of pixels from a point within which every sample is in the picture and at least
+// `level`, or else 0. It's at most `limit`, and may be less than it could be.
+pub simd fn Plane.solid_radius(self, center: Point, limit: F64, level: F64) -> Int {
+  reach = (limit + 2.0).to_int_clamped(2, 15)
+  (x, y) = (center.x.to_int_clamped(0, @width), center.y.to_int_clamped(0, @height))
+  square = Area { left: x - 16, top: y - reach, right: x + 16, bottom: y + reach + 1 }
+  if not @area.covers(square) { return 0 }
+
+  // This finds the square of the distance to the nearest pixel that's too low.
+  enough = F32(level + 0.001)
+  var nearest = [F32(reach * reach); 32], across = [F32(0); 32]
+  for k in 0..32 { across[k] = F32(k) - F32(center.x - F64(square.left) - 0.5) }
+  for row in square.top..square.bottom {
+    run = @run(row, square.left, square.right).bytes[..4 * 32]
+    down = F32(F64(row) + 0.5 - center.y)
+    for k in 0..32 {
+      squared = across[k] * across[k] + down * down
+      nearer = if squared < nearest[k] { squared } else { nearest[k] }
+      nearest[k] = if F32.from_bits(run.load_le32(4 * k)) < enough { nearer } else { nearest[k] }
+    }
+  }
+
+  // A sample's four pixels are all within 1.42 of it.
+  var least = ~u32(0)
+  for k in 0..32 { least = min(least, nearest[k].bits()) }
+  min(F64(F32.from_bits(least)).sqrt() - 1.42, limit).to_int_clamped(0, reach)
+}
+
 // How much the plane rises in a pixel to the right, and in a pixel down.
 pub fn Plane.slope_at(self, point: Point) -> Point {
   Point {

@@ -232,12 +232,12 @@ fn Search.is_curved(self, circle: Circle, section: Section, point: Point) -> Boo
     < 0.6 * min(circle.radius, bend.radius) + 0.2 * circle.radius
 }
 
-fn Search.is_closed(self, circle: Circle, section: Section) -> Bool {
+simd fn Search.is_closed(self, circle: Circle, section: Section) -> Bool {
   // The middle of the thinnest rim is this far inside its blurred edge.
-  middles = ways.map(way => circle.center.moved(way, circle.radius - 1.3))
-  level = section.levels().at(0.5)
-  10 * middles.count(point => @smooth.has(point) and @smooth.sample(point) >= level)
-    >= 9 * ray_count
+  middles = ways.from(circle.center, circle.radius - 1.3)
+  (heights, level) = (@smooth.sample_row(middles), section.levels().at(0.5))
+  inked = @smooth.has_each(middles) & rows.mask<ray_count>(k => heights[k] >= level)
+  10 * inked.count_ones() >= 9 * ray_count
 }
 
 // The first blur makes a thin rim fainter and wider, so its true edge is found in the sharp
