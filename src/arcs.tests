@@ -1,10 +1,18 @@
 import ./slides { Slide, smoothed }
 
+type Arc { points: List<Point>, circle: Circle }
+
 fn arcs_in_row(slide: Slide, y: Int, max_radius: F64 = 60.0) -> List<Arc> {
   photo = slide.photo()
   smooth = smoothed(photo)
-  starts = edges_in_row(smooth, y, 0, smooth.width, 3.0)
-  starts.filter_map(start => through(smooth, start, max_radius))
+  var starts = List<Point>(), found = List<Arc>(), points = List<Point>()
+  add_edges(smooth, y, 0, smooth.width, 3.0, edit starts)
+  trails = Trails(smooth, starts, max_radius)
+  for number in 0..starts.size {
+    if trails.arc(number, edit points) is some(circle) { found.push(Arc { points, circle }) }
+  }
+
+  found
 }
 
 test "a rim gives an arc on each side, from its outer edge and not its inner one" {

@@ -107,6 +107,8 @@ pub inline fn Plane.run(self, y: Int, left: Int, right: Int) -> Run {
   Run { bytes: @held[@place(left, y)..][..4 * (right - left)] }
 }
 
+pub inline fn Run.first(self, count: Int) -> Run { Run { bytes: @bytes[..4 * count] } }
+
 pub inline fn Run.at(self, x: Int) -> F32 { F32.from_bits(@bytes.load_le32(4 * x)) }
 
 pub inline fn Plane.has(self, point: Point) -> Bool {
@@ -307,12 +309,12 @@ pub simd fn Plane.solid_radius(self, center: Point, limit: F64, level: F64) -> I
   var nearest = [F32(reach * reach); 32], across = [F32(0); 32]
   for k in 0..32 { across[k] = F32(k) - F32(center.x - F64(square.left) - 0.5) }
   for row in square.top..square.bottom {
-    run = @run(row, square.left, square.right).bytes[..4 * 32]
+    run = @run(row, square.left, square.right).first(32)
     down = F32(F64(row) + 0.5 - center.y)
     for k in 0..32 {
       squared = across[k] * across[k] + down * down
       nearer = if squared < nearest[k] { squared } else { nearest[k] }
-      nearest[k] = if F32.from_bits(run.load_le32(4 * k)) < enough { nearer } else { nearest[k] }
+      nearest[k] = if run.at(k) < enough { nearer } else { nearest[k] }
     }
   }
 
@@ -322,10 +324,19 @@ pub simd fn Plane.solid_radius(self, center: Point, limit: F64, level: F64) -> I
   min(F64(F32.from_bits(least)).sqrt() - 1.42, limit).to_int_clamped(0, reach)
 }
 
-// How much the plane rises in a pixel to the right, and in a pixel down.
-pub fn Plane.slope_at(self, point: Point) -> Point {
-  Point {
-    x: @sample(Point { ..point, x: point.x + 0.5 }) - @sample(Point { ..point, x: point.x - 0.5 }),
-    y: @sample(Point { ..point, y: point.y + 0.5 }) - @sample(Point { ..point, y: point.y - 0.5 }),
+// How much the plane rises in a pixel to the right, and in a pixel down, at a row's first points.
+pub inline fn Plane.slopes_at<n>(self, points: Points<n>, count: Int = 1 << 30) -> Points<n> {
+  var shifted = [[0.0; n]; 4], heights = [[0.0; n]; 4]
+  for k in 0..n {
+    (shifted[0][k], shifted[1][k]) = (points.xs[k] + 0.5, points.xs[k] - 0.5)
+    (shifted[2][k], shifted[3][k]) = (points.ys[k] + 0.5, points.ys[k] - 0.5)
   }
+
+  size = min(count.round_up(lanes), n)
+  for side in 0..2 {
+    @sample_all(shifted[side][..size], points.ys[..size], edit heights[side][..size])
+    @sample_all(points.xs[..size], shifted[2 + side][..size], edit heights[2 + side][..size])
+  }
+
+  Points<n>.of(k => Point { x: heights[0][k] - heights[1][k], y: heights[2][k] - heights[3][k] })
 }

@@ -5,7 +5,7 @@ import ./arcs
 import ./geometry { Area, Circle, Point, direction, fit_circle }
 import ./outline { Levels, blur_reach, ray_count, ways }
 import ./plane { Plane }
-import ./rows { quantile }
+import ./rows { Points, quantile }
 
 // What a ray from a rim's center meets where the rim should be.
 pub type Crossing =
@@ -61,15 +61,27 @@ const rough_rays = 24
 // The plane has to hold the tile, and two more pixels on each side. The same rim may be found
 // several times, and in several tiles.
 pub fn Search.in_tile(self, left: Int, top: Int) -> List<Rim> {
-  var found = List<Rim>()
+  var starts = List<Point>()
   for y in top..min(top + tile, @smooth.height) by row_step {
-    for start in arcs.edges_in_row(@smooth, y, left, left + tile, least_slope * @min_contrast) {
-      if found.any(rim => rim.curves_through(start)) { continue }
-      if @rim_through(start) is some(rim) { found.push(rim) }
-    }
+    arcs.add_edges(@smooth, y, left, left + tile, least_slope * @min_contrast, edit starts)
+  }
+
+  trails = arcs.Trails(@smooth, starts, @max_radius)
+  var found = List<Rim>(), edge = List<Point>(), first_open = 0
+  for number, start in starts {
+    // The starts come from the top down, so the first rims are soon out of reach.
+    while found.get(first_open) is some(rim) and rim.is_above(start) { first_open += 1 }
+    if found[first_open..].any(rim => rim.curves_through(start)) { continue }
+
+    arc = trails.arc(number, edit edge) else continue
+    if @rim_through(start, arc, edit edge) is some(rim) { found.push(rim) }
   }
 
   found
+}
+
+fn Rim.is_above(self, point: Point) -> Bool {
+  point.y - @circle.center.y > @circle.radius + 2.0 * blur_reach
 }
 
 fn Rim.curves_through(self, point: Point) -> Bool {
@@ -82,9 +94,8 @@ fn slack(circle: Circle) -> F64 { 1.5 + 0.2 * circle.radius }
 
 // A short arc only gives a rough circle, but that leads to more of the edge, and a better one. A
 // line that grazes the rim can keep the circle from settling, so the last try stands anyway.
-fn Search.rim_through(self, start: Point) -> Rim? {
-  arc = try arcs.through(@smooth, start, @max_radius)
-  var edge = arc.points, circle = arc.circle
+fn Search.rim_through(self, start: Point, arc: Circle, edit edge: List<Point>) -> Rim? {
+  var circle = arc
   for tries in 1..=max_tries {
     section = try @usual_section(circle.center, edge)
     guess = circle
@@ -210,7 +221,9 @@ fn first_fall(from: Point, way: Point, reach: F64, height: fn(Point) -> F64) -> 
 
 // Whether an edge runs within 20 degrees of the circle's way, and not at a slant as a line's may.
 fn Search.is_facing(self, circle: Circle, point: Point) -> Bool {
-  @smooth.has(point) and @smooth.slope_at(point).unit().dot(point.way_to(circle.center)) > 0.94
+  @smooth.has(point)
+    and @smooth.slopes_at(Points<8>.padded([point])).at(0).unit().dot(point.way_to(circle.center))
+      > 0.94
 }
 
 fn Search.facing_point(self, circle: Circle, way: Point, section: Section) -> Point? {

@@ -20,6 +20,15 @@ pub inline fn Points.of<n>(point_at: fn(Int) -> Point) -> Points<n> {
   points
 }
 
+// These points, and then the last of them again.
+pub inline fn Points.padded<n>(some_points: [Point]) -> Points<n> {
+  require 1 <= some_points.size <= n
+
+  var points = Points<n>.zeros()
+  for k in 0..n { points.put(k, some_points[min(k, some_points.size - 1)]) }
+  points
+}
+
 pub inline fn Points.at<n>(self, k: Int) -> Point { Point { x: @xs[k], y: @ys[k] } }
 
 pub inline fn Points.put<n>(edit self, k: Int, point: Point) {
