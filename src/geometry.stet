@@ -63,6 +63,7 @@ pub fn Point.moved(self, way: Point, distance: F64) -> Point {
   Point { x: @x + way.x * distance, y: @y + way.y * distance }
 }
 
+pub fn Point.plus(self, other: Point) -> Point { Point { x: @x + other.x, y: @y + other.y } }
 pub fn Point.quarter_turned(self) -> Point { Point { x: -@y, y: @x } }
 pub fn Point.reversed(self) -> Point { Point { x: -@x, y: -@y } }
 
@@ -90,26 +91,50 @@ pub fn Circle.gap_to(self, point: Point) -> F64 { @center.distance_to(point) - @
 pub fn fit_circle(points: [Point]) -> Circle? {
   if points.size < 3 { return none }
 
-  count = F64(points.size)
-  mean = Point { x: points.sum(point => point.x) / count, y: points.sum(point => point.y) / count }
-  var xx = 0.0, xy = 0.0, yy = 0.0, pull_x = 0.0, pull_y = 0.0
-  for point in points {
-    (x, y) = (point.x - mean.x, point.y - mean.y)
-    xx += x * x
-    xy += x * y
-    yy += y * y
-    pull_x += x * (x * x + y * y) / 2.0
-    pull_y += y * (x * x + y * y) / 2.0
+  var total = Point { x: 0.0, y: 0.0 }
+  for point in points { total = total.plus(point) }
+  var fit = Fit(total, points.size)
+  for point in points { fit = fit.plus(point) }
+  if fit.determinant() <= fit.least_determinant() { none } else { fit.circle() }
+}
+
+// The sums that a fit takes, over the points' offsets from their mean.
+pub type Fit {
+  count: F64,
+  mean: Point,
+  xx: F64 = 0.0,
+  xy: F64 = 0.0,
+  yy: F64 = 0.0,
+  pull_x: F64 = 0.0,
+  pull_y: F64 = 0.0,
+}
+
+pub inline fn Fit.new(total: Point, count: Int) -> Fit {
+  Fit { count: F64(count), mean: Point { x: total.x / F64(count), y: total.y / F64(count) } }
+}
+
+pub inline fn Fit.plus(self, point: Point) -> Fit {
+  (x, y) = (point.x - @mean.x, point.y - @mean.y)
+  Fit {
+    ..self,
+    xx: @xx + x * x,
+    xy: @xy + x * y,
+    yy: @yy + y * y,
+    pull_x: @pull_x + x * (x * x + y * y) * 0.5,
+    pull_y: @pull_y + y * (x * x + y * y) * 0.5,
   }
+}
 
-  determinant = xx * yy - xy * xy
-  if determinant <= 1e-9 * (xx + yy) * (xx + yy) { return none }
+// If the determinant is no more than the least, the points lie on one straight line.
+pub inline fn Fit.determinant(self) -> F64 { @xx * @yy - @xy * @xy }
+pub inline fn Fit.least_determinant(self) -> F64 { 1e-9 * (@xx + @yy) * (@xx + @yy) }
 
-  right = (pull_x * yy - pull_y * xy) / determinant
-  down = (pull_y * xx - pull_x * xy) / determinant
+pub inline fn Fit.circle(self) -> Circle {
+  right = (@pull_x * @yy - @pull_y * @xy) / @determinant()
+  down = (@pull_y * @xx - @pull_x * @xy) / @determinant()
   Circle {
-    center: Point { x: mean.x + right, y: mean.y + down },
-    radius: (right * right + down * down + (xx + yy) / count).sqrt(),
+    center: Point { x: @mean.x + right, y: @mean.y + down },
+    radius: (right * right + down * down + (@xx + @yy) / @count).sqrt(),
   }
 }
 

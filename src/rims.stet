@@ -2,7 +2,7 @@
 // so it's still found when lines or other cells cut it into pieces.
 import math { tau }
 import ./arcs
-import ./geometry { Area, Circle, Point, direction, fit_circle }
+import ./geometry { Area, Circle, Point, Fit, direction, fit_circle }
 import ./outline { Levels, blur_reach, ray_count, ways }
 import ./plane { Plane }
 import ./rows { Points, quantile }
@@ -11,10 +11,6 @@ import ./rows { Points, quantile }
 pub type Crossing =
   | rim(outer: Point, inner: Point?)  // It has no inner edge if it's solid to the center.
   | lost(Point)                       // There's a break, or something covers the outer edge.
-
-fn Crossing.outer(self) -> Point? {
-  if self is :rim(outer, _) { outer } else { none }
-}
 
 // All or part of a rim.
 pub data Rim {
@@ -57,6 +53,7 @@ const thin_rim_share = 0.92
 // A circle is fitted this many times at most, to this many rays.
 const max_tries = 5
 const rough_rays = 24
+const rough_ways = Points<rough_rays>.of(k => direction(F64(k) / F64(rough_rays)))
 
 // The plane has to hold the tile, and two more pixels on each side. The same rim may be found
 // several times, and in several tiles.
@@ -94,23 +91,26 @@ fn slack(circle: Circle) -> F64 { 1.5 + 0.2 * circle.radius }
 
 // A short arc only gives a rough circle, but that leads to more of the edge, and a better one. A
 // line that grazes the rim can keep the circle from settling, so the last try stands anyway.
-fn Search.rim_through(self, start: Point, arc: Circle, edit edge: List<Point>) -> Rim? {
+simd fn Search.rim_through(self, start: Point, arc: Circle, edit edge: List<Point>) -> Rim? {
   var circle = arc
   for tries in 1..=max_tries {
     section = try @usual_section(circle.center, edge)
     guess = circle
-    in_view = @ways_in_view(guess, rough_rays)
-    edge = in_view.filter_map(way => @facing_point(guess, way, section))
+    in_view = @in_view(guess, rough_ways)
+    (points, found) = @outer_points(guess, rough_ways, in_view, section)
+    facing = @facing(guess, points, found)
+    edge.clear()
+    points.add_to(facing, edit edge)
     circle = try fit_most(edge)
     has_strayed = circle.gap_to(start).abs() > slack(circle)
       or circle.radius > min(2.0 * guess.radius, @max_radius)
     if has_strayed { return none }
 
-    is_enough = F64(edge.size) >= least_share * F64(in_view.size)
+    is_enough = F64(edge.size) >= least_share * F64(in_view.count_ones())
     if tries > 1 and not is_enough { return none }
     if tries == max_tries or (is_enough and circle.differs_by(guess) < 0.2 + 0.01 * circle.radius) {
       // Nearly all of the arcs that noise makes along a line end here.
-      if not edge.any(point => @is_curved(circle, section, point)) { return none }
+      if @curved(circle, section, points, facing) == 0 { return none }
       return @trace(circle, section)
     }
   }
@@ -118,15 +118,33 @@ fn Search.rim_through(self, start: Point, arc: Circle, edit edge: List<Point>) -
   none
 }
 
-fn Search.ways_in_view(self, circle: Circle, count: Int) -> List<Point> {
-  all = List.filled_by(count, i => direction(F64(i) / F64(count)))
-  all.filter(way => @smooth.has(circle.center.moved(way, circle.radius + 1.0)))
+inline fn Search.in_view<n>(self, circle: Circle, rays: Points<n>) -> u64 {
+  @smooth.has_each(rays.from(circle.center, circle.radius + 1.0))
 }
 
-fn Search.trace(self, circle: Circle, section: Section) -> Rim? {
-  crossings = @ways_in_view(circle, rays_for(circle)).map(way => @cross(circle, way, section))
-  edge =
-    crossings.filter_map(crossing => crossing.outer()).filter(point => @is_facing(circle, point))
+simd fn Search.trace(self, circle: Circle, section: Section) -> Rim? {
+  count = rays_for(circle)
+  var crossings = List<Crossing>(), edge = List<Point>(), curved = List<Point>()
+  crossings.reserve_exact(count)
+  edge.reserve_exact(count)
+  curved.reserve_exact(count)
+  for start in 0..count by ray_count {
+    rays = rows.ways<ray_count>(count, start)
+    in_view = @in_view(circle, rays) & rows.first(count - start)
+    (outers, found) = @outer_points(circle, rays, in_view, section)
+    (inners, hollow) = @inner_points(circle, rays, outers, found, section)
+    rows.each_place(in_view, k => {
+      inner: Point? = if rows.has(hollow, k) { inners.at(k) } else { none }
+      crossings.push(
+        if rows.has(found, k) { :rim(outers.at(k), inner) } else { :lost(outers.at(k)) }
+      )
+    })
+
+    facing = @facing(circle, outers, found)
+    outers.add_to(facing, edit edge)
+    outers.add_to(@curved(circle, section, outers, facing), edit curved)
+  }
+
   if edge.is_empty() { return none }
 
   Rim {
@@ -134,17 +152,30 @@ fn Search.trace(self, circle: Circle, section: Section) -> Rim? {
     bleed: try @bleed(circle.center, edge, section),
     levels: section.levels(),
     crossings,
-    curved: edge.filter(point => @is_curved(circle, section, point)),
+    curved,
     is_closed: @is_closed(circle, section),
   }
 }
 
 // Fits a circle, and then again without the points that stray most, which may be a neighbor's.
-fn fit_most(points: [Point]) -> Circle? {
-  var circle = try fit_circle(points)
+simd fn fit_most(points: [Point]) -> Circle? {
+  require points.size <= rough_rays
+
+  var circle = try fit_circle(points), kept = rows.first(points.size), near = List<Point>()
+  row = Points<rough_rays>.padded(points)
   for _ in 0..2 {
-    limit = 0.3 + 2.0 * quantile(points.map(point => circle.gap_to(point).abs()), 0.5)
-    circle = try fit_circle(points.filter(point => circle.gap_to(point).abs() <= limit))
+    var gaps = [0.0; rough_rays]
+    for k in 0..rough_rays {
+      gaps[k] = if k < points.size { circle.gap_to(row.at(k)).abs() } else { F64.infinity() }
+    }
+
+    limit = 0.3 + 2.0 * rows.row_quantile(gaps, points.size, 0.5)
+    chosen = rows.mask<rough_rays>(k => gaps[k] <= limit) & rows.first(points.size)
+    if chosen == kept { break }
+
+    near.clear()
+    row.add_to(chosen, edit near)
+    (circle, kept) = (try fit_circle(near), chosen)
   }
 
   circle
@@ -155,94 +186,218 @@ type Section { foot: F64, crest: F64, hole: F64, depth: F64 }
 
 fn Section.levels(self) -> Levels { Levels { inside: @crest, background: @foot } }
 
+// A rim's section is the median of at most this many.
+const most_sections = 9
+
+// A section is sampled this many points at a time. The first are 3 and 1.5 pixels outside the edge.
+const section_row = 16
+
+const section_depths =
+  List.filled_by(section_row, k => if k < 2 { 1.5 * F64(k - 2) } else { F64(k - 2) })
+
 // The median section at some points of an outer edge, or none if most have no hole behind them.
-fn Search.usual_section(self, center: Point, edge: [Point]) -> Section? {
-  count = min(edge.size, 9)
-  samples = List.filled_by(count, i => edge[i * edge.size / count])
-  sections = samples.filter_map(point => @section(center, point))
-  if 2 * sections.size <= count { return none }
+simd fn Search.usual_section(self, center: Point, edge: [Point]) -> Section? {
+  count = min(edge.size, most_sections)
+  var found = 0, parts = [[F64.infinity(); 16]; 4]
 
-  Section {
-    foot: quantile(sections.map(each => each.foot), 0.4),
-    crest: quantile(sections.map(each => each.crest), 0.5),
-    hole: quantile(sections.map(each => each.hole), 0.5),
-    depth: quantile(sections.map(each => each.depth), 0.5),
-  }
-}
-
-// Goes from an outer edge toward the center, until the plane has dipped and stopped falling.
-fn Search.section(self, center: Point, edge: Point) -> Section? {
-  inward = edge.way_to(center)
-  foot = min(@smooth.sample(edge.moved(inward, -1.5)), @smooth.sample(edge.moved(inward, -3.0)))
-  var crest = @smooth.sample(edge), dip: Section? = none
-  for depth in 1..=edge.distance_to(center).round().to_int_clamped() {
-    value = @smooth.sample(edge.moved(inward, F64(depth)))
-    if edit dip is some(found) {
-      if value >= found.hole { break }
-      found.hole = value
-    } else if value < crest - least_dip * (crest - foot) {
-      dip = Section { foot, crest, hole: value, depth: F64(depth) }
+  // A filled cell is ruled out by the first half.
+  for half in 0..2 {
+    (first, end) = if half == 0 { (0, count.ceil_div(2)) } else { (count.ceil_div(2), count) }
+    var starts = Points<8>.zeros(), points = Points<80>.zeros(), depths = [0.0; 8]
+    for at in first..end { starts.put(at - first, edge[at * edge.size / count]) }
+    inwards = Points<8>.of(k => starts.at(k).way_to(center))
+    for k in 0..8 { depths[k] = starts.at(k).distance_to(center) }
+    for at in 0..5 {
+      for k in 0..section_row {
+        points.put(section_row * at + k, starts.at(at).moved(inwards.at(at), section_depths[k]))
+      }
     }
 
-    crest = max(crest, value)
+    heights = @smooth.sample_row(points, section_row * (end - first))
+    for at in 0..end - first {
+      near = heights[section_row * at..][..section_row]
+      section = @section(starts.at(at), inwards.at(at), depths[at], near) else continue
+      (parts[0][found], parts[1][found]) = (section.foot, section.crest)
+      (parts[2][found], parts[3][found]) = (section.hole, section.depth)
+      found += 1
+    }
+
+    if 2 * (found + count - end) <= count { return none }
   }
 
-  if crest - foot < least_height * @min_contrast { none } else { dip }
+  Section {
+    foot: rows.row_quantile(parts[0], found, 0.4),
+    crest: rows.row_quantile(parts[1], found, 0.5),
+    hole: rows.row_quantile(parts[2], found, 0.5),
+    depth: rows.row_quantile(parts[3], found, 0.5),
+  }
 }
 
-fn Search.cross(self, circle: Circle, way: Point, section: Section) -> Crossing {
-  outer =
-    @outer_point(circle, way, section) else return :lost(circle.center.moved(way, circle.radius))
-  level = (section.crest + section.hole) / 2.0
-  reach = outer.distance_to(circle.center)
-  :rim(outer, first_fall(outer, way.reversed(), reach, point => @smooth.sample(point) - level))
+// Goes from an outer edge toward the center, until the plane has dipped and stopped falling. `near`
+// has the heights at `section_depths`.
+inline fn Search.section(self, edge: Point, inward: Point, distance: F64, near: [F64]) -> Section? {
+  require near.size == section_row
+
+  last = distance.round().to_int_clamped(0, 1 << 40)
+  foot = rows.lower(near[0], near[1])
+  var crest = near[2], depth = 1, hole = 0.0
+  loop {
+    if depth > last { return none }
+
+    hole = @height_at(edge, inward, depth, near)
+    if hole < crest - least_dip * (crest - foot) { break }
+    (crest, depth) = (rows.higher(crest, hole), depth + 1)
+  }
+
+  if rows.higher(crest, hole) - foot < least_height * @min_contrast { return none }
+
+  for deeper in depth + 1..=last {
+    value = @height_at(edge, inward, deeper, near)
+    if value >= hole { break }
+    hole = value
+  }
+
+  Section { foot, crest, hole, depth: F64(depth) }
+}
+
+inline fn Search.height_at(self, edge: Point, inward: Point, depth: Int, near: [F64]) -> F64 {
+  near.get(depth + 2) else @smooth.sample(edge.moved(inward, F64(depth)))
+}
+
+// What `outer_point` finds along each of the `wanted` rays, and a mask of those that found it. The
+// others get the circle's own point. This steps out and in at once, so that the first edge is the
+// nearest, and only asks `outer_point` if that's too close to call.
+simd fn Search.outer_points<n>(
+  self,
+  circle: Circle,
+  rays: Points<n>,
+  wanted: u64,
+  section: Section,
+) -> (Points<n>, u64) {
+  (expected, level) = (rays.from(circle.center, circle.radius), section.levels().at(0.5))
+  var outside = @smooth.sample_row(expected, wanted.bit_width()), inside = outside
+  var points = expected, going = wanted, found: u64 = 0, unsure: u64 = 0, length = 0.0
+  while going != 0 and length < slack(circle) {
+    (count, next) = (going.bit_width(), length + 1.0)
+    farther = @smooth.sample_row(Points<n>.of(k => expected.at(k).moved(rays.at(k), next)), count)
+    nearer = @smooth.sample_row(Points<n>.of(k => expected.at(k).moved(rays.at(k), -next)), count)
+    falls = going & rows.mask<n>(k => outside[k] >= level) & rows.mask<n>(k => farther[k] < level)
+    rises = going & rows.mask<n>(k => inside[k] <= level) & rows.mask<n>(k => nearer[k] > level)
+    rows.each_place(falls, k => {
+      share = fall_share(outside[k] - level, farther[k] - level)
+      points.put(k, expected.at(k).moved(rays.at(k), length + share))
+      unsure |= u64(Int(share > 0.999)) << k
+    })
+
+    rows.each_place(rises, k => {
+      share = fall_share(level - inside[k], level - nearer[k])
+      points.put(k, expected.at(k).moved(rays.at(k), -(length + share)))
+    })
+
+    (found, unsure) = (found | falls | rises, unsure | (falls & rises))
+    (going, outside, inside, length) = (going & ~found, farther, nearer, next)
+  }
+
+  rows.each_place(unsure, k => {
+    points.put(k, @outer_point(circle, rays.at(k), level) else panic("the ray has an edge"))
+  })
+
+  (points, found)
 }
 
 // The outer edge that's nearest to the circle along a ray, whether it's outside or inside.
-fn Search.outer_point(self, circle: Circle, way: Point, section: Section) -> Point? {
+fn Search.outer_point(self, circle: Circle, way: Point, level: F64) -> Point? {
   expected = circle.center.moved(way, circle.radius)
-  level = section.levels().at(0.5)
   outside = first_fall(expected, way, slack(circle), point => @smooth.sample(point) - level)
   reach = outside?.distance_to(expected) else slack(circle)
   first_fall(expected, way.reversed(), reach, point => level - @smooth.sample(point)) else outside
 }
+
+// Goes in from the `wanted` points of an outer edge, to where the hole begins. The mask leaves out
+// those that are solid to the center.
+inline fn Search.inner_points<n>(
+  self,
+  circle: Circle,
+  rays: Points<n>,
+  outers: Points<n>,
+  wanted: u64,
+  section: Section,
+) -> (Points<n>, u64) {
+  level = (section.crest + section.hole) / 2.0
+  var reaches = [0.0; n], last = @smooth.sample_row(outers, wanted.bit_width())
+  for k in 0..n { reaches[k] = outers.at(k).distance_to(circle.center) }
+  var points = outers, going = wanted, found: u64 = 0, length = 0.0
+  loop {
+    going &= rows.mask<n>(k => length < reaches[k])
+    if going == 0 { return (points, found) }
+
+    deeper = Points<n>.of(k => outers.at(k).moved(rays.at(k), -(length + 1.0)))
+    next = @smooth.sample_row(deeper, going.bit_width())
+    falls = going & rows.mask<n>(k => last[k] >= level) & rows.mask<n>(k => next[k] < level)
+    rows.each_place(falls, k => {
+      share = fall_share(last[k] - level, next[k] - level)
+      points.put(k, outers.at(k).moved(rays.at(k), -(length + share)))
+    })
+
+    (going, found, last, length) = (going & ~falls, found | falls, next, length + 1.0)
+  }
+}
+
+// How far through a step a height passes 0.
+inline fn fall_share(last: F64, next: F64) -> F64 { last / (last - next) }
 
 // The first point along a ray where `height` goes from above 0 to below it.
 fn first_fall(from: Point, way: Point, reach: F64, height: fn(Point) -> F64) -> Point? {
   var length = 0.0, last = height(from)
   while length < reach {
     next = height(from.moved(way, length + 1.0))
-    if last >= 0.0 and next < 0.0 { return from.moved(way, length + last / (last - next)) }
+    if last >= 0.0 and next < 0.0 { return from.moved(way, length + fall_share(last, next)) }
     (length, last) = (length + 1.0, next)
   }
 
   none
 }
 
-// Whether an edge runs within 20 degrees of the circle's way, and not at a slant as a line's may.
-fn Search.is_facing(self, circle: Circle, point: Point) -> Bool {
-  @smooth.has(point)
-    and @smooth.slopes_at(Points<8>.padded([point])).at(0).unit().dot(point.way_to(circle.center))
-      > 0.94
+// The `wanted` points where the edge runs within 20 degrees of the circle's way, and not at a slant
+// as a line's may.
+simd fn Search.facing<n>(self, circle: Circle, points: Points<n>, wanted: u64) -> u64 {
+  slopes = @smooth.slopes_at(points, wanted.bit_width())
+  wanted
+    & @smooth.has_each(points)
+    & rows.mask<n>(k => slopes.at(k).unit().dot(points.at(k).way_to(circle.center)) > 0.94)
 }
 
-fn Search.facing_point(self, circle: Circle, way: Point, section: Section) -> Point? {
-  outer = try @outer_point(circle, way, section)
-  if @is_facing(circle, outer) { outer } else { none }
-}
-
-// Whether the edge around one of its points bends about as much as the circle does.
-fn Search.is_curved(self, circle: Circle, section: Section, point: Point) -> Bool {
+// The `wanted` points around which the edge bends about as much as the circle does.
+simd fn Search.curved<n>(
+  self,
+  circle: Circle,
+  section: Section,
+  points: Points<n>,
+  wanted: u64,
+) -> u64 {
   // An arc that turns this far each way bulges by about 0.7 pixels.
   turn = (1.4 / circle.radius).sqrt()
-  way = circle.center.way_to(point)
-  [some(before), some(after)] = [-turn, turn].map(aside => {
-    @facing_point(circle, way.moved(way.quarter_turned(), aside).unit(), section)
-  }) else return false
+  rays = Points<n>.of(k => circle.center.way_to(points.at(k)))
+  var sides = [points; 2], flanked = wanted
+  for side, aside in [-turn, turn] {
+    turned = Points<n>.of(k => rays.at(k).moved(rays.at(k).quarter_turned(), aside).unit())
+    (outers, found) = @outer_points(circle, turned, flanked, section)
+    sides[side] = outers
+    flanked = @facing(circle, outers, found)
+    if flanked == 0 { return 0 }
+  }
 
-  bend = fit_circle([before, point, after]) else return false
-  bend.center.distance_to(circle.center)
-    < 0.6 * min(circle.radius, bend.radius) + 0.2 * circle.radius
+  var rooms = [0.0; n]
+  for k in 0..n {
+    (before, point, after) = (sides[0].at(k), points.at(k), sides[1].at(k))
+    fit = Fit(before.plus(point).plus(after), 3).plus(before).plus(point).plus(after)
+    bend = fit.circle()
+    limit = 0.6 * rows.lower(circle.radius, bend.radius) + 0.2 * circle.radius
+    room = limit - bend.center.distance_to(circle.center)
+    rooms[k] = if fit.determinant() <= fit.least_determinant() { 0.0 } else { room }
+  }
+
+  flanked & rows.mask<n>(k => rooms[k] > 0.0)
 }
 
 simd fn Search.is_closed(self, circle: Circle, section: Section) -> Bool {
@@ -256,18 +411,32 @@ simd fn Search.is_closed(self, circle: Circle, section: Section) -> Bool {
 // The first blur makes a thin rim fainter and wider, so its true edge is found in the sharp
 // picture, where medians along the edge deal with the noise. Returns none if the rim is too faint
 // there.
-fn Search.bleed(self, center: Point, edge: [Point], section: Section) -> F64? {
-  depths = List.filled_by(4 * (section.depth.to_int_clamped() + 1), i => F64(i) / 4.0 - 1.0)
-  farthest = edge.map(point => point.distance_to(center)).max() else 0.0
+simd fn Search.bleed(self, center: Point, edge: [Point], section: Section) -> F64? {
+  size = edge.size.round_up(rows.lanes)
+  var starts = [List.filled(size, center.x), List.filled(size, center.y)]
+  var inwards = [List.filled(size, 0.0), List.filled(size, 0.0)], farthest = 0.0
+  for at, point in edge {
+    inward = point.way_to(center)
+    (starts[0][at], starts[1][at]) = (point.x, point.y)
+    (inwards[0][at], inwards[1][at]) = (inward.x, inward.y)
+    farthest = rows.higher(point.distance_to(center), farthest)
+  }
 
   // A huge circle has more pixels inside it than there are samples to take.
   around = Area.around(center, farthest + 1.0).within(@smooth.width, @smooth.height)
   var sharp = @smooth.sharp()
   if around.size() < 256 * edge.size { sharp.hold(around) }
-  heights = depths.map(depth => {
-    values = edge.map(point => sharp.sample(point.moved(point.way_to(center), depth)))
-    quantile(values, 0.5) - section.foot
-  })
+
+  depths = List.filled_by(4 * (section.depth.to_int_clamped() + 1), i => F64(i) / 4.0 - 1.0)
+  var points = copy starts, values = List.filled(size, 0.0), heights = List<F64>()
+  for depth in depths {
+    for axis in 0..2 {
+      move_all(starts[axis], inwards[axis], depth, edit points[axis])
+    }
+
+    sharp.sample_all(points[0], points[1], edit values)
+    heights.push(quantile(values[..edge.size], 0.5) - section.foot)
+  }
 
   contrast = try heights.max()
   at = try heights.find_where(height => height >= contrast / 2.0)
@@ -275,4 +444,10 @@ fn Search.bleed(self, center: Point, edge: [Point], section: Section) -> F64? {
 
   past = (heights[at] - contrast / 2.0) / (heights[at] - heights[at - 1])
   depths[at] - past * (depths[at] - depths[at - 1])
+}
+
+inline fn move_all(starts: [F64], ways_in: [F64], distance: F64, edit ends: [F64]) {
+  require ways_in.size == starts.size, ends.size == starts.size
+
+  for at in 0..ends.size { ends[at] = starts[at] + ways_in[at] * distance }
 }

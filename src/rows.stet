@@ -36,6 +36,11 @@ pub inline fn Points.put<n>(edit self, k: Int, point: Point) {
   @ys[k] = point.y
 }
 
+// Adds the points that are in a mask to a list.
+pub inline fn Points.add_to<n>(self, chosen: u64, edit list: List<Point>) {
+  each_place(chosen, k => list.push(@at(k)))
+}
+
 // Where each of these ways leads from a point.
 pub inline fn Points.from<n>(self, point: Point, distance: F64) -> Points<n> {
   Points<n>.of(k => point.moved(@at(k), distance))

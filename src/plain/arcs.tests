@@ -1,6 +1,7 @@
 // Follows edges to find the stretches that curve around something high. A thin rim has no peak at
 // its center, so this is how an outlined cell is first noticed.
-import ../geometry { Circle, Point, fit_circle }
+import ../geometry { Circle, Point }
+import ./fit { fit_circle }
 import ./plane { Plane }
 
 // Points along an edge, in no order, and the circle that they suggest.

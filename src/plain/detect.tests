@@ -4,7 +4,8 @@ import parallel
 import ../detect { Criteria, Findings }
 import ./circles { Circles }
 import ./cover { Seed }
-import ../geometry { Circle, Point, fit_circle }
+import ../geometry { Circle, Point }
+import ./fit { fit_circle }
 import ./lines { Line }
 import ./outline { Levels, Ray, Tracer, blur_reach, ray_count, ways }
 import ./peaks

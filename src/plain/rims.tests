@@ -3,7 +3,8 @@
 import math { tau }
 import parallel
 import ./arcs
-import ../geometry { Circle, Point, direction, fit_circle }
+import ../geometry { Circle, Point, direction }
+import ./fit { fit_circle }
 import ./outline { Levels, blur_reach, quantile, ray_count, ways }
 import ./plane { Plane }
 
