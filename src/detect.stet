@@ -7,7 +7,7 @@ import ./circles { Circles }
 import ./cover { Seed }
 import ./geometry { Area, Circle, Point, fit_circle }
 import ./lines { Line }
-import ./outline { Fan, Levels, Rays, Tracer, blur_reach, ray_count, ways }
+import ./outline { Fan, Levels, Rays, Rings, Tracer, blur_reach, ray_count, ways }
 import ./peaks
 import ./picture { Picture, Tone }
 import ./plane { Plane }
@@ -96,7 +96,8 @@ pub fn find(source: Picture, criteria: Criteria) -> Findings {
 
   var pieces = cover.fill(smooth, seeds, criteria.line_width(), piece => {
     // A strip's peak is about 1.4 times as wide as the strip.
-    verdict = judge(smooth, Circle { ..piece, radius: 1.4 * piece.radius }, criteria)
+    verdict =
+      judge(smooth, Circle { ..piece, radius: 1.4 * piece.radius }, outlined.circles, criteria)
     if verdict is :irregular(seed) { seed } else { none }
   })
 
@@ -124,21 +125,39 @@ fn to_spot(circle: Circle, shape: Shape) -> Spot {
   Spot { x, y, radius, shape }
 }
 
-fn judge(smooth: Plane, peak: Circle, criteria: Criteria) -> Verdict {
-  levels = outline.levels_of(smooth, peak)
+// `outlined` has some of the whole rims. A scratch that's on one of them may come back as nothing.
+fn judge(smooth: Plane, peak: Circle, outlined: Circles, criteria: Criteria) -> Verdict {
+  rings = Rings(smooth, peak)
+  levels = rings.levels()
   if levels.contrast() < criteria.min_contrast { return :nothing }
 
+  if tracer_for(smooth, peak, levels, criteria).cross(peak.center, rings) is some(cross)
+      and cross.narrow < criteria.thin() {
+    if cross.long >= scratch_elongation * cross.narrow { return :scratch(peak.center) }
+    if outlined.are_near(peak.center, blur_reach) { return :nothing }
+  }
+
   if smooth.holds(Area.around(peak.center, 1.5 * peak.radius + 16.0)) {
-    judge_outline(smooth, peak, levels, criteria)
+    judge_outline(smooth, peak, rings, levels, criteria)
   } else {
     nearby = smooth.holding(Area.around(peak.center, 3.0 * peak.radius + 20.0))
-    judge_outline(nearby, peak, levels, criteria)
+    judge_outline(nearby, peak, rings, levels, criteria)
   }
 }
 
-simd fn judge_outline(smooth: Plane, peak: Circle, levels: Levels, criteria: Criteria) -> Verdict {
+fn tracer_for(smooth: Plane, peak: Circle, levels: Levels, criteria: Criteria) -> Tracer {
   reach = max(8.0 * peak.radius, criteria.max_diameter)
-  tracer = Tracer { smooth, level: levels.at(shape_level), reach }
+  Tracer { smooth, level: levels.at(shape_level), reach }
+}
+
+simd fn judge_outline(
+  smooth: Plane,
+  peak: Circle,
+  rings: Rings,
+  levels: Levels,
+  criteria: Criteria,
+) -> Verdict {
+  tracer = tracer_for(smooth, peak, levels, criteria)
   var view = View(smooth, peak, levels)
   rays = tracer.trace(edit view.fan)
   if rays.hollows != 0 { return :nothing }
@@ -166,9 +185,9 @@ simd fn judge_outline(smooth: Plane, peak: Circle, levels: Levels, criteria: Cri
 
   // A clump's peaks are in its darkest parts, so its fainter cells need a lower level.
   // But a clump of outlines is mostly blank, and too low a level would take in the slide around it.
-  darkest = Levels { ..levels, inside: outline.height_inside(smooth, peak, 0.9) }
+  darkest = Levels { ..levels, inside: rings.inside(0.9) }
   level = max(levels.at(clump_level), darkest.at(0.6 * clump_level))
-  :irregular(Seed { origin: solid_point(tracer, peak), level, reach })
+  :irregular(Seed { origin: solid_point(tracer, peak), level, reach: tracer.reach })
 }
 
 // The peak's center, unless that's a hole, as it is in a ring of cells.
@@ -277,13 +296,36 @@ fn lines_around(smooth: Plane, circle: Circle, levels: Levels, criteria: Criteri
 // leeway.
 fn is_round(points: [Point], circle: Circle, leeway: F64) -> Bool {
   if points.size < min_rays_seen { return false }
-  if root_mean_square(points.map(point => circle.gap_to(point))) > leeway + edge_noise {
-    return false
+
+  var gaps = points.map(point => circle.gap_to(point))
+  if root_mean_square(gaps) > leeway + edge_noise { return false }
+
+  // The quick waves differ from the others in their last bits, which only matters in a close call.
+  lobe_limit = 0.4 * leeway + edge_noise
+  if remove_quick_waves(edit gaps, points, circle) {
+    if are_within(gaps, 0.999_999 * lobe_limit) { return true }
+    if not are_within(gaps, 1.000_001 * lobe_limit) { return false }
   }
 
-  gaps = lobes(points, circle)
-  lobe_limit = 0.4 * leeway + edge_noise
+  are_within(lobes(points, circle), lobe_limit)
+}
+
+fn are_within(gaps: [F64], lobe_limit: F64) -> Bool {
   root_mean_square(gaps) <= lobe_limit and gaps.all(gap => gap.abs() <= 3.5 * lobe_limit)
+}
+
+// Does what `lobes` does, without angles. Returns false if a wave is too weak for that to be safe.
+fn remove_quick_waves(edit gaps: [F64], points: [Point], circle: Circle) -> Bool {
+  var cosines = List.filled(points.size, 0.0), sines = List.filled(points.size, 0.0)
+  for at, point in points {
+    (x, y) = (point.x - circle.center.x, point.y - circle.center.y)
+    scale = 1.0 / (x * x + y * y)
+    (cosines[at], sines[at]) = ((x * x - y * y) * scale, 2.0 * x * y * scale)
+  }
+
+  remove_wave(edit gaps, cosines)
+  remove_wave(edit gaps, sines)
+  math.dot(cosines, cosines) > 0.1 and math.dot(sines, sines) > 0.1
 }
 
 // A tight ring of cells is about as round as an outlined cell, but it has bumps that a rim doesn't.

@@ -21,34 +21,45 @@ pub fn Levels.at(self, share: F64) -> F64 { @background + share * @contrast() }
 
 // These are quantiles, so that a nucleus, a line or the neighbors don't shift them. In a crowd,
 // most of what's around a cell is other cells, so the background is a low one.
-pub fn levels_of(smooth: Plane, circle: Circle) -> Levels {
-  Levels {
-    inside: height_inside(smooth, circle, 0.5),
-    background: quantile_on_rings(smooth, circle, outer_rings, 0.2),
+pub fn levels_of(smooth: Plane, circle: Circle) -> Levels { Rings(smooth, circle).levels() }
+
+// The heights on three rings in a spot's body, and then on three around it.
+pub type Rings { heights: [F64; 96] }
+
+pub simd fn Rings.new(smooth: Plane, circle: Circle) -> Rings {
+  points = Points<96>.of(k => circle.center.moved(ring_ways.at(k), ring_radii[k] * circle.radius))
+  Rings { heights: smooth.sample_row(points) }
+}
+
+pub fn Rings.levels(self) -> Levels {
+  Levels { inside: @inside(0.5), background: @quantile(48, 0.2) }
+}
+
+// How high a share of the body is at most.
+pub fn Rings.inside(self, share: F64) -> F64 { @quantile(0, share) }
+
+simd fn Rings.quantile(self, first: Int, share: F64) -> F64 {
+  require first == 0 or first == 48
+
+  var row = [0.0; 48]
+  for k in 0..48 { row[k] = @heights[first + k] }
+  rows.row_quantile(row, 48, share)
+}
+
+// Which of `ways` the spot seems to go on farthest along, as a line would.
+fn Rings.longest_way(self) -> Int {
+  var best = 0, most = -F64.infinity()
+  for k in 0..8 {
+    sum = @heights[48 + k] + @heights[56 + k] + @heights[80 + k] + @heights[88 + k]
+    (best, most) = (if sum > most { k } else { best }, rows.higher(sum, most))
   }
+
+  3 * best
 }
 
-// How high a share of a spot's body is at most.
-pub fn height_inside(smooth: Plane, circle: Circle, share: F64) -> F64 {
-  quantile_on_rings(smooth, circle, inner_rings, share)
-}
-
-// Sixteen points on each of three rings, whose radii are shares of the spot's.
-const ring_ways = Points<48>.of(k => ways.at(3 * (k % 16)))
-const inner_rings = List.filled_by(48, k => [0.4, 0.65, 0.75][k / 16])
-const outer_rings = List.filled_by(48, k => [1.4, 1.8, 2.3][k / 16])
-
-inline fn on_rings(smooth: Plane, circle: Circle, rings: [F64]) -> [F64; 48] {
-  require rings.size == 48
-
-  smooth.sample_row(
-    Points<48>.of(k => circle.center.moved(ring_ways.at(k), rings[k] * circle.radius))
-  )
-}
-
-simd fn quantile_on_rings(smooth: Plane, circle: Circle, rings: [F64], share: F64) -> F64 {
-  rows.row_quantile(on_rings(smooth, circle, rings), 48, share)
-}
+// Each ring has sixteen points, and its radius is a share of the spot's.
+const ring_ways = Points<96>.of(k => ways.at(3 * (k % 16)))
+const ring_radii = List.filled_by(96, k => [0.4, 0.65, 0.75, 1.4, 1.8, 2.3][k / 16])
 
 // How a ray ended.
 pub type End =
@@ -116,6 +127,40 @@ simd fn Tracer.follow_on(self, from: Point, way: Point, radius: F64, progress: P
 // Where a ray fell through the level, if it had `value` at `length` and `last` a step before.
 pub inline fn Tracer.crossing(self, length: F64, last: F64, value: F64) -> F64 {
   length - (@level - value) / (last - value)
+}
+
+// One chord through a point, and the least that another can be.
+pub data Cross { narrow: F64, long: F64 }
+
+// The steps from 0 to 7 each way across a line, and from 1 to 16 each way along it.
+const cross_steps = List.filled_by(48, k => F64(if k < 16 { k % 8 } else { k % 16 + 1 }))
+
+// Follows just four of the rays, since most peaks are on thin lines, and those four show it.
+// Returns none unless a trace would have these chords, and no hollow ray. This doesn't look at
+// `lines`.
+pub simd fn Tracer.cross(self, center: Point, rings: Rings) -> Cross? {
+  first = rings.longest_way()
+  (along, back) = (ways.at(first), ways.at(first + ray_count / 2))
+  (left, right) = (ways.at(first + ray_count / 4), ways.at((first + 3 * ray_count / 4) % ray_count))
+  has_edge = @smooth.has_around(center.moved(along, @reach), 0.0)
+    or @smooth.has_around(center.moved(back, @reach), 0.0)
+  if not (has_edge and @reach >= 16.0 and @smooth.has_around(center, 16.0)) { return none }
+
+  var points = Points<48>.zeros()
+  for k in 0..8 { points.put(k, center.moved(left, cross_steps[k])) }
+  for k in 8..16 { points.put(k, center.moved(right, cross_steps[k])) }
+  for k in 16..32 { points.put(k, center.moved(along, cross_steps[k])) }
+  for k in 32..48 { points.put(k, center.moved(back, cross_steps[k])) }
+  heights = @smooth.sample_row(points)
+  low = ~rows.mask<48>(k => heights[k] >= @level)
+  (to_left, to_right) = (u8.wrap(low).trailing_zeros(), u8.wrap(low >> 8).trailing_zeros())
+  if not (0 < to_left < 8 and 0 < to_right < 8) { return none }
+
+  Cross {
+    narrow: @crossing(F64(to_left), heights[to_left - 1], heights[to_left])
+      + @crossing(F64(to_right), heights[7 + to_right], heights[8 + to_right]),
+    long: F64(u16.wrap(low >> 16).trailing_zeros() + u16.wrap(low >> 32).trailing_zeros()),
+  }
 }
 
 // The samples around a circle's center at each step from `first` on, which traces at several levels

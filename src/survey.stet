@@ -54,8 +54,9 @@ fn survey_region(
     rims_in_tile(smooth, left, top, criteria)
   })
 
+  outlined = Outlined.of(tiles).circles
   judged = parallel.map(places, place => {
-    Judged { place, verdict: judge(smooth, candidates[place], criteria) }
+    Judged { place, verdict: judge(smooth, candidates[place], outlined, criteria) }
   })
 
   Survey { peaks: judged.into_filtered(peak => peak.verdict is not :nothing), tiles }
