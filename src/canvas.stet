@@ -2,6 +2,7 @@
 // the picture is cut off.
 import ./picture { Picture, Side }
 import ./png
+import ./rows
 
 pub table Color | rgb: [u8; 3] {
   green         | [0, 170, 50]
@@ -17,22 +18,29 @@ const gray_steps = 255 - first_gray
 
 pub type Canvas { pub readonly width: Side, pub readonly height: Side, indexes: List<u8> }
 
-pub fn Canvas.new(source: Picture) -> Canvas {
-  indexes = source.pixels.map(gray => u8(first_gray + (Int(gray) * gray_steps + 127) / 255))
-  Canvas { width: source.width, height: source.height, indexes }
+// The picture's own pixels become the canvas.
+pub simd fn Canvas.new(take source: Picture) -> Canvas {
+  var canvas = Canvas { width: source.width, height: source.height, indexes: take source.pixels }
+  for edit pixel in canvas.indexes {
+    pixel = u8(first_gray + (u16(pixel) * gray_steps + 127) / 255)
+  }
+
+  canvas
 }
 
-pub fn Canvas.to_png(self) -> List<u8> {
+// Passes a PNG to `add`, a piece at a time.
+pub fn Canvas.write_png<E>(self, add: fn([u8]) fails E) fails E {
   grays = List.filled_by(gray_steps + 1, step => [picture.to_gray(step, gray_steps); 3])
-  png.encode(@width, @height, @indexes, Color.all.map(color => color.rgb) + grays)
+  png.write(@width, @height, @indexes, Color.all.map(color => color.rgb) + grays, add)
 }
 
 // Returns the color that's drawn at a pixel, or none if the picture shows there.
 pub fn Canvas.color_at(self, x: Int, y: Int) -> Color? { Color.all.get(@indexes[y * @width + x]) }
 
 pub fn Canvas.fill(edit self, left: Int, top: Int, width: Int, height: Int, color: Color) {
+  (first, end) = (max(left, 0), min(left + width, @width))
   for y in max(top, 0)..min(top + height, @height) {
-    for x in max(left, 0)..min(left + width, @width) { @indexes[y * @width + x] = u8(Int(color)) }
+    for at in y * @width + first..y * @width + end { @indexes[at] = u8(Int(color)) }
   }
 }
 
@@ -53,14 +61,21 @@ pub fn Canvas.frame(
 }
 
 // Colors the pixels whose centers are between two distances from a point.
-pub fn Canvas.ring(edit self, x: F64, y: F64, inner: F64, outer: F64, color: Color) {
-  for row in (y - outer).to_int_clamped(0, @height)..(y + outer + 1.0).to_int_clamped(0, @height) {
-    for column in (x - outer).to_int_clamped(0, @width)..(x + outer + 1.0).to_int_clamped(
+pub simd fn Canvas.ring(edit self, x: F64, y: F64, inner: F64, outer: F64, color: Color) {
+  left = (x - outer).to_int_clamped(0, @width)
+  right = (x + outer + 1.0).to_int_clamped(0, @width)
+  for first in left..right by 32 {
+    var across = [0.0; 32]
+    for k in 0..32 { across[k] = (F64(first) + F64(k) + 0.5 - x).powi(2) }
+    for row in (y - outer).to_int_clamped(0, @height)..(y + outer + 1.0).to_int_clamped(
       0,
-      @width,
+      @height,
     ) {
-      squared = (F64(column) + 0.5 - x).powi(2) + (F64(row) + 0.5 - y).powi(2)
-      if inner * inner <= squared <= outer * outer { @fill(column, row, 1, 1, color) }
+      down = (F64(row) + 0.5 - y).powi(2)
+      inked = rows.mask<32>(k => inner * inner <= across[k] + down)
+        & rows.mask<32>(k => across[k] + down <= outer * outer)
+        & rows.first(right - first)
+      rows.each_place(inked, k => { @indexes[row * @width + first + k] = u8(Int(color)) })
     }
   }
 }

@@ -2,6 +2,7 @@
 import ./geometry { Area, Circle, Point }
 import ./outline { Tracer, ray_count, ways }
 import ./plane { Plane }
+import ./rows { Points }
 
 // The circles are grown by this many pixels, so that those that only touch are joined.
 const margin = 1.0
@@ -9,12 +10,19 @@ const margin = 1.0
 // A circle isn't begun within this share of another's radius.
 const spacing = 0.6
 
+// A circle is measured, and its neighbors are begun, in this many directions.
+const spoke_count = 12
+const spokes = Points<48>.of(k => ways.at(k % spoke_count * ray_count / spoke_count))
+
+// `spokes` has each direction four times, for as many steps along it.
+const spoke_steps = List.filled_by(48, k => F64(k / spoke_count))
+
 // A point in an irregular spot. The spot is what's higher than `level`, within `reach` pixels.
 pub data Seed { origin: Point, level: F64, reach: F64 }
 
-// `is_taken` marks the pixels where no more circles may begin. It's shared by all of the seeds, or
-// a wide tangle with thousands of peaks would be filled thousands of times.
-type Cover { smooth: Plane, is_taken: List<Bool>, circles: List<Circle> = [] }
+// `taken` has a bit for each pixel where no more circles may begin. It's shared by all of the
+// seeds, or a wide tangle with thousands of peaks would be filled thousands of times.
+type Cover { smooth: Plane, taken: List<u64>, circles: List<Circle> = [] }
 
 // Every seed ends up inside a circle. The filling stops where a spot is narrower than `min_width`.
 //
@@ -28,7 +36,7 @@ pub fn fill(
 ) -> List<Circle> {
   var cover = Cover {
     smooth: copy smooth,
-    is_taken: List.filled(smooth.width * smooth.height, false),
+    taken: List.filled((smooth.width * smooth.height).ceil_div(64), u64(0)),
   }
 
   // The lowest level goes first, as it reaches the most.
@@ -59,8 +67,8 @@ fn Cover.spread(edit self, seed: Seed, min_radius: F64) -> List<Circle> {
     parent = @circles[next]
     next += 1
     @move_to(parent.center, 2.0 * parent.radius + 2.0)
-    for i in 0..ray_count by 4 {
-      center = parent.center.moved(ways.at(i), 0.8 * parent.radius)
+    for i in 0..spoke_count {
+      center = parent.center.moved(spokes.at(i), 0.8 * parent.radius)
       if not @is_free(center) { continue }
 
       piece = Circle { center, radius: @clearance(seed, center) }
@@ -80,8 +88,10 @@ fn Cover.move_to(edit self, point: Point, reach: F64) {
 }
 
 fn Cover.is_free(self, point: Point) -> Bool {
-  @smooth.has(point)
-    and not @is_taken[point.y.to_int_clamped() * @smooth.width + point.x.to_int_clamped()]
+  if not @smooth.has(point) { return false }
+
+  at = point.y.to_int_clamped() * @smooth.width + point.x.to_int_clamped()
+  not rows.has(@taken[at / 64], at % 64)
 }
 
 fn Cover.add(edit self, circle: Circle) {
@@ -95,7 +105,10 @@ fn Cover.add(edit self, circle: Circle) {
     half = max(radius * radius - (F64(y) + 0.5 - center.y).powi(2), 0.0).sqrt()
     left = (center.x - half).round().to_int_clamped(0, width)
     right = (center.x + half).round().to_int_clamped(0, width)
-    @is_taken[y * width + left..y * width + right].fill(true)
+    (start, end) = (y * width + left, y * width + right)
+    for word in start / 64..end.ceil_div(64) {
+      @taken[word] |= rows.first(end - 64 * word) & ~rows.first(max(start - 64 * word, 0))
+    }
   }
 }
 
@@ -103,10 +116,43 @@ fn Cover.add(edit self, circle: Circle) {
 fn Cover.clearance(self, seed: Seed, point: Point) -> F64 {
   tracer = Tracer { smooth: @smooth, level: seed.level, reach: seed.reach }
   var nearest = min(tracer.reach, F64(max(tracer.smooth.width, tracer.smooth.height)))
-  for i in 0..ray_count by 4 {
-    ray = Tracer { ..tracer, reach: nearest }.follow(point, ways.at(i))
+  if first_edge(tracer, point, nearest) is some(length) { return length }
+
+  for i in 0..spoke_count {
+    ray = Tracer { ..tracer, reach: nearest }.follow(point, spokes.at(i))
     if ray.end is not :unseen { nearest = min(nearest, ray.length) }
   }
 
   nearest
+}
+
+// The same, by following all of the spokes at once, as far as the first step that leaves the spot.
+// Returns none near the picture's edge or the limit, or if an earlier spoke might have hidden it.
+simd fn first_edge(tracer: Tracer, point: Point, limit: F64) -> F64? {
+  var start = 0.0, lasts = [0.0; spoke_count]
+  while start + 4.0 < limit and tracer.smooth.has_around(point, start + 4.0) {
+    heights = tracer.smooth.sample_row(
+      Points<48>.of(k => point.moved(spokes.at(k), start + spoke_steps[k]))
+    )
+    low = rows.mask<48>(k => heights[k] < tracer.level)
+    if low == 0 {
+      for k in 0..spoke_count { lasts[k] = heights[48 - spoke_count + k] }
+      start += 4.0
+      continue
+    }
+
+    // A ray is hollow if both of its first steps are outside the spot.
+    at = low.trailing_zeros()
+    (length, spoke) = (start + F64(at / spoke_count), at % spoke_count)
+    if length == 0.0 {
+      return if rows.has(low, spoke_count) { 0.0 } else { none }
+    }
+
+    last = if at < spoke_count { lasts[spoke] } else { heights[at - spoke_count] }
+    edge = tracer.crossing(length, last, heights[at])
+    is_clear = heights[at - spoke..at].all(height => height > tracer.level + 0.001)
+    return if is_clear and edge < length { edge } else { none }
+  }
+
+  none
 }

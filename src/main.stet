@@ -157,7 +157,7 @@ fn read_picture(file: cli.File) -> Picture {
 }
 
 // Counts one picture and saves its answers. Returns a line that sums them up.
-fn answer(options: Options, file: cli.File, source: Picture) -> Text {
+fn answer(options: Options, file: cli.File, take source: Picture) -> Text {
   findings = detect.find(source, options.criteria())
   counted = census.of(findings.spots)
   answers = Sheet {
@@ -170,7 +170,7 @@ fn answer(options: Options, file: cli.File, source: Picture) -> Text {
 
   marked = marks.draw(source, counted, findings.scratches, answers.grid)
   io.make_folders(options.out.path())
-  io.save(answer_path(options, file, :marked), marked.to_png())
+  io.save_with(answer_path(options, file, :marked), add => marked.write_png(add))
   io.save(answer_path(options, file, :cell_list), answers.cells_csv())
   io.save(answer_path(options, file, :sheet), answers.text())
   cells = counted.cells.size.with_noun("cell", "cells")

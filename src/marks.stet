@@ -8,7 +8,7 @@ import ./spot { in_pixels, per_pixel }
 
 // Cells get green rings, clumps get numbered red boxes, and scratches get orange dots. Each square
 // has its count in blue, in its top left corner.
-pub fn draw(source: Picture, counted: Census, scratches: [Point], squares: Grid) -> Canvas {
+pub fn draw(take source: Picture, counted: Census, scratches: [Point], squares: Grid) -> Canvas {
   // A large picture is seen scaled down, so its marks are thicker. Any more, and the labels would
   // hide cells.
   pen = if min(source.width, source.height) < 1000 { 1 } else { 2 }

@@ -123,29 +123,35 @@ fn passes_of(header: Header) -> List<Pass> {
   })
 }
 
-// `indexes` has each pixel's place in the palette, whose colors are red, green and blue.
-pub fn encode(width: Side, height: Side, indexes: [u8], palette: [[u8; 3]]) -> List<u8> {
+// The compressed pixels are written in chunks of this size.
+const pixel_chunk = 1 << 20
+
+// Passes a PNG to `add`, a piece at a time. `indexes` has each pixel's place in the palette, whose
+// colors are red, green and blue.
+pub fn write<E>(width: Side, height: Side, indexes: [u8], palette: [[u8; 3]], add: fn([u8]) fails E)
+    fails E {
   require indexes.size == width * height, 1 <= palette.size <= 256
 
-  var rows = List<u8>()
+  add(signature)
+  format: [u8; 5] = [8, ColorType.indexed.code, 0, 0, 0]
+  write_chunk("IHDR", concat([u32(width).be_bytes(), u32(height).be_bytes(), format]), add)
+  write_chunk("PLTE", palette.flat_map(color => copy color[..]), add)
+  var storer = zlib.Storer(indexes.size + height)
   for row in indexes.chunks(width) {
-    rows.push(0)  // no filter
-    rows.extend(row)
+    storer.add([0])  // no filter
+    storer.add(row)
+    while storer.stream.size >= pixel_chunk {
+      write_chunk("IDAT", storer.stream[..pixel_chunk], add)
+      storer.stream.remove_range(0, pixel_chunk)
+    }
   }
 
-  var file = copy signature[..]
-  format: [u8; 5] = [8, ColorType.indexed.code, 0, 0, 0]
-  add_chunk(edit file, "IHDR", concat([u32(width).be_bytes(), u32(height).be_bytes(), format]))
-  add_chunk(edit file, "PLTE", palette.flat_map(color => copy color[..]))
-  stream = zlib.store(rows)
-  for piece in stream.chunks(1 << 20) { add_chunk(edit file, "IDAT", piece) }
-  add_chunk(edit file, "IEND", [])
-  file
+  if not storer.stream.is_empty() { write_chunk("IDAT", storer.stream, add) }
+  write_chunk("IEND", [], add)
 }
 
-fn add_chunk(edit file: List<u8>, name: [u8], body: [u8]) {
-  file.put_be32(u32(body.size))
-  file.extend(name)
-  file.extend(body)
-  file.put_be32(crc.crc32(crc.crc32(0, name), body))
+fn write_chunk<E>(name: [u8], body: [u8], add: fn([u8]) fails E) fails E {
+  add(concat([u32(body.size).be_bytes(), name]))
+  add(body)
+  add(crc.crc32(crc.crc32(0, name), body).be_bytes())
 }

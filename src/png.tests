@@ -1,5 +1,6 @@
 import random
 import ./plain/png as plain_png
+import ./plain/zlib as plain_zlib
 
 // One pattern, saved in several of PNG's ways by another encoder. Its rows use every filter. In
 // some, the white is made by transparency.
@@ -55,6 +56,24 @@ test "a huge size is refused without reserving room for it" {
   ])) fails Problem.bad_header
 }
 
+fn encode(width: Side, height: Side, indexes: [u8], palette: [[u8; 3]]) -> List<u8> {
+  var file = List<u8>()
+  write(width, height, indexes, palette, piece => file.extend(piece))
+  file
+}
+
+fn add_chunk(edit file: List<u8>, name: [u8], body: [u8]) {
+  write_chunk(name, body, piece => file.extend(piece))
+}
+
+// In the third, the stream ends exactly where a chunk does.
+test "a picture is written as the plain code writes it" {
+  (width, height) = each((1, 1), (1100, 1000), (pixel_chunk - 87, 1), (2 * pixel_chunk + 9, 1))
+  indexes = List.filled_by(width * height, at => u8(at % 251))
+  grays = List.filled_by(256, i => [u8(i); 3])
+  expect encode(width, height, indexes, grays) == plain_png.encode(width, height, indexes, grays)
+}
+
 test "a picture that's written reads back" {
   grays = List.filled_by(256, i => [u8(i); 3])
   expect decode(encode(11, 10, pattern().pixels, grays)) == pattern()
@@ -82,7 +101,7 @@ fn drawn_png(edit rng: random.Rng, width: Side, height: Side) -> List<u8> {
     }
   }
 
-  stream = zlib.store(rows)
+  stream = plain_zlib.store(rows)
   var chunks: List<(Text, List<u8>)> =
     stream.chunks(1 + rng.below(stream.size)).map(piece => ("IDAT", copy piece))
   for (name, chance, size) in [("PLTE", 0.9, 768), ("tRNS", 0.3, 6), ("tEXt", 0.3, 9)] {

@@ -271,21 +271,37 @@ inline fn take_steps(
   (8 * next - Int(count % 64), at)
 }
 
-// Wraps bytes in a stream without compressing them, since a camera's noise hardly compresses.
-pub fn store(bytes: [u8]) -> List<u8> {
-  var stream: List<u8> = [0x78, 0x01], rest = bytes
-  loop {
-    block = rest.first_items(0xffff)
-    rest = rest[block.size..]
-    stream.push(if rest.is_empty() { 1 } else { 0 })
-    stream.put_le16(u16(block.size))
-    stream.put_le16(~u16(block.size))
-    stream.extend(block)
-    if rest.is_empty() { break }
-  }
+// Wraps bytes in a stream without compressing them, since a camera's noise hardly compresses. The
+// caller may take bytes from the front of `stream`. `left` bytes are yet to be added, and `room` of
+// those go in the current block.
+pub type Storer { pub stream: List<u8>, left: Size, room: Size = 0, checksum: u32 = 1 }
 
-  stream.put_be32(adler32(bytes))
-  stream
+pub fn Storer.new(size: Size) -> Storer {
+  var storer = Storer { stream: [0x78, 0x01], left: size }
+  storer.begin_block()
+  if size == 0 { storer.stream.put_be32(storer.checksum) }
+  storer
+}
+
+fn Storer.begin_block(edit self) {
+  @room = min(@left, 0xffff)
+  @stream.push(if @room == @left { 1 } else { 0 })
+  @stream.put_le16(u16(@room))
+  @stream.put_le16(~u16(@room))
+}
+
+// The stream is finished once it has all of its bytes.
+pub fn Storer.add(edit self, bytes: [u8]) {
+  require bytes.size <= @left
+
+  @checksum = adler32(bytes, @checksum)
+  var rest = bytes
+  while not rest.is_empty() {
+    piece = rest.first_items(@room)
+    @stream.extend(piece)
+    (rest, @room, @left) = (rest[piece.size..], @room - piece.size, @left - piece.size)
+    if @left == 0 { @stream.put_be32(@checksum) } else if @room == 0 { @begin_block() }
+  }
 }
 
 const adler_modulus = 65_521
@@ -321,21 +337,4 @@ simd fn adler32(bytes: [u8], before: u32 = 1) -> u32 {
   }
 
   u32((high << 16) | low)
-}
-
-// Returns all of a stream's contents. They grow as they're decoded, so a false size can't reserve
-// memory.
-pub fn decompress(stream: [u8], size: Int) -> List<u8> fails Damaged {
-  var rest = stream, contents = List<u8>()
-  inflate(
-    size,
-    (edit buffer) => {
-      count = min(rest.size, buffer.size)
-      buffer[..count].copy_from(rest[..count])
-      rest = rest[count..]
-      count
-    },
-    piece => contents.extend(piece),
-  )
-  contents
 }

@@ -10,6 +10,28 @@ const dynamic = "7801edc14101c02000c430ade9e15f0333b11f8998e290914f89a1834c28469
 
 fn bytes_of(hex: Str) -> List<u8> { codec.from_hex(hex) else panic("the sample is in hex") }
 
+// Returns all of a stream's contents.
+fn decompress(stream: [u8], size: Int) -> List<u8> fails Damaged {
+  var rest = stream, contents = List<u8>()
+  inflate(
+    size,
+    (edit buffer) => {
+      count = min(rest.size, buffer.size)
+      buffer[..count].copy_from(rest[..count])
+      rest = rest[count..]
+      count
+    },
+    piece => contents.extend(piece),
+  )
+  contents
+}
+
+fn store(bytes: [u8]) -> List<u8> {
+  var storer = Storer(bytes.size)
+  storer.add(bytes)
+  take storer.stream
+}
+
 test "each kind of block is read" {
   expect decompress(bytes_of(stored), 4) == "cell".bytes
   expect decompress(bytes_of(fixed), 14) == "cell cell cell".bytes
