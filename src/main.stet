@@ -2,10 +2,12 @@
 //
 // Reads the command line and the pictures, and saves the answers. Only this module uses files.
 import cli
+import cores
 import io
 import printf
 import system
 import unicode
+import ./canvas { Canvas }
 import ./census
 import ./detect { Criteria }
 import ./grid { Axis, Grid }
@@ -156,8 +158,19 @@ fn read_picture(file: cli.File) -> Picture {
   if png.has_signature(contents) { png.decode(contents) } else { netpbm.decode(contents) }
 }
 
-// Counts one picture and saves its answers. Returns a line that sums them up.
-fn answer(options: Options, file: cli.File, take source: Picture) -> Text {
+// One picture's answers, ready to be saved. `summary` is a line that sums them up.
+type Answers { marked: Canvas, cell_list: Text, sheet: Text, summary: Text }
+
+type Outcome = counted(Answers) | unreadable(io.Error) | refused(picture.Problem)
+
+fn count(options: Options, file: cli.File) -> Outcome {
+  source = read_picture(file) catch e {
+    return match e {
+      io.Error(reason) => :unreadable(reason)
+      picture.Problem(problem) => :refused(problem)
+    }
+  }
+
   findings = detect.find(source, options.criteria())
   counted = census.of(findings.spots)
   answers = Sheet {
@@ -168,13 +181,58 @@ fn answer(options: Options, file: cli.File, take source: Picture) -> Text {
     criteria: options.criteria(),
   }
 
-  marked = marks.draw(source, counted, findings.scratches, answers.grid)
-  io.make_folders(options.out.path())
-  io.save_with(answer_path(options, file, :marked), add => marked.write_png(add))
-  io.save(answer_path(options, file, :cell_list), answers.cells_csv())
-  io.save(answer_path(options, file, :sheet), answers.text())
   cells = counted.cells.size.with_noun("cell", "cells")
-  "{answers.name}: {cells} counted, {counted.clumps.size.with_noun("clump", "clumps")} set aside"
+  clumps = counted.clumps.size.with_noun("clump", "clumps")
+  :counted(Answers {
+    marked: marks.draw(take source, counted, findings.scratches, answers.grid),
+    cell_list: answers.cells_csv(),
+    sheet: answers.text(),
+    summary: "{answers.name}: {cells} counted, {clumps} set aside",
+  })
+}
+
+// Saves a picture's answers, or says why it has none. Returns the exit code that this calls for.
+fn deliver(options: Options, file: cli.File, outcome: Outcome) -> u8 {
+  answers = match outcome {
+    :counted(found) => found
+    :unreadable(reason) => return io.report(picture_refused, "cellcount: {reason}")
+    :refused(problem) => return io.report(picture_refused, "cellcount: {file}: {problem.message}")
+  }
+
+  io.make_folders(options.out.path())
+  io.save_with(answer_path(options, file, :marked), add => answers.marked.write_png(add))
+  io.save(answer_path(options, file, :cell_list), answers.cell_list)
+  io.save(answer_path(options, file, :sheet), answers.sheet)
+  Console.print(answers.summary)
+  0
+}
+
+// How many pictures have been delivered, and the exit code so far.
+type Progress { done: Int = 0, exit_code: u8 = 0 }
+
+// Each core counts a picture, but their answers are saved and reported in order. One bad picture
+// doesn't hold up the others.
+fn count_all(options: Options) -> u8 {
+  finished = cores.fold(
+    options.pictures,
+    :in_order,
+    Progress {},
+    file => count(options, file),
+    (edit progress, take outcome) => {
+      file = options.pictures[progress.done]
+
+      // A missing picture may be one of the answers that have been saved since.
+      code = if outcome is :unreadable(io.Error { reason: :missing, .. }) {
+        deliver(options, file, count(options, file))
+      } else {
+        deliver(options, file, outcome)
+      }
+
+      progress = Progress { done: progress.done + 1, exit_code: max(progress.exit_code, code) }
+    },
+  )
+
+  finished.exit_code
 }
 
 fn main() -> u8 {
@@ -184,25 +242,5 @@ fn main() -> u8 {
     return cli.report(cli.invalid("cellcount", system.unquoted_line(message)))
   }
 
-  // One bad picture doesn't hold up the others.
-  var exit_code: u8 = 0
-  for file in options.pictures {
-    source = read_picture(file) catch e {
-      exit_code = match e {
-        io.Error(reason) => io.report(picture_refused, "cellcount: {reason}")
-        picture.Problem(problem) =>
-          io.report(picture_refused, "cellcount: {file}: {problem.message}")
-      }
-
-      continue
-    }
-
-    summary = answer(options, file, source) catch e {
-      return io.report(output_lost, "cellcount: {e}")
-    }
-
-    Console.print(summary)
-  }
-
-  exit_code
+  count_all(options) catch e { io.report(output_lost, "cellcount: {e}") }
 }

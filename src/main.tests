@@ -62,6 +62,38 @@ test "a bad picture gets no sheet, and the others still do" with scenarios {
   })
 }
 
+test "pictures that are counted at the same time are reported in order, each with its own answers"
+    with scenarios {
+  with_tool(() => {
+    var names = List<Text>(), expected = ""
+    for number in 1..=9 {
+      // The first is the slowest.
+      var slide = Slide(30 * number, 400 / number)
+      for at in 0..number { slide.disc(15.0 + 30.0 * F64(at), 20.0, 7.0) }
+      write_file("{number}.pgm", concat([
+        "P5 {30 * number} {400 / number} 255\n",
+        slide.photo().pixels,
+      ]))
+      names.push("{number}.pgm")
+      expected.add(
+        "{number}.pgm: {number.with_noun("cell", "cells")} counted, 0 clumps set aside\n"
+      )
+    }
+
+    expect run_command("{names.join(" ")} -o out") == CommandResult { stdout: expected }
+    for number in 1..=9 {
+      expect read_file("out/{number}-cells.csv")?.lines().size == number + 1
+    }
+  })
+}
+
+test "a picture that an earlier one's answers create is counted in its turn" with scenarios {
+  with_tool(() => {
+    result = run_command("a.pgm out/a-marked.png -o out")
+    expect result.exit_code == 0 and result.stdout.contains("\na-marked.png: ")
+  })
+}
+
 test "the answers overwrite neither a picture nor each other" with scenarios {
   with_tool(() => {
     write_file("A.ppm", sample_slide())
