@@ -1,5 +1,6 @@
 // Rows of numbers and points, which vector code works on side by side. A mask has a bit for each
 // place in a row, from the lowest bit up.
+import masks
 import ./geometry { Point, direction }
 
 // A row's size is a multiple of this.
@@ -11,10 +12,15 @@ pub inline fn Points.zeros<n>() -> Points<n> { Points { xs: [0.0; n], ys: [0.0; 
 
 pub inline fn Points.of<n>(point_at: fn(Int) -> Point) -> Points<n> {
   var points = Points<n>.zeros()
-  for k in 0..n {
-    point = point_at(k)
-    points.xs[k] = point.x
-    points.ys[k] = point.y
+  for group in 0..n / lanes {
+    var xs = [0.0; lanes], ys = [0.0; lanes]
+    for k in 0..lanes {
+      point = point_at(group * lanes + k)
+      (xs[k], ys[k]) = (point.x, point.y)
+    }
+
+    for k in 0..lanes { points.xs[group * lanes + k] = xs[k] }
+    for k in 0..lanes { points.ys[group * lanes + k] = ys[k] }
   }
 
   points
@@ -60,10 +66,17 @@ pub inline fn first(count: Int) -> u64 {
   if count >= 64 { ~u64(0) } else { (u64(1) << count) - 1 }
 }
 
+// Sixteen comparisons at a time make the best code.
 pub inline fn mask<n>(is_set: fn(Int) -> Bool) -> u64 {
   var bits: u64 = 0
-  for k in 0..n {
-    bits |= if is_set(k) { u64(1) << k } else { 0 }
+  for group in 0..n / 16 {
+    bits |= u64(masks.bitmask_x16(k => is_set(16 * group + k))) << (16 * group)
+  }
+
+  if n % 16 != 0 {
+    var last: u8 = 0
+    for k in 0..lanes { last |= if is_set(n - lanes + k) { u8(1) << k } else { 0 } }
+    bits |= u64(last) << (n - lanes)
   }
 
   bits
