@@ -2,7 +2,7 @@
 // its center, so this is how an outlined cell is first noticed.
 import masks
 import ./geometry { Circle, Point, fit_circle }
-import ./plane { Plane, Run }
+import ./plane { Plane, Relief, Run }
 import ./rows { Points }
 
 // In pixels along the edge.
@@ -74,7 +74,7 @@ pub simd fn Trails.new(smooth: Plane, starts: [Point], max_radius: F64) -> Trail
   var trails = Trails { starts, max_radius, walks: List.filled(2 * starts.size, Walk {}) }
   for some_starts in starts.chunks(walkers) {
     points = Points<walkers>.padded(some_starts)
-    (levels, slopes) = (smooth.sample_row(points), smooth.slopes_at(points))
+    Relief { heights: levels, slopes } = smooth.relief(points)
     trails.levels.extend(levels[..some_starts.size])
     for k in 0..some_starts.size { trails.slopes.push(slopes.at(k)) }
   }
@@ -109,8 +109,7 @@ simd fn Trails.follow(edit self, smooth: Plane) {
 
     aheads = Points<walkers>.of(k => uphills.at(k).quarter_turned())
     reached = Points<walkers>.of(k => points.at(k).moved(aheads.at(k), senses[k] * step))
-    count = busy.bit_width()
-    (heights, slopes) = (smooth.sample_row(reached, count), smooth.slopes_at(reached, count))
+    Relief { heights, slopes } = smooth.relief(reached, busy.bit_width())
     var off_course = [0.0; walkers], steepness = [0.0; walkers]
     for k in 0..walkers { steepness[k] = slopes.at(k).length() }
     for k in 0..walkers { off_course[k] = (levels[k] - heights[k]) / steepness[k] }

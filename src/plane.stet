@@ -22,6 +22,27 @@ pub type Plane {
   pub readonly height: Side,
   pub readonly area: Area = Area { left: 0, top: 0, right: 0, bottom: 0 },
   held: List<u8> = [],
+  layout: Layout = Layout.of(Area { left: 0, top: 0, right: 0, bottom: 0 }),
+}
+
+// Adding this to a whole number leaves it in the low bits of the float.
+const whole_bits = 4_503_599_627_370_496.0
+
+// What it takes to find a point in the area that's held.
+type Layout { left: F64, width: F64, origin: F64, row_bytes: Size }
+
+fn Layout.of(area: Area) -> Layout {
+  (left, width) = (F64(area.left), F64(area.width()))
+  row_bytes = if area.size() == 0 { 0 } else { 4 * area.width() }
+  Layout { left, width, origin: whole_bits - (F64(area.top) * width + left), row_bytes }
+}
+
+// Which of the area's pixels a position is in. It's a number beyond the area's end, unless that
+// pixel is held, with `more` to its right.
+inline fn Layout.place(self, x: F64, y: F64, more: F64) -> u64 {
+  half = (@width - more) / 2.0
+  shifted = y.floor().mul_add(@width, x.floor() + @origin)
+  (if (x - (@left + half)).abs() < half { shifted } else { 0.0 }).bits() -% whole_bits.bits()
 }
 
 // These hold nothing yet.
@@ -49,6 +70,7 @@ pub fn Plane.holding(self, wanted: Area) -> Plane {
 
 pub fn Plane.hold(edit self, wanted: Area) {
   @area = wanted.within(@width, @height)
+  @layout = Layout.of(@area)
   @held.truncate(4 * @area.size())
   @held.grow_to(4 * @area.size(), 0)
   if @area.size() == 0 { return }
@@ -160,44 +182,27 @@ pub inline fn Plane.sample_row<n>(self, points: Points<n>, count: Int = 1 << 30)
   heights
 }
 
-// Adding this to a whole number leaves it in the low bits of the float.
-const whole_bits = 4_503_599_627_370_496.0
-
 const chunk = 64
 
 // Vectors find each point's pixels, a plain loop fetches them, and vectors blend them.
 pub simd fn Plane.sample_all(self, xs: [F64], ys: [F64], edit heights: [F64]) {
   require ys.size == xs.size, heights.size == xs.size, xs.size % lanes == 0
 
-  width = F64(@area.width())
-  (middle, half) = (F64(@area.left + @area.right - 1) / 2.0, (width - 1.0) / 2.0)
-  origin = whole_bits - (F64(@area.top) * width + F64(@area.left))
-  lowers = @held[min(4 * @area.width(), @held.size)..]
+  layout = @layout
+  lowers = @held[layout.row_bytes..]
   uppers = @held[..lowers.size]
   end = u64(max(lowers.size / 4 - 1, 0))
-  var acrosses = [0.0; chunk]
-  var downs = [0.0; chunk]
-  var upper = [u64(0); chunk]
-  var lower = [u64(0); chunk]
+  var upper = [u64(0); chunk], lower = [u64(0); chunk]
   for start in 0..xs.size by chunk {
     groups = min(xs.size - start, chunk) / lanes
     for group in 0..groups {
       (x_run, y_run) = (xs[start + group * lanes..][..lanes], ys[start + group * lanes..][..lanes])
-      var across = [0.0; lanes], down = [0.0; lanes], place = [u64(0); lanes]
+      var places = [u64(0); lanes]
       for k in 0..lanes {
-        (x, y) = (x_run[k] - 0.5, y_run[k] - 0.5)
-        (left, top) = (x.floor(), y.floor())
-        across[k] = x - left
-        down[k] = y - top
-
-        // A point that's beside the area gets a place beyond its end, as one above or below does.
-        shifted = if (x - middle).abs() < half { top * width + left + origin } else { 0.0 }
-        place[k] = shifted.bits() -% whole_bits.bits()
+        places[k] = layout.place(x_run[k] - 0.5, y_run[k] - 0.5, 1.0)
       }
 
-      for k in 0..lanes { acrosses[group * lanes + k] = across[k] }
-      for k in 0..lanes { downs[group * lanes + k] = down[k] }
-      for k in 0..lanes { upper[group * lanes + k] = place[k] }
+      for k in 0..lanes { upper[group * lanes + k] = places[k] }
     }
 
     var missed: u64 = 0
@@ -215,10 +220,11 @@ pub simd fn Plane.sample_all(self, xs: [F64], ys: [F64], edit heights: [F64]) {
     }
 
     for group in 0..groups {
+      (x_run, y_run) = (xs[start + group * lanes..][..lanes], ys[start + group * lanes..][..lanes])
       var blended = [0.0; lanes]
       for k in 0..lanes {
-        at = group * lanes + k
-        blended[k] = interpolate(upper[at], lower[at], acrosses[at], downs[at])
+        (at, x, y) = (group * lanes + k, x_run[k] - 0.5, y_run[k] - 0.5)
+        blended[k] = interpolate(upper[at], lower[at], fraction(x), fraction(y))
       }
 
       edit run = heights[start + group * lanes..][..lanes]
@@ -324,19 +330,121 @@ pub simd fn Plane.solid_radius(self, center: Point, limit: F64, level: F64) -> I
   min(F64(F32.from_bits(least)).sqrt() - 1.42, limit).to_int_clamped(0, reach)
 }
 
-// How much the plane rises in a pixel to the right, and in a pixel down, at a row's first points.
-pub inline fn Plane.slopes_at<n>(self, points: Points<n>, count: Int = 1 << 30) -> Points<n> {
-  var shifted = [[0.0; n]; 4], heights = [[0.0; n]; 4]
-  for k in 0..n {
-    (shifted[0][k], shifted[1][k]) = (points.xs[k] + 0.5, points.xs[k] - 0.5)
-    (shifted[2][k], shifted[3][k]) = (points.ys[k] + 0.5, points.ys[k] - 0.5)
-  }
+// The plane's heights at a row of points, and how much it rises there in a pixel to the right and
+// in a pixel down.
+pub data Relief<n> { heights: [F64; n], slopes: Points<n> }
 
+pub inline fn Plane.relief<n>(self, points: Points<n>, count: Int = 1 << 30) -> Relief<n> {
+  var relief = Relief { heights: [0.0; n], slopes: Points<n>.zeros() }
   size = min(count.round_up(lanes), n)
-  for side in 0..2 {
-    @sample_all(shifted[side][..size], points.ys[..size], edit heights[side][..size])
-    @sample_all(points.xs[..size], shifted[2 + side][..size], edit heights[2 + side][..size])
+  @relief_all(
+    points.xs[..size],
+    points.ys[..size],
+    edit relief.heights[..size],
+    edit relief.slopes.xs[..size],
+    edit relief.slopes.ys[..size],
+  )
+
+  relief
+}
+
+// A slope is the difference of two samples that are half a pixel to each side. With the height,
+// that makes five samples, but they share a square of nine pixels, so those are fetched once.
+simd fn Plane.relief_all(
+  self,
+  xs: [F64],
+  ys: [F64],
+  edit heights: [F64],
+  edit acrosses: [F64],
+  edit downs: [F64],
+) {
+  require xs.size <= 48, xs.size % lanes == 0, ys.size == xs.size
+  require heights.size == xs.size, acrosses.size == xs.size, downs.size == xs.size
+
+  (layout, groups) = (@layout, xs.size / lanes)
+  bottoms = @held[min(2 * layout.row_bytes, @held.size)..]
+  middles = @held[layout.row_bytes..][..bottoms.size]
+  tops = @held[..bottoms.size]
+  end = u64(max(bottoms.size / 4 - 2, 0))
+
+  // Each of the three rows has a pair of pixels on the left, and one on the right.
+  var lefts = [[u64(0); 48]; 3], rights = [[u64(0); 48]; 3], missed: u64 = 0
+  for group in 0..groups {
+    (x_run, y_run) = (xs[group * lanes..][..lanes], ys[group * lanes..][..lanes])
+    var places = [u64(0); lanes]
+    for k in 0..lanes {
+      (across, down) = (Straddle(x_run[k]), Straddle(y_run[k]))
+      place = layout.place(across.before, down.before, 2.0)
+      places[k] = if across.error() + down.error() == 0.0 { place } else { end }
+    }
+
+    for k in 0..lanes { lefts[0][group * lanes + k] = places[k] }
   }
 
-  Points<n>.of(k => Point { x: heights[0][k] - heights[1][k], y: heights[2][k] - heights[3][k] })
+  for at in 0..groups * lanes {
+    place = lefts[0][at]
+    if place < end {
+      start = 4 * Int(place)
+      (lefts[0][at], rights[0][at]) = (tops.load_le64(start), tops.load_le64(start + 4))
+      (lefts[1][at], rights[1][at]) = (middles.load_le64(start), middles.load_le64(start + 4))
+      (lefts[2][at], rights[2][at]) = (bottoms.load_le64(start), bottoms.load_le64(start + 4))
+    } else {
+      missed |= u64(1) << at
+    }
+  }
+
+  for group in 0..groups {
+    (x_run, y_run) = (xs[group * lanes..][..lanes], ys[group * lanes..][..lanes])
+    var height = [0.0; lanes], rightward = [0.0; lanes], downward = [0.0; lanes]
+    for k in 0..lanes {
+      (at, across, down) = (group * lanes + k, Straddle(x_run[k]), Straddle(y_run[k]))
+      (x, y) = (fraction(across.middle), fraction(down.middle))
+      top = blend_pair(across.pick(lefts[0][at], rights[0][at]), x)
+      middle = blend_pair(across.pick(lefts[1][at], rights[1][at]), x)
+      bottom = blend_pair(across.pick(lefts[2][at], rights[2][at]), x)
+      height[k] = blend(down.pick(top, middle), down.pick(middle, bottom), y)
+      downward[k] =
+        blend(middle, bottom, fraction(down.after)) - blend(top, middle, fraction(down.before))
+      (upper_left, lower_left) =
+        (down.pick(lefts[0][at], lefts[1][at]), down.pick(lefts[1][at], lefts[2][at]))
+      (upper_right, lower_right) =
+        (down.pick(rights[0][at], rights[1][at]), down.pick(rights[1][at], rights[2][at]))
+      rightward[k] = interpolate(upper_right, lower_right, fraction(across.after), y)
+        - interpolate(upper_left, lower_left, fraction(across.before), y)
+    }
+
+    for k in 0..lanes { heights[group * lanes + k] = height[k] }
+    for k in 0..lanes { acrosses[group * lanes + k] = rightward[k] }
+    for k in 0..lanes { downs[group * lanes + k] = downward[k] }
+  }
+
+  rows.each_place(missed, k => {
+    point = Point { x: xs[k], y: ys[k] }
+    slope = @slope_at(point)
+    (heights[k], acrosses[k], downs[k]) = (@sample(point), slope.x, slope.y)
+  })
+}
+
+// A position and those half a pixel to each side, as measured from the first pixel's center.
+type Straddle { before: F64, middle: F64, after: F64 }
+
+inline fn Straddle.new(at: F64) -> Straddle {
+  Straddle { before: (at - 0.5) - 0.5, middle: at - 0.5, after: (at + 0.5) - 0.5 }
+}
+
+// This is 0, unless rounding has kept the two sides from being in neighboring pixels.
+inline fn Straddle.error(self) -> F64 { (@after.floor() - @before.floor() - 1.0).abs() }
+
+// Chooses by which side's pixel the middle is in.
+inline fn Straddle.pick<T: Plain>(self, first: T, second: T) -> T {
+  if @middle < @after.floor() { first } else { second }
+}
+
+inline fn fraction(position: F64) -> F64 { position - position.floor() }
+
+fn Plane.slope_at(self, point: Point) -> Point {
+  Point {
+    x: @sample(Point { ..point, x: point.x + 0.5 }) - @sample(Point { ..point, x: point.x - 0.5 }),
+    y: @sample(Point { ..point, y: point.y + 0.5 }) - @sample(Point { ..point, y: point.y - 0.5 }),
+  }
 }

@@ -361,7 +361,7 @@ fn first_fall(from: Point, way: Point, reach: F64, height: fn(Point) -> F64) -> 
 // The `wanted` points where the edge runs within 20 degrees of the circle's way, and not at a slant
 // as a line's may.
 simd fn Search.facing<n>(self, circle: Circle, points: Points<n>, wanted: u64) -> u64 {
-  slopes = @smooth.slopes_at(points, wanted.bit_width())
+  slopes = @smooth.relief(points, wanted.bit_width()).slopes
   wanted
     & @smooth.has_each(points)
     & rows.mask<n>(k => slopes.at(k).unit().dot(points.at(k).way_to(circle.center)) > 0.94)

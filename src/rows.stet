@@ -75,7 +75,10 @@ pub inline fn mask<n>(is_set: fn(Int) -> Bool) -> u64 {
 
   if n % 16 != 0 {
     var last: u8 = 0
-    for k in 0..lanes { last |= if is_set(n - lanes + k) { u8(1) << k } else { 0 } }
+    for k in 0..lanes {
+      last |= if is_set(n - lanes + k) { u8(1) << k } else { 0 }
+    }
+
     bits |= u64(last) << (n - lanes)
   }
 
@@ -116,9 +119,28 @@ fn sorted_quantile(values: [F64], share: F64) -> F64 {
   values.sorted_by(value => value)[rank_of(share, values.size)]
 }
 
-// The same for a row's first `count` values, if the rest are infinite. It takes one of them, counts
-// those on each side of it, and goes on with the side that has the answer.
+// The same for a row's first `count` values, if the rest are infinite. This counts the values below
+// each one. Rounding them makes that quicker, and only matters if it ties the answer with another.
 pub inline fn row_quantile<n>(row: [F64; n], count: Int, share: F64) -> F64 {
+  var rounded = [F32(0); n], below = [i32(0); n]
+  for k in 0..n { rounded[k] = F32(row[k]) }
+  for other in rounded[..count] {
+    for k in 0..n {
+      below[k] = below[k] +% if other < rounded[k] { 1 } else { 0 }
+    }
+  }
+
+  rank = i32(rank_of(share, count))
+  found = mask<n>(k => below[k] == rank) & first(count)
+  if found.is_power_of_two() {
+    row[found.trailing_zeros()]
+  } else {
+    tied_quantile(row, count, share)
+  }
+}
+
+// Takes one value, counts those on each side of it, and goes on with the side that has the answer.
+simd fn tied_quantile<n>(row: [F64; n], count: Int, share: F64) -> F64 {
   rank = rank_of(share, count)
   var candidates = first(count)
   if mask<n>(k => row[k] != row[k]) != 0 { return sorted_quantile(row[..count], share) }
