@@ -11,6 +11,7 @@ import ./circles { Circles }
 import ./geometry { Area, Circle, Point }
 import ./picture { Picture, Side, Tone }
 import ./plane { base_blur, base_reach, base_weights }
+import ./rows
 import ./strip { Scratch, Strip, batch, gaussian, lanes }
 
 const steps_per_octave = 3
@@ -220,17 +221,46 @@ inline fn higher(one: F32, other: F32) -> F32 {
   if one > other { one } else { other }
 }
 
-// Searches a batch of rows in the difference between `level` and the next. Vectors rule out all but
-// the pixels that reach the threshold, their neighbors in that difference, and the finer one's.
-simd fn Tile.search(edit self, levels: [Strip], level: Int, top: Int, threshold: F32) {
+// Searches a batch of rows in the difference between `level` and the next.
+fn Tile.search(edit self, levels: [Strip], level: Int, top: Int, threshold: F32) {
   if top + batch <= @area.top or top >= @area.bottom { return }
 
-  (finer, upper, lower) = (levels[level - 1], levels[level], levels[level + 1])
-  var starts = [u16(0); batch + 2]
-  for at in 0..batch + 2 { starts[at] = u16(upper.start(top - 1 + at)) }
-  uppers = upper.values[..]
-  (finers, lowers) = (finer.values[..uppers.size], lower.values[..uppers.size])
+  upper = levels[level]
+  found = summits(
+    [levels[level - 1].values[..], upper.values[..], levels[level + 1].values[..]],
+    upper.starts<10>(top - 1),
+    (margin + @area.width()).ceil_div(lanes),
+    threshold,
+  )
+
   for block in margin / lanes..(margin + @area.width()).ceil_div(lanes) {
+    for half in 0..2 {
+      rows.each_place(found[block][half], place => {
+        (x, y) = (upper.left + block * lanes + place % lanes, top + 4 * half + place / lanes)
+        if @area.has(x, y) { @add_if_peak(levels, level, x, y) }
+      })
+    }
+  }
+}
+
+const most_blocks = strip.max_stride / lanes
+
+// Rules out all but the pixels that reach the threshold, their neighbors in their own difference,
+// and the same pixel in the finer one. `blurs` has the three that make those differences, and
+// `starts` has the batch's rows and one more at each end. Returns two masks for each block of
+// columns, with four rows in each.
+simd fn summits(
+  blurs: [[F32]; 3],
+  starts: [u16; batch + 2],
+  blocks: Int,
+  threshold: F32,
+) -> [[u64; 2]; most_blocks] {
+  require blocks < most_blocks
+
+  uppers = blurs[1]
+  (finers, lowers) = (blurs[0][..uppers.size], blurs[2][..uppers.size])
+  var found = [[u64(0); 2]; most_blocks]
+  for block in margin / lanes..blocks {
     var middles = [[F32(0); lanes]; batch + 2], highest = [-F32.infinity(); lanes]
     for at in 0..batch + 2 {
       start = Int(starts[at]) + block * lanes
@@ -241,7 +271,7 @@ simd fn Tile.search(edit self, levels: [Strip], level: Int, top: Int, threshold:
 
     if masks.bitmask_x16(k => highest[k] >= threshold) == 0 { continue }
 
-    var widest = [[F32(0); lanes]; batch + 2], found = [u16(0); batch], any_found: u16 = 0
+    var widest = [[F32(0); lanes]; batch + 2]
     for at in 0..batch + 2 {
       start = Int(starts[at]) + block * lanes - 1
       (high, low) = (uppers[start..][..lanes + 2], lowers[start..][..lanes + 2])
@@ -250,36 +280,23 @@ simd fn Tile.search(edit self, levels: [Strip], level: Int, top: Int, threshold:
       }
     }
 
+    var halves = [u64(0); 2]
     for at in 0..batch {
       start = Int(starts[at + 1]) + block * lanes
       (high, low) = (finers[start..][..lanes], uppers[start..][..lanes])
-      summits = masks.bitmask_x16(k => {
+      var needed = [F32(0); lanes]
+      for k in 0..lanes {
         around = higher(higher(widest[at][k], widest[at + 1][k]), widest[at + 2][k])
-        middles[at + 1][k] >= higher(around, higher(high[k] - low[k], threshold))
-      })
+        needed[k] = higher(around, higher(high[k] - low[k], threshold))
+      }
 
-      found[at] = summits
-      any_found |= summits
+      halves[at / 4] |= u64(masks.bitmask_x16(k => middles[at + 1][k] >= needed[k])) << (lanes * (at % 4))
     }
 
-    if any_found != 0 {
-      @add_summits(levels, level, upper.left + block * lanes, top, found)
-    }
+    found[block] = halves
   }
-}
 
-// `found` has a row's summits in each item, and its lowest bit is for the column `left`.
-fn Tile.add_summits(edit self, levels: [Strip], level: Int, left: Int, top: Int, found: [u16]) {
-  for half in 0..2 {
-    var bits: u64 = 0
-    for at in 0..4 { bits |= u64(found[4 * half + at]) << (lanes * at) }
-    while bits != 0 {
-      place = bits.trailing_zeros()
-      bits &= bits - 1
-      (x, y) = (left + place % lanes, top + 4 * half + place / lanes)
-      if @area.has(x, y) { @add_if_peak(levels, level, x, y) }
-    }
-  }
+  found
 }
 
 // Adds a summit if none of its neighbors in size is higher either.

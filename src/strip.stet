@@ -33,6 +33,12 @@ pub type Start = Int where 0 <= it <= kept_rows * max_stride
 // Where a row begins in `values`.
 pub inline fn Strip.start(self, y: Int) -> Start { (y.clamp(0, @height - 1) % kept_rows) * @stride }
 
+pub inline fn Strip.starts<n>(self, top: Int) -> [u16; n] {
+  var starts = [u16(0); n]
+  for at in 0..n { starts[at] = u16(@start(top + at)) }
+  starts
+}
+
 pub inline fn Strip.row(self, y: Int) -> [F32] { @values[@start(y)..][..@stride] }
 
 // The strip's columns that are in the plane begin and end here.
@@ -112,8 +118,7 @@ pub simd fn Strip.add_blurred<n, span>(
   require span == batch + 2 * (n - 1), source.stride == @stride
 
   (reach, stride) = (n - 1, @stride)
-  var starts = [u16(0); span]
-  for at in 0..span { starts[at] = u16(source.start(top - reach + at)) }
+  starts = source.starts<span>(top - reach)
   for block in 0..stride / lanes {
     var rows = [[F32(0); lanes]; span]
     for at in 0..span {
