@@ -6,7 +6,9 @@ import cores
 import io
 import printf
 import system
+import tasks
 import unicode
+import ./agenda { Agenda }
 import ./canvas { Canvas }
 import ./census
 import ./detect { Criteria }
@@ -161,16 +163,21 @@ fn read_picture(file: cli.File) -> Picture {
 // One picture's answers, ready to be saved. `summary` is a line that sums them up.
 type Answers { marked: Canvas, cell_list: Text, sheet: Text, summary: Text }
 
-type Outcome = counted(Answers) | unreadable(io.Error) | refused(picture.Problem)
+// Why a picture has no answers.
+type Setback = unreadable(io.Error) | refused(picture.Problem)
 
-fn count(options: Options, file: cli.File) -> Outcome {
-  source = read_picture(file) catch e {
-    return match e {
-      io.Error(reason) => :unreadable(reason)
-      picture.Problem(problem) => :refused(problem)
+type Outcome = counted(Answers) | missed(Setback)
+
+fn read(file: cli.File) -> Picture fails Setback {
+  read_picture(file) catch e {
+    match e {
+      io.Error(reason) => fail Setback.unreadable(reason)
+      picture.Problem(problem) => fail Setback.refused(problem)
     }
   }
+}
 
+fn count(options: Options, file: cli.File, take source: Picture) -> Answers {
   findings = detect.find(source, options.criteria())
   counted = census.of(findings.spots)
   answers = Sheet {
@@ -183,56 +190,74 @@ fn count(options: Options, file: cli.File) -> Outcome {
 
   cells = counted.cells.size.with_noun("cell", "cells")
   clumps = counted.clumps.size.with_noun("clump", "clumps")
-  :counted(Answers {
+  Answers {
     marked: marks.draw(take source, counted, findings.scratches, answers.grid),
     cell_list: answers.cells_csv(),
     sheet: answers.text(),
     summary: "{answers.name}: {cells} counted, {clumps} set aside",
-  })
+  }
 }
 
-// Saves a picture's answers, or says why it has none. Returns the exit code that this calls for.
-fn deliver(options: Options, file: cli.File, outcome: Outcome) -> u8 {
-  answers = match outcome {
-    :counted(found) => found
-    :unreadable(reason) => return io.report(picture_refused, "cellcount: {reason}")
-    :refused(problem) => return io.report(picture_refused, "cellcount: {file}: {problem.message}")
-  }
-
+fn save(options: Options, file: cli.File, answers: Answers) {
   io.make_folders(options.out.path())
   io.save_with(answer_path(options, file, :marked), add => answers.marked.write_png(add))
   io.save(answer_path(options, file, :cell_list), answers.cell_list)
   io.save(answer_path(options, file, :sheet), answers.sheet)
   Console.print(answers.summary)
+
+  // The next line may come from another core, which has a buffer of its own.
+  _ = Stdout.flush()
+}
+
+// Saves a picture's answers, or says why it has none. Returns the exit code that this calls for.
+fn deliver(options: Options, file: cli.File, outcome: Outcome) -> u8 {
+  match outcome {
+    :counted(answers) => save(options, file, answers)
+    // It may be one of the answers that have been saved since it was looked for.
+    :missed(:unreadable(io.Error { reason: :missing, .. })) => {
+      source = read(file) catch setback { return report(file, setback) }
+      save(options, file, count(options, file, source))
+    }
+    :missed(setback) => return report(file, setback)
+  }
+
   0
 }
 
-// How many pictures have been delivered, and the exit code so far.
-type Progress { done: Int = 0, exit_code: u8 = 0 }
+fn report(file: cli.File, setback: Setback) -> u8 {
+  match setback {
+    :unreadable(reason) => io.report(picture_refused, "cellcount: {reason}")
+    :refused(problem) => io.report(picture_refused, "cellcount: {file}: {problem.message}")
+  }
+}
 
-// Each core counts a picture, but their answers are saved and reported in order. One bad picture
-// doesn't hold up the others.
-fn count_all(options: Options) -> u8 {
-  finished = cores.fold(
-    options.pictures,
-    :in_order,
-    Progress {},
-    file => count(options, file),
-    (edit progress, take outcome) => {
-      file = options.pictures[progress.done]
+locked port Batch = Agenda<Picture, Outcome> {
+  next,
+  add_picture,
+  add_answers,
+  add_delivery,
+  highest_code,
+}
 
-      // A missing picture may be one of the answers that have been saved since.
-      code = if outcome is :unreadable(io.Error { reason: :missing, .. }) {
-        deliver(options, file, count(options, file))
-      } else {
-        deliver(options, file, outcome)
+const job_finished = tasks.Notify.new()
+
+// Does one core's share of the batch. One bad picture doesn't hold up the others.
+fn work(options: Options, core: Int) {
+  loop {
+    :ok(job) = job_finished.wait_for_item(() => Batch.next(core)) else return
+    match take job {
+      :read(place) => Batch.add_picture(place, read(options.pictures[place])) catch setback {
+        Batch.add_answers(place, :missed(setback))
       }
+      :count(place, source) =>
+        Batch.add_answers(place, :counted(count(options, options.pictures[place], source)))
+      :deliver(place, outcome) =>
+        Batch.add_delivery(deliver(options, options.pictures[place], outcome))
+      :stop => return
+    }
 
-      progress = Progress { done: progress.done + 1, exit_code: max(progress.exit_code, code) }
-    },
-  )
-
-  finished.exit_code
+    job_finished.wake_all()
+  }
 }
 
 fn main() -> u8 {
@@ -242,5 +267,12 @@ fn main() -> u8 {
     return cli.report(cli.invalid("cellcount", system.unquoted_line(message)))
   }
 
-  count_all(options) catch e { io.report(output_lost, "cellcount: {e}") }
+  (size, core_count) = (options.pictures.size, min(cores.count(), cores.most_threads))
+  with Batch = Agenda<Picture, Outcome>(size, core_count) {
+    cores.each(min(size, core_count), core => work(options, core)) catch e {
+      return io.report(output_lost, "cellcount: {e}")
+    }
+
+    Batch.highest_code()
+  }
 }

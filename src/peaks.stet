@@ -290,7 +290,8 @@ simd fn summits(
         needed[k] = higher(around, higher(high[k] - low[k], threshold))
       }
 
-      halves[at / 4] |= u64(masks.bitmask_x16(k => middles[at + 1][k] >= needed[k])) << (lanes * (at % 4))
+      halves[at / 4] |= u64(masks.bitmask_x16(k => middles[at + 1][k] >= needed[k]))
+        << (lanes * (at % 4))
     }
 
     found[block] = halves
