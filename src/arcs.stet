@@ -66,39 +66,37 @@ pub type Trails {
   max_radius: F64,
   levels: List<F64> = [],
   slopes: List<Point> = [],
+  uphills: List<Point> = [],
   walks: List<Walk> = [],
   rounds: List<Points<walkers>> = [],
 }
 
 pub simd fn Trails.new(smooth: Plane, starts: [Point], max_radius: F64) -> Trails {
   var trails = Trails { starts, max_radius, walks: List.filled(2 * starts.size, Walk {}) }
+  trails.rounds.reserve(starts.size / 2)
   for some_starts in starts.chunks(walkers) {
     points = Points<walkers>.padded(some_starts)
     Relief { heights: levels, slopes } = smooth.relief(points)
     trails.levels.extend(levels[..some_starts.size])
-    for k in 0..some_starts.size { trails.slopes.push(slopes.at(k)) }
+    slopes.add_to(rows.first(some_starts.size), edit trails.slopes)
+    Points<walkers>
+      .of(k => slopes.at(k).unit())
+      .add_to(rows.first(some_starts.size), edit trails.uphills)
   }
 
   if not starts.is_empty() { trails.follow(smooth) }
   trails
 }
 
-// Each walk keeps to the level of its start, for as long as the edge turns toward its high side.
-// When one ends, the next takes over its lane.
-simd fn Trails.follow(edit self, smooth: Plane) {
-  var points = Points<walkers>.zeros(), uphills = Points<walkers>.zeros(), numbers = [0; walkers]
-  var levels = [0.0; walkers], senses = [0.0; walkers], lengths = [0.0; walkers]
-  var turns = [0.0; walkers], most_turns = [0.0; walkers], kept = [0.0; walkers]
-  var busy: u64 = 0, next = 0
+// When one walk ends, the next takes over its lane.
+fn Trails.follow(edit self, smooth: Plane) {
+  var walking = Walkers {}, numbers = [0; walkers], busy: u64 = 0, next = 0
   loop {
     // With no walks left, a lane repeats the last one's first step, to stay where the plane is
     // held.
     rows.each_place(rows.first(walkers) & ~busy, k => {
       start = min(next / 2, @starts.size - 1)
-      points.put(k, @starts[start])
-      uphills.put(k, @slopes[start].unit())
-      (levels[k], senses[k]) = (@levels[start], F64(1 - 2 * (next % 2)))
-      (lengths[k], turns[k], most_turns[k], kept[k]) = (0.0, 0.0, 0.0, 0.0)
+      walking.begin(k, @starts[start], @uphills[start], @levels[start], F64(1 - 2 * (next % 2)))
       if next < @walks.size {
         @walks[next] = Walk { lane: k, round: @rounds.size }
         (numbers[k], busy, next) = (next, busy | (u64(1) << k), next + 1)
@@ -107,38 +105,66 @@ simd fn Trails.follow(edit self, smooth: Plane) {
 
     if busy == 0 { return }
 
-    aheads = Points<walkers>.of(k => uphills.at(k).quarter_turned())
-    reached = Points<walkers>.of(k => points.at(k).moved(aheads.at(k), senses[k] * step))
-    Relief { heights, slopes } = smooth.relief(reached, busy.bit_width())
-    var off_course = [0.0; walkers], steepness = [0.0; walkers]
-    for k in 0..walkers { steepness[k] = slopes.at(k).length() }
-    for k in 0..walkers { off_course[k] = (levels[k] - heights[k]) / steepness[k] }
-    on_edge = smooth.has_each(reached)
-      & rows.mask<walkers>(k => off_course[k].abs() < step)
-      & rows.mask<walkers>(k => slopes.at(k).dot(uphills.at(k)) > 0.0)
-    rows.each_place(busy & ~on_edge, k => { @walks[numbers[k]].count = steps_in(kept[k]) })
-    busy &= on_edge
-
-    uphills = Points<walkers>.of(k => {
-      Point { x: slopes.xs[k] / steepness[k], y: slopes.ys[k] / steepness[k] }
-    })
-
-    points = Points<walkers>.of(k => reached.at(k).moved(uphills.at(k), off_course[k]))
-    @rounds.push(points)
-    for k in 0..walkers {
-      lengths[k] += step
-      turns[k] -= senses[k] * uphills.at(k).dot(aheads.at(k))
-      kept[k] = if turns[k] > most_turns[k] { lengths[k] } else { kept[k] }
-      most_turns[k] = rows.higher(turns[k], most_turns[k])
-    }
-
-    turning = rows.mask<walkers>(k => turns[k] < enough_turn) & rows.mask<walkers>(k => {
-      turns[k] > rows.higher(most_turns[k], lengths[k] / @max_radius) - wobble
-    })
-
-    rows.each_place(busy & ~turning, k => { @walks[numbers[k]].count = steps_in(kept[k]) })
-    busy &= turning
+    going = busy & walking.step(smooth, busy.bit_width(), @max_radius)
+    @rounds.push(walking.points)
+    rows.each_place(busy & ~going, k => { @walks[numbers[k]].count = steps_in(walking.kept[k]) })
+    busy = going
   }
+}
+
+// `kept` is how long each walk was when it had turned the most.
+type Walkers {
+  points: Points<walkers> = Points<walkers>.zeros(),
+  uphills: Points<walkers> = Points<walkers>.zeros(),
+  levels: [F64; walkers] = [0.0; walkers],
+  senses: [F64; walkers] = [0.0; walkers],
+  lengths: [F64; walkers] = [0.0; walkers],
+  turns: [F64; walkers] = [0.0; walkers],
+  most_turns: [F64; walkers] = [0.0; walkers],
+  kept: [F64; walkers] = [0.0; walkers],
+}
+
+inline fn Walkers.begin(edit self, k: Int, start: Point, uphill: Point, level: F64, sense: F64) {
+  @points.put(k, start)
+  @uphills.put(k, uphill)
+  (@levels[k], @senses[k]) = (level, sense)
+  (@lengths[k], @turns[k], @most_turns[k], @kept[k]) = (0.0, 0.0, 0.0, 0.0)
+}
+
+// Takes a step in the first `count` lanes, and returns the mask of those that go on. Each keeps to
+// the level of its start, for as long as the edge turns toward its high side.
+simd fn Walkers.step(edit self, smooth: Plane, count: Int, max_radius: F64) -> u64 {
+  reached = Points<walkers>.of(k => {
+    @points.at(k).moved(@uphills.at(k).quarter_turned(), @senses[k] * step)
+  })
+
+  Relief { heights, slopes } = smooth.relief(reached, count)
+  (in_view, sides) =
+    (smooth.has_each(reached), rows.mask<walkers>(k => slopes.at(k).dot(@uphills.at(k)) > 0.0))
+  var off_course = [0.0; walkers], kept = [0.0; walkers]
+  for k in 0..walkers {
+    (ahead, steepness) = (@uphills.at(k).quarter_turned(), slopes.at(k).length())
+    uphill = Point { x: slopes.xs[k] / steepness, y: slopes.ys[k] / steepness }
+    off_course[k] = (@levels[k] - heights[k]) / steepness
+    @uphills.put(k, uphill)
+    @points.put(k, reached.at(k).moved(uphill, off_course[k]))
+    @lengths[k] += step
+    @turns[k] -= @senses[k] * uphill.dot(ahead)
+    kept[k] = if @turns[k] > @most_turns[k] { @lengths[k] } else { @kept[k] }
+    @most_turns[k] = rows.higher(@turns[k], @most_turns[k])
+  }
+
+  // A step that has left the edge is never kept.
+  on_edge = in_view & sides & rows.mask<walkers>(k => off_course[k].abs() < step)
+  for k in 0..walkers {
+    @kept[k] = if rows.has(on_edge, k) { kept[k] } else { @kept[k] }
+  }
+
+  on_edge
+    & rows.mask<walkers>(k => @turns[k] < enough_turn)
+    & rows.mask<walkers>(
+      k => @turns[k] > rows.higher(@most_turns[k], @lengths[k] / max_radius) - wobble
+    )
 }
 
 inline fn steps_in(length: F64) -> Int { (length / step).to_int_clamped() }

@@ -82,6 +82,9 @@ inline fn to_heights(grays: [u8], tone: Tone, edit heights: [F32]) {
 pub simd fn Strip.add_grays(edit self, source: Picture, tone: Tone, top: Int) {
   (first, end) = @inside()
   for y in top..top + batch {
+    // The rows are too far apart for the processor to see that the next batch is coming.
+    coming = (y + batch).clamp(0, @height - 1) * @width
+    for x in first..end + 63 by 64 { source.pixels.prefetch(coming + x) }
     @add_row(y, (edit heights) => to_heights(source.row(y)[first..end], tone, edit heights))
   }
 }
