@@ -1,8 +1,10 @@
 #!/usr/bin/env python3
 """Compares the built program's answers with what was painted, on small slides and a large one."""
 import csv
+import filecmp
 import math
 import os
+import shutil
 import subprocess
 import sys
 import time
@@ -63,7 +65,23 @@ def check_large_slide(rim):
     print(f"24 megapixels took {time.monotonic() - start:.1f} s, with the checks")
 
 
+def check_batch():
+    """Pictures that share the cores get the same answers as alone, in the command line's order."""
+    def run(pictures, out):
+        command = [os.environ["PROGRAM"], *pictures, "--out", out]
+        return subprocess.run(command, check=True, stdout=subprocess.PIPE).stdout
+
+    kinds = ["large", "tile", "small"] + ["tile", "small"] * 5 + ["large"]
+    pictures = [shutil.copy(f"{kind}.png", f"{kind}{at}.png") for at, kind in enumerate(kinds)]
+    assert run(pictures, "together") == b"".join(run([picture], "alone") for picture in pictures)
+    names = os.listdir("alone")
+    assert sorted(names) == sorted(os.listdir("together")) and len(names) == 3 * len(pictures)
+    for name in names:
+        assert filecmp.cmp(f"alone/{name}", f"together/{name}", shallow=False), name
+
+
 for rim in math.inf, 3:
     for seed in range(1, 5):
         check_small_slide(seed, rim)
     check_large_slide(rim)
+check_batch()
