@@ -11,3 +11,12 @@ code=0
 "$PROGRAM" missing.png --out new/folder 2> errors || code=$?
 test "$code" = 1
 grep -q 'no such file or folder' errors
+
+# A folder is in the way of the third sheet. That ends the run, whatever the other cores are doing.
+for name in a b c d e f g h i j k l m n; do cp blank.pgm "batch-$name.pgm"; done
+mkdir -p blocked/batch-c-sheet.txt
+code=0
+"$PROGRAM" batch-*.pgm --out blocked > summary 2> errors || code=$?
+test "$code" = 3
+test "$(cut -d : -f 1 summary | tr '\n' ' ')" = 'batch-a.pgm batch-b.pgm '
+test "$(ls -A blocked | cut -d - -f 2 | uniq | tr -d '\n')" = abc
