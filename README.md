@@ -37,18 +37,26 @@ its top or left line, and not those that touch its bottom or right line, as in a
 | `--scale N` | none | Microns per pixel, to give sizes in microns |
 
 It exits with 1 if a picture can't be read, after counting the others, with 2 for a wrong command
-line, and with 3 if answers can't be saved. A 24-megapixel picture with 8,000 cells takes about 2
-seconds on four cores, and 520 MB, or 580 MB if they're outlines.
+line, and with 3 if answers can't be saved. On four cores, a 24-megapixel color PNG with 7,000 cells
+takes 0.7 seconds and 50 MB, or 1 second and 65 MB if they're outlines. Six of them take about 2.5
+seconds and 210 MB, as each core counts a picture of its own.
 
 ## How it works
 1. It blurs the picture by increasing amounts, subtracts neighboring blurs, and finds the points that
-   stand out in both position and size. This part uses SIMD (src/plane.stet, src/peaks.stet).
+   stand out in both position and size. It does that a tile at a time (src/strip.stet, src/peaks.stet).
 2. It traces the outline around each point, leaving out what a thin line hides. A circle is a cell, a
    narrow strip is a scratch, and anything else is doubtful (src/detect.stet).
 3. An outlined cell has no such point at its center. So it also follows edges to find arcs, grows them
    into rims, and judges those (src/arcs.stet, src/rims.stet, src/outlined.stet).
 4. It merges the spots that were found twice, and sets aside those that overlap or are doubtful
    (src/overlaps.stet, src/census.stet).
+
+Only the picture's grays are held whole, at a byte for each pixel. A PNG is decoded as it's read,
+steps 2 and 3 blur one region at a time (src/survey.stet, src/plane.stet), and the marks are drawn on
+the picture itself. Steps 1 to 3 use SIMD (src/rows.stet). src/agenda.stet shares out a batch.
+
+src/plain/ has the same method without any of that. It's only used by the tests, and is the easier
+one to read.
 
 ## What it can't see
 Look over the marked picture before you hand out a sheet.
@@ -81,7 +89,9 @@ The rest is only tested:
   was lost or made up. About 1 lone cell in 200 was set aside needlessly, or 1 in 40 in a dense crowd.
   Outlined cells do about as well. On about one slide in two, a stray clump is listed, mostly where
   lines meet.
-- The vector code, against plain versions.
+- The fast code, against src/plain/. On generated slides and damaged files, the two have to find the
+  same spots to the last bit, draw the same marks, and decode the same pixels or both refuse.
+- That the pictures in a batch get the same answers as they do alone, and are reported in order.
 - That merging drops a round spot only in favor of another at the same place, and which clump each
   spot goes in.
 - Reading pictures, refusing damaged ones, writing the three files, and not overwriting a picture.
