@@ -6,7 +6,11 @@ pub type Side = Int where 1 <= it < 1 << 31
 // The pixels are in reading order, and 0 is black.
 pub data Picture { width: Side, height: Side, pixels: List<u8> } where pixels.size == width * height
 
-pub fn Picture.row(self, y: Int) -> [u8] { @pixels[y * @width..][..@width] }
+pub fn Picture.row(self, y: Int) -> [u8] {
+  claim result.size == @width
+
+  @pixels[y * @width..][..@width]
+}
 
 // Whether cells are darker or brighter than their background.
 pub type Tone = dark | bright

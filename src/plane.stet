@@ -24,6 +24,14 @@ pub type Plane {
   held: List<u8> = [],
   layout: Layout = Layout.of(Area { left: 0, top: 0, right: 0, bottom: 0 }),
 }
+  // It's as large as its picture, and holds one value for each pixel of an area within that.
+  claim @width == @source.width and @height == @source.height
+  claim 0 <= @area.left <= @width and 0 <= @area.right <= @width
+  claim 0 <= @area.top <= @height and 0 <= @area.bottom <= @height
+  claim @held.size == 4 * (@area.right - @area.left) * (@area.bottom - @area.top)
+
+  // The vector code steps from row to row by the same distance as the rest.
+  claim @held.is_empty() or @layout.row_bytes == 4 * (@area.right - @area.left)
 
 // Adding this to a whole number leaves it in the low bits of the float.
 const whole_bits = 4_503_599_627_370_496.0
@@ -69,6 +77,8 @@ pub fn Plane.holding(self, wanted: Area) -> Plane {
 }
 
 pub fn Plane.hold(edit self, wanted: Area) {
+  claim @area == wanted.within(@width, @height)
+
   @area = wanted.within(@width, @height)
   @layout = Layout.of(@area)
   @held.truncate(4 * @area.size())
@@ -126,10 +136,18 @@ pub type Run { bytes: [u8] }
 pub inline fn Plane.run(self, y: Int, left: Int, right: Int) -> Run {
   require @area.left <= left <= right <= @area.right, @area.top <= y < @area.bottom
 
+  // All of it is there, with one value for each column.
+  claim never panics
+  claim result.bytes.size == 4 * (right - left)
+
   Run { bytes: @held[@place(left, y)..][..4 * (right - left)] }
 }
 
-pub inline fn Run.first(self, count: Int) -> Run { Run { bytes: @bytes[..4 * count] } }
+pub inline fn Run.first(self, count: Int) -> Run {
+  claim result.bytes.size == 4 * count
+
+  Run { bytes: @bytes[..4 * count] }
+}
 
 pub inline fn Run.at(self, x: Int) -> F32 { F32.from_bits(@bytes.load_le32(4 * x)) }
 

@@ -21,6 +21,7 @@ pub type Strip {
   pub readonly height: Side,
   pub readonly values: List<F32>,
 }
+  claim @values.size == kept_rows * @stride
 
 // It has at least the columns from `left` up to `right`, some of which have to be in the plane.
 pub fn Strip.new(left: Int, right: Int, width: Side, height: Side) -> Strip {
@@ -39,7 +40,13 @@ pub inline fn Strip.starts<n>(self, top: Int) -> [u16; n] {
   starts
 }
 
-pub inline fn Strip.row(self, y: Int) -> [F32] { @values[@start(y)..][..@stride] }
+pub inline fn Strip.row(self, y: Int) -> [F32] {
+  // Any row is whole, even one that's beyond the plane's edge.
+  claim never panics
+  claim result.size == @stride
+
+  @values[@start(y)..][..@stride]
+}
 
 // The strip's columns that are in the plane begin and end here.
 pub fn Strip.inside(self) -> (Int, Int) { (max(@left, 0), min(@left + @stride, @width)) }
