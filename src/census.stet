@@ -1,5 +1,5 @@
 // Decides which spots are cells, and sets the rest aside in clumps.
-import ./overlaps { is_top_down, later_neighbors }
+import ./overlaps { is_top_down, later_neighbors, stands_for }
 import ./spot { Spot }
 
 // Spots that overlap one another, or a single spot whose shape is doubtful.
@@ -47,7 +47,36 @@ pub fn of(found: [Spot]) -> Census {
     every i in 0..j { not result.cells[i].overlaps(result.cells[j]) }
   }
 
-  sort_out(overlaps.merge_repeats(found))
+  // A lone round spot is counted, however many times it was found.
+  claim every each in found {
+    if is_lone_cell(found, each) {
+      any cell in result.cells { stands_for(cell, each) }
+    }
+  }
+
+  spots = overlaps.merge_repeats(found)
+  prove every each in found {
+    if each.shape is :round {
+      any at in 0..spots.size { stands_for(spots[at], each) }
+    }
+  }
+
+  prove every each in found {
+    every at in 0..spots.size {
+      if is_lone_cell(found, each) and stands_for(spots[at], each) { is_alone(spots, at) }
+    }
+  }
+
+  sort_out(spots)
+}
+
+// Whether a spot is round, and it and its repeats overlap nothing but their own repeats.
+spec fn is_lone_cell(found: [Spot], cell: Spot) -> Bool {
+  cell.shape is :round and every repeat in found {
+    if repeat.is_same_as(cell) {
+      every other in found { other.is_same_as(repeat) or not other.overlaps(repeat) }
+    }
+  }
 }
 
 spec fn is_alone(spots: [Spot], at: Int) -> Bool {

@@ -25,11 +25,22 @@ pub fn later_neighbors(spots: [Spot], at: Size) -> List<Int> {
   neighbors
 }
 
+// Whether `kept` may be counted in place of `dropped`.
+pub spec fn stands_for(kept: Spot, dropped: Spot) -> Bool {
+  kept.is_same_as(dropped) and kept.radius >= dropped.radius
+}
+
 // Of two spots that are the same thing, this keeps the larger, so a cell wins over its nucleus. The
 // result is in order from the top of the picture down.
 pub fn merge_repeats(found: [Spot]) -> List<Spot> {
   claim is_top_down(result)
   claim every kept in result { found.has(kept) }
+
+  // A spot is only dropped in favor of one that's kept, at the same place and at least as large.
+  claim every each in found {
+    result.has(each) or any kept in result { stands_for(kept, each) }
+  }
+
   claim every each in found {
     if each.shape is :irregular { result.has(each) }
   }
@@ -39,16 +50,10 @@ pub fn merge_repeats(found: [Spot]) -> List<Spot> {
   }
 
   spots = found.sorted_by(each => each.top())
-  var is_repeat = List.filled(spots.size, false), kept = List<Spot>()
+  is_repeat = find_repeats(spots)
+  var kept = List<Spot>()
   for at, current in spots {
-    invariant every i in 0..spots.size {
-      if spots[i].shape is :irregular { not is_repeat[i] }
-    }
-
-    invariant every i in 0..at {
-      if spots[i].shape is :irregular { kept.has(spots[i]) }
-    }
-
+    invariant every i in 0..at { is_repeat[i] or kept.has(spots[i]) }
     invariant every earlier in kept {
       every later in at..spots.size {
         earlier.top() <= spots[later].top()
@@ -56,36 +61,77 @@ pub fn merge_repeats(found: [Spot]) -> List<Spot> {
       }
     }
 
-    mark_repeats(spots, at, edit is_repeat)
     if not is_repeat[at] { kept.push(current) }
   }
 
   kept
 }
 
-// Marks the smaller of each pair of the spot at `at` and a later one that's the same thing.
+// The largest spots go first, and one that's a repeat drops no others. Otherwise a chain of spots,
+// each like the next, would shrink to one, however far apart its ends were.
+fn find_repeats(spots: [Spot]) -> List<Bool> {
+  proved require is_top_down(spots)
+  claim result.size == spots.size
+  claim every i in 0..spots.size {
+    if result[i] {
+      any j in 0..spots.size { not result[j] and stands_for(spots[j], spots[i]) }
+    }
+  }
+
+  claim every j in 0..spots.size {
+    every i in 0..j { result[i] or result[j] or not spots[i].is_same_as(spots[j]) }
+  }
+
+  order = largest_first(spots)
+  var is_repeat = List.filled(spots.size, false)
+  for done, at in order {
+    invariant every i in 0..spots.size {
+      if is_repeat[i] {
+        any j in order[..done] { not is_repeat[j] and stands_for(spots[j], spots[i]) }
+      }
+    }
+
+    invariant every j in order[..done] {
+      every i in 0..spots.size {
+        i == j or is_repeat[i] or is_repeat[j] or not spots[j].is_same_as(spots[i])
+      }
+    }
+
+    invariant every i in 0..spots.size {
+      is_repeat[i] or order[..done].has(i) or order[done..].has(i)
+    }
+
+    if not is_repeat[at] { mark_repeats(spots, at, edit is_repeat) }
+  }
+
+  is_repeat
+}
+
+// The spots' positions. Those of one size stay in order.
+fn largest_first(spots: [Spot]) -> List<Int> {
+  claim every at in result { 0 <= at < spots.size }
+  claim every at in 0..spots.size { result.has(at) }
+  claim every j in 0..result.size {
+    every i in 0..j { spots[result[i]].radius >= spots[result[j]].radius }
+  }
+
+  List.filled_by(spots.size, at => at).sorted_by(at => -spots[at].radius)
+}
+
+// Marks the other spots that the one at `at` stands for. Their tops are near its own.
 fn mark_repeats(spots: [Spot], at: Size, edit is_repeat: [Bool]) {
   proved require at < spots.size and is_repeat.size == spots.size and is_top_down(spots)
   claim every i in 0..spots.size {
-    if (old is_repeat)[i] { is_repeat[i] }
+    is_repeat[i] == ((old is_repeat)[i] or (i != at and stands_for(spots[at], spots[i])))
   }
 
-  claim every i in 0..spots.size {
-    if spots[i].shape is :irregular { is_repeat[i] == (old is_repeat)[i] }
-  }
-
-  claim every other in at + 1..spots.size {
-    if spots[at].is_same_as(spots[other]) { is_repeat[at] or is_repeat[other] }
-  }
-
-  neighbors = later_neighbors(spots, at)
-  for done, other in neighbors {
-    invariant every seen in neighbors[..done] {
-      if spots[at].is_same_as(spots[seen]) { is_repeat[at] or is_repeat[seen] }
-    }
-
-    if spots[at].is_same_as(spots[other]) {
-      is_repeat[if spots[at].radius < spots[other].radius { at } else { other }] = true
+  kept = spots[at]
+  var first = at
+  while first > 0 and 2 * (kept.top() - spots[first - 1].top()) <= kept.radius { first -= 1 }
+  for other in first..spots.size {
+    if spots[other].top() > kept.y { break }
+    if other != at and spots[other].radius <= kept.radius and kept.is_same_as(spots[other]) {
+      is_repeat[other] = true
     }
   }
 }

@@ -21,17 +21,19 @@ test "a doubtful spot isn't merged into a round one" {
   expect merge_repeats([circle(1000, 1000, 500), doubtful]).size == 2
 }
 
+test "a spot isn't dropped in favor of one that's dropped itself" {
+  row = List.filled_by(9, at => circle(1000 + 250 * at, 1000, 500))
+  expect merge_repeats(row) == List.filled_by(5, at => row[2 * at])
+
+  // The nucleus is well off the center of the one that's kept.
+  found = [circle(2000, 2000, 1000), circle(2400, 2000, 900), circle(2550, 2000, 400)]
+  expect merge_repeats(found) == [found[0], found[2]]
+}
+
 test "a spot is dropped only in favor of one that's the same thing" (circles: [(u8, u8, u8)]) {
   found = circles.map(((x, y, radius)) => circle(x, y, radius))
   kept = merge_repeats(found)
-  for at, each in found {
-    var has_better = false
-    for other_at, other in found {
-      if other_at != at and other.is_same_as(each) and other.radius >= each.radius {
-        has_better = true
-      }
-    }
-
-    expect has_better or kept.has(each)
+  for each in found {
+    expect kept.any(other => other.is_same_as(each) and other.radius >= each.radius)
   }
 }

@@ -48,7 +48,9 @@ pub fn Spot.is_same_as(self, other: Spot) -> Bool {
       and @shape is not :irregular
       and 4 * ((@x - other.x) * (@x - other.x) + (@y - other.y) * (@y - other.y))
         <= min(@radius, other.radius) * min(@radius, other.radius))
-  claim if result { @overlaps(other) }
+  claim if result {
+    @overlaps(other) and 2 * (@y - other.y).abs() <= min(@radius, other.radius)
+  }
 
   smaller = i128(min(@radius, other.radius))
   @shape == other.shape
