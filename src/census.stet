@@ -1,4 +1,7 @@
 // Decides which spots are cells, and sets the rest aside in clumps.
+part gathering
+
+import ./groups { Groups }
 import ./overlaps { is_top_down, later_neighbors, stands_for }
 import ./spot { Spot }
 
@@ -54,6 +57,15 @@ pub fn of(found: [Spot]) -> Census {
     }
   }
 
+  // Nothing that was found vanishes. It's listed, or else a repeat of it is.
+  claim every each in found {
+    result.lists(each) or any kept in found { result.lists(kept) and stands_for(kept, each) }
+  }
+
+  // Nothing that's counted overlaps a clump, and nor does one clump overlap another.
+  claim are_apart(result.clumps)
+  claim every cell in result.cells { is_clear_of(cell, result.clumps) }
+
   spots = overlaps.merge_repeats(found)
   prove every each in found {
     if each.shape is :round {
@@ -68,6 +80,16 @@ pub fn of(found: [Spot]) -> Census {
   }
 
   sort_out(spots)
+}
+
+spec fn Census.lists(self, listed: Spot) -> Bool {
+  @cells.has(listed) or any clump in @clumps { clump.spots.has(listed) }
+}
+
+spec fn is_clear_of(cell: Spot, clumps: [Clump]) -> Bool {
+  every clump in clumps {
+    every member in clump.spots { not cell.overlaps(member) }
+  }
 }
 
 // Whether a spot is round, and it and its repeats overlap nothing but their own repeats.
@@ -101,13 +123,30 @@ fn sort_out(spots: [Spot]) -> Census {
     every i in 0..j { not result.cells[i].overlaps(result.cells[j]) }
   }
 
-  // The clumps hold as many spots as were left out of the count.
+  // Every spot is listed once, as a cell or in a clump, and nothing else is.
   claim result.cells.size + result.clumps.sum(clump => clump.spots.size) == spots.size
+  claim every listed: Spot {
+    result.cells.count_of(listed) + times_listed(result.clumps, listed) == spots.count_of(listed)
+  }
+
+  // Each clump is one whole chain of overlaps.
+  claim are_apart(result.clumps) and every clump in result.clumps { is_one_chain(clump, spots) }
+  claim every cell in result.cells { is_clear_of(cell, result.clumps) }
 
   is_crowded = find_crowded(spots)
   var cells = List<Spot>(), set_aside = List<Spot>()
   for at, current in spots {
     invariant cells.size + set_aside.size == at and is_top_down(set_aside)
+    invariant every listed: Spot {
+      cells.count_of(listed) + set_aside.count_of(listed) == spots[..at].count_of(listed)
+    }
+
+    invariant every earlier in set_aside {
+      any i in 0..at {
+        spots[i] == earlier and (earlier.shape is not :round or is_crowded[i])
+      }
+    }
+
     invariant every earlier in set_aside {
       every later in at..spots.size { earlier.top() <= spots[later].top() }
     }
@@ -123,6 +162,10 @@ fn sort_out(spots: [Spot]) -> Census {
     } else {
       set_aside.push(current)
     }
+  }
+
+  prove every cell in cells {
+    every member in set_aside { not cell.overlaps(member) }
   }
 
   Census { cells, clumps: gather(set_aside) }
@@ -158,46 +201,4 @@ fn mark_all(positions: [Int], edit marks: [Bool]) {
   claim every i in 0..marks.size { marks[i] == ((old marks)[i] or positions.has(i)) }
 
   for at in positions { marks[at] = true }
-}
-
-// Puts spots in the same clump if a chain of overlaps joins them.
-fn gather(spots: [Spot]) -> List<Clump> {
-  proved require is_top_down(spots)
-  claim result.sum(clump => clump.spots.size) == spots.size
-
-  // Each spot links to an earlier one in its clump, apart from the first, which links to itself.
-  var links = List.filled_by(spots.size, at => at)
-  for at in 0..spots.size {
-    for other in later_neighbors(spots, at) {
-      one = first_of_clump(edit links, at)
-      another = first_of_clump(edit links, other)
-      links[max(one, another)] = min(one, another)
-    }
-  }
-
-  var clumps = List<Clump>(), clump_of = List<Int>()
-  for at, current in spots {
-    invariant clumps.sum(clump => clump.spots.size) == at
-
-    if links[at] == at {
-      clump_of.push(clumps.size)
-      clumps.push(Clump { spots: [current] })
-    } else {
-      clump_of.push(clump_of[links[at]])
-      clumps[clump_of[at]].spots.push(current)
-    }
-  }
-
-  clumps
-}
-
-// Follows the links, and shortens them on the way so that later searches are quick.
-fn first_of_clump(edit links: [Int], start: Int) -> Int {
-  var at = start
-  while links[at] != at {
-    links[at] = links[links[at]]
-    at = links[at]
-  }
-
-  at
 }
