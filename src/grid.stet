@@ -56,6 +56,21 @@ pub fn Grid.place_of(self, cell: Spot) -> (Int, Int) {
   (@rows.strip_of(cell.y, cell.radius) + 1, @columns.strip_of(cell.x, cell.radius) + 1)
 }
 
+// How many of the cells are in a row, in a column, or in both. These count from 0.
+pub spec fn Grid.in_row(self, cells: [Spot], row: Int) -> Int {
+  cells.count(cell => @rows.strip_of(cell.y, cell.radius) == row)
+}
+
+pub spec fn Grid.in_column(self, cells: [Spot], column: Int) -> Int {
+  cells.count(cell => @columns.strip_of(cell.x, cell.radius) == column)
+}
+
+pub spec fn Grid.in_square(self, cells: [Spot], row: Int, column: Int) -> Int {
+  cells.count(cell => {
+    @rows.strip_of(cell.y, cell.radius) == row and @columns.strip_of(cell.x, cell.radius) == column
+  })
+}
+
 // Returns the number of cells in each square, in reading order.
 pub fn Grid.counts(self, cells: [Spot]) -> List<Int> {
   claim result.size == @square_count()
@@ -64,5 +79,23 @@ pub fn Grid.counts(self, cells: [Spot]) -> List<Int> {
     result[square] == cells.count(cell => @square_of(cell) == square)
   }
 
+  claim every square in 0..result.size {
+    result[square] == @in_square(cells, square / @columns.count, square % @columns.count)
+  }
+
   tally.by_bin(cells, @square_count(), cell => @square_of(cell))
+}
+
+pub fn Grid.row_totals(self, cells: [Spot]) -> List<Int> {
+  claim result.size == @rows.count and result.sum() == cells.size
+  claim every row in 0..result.size { result[row] == @in_row(cells, row) }
+
+  tally.by_bin(cells, @rows.count, cell => @rows.strip_of(cell.y, cell.radius))
+}
+
+pub fn Grid.column_totals(self, cells: [Spot]) -> List<Int> {
+  claim result.size == @columns.count and result.sum() == cells.size
+  claim every column in 0..result.size { result[column] == @in_column(cells, column) }
+
+  tally.by_bin(cells, @columns.count, cell => @columns.strip_of(cell.x, cell.radius))
 }

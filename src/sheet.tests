@@ -1,3 +1,4 @@
+import random
 import ./grid { Axis }
 
 fn circle(x: Int, y: Int, radius: Int) -> Spot { Spot { x: 100 * x, y: 100 * y, radius } }
@@ -69,4 +70,96 @@ test "an empty slide has a sheet too" {
   text = sheet_of(counted, :pixels).text()
   expect text.contains("Total  0  0  0      0\n")
   expect text.contains("There are no cells.") and text.contains("There are none.")
+}
+
+// The words of a section's table, without its headings.
+fn table_in(sheet: Str, title: Str) -> List<List<Text>> {
+  section = sheet.split_text("\n\n").first_where(each => each.starts_with(title))
+    else panic("the sheet has every section")
+  lines = section.lines()
+  lines[min(3, lines.size)..].map(line => line.words().map(word => copy word))
+}
+
+fn hundredths(text: Str) -> Int { text.replace(".", "").to_int() else panic("it's a decimal") }
+
+// Counts from 1, and adds one for each line in the picture that a cell's far edge reaches.
+fn strip_by_hand(far_edge: Int, extent: Int, spacing: Int, crossing: Int) -> Int {
+  var strip = 1
+  for line in crossing % spacing..extent by spacing {
+    if 0 < line <= far_edge { strip += 1 }
+  }
+
+  strip
+}
+
+test "the sheet and the list read back as the census, on any grid" (seed: u32) {
+  var rng = random.new(seed)
+  (spacing, x, y) = (1500 + 500 * rng.below(60), 100 * rng.below(400), 100 * rng.below(400))
+  counted = census.of(List.filled_by(rng.below(150), _ => Spot {
+    ..circle(rng.below(300), rng.below(200), 50 * (4 + rng.below(12))),
+    shape: if rng.chance(0.1) { :irregular } else { :round },
+  }))
+
+  scale = each(1, 3)
+  sheet = Sheet {
+    ..sheet_of(counted, if scale == 1 { :pixels } else { :microns(3.0) }),
+    grid: Grid { columns: Axis(30_000, spacing, x), rows: Axis(20_000, spacing, y) },
+  }
+
+  (text, listed) = (sheet.text(), sheet.cells_csv())
+  places = counted.cells.map(
+    cell => (
+      strip_by_hand(cell.y + cell.radius, 20_000, spacing, y),
+      strip_by_hand(cell.x + cell.radius, 30_000, spacing, x),
+    )
+  )
+
+  expect listed.lines()[1..].map(line => line.split(',').map(hundredths))
+    == List.filled_by(places.size, at => {
+      cell = counted.cells[at]
+      fields: List<Int> = [cell.x, cell.y, 2 * cell.radius * scale, places[at].0, places[at].1]
+      fields
+    })
+
+  // The last row and the last column have the totals.
+  squares = table_in(text, "CELLS IN EACH SQUARE")
+  expect squares.size == strip_by_hand(20_000, 20_000, spacing, y) + 1
+  for row, words in squares {
+    expect words.size == strip_by_hand(30_000, 30_000, spacing, x) + 2
+    for column in 1..words.size {
+      count = places.count(place => {
+        (row == squares.size - 1 or place.0 == row + 1)
+          and (column == words.size - 1 or place.1 == column)
+      })
+
+      expect words[column] == "{count}"
+    }
+  }
+
+  diameters = counted.cells.map(cell => 2 * cell.radius * scale)
+  bars = table_in(text, "DIAMETERS").map(words => words[..3].map(word => hundredths(word)))
+  expect bars.sum(bar => bar[2]) == diameters.size
+  for bar in bars {
+    expect bar[2] == diameters.count(size => bar[0] <= size < bar[1])
+  }
+
+  clumps = table_in(text, "CLUMPS")
+  expect clumps.size == counted.clumps.size
+  for at, clump in counted.clumps {
+    expect clumps[at][0] == "{at + 1}"
+    expect hundredths(clumps[at][5]) == scale * span(clump, member => member.x)
+    expect hundredths(clumps[at][6]) == scale * span(clump, member => member.y)
+  }
+}
+
+// The farthest that one of a clump's edges is from another, along one axis.
+fn span(clump: Clump, center: fn(Spot) -> Int) -> Int {
+  var farthest = 0
+  for one in clump.spots {
+    for other in clump.spots {
+      farthest = max(farthest, center(one) - center(other) + one.radius + other.radius)
+    }
+  }
+
+  farthest
 }

@@ -37,6 +37,13 @@ pub fn histogram(diameters: [Size], bar_width: Int) -> Histogram {
     result.counts[bar] == diameters.count(size => (size - result.start) / bar_width == bar)
   }
 
+  claim every bar in 0..result.counts.size {
+    from = result.start + bar * bar_width
+    result.counts[bar] == diameters.count(size => from <= size < from + bar_width)
+  }
+
+  claim every size in diameters { size < result.start + result.counts.size * bar_width }
+
   claim result.bar_width == bar_width and every size in diameters { result.start <= size }
 
   (some(smallest), some(largest)) = (diameters.min(), diameters.max())
@@ -49,7 +56,19 @@ pub fn histogram(diameters: [Size], bar_width: Int) -> Histogram {
 }
 
 // Shows hundredths as a decimal.
-pub fn text(size: Size) -> Text { "{size / 100}.{(size % 100).zero_pad(2)}" }
+pub fn text(size: Size) -> Text {
+  claim result.bytes == two_places(size)
+
+  "{size / 100}.{(size % 100).zero_pad(2)}"
+}
+
+// The whole part, a point, the tenths and the hundredths.
+pub spec fn two_places(hundredths: Int) -> [u8] {
+  signed_decimal(hundredths / 100)
+    + ['.']
+    + signed_decimal(hundredths % 100 / 10)
+    + signed_decimal(hundredths % 10)
+}
 
 expect histogram([1299, 1000, 1099, 1100], 100)
   == Histogram { start: 1000, bar_width: 100, counts: [2, 1, 1] }
