@@ -1,14 +1,33 @@
 // Draws the answers on a copy of the picture.
 import ./canvas { Canvas }
 import ./census { Census, Clump }
-import ./geometry { Point }
+import ./geometry { Area, Point }
 import ./grid { Axis, Grid }
 import ./picture { Picture }
-import ./spot { in_pixels, per_pixel }
+import ./spot { Spot, in_pixels, per_pixel }
 
 // Cells get green rings, clumps get numbered red boxes, and scratches get orange dots. Each square
 // has its count in blue, in its top left corner.
 pub fn draw(take source: Picture, counted: Census, scratches: [Point], squares: Grid) -> Canvas {
+  // Each cell is ringed once, and nothing else is.
+  claim draw_cell.calls.size == counted.cells.size
+  claim before draw_cell(_, cell) { counted.cells.get(draw_cell.calls.size) == cell }
+  claim Canvas.ring(color: :green).calls.size == counted.cells.size
+
+  // Each clump is boxed once, with the number that it has on the sheet.
+  claim draw_clump.calls.size == counted.clumps.size
+  claim before draw_clump(_, clump, number) {
+    number == draw_clump.calls.size + 1 and counted.clumps.get(number - 1) == clump
+  }
+
+  // Each square is labeled once, with the number of cells that are in it.
+  claim draw_count.calls.size == squares.square_count()
+  claim before draw_count(_, box, count) {
+    row = draw_count.calls.size / squares.columns.count
+    column = draw_count.calls.size % squares.columns.count
+    box == area_of(squares, row, column) and count == squares.in_square(counted.cells, row, column)
+  }
+
   // A large picture is seen scaled down, so its marks are thicker. Any more, and the labels would
   // hide cells.
   pen = if min(source.width, source.height) < 1000 { 1 } else { 2 }
@@ -19,12 +38,13 @@ pub fn draw(take source: Picture, counted: Census, scratches: [Point], squares: 
     marked.ring(point.x, point.y, 0.0, 0.5 + F64(pen), :orange)
   }
 
-  draw_grid(edit marked, squares, squares.counts(counted.cells), pen)
-  for cell in counted.cells {
-    inner = in_pixels(cell.radius) + 0.5
-    marked.ring(in_pixels(cell.x), in_pixels(cell.y), inner, inner + 0.6 + F64(pen), :green)
+  draw_lines(edit marked, squares)
+  for square, count in squares.counts(counted.cells) {
+    (row, column) = (square / squares.columns.count, square % squares.columns.count)
+    draw_count(edit marked, area_of(squares, row, column), count, pen)
   }
 
+  for cell in counted.cells { draw_cell(edit marked, cell, pen) }
   for at, clump in counted.clumps { draw_clump(edit marked, clump, at + 1, pen) }
   marked
 }
@@ -35,7 +55,7 @@ fn is_on_line(axis: Axis, position: F64) -> Bool {
   min(past_line, spacing - past_line) < 3.0
 }
 
-fn draw_grid(edit marked: Canvas, squares: Grid, counts: [Int], pen: Int) {
+fn draw_lines(edit marked: Canvas, squares: Grid) {
   (columns, rows) = (squares.columns, squares.rows)
   for column in 1..columns.count {
     marked.fill(columns.line(column) / per_pixel, 0, 1, marked.height, :blue)
@@ -44,22 +64,47 @@ fn draw_grid(edit marked: Canvas, squares: Grid, counts: [Int], pen: Int) {
   for row in 1..rows.count {
     marked.fill(0, rows.line(row) / per_pixel, marked.width, 1, :blue)
   }
+}
 
-  for square, count in counts {
-    (row, column) = (square / columns.count, square % columns.count)
-    (left, top) = (max(columns.line(column), 0) / per_pixel, max(rows.line(row), 0) / per_pixel)
-    right = min(columns.line(column + 1) / per_pixel, marked.width)
-    bottom = min(rows.line(row + 1) / per_pixel, marked.height)
-
-    // In a tiny square, the label would hide what it counts. The sheet has every count.
-    (width, height) = canvas.label_size(count, pen)
-    if 2 * width <= right - left and 2 * height <= bottom - top {
-      marked.label(left, top, count, pen, :blue)
-    }
+// A square's pixels. At the picture's right or bottom edge, they may go beyond it.
+fn area_of(squares: Grid, row: Int, column: Int) -> Area {
+  Area {
+    left: max(squares.columns.line(column), 0) / per_pixel,
+    top: max(squares.rows.line(row), 0) / per_pixel,
+    right: squares.columns.line(column + 1) / per_pixel,
+    bottom: squares.rows.line(row + 1) / per_pixel,
   }
 }
 
+// In a tiny square, the label would hide what it counts. The sheet has every count.
+fn draw_count(edit marked: Canvas, square: Area, count: Size, pen: Int) {
+  claim before Canvas.label(_, left, top, number) {
+    left == square.left and top == square.top and number == count
+  }
+
+  spec label = canvas.label_size(count, pen)
+  spec has_room = 2 * label.0 <= min(square.right, old marked.width) - square.left
+    and 2 * label.1 <= min(square.bottom, old marked.height) - square.top
+  claim Canvas.label.calls.size == Int(has_room)
+
+  (width, height) = canvas.label_size(count, pen)
+  (right, bottom) = (min(square.right, marked.width), min(square.bottom, marked.height))
+  if 2 * width <= right - square.left and 2 * height <= bottom - square.top {
+    marked.label(square.left, square.top, count, pen, :blue)
+  }
+}
+
+fn draw_cell(edit marked: Canvas, cell: Spot, pen: Int) {
+  claim Canvas.ring(x: in_pixels(cell.x), y: in_pixels(cell.y), color: :green) called
+
+  inner = in_pixels(cell.radius) + 0.5
+  marked.ring(in_pixels(cell.x), in_pixels(cell.y), inner, inner + 0.6 + F64(pen), :green)
+}
+
 fn draw_clump(edit marked: Canvas, clump: Clump, number: Size, pen: Int) {
+  claim Canvas.frame(color: :red) called and Canvas.label(number: number, color: :red) called
+  claim Canvas.label.calls.size == 1
+
   box = clump.bounds()
   margin = pen + 2
   (left, top) = (box.left / per_pixel - margin, box.top / per_pixel - margin)

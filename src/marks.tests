@@ -52,3 +52,81 @@ test "the marked picture is the plain code's" (places: [(u16, u16, u16, spot.Sha
   expect draw(source, census.of(spots), scratches, squares).to_png()
     == plain_marks.draw(source, census.of(spots), scratches, squares).to_png()
 }
+
+// The digits from 0 to 9, side by side.
+const font = """
+  .###. ..#.. .###. ####. ...#. ##### ..##. ##### .###. .###.
+  #...# .##.. #...# ....# ..##. #.... .#... ....# #...# #...#
+  #...# ..#.. ....# ....# .#.#. ####. #.... ...#. #...# #...#
+  #...# ..#.. ...#. .###. #..#. ....# ####. ..#.. .###. .####
+  #...# ..#.. ..#.. ....# ##### ....# #...# .#... #...# ....#
+  #...# ..#.. .#... ....# ...#. #...# #...# .#... #...# ...#.
+  .###. .###. ##### ####. ...#. .###. .###. .#... .###. .##..
+  """
+
+fn Canvas.digit_at(self, left: Int, top: Int, pen: Int) -> Int? {
+  shapes = font.lines()
+  seen = List.filled_by(35, at => @color_at(left + at % 5 * pen, top + at / 5 * pen) == :white)
+  for digit in 0..10 {
+    if seen == List.filled_by(35, at => shapes[at / 5][6 * digit + at % 5] == '#') { return digit }
+  }
+
+  none
+}
+
+// Reads a label's white digits, as a person would.
+fn Canvas.number_at(self, left: Int, top: Int, pen: Int) -> Int? {
+  var number = ""
+  while @digit_at(left + (1 + 6 * number.size) * pen, top + pen, pen) is some(digit) {
+    number.add("{digit}")
+  }
+
+  number.to_int()
+}
+
+// Fills the six squares at the top left with cells, away from the labels, and the row below them
+// with clumps. Then it reads the answers back from the pixels.
+fn expect_marks_read_back(side: Int, pen: Int, seed: Int) {
+  var rng = random.new(seed), spots = List<Spot>(), counts = [0; 6]
+  for square in 0..6 {
+    counts[square] = rng.below(43)
+    for at in 0..counts[square] {
+      (x, y) = (square % 3 * 100 + 8 + at % 7 * 14, square / 3 * 100 + 26 + at / 7 * 13)
+      spots.push(Spot { x: 100 * x + 50, y: 100 * y + 50, radius: 300 })
+    }
+  }
+
+  clumps = List.filled_by(rng.below(4), at => {
+    Spot { x: 10_000 * (2 - at) + 6000, y: 25_000 + 1000 * at, radius: 500, shape: :irregular }
+  })
+
+  source = Picture { width: side, height: side, pixels: List.filled(side * side, u8(200)) }
+  squares = Grid { columns: Axis(100 * side, 10_000, 0), rows: Axis(100 * side, 10_000, 0) }
+  marked = draw(source, census.of(spots + clumps), [], squares)
+  for square, count in counts {
+    expect marked.number_at(square % 3 * 100, square / 3 * 100, pen) == count
+  }
+
+  for cell in spots {
+    (x, y) = (cell.x / 100, cell.y / 100)
+    expect marked.color_at(x, y) is none
+    for (across, down) in [(4, 0), (0, 4), (-4, 0), (0, -4)] {
+      expect marked.color_at(x + across, y + down) == :green
+    }
+  }
+
+  for at, clump in clumps {
+    (left, top) = (clump.x / 100 - 7 - pen, clump.y / 100 - 7 - pen)
+    expect marked.color_at(left, clump.y / 100) == :red
+    expect marked.number_at(left, top - 9 * pen, pen) == at + 1
+    expect marked.number_at(clump.x / 10_000 * 100, 200, pen) == 0
+  }
+}
+
+test "the counts, the rings and the clumps' numbers read back from the pixels" (seed: u32) {
+  expect_marks_read_back(300, pen: 1, seed: seed)
+}
+
+test "they read back from a large picture too, whose marks are thicker" {
+  expect_marks_read_back(1000, pen: 2, seed: each(0..4))
+}
