@@ -13,13 +13,13 @@ fn take_turn(
 
   match current {
     // Every third picture is unreadable.
-    :read(place) if place % 3 == 2 => agenda.add_answers(place, 10 * place + 1)
-    :read(place) => agenda.add_picture(place, 10 * place)
-    :count(place, picture) => agenda.add_answers(place, picture + 1)
+    :read(place) if place % 3 == 2 => agenda.add_answers(core, 10 * place + 1)
+    :read(place) => agenda.add_picture(core, 10 * place)
+    :count(place, picture) => agenda.add_answers(core, picture + 1)
     :deliver(place, answers) => {
       expect answers == 10 * place + 1
       delivered.push(place)
-      agenda.add_delivery(u8(Int(place == 2)))
+      agenda.add_delivery(core, u8(Int(place == 2)))
     }
     :stop => job = :stop
   }

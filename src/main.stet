@@ -246,13 +246,13 @@ fn work(options: Options, core: Int) {
   loop {
     :ok(job) = job_finished.wait_for_item(() => Batch.next(core)) else return
     match take job {
-      :read(place) => Batch.add_picture(place, read(options.pictures[place])) catch setback {
-        Batch.add_answers(place, :missed(setback))
+      :read(place) => Batch.add_picture(core, read(options.pictures[place])) catch setback {
+        Batch.add_answers(core, :missed(setback))
       }
       :count(place, source) =>
-        Batch.add_answers(place, :counted(count(options, options.pictures[place], source)))
+        Batch.add_answers(core, :counted(count(options, options.pictures[place], source)))
       :deliver(place, outcome) =>
-        Batch.add_delivery(deliver(options, options.pictures[place], outcome))
+        Batch.add_delivery(core, deliver(options, options.pictures[place], outcome))
       :stop => return
     }
 
