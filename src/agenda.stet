@@ -192,4 +192,8 @@ pub fn Agenda.add_delivery<P, A>(edit self, core: Size, exit_code: u8) {
   @duties[core] = :idle
 }
 
-pub fn Agenda.highest_code<P, A>(self) -> u8 { @exit_code }
+pub fn Agenda.highest_code<P, A>(self) -> u8 {
+  require @delivered == @size
+
+  @exit_code
+}

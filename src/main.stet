@@ -8,7 +8,7 @@ import printf
 import system
 import tasks
 import unicode
-import ./agenda { Agenda }
+import ./agenda { Agenda, Job }
 import ./canvas { Canvas }
 import ./census
 import ./detect { Criteria }
@@ -178,6 +178,33 @@ fn read(file: cli.File) -> Picture fails Setback {
 }
 
 fn count(options: Options, file: cli.File, take source: Picture) -> Answers {
+  // All three answers show one census, of the spots that were found in this picture, on one grid.
+  claim detect.find.calls.size == 1 and census.of.calls.size == 1
+  claim before detect.find(searched) { searched == source }
+  claim before census.of(spots) {
+    last detect.find returned findings and spots == findings.spots
+  }
+
+  claim before marks.draw(_, counted, _, squares) {
+    last census.of returned latest and counted == latest and squares == options.grid_over(source)
+  }
+
+  claim before Sheet.text(shown) {
+    last census.of returned latest
+      and shown.census == latest
+      and shown.grid == options.grid_over(source)
+  }
+
+  claim before Sheet.cells_csv(shown) {
+    last census.of returned latest
+      and shown.census == latest
+      and shown.grid == options.grid_over(source)
+  }
+
+  claim last marks.draw returned marked and result.marked == marked
+  claim last Sheet.text returned text and result.sheet == text
+  claim last Sheet.cells_csv returned csv and result.cell_list == csv
+
   findings = detect.find(source, options.criteria())
   counted = census.of(findings.spots)
   answers = Sheet {
@@ -199,6 +226,22 @@ fn count(options: Options, file: cli.File, take source: Picture) -> Answers {
 }
 
 fn save(options: Options, file: cli.File, answers: Answers) {
+  // Each answer goes in its own file, and the summary is only printed once all three are saved.
+  claim before io.save_with(path) { path == answer_path(options, file, :marked) }
+  claim before io.save(path, contents) {
+    (path == answer_path(options, file, :cell_list) and contents == answers.cell_list.bytes)
+      or (path == answer_path(options, file, :sheet) and contents == answers.sheet.bytes)
+  }
+
+  claim before Console.print(line) {
+    line == answers.summary
+      and io.save_with returned _
+      and io.save(answer_path(options, file, :cell_list)) returned _
+      and io.save(answer_path(options, file, :sheet)) returned _
+  }
+
+  claim if succeeds { Console.print.calls.size == 1 }
+
   io.make_folders(options.out.path())
   io.save_with(answer_path(options, file, :marked), add => answers.marked.write_png(add))
   io.save(answer_path(options, file, :cell_list), answers.cell_list)
@@ -211,6 +254,16 @@ fn save(options: Options, file: cli.File, answers: Answers) {
 
 // Saves a picture's answers, or says why it has none. Returns the exit code that this calls for.
 fn deliver(options: Options, file: cli.File, outcome: Outcome) -> u8 {
+  // Answers are saved once, under their own picture's name. A refused picture gets none.
+  claim save.calls.size <= 1
+  claim before save(_, named, answers) {
+    named == file
+      and (outcome is :missed(:unreadable(_)) or (outcome is :counted(given) and answers == given))
+  }
+
+  claim if succeeds { (result == 0) == (save returned _) }
+  claim if succeeds and outcome is :counted(_) { result == 0 }
+
   match outcome {
     :counted(answers) => save(options, file, answers)
     // It may be one of the answers that have been saved since it was looked for.
@@ -241,24 +294,88 @@ locked port Batch = Agenda<Picture, Outcome> {
 
 const job_finished = tasks.Notify.new()
 
-// Does one core's share of the batch. One bad picture doesn't hold up the others.
-fn work(options: Options, core: Int) {
-  loop {
-    :ok(job) = job_finished.wait_for_item(() => Batch.next(core)) else return
-    match take job {
-      :read(place) => Batch.add_picture(core, read(options.pictures[place])) catch setback {
-        Batch.add_answers(core, :missed(setback))
-      }
-      :count(place, source) =>
-        Batch.add_answers(core, :counted(count(options, options.pictures[place], source)))
-      :deliver(place, outcome) =>
-        Batch.add_delivery(core, deliver(options, options.pictures[place], outcome))
-      :stop => return
-    }
+// A core is only canceled once another has failed to save, which ends the run.
+fn wait_for_job(core: Size) -> Job<Picture, Outcome> {
+  :ok(job) = take job_finished.wait_for_item(() => Batch.next(core)) else return :stop
+  job
+}
 
-    job_finished.wake_all()
+// This is a function so that a claim can name it.
+fn wake_waiting_cores() { job_finished.wake_all() }
+
+// Does one core's share of the batch. One bad picture doesn't hold up the others.
+fn work(options: Options, core: Size) {
+  // It does each job that it's given, and wakes the other cores before it asks for another.
+  claim before do_job(_, doer, job) {
+    doer == core and last wait_for_job(core) returned given and identical(job, given)
+  }
+
+  claim before wake_waiting_cores { do_job.calls.size == wake_waiting_cores.calls.size + 1 }
+  claim before wait_for_job {
+    do_job.calls.size == wait_for_job.calls.size
+      and wake_waiting_cores.calls.size == wait_for_job.calls.size
+  }
+
+  claim if succeeds { last wait_for_job returned :stop }
+
+  loop {
+    job = wait_for_job(core)
+    if job is :stop { return }
+    do_job(options, core, job)
+    wake_waiting_cores()
   }
 }
+
+fn do_job(options: Options, core: Size, take job: Job<Picture, Outcome>) {
+  // It hands in one thing, which it made from the job's own picture.
+  claim if succeeds and job is not :stop {
+    Batch.add_picture.calls.size + Batch.add_answers.calls.size + Batch.add_delivery.calls.size == 1
+  }
+
+  claim before Batch.add_picture(doer, source) {
+    doer == core
+      and job is :read(place)
+      and last read(file) returned latest
+      and options.pictures.get(place) == file
+      and latest == source
+  }
+
+  claim before Batch.add_answers(doer, outcome) {
+    doer == core and match outcome {
+      :missed(_) => job is :read(_) and read failed _
+      :counted(answers) => job is :count(place, source)
+        and last count(_, file, counted) returned latest
+        and options.pictures.get(place) == file
+        and counted == source
+        and latest == answers
+    }
+  }
+
+  claim before Batch.add_delivery(doer, code) {
+    doer == core and deliver.calls.size == 1 and last deliver returned latest and latest == code
+  }
+
+  claim before deliver(_, file, outcome) {
+    job is :deliver(place, given)
+      and options.pictures.get(place) == file
+      and identical(outcome, given)
+  }
+
+  match take job {
+    :read(place) => Batch.add_picture(core, read(options.pictures[place])) catch setback {
+      Batch.add_answers(core, :missed(setback))
+    }
+    :count(place, source) =>
+      Batch.add_answers(core, :counted(count(options, options.pictures[place], source)))
+    :deliver(place, outcome) =>
+      Batch.add_delivery(core, deliver(options, options.pictures[place], outcome))
+    :stop => {}
+  }
+}
+
+// Only `save` writes, and not until the check for clashing names has passed.
+claim never uses files except [files.read, save]
+claim before save { find_clash returned none }
 
 fn main() -> u8 {
   options = cli.read<Options>("cellcount") catch e { return cli.report(e) }

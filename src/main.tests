@@ -87,6 +87,54 @@ test "pictures that are counted at the same time are reported in order, each wit
   })
 }
 
+// A narrow slide with this many cells.
+fn slide_of(cells: Int) -> List<u8> {
+  var slide = Slide(20 * cells, 20)
+  for at in 0..cells { slide.disc(10.0 + 20.0 * F64(at), 10.0, 5.5) }
+  concat(["P5 {20 * cells} 20 255\n", slide.photo().pixels])
+}
+
+// The agenda is proved, but not the lock around it, or that a waiting core really wakes.
+test "in whatever order the cores run, a batch ends with each picture's own answers"
+    with scenarios {
+  set_time_limit(120s)
+  scenarios.run(main, autostart: false, settings: ["STET_CORES={each(1, 2, 3)}"], () => {
+    // Every third picture is cut short.
+    for number in 1..=7 {
+      write_file(
+        "{number}.pgm",
+        slide_of(number).first_items(if number % 3 == 0 { 99 } else { 9999 }),
+      )
+    }
+
+    simulate(only: [], () => {
+      result = run_command("1.pgm 2.pgm 3.pgm 4.pgm 5.pgm 6.pgm 7.pgm -o out")
+      expect result == CommandResult {
+        exit_code: 1,
+        stdout: [1, 2, 4, 5, 7]
+          .map(number => {
+            "{number}.pgm: {number.with_noun("cell", "cells")} counted, 0 clumps set aside\n"
+          })
+          .join(""),
+        stderr: [3, 6].map(number => "cellcount: {number}.pgm: the file is cut short\n").join(""),
+      }
+    })
+
+    for number in 1..=7 {
+      sheet = read_file("out/{number}-sheet.txt")
+      if number % 3 == 0 {
+        expect sheet is none
+      } else {
+        expect sheet?.starts_with("Answer sheet for {number}.pgm\n\nCells counted: {number}\n")
+          == true
+        expect read_file("out/{number}-cells.csv")?.lines().size == number + 1
+        expect png.decode(scenarios.read_file_bytes("out/{number}-marked.png") else []).width
+          == 20 * number
+      }
+    }
+  })
+}
+
 test "a picture that an earlier one's answers create is counted in its turn" with scenarios {
   with_tool(() => {
     result = run_command("a.pgm out/a-marked.png -o out")
