@@ -46,6 +46,23 @@ test "the options reach the count" with scenarios {
   })
 }
 
+test "bright cells are counted as their negative is, and the tolerance reaches the count"
+    with scenarios {
+  with_tool(() => {
+    _ = run_command("a.pgm -o dark")
+    (header, grays) = (sample_slide().first_items(14), sample_slide().last_items(6000))
+    write_file("a.pgm", concat([header, grays.map(gray => 255 - gray)]))
+    expect run_command("a.pgm -o out --cells bright") == CommandResult { stdout: sample_summary }
+    expect read_file("out/a-cells.csv") == read_file("dark/a-cells.csv")
+
+    var oval = Slide(60, 60)
+    oval.stroke((28.0, 30.0), (32.0, 30.0), 8.0)
+    write_file("b.pgm", concat(["P5 60 60 255\n", oval.photo().pixels]))
+    expect run_command("b.pgm -o out").stdout.contains(" 0 cells counted, 1 clump ")
+    expect run_command("b.pgm -o out --tolerance 12").stdout.contains(" 1 cell counted, 0 clumps ")
+  })
+}
+
 test "a bad picture gets no sheet, and the others still do" with scenarios {
   with_tool(() => {
     expect run_command("notes.txt gone.png a.pgm -o out") == CommandResult {

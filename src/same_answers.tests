@@ -2,18 +2,28 @@
 // exactly their answers, to the last bit. To change an answer, change the plain module first.
 import random
 import ./detect { Criteria }
-import ./geometry { Circle, Point, direction }
-import ./picture { Picture }
+import ./geometry { Area, Circle, Point, direction }
+import ./picture { Picture, Tone }
 import ./plain/detect as plain_detect
-import ./slides { Ink, Slide }
+import ./slides { Ink, Slide, in_tone }
 
 fn between(edit rng: random.Rng, low: F64, high: F64) -> F64 { low + (high - low) * rng.float() }
 
 // Scatters cells, outlines and lines of any size and shade, which may overlap and cross the edges.
 fn jumble(edit rng: random.Rng, width: Int, height: Int, things: Int) -> Slide {
   var slide = Slide(width, height)
+  scatter(edit rng, edit slide, Area { left: 0, top: 0, right: width, bottom: height }, things)
+  slide
+}
+
+// The same, with their centers in one area.
+fn scatter(edit rng: random.Rng, edit slide: Slide, area: Area, things: Int) {
   for _ in 0..things {
-    center = Point { x: F64(width) * rng.float(), y: F64(height) * rng.float() }
+    center = Point {
+      x: between(edit rng, F64(area.left), F64(area.right)),
+      y: between(edit rng, F64(area.top), F64(area.bottom)),
+    }
+
     (shade, ink) = (between(edit rng, 0.08, 0.6), Ink.all[rng.below(2)])
     radius = between(edit rng, 3.0, if rng.chance(0.1) { 45.0 } else { 14.0 })
     match rng.below(5) {
@@ -31,8 +41,6 @@ fn jumble(edit rng: random.Rng, width: Int, height: Int, things: Int) -> Slide {
       }
     }
   }
-
-  slide
 }
 
 fn expect_same(source: Picture, criteria: Criteria) {
@@ -60,6 +68,73 @@ test "wide, tall and large slides get the plain answers" {
   var rng = random.new(width)
   photo = jumble(edit rng, width, height, width * height / 1500).photo(each(0.0, 4.0))
   expect_same(photo, Criteria {})
+}
+
+fn any_options(edit rng: random.Rng, tone: Tone, max_diameter: F64) -> Criteria {
+  Criteria {
+    tone,
+    min_diameter: between(edit rng, 4.0, 14.0),
+    max_diameter,
+    min_contrast: between(edit rng, 4.0, 40.0),
+    tolerance: between(edit rng, 0.0, 0.12),
+  }
+}
+
+// Crowds the first upright and level seams between regions, where the picture has them.
+fn crowded_seams(edit rng: random.Rng, width: Int, height: Int, criteria: Criteria) -> Picture {
+  seam = criteria.region_side(width, height)
+  expect seam < max(width, height)
+
+  var slide = Slide(width, height)
+  if seam < width {
+    scatter(
+      edit rng,
+      edit slide,
+      Area { left: seam - 40, top: 0, right: seam + 40, bottom: height },
+      height / 12,
+    )
+  }
+
+  if seam < height {
+    scatter(
+      edit rng,
+      edit slide,
+      Area { left: 0, top: seam - 40, right: width, bottom: seam + 40 },
+      width / 12,
+    )
+  }
+
+  in_tone(slide.photo(F64(rng.below(3) * 2), rng.below(1000)), criteria.tone)
+}
+
+// The largest diameter decides where the seams are, and how far past them a region is held.
+test "things on a seam between regions get the plain answers, with any options" (seed: u32) {
+  set_time_limit(120s)
+  var rng = random.new(seed)
+  (tone, max_diameter) = (Tone.all[rng.below(2)], between(edit rng, 14.0, 130.0))
+  criteria = any_options(edit rng, tone, max_diameter)
+  (long, short) = (criteria.region_side(9999, 9999) + 1 + rng.below(90), 50 + rng.below(60))
+  (width, height) = if rng.chance(0.5) { (long, short) } else { (short, long) }
+  expect_same(crowded_seams(edit rng, width, height, criteria), criteria)
+}
+
+test "so do things where four regions meet, and between the widest regions" {
+  set_time_limit(120s)
+  (width, height, max_diameter) =
+    each((540, 530, 16.0), (550, 540, 75.0), (1560, 90, 200.0), (80, 1500, 110.0))
+  tone = each(Tone.all)
+  var rng = random.new(width + Int(tone))
+  criteria = any_options(edit rng, tone, max_diameter)
+  expect_same(crowded_seams(edit rng, width, height, criteria), criteria)
+}
+
+// With no limit on a cell's size, these are one region, but several pieces in the search for peaks.
+test "wide and tall slides get the plain answers with bright cells, large or small" {
+  set_time_limit(120s)
+  (width, height) = each((1700, 70), (60, 2300))
+  var rng = random.new(height)
+  criteria = any_options(edit rng, :bright, each(20.0, 2e9))
+  expect_same(in_tone(jumble(edit rng, width, height, 80).photo(3.0), :bright), criteria)
 }
 
 test "pure noise and blocks get the plain answers, in a picture of any shape" {

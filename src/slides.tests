@@ -2,7 +2,7 @@
 import math { tau }
 import random
 import ./geometry { Area, Circle, Point }
-import ./picture { Picture, Side }
+import ./picture { Picture, Side, Tone }
 import ./plane { Plane }
 
 // A light slide. `light` is the share of the lamp's light that gets through each pixel.
@@ -59,7 +59,8 @@ pub fn Slide.ring(
   inside: F64 = 0.0,
   drawn: F64 = 1.0,
 ) {
-  for at in 0..@light.size {
+  rows = Area.around(circle.center, circle.radius).within(@width, @height)
+  for at in rows.top * @width..rows.bottom * @width {
     pixel = Point { x: F64(at % @width) + 0.5, y: F64(at / @width) + 0.5 }
     depth = 0.5 - circle.gap_to(pixel)
     if depth <= 0.0 { continue }
@@ -78,6 +79,12 @@ pub fn Slide.photo(self, noise: F64 = 0.0, seed: Int = 1) -> Picture {
   }
 
   Picture { width: @width, height: @height, pixels }
+}
+
+// The picture with cells of this tone. For bright cells, that's its negative.
+pub fn in_tone(take source: Picture, tone: Tone) -> Picture {
+  if tone is :dark { return source }
+  Picture { ..source, pixels: source.pixels.map(gray => 255 - gray) }
 }
 
 // The picture after the first blur, with all of it held.

@@ -10,11 +10,20 @@ type TileRims { number: Int, outlines: List<Outline> = [], fragments: List<Rim> 
 // The peaks that are nothing are left out.
 type Survey { peaks: List<Judged> = [], tiles: List<TileRims> = [] }
 
+// Nearly all that's sampled for a cell is within this margin of its peak or its edge.
+fn Criteria.margin(self, width: Size, height: Size) -> Int {
+  (0.8 * @max_diameter).to_int_clamped(32, 32 + width + height)
+}
+
+// How far apart the seams between regions are, in a picture of this size.
+pub fn Criteria.region_side(self, width: Size, height: Size) -> Int {
+  (8 * @margin(width, height)).round_up(rims.tile)
+}
+
 // Both lists are in order, however the regions are cut.
 fn survey(smooth: Plane, candidates: [Circle], criteria: Criteria) -> Survey {
-  // Nearly all that's sampled for a cell is within this margin of its peak or its edge.
-  margin = (0.8 * criteria.max_diameter).to_int_clamped(32, 32 + smooth.width + smooth.height)
-  side = (8 * margin).round_up(rims.tile)
+  margin = criteria.margin(smooth.width, smooth.height)
+  side = criteria.region_side(smooth.width, smooth.height)
   across = smooth.width.ceil_div(side)
   var places = List.filled(across * smooth.height.ceil_div(side), List<u32>())
   for place, peak in candidates {
