@@ -20,3 +20,22 @@ code=0
 test "$code" = 3
 test "$(cut -d : -f 1 summary | tr '\n' ' ')" = 'batch-a.pgm batch-b.pgm '
 test "$(ls -A blocked | cut -d - -f 2 | uniq | tr -d '\n')" = abc
+
+# A picture isn't overwritten when it and an answer are one file under different names.
+mkdir linked
+cp blank.pgm linked/blank-cells.csv
+ln -s linked/blank-cells.csv alias.pgm
+code=0
+"$PROGRAM" blank.pgm alias.pgm --out ./linked/ 2> errors || code=$?
+test "$code" = 2
+grep -q 'would overwrite alias.pgm' errors
+cmp blank.pgm alias.pgm
+test "$(ls -A linked)" = blank-cells.csv
+
+# Nor are one picture's answers, through a link that has the name of another's.
+mkdir crossed
+ln -s batch-a-sheet.txt crossed/batch-b-sheet.txt
+code=0
+"$PROGRAM" batch-a.pgm batch-b.pgm --out crossed > summary 2> errors || code=$?
+test "$code" = 3
+grep -qx 'Answer sheet for batch-a.pgm' crossed/batch-a-sheet.txt
