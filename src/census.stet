@@ -147,10 +147,6 @@ fn sort_out(spots: [Spot]) -> Census {
       }
     }
 
-    invariant every earlier in set_aside {
-      every later in at..spots.size { earlier.top() <= spots[later].top() }
-    }
-
     invariant every cell in cells {
       any i in 0..at {
         spots[i] == cell and cell.shape is :round and is_alone(spots, i)

@@ -27,6 +27,7 @@ pub fn Groups.first_of(edit self, start: Int) -> Int {
 
   var at = start
   while @links[at] != at {
+    // Each step stays in the group, and goes to an earlier position.
     invariant 0 <= at < @links.size and @firsts[at] == @firsts[start]
     decreases at
 

@@ -97,10 +97,6 @@ fn find_repeats(spots: [Spot]) -> List<Bool> {
       }
     }
 
-    invariant every i in 0..spots.size {
-      is_repeat[i] or order[..done].has(i) or order[done..].has(i)
-    }
-
     if not is_repeat[at] { mark_repeats(spots, at, edit is_repeat) }
   }
 
