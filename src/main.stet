@@ -254,11 +254,15 @@ fn save(options: Options, file: cli.File, answers: Answers) {
 
 // Saves a picture's answers, or says why it has none. Returns the exit code that this calls for.
 fn deliver(options: Options, file: cli.File, outcome: Outcome) -> u8 {
-  // Answers are saved once, under their own picture's name. A refused picture gets none.
+  // Answers are saved once, under their own picture's name, and only if it was read.
   claim save.calls.size <= 1
   claim before save(_, named, answers) {
-    named == file
-      and (outcome is :missed(:unreadable(_)) or (outcome is :counted(given) and answers == given))
+    named == file and match outcome {
+      :counted(given) => answers == given
+      :missed(_) => last read(file) returned source
+        and last count(_, file, source) returned latest
+        and answers == latest
+    }
   }
 
   claim if succeeds { (result == 0) == (save returned _) }
@@ -342,7 +346,8 @@ fn do_job(options: Options, core: Size, take job: Job<Picture, Outcome>) {
 
   claim before Batch.add_answers(doer, outcome) {
     doer == core and match outcome {
-      :missed(_) => job is :read(_) and read failed _
+      :missed(_) =>
+        job is :read(place) and options.pictures.get(place) is some(file) and read(file) failed _
       :counted(answers) => job is :count(place, source)
         and last count(_, file, counted) returned latest
         and options.pictures.get(place) == file
