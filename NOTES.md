@@ -26,6 +26,8 @@ None.
   listed as a clump, with the cell if they join.
 - A nucleus or a pale center is part of its cell. A round spot that's well off a cell's center may be
   a second cell, so the two are set aside.
+- Of a spot's repeats, the largest is the one that's measured. A spot is only a repeat of one that's
+  kept, so a chain of spots, each like the next, isn't merged into one if its ends are apart.
 - A strip is something of steady width that's three times as long as it's wide. A shorter one that's
   at least three quarters of `--min-diameter` wide is a clump.
 - A diameter is measured where the edge is half as strong as the cell's body, or as its rim.
@@ -33,6 +35,8 @@ None.
 - The histogram's bars are the first of 1, 2, 5, 10 and so on, times a hundredth of the unit, that's
   at least a pixel wide. They run from the smallest cell to the largest.
 - Clumps are numbered from the top down, and a clump's square is the one that its middle is in.
+- The marked picture leaves out the count of a square that's less than twice as wide or as high as
+  its label.
 - A color's gray is the mean of its red, green and blue. Transparency shows white, and 16-bit values
   are scaled to 8 bits, so a dim 16-bit picture needs a lower `--contrast`.
 - Answers are named after the picture, without its folder or extension. If two pictures would share

@@ -49,7 +49,7 @@ seconds and 210 MB, as each core counts a picture of its own.
 3. An outlined cell has no such point at its center. So it also follows edges to find arcs, grows them
    into rims, and judges those (src/arcs.stet, src/rims.stet, src/outlined.stet).
 4. It merges the spots that were found twice, and sets aside those that overlap or are doubtful
-   (src/overlaps.stet, src/census.stet).
+   (src/overlaps.stet, src/census.stet, src/gathering.stet).
 
 Only the picture's grays are held whole, at a byte for each pixel. A PNG is decoded as it's read,
 steps 2 and 3 blur one region at a time (src/survey.stet, src/plane.stet), and the marks are drawn on
@@ -75,26 +75,57 @@ Look over the marked picture before you hand out a sheet.
   faint outline under a much darker line.
 
 ## What's proved, and what's tested
-These are proved for any list of spots, and for every call that returns:
+Each proof holds for any input, on every call that returns. Each is followed by where it stops.
+
+**Which spots are counted** (src/overlaps.stet, src/census.stet, src/gathering.stet). This holds for
+any list of spots. Finding them, measuring them and judging which are round is only tested.
+- Merging drops a spot only in favor of one that's kept, has the same shape, is at least as large and
+  is at the same place: within half the smaller one's radius. No two such spots are left. It invents
+  no spot, and drops no irregular one.
+- A round spot is counted, or a repeat of it is, if it and its repeats overlap only their own repeats.
+- The cells are exactly the merged spots that are round and overlap no other, so no cell overlaps
+  another cell or a clump.
+- Each merged spot is listed once, as a cell or in a clump. Two of the clumps' spots are in the same
+  clump exactly when a chain of overlaps joins them.
+
+**What the answers show** (src/grid.stet, src/sizes.stet, src/sheet.stet, src/marks.stet).
 - Each cell is in exactly one square, by the rule above, so the squares add up to the total. The
   histogram's bars do too.
-- After merging, no two round spots are left whose centers are within half the smaller one's radius.
-  Merging invents no spot, and drops no irregular one.
-- The cells are exactly the merged spots that are round and overlap no other, so no two cells
-  overlap. The clumps hold as many spots as were left out.
+- All three files are made from the same cells, clumps and grid.
+- The sheet has the numbers of cells and of clumps. Its tables have the count of each square, row,
+  column and bar, and a numbered line for each clump. Laying out the tables, the mean, the bars'
+  lengths, and each clump's middle, size and reason are only tested, as is the line that's printed.
+- The list has one line for each cell, with its center, diameter, row and column. Converting sizes
+  to microns is only tested.
+- The marked picture is given one green ring at each cell's center, one red box with the sheet's
+  number for each clump, and the count of each square that has room for it. Turning those into
+  pixels, with their sizes and the boxes' and labels' places, is only tested.
 
-The rest is only tested:
-- Finding the spots, measuring them, and judging which are round, on painted slides with known
-  answers. On busy ones with noise, a grid and scratches, no clump was counted as a cell, and no cell
-  was lost or made up. About 1 lone cell in 200 was set aside needlessly, or 1 in 40 in a dense crowd.
-  Outlined cells do about as well. On about one slide in two, a stray clump is listed, mostly where
-  lines meet.
+**A batch** (src/agenda.stet, src/main.stet).
+- Pictures are given out for delivery one at a time and in order, each once, with the answers that
+  were made from that picture. Once every core has stopped, all have been delivered.
+- A core is only told to wait while another has a job, each core wakes the rest after each job, and
+  the jobs run out. So no core waits forever, as long as each job ends and a core that's woken really
+  asks again. Those two are only tested, as are the lock and stopping after a failed save.
+- Answers are only saved for a picture that was read, and once the check for clashing names has
+  passed. Its line is only printed after all three are saved. That damaged pictures are refused,
+  that the check finds every clash, and what the files are named are only tested.
+
+**The planes** (src/plane.stet, src/strip.stet). A plane holds one value for each pixel of its area,
+which is within the picture. A strip holds all of its rows. A row of either, or of the picture, has
+one value for each column. The values themselves are only tested.
+
+These are the main tests:
+- Painted slides with known answers. On busy ones with noise, a grid and scratches, no clump was
+  counted as a cell, and no cell was lost or made up. About 1 lone cell in 200 was set aside
+  needlessly, or 1 in 40 in a dense crowd. Outlined cells do about as well. On about one slide in
+  two, a stray clump is listed, mostly where lines meet.
 - The fast code, against src/plain/. On generated slides and damaged files, the two have to find the
-  same spots to the last bit, draw the same marks, and decode the same pixels or both refuse.
-- That the pictures in a batch get the same answers as they do alone, and are reported in order.
-- That merging drops a round spot only in favor of another at the same place, and which clump each
-  spot goes in.
-- Reading pictures, refusing damaged ones, writing the three files, and not overwriting a picture.
+  same spots to the last bit, draw the same marks, and decode the same pixels or both refuse. The
+  slides include dark and bright cells on the seams between regions, with generated options.
+- The three answers, read back from their text and pixels, on generated cells.
+- A batch, with its cores taking turns in many orders, and on real cores against each picture alone.
 
-Indexes and arithmetic are checked as the program runs. It can only read what its command line names,
-and only write in the `--out` folder.
+Indexes and arithmetic are checked as the program runs. So are that a core only hands in the kind of
+job that it was given, and that a run which ends with 0 or 1 has delivered every picture. It can only
+read what its command line names, and only write in the `--out` folder.
