@@ -546,3 +546,10 @@ test "the search for rims ends on pure noise, with the widest options" {
   widest = Criteria { min_diameter: 4.0, max_diameter: 2e9, min_contrast: 1.0, tolerance: 1.0 }
   expect find(noise, widest).spots.size < 200 * 200 / 20
 }
+
+test "the search ends with a huge smallest diameter, and a line along the picture's edge" {
+  var slide = Slide(60, 60)
+  slide.ring(circle_at(30.0, 30.0, 12.0), 2.0)
+  slide.stroke((0.0, 1.5), (60.0, 1.5), 2.0)
+  expect find(slide.photo(), Criteria { min_diameter: 2e9, max_diameter: 2e9 }).spots.is_empty()
+}
