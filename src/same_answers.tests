@@ -145,3 +145,21 @@ test "pure noise and blocks get the plain answers, in a picture of any shape" {
     List.filled_by(width * height, at => noise[at / width / block * width + at % width / block])
   expect_same(Picture { width, height, pixels }, Criteria { min_contrast: each(1.0, 20.0) })
 }
+
+// A search that's only bounded by an option runs out of time here. Beyond the picture's edge, a
+// line that lies along it goes on for ever.
+test "the search ends with the plain answers, at the limits of every option" {
+  var rng = random.new(each(0..30))
+  (width, height) = (1 + rng.below(70), 1 + rng.below(70))
+  var slide = jumble(edit rng, width, height, 5)
+  inset = between(edit rng, 0.0, 3.0)
+  slide.stroke((0.0, inset), (F64(width), inset), 2.0)
+  (min_diameter, max_diameter) = each((4.0, 4.0), (4.0, 2e9), (2e9, 2e9))
+  expect_same(slide.photo(F64(rng.below(2) * 4)), Criteria {
+    tone: Tone.all[rng.below(2)],
+    min_diameter,
+    max_diameter,
+    min_contrast: [1.0, 20.0, 255.0][rng.below(3)],
+    tolerance: [0.0, 0.04, 1.0][rng.below(3)],
+  })
+}
