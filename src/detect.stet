@@ -288,7 +288,7 @@ fn lines_around(smooth: Plane, circle: Circle, levels: Levels, criteria: Criteri
     smooth,
     background: levels.background,
     min_height,
-    max_width: criteria.line_width(),
+    max_width: min(criteria.line_width(), F64(smooth.width + smooth.height)),
   }.around(circle)
 }
 

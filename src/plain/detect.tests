@@ -246,7 +246,7 @@ fn lines_around(smooth: Plane, circle: Circle, levels: Levels, criteria: Criteri
     smooth,
     background: levels.background,
     min_height,
-    max_width: line_width(criteria),
+    max_width: min(line_width(criteria), F64(smooth.width + smooth.height)),
   }.around(circle)
 }
 
