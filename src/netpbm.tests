@@ -18,3 +18,7 @@ expect decode("P5 1 99999999999999999999 255 ab") fails Problem.bad_header
 expect decode("P5 1 1 0 a") fails Problem.bad_header
 expect decode("P5 1 1 15 a") fails Problem.bad_pixels
 expect decode("P5 1 1 255 aP5 1 1 255 b") fails Problem.extra_data
+
+test "a comment may end with a carriage return" {
+  expect decode("P5\r# a slide\r2 1\r255\rab").pixels == [97, 98]
+}
