@@ -40,10 +40,16 @@ pub fn decode(file: [u8]) -> Picture {
   Picture { width, height, pixels }
 }
 
+const line_breaks = ascii_set("\n\r")
+
 // Skips spaces and comments, and reads a number. Something always follows a header's number.
 fn next_number(file: [u8], edit at: Int) -> Int {
   var rest = file[at..].trim_start()
-  while rest.starts_with("#") { rest = rest[rest.find_or_end('\n')..].trim_start() }
+  while rest.starts_with("#") {
+    end = rest.find_in(line_breaks) else fail Problem.cut_short
+    rest = rest[end..].trim_start()
+  }
+
   digits = rest.find_where(byte => not byte.is_digit()) else fail Problem.cut_short
   at = file.size - rest.size + digits
   rest[..digits].to_int() else fail Problem.bad_header
