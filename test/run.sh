@@ -39,3 +39,18 @@ code=0
 "$PROGRAM" batch-a.pgm batch-b.pgm --out crossed > summary 2> errors || code=$?
 test "$code" = 3
 grep -qx 'Answer sheet for batch-a.pgm' crossed/batch-a-sheet.txt
+
+# What isn't a picture is refused by its first bytes, however long it is. This pipe never ends.
+mkfifo endless
+exec 3<> endless
+echo 'This is not a picture.' >&3
+code=0
+timeout 20 "$PROGRAM" endless blank.pgm --out piped > summary 2> errors || code=$?
+exec 3>&-
+test "$code" = 1
+grep -q "endless: it isn't a PNG" errors
+test -f piped/blank-sheet.txt
+
+# A picture in a pipe is read to its end.
+cat piped/blank-marked.png | "$PROGRAM" /dev/stdin --out piped > summary
+grep -qx 'stdin: 0 cells counted, 0 clumps set aside' summary
