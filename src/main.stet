@@ -153,7 +153,15 @@ fn stream_png(path: Path) -> Picture? fails picture.Problem {
 
 type Decoded = picture(Picture) | refused(picture.Problem)
 
+fn begins_as_picture(start: [u8]) -> Bool {
+  png.has_signature(start) or netpbm.has_signature(start)
+}
+
 fn read_picture(file: cli.File) -> Picture {
+  // A stray file may be of any size, so nothing is loaded whole unless it begins as a picture does.
+  claim before io.read { begins_as_picture returned true }
+  claim before io.Reader.read_all { begins_as_picture returned true }
+
   if stream_png(file.path()) is some(source) { return source }
 
   contents = io.read(file.path())
