@@ -164,7 +164,12 @@ fn read_picture(file: cli.File) -> Picture {
 
   if stream_png(file.path()) is some(source) { return source }
 
-  contents = io.read(file.path())
+  var input = io.reader(file.path())
+  _ = input.fill(png.signature.size)
+  if not begins_as_picture(input.buffered()) { fail picture.Problem.unknown_format }
+
+  // A file is read again if it changes meanwhile, but a pipe can only be read once.
+  contents = if input.size() is none { input.read_all() } else { io.read(file.path()) }
   if png.has_signature(contents) { png.decode(contents) } else { netpbm.decode(contents) }
 }
 
