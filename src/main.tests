@@ -194,6 +194,17 @@ test "the answers overwrite neither a picture nor each other" with scenarios {
   })
 }
 
+// A Mac's disk takes each of these pairs for one name.
+test "pictures whose names are one word, typed in two ways, would share their answers"
+    with scenarios {
+  (one, other) = each(("\u{623}1", "\u{627}\u{654}1"), ("\u{e9}", "E\u{301}"), ("οδοσ", "ΟΔΟΣ"))
+  with_tool(() => {
+    for name in ["{one}.pgm", "{other}.ppm"] { write_file(name, sample_slide()) }
+    twins = run_command("{one}.pgm {other}.ppm -o out")
+    expect twins.exit_code == 2 and twins.stderr.contains("would share the answers")
+  })
+}
+
 test "a wrong option is refused" with scenarios {
   with_tool(() => {
     for wrong in [

@@ -40,6 +40,11 @@ code=0
 test "$code" = 3
 grep -qx 'Answer sheet for batch-a.pgm' crossed/batch-a-sheet.txt
 
+# Names that differ by a space are different on any disk.
+cp blank.pgm ' blank.pgm'
+cp blank.pgm 'blank .pgm'
+"$PROGRAM" blank.pgm ' blank.pgm' 'blank .pgm' --out spaced > summary
+
 # What isn't a picture is refused by its first bytes, however long it is. This pipe never ends.
 mkfifo endless
 exec 3<> endless
