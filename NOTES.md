@@ -40,7 +40,8 @@ None.
 - A color's gray is the mean of its red, green and blue. Transparency shows white, and 16-bit values
   are scaled to 8 bits, so a dim 16-bit picture needs a lower `--contrast`.
 - Answers are named after the picture, without its folder or extension. If two pictures would share
-  names, whatever their case, or an answer would replace a picture, nothing is counted or written.
+  names, whatever their case or how their accents are typed, or an answer would replace a picture,
+  nothing is counted or written.
 - Several pictures are counted at once, so memory grows with the number of cores. Their answers are
   still saved and reported in the command line's order, and none after one that can't be saved.
 - A picture that's refused leaves any answers from an earlier run as they were.

@@ -98,7 +98,7 @@ fn answer_path(options: Options, file: cli.File, answer: Answer) -> Path {
 }
 
 // Says why this run would overwrite something that it needs, if it would. Names are compared
-// without their case, as some disks do.
+// without their case, or how their accents are typed, as some disks do.
 fn find_clash(options: Options) -> Text? {
   var inputs = Map<(Int, Int), Text>(), stems = Set<Text>()
   for file in options.pictures {
@@ -109,7 +109,9 @@ fn find_clash(options: Options) -> Text? {
 
   for file in options.pictures {
     stem = stem_of(file)
-    if not stems.add(unicode.lower(stem)) {
+
+    // The slashes keep any spaces at the stem's ends in its key.
+    if not stems.add(unicode.name_key("/{stem}/")) {
       return "two pictures would share the answers for {stem}"
     }
 
