@@ -553,3 +553,18 @@ test "the search ends with a huge smallest diameter, and a line along the pictur
   slide.stroke((0.0, 1.5), (60.0, 1.5), 2.0)
   expect find(slide.photo(), Criteria { min_diameter: 2e9, max_diameter: 2e9 }).spots.is_empty()
 }
+
+test "a pale cell isn't lost or shrunk to its dark nucleus" {
+  (radius, nucleus) = each((8.75, 2.5), (20.0, 12.0))
+  var slide = Slide(80, 80)
+  slide.disc(40.0, 40.0, radius, shade: 0.16)
+  slide.disc(40.0, 40.0, nucleus, shade: 0.8, ink: :translucent)
+  expect_cell(slide, 40.0, 40.0, radius)
+}
+
+test "a faint cell that overlaps a strong one makes a clump" {
+  var slide = Slide(110, 80)
+  slide.disc(40.0, 40.0, 18.4, shade: 0.85)
+  slide.disc(59.2, 40.0, 8.1, shade: 0.25)
+  expect totals(slide) == (0, 1)
+}
