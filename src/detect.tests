@@ -568,3 +568,46 @@ test "a faint cell that overlaps a strong one makes a clump" {
   slide.disc(59.2, 40.0, 8.1, shade: 0.25)
   expect totals(slide) == (0, 1)
 }
+
+// A shade that stands out by the default contrast, and one that's up to seven times as strong.
+fn faint_and_strong(edit rng: random.Rng) -> (F64, F64) {
+  (between(edit rng, 0.13, 0.4), between(edit rng, 0.4, 0.9))
+}
+
+// Where the nucleus is most of the cell, it draws the measured edge in by up to a pixel or so.
+test "a cell is as large as its outer edge, however dark and large its nucleus is" {
+  var rng = random.new(each(0..150)), slide = Slide(100, 100)
+  (faint, strong) = faint_and_strong(edit rng)
+  cell = circle_at(between(edit rng, 49.0, 51.0), 50.0, between(edit rng, 6.5, 29.0))
+  nucleus = between(edit rng, 1.0, cell.radius - 5.0)
+  slide.ring(cell, if rng.chance(0.7) { 2.0 * cell.radius } else { 2.5 }, faint)
+  slide.disc(cell.center.x, 50.0, nucleus, strong, :translucent)
+  expect_cell(slide, cell.center.x, 50.0, cell.radius, error: 1.2)
+}
+
+test "a pair is one clump, however much fainter one of its cells is" {
+  var rng = random.new(each(0..150)), slide = Slide(130, 130)
+  (faint, strong) = faint_and_strong(edit rng)
+  first = circle_at(65.0, 65.0, between(edit rng, 6.0, 20.0))
+  radius = between(edit rng, 6.0, 20.0)
+  distance = between(edit rng, max(first.radius, radius), first.radius + radius - 1.0)
+  second = Circle { center: first.center.moved(direction(rng.float()), distance), radius }
+  slide.disc(65.0, 65.0, first.radius, strong)
+  slide.disc(second.center.x, second.center.y, radius, faint, Ink.all[rng.below(2)])
+  expect totals(slide) == (0, 1)
+}
+
+test "a faint cell is counted or set aside, wherever dark specks lie on it or by it" {
+  var rng = random.new(each(0..150)), slide = Slide(90, 90)
+  (faint, strong) = faint_and_strong(edit rng)
+  cell = circle_at(45.0, 45.0, between(edit rng, 7.0, 20.0))
+  slide.disc(45.0, 45.0, cell.radius, faint)
+  for _ in 0..=rng.below(3) {
+    speck = cell.center.moved(direction(rng.float()), between(edit rng, 0.0, cell.radius + 5.0))
+    slide.disc(speck.x, speck.y, between(edit rng, 1.0, 3.0), strong, :translucent)
+  }
+
+  counted = count(slide)
+  listed = counted.cells + counted.clumps.flat_map(clump => clump.spots)
+  expect listed.any(each => cell.gap_to(center_of(each)) < 0.0)
+}
