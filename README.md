@@ -38,8 +38,8 @@ its top or left line, and not those that touch its bottom or right line, as in a
 
 It exits with 1 if a picture can't be read, after counting the others, with 2 for a wrong command
 line, and with 3 if answers can't be saved. On four cores, a 24-megapixel color PNG with 7,000 cells
-takes 0.7 seconds and 50 MB, or 1 second and 65 MB if they're outlines. Six of them take about 2.5
-seconds and 210 MB, as each core counts a picture of its own.
+takes 0.7 seconds and 55 MB, or 1 second and 65 MB if they're outlines. Six of them take about 2.5
+seconds and 220 MB, as each core counts a picture of its own.
 
 ## How it works
 1. It blurs the picture by increasing amounts, subtracts neighboring blurs, and finds the points that
@@ -48,7 +48,9 @@ seconds and 210 MB, as each core counts a picture of its own.
    narrow strip is a scratch, and anything else is doubtful (src/detect.stet).
 3. An outlined cell has no such point at its center. So it also follows edges to find arcs, grows them
    into rims, and judges those (src/arcs.stet, src/rims.stet, src/outlined.stet).
-4. It merges the spots that were found twice, and sets aside those that overlap or are doubtful
+4. A dark nucleus or neighbor can hide a faint cell's point. So wherever a curved edge belongs to no
+   spot, it judges what's behind that edge, by the edge's own contrast (src/overlooked.stet).
+5. It merges the spots that were found twice, and sets aside those that overlap or are doubtful
    (src/overlaps.stet, src/census.stet, src/gathering.stet).
 
 Only the picture's grays are held whole, at a byte for each pixel. A PNG is decoded as it's read,
@@ -63,9 +65,11 @@ Look over the marked picture before you hand out a sheet.
 - A pile whose outline is as round as one cell is counted as one. That happens to two cells whose
   centers are less than about half a radius apart, and to four or five small ones up to a radius apart.
   So is a ring of cells that are packed so tightly that its outside is smooth.
-- A cell that's less than half as strong as one that it overlaps may go unnoticed. So may one
-  that hardly sticks out beyond a line or a crossing, or an outline that's mostly hidden by others.
-  A pale strip may be lost if a much darker line runs along it.
+- Where less than 5 pixels of a pale cell show around a much darker nucleus, it may be given the
+  nucleus's size, and so be ignored if that's under `--min-diameter`.
+- A cell may go unnoticed if less than about 8 pixels of it stick out beyond a cell that's twice as
+  strong. So may one that hardly sticks out beyond a line or a crossing, or an outline that's mostly
+  hidden by others. A pale strip may be lost if a much darker line runs along it.
 - A tight row of cells looks like a wide scratch. So a strip that's at least 8 pixels wide, and at
   least `--min-diameter` wide, is listed as a clump, however long it is. A narrower one is a scratch.
   Within half a pixel of that width, it may be either. A scratch of 6 pixels or more may also be listed

@@ -1,5 +1,5 @@
 // Finds the spots in a picture, and judges each one by its outline.
-part outlined, survey
+part outlined, overlooked, survey
 
 import math
 import parallel
@@ -110,6 +110,7 @@ pub fn find(source: Picture, criteria: Criteria) -> Findings {
   }
 
   for piece in pieces { findings.spots.push(to_spot(piece, :irregular)) }
+  findings.spots.append(find_overlooked(smooth, tiles, findings.spots, criteria))
   findings
 }
 

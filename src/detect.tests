@@ -574,15 +574,27 @@ fn faint_and_strong(edit rng: random.Rng) -> (F64, F64) {
   (between(edit rng, 0.13, 0.4), between(edit rng, 0.4, 0.9))
 }
 
-// Where the nucleus is most of the cell, it draws the measured edge in by up to a pixel or so.
+// Where the nucleus is most of the cell, it draws the measured edge in by up to a pixel or so. And
+// if a peak's level is just that of the cell's body, its outline is ragged and it's set aside.
 test "a cell is as large as its outer edge, however dark and large its nucleus is" {
-  var rng = random.new(each(0..150)), slide = Slide(100, 100)
-  (faint, strong) = faint_and_strong(edit rng)
-  cell = circle_at(between(edit rng, 49.0, 51.0), 50.0, between(edit rng, 6.5, 29.0))
-  nucleus = between(edit rng, 1.0, cell.radius - 5.0)
-  slide.ring(cell, if rng.chance(0.7) { 2.0 * cell.radius } else { 2.5 }, faint)
-  slide.disc(cell.center.x, 50.0, nucleus, strong, :translucent)
-  expect_cell(slide, cell.center.x, 50.0, cell.radius, error: 1.2)
+  var set_aside = 0
+  for seed in 0..150 {
+    var rng = random.new(seed), slide = Slide(100, 100)
+    (faint, strong) = faint_and_strong(edit rng)
+    cell = circle_at(between(edit rng, 49.0, 51.0), 50.0, between(edit rng, 6.5, 29.0))
+    nucleus = between(edit rng, 1.0, cell.radius - 5.0)
+    slide.ring(cell, if rng.chance(0.7) { 2.0 * cell.radius } else { 2.5 }, faint)
+    slide.disc(cell.center.x, 50.0, nucleus, strong, :translucent)
+    counted = count(slide)
+    if counted.cells.is_empty() {
+      expect_clump(counted, [cell])
+      set_aside += 1
+    } else {
+      expect_cell(slide, cell.center.x, 50.0, cell.radius, error: 1.2)
+    }
+  }
+
+  expect set_aside <= 1
 }
 
 test "a pair is one clump, however much fainter one of its cells is" {

@@ -56,8 +56,9 @@ const rough_rays = 24
 const rough_ways = Points<rough_rays>.of(k => direction(F64(k) / F64(rough_rays)))
 
 // The plane has to hold the tile, and two more pixels on each side. The same rim may be found
-// several times, and in several tiles.
-pub fn Search.in_tile(self, left: Int, top: Int) -> List<Rim> {
+// several times, and in several tiles. `add_other` gets the start and the circle of each arc that
+// leads to no rim.
+pub fn Search.in_tile(self, left: Int, top: Int, add_other: fn(Point, Circle)) -> List<Rim> {
   var starts = List<Point>()
   for y in top..min(top + tile, @smooth.height) by row_step {
     arcs.add_edges(@smooth, y, left, left + tile, least_slope * @min_contrast, edit starts)
@@ -71,7 +72,11 @@ pub fn Search.in_tile(self, left: Int, top: Int) -> List<Rim> {
     if found[first_open..].any(rim => rim.curves_through(start)) { continue }
 
     arc = trails.arc(number, edit edge) else continue
-    if @rim_through(start, arc, edit edge) is some(rim) { found.push(rim) }
+    if @rim_through(start, arc, edit edge) is some(rim) {
+      found.push(rim)
+    } else {
+      add_other(start, arc)
+    }
   }
 
   found

@@ -7,7 +7,9 @@ fn rims_of(source: Picture, min_contrast: F64 = 20.0) -> List<Rim> {
   var found = List<Rim>()
   for top in 0..source.height by tile {
     for left in 0..source.width by tile {
-      found.append(Search { smooth, max_radius: 60.0, min_contrast }.in_tile(left, top))
+      found.append(
+        Search { smooth, max_radius: 60.0, min_contrast }.in_tile(left, top, (_, _) => {})
+      )
     }
   }
 

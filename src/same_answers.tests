@@ -61,6 +61,21 @@ test "jumbled slides get the plain answers, with any options" (seed: u32) {
   })
 }
 
+test "faint cells with darker things on them get the plain answers" (seed: u32) {
+  var rng = random.new(seed), slide = jumble(edit rng, 130, 110, 3)
+  for _ in 0..4 {
+    cell = Point { x: between(edit rng, 0.0, 130.0), y: between(edit rng, 0.0, 110.0) }
+    radius = between(edit rng, 4.0, 22.0)
+    dark = cell.moved(direction(rng.float()), between(edit rng, 0.0, 1.2).powi(3) * radius)
+    slide.disc(cell.x, cell.y, radius, between(edit rng, 0.08, 0.3))
+    slide.disc(dark.x, dark.y, between(edit rng, 1.0, radius), 0.8, :translucent)
+  }
+
+  tone = Tone.all[rng.below(2)]
+  criteria = any_options(edit rng, tone, between(edit rng, 20.0, 90.0))
+  expect_same(in_tone(slide.photo(F64(rng.below(3) * 3), seed), tone), criteria)
+}
+
 // The fast code works on a piece of the picture at a time, and these need several pieces.
 test "wide, tall and large slides get the plain answers" {
   set_time_limit(120s)

@@ -4,8 +4,14 @@ part of detect
 // A peak's place in the list of candidates, and its verdict.
 type Judged { place: Int, verdict: Verdict }
 
-// What a tile has. `number` is its place in reading order. A fragment is a rim that isn't whole.
-type TileRims { number: Int, outlines: List<Outline> = [], fragments: List<Rim> = [] }
+// What a tile has. `number` is its place in reading order. A fragment is a rim that isn't whole,
+// and a shoulder is a curved edge that's no rim's.
+type TileRims {
+  number: Int,
+  outlines: List<Outline> = [],
+  fragments: List<Rim> = [],
+  shoulders: List<Shoulder> = [],
+}
 
 // The peaks that are nothing are left out.
 type Survey { peaks: List<Judged> = [], tiles: List<TileRims> = [] }
@@ -75,7 +81,11 @@ fn rims_in_tile(smooth: Plane, left: Int, top: Int, criteria: Criteria) -> TileR
   max_radius = min(criteria.max_diameter, F64(smooth.width + smooth.height))
   search = rims.Search { smooth, max_radius, min_contrast: criteria.min_contrast }
   var tile = TileRims { number: (top * smooth.width.ceil_div(rims.tile) + left) / rims.tile }
-  for rim in take search.in_tile(left, top) {
+  found = search.in_tile(left, top, (start, arc) => {
+    if shoulder_at(smooth, start, arc, criteria) is some(shoulder) { tile.shoulders.push(shoulder) }
+  })
+
+  for rim in take found {
     if whole_rim(smooth, rim, criteria) is some(round) {
       tile.outlines.push(Outline { surround: height_around(smooth, round.circle), round })
     } else {

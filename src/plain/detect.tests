@@ -50,7 +50,8 @@ fn row_width(criteria: Criteria) -> F64 { max(criteria.min_diameter, 8.0) }
 fn line_width(criteria: Criteria) -> F64 { max(thin(criteria), 6.0) }
 
 pub fn find(source: Picture, criteria: Criteria) -> Findings {
-  (smooth, found_rims) = smooth_and_rims(source, criteria)
+  (smooth, found) = smooth_and_rims(source, criteria)
+  found_rims = found.rims
   judged_rims = parallel.map(found_rims, rim => whole_rim(smooth, rim, criteria))
   whole_rims = judged_rims.filter_map(round => round)
   outlined = Circles.of(whole_rims.map(round => round.circle))
@@ -93,11 +94,12 @@ pub fn find(source: Picture, criteria: Criteria) -> Findings {
   }
 
   for piece in pieces { findings.spots.push(to_spot(piece, :irregular)) }
+  findings.spots.append(find_overlooked(smooth, found.others, findings.spots, criteria))
   findings
 }
 
 // The sharp plane is dropped here, before the search for peaks needs the memory.
-fn smooth_and_rims(source: Picture, criteria: Criteria) -> (Plane, List<Rim>) {
+fn smooth_and_rims(source: Picture, criteria: Criteria) -> (Plane, rims.Found) {
   sharp = Plane.of(source, criteria.tone)
   smooth = sharp.blurred(peaks.base_blur)
   max_radius = min(criteria.max_diameter, F64(source.width + source.height))
@@ -122,6 +124,10 @@ fn judge(smooth: Plane, peak: Circle, criteria: Criteria) -> Verdict {
   levels = outline.levels_of(smooth, peak)
   if levels.contrast() < criteria.min_contrast { return :nothing }
 
+  judge_outline(smooth, peak, levels, criteria)
+}
+
+fn judge_outline(smooth: Plane, peak: Circle, levels: Levels, criteria: Criteria) -> Verdict {
   reach = max(8.0 * peak.radius, criteria.max_diameter)
   tracer = Tracer { smooth, level: levels.at(shape_level), reach }
   rays = tracer.trace(peak)
@@ -139,7 +145,7 @@ fn judge(smooth: Plane, peak: Circle, criteria: Criteria) -> Verdict {
     return :nothing
   }
 
-  if round_around(smooth, peak, criteria) is some(round) {
+  if round_around(smooth, peak, levels, criteria) is some(round) {
     return judge_round(smooth, round, criteria)
   }
 
@@ -197,10 +203,9 @@ fn width_and_length(rays: [Ray]) -> (F64, F64) {
 // Returns the circle that the outline around a peak follows, or none if it isn't round. A peak can
 // be off center or of the wrong size, so the outline is traced again from each circle that's
 // fitted.
-fn round_around(smooth: Plane, peak: Circle, criteria: Criteria) -> Round? {
-  var guess = peak
+fn round_around(smooth: Plane, peak: Circle, at_peak: Levels, criteria: Criteria) -> Round? {
+  var guess = peak, levels = at_peak
   for _ in 0..4 {
-    levels = outline.levels_of(smooth, guess)
     passing = lines_around(smooth, guess, levels, criteria)
     tracer = Tracer {
       smooth,
@@ -233,7 +238,7 @@ fn round_around(smooth: Plane, peak: Circle, criteria: Criteria) -> Round? {
       return Round { circle: measured, beyond }
     }
 
-    guess = circle
+    (guess, levels) = (circle, outline.levels_of(smooth, circle))
   }
 
   none
@@ -443,4 +448,86 @@ fn is_embedded(smooth: Plane, circle: Circle, level: F64) -> Bool {
   outside =
     ways.map(way => smooth.sample(circle.center.moved(way, circle.radius + blur_reach + 1.0)))
   outline.quantile(outside, 0.3) >= level
+}
+
+// A curved edge with something solid behind it. `levels` are those on its two sides.
+type Shoulder { start: Point, circle: Circle, levels: Levels }
+
+// Returns none for a line's side, a faint edge, or a ripple on the slope of a blurred one.
+fn shoulder_at(smooth: Plane, start: Point, arc: Circle, criteria: Criteria) -> Shoulder? {
+  if not is_listed(smooth, arc, criteria) { return none }
+
+  // The edge begins at place 3.
+  inward = start.way_to(arc.center)
+  heights = List.filled_by(11, k => smooth.sample(start.moved(inward, F64(k - 3))))
+  rises = List.filled_by(10, k => heights[k + 1] - heights[k])
+  var top = 3
+  while top < 9 and 0.0 < rises[top] and rises[top + 1] < rises[top] { top += 1 }
+
+  levels = Levels { inside: heights[top], background: min(heights[0], heights[1]) }
+  is_shoulder = levels.contrast() >= criteria.min_contrast
+    and rises[top] <= 0.6 * rises[3]
+    and heights[5..10].all(height => height >= levels.at(0.5))
+  if is_shoulder { Shoulder { start, circle: arc, levels } } else { none }
+}
+
+// Judges the shoulders that none of `spots` accounts for, each by its own levels.
+fn find_overlooked(
+  smooth: Plane,
+  arcs: [(Point, Circle)],
+  spots: [Spot],
+  criteria: Criteria,
+) -> List<Spot> {
+  known = Circles.of(spots.map(each => to_circle(each, 1.0)))
+  var found = List<Spot>(), seeds = List<Seed>(), wide = List<Shoulder>()
+  for (start, arc) in arcs {
+    shoulder = shoulder_at(smooth, start, arc, criteria) else continue
+    if not known.around(start, blur_reach).is_empty() { continue }
+
+    match judge_shoulder(smooth, shoulder, criteria) {
+      :round(round, shape) => {
+        found.push(to_spot(round.circle, shape))
+        seeds.extend(round.beyond.filter(seed => known.around(seed.origin, blur_reach).is_empty()))
+        wide.push(shoulder)
+      }
+      :irregular(_) => wide.push(shoulder)
+      :scratch(_) | :nothing => {}
+    }
+  }
+
+  // A round verdict may be about a stronger spot nearby, and leave the edge as loose as it was.
+  explained = Circles.of((spots + found).map(each => to_circle(each, 1.1)))
+  for shoulder in wide {
+    (circle, levels) = (shoulder.circle, shoulder.levels)
+    is_wide_enough = ways.all(way => {
+      smooth.sample(circle.center.moved(way, row_width(criteria) / 2.0)) >= levels.at(0.5)
+    })
+
+    if is_wide_enough and explained.around(shoulder.start, blur_reach).is_empty() {
+      reach = max(8.0 * circle.radius, criteria.max_diameter)
+      seeds.push(Seed { origin: circle.center, level: levels.at(clump_level), reach })
+    }
+  }
+
+  pieces = cover.fill(smooth, seeds, line_width(criteria), _ => none)
+  found + pieces.map(piece => to_spot(piece, :irregular))
+}
+
+fn judge_shoulder(smooth: Plane, shoulder: Shoulder, criteria: Criteria) -> Verdict {
+  (circle, levels) = (shoulder.circle, shoulder.levels)
+
+  // Beside a pale line, the slide itself has an edge.
+  background = outline.levels_of(smooth, circle).background
+  if levels.inside - background < criteria.min_contrast { return :nothing }
+
+  // A line that grazes a cell has the cell behind its far side.
+  behind = shoulder.start.moved(shoulder.start.way_to(circle.center), 1.0)
+  if lines.hide(lines_around(smooth, circle, levels, criteria), behind) { return :nothing }
+
+  judge_outline(smooth, circle, levels, criteria)
+}
+
+fn to_circle(found: Spot, scale: F64) -> Circle {
+  center = Point { x: spot.in_pixels(found.x), y: spot.in_pixels(found.y) }
+  Circle { center, radius: scale * spot.in_pixels(found.radius) }
 }

@@ -60,22 +60,31 @@ const thin_rim_share = 0.92
 const max_tries = 5
 const rough_rays = 24
 
-// The same rim may be here several times.
-pub fn Search.all(self) -> List<Rim> {
+// The same rim may be here several times. `others` has the start and the circle of each arc that
+// leads to no rim.
+pub data Found { rims: List<Rim> = [], others: List<(Point, Circle)> = [] }
+
+pub fn Search.all(self) -> Found {
   across = @smooth.width.ceil_div(tile)
   tiles = parallel.filled_by(across * @smooth.height.ceil_div(tile), at => {
     @in_tile(at % across * tile, at / across * tile)
   })
 
-  tiles.flat_map(found => found)
+  Found { rims: tiles.flat_map(found => found.rims), others: tiles.flat_map(found => found.others) }
 }
 
-fn Search.in_tile(self, left: Int, top: Int) -> List<Rim> {
-  var found = List<Rim>()
+fn Search.in_tile(self, left: Int, top: Int) -> Found {
+  var found = Found {}
   for y in top..min(top + tile, @smooth.height) by row_step {
     for start in arcs.edges_in_row(@smooth, y, left, left + tile, least_slope * @min_contrast) {
-      if found.any(rim => rim.curves_through(start)) { continue }
-      if @rim_through(start) is some(rim) { found.push(rim) }
+      if found.rims.any(rim => rim.curves_through(start)) { continue }
+
+      arc = arcs.through(@smooth, start, @max_radius) else continue
+      if @rim_through(start, arc) is some(rim) {
+        found.rims.push(rim)
+      } else {
+        found.others.push((start, arc.circle))
+      }
     }
   }
 
@@ -92,8 +101,7 @@ fn slack(circle: Circle) -> F64 { 1.5 + 0.2 * circle.radius }
 
 // A short arc only gives a rough circle, but that leads to more of the edge, and a better one. A
 // line that grazes the rim can keep the circle from settling, so the last try stands anyway.
-fn Search.rim_through(self, start: Point) -> Rim? {
-  arc = try arcs.through(@smooth, start, @max_radius)
+fn Search.rim_through(self, start: Point, arc: arcs.Arc) -> Rim? {
   var edge = arc.points, circle = arc.circle
   for tries in 1..=max_tries {
     section = try @usual_section(circle.center, edge)
