@@ -66,6 +66,11 @@ pub fn of(found: [Spot]) -> Census {
   claim are_apart(result.clumps)
   claim every cell in result.cells { is_clear_of(cell, result.clumps) }
 
+  // The census is just the merged spots, sorted out, so all that's claimed of those holds here.
+  claim last overlaps.merge_repeats(found) returned merged
+    and last sort_out(merged) returned sorted
+    and result == sorted
+
   spots = overlaps.merge_repeats(found)
   prove every each in found {
     if each.shape is :round {

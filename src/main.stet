@@ -195,7 +195,10 @@ fn read(file: cli.File) -> Picture fails Setback {
 fn count(options: Options, file: cli.File, take source: Picture) -> Answers {
   // All three answers show one census, of the spots that were found in this picture, on one grid.
   claim detect.find.calls.size == 1 and census.of.calls.size == 1
-  claim before detect.find(searched) { searched == source }
+  claim before detect.find(searched, criteria) {
+    searched == source and identical(criteria, options.criteria())
+  }
+
   claim before census.of(spots) {
     last detect.find returned findings and spots == findings.spots
   }
@@ -215,6 +218,15 @@ fn count(options: Options, file: cli.File, take source: Picture) -> Answers {
       and shown.census == latest
       and shown.grid == options.grid_over(source)
   }
+
+  // The sheet states the criteria that were used, and it and the list have the unit that was asked
+  // for.
+  claim before Sheet.text(shown) {
+    identical(shown.criteria, options.criteria())
+      and (shown.unit is :pixels) == (options.scale is none)
+  }
+
+  claim before Sheet.cells_csv(listed) { (listed.unit is :pixels) == (options.scale is none) }
 
   claim last marks.draw returned marked and result.marked == marked
   claim last Sheet.text returned text and result.sheet == text
@@ -243,6 +255,7 @@ fn count(options: Options, file: cli.File, take source: Picture) -> Answers {
 fn save(options: Options, file: cli.File, answers: Answers) {
   // Each answer goes in its own file, and the summary is only printed once all three are saved.
   claim before io.save_with(path) { path == answer_path(options, file, :marked) }
+  claim before Canvas.write_png(marked) { marked == answers.marked }
   claim before io.save(path, contents) {
     (path == answer_path(options, file, :cell_list) and contents == answers.cell_list.bytes)
       or (path == answer_path(options, file, :sheet) and contents == answers.sheet.bytes)
