@@ -1,7 +1,23 @@
 # Notes
 
 ## Open questions about the spec
-None.
+1. **Which square gets a cell that lies just off a crossing?** A cell that's up and to the left of a
+   crossing may touch both lines without reaching the square beyond them. It's counted in that square,
+   as if each line went on for ever. The alternative is one of the two squares that it does enter, and
+   the sheet's rule doesn't say which.
+2. **Will slides have lines that are paler than the slide, with dark cells?** Or darker, with bright
+   ones. The slide between such lines can pass for packed cells, which is a gap in rule 4. For now it's
+   mostly listed as clumps, and README.md says what to avoid. Ignoring it would also drop real sheets of
+   cells, unless the user said that there's such a grid.
+3. **Is a long outlined oval a scratch?** One that's more than about 2.5 times as long as it's wide is
+   often ignored, like a bent scratch, while a filled one is a clump. Listing it would list more
+   scratches too.
+4. **Should a thin pale fringe count toward a cell's size?** Under 5 pixels, it's hard to tell from a
+   blurred edge, so the dark part is often what's measured. Measuring where a cell first stands out by
+   `--contrast` would take it in, but would make every blurred cell larger.
+5. **Are the other limits under "What it can't see" in README.md acceptable?** Above all, a pile whose
+   outline is round is counted as one cell, which is a gap in rule 3. Setting aside every cell that's
+   darker in the middle would catch some piles, but also every cell with a nucleus.
 
 ## Rules that must always hold
 1. Every cell is counted in exactly one square, even on a grid line, so the squares add up to the
@@ -31,7 +47,8 @@ None.
 - A strip is something of steady width that's three times as long as it's wide. A shorter one that's
   at least three quarters of `--min-diameter` wide is a clump.
 - A diameter is measured where the edge is half as strong as the cell's body, or as its rim.
-- A rim may be up to 8% fainter than `--contrast`, since pixels blur a thin one.
+- A rim may be up to 8% fainter than `--contrast`, since pixels blur a thin one. A filled cell that's
+  under 6 pixels across needs up to 1.6 times `--contrast`.
 - The histogram's bars are the first of 1, 2, 5, 10 and so on, times a hundredth of the unit, that's
   at least a pixel wide. They run from the smallest cell to the largest.
 - Clumps are numbered from the top down, and a clump's square is the one that its middle is in.
@@ -44,4 +61,6 @@ None.
   nothing is counted or written.
 - Several pictures are counted at once, so memory grows with the number of cores. Their answers are
   still saved and reported in the command line's order, and none after one that can't be saved.
+- The marked picture, the list and the sheet are replaced one at a time, in that order. A run that's
+  killed or can't save may leave a picture with some from an earlier run, and prints no line for it.
 - A picture that's refused leaves any answers from an earlier run as they were.

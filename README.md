@@ -37,9 +37,10 @@ its top or left line, and not those that touch its bottom or right line, as in a
 | `--scale N` | none | Microns per pixel, to give sizes in microns |
 
 It exits with 1 if a picture can't be read, after counting the others, with 2 for a wrong command
-line, and with 3 if answers can't be saved. On four cores, a 24-megapixel color PNG with 7,000 cells
-takes 0.7 seconds and 55 MB, or 1 second and 65 MB if they're outlines. Six of them take about 2.5
-seconds and 220 MB, as each core counts a picture of its own.
+line, and with 3 if answers can't be saved. If its own lines can't be printed, it exits with 101, and a
+closed pipe stops it with 141. On four cores, a 24-megapixel color PNG with 7,000 cells takes 0.7
+seconds and 55 MB, or 1 second and 65 MB if they're outlines. Six of them take about 2.5 seconds and
+220 MB, as each core counts a picture of its own.
 
 ## How it works
 1. It blurs the picture by increasing amounts, subtracts neighboring blurs, and finds the points that
@@ -55,7 +56,7 @@ seconds and 220 MB, as each core counts a picture of its own.
 
 Only the picture's grays are held whole, at a byte for each pixel. A PNG is decoded as it's read,
 steps 2 and 3 blur one region at a time (src/survey.stet, src/plane.stet), and the marks are drawn on
-the picture itself. Steps 1 to 3 use SIMD (src/rows.stet). src/agenda.stet shares out a batch.
+the picture itself. Steps 1 to 4 use SIMD (src/rows.stet). src/agenda.stet shares out a batch.
 
 src/plain/ has the same method without any of that. It's only used by the tests, and is the easier
 one to read.
@@ -77,6 +78,11 @@ Look over the marked picture before you hand out a sheet.
 - Keep printed lines under 6 pixels wide, and under a third of a cell's width. On wider ones, cells
   are set aside, and a cell that's hardly larger than the crossing that it's on is missed. So is a small,
   faint outline under a much darker line.
+- Keep printed lines in the cells' own tone, or else 1 pixel wide, or fainter than `--contrast`. With
+  dark cells, the slide beside a paler line may be listed as clumps, and if such lines are under 30
+  pixels apart, the squares between them may be counted as cells.
+- The round end of a scratch that's nearly `--min-diameter` wide is counted as a cell if that's all of
+  it that's in the picture. A long outlined oval may be ignored, or listed as a clump at each end.
 
 ## What's proved, and what's tested
 Each proof holds for any input, on every call that returns. Each is followed by where it stops.
@@ -93,9 +99,10 @@ any list of spots. Finding them, measuring them and judging which are round is o
   clump exactly when a chain of overlaps joins them.
 
 **What the answers show** (src/grid.stet, src/sizes.stet, src/sheet.stet, src/marks.stet).
-- Each cell is in exactly one square, by the rule above, so the squares add up to the total. The
-  histogram's bars do too.
-- All three files are made from the same cells, clumps and grid.
+- Each cell is in exactly one square, so the squares add up to the total. The histogram's bars do too.
+  Its row and its column each follow the rule above, with lines that cross the whole picture.
+- All three files are made from the same cells, clumps and grid, and the sheet is given the criteria
+  that the search used. Turning the options into that grid and those criteria is only tested.
 - The sheet has the numbers of cells and of clumps. Its tables have the count of each square, row,
   column and bar, and a numbered line for each clump. Laying out the tables, the mean, the bars'
   lengths, and each clump's middle, size and reason are only tested, as is the line that's printed.
@@ -114,6 +121,7 @@ any list of spots. Finding them, measuring them and judging which are round is o
 - Answers are only saved for a picture that was read, and once the check for clashing names has
   passed. Its line is only printed after all three are saved. That damaged pictures are refused,
   that the check finds every clash, and what the files are named are only tested.
+- A file is only loaded whole once a check of its first bytes has passed. That check is only tested.
 
 **The planes** (src/plane.stet, src/strip.stet). A plane holds one value for each pixel of its area,
 which is within the picture. A strip holds all of its rows. A row of either, or of the picture, has
@@ -124,6 +132,7 @@ These are the main tests:
   counted as a cell, and no cell was lost or made up. About 1 lone cell in 200 was set aside
   needlessly, or 1 in 40 in a dense crowd. Outlined cells do about as well. On about one slide in
   two, a stray clump is listed, mostly where lines meet.
+- Faint cells with dark nuclei, dark neighbors and dark specks.
 - The fast code, against src/plain/. On generated slides and damaged files, the two have to find the
   same spots to the last bit, draw the same marks, and decode the same pixels or both refuse. The
   slides include dark and bright cells on the seams between regions, with generated options.

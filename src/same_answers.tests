@@ -1,5 +1,5 @@
-// The modules in plain/ are the program as it was before it was tuned. The fast code has to give
-// exactly their answers, to the last bit. To change an answer, change the plain module first.
+// The modules in plain/ are the program without its tuning. The fast code has to give exactly
+// their answers, to the last bit. To change an answer, change the plain module first.
 import random
 import ./detect { Criteria }
 import ./geometry { Area, Circle, Point, direction }
