@@ -48,7 +48,7 @@
   at least three quarters of `--min-diameter` wide is a clump.
 - A diameter is measured where the edge is half as strong as the cell's body, or as its rim.
 - A rim may be up to 8% fainter than `--contrast`, since pixels blur a thin one. A filled cell that's
-  under 6 pixels across needs up to 1.6 times `--contrast`.
+  under 6 pixels across has to be stronger: at 4.5 pixels, about 1.6 times `--contrast`.
 - The histogram's bars are the first of 1, 2, 5, 10 and so on, times a hundredth of the unit, that's
   at least a pixel wide. They run from the smallest cell to the largest.
 - Clumps are numbered from the top down, and a clump's square is the one that its middle is in.
