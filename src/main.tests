@@ -261,3 +261,20 @@ test "a cell that's drawn as an outline is counted, and two that overlap are a c
     expect diameter.is_near(40.0, 0.5)
   })
 }
+
+test "a grid that's paler than the slide is neither a cell nor a clump" with scenarios {
+  squares = " --grid 80 --grid-x 40 --grid-y 40"
+  (name, summary, options) = each(
+    ("white-grid.pgm", "8 cells counted, 0 clumps", squares),
+    ("wider-lines.pgm", "5 cells counted, 1 clump", squares),
+    ("empty-chamber.pgm", "0 cells counted, 0 clumps", " --grid 40 --grid-x 20 --grid-y 20"),
+    (
+      "bright-cells.pgm",
+      "8 cells counted, 0 clumps",
+      " --grid 80 --grid-x 40 --grid-y 40 --cells bright",
+    ),
+    ("packed-square.pgm", "2 cells counted, 1 clump", squares),
+  )
+
+  with_tool(() => expect_count(name, summary, options))
+}
