@@ -6,10 +6,11 @@ import ./picture { Picture, Side, Tone }
 import ./plane { Plane }
 
 // A light slide. `light` is the share of the lamp's light that gets through each pixel.
-pub type Slide { width: Side, height: Side, light: List<F64> }
+pub type Slide { width: Side, height: Side, pub readonly lamp: F64, light: List<F64> }
 
-pub fn Slide.new(width: Side, height: Side) -> Slide {
-  Slide { width, height, light: List.filled(width * height, 1.0) }
+// `lamp` is the gray of the bare slide.
+pub fn Slide.new(width: Side, height: Side, lamp: F64 = 220.0) -> Slide {
+  Slide { width, height, lamp, light: List.filled(width * height, 1.0) }
 }
 
 // Where two things overlap, an opaque one hides the other, and a translucent one darkens it.
@@ -71,11 +72,37 @@ pub fn Slide.ring(
   }
 }
 
+// Straight lines that cross at `crossing`, and at every `spacing` pixels from there. One set runs
+// `along`, and the other at a right angle to that.
+pub data Ruled { crossing: Point, along: Point, spacing: F64, width: F64, gray: F64 }
+
+// Whether a grid is hidden by the cells, shows through them, or is drawn over them.
+pub type Layer = under | through | over
+
+// Adds a grid to what's been painted. `outlines` has the same things in solid black.
+pub fn Slide.rule(edit self, grid: Ruled, layer: Layer, outlines: Slide) {
+  for at in 0..@light.size {
+    pixel = Point { x: F64(at % @width) + 0.5, y: F64(at / @width) + 0.5 }
+    var distance = F64.infinity()
+    for way in [grid.along, grid.along.quarter_turned()] {
+      past = pixel.moved(grid.crossing, -1.0).dot(way).floor_mod(grid.spacing)
+      distance = min(distance, min(past, grid.spacing - past))
+    }
+
+    (share, line) = ((grid.width / 2.0 + 0.5 - distance).clamp(0.0, 1.0), grid.gray / @lamp)
+    @light[at] += share * match layer {
+      :under => (line - 1.0) * outlines.light[at]
+      :through => (line - 1.0) * @light[at]
+      :over => line - @light[at]
+    }
+  }
+}
+
 // `noise` is the camera's, as a standard deviation in levels of gray.
 pub fn Slide.photo(self, noise: F64 = 0.0, seed: Int = 1) -> Picture {
   var rng = random.new(seed), pixels = List<u8>()
   for light in @light {
-    pixels.push(u8((220.0 * light + noise * rng.normal()).round().to_int_clamped(0, 255)))
+    pixels.push(u8((@lamp * light + noise * rng.normal()).round().to_int_clamped(0, 255)))
   }
 
   Picture { width: @width, height: @height, pixels }
