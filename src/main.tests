@@ -278,3 +278,12 @@ test "a grid that's paler than the slide is neither a cell nor a clump" with sce
 
   with_tool(() => expect_count(name, summary, options))
 }
+
+test "a line along the picture's edge is just a line" with scenarios {
+  (name, summary, options) = each(
+    ("line-at-edge.pgm", "5 cells counted, 0 clumps", " --grid 80 --grid-x 79 --grid-y 32"),
+    ("dark-line-at-edge.pgm", "0 cells counted, 0 clumps", " --grid 44 --grid-x 2 --grid-y 11"),
+  )
+
+  with_tool(() => expect_count(name, summary, options))
+}
