@@ -203,3 +203,48 @@ test "the gaps in a regular crowd aren't taken for a pale grid" {
 
   expect chamber.check(:under, error: 0.6) == 0
 }
+
+// Moves the grid so that a line of either shade runs along any of the edges, or one along each of
+// two. It may be tilted a little, and be partly beyond the edge.
+pub fn Chamber.crop(edit self) {
+  if @rng.chance(0.5) { @grid.gray = @slide.lamp - @between(25.0, 100.0) }
+  [x, y] = [0, 1].map(_ => {
+    inset = @between(-0.5, 0.5) * @grid.width
+      + if @rng.chance(0.3) { 0.0 } else { @between(0.0, 10.0) }
+    if @rng.chance(0.5) { inset } else { F64(side) - inset }
+  }) else panic("there are two")
+
+  @grid.crossing = Point { x, y }
+  @grid.along = direction(if @rng.chance(0.7) { 0.0 } else { @between(-0.005, 0.005) })
+
+  // Dark lines of 4 pixels or more may be listed wherever they cross, so those only cross here.
+  if @grid.gray < @slide.lamp and @grid.width >= 4.0 { @grid.spacing = 400.0 }
+}
+
+test "neither a line nor the slide beyond it is listed, however near the edge it runs" {
+  var chamber = Chamber(each(0..300))
+  chamber.crop()
+  counted = chamber.count(:under)
+  expect counted.cells.is_empty() and counted.clumps.is_empty()
+}
+
+test "a line along the edge makes no difference to the cells that are clear of it" {
+  var chamber = Chamber(each(0..150))
+  chamber.crop()
+  chamber.grid.spacing = 400.0
+  chamber.scatter()
+  (counted, grid) = (chamber.count(:under), chamber.grid)
+  for drawn in chamber.lone {
+    offset = drawn.center.moved(grid.crossing, -1.0)
+    distance = min(offset.dot(grid.along).abs(), offset.dot(grid.along.quarter_turned()).abs())
+    is_clear = distance > drawn.radius + grid.width / 2.0 + 2.0
+    is_set_aside = counted.clumps.any(clump => clump.spots.any(piece => is_on(piece, [drawn])))
+    expect counted.cells.count(cell => is_on(cell, [drawn])) + Int(is_set_aside) == 1
+    if is_clear {
+      expect counted.cells.any(cell => drawn.differs_by(circle_of(cell)) < 0.6)
+    }
+  }
+
+  expect counted.cells.all(cell => is_on(cell, chamber.lone))
+  expect counted.clumps.all(clump => clump.spots.any(piece => is_on(piece, chamber.lone)))
+}
