@@ -79,6 +79,17 @@ pub fn Circles.any_near(self, point: Point, margin: F64, test: fn(Int, Circle) -
   is_found
 }
 
+// The places of all of those circles, some of them more than once.
+pub fn Circles.places_near(self, point: Point, margin: F64) -> List<Int> {
+  var places = List<Int>()
+  _ = @any_near(point, margin, (at, _) => {
+    places.push(at)
+    false
+  })
+
+  places
+}
+
 pub fn Circles.are_near(self, point: Point, margin: F64) -> Bool {
   @any_near(point, margin, (_, _) => true)
 }
@@ -96,6 +107,7 @@ test "the search finds the same circles as a look at each" (
   filed = Circles.of(all)
   for at, circle in all {
     expect filed.any_near(point, 2.0, (place, _) => place == at) == (circle.gap_to(point) < 2.0)
+    expect filed.places_near(point, 2.0).has(at) == (circle.gap_to(point) < 2.0)
   }
 
   expect filed.are_near(point, 2.0) == all.any(circle => circle.gap_to(point) < 2.0)

@@ -5,6 +5,7 @@ import math
 import parallel
 import ./circles { Circles }
 import ./cover { Seed }
+import ./eraser
 import ./geometry { Area, Circle, Point, fit_circle }
 import ./lines { Line }
 import ./outline { Fan, Levels, Rays, Rings, Tracer, blur_reach, ray_count, ways }
@@ -13,6 +14,7 @@ import ./picture { Picture, Tone }
 import ./plane { Plane }
 import ./rims { Rim }
 import ./rows { Points }
+import ./smudges { Nearby, Smudges }
 import ./spot { Shape, Spot }
 
 // What counts as a cell.
@@ -53,6 +55,9 @@ const min_rays_seen = ray_count / 8
 // A scratch is at least this many times as long as it's wide.
 const scratch_elongation = 3.0
 
+// How much of a cell an erased line may have taken with it, in pixels.
+const widest_smudge = 8.0
+
 // Anything narrower than this can't be a cell or a clump of cells.
 fn Criteria.thin(self) -> F64 { 0.75 * @min_diameter }
 
@@ -63,10 +68,17 @@ fn Criteria.row_width(self) -> F64 { max(@min_diameter, 8.0) }
 fn Criteria.line_width(self) -> F64 { max(@thin(), 6.0) }
 
 pub fn find(source: Picture, criteria: Criteria) -> Findings {
+  erased = eraser.erase(source, criteria.tone, criteria.min_contrast / 2.0)
+  smudges = Smudges.of(erased.smudges)
+  if erased.picture is some(clean) { return find_spots(clean, smudges, criteria) }
+  find_spots(source, smudges, criteria)
+}
+
+fn find_spots(source: Picture, smudges: Smudges, criteria: Criteria) -> Findings {
   // A clump is larger than a cell, so the search goes on to twice the largest cell's size.
   candidates = peaks.find(source, criteria.tone, criteria.max_diameter, criteria.min_contrast)
   smooth = Plane.smooth(source, criteria.tone)
-  Survey { peaks: found_peaks, tiles } = take survey(smooth, candidates, criteria)
+  Survey { peaks: found_peaks, tiles } = take survey(smooth, smudges, candidates, criteria)
   outlined = Outlined.of(tiles)
   var judged = found_peaks.into_filtered(peak => {
     not is_from_rim(smooth, candidates[peak.place], peak.verdict, outlined, criteria)
@@ -96,8 +108,13 @@ pub fn find(source: Picture, criteria: Criteria) -> Findings {
 
   var pieces = cover.fill(smooth, seeds, criteria.line_width(), piece => {
     // A strip's peak is about 1.4 times as wide as the strip.
-    verdict =
-      judge(smooth, Circle { ..piece, radius: 1.4 * piece.radius }, outlined.circles, criteria)
+    verdict = judge(
+      smooth,
+      smudges,
+      Circle { ..piece, radius: 1.4 * piece.radius },
+      outlined.circles,
+      criteria,
+    )
     if verdict is :irregular(seed) { seed } else { none }
   })
 
@@ -110,7 +127,7 @@ pub fn find(source: Picture, criteria: Criteria) -> Findings {
   }
 
   for piece in pieces { findings.spots.push(to_spot(piece, :irregular)) }
-  findings.spots.append(find_overlooked(smooth, tiles, findings.spots, criteria))
+  findings.spots.append(find_overlooked(smooth, smudges, tiles, findings.spots, criteria))
   findings
 }
 
@@ -127,7 +144,13 @@ fn to_spot(circle: Circle, shape: Shape) -> Spot {
 }
 
 // `outlined` has some of the whole rims. A scratch that's on one of them may come back as nothing.
-fn judge(smooth: Plane, peak: Circle, outlined: Circles, criteria: Criteria) -> Verdict {
+fn judge(
+  smooth: Plane,
+  smudges: Smudges,
+  peak: Circle,
+  outlined: Circles,
+  criteria: Criteria,
+) -> Verdict {
   rings = Rings(smooth, peak)
   levels = rings.levels()
   if levels.contrast() < criteria.min_contrast { return :nothing }
@@ -139,10 +162,10 @@ fn judge(smooth: Plane, peak: Circle, outlined: Circles, criteria: Criteria) -> 
   }
 
   if smooth.holds(Area.around(peak.center, 1.5 * peak.radius + 16.0)) {
-    judge_outline(smooth, peak, rings, levels, criteria)
+    judge_outline(smooth, smudges, peak, rings, levels, criteria)
   } else {
     nearby = smooth.holding(Area.around(peak.center, 3.0 * peak.radius + 20.0))
-    judge_outline(nearby, peak, rings, levels, criteria)
+    judge_outline(nearby, smudges, peak, rings, levels, criteria)
   }
 }
 
@@ -153,6 +176,7 @@ fn tracer_for(smooth: Plane, peak: Circle, levels: Levels, criteria: Criteria) -
 
 simd fn judge_outline(
   smooth: Plane,
+  smudges: Smudges,
   peak: Circle,
   rings: Rings,
   levels: Levels,
@@ -164,17 +188,21 @@ simd fn judge_outline(
   if rays.hollows != 0 { return :nothing }
 
   (width, length) = width_and_length(rays)
-  if width < criteria.thin() {
-    return if length >= scratch_elongation * width { :scratch(peak.center) } else { :nothing }
+  if width < criteria.thin() and length >= scratch_elongation * width {
+    return :scratch(peak.center)
   }
+
+  // A line that was on top of a small cell may have left only part of it.
+  is_cut = criteria.thin() <= length < criteria.thin() + widest_smudge
+    and not smudges.near(peak).is_empty()
+  if min(width, 2.0 * peak.radius) < criteria.thin() and not is_cut { return :nothing }
 
   // A peak that's much finer than its outline is a detail of something that has its own peak.
   short = rays.edges & rows.mask<ray_count>(k => rays.lengths[k] <= 3.0 * peak.radius)
-  is_detail = short.count_ones() <= rays.edges.count_ones() / 2
-  if 2.0 * peak.radius < criteria.thin() or is_detail { return :nothing }
+  if short.count_ones() <= rays.edges.count_ones() / 2 { return :nothing }
 
   passing = lines_around(smooth, peak, levels, criteria)
-  if round_around(smooth, view, passing, criteria) is some(round) {
+  if round_around(smooth, smudges, view, passing, criteria) is some(round) {
     return judge_round(smooth, round, criteria)
   }
 
@@ -237,7 +265,13 @@ fn View.new(smooth: Plane, circle: Circle, levels: Levels) -> View {
 // Returns the circle that the outline around a peak follows, or none if it isn't round. A peak can
 // be off center or of the wrong size, so the outline is traced again from each circle that's
 // fitted.
-fn round_around(smooth: Plane, take at_peak: View, by_peak: [Line], criteria: Criteria) -> Round? {
+fn round_around(
+  smooth: Plane,
+  smudges: Smudges,
+  take at_peak: View,
+  by_peak: [Line],
+  criteria: Criteria,
+) -> Round? {
   peak = at_peak.fan.circle
   var view = at_peak, passing = copy by_peak
   for tries in 1..=4 {
@@ -250,7 +284,8 @@ fn round_around(smooth: Plane, take at_peak: View, by_peak: [Line], criteria: Cr
     }
 
     rays = tracer.trace(edit view.fan)
-    points = rays.edge_points(guess.center)
+    smudged = smudges.near(guess)
+    points = smudged.trusted(rays.edge_points(guess.center))
     circle = try fit_circle(points)
     has_strayed =
       circle.gap_to(peak.center) > peak.radius / 2.0 or circle.radius > 6.0 * peak.radius
@@ -265,7 +300,8 @@ fn round_around(smooth: Plane, take at_peak: View, by_peak: [Line], criteria: Cr
 
       // A blurred edge is truly where it's half as high as the cell.
       halfway = Tracer { ..tracer, level: levels.at(0.5) }
-      measured = try fit_circle(halfway.trace(edit view.fan).edge_points(guess.center))
+      measured =
+        try fit_circle(smudged.trusted(halfway.trace(edit view.fan).edge_points(guess.center)))
       beyond = tracer.beyond_lines(measured).map(origin => {
         Seed { origin, level: levels.at(clump_level), reach: tracer.reach }
       })

@@ -10,7 +10,7 @@ const doubtful_share = 0.15
 const large_doubtful_share = 0.5
 
 // Returns the rim's true circle, unless it's broken, out of round or run into by another cell.
-fn whole_rim(smooth: Plane, rim: Rim, criteria: Criteria) -> Round? {
+fn whole_rim(smooth: Plane, smudges: Smudges, rim: Rim, criteria: Criteria) -> Round? {
   if rim.curved.size < min_curved { return none }
 
   // A line stands out more beside a blurred rim than beside a filled cell, so it hides more.
@@ -19,9 +19,10 @@ fn whole_rim(smooth: Plane, rim: Rim, criteria: Criteria) -> Round? {
 
   // In a crowd, the neighbors' rims pass for lines, and may hide too much to judge by.
   is_crowded = 2 * rim.curved.count(point => lines.hide(passing, point)) > rim.curved.size
+  smudged = smudges.near(rim.circle)
   views = [
-    if is_crowded { seen_edges(rim, []) } else { none },
-    seen_edges(rim, passing),
+    if is_crowded { seen_edges(rim, [], smudged) } else { none },
+    seen_edges(rim, passing, smudged),
   ].filter_map(view => view)
   edges = try views.first_where(view => view.are_round(criteria))
   is_thick =
@@ -56,7 +57,7 @@ fn Edge.of(take points: List<Point>) -> Edge? {
 type Edges { outer: Edge, inner: Edge? }
 
 // Returns a rim's edges if it's closed, wherever no line hides it.
-fn seen_edges(rim: Rim, passing: [Line]) -> Edges? {
+fn seen_edges(rim: Rim, passing: [Line], smudged: Nearby) -> Edges? {
   if rim.curved.count(point => not lines.hide(passing, point)) < min_curved { return none }
 
   var outside = List<Point>(), inside = List<Point>()
@@ -64,13 +65,15 @@ fn seen_edges(rim: Rim, passing: [Line]) -> Edges? {
     match crossing {
       :rim(outer, inner) => if not lines.hide(passing, outer) {
         outside.push(outer)
-        if inner is some(point) and not lines.hide(passing, point) { inside.push(point) }
+        if inner is some(point) and not lines.hide(passing, point) and not smudged.cover(point) {
+          inside.push(point)
+        }
       }
-      :lost(point) => if not lines.hide(passing, point) { return none }
+      :lost(point) => if not lines.hide(passing, point) and not smudged.cover(point) { return none }
     }
   }
 
-  Edges { outer: try Edge.of(outside), inner: Edge.of(inside) }
+  Edges { outer: try Edge.of(smudged.trusted(outside)), inner: Edge.of(inside) }
 }
 
 fn Edges.are_round(self, criteria: Criteria) -> Bool {

@@ -40,6 +40,7 @@ const farthest_edge = 1.1
 // Judges the shoulders that none of `spots` accounts for, each by its own levels.
 fn find_overlooked(
   smooth: Plane,
+  smudges: Smudges,
   tiles: [TileRims],
   spots: [Spot],
   criteria: Criteria,
@@ -49,7 +50,7 @@ fn find_overlooked(
     tile.shoulders.filter(shoulder => not known.are_near(shoulder.start, blur_reach))
   })
 
-  verdicts = parallel.map(loose, shoulder => judge_shoulder(smooth, shoulder, criteria))
+  verdicts = parallel.map(loose, shoulder => judge_shoulder(smooth, smudges, shoulder, criteria))
   var found = List<Spot>(), seeds = List<Seed>()
   for verdict in verdicts {
     :round(round, shape) = verdict else continue
@@ -69,7 +70,12 @@ fn find_overlooked(
   found + pieces.map(piece => to_spot(piece, :irregular))
 }
 
-fn judge_shoulder(smooth: Plane, shoulder: Shoulder, criteria: Criteria) -> Verdict {
+fn judge_shoulder(
+  smooth: Plane,
+  smudges: Smudges,
+  shoulder: Shoulder,
+  criteria: Criteria,
+) -> Verdict {
   (circle, levels) = (shoulder.circle, shoulder.levels)
   nearby = smooth.holding(Area.around(circle.center, 1.5 * circle.radius + 16.0))
 
@@ -81,7 +87,7 @@ fn judge_shoulder(smooth: Plane, shoulder: Shoulder, criteria: Criteria) -> Verd
   behind = shoulder.start.moved(shoulder.start.way_to(circle.center), 1.0)
   if lines.hide(lines_around(nearby, circle, levels, criteria), behind) { return :nothing }
 
-  judge_outline(nearby, circle, rings, levels, criteria)
+  judge_outline(nearby, smudges, circle, rings, levels, criteria)
 }
 
 // Returns none if it's too narrow for a clump. From its end, a scratch doesn't look like a strip.

@@ -1,11 +1,12 @@
 // The modules in plain/ are the program without its tuning. The fast code has to give exactly
 // their answers, to the last bit. To change an answer, change the plain module first.
 import random
+import ./chambers { Chamber }
 import ./detect { Criteria }
 import ./geometry { Area, Circle, Point, direction }
 import ./picture { Picture, Tone }
 import ./plain/detect as plain_detect
-import ./slides { Ink, Slide, in_tone }
+import ./slides { Ink, Layer, Slide, in_tone }
 
 fn between(edit rng: random.Rng, low: F64, high: F64) -> F64 { low + (high - low) * rng.float() }
 
@@ -74,6 +75,14 @@ test "faint cells with darker things on them get the plain answers" (seed: u32) 
   tone = Tone.all[rng.below(2)]
   criteria = any_options(edit rng, tone, between(edit rng, 20.0, 90.0))
   expect_same(in_tone(slide.photo(F64(rng.below(3) * 3), seed), tone), criteria)
+}
+
+test "chambers with lines to erase get the plain answers, with any options" (seed: u32) {
+  var rng = random.new(seed), chamber = Chamber(seed)
+  if rng.chance(0.5) { chamber.crop() }
+  chamber.scatter(min_radius: 2.5)
+  (photo, tone) = chamber.photo(Layer.all[rng.below(3)])
+  expect_same(photo, any_options(edit rng, tone, between(edit rng, 20.0, 90.0)))
 }
 
 // The fast code works on a piece of the picture at a time, and these need several pieces.

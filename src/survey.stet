@@ -27,7 +27,7 @@ pub fn Criteria.region_side(self, width: Size, height: Size) -> Int {
 }
 
 // Both lists are in order, however the regions are cut.
-fn survey(smooth: Plane, candidates: [Circle], criteria: Criteria) -> Survey {
+fn survey(smooth: Plane, smudges: Smudges, candidates: [Circle], criteria: Criteria) -> Survey {
   margin = criteria.margin(smooth.width, smooth.height)
   side = criteria.region_side(smooth.width, smooth.height)
   across = smooth.width.ceil_div(side)
@@ -41,7 +41,14 @@ fn survey(smooth: Plane, candidates: [Circle], criteria: Criteria) -> Survey {
     (left, top) = (at % across * side, at / across * side)
     region =
       Area { left, top, right: left + side, bottom: top + side }.within(smooth.width, smooth.height)
-    survey_region(smooth.holding(region.grown(margin)), region, candidates, places[at], criteria)
+    survey_region(
+      smooth.holding(region.grown(margin)),
+      smudges,
+      region,
+      candidates,
+      places[at],
+      criteria,
+    )
   })
 
   var whole = Survey {}
@@ -58,6 +65,7 @@ fn survey(smooth: Plane, candidates: [Circle], criteria: Criteria) -> Survey {
 
 fn survey_region(
   smooth: Plane,
+  smudges: Smudges,
   region: Area,
   candidates: [Circle],
   places: [u32],
@@ -66,18 +74,24 @@ fn survey_region(
   across = region.width().ceil_div(rims.tile)
   tiles = parallel.filled_by(across * region.height().ceil_div(rims.tile), at => {
     (left, top) = (region.left + at % across * rims.tile, region.top + at / across * rims.tile)
-    rims_in_tile(smooth, left, top, criteria)
+    rims_in_tile(smooth, smudges, left, top, criteria)
   })
 
   outlined = Outlined.of(tiles).circles
   judged = parallel.map(places, place => {
-    Judged { place, verdict: judge(smooth, candidates[place], outlined, criteria) }
+    Judged { place, verdict: judge(smooth, smudges, candidates[place], outlined, criteria) }
   })
 
   Survey { peaks: judged.into_filtered(peak => peak.verdict is not :nothing), tiles }
 }
 
-fn rims_in_tile(smooth: Plane, left: Int, top: Int, criteria: Criteria) -> TileRims {
+fn rims_in_tile(
+  smooth: Plane,
+  smudges: Smudges,
+  left: Int,
+  top: Int,
+  criteria: Criteria,
+) -> TileRims {
   max_radius = min(criteria.max_diameter, F64(smooth.width + smooth.height))
   search = rims.Search { smooth, max_radius, min_contrast: criteria.min_contrast }
   var tile = TileRims { number: (top * smooth.width.ceil_div(rims.tile) + left) / rims.tile }
@@ -86,7 +100,7 @@ fn rims_in_tile(smooth: Plane, left: Int, top: Int, criteria: Criteria) -> TileR
   })
 
   for rim in take found {
-    if whole_rim(smooth, rim, criteria) is some(round) {
+    if whole_rim(smooth, smudges, rim, criteria) is some(round) {
       tile.outlines.push(Outline { surround: height_around(smooth, round.circle), round })
     } else {
       tile.fragments.push(Rim { ..rim, crossings: [] })

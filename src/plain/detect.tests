@@ -4,6 +4,7 @@ import parallel
 import ../detect { Criteria, Findings }
 import ./circles { Circles }
 import ./cover { Seed }
+import ../eraser
 import ../geometry { Circle, Point }
 import ./fit { fit_circle }
 import ./lines { Line }
@@ -12,6 +13,7 @@ import ./peaks
 import ../picture { Picture }
 import ./plane { Plane }
 import ./rims { Rim }
+import ../smudges { Nearby, Smudges }
 import ../spot { Shape, Spot }
 
 // `beyond` has a seed for whatever lies just across a line that hides part of the outline.
@@ -49,17 +51,24 @@ fn row_width(criteria: Criteria) -> F64 { max(criteria.min_diameter, 8.0) }
 // The widest line that a cell may lie on. The first blur makes even a hairline a few pixels wide.
 fn line_width(criteria: Criteria) -> F64 { max(thin(criteria), 6.0) }
 
+// Erasing lines has no plain version. src/eraser.tests checks it against slides that were painted
+// without them.
 pub fn find(source: Picture, criteria: Criteria) -> Findings {
+  erased = eraser.erase(source, criteria.tone, criteria.min_contrast / 2.0)
+  find_spots(erased.picture else copy source, Smudges.of(erased.smudges), criteria)
+}
+
+fn find_spots(source: Picture, smudges: Smudges, criteria: Criteria) -> Findings {
   (smooth, found) = smooth_and_rims(source, criteria)
   found_rims = found.rims
-  judged_rims = parallel.map(found_rims, rim => whole_rim(smooth, rim, criteria))
+  judged_rims = parallel.map(found_rims, rim => whole_rim(smooth, smudges, rim, criteria))
   whole_rims = judged_rims.filter_map(round => round)
   outlined = Circles.of(whole_rims.map(round => round.circle))
 
   // A clump is larger than a cell, so the search goes on to twice the largest cell's size.
   candidates = peaks.find(smooth, criteria.max_diameter, criteria.min_contrast)
   var verdicts = parallel.map(candidates, peak => {
-    verdict = judge(smooth, peak, criteria)
+    verdict = judge(smooth, smudges, peak, criteria)
     if is_from_rim(smooth, peak, verdict, outlined, criteria) { Verdict.nothing } else { verdict }
   })
 
@@ -82,7 +91,7 @@ pub fn find(source: Picture, criteria: Criteria) -> Findings {
 
   var pieces = cover.fill(smooth, seeds, line_width(criteria), piece => {
     // A strip's peak is about 1.4 times as wide as the strip.
-    verdict = judge(smooth, Circle { ..piece, radius: 1.4 * piece.radius }, criteria)
+    verdict = judge(smooth, smudges, Circle { ..piece, radius: 1.4 * piece.radius }, criteria)
     if verdict is :irregular(seed) { seed } else { none }
   })
 
@@ -94,7 +103,7 @@ pub fn find(source: Picture, criteria: Criteria) -> Findings {
   }
 
   for piece in pieces { findings.spots.push(to_spot(piece, :irregular)) }
-  findings.spots.append(find_overlooked(smooth, found.others, findings.spots, criteria))
+  findings.spots.append(find_overlooked(smooth, smudges, found.others, findings.spots, criteria))
   findings
 }
 
@@ -120,32 +129,42 @@ fn to_spot(circle: Circle, shape: Shape) -> Spot {
   Spot { x, y, radius, shape }
 }
 
-fn judge(smooth: Plane, peak: Circle, criteria: Criteria) -> Verdict {
+fn judge(smooth: Plane, smudges: Smudges, peak: Circle, criteria: Criteria) -> Verdict {
   levels = outline.levels_of(smooth, peak)
   if levels.contrast() < criteria.min_contrast { return :nothing }
 
-  judge_outline(smooth, peak, levels, criteria)
+  judge_outline(smooth, smudges, peak, levels, criteria)
 }
 
-fn judge_outline(smooth: Plane, peak: Circle, levels: Levels, criteria: Criteria) -> Verdict {
+fn judge_outline(
+  smooth: Plane,
+  smudges: Smudges,
+  peak: Circle,
+  levels: Levels,
+  criteria: Criteria,
+) -> Verdict {
   reach = max(8.0 * peak.radius, criteria.max_diameter)
   tracer = Tracer { smooth, level: levels.at(shape_level), reach }
   rays = tracer.trace(peak)
   if rays.any(ray => ray.end is :hollow) { return :nothing }
 
   (width, length) = width_and_length(rays)
-  if width < thin(criteria) {
-    return if length >= scratch_elongation * width { :scratch(peak.center) } else { :nothing }
+  if width < thin(criteria) and length >= scratch_elongation * width {
+    return :scratch(peak.center)
+  }
+
+  // A line that was on top of a small cell may have hidden up to 8 pixels of it.
+  is_cut = not smudges.near(peak).is_empty() and thin(criteria) <= length < thin(criteria) + 8.0
+  if not is_cut and (width < thin(criteria) or 2.0 * peak.radius < thin(criteria)) {
+    return :nothing
   }
 
   // A peak that's much finer than its outline is a detail of something that has its own peak.
   lengths = rays.filter(ray => ray.end is :edge).map(ray => ray.length)
   if lengths.is_empty() { return :nothing }
-  if 2.0 * peak.radius < thin(criteria) or 3.0 * peak.radius < outline.quantile(lengths, 0.5) {
-    return :nothing
-  }
+  if 3.0 * peak.radius < outline.quantile(lengths, 0.5) { return :nothing }
 
-  if round_around(smooth, peak, levels, criteria) is some(round) {
+  if round_around(smooth, smudges, peak, levels, criteria) is some(round) {
     return judge_round(smooth, round, criteria)
   }
 
@@ -203,7 +222,13 @@ fn width_and_length(rays: [Ray]) -> (F64, F64) {
 // Returns the circle that the outline around a peak follows, or none if it isn't round. A peak can
 // be off center or of the wrong size, so the outline is traced again from each circle that's
 // fitted.
-fn round_around(smooth: Plane, peak: Circle, at_peak: Levels, criteria: Criteria) -> Round? {
+fn round_around(
+  smooth: Plane,
+  smudges: Smudges,
+  peak: Circle,
+  at_peak: Levels,
+  criteria: Criteria,
+) -> Round? {
   var guess = peak, levels = at_peak
   for _ in 0..4 {
     passing = lines_around(smooth, guess, levels, criteria)
@@ -215,7 +240,8 @@ fn round_around(smooth: Plane, peak: Circle, at_peak: Levels, criteria: Criteria
     }
 
     rays = tracer.trace(guess)
-    points = outline.edge_points(guess.center, rays)
+    smudged = smudges.near(guess)
+    points = smudged.trusted(outline.edge_points(guess.center, rays))
     circle = try fit_circle(points)
     has_strayed =
       circle.gap_to(peak.center) > peak.radius / 2.0 or circle.radius > 6.0 * peak.radius
@@ -230,7 +256,8 @@ fn round_around(smooth: Plane, peak: Circle, at_peak: Levels, criteria: Criteria
 
       // A blurred edge is truly where it's half as high as the cell.
       halfway = Tracer { ..tracer, level: levels.at(0.5) }
-      measured = try fit_circle(outline.edge_points(guess.center, halfway.trace(guess)))
+      measured =
+        try fit_circle(smudged.trusted(outline.edge_points(guess.center, halfway.trace(guess))))
       beyond = tracer.beyond_lines(measured).map(origin => {
         Seed { origin, level: levels.at(clump_level), reach: tracer.reach }
       })
@@ -333,7 +360,7 @@ const doubtful_share = 0.15
 const large_doubtful_share = 0.5
 
 // Returns the rim's true circle, unless it's broken, out of round or run into by another cell.
-fn whole_rim(smooth: Plane, rim: Rim, criteria: Criteria) -> Round? {
+fn whole_rim(smooth: Plane, smudges: Smudges, rim: Rim, criteria: Criteria) -> Round? {
   if rim.curved.size < min_curved { return none }
 
   // A line stands out more beside a blurred rim than beside a filled cell, so it hides more.
@@ -342,9 +369,10 @@ fn whole_rim(smooth: Plane, rim: Rim, criteria: Criteria) -> Round? {
 
   // In a crowd, the neighbors' rims pass for lines, and may hide too much to judge by.
   is_crowded = 2 * rim.curved.count(point => lines.hide(passing, point)) > rim.curved.size
+  smudged = smudges.near(rim.circle)
   views = [
-    if is_crowded { seen_edges(rim, []) } else { none },
-    seen_edges(rim, passing),
+    if is_crowded { seen_edges(rim, [], smudged) } else { none },
+    seen_edges(rim, passing, smudged),
   ].filter_map(view => view)
   edges = try views.first_where(view => view.are_round(criteria))
   is_thick =
@@ -379,7 +407,7 @@ fn Edge.of(take points: List<Point>) -> Edge? {
 type Edges { outer: Edge, inner: Edge? }
 
 // Returns a rim's edges if it's closed, wherever no line hides it.
-fn seen_edges(rim: Rim, passing: [Line]) -> Edges? {
+fn seen_edges(rim: Rim, passing: [Line], smudged: Nearby) -> Edges? {
   if rim.curved.count(point => not lines.hide(passing, point)) < min_curved { return none }
 
   var outside = List<Point>(), inside = List<Point>()
@@ -387,13 +415,15 @@ fn seen_edges(rim: Rim, passing: [Line]) -> Edges? {
     match crossing {
       :rim(outer, inner) => if not lines.hide(passing, outer) {
         outside.push(outer)
-        if inner is some(point) and not lines.hide(passing, point) { inside.push(point) }
+        if inner is some(point) and not lines.hide(passing, point) and not smudged.cover(point) {
+          inside.push(point)
+        }
       }
-      :lost(point) => if not lines.hide(passing, point) { return none }
+      :lost(point) => if not lines.hide(passing, point) and not smudged.cover(point) { return none }
     }
   }
 
-  Edges { outer: try Edge.of(outside), inner: Edge.of(inside) }
+  Edges { outer: try Edge.of(smudged.trusted(outside)), inner: Edge.of(inside) }
 }
 
 fn Edges.are_round(self, criteria: Criteria) -> Bool {
@@ -474,6 +504,7 @@ fn shoulder_at(smooth: Plane, start: Point, arc: Circle, criteria: Criteria) -> 
 // Judges the shoulders that none of `spots` accounts for, each by its own levels.
 fn find_overlooked(
   smooth: Plane,
+  smudges: Smudges,
   arcs: [(Point, Circle)],
   spots: [Spot],
   criteria: Criteria,
@@ -484,7 +515,7 @@ fn find_overlooked(
     shoulder = shoulder_at(smooth, start, arc, criteria) else continue
     if not known.around(start, blur_reach).is_empty() { continue }
 
-    match judge_shoulder(smooth, shoulder, criteria) {
+    match judge_shoulder(smooth, smudges, shoulder, criteria) {
       :round(round, shape) => {
         found.push(to_spot(round.circle, shape))
         seeds.extend(round.beyond.filter(seed => known.around(seed.origin, blur_reach).is_empty()))
@@ -513,7 +544,12 @@ fn find_overlooked(
   found + pieces.map(piece => to_spot(piece, :irregular))
 }
 
-fn judge_shoulder(smooth: Plane, shoulder: Shoulder, criteria: Criteria) -> Verdict {
+fn judge_shoulder(
+  smooth: Plane,
+  smudges: Smudges,
+  shoulder: Shoulder,
+  criteria: Criteria,
+) -> Verdict {
   (circle, levels) = (shoulder.circle, shoulder.levels)
 
   // Beside a pale line, the slide itself has an edge.
@@ -524,7 +560,7 @@ fn judge_shoulder(smooth: Plane, shoulder: Shoulder, criteria: Criteria) -> Verd
   behind = shoulder.start.moved(shoulder.start.way_to(circle.center), 1.0)
   if lines.hide(lines_around(smooth, circle, levels, criteria), behind) { return :nothing }
 
-  judge_outline(smooth, circle, levels, criteria)
+  judge_outline(smooth, smudges, circle, levels, criteria)
 }
 
 fn to_circle(found: Spot, scale: F64) -> Circle {
