@@ -14,17 +14,18 @@ SQUARE = 100
 class Slide:
     """A stained slide under uneven light, with a printed grid, cells, clumps and scratches."""
 
-    def __init__(self, width, height, seed, softness=1.0, tries=None, rim=math.inf):
+    def __init__(self, width, height, seed, softness=1.0, tries=None, rim=math.inf, pale_grid=False):
         """Cells are drawn as outlines if their `rim` has a thickness."""
         self.rim = rim
+        self.lamp, line_shade = (175, -0.5) if pale_grid else (235, 0.25)
         self.width, self.height, self.softness = width, height, softness
         self.random = random.Random(seed)
         self.light = [[1.0] * width for _ in range(height)]
         self.cells, self.clumps = [], []  # each is (x, y, radius)
         for x in range(SQUARE, width, SQUARE):
-            self.stroke(x, 0, x, height, 0.8, 0.25)
+            self.stroke(x, 0, x, height, 0.8, line_shade)
         for y in range(SQUARE, height, SQUARE):
-            self.stroke(0, y, width, y, 0.8, 0.25)
+            self.stroke(0, y, width, y, 0.8, line_shade)
         for _ in range(4):
             x, y = self.random.uniform(0, width), self.random.uniform(0, height)
             angle = self.random.uniform(0, math.tau)
@@ -66,7 +67,7 @@ class Slide:
         for y, lights in enumerate(self.light):
             row = bytearray()
             for x, light in enumerate(lights):
-                lamp = 235 - 90 * ((x / self.width - 0.5) ** 2 + (y / self.height - 0.5) ** 2)
+                lamp = self.lamp - 90 * ((x / self.width - 0.5) ** 2 + (y / self.height - 0.5) ** 2)
                 grain = self.random.gauss(0, noise)
                 row += bytes(min(max(round(lamp * light ** stain + grain), 0), 255)
                              for stain in (0.7, 1.5, 0.8))
