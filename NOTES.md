@@ -1,38 +1,32 @@
 # Notes
 
 ## Open questions about the spec
-1. **Which square gets a cell that lies just off a crossing?** A cell that's up and to the left of a
-   crossing may touch both lines without reaching the square beyond them. It's counted in that square,
-   as if each line went on for ever. The alternative is one of the two squares that it does enter, and
-   the sheet's rule doesn't say which.
-2. **Will slides have lines that are paler than the slide, with dark cells?** Or darker, with bright
-   ones. The slide between such lines can pass for packed cells, which is a gap in rule 4. For now it's
-   mostly listed as clumps, and README.md says what to avoid. Ignoring it would also drop real sheets of
-   cells, unless the user said that there's such a grid.
-3. **Is a long outlined oval a scratch?** One that's more than about 2.5 times as long as it's wide is
-   often ignored, like a bent scratch, while a filled one is a clump. Listing it would list more
-   scratches too.
-4. **Should a thin pale fringe count toward a cell's size?** Under 5 pixels, it's hard to tell from a
-   blurred edge, so the dark part is often what's measured. Measuring where a cell first stands out by
-   `--contrast` would take it in, but would make every blurred cell larger.
-5. **Are the other limits under "What it can't see" in README.md acceptable?** Above all, a pile whose
-   outline is round is counted as one cell, which is a gap in rule 3. Setting aside every cell that's
-   darker in the middle would catch some piles, but also every cell with a nucleus.
+1. **May a small cell be lost under a wide pale line that's drawn over it?** It's meant never to be,
+   but README.md's limit of a third of a cell's width still applies. Beyond it, and for outlines under
+   about 17 pixels on a crossing, what's left can't always be told from specks, which are ignored.
 
 ## Rules that must always hold
 1. Every cell is counted in exactly one square, even on a grid line, so the squares add up to the
    total. So does the size histogram.
 2. A cell that's found at several scales is counted once.
 3. Cells that visibly overlap are listed as a clump, as is a spot whose outline is doubtful. They're
-   never counted as one cell and never dropped, apart from the limits that README.md gives.
-4. A scratch or a printed grid line is never counted as a cell.
-5. A clear, round cell that lies by itself, filled or outlined, is counted once, at its true place and size.
+   never counted as one cell and never dropped as background, apart from the limits that README.md gives.
+4. A scratch, a printed grid line or the empty slide between lines is never counted as a cell, apart
+   from README.md's limit on pale lines that are under 30 pixels apart.
+5. A clear, round cell that lies by itself, filled or outlined, is counted once, at its true place and
+   size, whatever the grid's shade.
 6. A damaged picture is refused with a reason, and never gets an answer sheet.
 7. The answers never overwrite a picture that's being counted, or another picture's answers from the
    same run.
 
 ## Other rules that a user would notice
 - The user gives the grid's spacing and one crossing. It isn't found in the picture.
+- Straight lines that are paler than the slide are just a grid, at any slope and however pale, if
+  they're under 6 pixels wide and at least 30 apart. With `--cells bright`, so are darker ones. The
+  slide beside them isn't listed, and a clump on them takes in no cell that it doesn't touch.
+- A cell with a pale line drawn over it is counted once or set aside.
+- A line of either shade that's under 6 pixels wide is a line, however near the edge it runs. Neither
+  it nor the slide beyond it is listed, and a scratch that runs along the edge gets no orange dots.
 - The grid covers the whole picture, so squares at the edges may be partial. The picture's edge isn't
   a line: a cell that touches the right or bottom edge stays in the last square.
 - A cell that the picture's edge cuts is counted if its center is in the picture.

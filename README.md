@@ -23,6 +23,10 @@ aside as a clump, but if less than about a third of it is there, it's ignored as
 
 Name as many pictures as you like: PNG, or binary PGM or PPM. A square counts the cells that touch
 its top or left line, and not those that touch its bottom or right line, as in a counting chamber.
+A cell that touches both lines at a crossing goes to the square below and to the right, even if it
+doesn't reach that square.
+
+The slide's own grid may be darker or paler than the slide, and may run along the picture's edge.
 
 | Option | Default | Meaning |
 |-|-|-|
@@ -40,26 +44,31 @@ It exits with 1 if a picture can't be read, after counting the others, with 2 fo
 line, and with 3 if answers can't be saved. If its own lines can't be printed, it exits with 101, and a
 closed pipe stops it with 141. On four cores, a 24-megapixel color PNG with 7,000 cells takes 0.7
 seconds and 55 MB, or 1 second and 65 MB if they're outlines. Six of them take about 2.5 seconds and
-220 MB, as each core counts a picture of its own.
+220 MB, as each core counts a picture of its own. A picture with pale lines, or a dark one by its
+edge, takes about as long, and 24 MB more.
 
 ## How it works
-1. It blurs the picture by increasing amounts, subtracts neighboring blurs, and finds the points that
+1. It finds straight lines that are paler than the slide, and dark ones by the picture's edge, and
+   erases them from a copy (src/grooves.stet, src/rulings.stet, src/eraser.stet). The later steps
+   allow for the dents that this may leave in a cell (src/smudges.stet).
+2. It blurs the picture by increasing amounts, subtracts neighboring blurs, and finds the points that
    stand out in both position and size. It does that a tile at a time (src/strip.stet, src/peaks.stet).
-2. It traces the outline around each point, leaving out what a thin line hides. A circle is a cell, a
+3. It traces the outline around each point, leaving out what a thin line hides. A circle is a cell, a
    narrow strip is a scratch, and anything else is doubtful (src/detect.stet).
-3. An outlined cell has no such point at its center. So it also follows edges to find arcs, grows them
+4. An outlined cell has no such point at its center. So it also follows edges to find arcs, grows them
    into rims, and judges those (src/arcs.stet, src/rims.stet, src/outlined.stet).
-4. A dark nucleus or neighbor can hide a faint cell's point. So wherever a curved edge belongs to no
+5. A dark nucleus or neighbor can hide a faint cell's point. So wherever a curved edge belongs to no
    spot, it judges what's behind that edge, by the edge's own contrast (src/overlooked.stet).
-5. It merges the spots that were found twice, and sets aside those that overlap or are doubtful
+6. It merges the spots that were found twice, and sets aside those that overlap or are doubtful
    (src/overlaps.stet, src/census.stet, src/gathering.stet).
 
-Only the picture's grays are held whole, at a byte for each pixel. A PNG is decoded as it's read,
-steps 2 and 3 blur one region at a time (src/survey.stet, src/plane.stet), and the marks are drawn on
-the picture itself. Steps 1 to 4 use SIMD (src/rows.stet). src/agenda.stet shares out a batch.
+Only the picture's grays and any copy are held whole, at a byte for each pixel. A PNG is decoded as
+it's read, steps 3 and 4 blur one region at a time (src/survey.stet, src/plane.stet), and the marks
+are drawn on the picture itself. Steps 1 to 5 use SIMD (src/rows.stet). src/agenda.stet shares out a
+batch.
 
-src/plain/ has the same method without any of that. It's only used by the tests, and is the easier
-one to read.
+src/plain/ has steps 2 to 5 without any of that, and shares step 1. It's only used by the tests, and
+is the easier one to read.
 
 ## What it can't see
 Look over the marked picture before you hand out a sheet.
@@ -77,10 +86,14 @@ Look over the marked picture before you hand out a sheet.
   where it meets a line or the picture's edge.
 - Keep printed lines under 6 pixels wide, and under a third of a cell's width. On wider ones, cells
   are set aside, and a cell that's hardly larger than the crossing that it's on is missed. So is a small,
-  faint outline under a much darker line.
-- Keep printed lines in the cells' own tone, or else 1 pixel wide, or fainter than `--contrast`. With
-  dark cells, the slide beside a paler line may be listed as clumps, and if such lines are under 30
-  pixels apart, the squares between them may be counted as cells.
+  faint outline under a much darker line, and at times a small outline with a pale crossing drawn over
+  it. Rarely, a small pair that lies on a crossing, or on a dark line by the edge, is counted as one.
+- Keep pale lines at least 30 pixels apart. (With `--cells bright`, that goes for darker ones.) If
+  they're closer, the slide beside them may be listed as clumps, and the squares between them may be
+  counted as cells.
+- A pale line is only recognized where about 20 pixels of it are clear of cells, or if another nearby
+  is. Otherwise the slide beside it may be listed as a clump. A sheet of cells with a smooth, straight
+  side, that fills the picture to within 8 pixels of its edges, passes for slide with a line around it.
 - The round end of a scratch that's nearly `--min-diameter` wide is counted as a cell if that's all of
   it that's in the picture. A long outlined oval may be ignored, or listed as a clump at each end.
 
@@ -133,6 +146,9 @@ These are the main tests:
   needlessly, or 1 in 40 in a dense crowd. Outlined cells do about as well. On about one slide in
   two, a stray clump is listed, mostly where lines meet.
 - Faint cells with dark nuclei, dark neighbors and dark specks.
+- Chambers with pale grids of any shade, width and slope, under the cells, through them or over them,
+  and with lines of either shade along the edges (src/chambers.tests). Lone cells are set aside no more
+  often than on a dark grid. Finding and erasing those lines is only tested.
 - The fast code, against src/plain/. On generated slides and damaged files, the two have to find the
   same spots to the last bit, draw the same marks, and decode the same pixels or both refuse. The
   slides include dark and bright cells on the seams between regions, with generated options.
