@@ -1,9 +1,7 @@
 # Notes
 
 ## Open questions about the spec
-1. **May a small cell be lost under a wide pale line that's drawn over it?** It's meant never to be,
-   but README.md's limit of a third of a cell's width still applies. Beyond it, and for outlines under
-   about 17 pixels on a crossing, what's left can't always be told from specks, which are ignored.
+None.
 
 ## Rules that must always hold
 1. Every cell is counted in exactly one square, even on a grid line, so the squares add up to the
@@ -16,15 +14,20 @@
 5. A clear, round cell that lies by itself, filled or outlined, is counted once, at its true place and
    size, whatever the grid's shade.
 6. A damaged picture is refused with a reason, and never gets an answer sheet.
-7. The answers never overwrite a picture that's being counted, or another picture's answers from the
-   same run.
+7. The answers never overwrite a picture that's being counted, the verdict file, or another picture's
+   answers from the same run.
+8. The concentration comes from exactly the used squares. Each counted or judged cell in them is added
+   once, and no other is.
+9. A concentration is never given without "at least" while an unjudged clump reaches a used square.
+10. A verdict only ever counts for the clump and the picture that it names.
 
 ## Other rules that a user would notice
 - The user gives the grid's spacing and one crossing. It isn't found in the picture.
 - Straight lines that are paler than the slide are just a grid, at any slope and however pale, if
   they're under 6 pixels wide and at least 30 apart. With `--cells bright`, so are darker ones. The
   slide beside them isn't listed, and a clump on them takes in no cell that it doesn't touch.
-- A cell with a pale line drawn over it is counted once or set aside.
+- A cell with a pale line drawn over it is counted once or set aside, apart from README.md's limit on
+  small cells under wide lines.
 - A line of either shade that's under 6 pixels wide is a line, however near the edge it runs. Neither
   it nor the slide beyond it is listed, and a scratch that runs along the edge gets no orange dots.
 - The grid covers the whole picture, so squares at the edges may be partial. The picture's edge isn't
@@ -58,3 +61,13 @@
 - The marked picture, the list and the sheet are replaced one at a time, in that order. A run that's
   killed or can't save may leave a picture with some from an earlier run, and prints no line for it.
 - A picture that's refused leaves any answers from an earlier run as they were.
+- The concentration is worked out exactly, from the numbers that the sheet shows, and a half is rounded
+  up. So a square's side is `--grid` to a hundredth of a pixel, as the squares themselves are.
+- Rows, columns and clumps count from 1. A 0 for one of them makes `--squares` wrong, or the verdict
+  file malformed. A block that runs upward or leftward is wrong too.
+- A verdict file is UTF-8, with commas between its seven columns, and numbers that are only digits. It
+  may have a byte-order mark and any kind of line break. A line of just commas or spaces is blank.
+- A verdict's picture has to match in case and extension, but not in how its accents are typed. A name
+  that's empty or has a folder is malformed, since it could never match.
+- A verdict has to fit even if its square isn't used. It's then on the sheet, but adds nothing.
+- A clump reaches nothing beyond the sheet's last row or column, even if its box leaves the picture.
