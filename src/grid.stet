@@ -5,8 +5,14 @@ import ./tally
 pub type Extent = Length where it > 0
 
 // The grid's columns, or its rows. The first line is at the picture's edge, or before it.
-pub type Axis { first_line: Int, pub readonly spacing: Extent, pub readonly count: Extent }
-  where -spacing < first_line <= 0
+// `extent` is the picture's width or height.
+pub type Axis {
+  first_line: Int,
+  pub readonly spacing: Extent,
+  pub readonly count: Extent,
+  pub readonly extent: Extent,
+} where -spacing < first_line <= 0
+  claim @end_of(@count - 1) < @extent <= @end_of(@count)
 
 // `crossing` is the position of any one of the lines.
 pub fn Axis.new(extent: Extent, spacing: Extent, crossing: Length) -> Axis {
@@ -14,10 +20,11 @@ pub fn Axis.new(extent: Extent, spacing: Extent, crossing: Length) -> Axis {
   claim result.line(0) <= 0 < result.line(1)
   claim result.line(result.count - 1) < extent <= result.line(result.count)
   claim result.spacing == spacing and (crossing - result.line(0)) % spacing == 0
+  claim result.extent == extent
 
   offset = crossing % spacing
   first_line = if offset == 0 { 0 } else { offset - spacing }
-  Axis { first_line, spacing, count: (extent - first_line).ceil_div(spacing) }
+  Axis { first_line, spacing, count: (extent - first_line).ceil_div(spacing), extent }
 }
 
 // Returns the position of the line at which a strip begins.
@@ -34,6 +41,26 @@ pub fn Axis.strip_of(self, center: Length, radius: Length) -> Int {
   claim if center < @line(@count) { center - radius < @line(result + 1) }
 
   min((center + radius - @first_line) / @spacing, @count - 1)
+}
+
+// Some rows or columns, as people count them, from 1. There are none if `last` is before `first`.
+pub data Span { first: Int, last: Int }
+
+pub fn Span.has(self, number: Int) -> Bool { @first <= number <= @last }
+
+// Where the row or column with this number ends, and the next begins.
+spec fn Axis.end_of(self, number: Int) -> Int { @first_line + number * @spacing }
+
+// Whether a row or column lies entirely in the picture. Its sides may be on the edges.
+pub spec fn Axis.is_whole(self, number: Int) -> Bool {
+  0 <= @end_of(number - 1) and @end_of(number) <= @extent
+}
+
+pub fn Axis.whole_strips(self) -> Span {
+  claim every number: Int { result.has(number) == @is_whole(number) }
+  claim 1 <= result.first and result.last <= @count
+
+  Span { first: if @first_line == 0 { 1 } else { 2 }, last: (@extent - @first_line) / @spacing }
 }
 
 pub data Grid { columns: Axis, rows: Axis }

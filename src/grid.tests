@@ -28,3 +28,11 @@ test "a shifted grid has partial squares at the edges" {
 }
 
 test "a square may be larger than the picture" { expect Axis(500, 10_000, 0).count == 1 }
+
+test "a strip is whole even if a side is exactly on the picture's edge" {
+  expect Axis(30_000, 10_000, 0).whole_strips() == Span { first: 1, last: 3 }
+  expect Axis(29_999, 10_000, 0).whole_strips() == Span { first: 1, last: 2 }
+  expect Axis(30_000, 10_000, each(1, 9999)).whole_strips() == Span { first: 2, last: 3 }
+  expect Axis(30_001, 10_000, 1).whole_strips() == Span { first: 2, last: 4 }
+  expect not Axis(500, 10_000, each(0, 200)).whole_strips().has(each(1, 2))
+}
