@@ -48,6 +48,10 @@ pub data Span { first: Int, last: Int }
 
 pub fn Span.has(self, number: Int) -> Bool { @first <= number <= @last }
 
+pub fn Span.shared_with(self, other: Span) -> Span {
+  Span { first: max(@first, other.first), last: min(@last, other.last) }
+}
+
 // Where the row or column with this number ends, and the next begins.
 spec fn Axis.end_of(self, number: Int) -> Int { @first_line + number * @spacing }
 
@@ -61,6 +65,20 @@ pub fn Axis.whole_strips(self) -> Span {
   claim 1 <= result.first and result.last <= @count
 
   Span { first: if @first_line == 0 { 1 } else { 2 }, last: (@extent - @first_line) / @spacing }
+}
+
+// Whether there's such a row or column, and it overlaps or touches what runs from `low` to `high`.
+pub spec fn Axis.is_reached(self, number: Int, low: Int, high: Int) -> Bool {
+  1 <= number <= @count and low <= @end_of(number) and @end_of(number - 1) <= high
+}
+
+pub fn Axis.strips_reached(self, low: Int, high: Int) -> Span {
+  claim every number: Int { result.has(number) == @is_reached(number, low, high) }
+
+  Span {
+    first: max((low - @first_line).ceil_div(@spacing), 1),
+    last: min((high - @first_line).floor_div(@spacing) + 1, @count),
+  }
 }
 
 pub data Grid { columns: Axis, rows: Axis }

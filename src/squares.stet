@@ -1,4 +1,5 @@
-// Chooses the squares that a concentration comes from.
+// Chooses the squares that a concentration comes from, and finds those that a clump reaches.
+import ./census { Bounds }
 import ./grid { Grid, Span }
 
 // Rows and columns count from 1, as on the sheet.
@@ -114,4 +115,38 @@ pub fn choose(squares: Grid, named: Selection?) -> Selection fails Lack {
   }
 
   selection
+}
+
+// Whether a box overlaps or touches one of the grid's squares.
+pub spec fn reaches(box: Bounds, squares: Grid, square: Square) -> Bool {
+  squares.rows.is_reached(square.row, box.top, box.bottom)
+    and squares.columns.is_reached(square.column, box.left, box.right)
+}
+
+pub fn reach_of(box: Bounds, squares: Grid) -> Block {
+  claim every square: Square { result.has(square) == reaches(box, squares, square) }
+
+  Block {
+    rows: squares.rows.strips_reached(box.top, box.bottom),
+    columns: squares.columns.strips_reached(box.left, box.right),
+  }
+}
+
+// Returns a square that's in both, if there is one.
+pub fn Selection.first_in(self, other: Block) -> Square? {
+  claim if result is some(square) { @has(square) and other.has(square) }
+  claim if result is none {
+    every square: Square { not (@has(square) and other.has(square)) }
+  }
+
+  for block in @blocks {
+    both = Block {
+      rows: block.rows.shared_with(other.rows),
+      columns: block.columns.shared_with(other.columns),
+    }
+
+    if not both.is_empty() { return both.top_left() }
+  }
+
+  none
 }

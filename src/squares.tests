@@ -47,3 +47,27 @@ test "a wrong list isn't read" {
     expect Selection.read(wrong) is none
   }
 }
+
+fn reached(left: Int, top: Int, right: Int, bottom: Int) -> Text {
+  block = reach_of(Bounds { left, top, right, bottom }, chamber())
+  "{block.top_left()}-{block.bottom_right()}"
+}
+
+test "a box reaches the squares that it overlaps or touches, even at a corner" {
+  expect reached(2001, 2001, 6999, 6999) == "2:2-2:2"
+  expect reached(2001, 2001, 7000, 6999) == "2:2-2:3"
+  expect reached(2001, 2000, 6999, 6999) == "1:2-2:2"
+  expect reached(2000, 2000, 7000, 7000) == "1:1-3:3"
+}
+
+test "a box reaches nothing beyond the grid" {
+  expect reached(-90_000, -90_000, 90_000, 90_000) == "1:1-4:5"
+}
+
+test "a box between the used squares reaches none of them" {
+  selection = Selection.read("2:2,2:4,3:2-3:4") else panic("the list is well formed")
+  box = Bounds { left: 8000, top: 3000, right: 11_999, bottom: 6999 }
+  expect selection.first_in(reach_of(box, chamber())) is none
+  expect selection.first_in(reach_of(Bounds { ..box, right: 12_000 }, chamber()))
+    == Square { row: 2, column: 4 }
+}
