@@ -63,6 +63,51 @@ pub Selection is FromText {
 
 pub fn Selection.has(self, square: Square) -> Bool { @blocks.any(block => block.has(square)) }
 
+// Whether squares are in reading order, with none twice.
+pub spec fn are_in_order(listed: [Square]) -> Bool {
+  every j in 0..listed.size {
+    every i in 0..j {
+      listed[i].row < listed[j].row
+        or (listed[i].row == listed[j].row and listed[i].column < listed[j].column)
+    }
+  }
+}
+
+// Returns those of a grid's squares that are selected.
+pub fn Selection.list(self, squares: Grid) -> List<Square> {
+  claim are_in_order(result)
+  claim every square: Square {
+    result.has(square)
+      == (@has(square)
+        and 1 <= square.row <= squares.rows.count
+        and 1 <= square.column <= squares.columns.count)
+  }
+
+  var listed = List<Square>()
+  for row in 1..squares.rows.count + 1 {
+    invariant are_in_order(listed)
+    invariant every square: Square {
+      listed.has(square)
+        == (@has(square) and 1 <= square.row < row and 1 <= square.column <= squares.columns.count)
+    }
+
+    for column in 1..squares.columns.count + 1 {
+      invariant are_in_order(listed)
+      invariant every square: Square {
+        listed.has(square)
+          == (@has(square)
+            and 1 <= square.row
+            and 1 <= square.column <= squares.columns.count
+            and (square.row < row or (square.row == row and square.column < column)))
+      }
+
+      if @has(Square { row, column }) { listed.push(Square { row, column }) }
+    }
+  }
+
+  listed
+}
+
 // Why a picture hasn't the squares that were asked for.
 pub type Lack = no_whole_square | not_whole(Square)
 
