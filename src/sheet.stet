@@ -1,12 +1,23 @@
 // Writes a slide's answers as text: the sheet that's printed, and a CSV list of the cells.
+part working
+
 import unicode
 import ./census { Census, Clump }
+import ./concentration { Concentration }
 import ./detect { Criteria }
 import ./grid { Grid }
 import ./sizes { Unit, two_places }
 import ./spot { Spot }
+import ./verdicts { Verdict }
 
-pub data Sheet { name: Text, census: read Census, grid: Grid, unit: Unit, criteria: Criteria }
+pub data Sheet {
+  name: Text,
+  census: read Census,
+  grid: Grid,
+  unit: Unit,
+  criteria: Criteria,
+  concentration: Concentration? = none,
+}
 
 // The histogram's longest bar, in characters.
 const max_bar = 40
@@ -19,8 +30,13 @@ pub fn Sheet.text(self) -> Text {
   claim @census.cells.is_empty()
     or result.contains(numbers_aligned(bar_table(@diameters(), @unit.bar_width()), 3))
   claim @census.clumps.is_empty() or result.contains(numbers_aligned(@clump_table(), 7))
+  claim if @concentration is some(sum) { result.contains(working(sum)) }
 
-  [@summary(), @squares(), @histogram(), @clumps(), @settings()].join("\n")
+  if @concentration is some(sum) {
+    [@summary(), @squares(), @histogram(), @clumps(), working(sum), @settings()].join("\n")
+  } else {
+    [@summary(), @squares(), @histogram(), @clumps(), @settings()].join("\n")
+  }
 }
 
 pub fn Sheet.cells_csv(self) -> Text {

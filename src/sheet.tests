@@ -1,5 +1,7 @@
 import random
 import ./grid { Axis }
+import ./squares { Selection }
+import ./volume { Sample }
 
 fn circle(x: Int, y: Int, radius: Int) -> Spot { Spot { x: 100 * x, y: 100 * y, radius } }
 
@@ -70,6 +72,58 @@ test "an empty slide has a sheet too" {
   text = sheet_of(counted, :pixels).text()
   expect text.contains("Total  0  0  0      0\n")
   expect text.contains("There are no cells.") and text.contains("There are none.")
+}
+
+// Returns what the sample's sheet gains, which is all between CLUMPS and SETTINGS.
+fn added_by(list: Str, lines: Str) -> Text {
+  counted = sample()
+  plain = sheet_of(counted, :microns(0.25))
+  sum = concentration.of(counted, plain.grid, concentration.Request {
+    sample: Sample(10_000, 0.25, 20.0, 2.5),
+    named: Selection.read(list),
+    verdicts: verdicts.read("picture,clump,row,column,x,y,cells\n{lines}"),
+  })
+
+  (without, text) = (plain.text(), Sheet { ..plain, concentration: sum }.text())
+  at = without.find_bytes("SETTINGS") else panic("the sheet has every section")
+  expect text.starts_with(without[..at]) and text.ends_with(without[at..])
+  text[at..text.size - (without.size - at)]
+}
+
+test "the concentration's section has all that it takes to redo the sum" {
+  expect added_by("1:1-2:2", "a.png,2,2,1,54,150,2\na.png,1,2,3,250,160,7") == """
+    CONCENTRATION
+    These are the squares that were used. Judged cells are those that the teacher saw in clumps.
+      Row  Column  Counted  Judged  Cells
+        1       1        1       0      1
+        1       2        1       0      1
+        2       1        0       2      2
+        2       2        0       0      0
+    Total                2       2      4
+    These are the teacher's verdicts. Only those in a used square are added.
+    Clump  Row  Column  x (px)  y (px)  Cells
+        2    2       1      54     150      2
+        1    2       3     250     160      7
+    Clumps still to judge: none
+    A square's side is 25 µm, the depth is 20 µm, and the dilution is 2.5. A mL is 10¹² µm³.
+    The sum is 4 cells × 2.5 × 10¹² ÷ (4 squares × 25 × 25 × 20).
+    Concentration: 200,000,000 cells/mL
+
+
+    """
+}
+
+test "the concentration's section names the clumps that are still to judge" {
+  expect added_by("2:1-2:3", "").ends_with("""
+    Total                1       0      1
+    There are no verdicts.
+    Clumps still to judge: 1, 2
+    A square's side is 25 µm, the depth is 20 µm, and the dilution is 2.5. A mL is 10¹² µm³.
+    The sum is 1 cell × 2.5 × 10¹² ÷ (3 squares × 25 × 25 × 20).
+    Concentration: at least 66,666,667 cells/mL, 2 clumps to judge
+
+
+    """)
 }
 
 // The words of a section's table, without its headings.

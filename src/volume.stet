@@ -23,7 +23,7 @@ pub Number is Shown {
   fn text(self) -> Text {
     digits = @units.decimal().pad_start(@places + 1, '0')
     point = digits.size - @places
-    "{digits[..point]}.{digits[point..]}".with_commas().without_trailing_zeros().trim_suffix(".")
+    "{digits[..point]}.{digits[point..]}".without_trailing_zeros().trim_suffix(".")
   }
 }
 

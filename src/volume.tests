@@ -23,9 +23,9 @@ test "the figure is exact at the options' limits" {
 
 test "the side, the depth and the dilution are shown in full" {
   sample = Sample(16_667, 0.3125, 20.5, 1_000_000.0)
-  expect "{sample.side} {sample.depth} {sample.dilution}" == "52.084375 20.5 1,000,000"
+  expect "{sample.side} {sample.depth} {sample.dilution}" == "52.084375 20.5 1000000"
   expect "{Sample(100, 0.01, 1.0, 1.0).side}" == "0.01"
-  expect "{Sample(10_000, 10.0, 1.0, 1.0).side}" == "1,000"
+  expect "{Sample(10_000, 10.0, 1.0, 1.0).side}" == "1000"
 }
 
 test "the figure is what floats give, as far as they go" (seed: u32) {
