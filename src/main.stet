@@ -10,7 +10,8 @@ import tasks
 import unicode
 import ./agenda { Agenda, Job }
 import ./canvas { Canvas }
-import ./census
+import ./census { Census }
+import ./concentration { Concentration, Request }
 import ./detect { Criteria }
 import ./grid { Axis, Grid }
 import ./marks
@@ -20,24 +21,33 @@ import ./png
 import ./sheet { Sheet }
 import ./sizes { MicronsPerPixel, Unit }
 import ./spot
+import ./squares { Selection }
+import ./volume { Depth, Dilution, Sample }
 
 // Counts and sizes the round cells in microscope pictures, and writes an answer sheet for each.
 data Options {
   pictures: Pictures,
-  out: cli.File,                  // the folder for the answers
-  grid: Spacing = 100.0,          // the side of a counting square, in pixels
-  grid_x: Position = 0.0,         // where any upright grid line is, in pixels from the left
-  grid_y: Position = 0.0,         // where any level grid line is, in pixels from the top
-  cells: Tone = :dark,            // whether cells are darker or brighter than the slide
-  min_diameter: Diameter = 8.0,   // ignore smaller spots, in pixels
+  out: cli.File,  // the folder for the answers
+  grid: Spacing = 100.0,  // the side of a counting square, in pixels
+  grid_x: Position = 0.0,  // where any upright grid line is, in pixels from the left
+  grid_y: Position = 0.0,  // where any level grid line is, in pixels from the top
+  cells: Tone = :dark,  // whether cells are darker or brighter than the slide
+  min_diameter: Diameter = 8.0,  // ignore smaller spots, in pixels
   max_diameter: Diameter = 60.0,  // set larger spots aside, in pixels
-  contrast: Contrast = 20.0,      // ignore fainter spots, in levels of gray out of 255
-  tolerance: Percent = 4.0,       // how far a cell's outline may stray from a circle, in percent
-  scale: MicronsPerPixel?,        // microns per pixel, to give sizes in microns
-} where min_diameter <= max_diameter, "--min-diameter is above --max-diameter"
+  contrast: Contrast = 20.0,  // ignore fainter spots, in levels of gray out of 255
+  tolerance: Percent = 4.0,  // how far a cell's outline may stray from a circle, in percent
+  scale: MicronsPerPixel?,  // microns per pixel, to give sizes in microns
+  depth: Depth?,  // the chamber's depth in microns, to give cells per millilitre
+  dilution: Dilution?,  // how many times the sample was diluted (1 by default)
+  squares: Selection?,  // the squares to use, as in 2:2,3:2-4:5 (all whole ones by default)
+}
+  where min_diameter <= max_diameter, "--min-diameter is above --max-diameter",
+    depth is none or scale is not none, "--depth needs --scale",
+    dilution is none or depth is not none, "--dilution needs --depth",
+    squares is none or depth is not none, "--squares needs --depth"
 
 Options is cli.Cli {
-  pictures as "PICTURE", out as "-o --out FOLDER", cells as "--cells"
+  pictures as "PICTURE", out as "-o --out FOLDER", cells as "--cells", squares as "--squares LIST"
 }
 
 // No picture has a side of 2^31 pixels.
@@ -70,6 +80,13 @@ fn Options.grid_over(self, source: Picture) -> Grid {
     columns: Axis(source.width * spot.per_pixel, spacing, x),
     rows: Axis(source.height * spot.per_pixel, spacing, y),
   }
+}
+
+// Returns none unless a concentration is asked for.
+fn Options.sample_under(self, layout: Grid) -> Sample? {
+  depth = try @depth
+  scale = @scale else panic("--depth needs --scale")
+  Sample(layout.columns.spacing, scale, depth, @dilution else 1.0)
 }
 
 // What's saved for each picture. The sheet comes last, so that it's never newer than the others.
@@ -179,7 +196,7 @@ fn read_picture(file: cli.File) -> Picture {
 type Answers { marked: Canvas, cell_list: Text, sheet: Text, summary: Text }
 
 // Why a picture has no answers.
-type Setback = unreadable(io.Error) | refused(picture.Problem)
+type Setback = unreadable(io.Error) | refused(picture.Problem) | unfit(concentration.Refusal)
 
 type Outcome = counted(Answers) | missed(Setback)
 
@@ -192,7 +209,27 @@ fn read(file: cli.File) -> Picture fails Setback {
   }
 }
 
-fn count(options: Options, file: cli.File, take source: Picture) -> Answers {
+fn concentration_of(options: Options, counted: Census, layout: Grid) -> Concentration?
+    fails Setback {
+  // It's given exactly with --depth, and for the squares that were asked for.
+  claim if succeeds { (result is none) == (options.depth is none) }
+  claim if options.depth is none { succeeds }
+  claim if succeeds and result is some(sum) {
+    last concentration.of(counted, layout) returned latest and sum == latest
+  }
+
+  claim before concentration.of(_, _, request) { request.named == options.squares }
+
+  request = Request {
+    sample: try options.sample_under(layout),
+    named: options.squares,
+    verdicts: [],
+  }
+
+  concentration.of(counted, layout, request) catch refusal { fail Setback.unfit(refusal) }
+}
+
+fn count(options: Options, file: cli.File, take source: Picture) -> Answers fails Setback {
   // All three answers show one census, of the spots that were found in this picture, on one grid.
   claim detect.find.calls.size == 1 and census.of.calls.size == 1
   claim before detect.find(searched, criteria) {
@@ -228,9 +265,30 @@ fn count(options: Options, file: cli.File, take source: Picture) -> Answers {
 
   claim before Sheet.cells_csv(listed) { (listed.unit is :pixels) == (options.scale is none) }
 
-  claim last marks.draw returned marked and result.marked == marked
-  claim last Sheet.text returned text and result.sheet == text
-  claim last Sheet.cells_csv returned csv and result.cell_list == csv
+  // The sheet and the printed line give one concentration, from that census and that grid. Only
+  // that can refuse a picture here.
+  claim before concentration_of(asked, counted, layout) {
+    identical(asked, options)
+      and last census.of returned latest
+      and counted == latest
+      and layout == options.grid_over(source)
+  }
+
+  claim before Sheet.text(shown) {
+    last concentration_of returned latest and shown.concentration == latest
+  }
+
+  claim if succeeds and last concentration_of returned some(sum) {
+    result.summary.ends_with("; {sum.wording()}")
+  }
+
+  claim if fails { concentration_of failed _ }
+
+  claim if succeeds { last marks.draw returned marked and result.marked == marked }
+  claim if succeeds { last Sheet.text returned text and result.sheet == text }
+  claim if succeeds {
+    last Sheet.cells_csv returned csv and result.cell_list == csv
+  }
 
   findings = detect.find(source, options.criteria())
   counted = census.of(findings.spots)
@@ -240,15 +298,17 @@ fn count(options: Options, file: cli.File, take source: Picture) -> Answers {
     grid: options.grid_over(source),
     unit: if options.scale is some(scale) { Unit.microns(scale) } else { Unit.pixels },
     criteria: options.criteria(),
+    concentration: concentration_of(options, counted, options.grid_over(source)),
   }
 
   cells = counted.cells.size.with_noun("cell", "cells")
   clumps = counted.clumps.size.with_noun("clump", "clumps")
+  ending = if answers.concentration is some(sum) { "; {sum.wording()}" } else { "" }
   Answers {
     marked: marks.draw(take source, counted, findings.scratches, answers.grid),
     cell_list: answers.cells_csv(),
     sheet: answers.text(),
-    summary: "{answers.name}: {cells} counted, {clumps} set aside",
+    summary: "{answers.name}: {cells} counted, {clumps} set aside{ending}",
   }
 }
 
@@ -300,8 +360,8 @@ fn deliver(options: Options, file: cli.File, outcome: Outcome) -> u8 {
     :counted(answers) => save(options, file, answers)
     // It may be one of the answers that have been saved since it was looked for.
     :missed(:unreadable(io.Error { reason: :missing, .. })) => {
-      source = read(file) catch setback { return report(file, setback) }
-      save(options, file, count(options, file, source))
+      answers = count(options, file, read(file)) catch setback { return report(file, setback) }
+      save(options, file, answers)
     }
     :missed(setback) => return report(file, setback)
   }
@@ -313,6 +373,7 @@ fn report(file: cli.File, setback: Setback) -> u8 {
   match setback {
     :unreadable(reason) => io.report(picture_refused, "cellcount: {reason}")
     :refused(problem) => io.report(picture_refused, "cellcount: {file}: {problem.message}")
+    :unfit(refusal) => io.report(picture_refused, "cellcount: {file}: {refusal}")
   }
 }
 
@@ -374,8 +435,12 @@ fn do_job(options: Options, core: Size, take job: Job<Picture, Outcome>) {
 
   claim before Batch.add_answers(doer, outcome) {
     doer == core and match outcome {
-      :missed(_) =>
-        job is :read(place) and options.pictures.get(place) is some(file) and read(file) failed _
+      :missed(_) => (job is :read(place)
+          and options.pictures.get(place) is some(file)
+          and read(file) failed _)
+        or (job is :count(place, _)
+          and options.pictures.get(place) is some(file)
+          and count(_, file) failed _)
       :counted(answers) => job is :count(place, source)
         and last count(_, file, counted) returned latest
         and options.pictures.get(place) == file
@@ -398,8 +463,12 @@ fn do_job(options: Options, core: Size, take job: Job<Picture, Outcome>) {
     :read(place) => Batch.add_picture(core, read(options.pictures[place])) catch setback {
       Batch.add_answers(core, :missed(setback))
     }
-    :count(place, source) =>
-      Batch.add_answers(core, :counted(count(options, options.pictures[place], source)))
+    :count(place, source) => Batch.add_answers(
+      core,
+      :counted(count(options, options.pictures[place], source)),
+    ) catch setback {
+      Batch.add_answers(core, :missed(setback))
+    }
     :deliver(place, outcome) =>
       Batch.add_delivery(core, deliver(options, options.pictures[place], outcome))
     :stop => {}
