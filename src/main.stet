@@ -22,29 +22,32 @@ import ./sheet { Sheet }
 import ./sizes { MicronsPerPixel, Unit }
 import ./spot
 import ./squares { Selection }
+import ./verdicts { Verdict }
 import ./volume { Depth, Dilution, Sample }
 
 // Counts and sizes the round cells in microscope pictures, and writes an answer sheet for each.
 data Options {
   pictures: Pictures,
-  out: cli.File,  // the folder for the answers
-  grid: Spacing = 100.0,  // the side of a counting square, in pixels
-  grid_x: Position = 0.0,  // where any upright grid line is, in pixels from the left
-  grid_y: Position = 0.0,  // where any level grid line is, in pixels from the top
-  cells: Tone = :dark,  // whether cells are darker or brighter than the slide
-  min_diameter: Diameter = 8.0,  // ignore smaller spots, in pixels
+  out: cli.File,                  // the folder for the answers
+  grid: Spacing = 100.0,          // the side of a counting square, in pixels
+  grid_x: Position = 0.0,         // where any upright grid line is, in pixels from the left
+  grid_y: Position = 0.0,         // where any level grid line is, in pixels from the top
+  cells: Tone = :dark,            // whether cells are darker or brighter than the slide
+  min_diameter: Diameter = 8.0,   // ignore smaller spots, in pixels
   max_diameter: Diameter = 60.0,  // set larger spots aside, in pixels
-  contrast: Contrast = 20.0,  // ignore fainter spots, in levels of gray out of 255
-  tolerance: Percent = 4.0,  // how far a cell's outline may stray from a circle, in percent
-  scale: MicronsPerPixel?,  // microns per pixel, to give sizes in microns
-  depth: Depth?,  // the chamber's depth in microns, to give cells per millilitre
-  dilution: Dilution?,  // how many times the sample was diluted (1 by default)
-  squares: Selection?,  // the squares to use, as in 2:2,3:2-4:5 (all whole ones by default)
+  contrast: Contrast = 20.0,      // ignore fainter spots, in levels of gray out of 255
+  tolerance: Percent = 4.0,       // how far a cell's outline may stray from a circle, in percent
+  scale: MicronsPerPixel?,        // microns per pixel, to give sizes in microns
+  depth: Depth?,                  // the chamber's depth in microns, to give cells per millilitre
+  dilution: Dilution?,            // how many times the sample was diluted (1 by default)
+  squares: Selection?,            // those to use, as in 2:2,3:2-4:5 (all whole ones by default)
+  verdicts: cli.File?,            // a CSV file of how many cells the teacher sees in each clump
 }
   where min_diameter <= max_diameter, "--min-diameter is above --max-diameter",
     depth is none or scale is not none, "--depth needs --scale",
     dilution is none or depth is not none, "--dilution needs --depth",
-    squares is none or depth is not none, "--squares needs --depth"
+    squares is none or depth is not none, "--squares needs --depth",
+    verdicts is none or depth is not none, "--verdicts needs --depth"
 
 Options is cli.Cli {
   pictures as "PICTURE", out as "-o --out FOLDER", cells as "--cells", squares as "--squares LIST"
@@ -61,6 +64,7 @@ type Contrast = F64 where 1.0 <= it <= 255.0, "must be from 1 to 255"
 type Percent = F64 where 0.0 <= it <= 100.0, "must be from 0 to 100"
 
 const picture_refused: u8 = 1
+const verdicts_refused: u8 = 2
 const output_lost: u8 = 3
 
 fn Options.criteria(self) -> Criteria {
@@ -124,6 +128,10 @@ fn find_clash(options: Options) -> Text? {
     if stat is some(found) { inputs[(found.device, found.inode)] = file.text() }
   }
 
+  if options.verdicts is some(file) and io.stat(file.path()) is some(found) {
+    inputs[(found.device, found.inode)] = file.text()
+  }
+
   for file in options.pictures {
     stem = stem_of(file)
 
@@ -141,6 +149,19 @@ fn find_clash(options: Options) -> Text? {
   }
 
   none
+}
+
+fn read_verdicts(options: Options) -> List<Verdict> {
+  file = options.verdicts else return []
+  verdicts.read(io.read(file.path())) catch verdicts.Malformed(malformed) {
+    fail BadVerdicts { file, malformed }
+  }
+}
+
+type BadVerdicts { file: cli.File, malformed: verdicts.Malformed }
+
+BadVerdicts is Shown {
+  fn text(self) -> LogLine { "{@file}: line {@malformed.line}: {@malformed.reason}" }
 }
 
 // Decodes a PNG as it's read. Returns none if it's something else, or can't be read that way.
@@ -209,8 +230,13 @@ fn read(file: cli.File) -> Picture fails Setback {
   }
 }
 
-fn concentration_of(options: Options, counted: Census, layout: Grid) -> Concentration?
-    fails Setback {
+fn concentration_of(
+  options: Options,
+  file: cli.File,
+  counted: Census,
+  layout: Grid,
+  given: [Verdict],
+) -> Concentration? fails Setback {
   // It's given exactly with --depth, and for the squares that were asked for.
   claim if succeeds { (result is none) == (options.depth is none) }
   claim if options.depth is none { succeeds }
@@ -220,16 +246,24 @@ fn concentration_of(options: Options, counted: Census, layout: Grid) -> Concentr
 
   claim before concentration.of(_, _, request) { request.named == options.squares }
 
+  // It has all of the verdicts that name this picture, and no others.
+  claim before concentration.of(_, _, request) {
+    last name_of(file) returned name
+      and last verdicts.about(given, name) returned own
+      and request.verdicts == own
+  }
+
   request = Request {
     sample: try options.sample_under(layout),
     named: options.squares,
-    verdicts: [],
+    verdicts: verdicts.about(given, name_of(file)),
   }
 
   concentration.of(counted, layout, request) catch refusal { fail Setback.unfit(refusal) }
 }
 
-fn count(options: Options, file: cli.File, take source: Picture) -> Answers fails Setback {
+fn count(options: Options, file: cli.File, take source: Picture, given: [Verdict]) -> Answers
+    fails Setback {
   // All three answers show one census, of the spots that were found in this picture, on one grid.
   claim detect.find.calls.size == 1 and census.of.calls.size == 1
   claim before detect.find(searched, criteria) {
@@ -267,8 +301,10 @@ fn count(options: Options, file: cli.File, take source: Picture) -> Answers fail
 
   // The sheet and the printed line give one concentration, from that census and that grid. Only
   // that can refuse a picture here.
-  claim before concentration_of(asked, counted, layout) {
+  claim before concentration_of(asked, named, counted, layout, passed) {
     identical(asked, options)
+      and named == file
+      and passed == given
       and last census.of returned latest
       and counted == latest
       and layout == options.grid_over(source)
@@ -298,7 +334,7 @@ fn count(options: Options, file: cli.File, take source: Picture) -> Answers fail
     grid: options.grid_over(source),
     unit: if options.scale is some(scale) { Unit.microns(scale) } else { Unit.pixels },
     criteria: options.criteria(),
-    concentration: concentration_of(options, counted, options.grid_over(source)),
+    concentration: concentration_of(options, file, counted, options.grid_over(source), given),
   }
 
   cells = counted.cells.size.with_noun("cell", "cells")
@@ -341,12 +377,12 @@ fn save(options: Options, file: cli.File, answers: Answers) {
 }
 
 // Saves a picture's answers, or says why it has none. Returns the exit code that this calls for.
-fn deliver(options: Options, file: cli.File, outcome: Outcome) -> u8 {
+fn deliver(options: Options, file: cli.File, outcome: Outcome, given: [Verdict]) -> u8 {
   // Answers are saved once, under their own picture's name, and only if it was read.
   claim save.calls.size <= 1
   claim before save(_, named, answers) {
     named == file and match outcome {
-      :counted(given) => answers == given
+      :counted(ready) => answers == ready
       :missed(_) => last read(file) returned source
         and last count(_, file, source) returned latest
         and answers == latest
@@ -360,7 +396,10 @@ fn deliver(options: Options, file: cli.File, outcome: Outcome) -> u8 {
     :counted(answers) => save(options, file, answers)
     // It may be one of the answers that have been saved since it was looked for.
     :missed(:unreadable(io.Error { reason: :missing, .. })) => {
-      answers = count(options, file, read(file)) catch setback { return report(file, setback) }
+      answers = count(options, file, read(file), given) catch setback {
+        return report(file, setback)
+      }
+
       save(options, file, answers)
     }
     :missed(setback) => return report(file, setback)
@@ -397,10 +436,10 @@ fn wait_for_job(core: Size) -> Job<Picture, Outcome> {
 fn wake_waiting_cores() { job_finished.wake_all() }
 
 // Does one core's share of the batch. One bad picture doesn't hold up the others.
-fn work(options: Options, core: Size) {
+fn work(options: Options, core: Size, given: [Verdict]) {
   // It does each job that it's given, and wakes the other cores before it asks for another.
   claim before do_job(_, doer, job) {
-    doer == core and last wait_for_job(core) returned given and identical(job, given)
+    doer == core and last wait_for_job(core) returned latest and identical(job, latest)
   }
 
   claim before wake_waiting_cores { do_job.calls.size == wake_waiting_cores.calls.size + 1 }
@@ -414,12 +453,12 @@ fn work(options: Options, core: Size) {
   loop {
     job = wait_for_job(core)
     if job is :stop { return }
-    do_job(options, core, job)
+    do_job(options, core, job, given)
     wake_waiting_cores()
   }
 }
 
-fn do_job(options: Options, core: Size, take job: Job<Picture, Outcome>) {
+fn do_job(options: Options, core: Size, take job: Job<Picture, Outcome>, given: [Verdict]) {
   // It hands in one thing, which it made from the job's own picture.
   claim if succeeds and job is not :stop {
     Batch.add_picture.calls.size + Batch.add_answers.calls.size + Batch.add_delivery.calls.size == 1
@@ -454,9 +493,9 @@ fn do_job(options: Options, core: Size, take job: Job<Picture, Outcome>) {
   }
 
   claim before deliver(_, file, outcome) {
-    job is :deliver(place, given)
+    job is :deliver(place, ready)
       and options.pictures.get(place) == file
-      and identical(outcome, given)
+      and identical(outcome, ready)
   }
 
   match take job {
@@ -465,22 +504,26 @@ fn do_job(options: Options, core: Size, take job: Job<Picture, Outcome>) {
     }
     :count(place, source) => Batch.add_answers(
       core,
-      :counted(count(options, options.pictures[place], source)),
+      :counted(count(options, options.pictures[place], source, given)),
     ) catch setback {
       Batch.add_answers(core, :missed(setback))
     }
     :deliver(place, outcome) =>
-      Batch.add_delivery(core, deliver(options, options.pictures[place], outcome))
+      Batch.add_delivery(core, deliver(options, options.pictures[place], outcome, given))
     :stop => {}
   }
 }
 
-// Only `save` writes, and not until the check for clashing names has passed.
+// Only `save` writes, and not until the check for clashing names has passed. Nothing is counted or
+// written until any verdicts have been read.
 claim never uses files except [files.read, save]
 claim before save { find_clash returned none }
+claim before save { read_verdicts returned _ }
+claim before count { read_verdicts returned _ }
 
 fn main() -> u8 {
   options = cli.read<Options>("cellcount") catch e { return cli.report(e) }
+  given = read_verdicts(options) catch e { return io.report(verdicts_refused, "cellcount: {e}") }
   clash = find_clash(options) catch e { return io.report(output_lost, "cellcount: {e}") }
   if clash is some(message) {
     return cli.report(cli.invalid("cellcount", system.unquoted_line(message)))
@@ -488,7 +531,7 @@ fn main() -> u8 {
 
   (size, core_count) = (options.pictures.size, min(cores.count(), cores.most_threads))
   with Batch = Agenda<Picture, Outcome>(size, core_count) {
-    cores.each(min(size, core_count), core => work(options, core)) catch e {
+    cores.each(min(size, core_count), core => work(options, core, given)) catch e {
       return io.report(output_lost, "cellcount: {e}")
     }
 
