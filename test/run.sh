@@ -40,6 +40,16 @@ code=0
 test "$code" = 3
 grep -qx 'Answer sheet for batch-a.pgm' crossed/batch-a-sheet.txt
 
+# Nor is the verdict file, under another name.
+mkdir judged
+echo 'picture,clump,row,column,x,y,cells' > judged/blank-cells.csv
+ln -s judged/blank-cells.csv verdicts.csv
+code=0
+"$PROGRAM" blank.pgm --out judged --grid 1 --scale 1 --depth 1 --verdicts verdicts.csv 2> errors || code=$?
+test "$code" = 2
+grep -q 'would overwrite verdicts.csv' errors
+test "$(ls -A judged)" = blank-cells.csv
+
 # Names that differ by a space are different on any disk.
 cp blank.pgm ' blank.pgm'
 cp blank.pgm 'blank .pgm'
