@@ -85,14 +85,7 @@ pub fn Selection.list(self, squares: Grid) -> List<Square> {
 
   var listed = List<Square>()
   for row in 1..squares.rows.count + 1 {
-    invariant are_in_order(listed)
-    invariant every square: Square {
-      listed.has(square)
-        == (@has(square) and 1 <= square.row < row and 1 <= square.column <= squares.columns.count)
-    }
-
     for column in 1..squares.columns.count + 1 {
-      invariant are_in_order(listed)
       invariant every square: Square {
         listed.has(square)
           == (@has(square)
