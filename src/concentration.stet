@@ -81,6 +81,11 @@ pub fn of(found: Census, layout: Grid, take request: Request) -> Concentration f
   }
 
   claim if succeeds {
+    result.counted == result.used.sum(line => line.counted)
+      and result.judged == result.used.sum(line => line.judged)
+  }
+
+  claim if succeeds {
     result.request.sample.gives(
       result.counted + result.judged,
       result.used.size,
@@ -95,13 +100,21 @@ pub fn of(found: Census, layout: Grid, take request: Request) -> Concentration f
     }
   }
 
-  // Every verdict is about the clump that it names, and one that is isn't refused.
+  // Every verdict fits the clump that it names. A picture is only refused for cause.
   claim if succeeds {
     every verdict in given { fits(verdict, found.clumps, layout) }
   }
 
   claim if fails Refusal.misfit(verdict, _) {
     given.has(verdict) and not fits(verdict, found.clumps, layout)
+  }
+
+  claim if fails Refusal.lacks(Lack.no_whole_square) {
+    every square: Square { not is_whole(layout, square) }
+  }
+
+  claim if fails Refusal.lacks(Lack.not_whole(square)) {
+    is_used(layout, named, square) and not is_whole(layout, square)
   }
 
   selection = choose(layout, request.named) catch lack { fail Refusal.lacks(lack) }
