@@ -40,7 +40,7 @@ data Options {
   scale: MicronsPerPixel?,        // microns per pixel, to give sizes in microns
   depth: Depth?,                  // the chamber's depth in microns, to give cells per millilitre
   dilution: Dilution?,            // how many times the sample was diluted (1 by default)
-  squares: Selection?,            // those to use, as in 2:2,3:2-4:5 (all whole ones by default)
+  squares: Selection?,            // the squares to use, as in 2:2,3:2-4:5 (default: all whole)
   verdicts: cli.File?,            // a CSV file of how many cells the teacher sees in each clump
 }
   where min_diameter <= max_diameter, "--min-diameter is above --max-diameter",
@@ -50,7 +50,11 @@ data Options {
     verdicts is none or depth is not none, "--verdicts needs --depth"
 
 Options is cli.Cli {
-  pictures as "PICTURE", out as "-o --out FOLDER", cells as "--cells", squares as "--squares LIST"
+  pictures as "PICTURE",
+  out as "-o --out FOLDER",
+  cells as "--cells",
+  squares as "--squares LIST",
+  verdicts as "--verdicts FILE"
 }
 
 // No picture has a side of 2^31 pixels.
