@@ -1,7 +1,8 @@
 # cellcount
 
 Counts and sizes the round cells in microscope pictures, and writes an answer sheet for each.
-Scratches are rejected, and doubtful clumps are listed separately, for a person to judge.
+Scratches are rejected, and doubtful clumps are listed separately, for a person to judge. It can also
+give the concentration, in cells per millilitre.
 
     stet build -o tmp/cellcount
     python3 test/practice.py tmp/slide.png        # paints a practice slide
@@ -11,7 +12,7 @@ That prints `slide.png: 70 cells counted, 7 clumps set aside`, and saves three f
 
 | File | What's in it |
 |-|-|
-| slide-sheet.txt | The total, each square's count, the size histogram, the clumps and the settings |
+| slide-sheet.txt | The total, each square's count, the size histogram, the clumps, any concentration and the settings |
 | slide-marked.png | The picture in gray. Cells have green rings, clumps have numbered red boxes, scratches have orange dots, and the grid and its counts are blue |
 | slide-cells.csv | Each cell's center, diameter, row and column |
 
@@ -39,13 +40,48 @@ The slide's own grid may be darker or paler than the slide, and may run along th
 | `--contrast N` | 20 | Fainter spots are ignored. It's in levels of gray, out of 255 |
 | `--tolerance N` | 4 | How far an outline may stray from a circle, in percent. 4 allows an oval about 15% longer than it's wide |
 | `--scale N` | none | Microns per pixel, to give sizes in microns |
+| `--depth N` | none | The chamber's depth, from 1 to 10,000 microns, to give the concentration. It needs `--scale`, and the next three need it |
+| `--dilution N` | 1 | How many times the sample was diluted, from 1 to 1,000,000 |
+| `--squares LIST` | every whole one | The squares to use, as the sheet's row:column, between commas. `2:2-3:5` is a block, from top left to bottom right |
+| `--verdicts FILE` | none | How many cells the teacher sees in each clump |
 
-It exits with 1 if a picture can't be read, after counting the others, with 2 for a wrong command
-line, and with 3 if answers can't be saved. If its own lines can't be printed, it exits with 101, and a
-closed pipe stops it with 141. On four cores, a 24-megapixel color PNG with 7,000 cells takes 0.7
-seconds and 55 MB, or 1 second and 65 MB if they're outlines. Six of them take about 2.5 seconds and
-220 MB, as each core counts a picture of its own. A picture with pale lines, or a dark one by its
-edge, takes about as long, and 24 MB more.
+It exits with 1 if a picture can't be read or is refused, after counting the others, with 2 for a wrong
+command line or verdict file, and with 3 if answers can't be saved. If its own lines can't be printed,
+it exits with 101, and a closed pipe stops it with 141. On four cores, a 24-megapixel color PNG with
+7,000 cells takes 0.7 seconds and 55 MB, or 1 second and 65 MB if they're outlines. Six of them take
+about 2.5 seconds and 220 MB, as each core counts a picture of its own. A picture with pale lines, or a
+dark one by its edge, takes about as long, and 24 MB more.
+
+## The concentration
+    tmp/cellcount tmp/slide.png --out tmp/answers --scale 0.4 --depth 100 --squares 2:2-3:3
+
+The printed line now ends with `; at least 28,125,000 cells/mL, 2 clumps to judge`. It says "at least"
+while any clump without a verdict reaches a used square. A clump reaches each square that its box, at
+the sheet's size, overlaps or touches. The sheet's section CONCENTRATION has those clumps' numbers, and
+all that a student needs to redo the sum:
+
+    (counted + judged cells in the used squares) × dilution × 10¹² ÷ (squares × (grid × scale)² × depth)
+
+Look at those clumps in the marked picture, and save your verdicts from a spreadsheet, as CSV:
+
+    picture,clump,row,column,x,y,cells
+    slide.png,1,2,2,134,138,3
+    slide.png,3,2,2,109,199,1
+    slide.png,3,3,2,109,199,1
+
+The picture is its name without the folder, and the next five are from the clump's line on the sheet.
+Cells is from 0, for dirt, to 100,000. You may give any square that the clump reaches instead, or share
+it out with a line for each, as for clump 3. One line is enough to make it judged. With
+`--verdicts tmp/verdicts.csv`, the line ends with `; 35,937,500 cells/mL`. One file can serve many runs,
+since lines for other pictures are only checked for form and repeats.
+
+A square is whole if it lies entirely in the picture, even with a side on the edge. A picture is refused
+if it has no whole square, if a named square isn't whole in it, or if one of its verdicts doesn't fit:
+there's no such clump, its x or y differs, or it doesn't reach that square. Clump numbers shift when
+options change, so copy them afresh if that happens.
+
+The picture's edge isn't a line, so a square whose right or bottom side is on it keeps the cells that
+touch that side. To count strictly by the chamber's rule, leave such squares out of `--squares`.
 
 ## How it works
 1. It finds straight lines that are paler than the slide, and dark ones by the picture's edge, and
@@ -125,6 +161,24 @@ any list of spots. Finding them, measuring them and judging which are round is o
   number for each clump, and the count of each square that has room for it. Turning those into
   pixels, with their sizes and the boxes' and labels' places, is only tested.
 
+**The concentration** (src/concentration.stet, src/squares.stet, src/volume.stet, src/verdicts.stet,
+src/working.stet). It's from the same cells, clumps and grid as the three files.
+- The used squares are exactly the named ones, or else the whole ones, and all are whole. Each counted
+  or judged cell in them is added once, and no other is. Reading `--squares` is only tested.
+- The figure is within a half of the formula's. Turning the options into the side, depth and dilution
+  is only tested, as is printing those and the figure's digits.
+- A clump is left to judge exactly if it has no verdict and its box reaches a used square. The figure
+  has "at least" exactly if one is, and the sheet and the printed line word it alike. Working out a
+  clump's box and its middle is only tested.
+- A picture is given exactly the verdicts that have its name, and a figure only if each has the number,
+  x and y of a clump that reaches its square. The figure is only refused for a verdict that doesn't fit,
+  or for lack of a whole square that it needs. Taking the name from the path is only tested.
+- Nothing is counted or saved until the verdicts are read, and no two have the same picture, clump and
+  square. Reading their fields, and handing that list on to each picture's count, are only tested, as
+  is the check that no answer would overwrite their file.
+- The sheet has each used square's counted cells, judged cells and their sum, and the totals. The rest
+  of that section is only tested.
+
 **A batch** (src/agenda.stet, src/main.stet).
 - Pictures are given out for delivery one at a time and in order, each once, with the answers that
   were made from that picture. Once every core has stopped, all have been delivered.
@@ -153,6 +207,8 @@ These are the main tests:
   same spots to the last bit, draw the same marks, and decode the same pixels or both refuse. The
   slides include dark and bright cells on the seams between regions, with generated options.
 - The three answers, read back from their text and pixels, on generated cells.
+- The concentration, against the sum done by hand on generated cells, clumps and verdicts, and redone in
+  fractions from the sheet of a 24-megapixel slide (test/concentration.py).
 - A batch, with its cores taking turns in many orders, and on real cores against each picture alone.
 
 Indexes and arithmetic are checked as the program runs. So are that a core only hands in the kind of
