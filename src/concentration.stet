@@ -135,9 +135,16 @@ pub fn of(found: Census, layout: Grid, take request: Request) -> Concentration f
 pub fn Concentration.wording(self) -> Text {
   claim result.starts_with("at least ") == (@to_judge.size > 0)
 
-  figure = "{@per_ml.decimal().with_commas()} cells/mL"
-  if @to_judge.is_empty() { return figure }
-  "at least {figure}, {@to_judge.size.with_noun("clump", "clumps")} to judge"
+  wording_of(@per_ml, @to_judge.size)
+}
+
+// One picture's figure and a pooled one are worded alike.
+pub fn wording_of(per_ml: Integer, clumps_to_judge: Size) -> Text {
+  claim result.starts_with("at least ") == (clumps_to_judge > 0)
+
+  figure = "{per_ml.decimal().with_commas()} cells/mL"
+  if clumps_to_judge == 0 { return figure }
+  "at least {figure}, {clumps_to_judge.with_noun("clump", "clumps")} to judge"
 }
 
 // Whether the sheet has a clump with this verdict's number, x and y, which reaches its square.
