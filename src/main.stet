@@ -18,6 +18,7 @@ import ./marks
 import ./netpbm
 import ./picture { Picture, Tone }
 import ./png
+import ./pool { Pool, Share }
 import ./sheet { Sheet }
 import ./sizes { MicronsPerPixel, Unit }
 import ./spot
@@ -42,12 +43,14 @@ data Options {
   dilution: Dilution?,            // how many times the sample was diluted (1 by default)
   squares: Selection?,            // the squares to use, as in 2:2,3:2-4:5 (default: all whole)
   verdicts: cli.File?,            // a CSV file of how many cells the teacher sees in each clump
+  pool: Bool,                     // also print one concentration for all the pictures together
 }
   where min_diameter <= max_diameter, "--min-diameter is above --max-diameter",
     depth is none or scale is not none, "--depth needs --scale",
     dilution is none or depth is not none, "--dilution needs --depth",
     squares is none or depth is not none, "--squares needs --depth",
-    verdicts is none or depth is not none, "--verdicts needs --depth"
+    verdicts is none or depth is not none, "--verdicts needs --depth",
+    not pool or depth is not none, "--pool needs --depth"
 
 Options is cli.Cli {
   pictures as "PICTURE",
@@ -81,20 +84,23 @@ fn Options.criteria(self) -> Criteria {
   }
 }
 
+fn length_of(pixels: F64) -> spot.Length {
+  spot.length_of(pixels) else panic("the options' ranges fit in a Length")
+}
+
 fn Options.grid_over(self, source: Picture) -> Grid {
-  [some(spacing), some(x), some(y)] =
-    [@grid, @grid_x, @grid_y].map(spot.length_of) else panic("the options' ranges fit in a Length")
+  (spacing, x, y) = (length_of(@grid), length_of(@grid_x), length_of(@grid_y))
   Grid {
     columns: Axis(source.width * spot.per_pixel, spacing, x),
     rows: Axis(source.height * spot.per_pixel, spacing, y),
   }
 }
 
-// Returns none unless a concentration is asked for.
-fn Options.sample_under(self, layout: Grid) -> Sample? {
+// It's the same for every picture. Returns none unless a concentration is asked for.
+fn Options.sample(self) -> Sample? {
   depth = try @depth
   scale = @scale else panic("--depth needs --scale")
-  Sample(layout.columns.spacing, scale, depth, @dilution else 1.0)
+  Sample(length_of(@grid), scale, depth, @dilution else 1.0)
 }
 
 // What's saved for each picture. The sheet comes last, so that it's never newer than the others.
@@ -217,8 +223,9 @@ fn read_picture(file: cli.File) -> Picture {
   if png.has_signature(contents) { png.decode(contents) } else { netpbm.decode(contents) }
 }
 
-// One picture's answers, ready to be saved. `summary` is a line that sums them up.
-type Answers { marked: Canvas, cell_list: Text, sheet: Text, summary: Text }
+// One picture's answers, ready to be saved. `summary` is a line that sums them up, and `share` is
+// what the picture adds to the pool, if it has a concentration.
+type Answers { marked: Canvas, cell_list: Text, sheet: Text, summary: Text, share: Share? }
 
 // Why a picture has no answers.
 type Setback = unreadable(io.Error) | refused(picture.Problem) | unfit(concentration.Refusal)
@@ -258,7 +265,7 @@ fn concentration_of(
   }
 
   request = Request {
-    sample: try options.sample_under(layout),
+    sample: try options.sample(),
     named: options.squares,
     verdicts: verdicts.about(given, name_of(file)),
   }
@@ -349,8 +356,12 @@ fn count(options: Options, file: cli.File, take source: Picture, given: [Verdict
     cell_list: answers.cells_csv(),
     sheet: answers.text(),
     summary: "{answers.name}: {cells} counted, {clumps} set aside{ending}",
+    share: answers.concentration.map(pool.share_of),
   }
 }
+
+// The pictures whose lines have been printed, on whichever core.
+locked port Printed = Pool { add, line }
 
 fn save(options: Options, file: cli.File, answers: Answers) {
   // Each answer goes in its own file, and the summary is only printed once all three are saved.
@@ -375,6 +386,7 @@ fn save(options: Options, file: cli.File, answers: Answers) {
   io.save(answer_path(options, file, :cell_list), answers.cell_list)
   io.save(answer_path(options, file, :sheet), answers.sheet)
   Console.print(answers.summary)
+  if answers.share is some(share) { Printed.add(share) }
 
   // The next line may come from another core, which has a buffer of its own.
   _ = Stdout.flush()
@@ -518,6 +530,11 @@ fn do_job(options: Options, core: Size, take job: Job<Picture, Outcome>, given: 
   }
 }
 
+fn print_pooled(options: Options) {
+  sample = options.sample() else panic("--pool needs --depth")
+  if Printed.line(sample) is some(line) { Console.print(line) }
+}
+
 // Only `save` writes, and not until the check for clashing names has passed. Nothing is counted or
 // written until any verdicts have been read.
 claim never uses files except [files.read, save]
@@ -534,11 +551,14 @@ fn main() -> u8 {
   }
 
   (size, core_count) = (options.pictures.size, min(cores.count(), cores.most_threads))
-  with Batch = Agenda<Picture, Outcome>(size, core_count) {
+  with Batch = Agenda<Picture, Outcome>(size, core_count), Printed = Pool() {
     cores.each(min(size, core_count), core => work(options, core, given)) catch e {
       return io.report(output_lost, "cellcount: {e}")
     }
 
-    Batch.highest_code()
+    // This comes first, as it checks that every picture has been delivered.
+    exit_code = Batch.highest_code()
+    if options.pool { print_pooled(options) }
+    exit_code
   }
 }
