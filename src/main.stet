@@ -256,6 +256,7 @@ fn concentration_of(
   }
 
   claim before concentration.of(_, _, request) { request.named == options.squares }
+  claim before concentration.of(_, _, request) { request.sample == options.sample() }
 
   // It has all of the verdicts that name this picture, and no others.
   claim before concentration.of(_, _, request) {
@@ -331,6 +332,14 @@ fn count(options: Options, file: cli.File, take source: Picture, given: [Verdict
 
   claim if fails { concentration_of failed _ }
 
+  // Its share of the pool is from that concentration too.
+  claim if succeeds {
+    last concentration_of returned latest and match latest {
+      some(sum) => result.share == pool.share_of(sum)
+      none => result.share is none
+    }
+  }
+
   claim if succeeds { last marks.draw returned marked and result.marked == marked }
   claim if succeeds { last Sheet.text returned text and result.sheet == text }
   claim if succeeds {
@@ -380,6 +389,10 @@ fn save(options: Options, file: cli.File, answers: Answers) {
   }
 
   claim if succeeds { Console.print.calls.size == 1 }
+
+  // A picture's own share is pooled once if its line is printed, and otherwise not at all.
+  claim before Printed.add(share) { share == answers.share }
+  claim if answers.share is not none { Printed.add.calls.size == Console.print.calls.size }
 
   io.make_folders(options.out.path())
   io.save_with(answer_path(options, file, :marked), add => answers.marked.write_png(add))
@@ -531,6 +544,11 @@ fn do_job(options: Options, core: Size, take job: Job<Picture, Outcome>, given: 
 }
 
 fn print_pooled(options: Options) {
+  // It prints just the pool's line, for the same sample as each picture's figure.
+  claim before Printed.line(asked) { asked == options.sample() }
+  claim before Console.print(text) { last Printed.line returned latest and latest == text }
+  claim Console.print.calls.size == Int(not Printed.line returned none)
+
   sample = options.sample() else panic("--pool needs --depth")
   if Printed.line(sample) is some(line) { Console.print(line) }
 }
@@ -542,7 +560,15 @@ claim before save { find_clash returned none }
 claim before save { read_verdicts returned _ }
 claim before count { read_verdicts returned _ }
 
+// Only `save` adds to the pool.
+claim never uses Printed.add except [save]
+
 fn main() -> u8 {
+  // There's at most one pooled line, only with --pool, and once every picture has been delivered.
+  claim before print_pooled(asked) {
+    asked.pool and Agenda.highest_code returned _ and print_pooled never called
+  }
+
   options = cli.read<Options>("cellcount") catch e { return cli.report(e) }
   given = read_verdicts(options) catch e { return io.report(verdicts_refused, "cellcount: {e}") }
   clash = find_clash(options) catch e { return io.report(output_lost, "cellcount: {e}") }

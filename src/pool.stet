@@ -28,18 +28,50 @@ pub fn Pool.add(edit self, share: Share) {
   @shares.push(share)
 }
 
-// The line that's printed. There's none for an empty pool.
-pub fn Pool.line(self, sample: Sample) -> Text? {
-  if @shares.is_empty() { return none }
+data Totals { pictures: Size, cells: Int, squares: Int, to_judge: Int }
 
-  cells = @shares.sum(share => share.cells)
-  squares = @shares.sum(share => share.squares)
-  to_judge = @shares.sum(share => share.to_judge)
-  figure = wording_of(sample.cells_per_ml(cells, squares), to_judge)
-  "{heading(@shares.size, cells, squares)}; {figure}"
+fn Pool.totals(self) -> Totals {
+  claim result.pictures == @shares.size
+  claim result.cells == @shares.sum(share => share.cells)
+  claim result.squares == @shares.sum(share => share.squares)
+  claim result.to_judge == @shares.sum(share => share.to_judge)
+
+  // Pooling never hides a clump that's left to judge.
+  claim (result.to_judge > 0) == @shares.any(share => share.to_judge > 0)
+
+  Totals {
+    pictures: @shares.size,
+    cells: @shares.sum(share => share.cells),
+    squares: @shares.sum(share => share.squares),
+    to_judge: @shares.sum(share => share.to_judge),
+  }
 }
 
-fn heading(pictures: Int, cells: Int, squares: Int) -> Text {
-  totals = "{cells.with_noun("cell", "cells")} in {squares.with_noun("square", "squares")}"
-  "Pooled from {pictures.with_noun("picture", "pictures")}: {totals}"
+// The line that's printed. There's none for an empty pool.
+pub fn Pool.line(self, sample: Sample) -> Text? {
+  claim (result is none) == @shares.is_empty()
+  claim if result is some(text) { text == @totals().line(sample) }
+
+  if @shares.is_empty() { none } else { @totals().line(sample) }
+}
+
+// The line is made from just the totals and the sample, so it's the same in any order too.
+pub proof fn order_is_ignored(one: Pool, other: Pool, sample: Sample) {
+  require is_permutation(one.shares, other.shares)
+  claim one.totals() == other.totals()
+
+  permutation_sum(one.shares, other.shares, share => share.cells)
+  permutation_sum(one.shares, other.shares, share => share.squares)
+  permutation_sum(one.shares, other.shares, share => share.to_judge)
+}
+
+fn Totals.line(self, sample: Sample) -> Text {
+  // It ends as the line of one picture with these totals would.
+  claim result.ends_with("; {wording_of(sample.cells_per_ml(@cells, @squares), @to_judge)}")
+
+  pictures = @pictures.with_noun("picture", "pictures")
+  cells = @cells.with_noun("cell", "cells")
+  squares = @squares.with_noun("square", "squares")
+  figure = wording_of(sample.cells_per_ml(@cells, @squares), @to_judge)
+  "Pooled from {pictures}: {cells} in {squares}; {figure}"
 }
