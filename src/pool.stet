@@ -59,10 +59,6 @@ pub fn Pool.line(self, sample: Sample) -> Text? {
 pub proof fn order_is_ignored(one: Pool, other: Pool, sample: Sample) {
   require is_permutation(one.shares, other.shares)
   claim one.totals() == other.totals()
-
-  permutation_sum(one.shares, other.shares, share => share.cells)
-  permutation_sum(one.shares, other.shares, share => share.squares)
-  permutation_sum(one.shares, other.shares, share => share.to_judge)
 }
 
 fn Totals.line(self, sample: Sample) -> Text {
