@@ -2,7 +2,7 @@
 
 Counts and sizes the round cells in microscope pictures, and writes an answer sheet for each.
 Scratches are rejected, and doubtful clumps are listed separately, for a person to judge. It can also
-give the concentration, in cells per millilitre.
+give the concentration, in cells per millilitre, for each picture and for all of them together.
 
     stet build -o tmp/cellcount
     python3 test/practice.py tmp/slide.png        # paints a practice slide
@@ -40,10 +40,11 @@ The slide's own grid may be darker or paler than the slide, and may run along th
 | `--contrast N` | 20 | Fainter spots are ignored. It's in levels of gray, out of 255 |
 | `--tolerance N` | 4 | How far an outline may stray from a circle, in percent. 4 allows an oval about 15% longer than it's wide |
 | `--scale N` | none | Microns per pixel, to give sizes in microns |
-| `--depth N` | none | The chamber's depth, from 1 to 10,000 microns, to give the concentration. It needs `--scale`, and the next three need it |
+| `--depth N` | none | The chamber's depth, from 1 to 10,000 microns, to give the concentration. It needs `--scale`, and the next four need it |
 | `--dilution N` | 1 | How many times the sample was diluted, from 1 to 1,000,000 |
 | `--squares LIST` | every whole one | The squares to use, as the sheet's row:column, between commas. `2:2-3:5` is a block, from top left to bottom right |
 | `--verdicts FILE` | none | How many cells the teacher sees in each clump |
+| `--pool` | off | Also print one concentration for all the pictures together |
 
 It exits with 1 if a picture can't be read or is refused, after counting the others, with 2 for a wrong
 command line or verdict file, and with 3 if answers can't be saved. If its own lines can't be printed,
@@ -82,6 +83,22 @@ options change, so copy them afresh if that happens.
 
 The picture's edge isn't a line, so a square whose right or bottom side is on it keeps the cells that
 touch that side. To count strictly by the chamber's rule, leave such squares out of `--squares`.
+
+## Pooling several pictures
+A sample is usually several pictures. With `--pool`, one more line follows theirs:
+
+    field.pgm: 4 cells counted, 0 clumps set aside; 6,000,000 cells/mL
+    corner.pgm: 3 cells counted, 0 clumps set aside; 8,000,000 cells/mL
+    Pooled from 2 pictures: 5 cells in 3 squares; 6,666,667 cells/mL
+
+The squares are all the pictures' used squares, even empty ones, and the cells are the counted and judged
+cells in them. The figure comes from those totals by the formula above, so it isn't the mean of the
+pictures' figures. If any picture's line says "at least", so does this one, and it adds up their clumps
+to judge. The line is only printed, and isn't in any file.
+
+A picture that can't be read or is refused adds nothing, and the run still exits with 1. If no picture
+is left, or answers can't be saved, there's no pooled line. Pictures aren't compared, so a square that's
+used in two of them is added twice.
 
 ## How it works
 1. It finds straight lines that are paler than the slide, and dark ones by the picture's edge, and
@@ -179,6 +196,20 @@ src/working.stet). It's from the same cells, clumps and grid as the three files.
 - The sheet has each used square's counted cells, judged cells and their sum, and the totals. The rest
   of that section is only tested.
 
+**The pooled line** (src/pool.stet, src/main.stet).
+- A picture's cells, squares and clumps to judge come from the same concentration as its sheet. They're
+  added to the pool once if its line is printed, and nothing else is added. That all cores share one
+  pool is only tested.
+- The totals are the sums of what was added, and are the same in any order. The line depends only on
+  them and on the side, depth and dilution, which are every picture's. That a picture gets the same
+  answers wherever it's named is only tested. One that the run itself creates, such as another's marked
+  picture, can't be read if it's named too early.
+- The figure is what one picture with those totals would get. It has "at least" exactly if a pooled
+  picture has a clump to judge. The words and numbers before the semicolon are only tested.
+- There's at most one such line, only with `--pool`, and none for an empty pool. That every picture has
+  been delivered by then is checked on every run. That `--pool` does print it, and doesn't after a failed
+  save, is only tested.
+
 **A batch** (src/agenda.stet, src/main.stet).
 - Pictures are given out for delivery one at a time and in order, each once, with the answers that
   were made from that picture. Once every core has stopped, all have been delivered.
@@ -209,6 +240,7 @@ These are the main tests:
 - The three answers, read back from their text and pixels, on generated cells.
 - The concentration, against the sum done by hand on generated cells, clumps and verdicts, and redone in
   fractions from the sheet of a 24-megapixel slide (test/concentration.py).
+- The pooled line, redone in fractions from the sheets of 37 pictures, named in two orders (test/pool.py).
 - A batch, with its cores taking turns in many orders, and on real cores against each picture alone.
 
 Indexes and arithmetic are checked as the program runs. So are that a core only hands in the kind of
