@@ -151,79 +151,79 @@ Look over the marked picture before you hand out a sheet.
   it that's in the picture. A long outlined oval may be ignored, or listed as a clump at each end.
 
 ## What's proved, and what's tested
-Each proof holds for any input, on every call that returns. Each is followed by where it stops.
+The proofs hold for any input. They start from the spots that the search found, and say what's done with
+those. So they can't tell if a cell was missed, or if two were taken for one spot, and a figure without
+"at least" may still be too low. These jobs, which several rules below rely on, are only tested:
+- Finding the spots, measuring them and judging which are round.
+- Turning the options into the grid, the search's settings, the named squares and the chamber's
+  measurements, and handing the same options and verdicts to each picture and to the pool.
+- Working out a clump's middle and its box, and converting sizes to microns.
+- The numbers in the printed lines, and the digits of the concentration on the sheet.
 
-**Which spots are counted** (src/overlaps.stet, src/census.stet, src/gathering.stet). This holds for
-any list of spots. Finding them, measuring them and judging which are round is only tested.
-- Merging drops a spot only in favor of one that's kept, has the same shape, is at least as large and
-  is at the same place: within half the smaller one's radius. No two such spots are left. It invents
-  no spot, and drops no irregular one.
-- A round spot is counted, or a repeat of it is, if it and its repeats overlap only their own repeats.
-- The cells are exactly the merged spots that are round and overlap no other, so no cell overlaps
-  another cell or a clump.
-- Each merged spot is listed once, as a cell or in a clump. Two of the clumps' spots are in the same
-  clump exactly when a chain of overlaps joins them.
+**Which spots are counted** (src/overlaps.stet, src/census.stet, src/gathering.stet).
+- A round spot that's found twice is merged into the larger find. Two finds are repeats if their centers
+  are within half of the smaller one's radius, and both or neither are over `--max-diameter`. No
+  repeats are left, and no other spot is dropped or invented.
+- After merging, the cells are exactly the round spots, up to `--max-diameter`, that overlap no other
+  spot. So a cell is counted however often it's found, if its finds are all repeats of each other and
+  overlap nothing else.
+- Every other spot is in exactly one clump. Two are in the same clump exactly when a chain of overlaps
+  joins them.
 
 **What the answers show** (src/grid.stet, src/sizes.stet, src/sheet.stet, src/marks.stet).
 - Each cell is in exactly one square, so the squares add up to the total. The histogram's bars do too.
-  Its row and its column each follow the rule above, with lines that cross the whole picture.
-- All three files are made from the same cells, clumps and grid, and the sheet is given the criteria
-  that the search used. Turning the options into that grid and those criteria is only tested.
-- The sheet has the numbers of cells and of clumps. Its tables have the count of each square, row,
-  column and bar, and a numbered line for each clump. Laying out the tables, the mean, the bars'
-  lengths, and each clump's middle, size and reason are only tested, as is the line that's printed.
-- The list has one line for each cell, with its center, diameter, row and column. Converting sizes
-  to microns is only tested.
-- The marked picture is given one green ring at each cell's center, one red box with the sheet's
-  number for each clump, and the count of each square that has room for it. Turning those into
-  pixels, with their sizes and the boxes' and labels' places, is only tested.
+- A cell that touches a grid line goes to the square below it, or to its right. Here a cell is its
+  measured circle, and a line has no width, so just grazing a thick printed line doesn't count.
+- All three files are made from the same cells, clumps and grid, and the sheet is given the settings
+  that the search used.
+- The sheet has the numbers of cells and of clumps, the count of each square, row, column and bar, and
+  a numbered line for each clump. Its layout, the mean, the bars' lengths, and each clump's size and
+  reason are only tested.
+- The list has one line for each cell, with its center, diameter, row and column.
+- The marked picture is given a green ring at each cell's center, a red box with the sheet's number for
+  each clump, and the count of each square that has room for it. Drawing those, at the right size and
+  place, is only tested.
 
 **The concentration** (src/concentration.stet, src/squares.stet, src/volume.stet, src/verdicts.stet,
 src/working.stet). It's from the same cells, clumps and grid as the three files.
 - The used squares are exactly the named ones, or else the whole ones, and all are whole. Each counted
-  or judged cell in them is added once, and no other is. Reading `--squares` is only tested.
-- The figure is within a half of the formula's. Turning the options into the side, depth and dilution
-  is only tested, as is printing those and the figure's digits.
-- A clump is left to judge exactly if it has no verdict and its box reaches a used square. The figure
-  has "at least" exactly if one is, and the sheet and the printed line word it alike. Working out a
-  clump's box and its middle is only tested.
-- A picture is given exactly the verdicts that have its name, and a figure only if each has the number,
-  x and y of a clump that reaches its square. The figure is only refused for a verdict that doesn't fit,
-  or for lack of a whole square that it needs. Taking the name from the path is only tested.
+  or judged cell in them is added once, and no other is.
+- The figure is the formula's answer, to the nearest whole number.
+- A clump is left to judge exactly if its box reaches a used square and it has no verdict, in that square
+  or any other. The figure has "at least" exactly if there's such a clump, on the sheet and in print.
+- A picture takes exactly the verdicts that have its name. It only gets a figure if each of those has the
+  number, x and y of a clump that reaches the verdict's square. Taking the name from the path is only tested.
+- A figure is only refused for a verdict that doesn't fit, or for lack of a whole square that it needs.
 - Nothing is counted or saved until the verdicts are read, and no two have the same picture, clump and
-  square. Reading their fields, and handing that list on to each picture's count, are only tested, as
-  is the check that no answer would overwrite their file.
+  square. Reading their columns, and the check that no answer would overwrite their file, are only tested.
 - The sheet has each used square's counted cells, judged cells and their sum, and the totals. The rest
-  of that section is only tested.
+  of its working is only tested.
 
 **The pooled line** (src/pool.stet, src/main.stet).
-- A picture's cells, squares and clumps to judge come from the same concentration as its sheet. They're
-  added to the pool once if its line is printed, and nothing else is added. That all cores share one
-  pool is only tested.
-- The totals are the sums of what was added, and are the same in any order. The line depends only on
-  them and on the side, depth and dilution, which are every picture's. That a picture gets the same
-  answers wherever it's named is only tested. One that the run itself creates, such as another's marked
-  picture, can't be read if it's named too early.
+- A picture is added to the pool once if its line is printed, with the same cells, squares and clumps to
+  judge as its sheet. Nothing else is added. That all cores share one pool is only tested.
+- The totals are the sums of what was added, in whatever order. That a picture gets the same answers
+  wherever it's named is only tested. One that the run itself creates, such as another's marked picture,
+  can't be read if it's named too early.
 - The figure is what one picture with those totals would get. It has "at least" exactly if a pooled
-  picture has a clump to judge. The words and numbers before the semicolon are only tested.
-- There's at most one such line, only with `--pool`, and none for an empty pool. That every picture has
-  been delivered by then is checked on every run. That `--pool` does print it, and doesn't after a failed
-  save, is only tested.
+  picture has a clump to judge.
+- There's at most one pooled line, only with `--pool`, and none if no picture is left. That `--pool` does
+  print it, and doesn't after a failed save, is only tested. That it comes after every picture is checked
+  on every run.
 
-**A batch** (src/agenda.stet, src/main.stet).
-- Pictures are given out for delivery one at a time and in order, each once, with the answers that
-  were made from that picture. Once every core has stopped, all have been delivered.
-- A core is only told to wait while another has a job, each core wakes the rest after each job, and
-  the jobs run out. So no core waits forever, as long as each job ends and a core that's woken really
-  asks again. Those two are only tested, as are the lock and stopping after a failed save.
+**Several pictures at once** (src/agenda.stet, src/main.stet).
+- Pictures are saved or reported one at a time, in the order named, each once and with its own answers.
+  None is left out when the cores have finished. Stopping after a failed save is only tested.
+- No core waits forever for another, as long as each job ends, and locking and waking the cores work.
+  Those are only tested.
 - Answers are only saved for a picture that was read, and once the check for clashing names has
   passed. Its line is only printed after all three are saved. That damaged pictures are refused,
   that the check finds every clash, and what the files are named are only tested.
-- A file is only loaded whole once a check of its first bytes has passed. That check is only tested.
+- A file is only loaded whole once its first bytes have passed a check that it's a picture. That check
+  is only tested.
 
-**The planes** (src/plane.stet, src/strip.stet). A plane holds one value for each pixel of its area,
-which is within the picture. A strip holds all of its rows. A row of either, or of the picture, has
-one value for each column. The values themselves are only tested.
+**The blurred copies** (src/plane.stet, src/strip.stet). Each blurred piece of the picture that the search
+keeps has one value for each of its pixels. The values themselves are only tested.
 
 These are the main tests:
 - Painted slides with known answers. On busy ones with noise, a grid and scratches, no clump was
