@@ -1,13 +1,5 @@
 # Notes
 
-## Open questions about the spec
-- How should the pooled line read while clumps are unjudged? The ticket for `--pool` doesn't say, and a
-  bare figure would break rule 9. So it ends as a picture's line does, with all the pictures' clumps:
-  `Pooled from 2 pictures: 8 cells in 7 squares; at least 4,571,429 cells/mL, 2 clumps to judge`.
-- Should `--pool` refuse a picture that the run itself creates? In `a.png out/a-marked.png --out out`,
-  the second can only be read if it's named after the first, so rules 11 and 12 can't both hold while
-  each picture's line stays as it is. For now it's pooled whenever its line is printed.
-
 ## Rules that must always hold
 1. Every cell is counted in exactly one square, even on a grid line, so the squares add up to the
    total. So does the size histogram.
@@ -28,8 +20,8 @@
 10. A verdict only ever counts for the clump and the picture that it names.
 11. The pooled cells and squares are the sums of the totals in the sheets' CONCENTRATION sections, for
     exactly the pictures whose lines this run printed, each once.
-12. The pooled line is the same in whatever order the pictures are named, apart from the open question
-    on a picture that the run itself creates.
+12. The pooled line is the same in whatever order the pictures are named, unless one is a picture
+    that the run itself creates.
 
 ## Other rules that a user would notice
 - The user gives the grid's spacing and one crossing. It isn't found in the picture.
