@@ -288,6 +288,27 @@ test "a line along the picture's edge is just a line" with scenarios {
   with_tool(() => expect_count(name, summary, options))
 }
 
+test "a white margin, caption or label, or a round field, isn't a clump" with scenarios {
+  (name, summary, options) = each(
+    ("margin.pgm", "8 cells counted, 1 clump", ""),
+    ("caption.pgm", "9 cells counted, 0 clumps", ""),
+    ("label.pgm", "9 cells counted, 0 clumps", ""),
+    ("round-field.pgm", "9 cells counted, 0 clumps", " --cells bright"),
+  )
+
+  with_tool(() => expect_count(name, summary, options))
+}
+
+test "the lone cells in a shade, under a lamp or on a stain are counted" with scenarios {
+  (name, summary) = each(
+    ("shade.pgm", "24 cells counted, 0 clumps"),
+    ("lamp.pgm", "24 cells counted, 0 clumps"),
+    ("stain.pgm", "1 cell counted, 1 clump"),
+  )
+
+  with_tool(() => expect_count(name, summary))
+}
+
 // Rows 2 and 3 of chamber.pgm are whole, and so are its columns 2 to 4. Of corner.pgm, only square
 // 2:2 is, with two sides on the picture's edges.
 fn with_chamber(scene: fn()) {
