@@ -72,6 +72,14 @@ pub fn Slide.ring(
   }
 }
 
+// Gives each pixel a new gray, from its center and the gray that it has.
+pub fn Slide.retouch(edit self, new_gray: fn(Point, F64) -> F64) {
+  for at in 0..@light.size {
+    pixel = Point { x: F64(at % @width) + 0.5, y: F64(at / @width) + 0.5 }
+    @light[at] = new_gray(pixel, @lamp * @light[at]) / @lamp
+  }
+}
+
 // Straight lines that cross at `crossing`, and at every `spacing` pixels from there. One set runs
 // `along`, and the other at a right angle to that.
 pub data Ruled { crossing: Point, along: Point, spacing: F64, width: F64, gray: F64 }
