@@ -9,7 +9,7 @@
 4. A scratch, a printed grid line or the empty slide between lines is never counted as a cell, apart
    from README.md's limit on pale lines that are under 30 pixels apart.
 5. A clear, round cell that lies by itself, filled or outlined, is counted once, at its true place and
-   size, whatever the grid's shade.
+   size, whatever the grid's shade and the background's, apart from README.md's limits.
 6. A damaged picture is refused with a reason, and never gets an answer sheet.
 7. The answers never overwrite a picture that's being counted, the verdict file, or another picture's
    answers from the same run.
@@ -32,8 +32,15 @@
   small cells under wide lines.
 - A line of either shade that's under 6 pixels wide is a line, however near the edge it runs. Neither
   it nor the slide beyond it is listed, and a scratch that runs along the edge gets no orange dots.
-- The grid covers the whole picture, so squares at the edges may be partial. The picture's edge isn't
-  a line: a cell that touches the right or bottom edge stays in the last square.
+- Background is judged by differences in gray. A cell on a stain has to stand out from the stain by
+  `--contrast`, and a slide that's even to within half of that is counted as it is.
+- Background has room for a circle of about 1.9 times `--max-diameter`, which the picture's edge may
+  cut. Its corners and narrow arms are part of it. But an area whose edge is mostly the curves of
+  cells is a packed sheet.
+- A lone cell that's at least 10 pixels from a white margin, strip or label is counted as it is without
+  it. The white is never listed, and lettering is judged like any other mark.
+- The grid covers the whole picture, margins too, so squares at the edges may be partial. Its edge
+  isn't a line: a cell that touches the right or bottom edge stays in the last square.
 - A cell that the picture's edge cuts is counted if its center is in the picture.
 - A bent scratch that goes a third of the way around a cell-sized circle is listed as a broken rim.
 - Cells that only touch are a clump. The sheet doesn't guess how many cells a clump holds.

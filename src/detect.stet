@@ -5,7 +5,7 @@ import math
 import parallel
 import ./circles { Circles }
 import ./cover { Seed }
-import ./eraser
+import ./eraser { Erased }
 import ./geometry { Area, Circle, Point, fit_circle }
 import ./lines { Line }
 import ./outline { Fan, Levels, Rays, Rings, Tracer, blur_reach, ray_count, ways }
@@ -14,6 +14,7 @@ import ./picture { Picture, Tone }
 import ./plane { Plane }
 import ./rims { Rim }
 import ./rows { Points }
+import ./shading
 import ./smudges { Nearby, Smudges }
 import ./spot { Shape, Spot }
 
@@ -68,10 +69,25 @@ fn Criteria.row_width(self) -> F64 { max(@min_diameter, 8.0) }
 fn Criteria.line_width(self) -> F64 { max(@thin(), 6.0) }
 
 pub fn find(source: Picture, criteria: Criteria) -> Findings {
-  erased = eraser.erase(source, criteria.tone, criteria.min_contrast / 2.0)
+  erased = clean_up(source, criteria)
   smudges = Smudges.of(erased.smudges)
   if erased.picture is some(clean) { return find_spots(clean, smudges, criteria) }
   find_spots(source, smudges, criteria)
+}
+
+// Erases the lines and the shading that would mislead the search. The lines go first, since pale
+// ones cut the background into pieces.
+pub fn clean_up(source: Picture, criteria: Criteria) -> Erased {
+  (tone, min_height) = (criteria.tone, criteria.min_contrast / 2.0)
+  var erased = eraser.erase(source, tone, min_height)
+  evened = if erased.picture is some(clean) {
+    shading.even_out(clean, tone, criteria.max_diameter, min_height)
+  } else {
+    shading.even_out(source, tone, criteria.max_diameter, min_height)
+  }
+
+  if evened is not none { erased.picture = evened }
+  erased
 }
 
 fn find_spots(source: Picture, smudges: Smudges, criteria: Criteria) -> Findings {

@@ -25,10 +25,7 @@ pub fn erase(source: Picture, tone: Tone, min_height: F64) -> Erased {
 
     if found.is_empty() { continue }
 
-    var heights = Heights {
-      picture: erased.picture.take() else copy source,
-      flip: if tone is :dark { 255 } else { 0 },
-    }
+    var heights = Heights { picture: erased.picture.take() else copy source, flip: tone.flip() }
 
     for ruling in found {
       cuts = heights.cuts_across(ruling)
@@ -203,14 +200,15 @@ const widest_cut = 9
 
 // How high the picture is on both sides of a pixel, across or down, beyond any line that it's on.
 fn Heights.rim_around(self, x: Int, y: Int) -> Int {
-  across = min(@at_or_high(x - widest_cut, y), @at_or_high(x + widest_cut, y))
-  max(across, min(@at_or_high(x, y - widest_cut), @at_or_high(x, y + widest_cut)))
+  across = min(@at_or_inside(x - widest_cut, y), @at_or_inside(x + widest_cut, y))
+  max(across, min(@at_or_inside(x, y - widest_cut), @at_or_inside(x, y + widest_cut)))
 }
 
-inline fn Heights.at_or_high(self, x: Int, y: Int) -> Int {
-  if 0 <= x < @picture.width and 0 <= y < @picture.height {
-    @at(y * @picture.width + x)
-  } else {
-    255
-  }
+// Beyond the edge, this is the height of what's next to a line there. A margin is wider than that.
+fn Heights.at_or_inside(self, x: Int, y: Int) -> Int {
+  (width, height) = (@picture.width, @picture.height)
+  (edge_x, edge_y) = (x.clamp(0, width - 1), y.clamp(0, height - 1))
+  inner_x = (edge_x + widest_cut * (edge_x - x).sign()).clamp(0, width - 1)
+  inner_y = (edge_y + widest_cut * (edge_y - y).sign()).clamp(0, height - 1)
+  max(@at(edge_y * width + edge_x), @at(inner_y * width + inner_x))
 }

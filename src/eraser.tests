@@ -39,6 +39,20 @@ test "a slide with no pale line, and no dark one by its edge, is left alone" {
   expect erase(slide.photo(each(0.0, 6.0)), :dark, 10.0) == Erased { picture: none, smudges: [] }
 }
 
+test "a white margin isn't taken for what's left of a pale grid" {
+  var slide = Slide(150, 150, 160.0)
+  crossing = Point { x: 50.3, y: 46.0 }
+  slide.rule(
+    Ruled { crossing, along: direction(0.0), spacing: 60.0, width: 2.0, gray: 255.0 },
+    :over,
+    Slide(150, 150),
+  )
+  margin = each(10, 15)
+  slide.retouch((point, gray) => if point.y < F64(margin) { 255.0 } else { gray })
+  clean = erase(slide.photo(), :dark, 10.0).picture else panic("there's a grid")
+  expect clean.pixels[..150 * margin].all(gray => gray == 255)
+}
+
 test "erasing ends on stripes, blocks and noise of any size" (seed: u32) {
   var rng = random.new(seed)
   (width, height, block) = (1 + rng.below(90), 1 + rng.below(90), 1 + rng.below(9))

@@ -15,6 +15,11 @@ pub fn Picture.row(self, y: Int) -> [u8] {
 // Whether cells are darker or brighter than their background.
 pub type Tone = dark | bright
 
+// A gray and this, by exclusive or, give a height. Cells are always higher than their background.
+pub fn Tone.flip(self) -> u8 {
+  if self is :dark { 255 } else { 0 }
+}
+
 // Why a file can't be read as a picture.
 pub table Problem | message: LogLine {
   unknown_format  | "it isn't a PNG, or a binary PGM or PPM picture"

@@ -1,6 +1,7 @@
 // The modules in plain/ are the program without its tuning. The fast code has to give exactly
 // their answers, to the last bit. To change an answer, change the plain module first.
 import random
+import ./backgrounds
 import ./chambers { Chamber }
 import ./detect { Criteria }
 import ./geometry { Area, Circle, Point, direction }
@@ -82,6 +83,13 @@ test "chambers with lines to erase get the plain answers, with any options" (see
   if rng.chance(0.5) { chamber.crop() }
   chamber.scatter(min_radius: 2.5)
   (photo, tone) = chamber.photo(Layer.all[rng.below(3)])
+  expect_same(photo, any_options(edit rng, tone, between(edit rng, 20.0, 90.0)))
+}
+
+test "slides with a background to even out get the plain answers, with any options" (seed: u32) {
+  set_time_limit(120s)
+  var rng = random.new(seed)
+  (photo, tone) = backgrounds.with_white(seed).photo()
   expect_same(photo, any_options(edit rng, tone, between(edit rng, 20.0, 90.0)))
 }
 

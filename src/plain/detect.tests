@@ -4,7 +4,6 @@ import parallel
 import ../detect { Criteria, Findings }
 import ./circles { Circles }
 import ./cover { Seed }
-import ../eraser
 import ../geometry { Circle, Point }
 import ./fit { fit_circle }
 import ./lines { Line }
@@ -51,10 +50,10 @@ fn row_width(criteria: Criteria) -> F64 { max(criteria.min_diameter, 8.0) }
 // The widest line that a cell may lie on. The first blur makes even a hairline a few pixels wide.
 fn line_width(criteria: Criteria) -> F64 { max(thin(criteria), 6.0) }
 
-// Erasing lines has no plain version. src/eraser.tests checks it against slides that were painted
-// without them.
+// Erasing lines and shading has no plain version. src/eraser.tests and src/shading.tests check it
+// against slides that were painted without them.
 pub fn find(source: Picture, criteria: Criteria) -> Findings {
-  erased = eraser.erase(source, criteria.tone, criteria.min_contrast / 2.0)
+  erased = detect.clean_up(source, criteria)
   find_spots(erased.picture else copy source, Smudges.of(erased.smudges), criteria)
 }
 
