@@ -309,6 +309,11 @@ test "the lone cells in a shade, under a lamp or on a stain are counted" with sc
   with_tool(() => expect_count(name, summary))
 }
 
+test "wide, dark lines don't join the lone cells that touch them" with scenarios {
+  squares = " --grid 80 --grid-x 3 --grid-y 66"
+  with_tool(() => expect_count("wide-lines.pgm", "4 cells counted, 0 clumps", squares))
+}
+
 // Rows 2 and 3 of chamber.pgm are whole, and so are its columns 2 to 4. Of corner.pgm, only square
 // 2:2 is, with two sides on the picture's edges.
 fn with_chamber(scene: fn()) {
