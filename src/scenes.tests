@@ -4,7 +4,7 @@ import ./census { Census }
 import ./detect { Criteria, Findings }
 import ./geometry { Circle, Point, direction }
 import ./picture { Picture, Tone }
-import ./slides { Slide, in_tone }
+import ./slides { Ink, Slide, in_tone }
 import ./spot { Spot }
 
 // `heaped` has the cells that overlap others, and `lone` has the rest.
@@ -44,6 +44,12 @@ pub fn Scene.scatter(edit self, suits: fn(Circle) -> Bool) {
     @slide.ring(cell, if @rng.chance(0.3) { @between(2.0, 3.5) } else { 999.0 }, @between(0.3, 0.6))
     @lone.push(cell)
   }
+}
+
+// Paints a straight line right across the picture.
+pub fn Scene.line(edit self, through: Point, along: Point, width: F64, shade: F64, ink: Ink) {
+  (from, to) = (through.moved(along, -2.0 * @side), through.moved(along, 2.0 * @side))
+  @slide.stroke((from.x, from.y), (to.x, to.y), width / 2.0, shade, ink)
 }
 
 // The picture, with some noise or none, and the tone of its cells.
