@@ -46,6 +46,7 @@
 - Cells that only touch are a clump. The sheet doesn't guess how many cells a clump holds.
 - If something other than a round cell lies against the far side of the line that a cell is on, it's
   listed as a clump, with the cell if they join.
+- A clump doesn't run along a line that's under 6 pixels wide, or take in the other cells on it.
 - A nucleus or a pale center is part of its cell. A round spot that's well off a cell's center may be
   a second cell, so the two are set aside.
 - Of a spot's repeats, the largest is the one that's measured. A spot is only a repeat of one that's

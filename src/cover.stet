@@ -5,7 +5,7 @@ import ./plane { Plane }
 import ./rows { Points }
 
 // The circles are grown by this many pixels, so that those that only touch are joined.
-const margin = 1.0
+pub const margin = 1.0
 
 // A circle isn't begun within this share of another's radius.
 const spacing = 0.6
@@ -20,9 +20,12 @@ const spoke_steps = List.filled_by(48, k => F64(k / spoke_count))
 // A point in an irregular spot. The spot is what's higher than `level`, within `reach` pixels.
 pub data Seed { origin: Point, level: F64, reach: F64 }
 
+// One circle of a filling, and the level of its seed.
+pub data Piece { circle: Circle, level: F64 }
+
 // `taken` has a bit for each pixel where no more circles may begin. It's shared by all of the
 // seeds, or a wide tangle with thousands of peaks would be filled thousands of times.
-type Cover { smooth: Plane, taken: List<u64>, circles: List<Circle> = [] }
+type Cover { smooth: Plane, taken: List<u64>, pieces: List<Piece> = [] }
 
 // Every seed ends up inside a circle. The filling stops where a spot is narrower than `min_width`.
 //
@@ -33,7 +36,7 @@ pub fn fill(
   seeds: [Seed],
   min_width: F64,
   reseed: fn(Circle) -> Seed?,
-) -> List<Circle> {
+) -> List<Piece> {
   var cover = Cover {
     smooth: copy smooth,
     taken: List.filled((smooth.width * smooth.height).ceil_div(64), u64(0)),
@@ -51,7 +54,7 @@ pub fn fill(
     }
   }
 
-  cover.circles.map(circle => grown(circle))
+  cover.pieces.map(piece => Piece { ..piece, circle: grown(piece.circle) })
 }
 
 pub fn grown(circle: Circle) -> Circle { Circle { ..circle, radius: circle.radius + margin } }
@@ -61,10 +64,10 @@ fn Cover.spread(edit self, seed: Seed, min_radius: F64) -> List<Circle> {
   if not @is_free(seed.origin) { return [] }
 
   @move_to(seed.origin, 16.0)
-  var next = @circles.size, frontier = List<Circle>()
-  @add(Circle { center: seed.origin, radius: max(@clearance(seed, seed.origin), min_radius) })
-  while next < @circles.size {
-    parent = @circles[next]
+  var next = @pieces.size, frontier = List<Circle>()
+  @add(Circle { center: seed.origin, radius: max(@clearance(seed, seed.origin), min_radius) }, seed)
+  while next < @pieces.size {
+    parent = @pieces[next].circle
     next += 1
     @move_to(parent.center, 2.0 * parent.radius + 2.0)
     for i in 0..spoke_count {
@@ -73,7 +76,11 @@ fn Cover.spread(edit self, seed: Seed, min_radius: F64) -> List<Circle> {
 
       piece = Circle { center, radius: @clearance(seed, center) }
       if piece.radius < min_radius { continue }
-      if center.distance_to(seed.origin) > seed.reach { frontier.push(piece) } else { @add(piece) }
+      if center.distance_to(seed.origin) > seed.reach {
+        frontier.push(piece)
+      } else {
+        @add(piece, seed)
+      }
     }
   }
 
@@ -94,8 +101,8 @@ fn Cover.is_free(self, point: Point) -> Bool {
   not rows.has(@taken[at / 64], at % 64)
 }
 
-fn Cover.add(edit self, circle: Circle) {
-  @circles.push(circle)
+fn Cover.add(edit self, circle: Circle, seed: Seed) {
+  @pieces.push(Piece { circle, level: seed.level })
   (width, height) = (@smooth.width, @smooth.height)
   (center, radius) = (circle.center, spacing * circle.radius)
   for y in (center.y - radius).to_int_clamped(0, height)..(center.y + radius + 1.0).to_int_clamped(

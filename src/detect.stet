@@ -7,6 +7,7 @@ import ./circles { Circles }
 import ./cover { Seed }
 import ./eraser { Erased }
 import ./geometry { Area, Circle, Point, fit_circle }
+import ./junctions { Sieve }
 import ./lines { Line }
 import ./outline { Fan, Levels, Rays, Rings, Tracer, blur_reach, ray_count, ways }
 import ./peaks
@@ -71,8 +72,8 @@ fn Criteria.line_width(self) -> F64 { max(@thin(), 6.0) }
 pub fn find(source: Picture, criteria: Criteria) -> Findings {
   erased = clean_up(source, criteria)
   smudges = Smudges.of(erased.smudges)
-  if erased.picture is some(clean) { return find_spots(clean, smudges, criteria) }
-  find_spots(source, smudges, criteria)
+  if erased.picture is some(clean) { return find_spots(clean, source, smudges, criteria) }
+  find_spots(source, source, smudges, criteria)
 }
 
 // Erases the lines and the shading that would mislead the search. The lines go first, since pale
@@ -90,7 +91,7 @@ pub fn clean_up(source: Picture, criteria: Criteria) -> Erased {
   erased
 }
 
-fn find_spots(source: Picture, smudges: Smudges, criteria: Criteria) -> Findings {
+fn find_spots(source: Picture, taken: Picture, smudges: Smudges, criteria: Criteria) -> Findings {
   // A clump is larger than a cell, so the search goes on to twice the largest cell's size.
   candidates = peaks.find(source, criteria.tone, criteria.max_diameter, criteria.min_contrast)
   smooth = Plane.smooth(source, criteria.tone)
@@ -122,7 +123,7 @@ fn find_spots(source: Picture, smudges: Smudges, criteria: Criteria) -> Findings
     }
   }
 
-  var pieces = cover.fill(smooth, seeds, criteria.line_width(), piece => {
+  filling = cover.fill(smooth, seeds, criteria.line_width(), piece => {
     // A strip's peak is about 1.4 times as wide as the strip.
     verdict = judge(
       smooth,
@@ -137,13 +138,16 @@ fn find_spots(source: Picture, smudges: Smudges, criteria: Criteria) -> Findings
   for tile in tiles {
     for rim in tile.fragments {
       if is_listed(smooth, rim.circle, criteria) and is_doubtful(rim, cells, criteria) {
-        pieces.push(cover.grown(rim.circle))
+        findings.spots.push(to_spot(cover.grown(rim.circle), :irregular))
       }
     }
   }
 
+  as_taken = Plane.smooth(taken, criteria.tone)
+  sieve = Sieve { clean: smooth, taken: as_taken, smudges, line_width: criteria.line_width() }
+  pieces = sieve.without_lines(filling, seeds.map(seed => seed.origin), findings.spots)
   for piece in pieces { findings.spots.push(to_spot(piece, :irregular)) }
-  findings.spots.append(find_overlooked(smooth, smudges, tiles, findings.spots, criteria))
+  findings.spots.append(find_overlooked(sieve, tiles, findings.spots, criteria))
   findings
 }
 

@@ -39,18 +39,19 @@ const farthest_edge = 1.1
 
 // Judges the shoulders that none of `spots` accounts for, each by its own levels.
 fn find_overlooked(
-  smooth: Plane,
-  smudges: Smudges,
+  sieve: Sieve,
   tiles: [TileRims],
   spots: [Spot],
   criteria: Criteria,
 ) -> List<Spot> {
-  known = Circles.of(spots.map(each => to_circle(each)))
+  smooth = sieve.clean
+  known = Circles.of(spots.map(each => each.circle()))
   loose = tiles.flat_map(tile => {
     tile.shoulders.filter(shoulder => not known.are_near(shoulder.start, blur_reach))
   })
 
-  verdicts = parallel.map(loose, shoulder => judge_shoulder(smooth, smudges, shoulder, criteria))
+  verdicts =
+    parallel.map(loose, shoulder => judge_shoulder(smooth, sieve.smudges, shoulder, criteria))
   var found = List<Spot>(), seeds = List<Seed>()
   for verdict in verdicts {
     :round(round, shape) = verdict else continue
@@ -59,14 +60,15 @@ fn find_overlooked(
   }
 
   // A round verdict may be about a stronger spot nearby, and leave the edge as loose as it was.
-  explained = Circles.of((spots + found).map(each => to_circle(each, farthest_edge)))
+  explained = Circles.of((spots + found).map(each => each.circle(farthest_edge)))
   for at, shoulder in loose {
     if verdicts[at] is :scratch(_) | :nothing { continue }
     if explained.are_near(shoulder.start, blur_reach) { continue }
     if seed_behind(smooth, shoulder, criteria) is some(seed) { seeds.push(seed) }
   }
 
-  pieces = cover.fill(smooth, seeds, criteria.line_width(), _ => none)
+  filling = cover.fill(smooth, seeds, criteria.line_width(), _ => none)
+  pieces = sieve.without_lines(filling, seeds.map(seed => seed.origin), spots + found)
   found + pieces.map(piece => to_spot(piece, :irregular))
 }
 
@@ -98,9 +100,4 @@ fn seed_behind(smooth: Plane, shoulder: Shoulder, criteria: Criteria) -> Seed? {
 
   reach = tracer_for(smooth, circle, levels, criteria).reach
   Seed { origin: circle.center, level: levels.at(clump_level), reach }
-}
-
-fn to_circle(found: Spot, scale: F64 = 1.0) -> Circle {
-  center = Point { x: spot.in_pixels(found.x), y: spot.in_pixels(found.y) }
-  Circle { center, radius: scale * spot.in_pixels(found.radius) }
 }

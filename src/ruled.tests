@@ -2,7 +2,6 @@
 import ./geometry { Point, direction }
 import ./scenes { Scene }
 import ./slides { Ink }
-import ./spot
 
 // Cells on lines that are as wide as README.md allows.
 pub fn with_wide_lines(seed: Int) -> Scene {
@@ -32,8 +31,13 @@ test "on wide, dark lines, few lone cells are set aside, and no clump runs along
     scene = with_wide_lines(seed)
     drawn += scene.lone.size
     set_aside += scene.check().set_aside
-    for box in scene.count().clumps.map(clump => clump.bounds()) {
-      expect spot.in_pixels(max(box.right - box.left, box.bottom - box.top)) < 60.0
+
+    // A clump may be a crossing by itself, or cells that crowd one.
+    for clump in scene.count().clumps {
+      for piece in clump.spots.map(each => each.circle()) {
+        expect piece.center.distance_to(clump.middle().circle().center) < 15.0
+          or scene.lone.any(cell => cell.gap_to(piece.center) < 15.0)
+      }
     }
   }
 

@@ -7,6 +7,7 @@ import ./detect { Criteria }
 import ./geometry { Area, Circle, Point, direction }
 import ./picture { Picture, Tone }
 import ./plain/detect as plain_detect
+import ./ruled
 import ./slides { Ink, Layer, Slide, in_tone }
 
 fn between(edit rng: random.Rng, low: F64, high: F64) -> F64 { low + (high - low) * rng.float() }
@@ -91,6 +92,12 @@ test "slides with a background to even out get the plain answers, with any optio
   var rng = random.new(seed)
   (photo, tone) = backgrounds.with_white(seed).photo()
   expect_same(photo, any_options(edit rng, tone, between(edit rng, 20.0, 90.0)))
+}
+
+test "so do cells on wide lines" (seed: u32) {
+  set_time_limit(120s)
+  (photo, tone) = ruled.with_wide_lines(seed).photo()
+  expect_same(photo, Criteria { tone })
 }
 
 // The fast code works on a piece of the picture at a time, and these need several pieces.

@@ -68,13 +68,8 @@ pub fn Scene.count(self, criteria: Criteria = Criteria {}) -> Census {
   census.of(@findings(criteria).spots)
 }
 
-fn circle_of(found: Spot) -> Circle {
-  center = Point { x: spot.in_pixels(found.x), y: spot.in_pixels(found.y) }
-  Circle { center, radius: spot.in_pixels(found.radius) }
-}
-
 fn meets(found: Spot, drawn: Circle) -> Bool {
-  drawn.gap_to(circle_of(found).center) < circle_of(found).radius
+  drawn.gap_to(found.circle().center) < found.circle().radius
 }
 
 // The lone cells that were set aside, and the clumps that have no cell.
@@ -85,7 +80,7 @@ pub data Doubts { set_aside: Int = 0, strays: Int = 0 }
 pub fn Scene.check(self, criteria: Criteria = Criteria {}) -> Doubts {
   counted = @count(criteria)
   for cell in counted.cells {
-    expect @lone.any(drawn => drawn.differs_by(circle_of(cell)) < 1.0)
+    expect @lone.any(drawn => drawn.differs_by(cell.circle()) < 1.0)
   }
 
   all = @lone + @heaped

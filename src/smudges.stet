@@ -45,6 +45,7 @@ pub type Nearby { all: List<Smudge> }
 
 pub fn Nearby.is_empty(self) -> Bool { @all.is_empty() }
 pub fn Nearby.cover(self, point: Point) -> Bool { @all.any(smudge => smudge.covers(point)) }
+pub fn Nearby.has(self, shade: Shade) -> Bool { @all.any(smudge => smudge.shade == shade) }
 
 // The points of an outline that can be trusted. Where a pale line was, there may be a dent, but a
 // bump is real and may be a second cell. A dark line may leave either.

@@ -1,5 +1,6 @@
 // A spot that was found in a picture. Its geometry is in whole numbers, so that the rules about
 // overlaps and grid lines are exact.
+import ./geometry { Circle, Point }
 
 // Lengths are in hundredths of a pixel. The picture's top left corner is at 0, 0, and y runs down.
 pub const per_pixel = 100
@@ -60,3 +61,11 @@ pub fn Spot.is_same_as(self, other: Spot) -> Bool {
 
 pub fn Spot.top(self) -> Int { @y - @radius }
 pub fn Spot.bottom(self) -> Int { @y + @radius }
+
+// In pixels, with the radius times `scale`.
+pub fn Spot.circle(self, scale: F64 = 1.0) -> Circle {
+  Circle {
+    center: Point { x: in_pixels(@x), y: in_pixels(@y) },
+    radius: scale * in_pixels(@radius),
+  }
+}

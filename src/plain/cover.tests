@@ -1,4 +1,5 @@
 // Fills irregular spots with circles, so that each one overlaps whatever it runs into.
+import ../cover { Piece }
 import ../geometry { Circle, Point }
 import ./outline { Tracer, ray_count, ways }
 import ./plane { Plane }
@@ -14,7 +15,7 @@ pub data Seed { origin: Point, level: F64, reach: F64 }
 
 // `is_taken` marks the pixels where no more circles may begin. It's shared by all of the seeds, or
 // a wide tangle with thousands of peaks would be filled thousands of times.
-type Cover { smooth: read Plane, is_taken: List<Bool>, circles: List<Circle> = [] }
+type Cover { smooth: read Plane, is_taken: List<Bool>, pieces: List<Piece> = [] }
 
 // Every seed ends up inside a circle. The filling stops where a spot is narrower than `min_width`.
 //
@@ -25,7 +26,7 @@ pub fn fill(
   seeds: [Seed],
   min_width: F64,
   reseed: fn(Circle) -> Seed?,
-) -> List<Circle> {
+) -> List<Piece> {
   var cover = Cover { smooth, is_taken: List.filled(smooth.values.size, false) }
 
   // The lowest level goes first, as it reaches the most.
@@ -40,7 +41,7 @@ pub fn fill(
     }
   }
 
-  cover.circles.map(circle => grown(circle))
+  cover.pieces.map(piece => Piece { ..piece, circle: grown(piece.circle) })
 }
 
 pub fn grown(circle: Circle) -> Circle { Circle { ..circle, radius: circle.radius + margin } }
@@ -50,10 +51,13 @@ fn Cover.spread(edit self, seed: Seed, min_radius: F64) -> List<Circle> {
   if not @is_free(seed.origin) { return [] }
 
   tracer = Tracer { smooth: @smooth, level: seed.level, reach: seed.reach }
-  var next = @circles.size, frontier = List<Circle>()
-  @add(Circle { center: seed.origin, radius: max(clearance(tracer, seed.origin), min_radius) })
-  while next < @circles.size {
-    parent = @circles[next]
+  var next = @pieces.size, frontier = List<Circle>()
+  @add(
+    Circle { center: seed.origin, radius: max(clearance(tracer, seed.origin), min_radius) },
+    seed,
+  )
+  while next < @pieces.size {
+    parent = @pieces[next].circle
     next += 1
     for i in 0..ray_count by 4 {
       center = parent.center.moved(ways[i], 0.8 * parent.radius)
@@ -61,7 +65,11 @@ fn Cover.spread(edit self, seed: Seed, min_radius: F64) -> List<Circle> {
 
       piece = Circle { center, radius: clearance(tracer, center) }
       if piece.radius < min_radius { continue }
-      if center.distance_to(seed.origin) > seed.reach { frontier.push(piece) } else { @add(piece) }
+      if center.distance_to(seed.origin) > seed.reach {
+        frontier.push(piece)
+      } else {
+        @add(piece, seed)
+      }
     }
   }
 
@@ -73,8 +81,8 @@ fn Cover.is_free(self, point: Point) -> Bool {
     and not @is_taken[point.y.to_int_clamped() * @smooth.width + point.x.to_int_clamped()]
 }
 
-fn Cover.add(edit self, circle: Circle) {
-  @circles.push(circle)
+fn Cover.add(edit self, circle: Circle, seed: Seed) {
+  @pieces.push(Piece { circle, level: seed.level })
   (width, height) = (@smooth.width, @smooth.height)
   (center, radius) = (circle.center, spacing * circle.radius)
   for y in (center.y - radius).to_int_clamped(0, height)..(center.y + radius + 1.0).to_int_clamped(

@@ -6,10 +6,12 @@ import ./circles { Circles }
 import ./cover { Seed }
 import ../geometry { Circle, Point }
 import ./fit { fit_circle }
+import ../junctions { Sieve }
 import ./lines { Line }
 import ./outline { Levels, Ray, Tracer, blur_reach, ray_count, ways }
 import ./peaks
 import ../picture { Picture }
+import ../plane as fast_plane
 import ./plane { Plane }
 import ./rims { Rim }
 import ../smudges { Nearby, Smudges }
@@ -54,10 +56,10 @@ fn line_width(criteria: Criteria) -> F64 { max(thin(criteria), 6.0) }
 // against slides that were painted without them.
 pub fn find(source: Picture, criteria: Criteria) -> Findings {
   erased = detect.clean_up(source, criteria)
-  find_spots(erased.picture else copy source, Smudges.of(erased.smudges), criteria)
+  find_spots(erased.picture else copy source, source, Smudges.of(erased.smudges), criteria)
 }
 
-fn find_spots(source: Picture, smudges: Smudges, criteria: Criteria) -> Findings {
+fn find_spots(source: Picture, taken: Picture, smudges: Smudges, criteria: Criteria) -> Findings {
   (smooth, found) = smooth_and_rims(source, criteria)
   found_rims = found.rims
   judged_rims = parallel.map(found_rims, rim => whole_rim(smooth, smudges, rim, criteria))
@@ -88,7 +90,7 @@ fn find_spots(source: Picture, smudges: Smudges, criteria: Criteria) -> Findings
     }
   }
 
-  var pieces = cover.fill(smooth, seeds, line_width(criteria), piece => {
+  filling = cover.fill(smooth, seeds, line_width(criteria), piece => {
     // A strip's peak is about 1.4 times as wide as the strip.
     verdict = judge(smooth, smudges, Circle { ..piece, radius: 1.4 * piece.radius }, criteria)
     if verdict is :irregular(seed) { seed } else { none }
@@ -97,12 +99,17 @@ fn find_spots(source: Picture, smudges: Smudges, criteria: Criteria) -> Findings
   for at, rim in found_rims {
     is_set_aside = judged_rims[at] is none and is_doubtful(rim, cells, criteria)
     if is_set_aside and is_listed(smooth, rim.circle, criteria) {
-      pieces.push(cover.grown(rim.circle))
+      findings.spots.push(to_spot(cover.grown(rim.circle), :irregular))
     }
   }
 
+  // The sieve isn't tuned, so it's shared.
+  clean = fast_plane.Plane.smooth(source, criteria.tone)
+  as_taken = fast_plane.Plane.smooth(taken, criteria.tone)
+  sieve = Sieve { clean, taken: as_taken, smudges, line_width: line_width(criteria) }
+  pieces = sieve.without_lines(filling, seeds.map(seed => seed.origin), findings.spots)
   for piece in pieces { findings.spots.push(to_spot(piece, :irregular)) }
-  findings.spots.append(find_overlooked(smooth, smudges, found.others, findings.spots, criteria))
+  findings.spots.append(find_overlooked(smooth, sieve, found.others, findings.spots, criteria))
   findings
 }
 
@@ -503,7 +510,7 @@ fn shoulder_at(smooth: Plane, start: Point, arc: Circle, criteria: Criteria) -> 
 // Judges the shoulders that none of `spots` accounts for, each by its own levels.
 fn find_overlooked(
   smooth: Plane,
-  smudges: Smudges,
+  sieve: Sieve,
   arcs: [(Point, Circle)],
   spots: [Spot],
   criteria: Criteria,
@@ -514,7 +521,7 @@ fn find_overlooked(
     shoulder = shoulder_at(smooth, start, arc, criteria) else continue
     if not known.around(start, blur_reach).is_empty() { continue }
 
-    match judge_shoulder(smooth, smudges, shoulder, criteria) {
+    match judge_shoulder(smooth, sieve.smudges, shoulder, criteria) {
       :round(round, shape) => {
         found.push(to_spot(round.circle, shape))
         seeds.extend(round.beyond.filter(seed => known.around(seed.origin, blur_reach).is_empty()))
@@ -539,7 +546,8 @@ fn find_overlooked(
     }
   }
 
-  pieces = cover.fill(smooth, seeds, line_width(criteria), _ => none)
+  filling = cover.fill(smooth, seeds, line_width(criteria), _ => none)
+  pieces = sieve.without_lines(filling, seeds.map(seed => seed.origin), spots + found)
   found + pieces.map(piece => to_spot(piece, :irregular))
 }
 

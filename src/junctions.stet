@@ -1,0 +1,74 @@
+// Sifts out what was listed but is only lines, or the places where they meet.
+import parallel
+import ./circles { Circles }
+import ./cover { Piece }
+import ./geometry { Area, Circle, Point }
+import ./ink { Ink, usual_reach }
+import ./outline { blur_reach, levels_of }
+import ./plane { Plane }
+import ./smudges { Smudges }
+import ./spot { Spot }
+
+// The picture as it's searched, and as it was `taken`. Erasing a dark line leaves blots where
+// another crossed it, which only the second can tell from cells.
+pub data Sieve { clean: read Plane, taken: read Plane, smudges: read Smudges, line_width: F64 }
+
+fn Sieve.was_erased(self, circle: Circle) -> Bool { @smudges.near(circle).has(:dark) }
+
+fn Sieve.view_of(self, circle: Circle) -> Plane {
+  area = Area.around(circle.center, circle.radius + usual_reach)
+  if @was_erased(circle) { @taken.holding(area) } else { @clean.holding(area) }
+}
+
+// Below half of its height, a line looks wider than it is.
+fn Sieve.max_width(self) -> F64 { @line_width + blur_reach }
+
+// A clump's filling may begin on a crossing, and run along wide lines into the round `spots` that
+// they touch. This leaves out those pieces. But a spot stays in doubt if it holds one of the
+// `origins`, where the fillings began.
+pub fn Sieve.without_lines(self, pieces: [Piece], origins: [Point], spots: [Spot]) -> List<Circle> {
+  round = spots.filter(each => each.shape is :round).map(each => each.circle())
+  cells = Circles.of(round)
+  doubted = Set.of(origins.flat_map(origin => cells.places_near(origin, -blur_reach)))
+  circles = pieces.map(piece => piece.circle)
+
+  // Most pieces are part of something that's set aside already, or plainly wider than a crossing.
+  wide = circles.filter(each => {
+    each.radius > @max_width()
+      and @clean.has_around(each.center, each.radius)
+      and not cells.are_near(each.center, each.radius)
+  })
+
+  sure =
+    Circles.of(wide + spots.filter(each => each.shape is :irregular).map(each => each.circle()))
+  solid = parallel.filter(pieces, piece => {
+    Circle { center, radius } = piece.circle
+    if sure.are_near(center, radius) or cells.any_near(center, 0.0, (at, _) => doubted.has(at)) {
+      return true
+    }
+
+    if cells.any_near(center, 0.0, (_, cell) => radius < cell.radius + blur_reach) { return false }
+
+    nearby = Set.of(cells.places_near(center, radius + usual_reach)).map(at => round[at])
+    not @is_all_lines(piece, nearby)
+  })
+
+  // The next piece may be on a line that runs between two cells of the clump.
+  kept = Circles.of(solid.map(piece => piece.circle))
+  circles.filter(each => kept.are_near(each.center, 0.5 * each.radius))
+}
+
+fn Sieve.is_all_lines(self, piece: Piece, cells: [Circle]) -> Bool {
+  circle = Circle { ..piece.circle, radius: piece.circle.radius - cover.margin }
+  if circle.radius > 1.5 * @max_width() { return false }
+
+  smooth = @view_of(circle)
+  var level = piece.level
+  if @was_erased(circle) {
+    // The background may have been evened out too.
+    around = Circle { ..circle, radius: max(circle.radius, @line_width) }
+    level += levels_of(smooth, around).background - levels_of(@clean, around).background
+  }
+
+  Ink { smooth, level, cells, max_width: @max_width() }.is_all_lines(circle)
+}
