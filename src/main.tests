@@ -314,6 +314,13 @@ test "wide, dark lines don't join the lone cells that touch them" with scenarios
   with_tool(() => expect_count("wide-lines.pgm", "4 cells counted, 0 clumps", squares))
 }
 
+test "scratches that cross near the edge aren't cells" with scenarios {
+  with_tool(() => {
+    expect_count("scratches.pgm", "0 cells counted, 0 clumps")
+    expect_count("scratches-and-cell.pgm", "1 cell counted, 0 clumps")
+  })
+}
+
 // Rows 2 and 3 of chamber.pgm are whole, and so are its columns 2 to 4. Of corner.pgm, only square
 // 2:2 is, with two sides on the picture's edges.
 fn with_chamber(scene: fn()) {
