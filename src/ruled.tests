@@ -1,5 +1,5 @@
 // Draws slides with dark lines and scratches, and compares the count with what was drawn.
-import ./geometry { Point, direction }
+import ./geometry { Circle, Point, direction }
 import ./scenes { Scene }
 import ./slides { Ink }
 
@@ -42,4 +42,48 @@ test "on wide, dark lines, few lone cells are set aside, and no clump runs along
   }
 
   expect 50 * set_aside <= drawn
+}
+
+// Two scratches, which mostly cross at a shallow angle and near an edge.
+pub fn with_crossing(seed: Int) -> Scene {
+  var scene = Scene(seed, 100)
+  (crossing, turn, ink) = (scene.any_point(), scene.rng.float(), Ink.all[seed % 2])
+  apart = scene.between(6.0, if scene.rng.chance(0.8) { 30.0 } else { 90.0 }) / 360.0
+  (width, shade) = (scene.between(1.5, 5.0), scene.between(0.2, 0.7))
+  for each in [turn, turn + apart] { scene.line(crossing, direction(each), width, shade, ink) }
+  scene
+}
+
+test "no crossing of scratches is a cell, and few are clumps" {
+  set_time_limit(120s)
+  first = 150 * each(0..4)
+  var doubted = 0
+  for seed in first..first + 150 { doubted += Int(with_crossing(seed).check().strays > 0) }
+  expect 8 * doubted <= 150
+}
+
+test "a small cell on a scratch near the edge is still counted or set aside" {
+  set_time_limit(120s)
+  var set_aside = 0
+  for seed in 0..150 {
+    var scene = Scene(seed, 80)
+    cell = Circle {
+      center: Point { x: 40.0, y: scene.between(9.0, 20.0) },
+      radius: scene.between(5.0, 8.0),
+    }
+
+    through = cell.center.moved(scene.any_way(), scene.between(0.0, cell.radius))
+    scene.line(
+      through,
+      direction(scene.between(-0.04, 0.04)),
+      scene.between(1.0, 3.0),
+      0.3,
+      :opaque,
+    )
+    scene.slide.ring(cell, 999.0, 0.5)
+    scene.lone.push(cell)
+    set_aside += scene.check().set_aside
+  }
+
+  expect 20 * set_aside <= 150
 }
