@@ -6,8 +6,8 @@
 2. A cell that's found at several scales is counted once.
 3. Cells that visibly overlap are listed as a clump, as is a spot whose outline is doubtful. They're
    never counted as one cell and never dropped as background, apart from the limits that README.md gives.
-4. A scratch, a printed grid line or the empty slide between lines is never counted as a cell, apart
-   from README.md's limit on pale lines that are under 30 pixels apart.
+4. A scratch, a printed grid line, a crossing of either or the empty slide is never counted as a cell,
+   apart from README.md's limits. A doubtful crossing may be listed as a clump.
 5. A clear, round cell that lies by itself, filled or outlined, is counted once, at its true place and
    size, whatever the grid's shade and the background's, apart from README.md's limits.
 6. A damaged picture is refused with a reason, and never gets an answer sheet.

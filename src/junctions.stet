@@ -4,8 +4,9 @@ import ./circles { Circles }
 import ./cover { Piece }
 import ./geometry { Area, Circle, Point }
 import ./ink { Ink, usual_reach }
-import ./outline { blur_reach, levels_of }
+import ./outline { blur_reach, levels_of, ray_count, ways }
 import ./plane { Plane }
+import ./rows
 import ./smudges { Smudges }
 import ./spot { Spot }
 
@@ -71,4 +72,37 @@ fn Sieve.is_all_lines(self, piece: Piece, cells: [Circle]) -> Bool {
   }
 
   Ink { smooth, level, cells, max_width: @max_width() }.is_all_lines(circle)
+}
+
+// A crossing may pass for a small cell, if its lines hide most of the outline or one is erased.
+pub fn Sieve.without_crossings(self, spots: [Spot], min_contrast: F64) -> List<Spot> {
+  parallel.map(spots, found => @confirmed(found, min_contrast)).filter_map(found => found)
+}
+
+// A cell has ink all around, and some that's on no line. With only one of those, it's doubtful.
+fn Sieve.confirmed(self, found: Spot, min_contrast: F64) -> Spot? {
+  circle = found.circle()
+  if found.shape is not :round { return found }
+
+  smudged = @smudges.near(circle)
+  if circle.radius > @line_width and not smudged.has(:dark) { return found }
+
+  smooth = @view_of(circle)
+  edge = ways.from(circle.center, circle.radius - 1.0)
+  (heights, background) = (smooth.sample_row(edge), levels_of(smooth, circle).background)
+  level = background + max(rows.quantile(heights, 0.3) - background, min_contrast) / 2.0
+  gaps = smooth.has_each(edge) & rows.mask<ray_count>(k => heights[k] < level)
+
+  // Gaps only count where a dark line was erased, as the outline has been traced everywhere else. A
+  // pale line may make one in a true cell, and a large, oval rim strays from its circle.
+  allowed = if circle.radius > 2.0 * @line_width {
+    smooth.has_each(edge).count_ones() / 3
+  } else {
+    0
+  }
+
+  is_open = gaps.count_ones() > allowed and smudged.has(:dark) and not smudged.has(:pale)
+  is_lines = Ink { smooth, level, cells: [], max_width: @max_width() }.is_all_lines(circle)
+  if is_open and is_lines { return none }
+  if is_open or is_lines { Spot { ..found, shape: :irregular } } else { found }
 }

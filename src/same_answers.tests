@@ -94,10 +94,12 @@ test "slides with a background to even out get the plain answers, with any optio
   expect_same(photo, any_options(edit rng, tone, between(edit rng, 20.0, 90.0)))
 }
 
-test "so do cells on wide lines" (seed: u32) {
+test "so do cells on wide lines, and scratches that cross" (seed: u32) {
   set_time_limit(120s)
-  (photo, tone) = ruled.with_wide_lines(seed).photo()
-  expect_same(photo, Criteria { tone })
+  for scene in [ruled.with_wide_lines(seed), ruled.with_crossing(seed)] {
+    (photo, tone) = scene.photo()
+    expect_same(photo, Criteria { tone })
+  }
 }
 
 // The fast code works on a piece of the picture at a time, and these need several pieces.

@@ -110,6 +110,7 @@ fn find_spots(source: Picture, taken: Picture, smudges: Smudges, criteria: Crite
   pieces = sieve.without_lines(filling, seeds.map(seed => seed.origin), findings.spots)
   for piece in pieces { findings.spots.push(to_spot(piece, :irregular)) }
   findings.spots.append(find_overlooked(smooth, sieve, found.others, findings.spots, criteria))
+  findings.spots = sieve.without_crossings(findings.spots, criteria.min_contrast)
   findings
 }
 
