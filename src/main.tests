@@ -321,6 +321,15 @@ test "scratches that cross near the edge aren't cells" with scenarios {
   })
 }
 
+test "a small cell over the side of a large one makes a clump, and a nucleus doesn't"
+    with scenarios {
+  with_tool(() => {
+    expect_count("small-on-large.pgm", "0 cells counted, 1 clump")
+    expect_count("small-on-medium.pgm", "0 cells counted, 1 clump")
+    expect_count("nucleus.pgm", "1 cell counted, 0 clumps")
+  })
+}
+
 // Rows 2 and 3 of chamber.pgm are whole, and so are its columns 2 to 4. Of corner.pgm, only square
 // 2:2 is, with two sides on the picture's edges.
 fn with_chamber(scene: fn()) {
