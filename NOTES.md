@@ -47,8 +47,11 @@
 - If something other than a round cell lies against the far side of the line that a cell is on, it's
   listed as a clump, with the cell if they join.
 - A clump doesn't run along a line that's under 6 pixels wide, or take in the other cells on it.
-- A nucleus or a pale center is part of its cell. A round spot that's well off a cell's center may be
-  a second cell, so the two are set aside.
+- A round spot that's at least `--min-diameter` across, stands out from a cell by `--contrast` and reaches
+  its outline is a second cell, whether it's darker, paler or only a rim. An outlined cell's outline is
+  its rim's outer edge.
+- A nucleus or a pale center that's wholly inside is part of its cell, though the two may be set aside if
+  it's well off center.
 - Of a spot's repeats, the largest is the one that's measured. A spot is only a repeat of one that's
   kept, so a chain of spots, each like the next, isn't merged into one if its ends are apart.
 - A strip is something of steady width that's three times as long as it's wide. A shorter one that's

@@ -13,6 +13,7 @@ import ./outline { Fan, Levels, Rays, Rings, Tracer, blur_reach, ray_count, ways
 import ./peaks
 import ./picture { Picture, Tone }
 import ./plane { Plane }
+import ./riders
 import ./rims { Rim }
 import ./rows { Points }
 import ./shading
@@ -149,6 +150,8 @@ fn find_spots(source: Picture, taken: Picture, smudges: Smudges, criteria: Crite
   for piece in pieces { findings.spots.push(to_spot(piece, :irregular)) }
   findings.spots.append(find_overlooked(sieve, tiles, findings.spots, criteria))
   findings.spots = sieve.without_crossings(findings.spots, criteria.min_contrast)
+  second_cells = riders.find(smooth, smudges, findings.spots, criteria)
+  for rider in second_cells { findings.spots.push(to_spot(rider, :irregular)) }
   findings
 }
 
@@ -340,7 +343,12 @@ fn round_around(
 }
 
 // A line that's fainter than this doesn't move the outline enough to matter.
-fn lines_around(smooth: Plane, circle: Circle, levels: Levels, criteria: Criteria) -> List<Line> {
+pub fn lines_around(
+  smooth: Plane,
+  circle: Circle,
+  levels: Levels,
+  criteria: Criteria,
+) -> List<Line> {
   min_height = max(0.12 * levels.contrast(), 0.4 * criteria.min_contrast)
   lines.Search {
     smooth,

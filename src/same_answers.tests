@@ -5,6 +5,7 @@ import ./backgrounds
 import ./chambers { Chamber }
 import ./detect { Criteria }
 import ./geometry { Area, Circle, Point, direction }
+import ./pairs
 import ./picture { Picture, Tone }
 import ./plain/detect as plain_detect
 import ./ruled
@@ -100,6 +101,11 @@ test "so do cells on wide lines, and scratches that cross" (seed: u32) {
     (photo, tone) = scene.photo()
     expect_same(photo, Criteria { tone })
   }
+}
+
+test "so do small cells on the sides of large ones" (seed: u32) {
+  (photo, tone) = pairs.with_spot(seed, 1.0, 3.0).photo()
+  expect_same(photo, Criteria { tone })
 }
 
 // The fast code works on a piece of the picture at a time, and these need several pieces.

@@ -44,6 +44,7 @@ pub fn Smudges.near(self, circle: Circle) -> Nearby {
 pub type Nearby { all: List<Smudge> }
 
 pub fn Nearby.is_empty(self) -> Bool { @all.is_empty() }
+pub fn Nearby.lines(self) -> List<Line> { @all.map(smudge => smudge.line) }
 pub fn Nearby.cover(self, point: Point) -> Bool { @all.any(smudge => smudge.covers(point)) }
 pub fn Nearby.has(self, shade: Shade) -> Bool { @all.any(smudge => smudge.shade == shade) }
 

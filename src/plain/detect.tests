@@ -13,6 +13,7 @@ import ./peaks
 import ../picture { Picture }
 import ../plane as fast_plane
 import ./plane { Plane }
+import ../riders
 import ./rims { Rim }
 import ../smudges { Nearby, Smudges }
 import ../spot { Shape, Spot }
@@ -103,7 +104,7 @@ fn find_spots(source: Picture, taken: Picture, smudges: Smudges, criteria: Crite
     }
   }
 
-  // The sieve isn't tuned, so it's shared.
+  // The sieve and the search for riders aren't tuned, so they're shared.
   clean = fast_plane.Plane.smooth(source, criteria.tone)
   as_taken = fast_plane.Plane.smooth(taken, criteria.tone)
   sieve = Sieve { clean, taken: as_taken, smudges, line_width: line_width(criteria) }
@@ -111,6 +112,8 @@ fn find_spots(source: Picture, taken: Picture, smudges: Smudges, criteria: Crite
   for piece in pieces { findings.spots.push(to_spot(piece, :irregular)) }
   findings.spots.append(find_overlooked(smooth, sieve, found.others, findings.spots, criteria))
   findings.spots = sieve.without_crossings(findings.spots, criteria.min_contrast)
+  second_cells = riders.find(clean, smudges, findings.spots, criteria)
+  for rider in second_cells { findings.spots.push(to_spot(rider, :irregular)) }
   findings
 }
 
@@ -444,6 +447,11 @@ fn Edges.are_round(self, criteria: Criteria) -> Bool {
 
 // Whether a rim that isn't whole is enough of a cell to list. What's in a round cell is part of it.
 fn is_doubtful(rim: Rim, cells: Circles, criteria: Criteria) -> Bool {
+  // A rim that lies over the side of a larger cell is a second one.
+  circle = Circle { ..rim.circle, radius: rim.circle.radius - rim.bleed }
+  is_rider = cells.around(circle.center, 0.0).any(cell => riders.reaches_outline(circle, cell))
+  if is_rider and 6 * rim.curved.size >= rims.rays_for(rim.circle) { return true }
+
   loose = rim.curved.count(point => cells.around(point, blur_reach).is_empty())
   is_large = 2.0 * rim.circle.radius > criteria.max_diameter
   share = if is_large { large_doubtful_share } else { doubtful_share }
