@@ -330,6 +330,14 @@ test "a small cell over the side of a large one makes a clump, and a nucleus doe
   })
 }
 
+test "outlines on a fine, dark grid are counted" with scenarios {
+  with_tool(() => {
+    expect_count("fine-grid.pgm", "4 cells counted, 0 clumps")
+    expect run_command("fine-grid.pgm --out answers --scale 0.5 --depth 100").stdout
+      == "fine-grid.pgm: 4 cells counted, 0 clumps set aside; 4,000,000 cells/mL\n"
+  })
+}
+
 // Rows 2 and 3 of chamber.pgm are whole, and so are its columns 2 to 4. Of corner.pgm, only square
 // 2:2 is, with two sides on the picture's edges.
 fn with_chamber(scene: fn()) {
