@@ -95,14 +95,11 @@ fn Sieve.confirmed(self, found: Spot, min_contrast: F64) -> Spot? {
 
   // Gaps only count where a dark line was erased, as the outline has been traced everywhere else. A
   // pale line may make one in a true cell, and a large, oval rim strays from its circle.
-  allowed = if circle.radius > 2.0 * @line_width {
-    smooth.has_each(edge).count_ones() / 3
-  } else {
-    0
-  }
-
+  is_small = circle.radius <= 2.0 * @line_width
+  allowed = if is_small { 0 } else { smooth.has_each(edge).count_ones() / 3 }
   is_open = gaps.count_ones() > allowed and smudged.has(:dark) and not smudged.has(:pale)
-  is_lines = Ink { smooth, level, cells: [], max_width: @max_width() }.is_all_lines(circle)
+  is_lines =
+    is_small and Ink { smooth, level, cells: [], max_width: @max_width() }.is_all_lines(circle)
   if is_open and is_lines { return none }
   if is_open or is_lines { Spot { ..found, shape: :irregular } } else { found }
 }
