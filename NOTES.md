@@ -47,6 +47,8 @@
 - If something other than a round cell lies against the far side of the line that a cell is on, it's
   listed as a clump, with the cell if they join.
 - A clump doesn't run along a line that's under 6 pixels wide, or take in the other cells on it.
+- On dark lines that are up to 2 pixels wide and at least 16 apart, a lone outline that's wider than their
+  spacing is counted at its true size, or seldom set aside. README.md gives the one kind that may be lost.
 - A round spot that's at least `--min-diameter` across, stands out from a cell by `--contrast` and reaches
   its outline is a second cell, whether it's darker, paler or only a rim. An outlined cell's outline is
   its rim's outer edge.

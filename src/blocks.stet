@@ -128,3 +128,11 @@ pub simd fn Blocks.bends(self, least: Int) -> Blocks {
 pub fn Blocks.are_steep(self, rise: Int) -> List<Bool> {
   @highest_within(1).are_above(@lowest_within(1), rise)
 }
+
+// How far each block is above its height in a map that's nowhere higher.
+pub simd fn Blocks.minus(self, take lower: Blocks) -> Blocks {
+  edit lows = lower.heights[..]
+  highs = @heights[..lows.size]
+  for at in 0..lows.size { lows[at] = highs[at] - lows[at] }
+  lower
+}

@@ -1,5 +1,5 @@
 // Finds the spots in a picture, and judges each one by its outline.
-part outlined, overlooked, survey
+part meshed, outlined, overlooked, survey
 
 import math
 import parallel
@@ -7,8 +7,10 @@ import ./circles { Circles }
 import ./cover { Seed }
 import ./eraser { Erased }
 import ./geometry { Area, Circle, Point, fit_circle }
+import ./hoops
 import ./junctions { Sieve }
 import ./lines { Line }
+import ./mesh { Mesh }
 import ./outline { Fan, Levels, Rays, Rings, Tracer, blur_reach, ray_count, ways }
 import ./peaks
 import ./picture { Picture, Tone }
@@ -96,7 +98,9 @@ fn find_spots(source: Picture, taken: Picture, smudges: Smudges, criteria: Crite
   // A clump is larger than a cell, so the search goes on to twice the largest cell's size.
   candidates = peaks.find(source, criteria.tone, criteria.max_diameter, criteria.min_contrast)
   smooth = Plane.smooth(source, criteria.tone)
-  Survey { peaks: found_peaks, tiles } = take survey(smooth, smudges, candidates, criteria)
+  var Survey { peaks: found_peaks, tiles } = take survey(smooth, smudges, candidates, criteria)
+  meshed = find_meshed(smooth, smudges, criteria)
+  prefer_meshed(smooth, meshed, edit tiles)
   outlined = Outlined.of(tiles)
   var judged = found_peaks.into_filtered(peak => {
     not is_from_rim(smooth, candidates[peak.place], peak.verdict, outlined, criteria)
@@ -141,6 +145,12 @@ fn find_spots(source: Picture, taken: Picture, smudges: Smudges, criteria: Crite
       if is_listed(smooth, rim.circle, criteria) and is_doubtful(rim, cells, criteria) {
         findings.spots.push(to_spot(cover.grown(rim.circle), :irregular))
       }
+    }
+  }
+
+  for rim in meshed.doubtful {
+    if is_listed(smooth, rim, criteria) and not is_counted(rim, cells) {
+      findings.spots.push(to_spot(cover.grown(rim), :irregular))
     }
   }
 

@@ -12,6 +12,11 @@ pub fn Area.height(self) -> Int { @bottom - @top }
 pub fn Area.size(self) -> Int { @width() * @height() }
 pub fn Area.has(self, x: Int, y: Int) -> Bool { @left <= x < @right and @top <= y < @bottom }
 
+// The center of the pixel that's at this place in reading order.
+pub fn Area.pixel(self, at: Int) -> Point {
+  Point { x: F64(@left + at % @width()) + 0.5, y: F64(@top + at / @width()) + 0.5 }
+}
+
 pub fn Area.covers(self, other: Area) -> Bool {
   @left <= other.left and other.right <= @right and @top <= other.top and other.bottom <= @bottom
 }

@@ -130,6 +130,16 @@ inline fn Plane.place(self, x: Int, y: Int) -> Int {
   4 * ((y - @area.top) * @area.width() + x - @area.left)
 }
 
+// The picture's own heights in an area that's inside it, in reading order.
+pub simd fn Plane.pixels_in(self, wanted: Area) -> List<u8> {
+  var heights = List<u8>()
+  heights.reserve_exact(wanted.size())
+  for y in wanted.top..wanted.bottom { heights.extend(@source.row(y)[wanted.left..wanted.right]) }
+  flip = @tone.flip()
+  for edit height in heights { height ^= flip }
+  heights
+}
+
 // Part of a row, which has to be held.
 pub type Run { bytes: [u8] }
 

@@ -103,6 +103,13 @@ test "so do cells on wide lines, and scratches that cross" (seed: u32) {
   }
 }
 
+test "so do outlines on a fine grid, with any options" (seed: u32) {
+  set_time_limit(120s)
+  var rng = random.new(seed)
+  (photo, tone) = ruled.with_mesh(seed, max_radius: 16.0).photo()
+  expect_same(photo, any_options(edit rng, tone, [20.0, 60.0, 2e9][rng.below(3)]))
+}
+
 test "so do small cells on the sides of large ones" (seed: u32) {
   (photo, tone) = pairs.with_spot(seed, 1.0, 3.0).photo()
   expect_same(photo, Criteria { tone })

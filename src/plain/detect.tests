@@ -2,6 +2,7 @@
 import math
 import parallel
 import ../detect { Criteria, Findings }
+import ../circles as fast_circles
 import ./circles { Circles }
 import ./cover { Seed }
 import ../geometry { Circle, Point }
@@ -62,9 +63,18 @@ pub fn find(source: Picture, criteria: Criteria) -> Findings {
 
 fn find_spots(source: Picture, taken: Picture, smudges: Smudges, criteria: Criteria) -> Findings {
   (smooth, found) = smooth_and_rims(source, criteria)
+
+  // The search on a mesh, the sieve and the search for riders aren't tuned, so they're shared.
+  clean = fast_plane.Plane.smooth(source, criteria.tone)
+  meshed = detect.find_meshed(clean, smudges, criteria)
+  mended = fast_circles.Circles.of(copy meshed.whole)
+
   found_rims = found.rims
   judged_rims = parallel.map(found_rims, rim => whole_rim(smooth, smudges, rim, criteria))
-  whole_rims = judged_rims.filter_map(round => round)
+  whole_rims = judged_rims
+      .filter_map(round => round)
+      .filter(round => not detect.is_replaced(round.circle, mended))
+    + meshed.whole.map(circle => Round { circle, beyond: [] })
   outlined = Circles.of(whole_rims.map(round => round.circle))
 
   // A clump is larger than a cell, so the search goes on to twice the largest cell's size.
@@ -98,14 +108,22 @@ fn find_spots(source: Picture, taken: Picture, smudges: Smudges, criteria: Crite
   })
 
   for at, rim in found_rims {
-    is_set_aside = judged_rims[at] is none and is_doubtful(rim, cells, criteria)
+    is_set_aside = judged_rims[at] is none
+      and not detect.is_replaced(rim.circle, mended)
+      and is_doubtful(rim, cells, criteria)
     if is_set_aside and is_listed(smooth, rim.circle, criteria) {
       findings.spots.push(to_spot(cover.grown(rim.circle), :irregular))
     }
   }
 
-  // The sieve and the search for riders aren't tuned, so they're shared.
-  clean = fast_plane.Plane.smooth(source, criteria.tone)
+  for rim in meshed.doubtful {
+    is_counted =
+      cells.around(rim.center, 0.0).any(cell => cell.gap_to(rim.center) < -0.8 * rim.radius)
+    if is_listed(smooth, rim, criteria) and not is_counted {
+      findings.spots.push(to_spot(cover.grown(rim), :irregular))
+    }
+  }
+
   as_taken = fast_plane.Plane.smooth(taken, criteria.tone)
   sieve = Sieve { clean, taken: as_taken, smudges, line_width: line_width(criteria) }
   pieces = sieve.without_lines(filling, seeds.map(seed => seed.origin), findings.spots)
