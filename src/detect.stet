@@ -98,9 +98,7 @@ fn find_spots(source: Picture, taken: Picture, smudges: Smudges, criteria: Crite
   // A clump is larger than a cell, so the search goes on to twice the largest cell's size.
   candidates = peaks.find(source, criteria.tone, criteria.max_diameter, criteria.min_contrast)
   smooth = Plane.smooth(source, criteria.tone)
-  var Survey { peaks: found_peaks, tiles } = take survey(smooth, smudges, candidates, criteria)
-  meshed = find_meshed(smooth, smudges, criteria)
-  prefer_meshed(smooth, meshed, edit tiles)
+  Survey { peaks: found_peaks, tiles } = take survey(smooth, smudges, candidates, criteria)
   outlined = Outlined.of(tiles)
   var judged = found_peaks.into_filtered(peak => {
     not is_from_rim(smooth, candidates[peak.place], peak.verdict, outlined, criteria)
@@ -148,7 +146,7 @@ fn find_spots(source: Picture, taken: Picture, smudges: Smudges, criteria: Crite
     }
   }
 
-  for rim in meshed.doubtful {
+  for rim in tiles.flat_map(tile => copy tile.meshed.doubtful) {
     if is_listed(smooth, rim, criteria) and not is_counted(rim, cells) {
       findings.spots.push(to_spot(cover.grown(rim), :irregular))
     }

@@ -20,12 +20,17 @@ const most_neighbors = 6
 // Returns the middles of the rims that are between these two radii.
 pub fn find(stencil: Stencil, min_radius: F64, max_radius: F64) -> List<Circle> {
   scraps = scraps_in(stencil)
-  var found = List<Circle>()
+  var found = List<Circle>(), tried = List<Circle>()
   for scrap in scraps {
     if found.any(circle => scrap.is_on(circle)) { continue }
 
     for guess in guesses(scrap, scraps, max_radius) {
+      if not scrap.is_on(guess) { continue }
+
       circle = settled(guess, scraps, max_radius) else continue
+      if tried.any(other => other.differs_by(circle) < 0.2) { continue }
+
+      tried.push(circle)
       if is_closed(stencil, circle, 1.0) and found.all(other => other.differs_by(circle) > 1.0) {
         found.push(circle)
         break
@@ -155,6 +160,7 @@ fn is_closed(stencil: Stencil, circle: Circle, max_lean: F64) -> Bool {
 
     seen += Int(beside.has(:ink) or not beside.has(:hidden))
     if beside.has(:ink) { (inked, lean) = (inked + 1, lean.plus(way)) }
+    if 10 * (seen - inked) > count { return false }
   }
 
   10 * inked >= 9 * seen and 12 * inked >= count and lean.length() <= max_lean * F64(inked)

@@ -7,35 +7,24 @@ pub data Meshed { whole: List<Circle> = [], doubtful: List<Circle> = [] }
 
 type Mended { circle: Circle, is_whole: Bool }
 
-// Finds the rims that are wider than the squares of the mesh that they're on, some more than once.
-pub fn find_meshed(smooth: Plane, smudges: Smudges, criteria: Criteria) -> Meshed {
-  across = smooth.width.ceil_div(rims.tile)
-  tiles = parallel.filled_by(across * smooth.height.ceil_div(rims.tile), at => {
-    (left, top) = (at % across * rims.tile, at / across * rims.tile)
-    tile = Area { left, top, right: left + rims.tile, bottom: top + rims.tile }
-    meshed_in(smooth, smudges, tile.within(smooth.width, smooth.height), criteria)
-  })
-
-  var found = Meshed {}
-  for tile in tiles {
-    for rim in tile {
-      if rim.is_whole { found.whole.push(rim.circle) } else { found.doubtful.push(rim.circle) }
-    }
-  }
-
-  found
-}
-
-fn meshed_in(smooth: Plane, smudges: Smudges, tile: Area, criteria: Criteria) -> List<Mended> {
+// Finds the rims in and near a tile that are wider than the squares of its mesh, if it has one.
+pub fn meshed_in(smooth: Plane, smudges: Smudges, tile: Area, criteria: Criteria) -> Meshed {
   // Rims are looked for up to twice the size of the largest cell, as everywhere else.
   widest = min(criteria.max_diameter, F64(smooth.width + smooth.height))
   min_height = criteria.min_contrast / 2.0
-  fine = mesh.find(smooth, tile, max_spacing: widest, 0.8 * min_height) else return []
+  fine = mesh.find(smooth, tile, max_spacing: widest, 0.8 * min_height) else return Meshed {}
   area = tile.grown(mesh.run).within(smooth.width, smooth.height)
   stencil = fine.stencil(smooth, smudges, area, min_height)
-  hoops.find(stencil, min_radius: 0.4 * fine.spacing, max_radius: widest)
-    .filter_map(rough => judge_hoop(smooth, smudges, fine, rough, criteria))
-    .filter(rim => 2.0 * rim.circle.radius >= fine.spacing)
+  var found = Meshed {}
+
+  // A hoop is a rim's middle, so it's a little smaller than the cell.
+  for rough in hoops.find(stencil, min_radius: 0.4 * fine.spacing, max_radius: widest) {
+    rim = judge_hoop(smooth, smudges, fine, rough, criteria) else continue
+    if 2.0 * rim.circle.radius < fine.spacing { continue }
+    if rim.is_whole { found.whole.push(rim.circle) } else { found.doubtful.push(rim.circle) }
+  }
+
+  found
 }
 
 // `rough` was fitted to the part of a rim that's in one tile.
@@ -97,14 +86,15 @@ fn judge_mended(heights: Picture, hoop: Circle, criteria: Criteria) -> Mended? {
 }
 
 // A whole, mended rim replaces what was made of it with the mesh in the way.
-fn prefer_meshed(smooth: Plane, meshed: Meshed, edit tiles: List<TileRims>) {
-  whole = Circles.of(copy meshed.whole)
+fn prefer_meshed(smooth: Plane, edit tiles: List<TileRims>) {
+  mended = tiles.flat_map(tile => copy tile.meshed.whole)
+  whole = Circles.of(copy mended)
   for edit tile in tiles {
     tile.outlines.retain(each => not is_replaced(each.round.circle, whole))
     tile.fragments.retain(each => not is_replaced(each.circle, whole))
   }
 
-  outlines = meshed.whole.map(circle => {
+  outlines = parallel.map(mended, circle => {
     Outline { round: Round { circle, beyond: [] }, surround: height_around(smooth, circle) }
   })
 

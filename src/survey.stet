@@ -11,6 +11,7 @@ type TileRims {
   outlines: List<Outline> = [],
   fragments: List<Rim> = [],
   shoulders: List<Shoulder> = [],
+  meshed: Meshed = Meshed {},
 }
 
 // The peaks that are nothing are left out.
@@ -60,6 +61,7 @@ fn survey(smooth: Plane, smudges: Smudges, candidates: [Circle], criteria: Crite
 
   whole.peaks.sort_by_int(peak => peak.place)
   whole.tiles.sort_by_int(tile => tile.number)
+  prefer_meshed(smooth, edit whole.tiles)
   whole
 }
 
@@ -107,5 +109,7 @@ fn rims_in_tile(
     }
   }
 
+  area = Area { left, top, right: left + rims.tile, bottom: top + rims.tile }
+  tile.meshed = meshed_in(smooth, smudges, area.within(smooth.width, smooth.height), criteria)
   tile
 }

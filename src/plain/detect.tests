@@ -1,11 +1,11 @@
 // Finds the spots in a picture, and judges each one by its outline.
 import math
 import parallel
-import ../detect { Criteria, Findings }
+import ../detect { Criteria, Findings, Meshed }
 import ../circles as fast_circles
 import ./circles { Circles }
 import ./cover { Seed }
-import ../geometry { Circle, Point }
+import ../geometry { Area, Circle, Point }
 import ./fit { fit_circle }
 import ../junctions { Sieve }
 import ./lines { Line }
@@ -15,6 +15,7 @@ import ../picture { Picture }
 import ../plane as fast_plane
 import ./plane { Plane }
 import ../riders
+import ../rims as fast_rims
 import ./rims { Rim }
 import ../smudges { Nearby, Smudges }
 import ../spot { Shape, Spot }
@@ -66,7 +67,7 @@ fn find_spots(source: Picture, taken: Picture, smudges: Smudges, criteria: Crite
 
   // The search on a mesh, the sieve and the search for riders aren't tuned, so they're shared.
   clean = fast_plane.Plane.smooth(source, criteria.tone)
-  meshed = detect.find_meshed(clean, smudges, criteria)
+  meshed = find_meshed(clean, smudges, criteria)
   mended = fast_circles.Circles.of(copy meshed.whole)
 
   found_rims = found.rims
@@ -133,6 +134,20 @@ fn find_spots(source: Picture, taken: Picture, smudges: Smudges, criteria: Crite
   second_cells = riders.find(clean, smudges, findings.spots, criteria)
   for rider in second_cells { findings.spots.push(to_spot(rider, :irregular)) }
   findings
+}
+
+fn find_meshed(clean: fast_plane.Plane, smudges: Smudges, criteria: Criteria) -> Meshed {
+  var all = Meshed {}
+  for top in 0..clean.height by fast_rims.tile {
+    for left in 0..clean.width by fast_rims.tile {
+      tile = Area { left, top, right: left + fast_rims.tile, bottom: top + fast_rims.tile }
+      found = detect.meshed_in(clean, smudges, tile.within(clean.width, clean.height), criteria)
+      all.whole.extend(found.whole)
+      all.doubtful.extend(found.doubtful)
+    }
+  }
+
+  all
 }
 
 // The sharp plane is dropped here, before the search for peaks needs the memory.
