@@ -1,5 +1,5 @@
-// Draws a small spot on a large cell, and compares the count with what was drawn.
-import ./geometry { Circle }
+// Draws cells that overlap, and compares what's found with what was drawn.
+import ./geometry { Circle, Point }
 import ./scenes { Doubts, Scene }
 
 // Paints a cell, and returns it with a smaller circle that sticks out by a length in this range.
@@ -75,4 +75,15 @@ test "so is one on the outline that's too small or too faint for a cell" {
   scene.slide.ring(spot, 999.0, shade, :translucent)
   scene.lone = [cell]
   expect scene.check() == Doubts {}
+}
+
+test "the rims of outlines that overlap aren't scratches, but a scratch nearby is" {
+  var scene = Scene(1, 120)
+  for (x, y) in [(45.0, 35.0), (62.0, 38.0), (52.0, 50.0)] {
+    scene.slide.ring(Circle { center: Point { x, y }, radius: 14.0 }, 3.0)
+  }
+
+  scene.slide.stroke((30.0, 85.0), (90.0, 80.0), 1.25)
+  scratches = scene.findings().scratches
+  expect not scratches.is_empty() and scratches.all(point => point.y > 75.0)
 }
