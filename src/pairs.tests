@@ -1,6 +1,7 @@
 // Draws cells that overlap, and compares what's found with what was drawn.
 import ./geometry { Circle, Point }
 import ./scenes { Doubts, Scene }
+import ./slides { Ink }
 
 // Paints a cell, and returns it with a smaller circle that sticks out by a length in this range.
 fn cell_and_spot(
@@ -86,4 +87,26 @@ test "the rims of outlines that overlap aren't scratches, but a scratch nearby i
   scene.slide.stroke((30.0, 85.0), (90.0, 80.0), 1.25)
   scratches = scene.findings().scratches
   expect not scratches.is_empty() and scratches.all(point => point.y > 75.0)
+}
+
+// Outlines of about one size, each of which overlaps one of the first two.
+fn with_heap(seed: Int) -> Scene {
+  var scene = Scene(seed, 200)
+  (radius, rim, shade) =
+    (scene.between(7.0, 20.0), scene.between(2.0, 4.0), scene.between(0.25, 0.7))
+  scene.heaped = [Circle { center: scene.any_point(99.0), radius }]
+  for _ in 0..=seed % 3 {
+    other = scene.heaped[scene.rng.below(min(scene.heaped.size, 2))]
+    own = radius * scene.between(0.75, 1.1)
+    apart = (own + other.radius) * scene.between(0.4, 0.9)
+    scene.heaped.push(Circle { center: other.center.moved(scene.any_way(), apart), radius: own })
+  }
+
+  for cell in scene.heaped { scene.slide.ring(cell, rim, shade, Ink.all[seed % 2]) }
+  scene
+}
+
+test "nothing in a clump of outlines is a scratch" {
+  set_time_limit(120s)
+  expect with_heap(each(0..150)).findings().scratches.is_empty()
 }
