@@ -46,6 +46,7 @@
 - Cells that only touch are a clump. The sheet doesn't guess how many cells a clump holds.
 - If something other than a round cell lies against the far side of the line that a cell is on, it's
   listed as a clump, with the cell if they join.
+- A rim gets no orange dots, even in a clump. Nor does a scratch, where it passes through a cell.
 - A clump doesn't run along a line that's under 6 pixels wide, or take in the other cells on it.
 - On dark lines that are up to 2 pixels wide and at least 16 apart, a lone outline that's wider than their
   spacing is counted at its true size, or seldom set aside. README.md gives the one kind that may be lost.

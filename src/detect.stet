@@ -160,6 +160,10 @@ fn find_spots(source: Picture, taken: Picture, smudges: Smudges, criteria: Crite
   findings.spots = sieve.without_crossings(findings.spots, criteria.min_contrast)
   second_cells = riders.find(smooth, smudges, findings.spots, criteria)
   for rider in second_cells { findings.spots.push(to_spot(rider, :irregular)) }
+
+  // By itself, a short piece of a rim looks like a scratch.
+  listed = Circles.of(findings.spots.map(each => each.circle()))
+  findings.scratches.retain(point => not listed.are_near(point, blur_reach))
   findings
 }
 
