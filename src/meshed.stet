@@ -72,8 +72,7 @@ fn judge_mended(heights: Picture, hoop: Circle, criteria: Criteria) -> Mended? {
           return Mended { circle: round.circle, is_whole: true }
         }
 
-        // Scraps of a mesh, or of several cells, may happen to lie on a circle, but don't mend into
-        // one.
+        // Scraps of a mesh, or of several cells, may lie on a circle, but don't mend into one.
         lost = rim.crossings.count(crossing => crossing is :lost(_))
         if 8 * lost <= rim.crossings.size <= 4 * rim.curved.size {
           doubtful = Mended { circle: rim.circle, is_whole: false }

@@ -154,3 +154,17 @@ test "a fine, dark grid by itself has no cells, and seldom a doubtful crossing" 
   // These are crossings that the picture's edge cuts.
   expect 10 * strays <= 60
 }
+
+test "the short pieces of a fine grid that show between two filled cells aren't an outline" {
+  set_time_limit(120s)
+  for seed in 0..100 {
+    var scene = Scene(seed, 150)
+    (middle, way) = (scene.any_point(72.0), scene.any_way())
+    for far in [-38.0, 38.0] {
+      scene.slide.ring(Circle { center: middle.moved(way, far), radius: 23.0 }, 999.0, 0.7)
+    }
+
+    add_mesh(edit scene, 16.0)
+    expect scene.count().cells.all(cell => cell.circle().radius > 20.0)
+  }
+}
