@@ -27,7 +27,22 @@ its top or left line, and not those that touch its bottom or right line, as in a
 A cell that touches both lines at a crossing goes to the square below and to the right, even if it
 doesn't reach that square.
 
-The slide's own grid may be darker or paler than the slide, and may run along the picture's edge.
+The slide's own grid may be darker or paler than the slide, and may run along the picture's edge. Dark
+lines that are up to 2 pixels wide may be as little as 16 apart, even if the cells are wider than that.
+
+A smooth area that's over about twice `--max-diameter` across, in every direction, is background,
+whatever its shape and however sharp its edge. So shading, a lamp's bright spot and a wide stain aren't
+listed, and the cells on them are judged against them. A smaller patch may still be a clump, but takes in
+no cell that it doesn't touch. A white margin, caption strip or label isn't listed either, and makes no
+difference to a cell that's at least 10 pixels from it. Lettering is judged like any other mark, so an O
+may be counted. The grid covers the margins too, so leave their squares out of `--squares`.
+
+A picture can't always tell a second cell from a nucleus, so there's one rule. A round spot on a cell is a
+second cell, and the two are a clump, if it's at least `--min-diameter` across, stands out from the cell by
+`--contrast`, and reaches or crosses the cell's outline. One that lies wholly inside is part of the cell.
+Within a pixel of the outline, it may be either.
+
+With `--cells bright`, all of that holds with the tones reversed.
 
 | Option | Default | Meaning |
 |-|-|-|
@@ -49,9 +64,10 @@ The slide's own grid may be darker or paler than the slide, and may run along th
 It exits with 1 if a picture can't be read or is refused, after counting the others, with 2 for a wrong
 command line or verdict file, and with 3 if answers can't be saved. If its own lines can't be printed,
 it exits with 101, and a closed pipe stops it with 141. On four cores, a 24-megapixel color PNG with
-7,000 cells takes 0.7 seconds and 55 MB, or 1 second and 65 MB if they're outlines. Six of them take
-about 2.5 seconds and 220 MB, as each core counts a picture of its own. A picture with pale lines, or a
-dark one by its edge, takes about as long, and 24 MB more.
+7,000 cells takes 0.8 seconds and 55 MB, or 1.2 seconds and 65 MB if they're outlines. Six of them take
+about 3 seconds and 220 MB, as each core counts a picture of its own. Pale lines, or a dark one by the
+edge, take 24 MB more, and so does an uneven background. Dark lines that are closer than
+`--max-diameter` make it take up to about twice as long.
 
 ## The concentration
     tmp/cellcount tmp/slide.png --out tmp/answers --scale 0.4 --depth 100 --squares 2:2-3:3
@@ -104,24 +120,29 @@ used in two of them is added twice.
 1. It finds straight lines that are paler than the slide, and dark ones by the picture's edge, and
    erases them from a copy (src/grooves.stet, src/rulings.stet, src/eraser.stet). The later steps
    allow for the dents that this may leave in a cell (src/smudges.stet).
-2. It blurs the picture by increasing amounts, subtracts neighboring blurs, and finds the points that
+2. It maps the background in small blocks, follows its sharp edges pixel by pixel, and takes it away if
+   it's uneven (src/blocks.stet, src/terraces.stet, src/ledges.stet, src/shading.stet).
+3. It blurs the picture by increasing amounts, subtracts neighboring blurs, and finds the points that
    stand out in both position and size. It does that a tile at a time (src/strip.stet, src/peaks.stet).
-3. It traces the outline around each point, leaving out what a thin line hides. A circle is a cell, a
+4. It traces the outline around each point, leaving out what a thin line hides. A circle is a cell, a
    narrow strip is a scratch, and anything else is doubtful (src/detect.stet).
-4. An outlined cell has no such point at its center. So it also follows edges to find arcs, grows them
-   into rims, and judges those (src/arcs.stet, src/rims.stet, src/outlined.stet).
-5. A dark nucleus or neighbor can hide a faint cell's point. So wherever a curved edge belongs to no
+5. An outlined cell has no such point at its center. So it also follows edges to find arcs, grows them
+   into rims, and judges those (src/arcs.stet, src/rims.stet, src/outlined.stet). Where a fine grid has
+   cut a rim up, it's pieced together and mended first (src/mesh.stet, src/hoops.stet, src/meshed.stet).
+6. A dark nucleus or neighbor can hide a faint cell's point. So wherever a curved edge belongs to no
    spot, it judges what's behind that edge, by the edge's own contrast (src/overlooked.stet).
-6. It merges the spots that were found twice, and sets aside those that overlap or are doubtful
+7. It drops the spots that are only lines or their crossings (src/ink.stet, src/junctions.stet), and
+   looks for a second cell on each cell's outline (src/riders.stet).
+8. It merges the spots that were found twice, and sets aside those that overlap or are doubtful
    (src/overlaps.stet, src/census.stet, src/gathering.stet).
 
-Only the picture's grays and any copy are held whole, at a byte for each pixel. A PNG is decoded as
-it's read, steps 3 and 4 blur one region at a time (src/survey.stet, src/plane.stet), and the marks
-are drawn on the picture itself. Steps 1 to 5 use SIMD (src/rows.stet). src/agenda.stet shares out a
+Only the picture's grays and any copies are held whole, at a byte for each pixel. A PNG is decoded as
+it's read, steps 4 and 5 blur one region at a time (src/survey.stet, src/plane.stet), and the marks
+are drawn on the picture itself. Steps 1 to 7 use SIMD (src/rows.stet). src/agenda.stet shares out a
 batch.
 
-src/plain/ has steps 2 to 5 without any of that, and shares step 1. It's only used by the tests, and
-is the easier one to read.
+src/plain/ has steps 3 to 6 without any of that, and shares the other steps and the mending of rims.
+It's only used by the tests, and is the easier one to read.
 
 ## What it can't see
 Look over the marked picture before you hand out a sheet.
@@ -129,18 +150,31 @@ Look over the marked picture before you hand out a sheet.
   centers are less than about half a radius apart, and to four or five small ones up to a radius apart.
   So is a ring of cells that are packed so tightly that its outside is smooth.
 - Where less than 5 pixels of a pale cell show around a much darker nucleus, it may be given the
-  nucleus's size, and so be ignored if that's under `--min-diameter`.
+  nucleus's size, and so be ignored if that's under `--min-diameter`. So may a pair of such cells.
+- A faint cell that's out of focus may be ignored, though it's a few grays stronger than `--contrast`.
 - A cell may go unnoticed if less than about 8 pixels of it stick out beyond a cell that's twice as
   strong. So may one that hardly sticks out beyond a line or a crossing, or an outline that's mostly
   hidden by others. A pale strip may be lost if a much darker line runs along it.
 - A tight row of cells looks like a wide scratch. So a strip that's at least 8 pixels wide, and at
-  least `--min-diameter` wide, is listed as a clump, however long it is. A narrower one is a scratch.
-  Within half a pixel of that width, it may be either. A scratch of 6 pixels or more may also be listed
-  where it meets a line or the picture's edge.
+  least `--min-diameter` wide, is listed as a clump, however long it is. A narrower one is a scratch,
+  so a row of cells under 8 pixels is dropped, whatever `--min-diameter` is. Within half a pixel of that
+  width, it may be either. A scratch of 6 pixels or more may also be listed where it meets a line or the
+  picture's edge, and so may a crossing of narrower ones.
 - Keep printed lines under 6 pixels wide, and under a third of a cell's width. On wider ones, cells
   are set aside, and a cell that's hardly larger than the crossing that it's on is missed. So is a small,
-  faint outline under a much darker line, and at times a small outline with a pale crossing drawn over
-  it. Rarely, a small pair that lies on a crossing, or on a dark line by the edge, is counted as one.
+  faint cell under a much darker line, and at times a small outline with a pale crossing drawn over
+  it. A chamber's triple line is wider than that in all, and may be listed as clumps.
+- A crossing of soft lines that are 5 pixels wide or more, and about as faint as `--contrast`, is at
+  times counted as a cell. So, rarely, is the place where a scratch meets a crossing of a fine grid.
+- Two overlapping outlines of under about 15 pixels may be counted as one, or vanish, if they lie on a
+  line. Rarely, so may any small pair on a crossing, or on a dark line by the edge. A second cell on a
+  large one's side is at times missed if it's a tiny outline, or is faint and has a line through it.
+- On a fine, dark grid, an outline that's within a few pixels of a square's size, and lies nearly all
+  under the square's four lines, may be lost or given the wrong size. Of two outlines that overlap there,
+  about 1 pair in 100 is counted as one.
+- A cell that's across a stain's sharp edge is often set aside, and one of the stain's own gray that
+  touches it may be taken for part of it. A stain whose edge is all cell-sized lobes may be a clump, and a
+  sheet of tiny cells with no gaps and a smooth edge passes for background.
 - Keep pale lines at least 30 pixels apart. (With `--cells bright`, that goes for darker ones.) If
   they're closer, the slide beside them may be listed as clumps, and the squares between them may be
   counted as cells.
@@ -150,11 +184,27 @@ Look over the marked picture before you hand out a sheet.
 - The round end of a scratch that's nearly `--min-diameter` wide is counted as a cell if that's all of
   it that's in the picture. A long outlined oval may be ignored, or listed as a clump at each end.
 
+## Other ways to get a wrong figure with no warning
+- A square on the picture's top or left edge is used by default, and counts too few, since a cell on that
+  side is dropped if its center is outside the picture. Leave such squares out of `--squares`.
+- A grid line has no width. A cell that runs into a thick printed line, but not as far as its middle,
+  doesn't touch it.
+- One verdict settles a whole clump, even if it's for a square that isn't used. Share a clump's cells out
+  among all the squares that have any.
+- A slip in a verdict's picture name, even a space, makes the line another picture's. If its clump has
+  another line, the figure is too low, and has no "at least".
+- Of a repeated option, only the last counts. That goes for `--squares` and `--verdicts` too.
+- `--pool` adds a field twice if it's also named through a link, and takes a marked picture from an
+  earlier run for a slide.
+- A 12-bit camera's picture that's saved as 16 bits is so dim that it gives 0 cells. Lower `--contrast`,
+  or stretch its grays first.
+- Of two PNGs in one file, only the first is counted.
+
 ## What's proved, and what's tested
 The proofs hold for any input. They start from the spots that the search found, and say what's done with
 those. So they can't tell if a cell was missed, or if two were taken for one spot, and a figure without
 "at least" may still be too low. These jobs, which several rules below rely on, are only tested:
-- Finding the spots, measuring them and judging which are round.
+- Telling the background from the spots, finding them, measuring them and judging which are round.
 - Turning the options into the grid, the search's settings, the named squares and the chamber's
   measurements, and handing the same options and verdicts to each picture and to the pool.
 - Working out a clump's middle and its box, and converting sizes to microns.
@@ -234,6 +284,8 @@ These are the main tests:
 - Chambers with pale grids of any shade, width and slope, under the cells, through them or over them,
   and with lines of either shade along the edges (src/chambers.tests). Lone cells are set aside no more
   often than on a dark grid. Finding and erasing those lines is only tested.
+- Slides with margins, labels, lamps, shading and stains (src/backgrounds.tests), with wide lines, fine
+  grids and crossing scratches (src/ruled.tests), and with small cells on large ones (src/pairs.tests).
 - The fast code, against src/plain/. On generated slides and damaged files, the two have to find the
   same spots to the last bit, draw the same marks, and decode the same pixels or both refuse. The
   slides include dark and bright cells on the seams between regions, with generated options.
