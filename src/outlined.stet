@@ -101,7 +101,11 @@ fn is_doubtful(rim: Rim, cells: Circles, criteria: Criteria) -> Bool {
 fn is_rider(rim: Rim, cells: Circles) -> Bool {
   circle = Circle { ..rim.circle, radius: rim.circle.radius - rim.bleed }
   6 * rim.curved.size >= rims.rays_for(rim.circle)
-    and cells.any_near(circle.center, 0.0, (_, cell) => riders.reaches_outline(circle, cell))
+    and cells.any_near(circle.center, 0.0, (_, cell) => {
+      // A dent in the cell's own rim curves too.
+      riders.reaches_outline(circle, cell)
+        and rim.curved.any(point => cell.gap_to(point).abs() > blur_reach)
+    })
 }
 
 // A whole rim, and how high the plane is just outside it.

@@ -486,7 +486,11 @@ fn Edges.are_round(self, criteria: Criteria) -> Bool {
 fn is_doubtful(rim: Rim, cells: Circles, criteria: Criteria) -> Bool {
   // A rim that lies over the side of a larger cell is a second one.
   circle = Circle { ..rim.circle, radius: rim.circle.radius - rim.bleed }
-  is_rider = cells.around(circle.center, 0.0).any(cell => riders.reaches_outline(circle, cell))
+  is_rider = cells.around(circle.center, 0.0).any(cell => {
+    riders.reaches_outline(circle, cell)
+      and rim.curved.any(point => cell.gap_to(point).abs() > blur_reach)
+  })
+
   if is_rider and 6 * rim.curved.size >= rims.rays_for(rim.circle) { return true }
 
   loose = rim.curved.count(point => cells.around(point, blur_reach).is_empty())
