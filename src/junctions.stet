@@ -33,17 +33,23 @@ pub fn Sieve.without_lines(self, pieces: [Piece], origins: [Point], spots: [Spot
   doubted = Set.of(origins.flat_map(origin => cells.places_near(origin, -blur_reach)))
   circles = pieces.map(piece => piece.circle)
 
-  // Most pieces are part of something that's set aside already, or plainly wider than a crossing.
+  // Most pieces are part of something that's plainly wider than a crossing.
   wide = circles.filter(each => {
     each.radius > @max_width()
       and @clean.has_around(each.center, each.radius)
       and not cells.are_near(each.center, each.radius)
   })
 
-  sure =
-    Circles.of(wide + spots.filter(each => each.shape is :irregular).map(each => each.circle()))
+  sure = Circles.of(wide)
+  set_aside = Circles.of(spots.filter(each => each.shape is :irregular).map(each => each.circle()))
   solid = parallel.filter(pieces, piece => {
     Circle { center, radius } = piece.circle
+
+    // A piece of a rim that's set aside already would only widen it, toward any line that meets it.
+    if set_aside.any_near(center, 0.0, (_, rim) => rim.gap_to(center) + radius < blur_reach) {
+      return false
+    }
+
     if sure.are_near(center, radius) or cells.any_near(center, 0.0, (at, _) => doubted.has(at)) {
       return true
     }
@@ -54,9 +60,13 @@ pub fn Sieve.without_lines(self, pieces: [Piece], origins: [Point], spots: [Spot
     not @is_all_lines(piece, nearby)
   })
 
-  // The next piece may be on a line that runs between two cells of the clump.
+  // The next piece may be on a line that runs between two cells of the clump. A rim needs no such
+  // link, since its own circle overlaps whatever it touches.
   kept = Circles.of(solid.map(piece => piece.circle))
-  circles.filter(each => kept.are_near(each.center, 0.5 * each.radius))
+  circles.filter(each => {
+    may_link = not set_aside.are_near(each.center, each.radius)
+    kept.any_near(each.center, 0.5 * each.radius, (_, other) => may_link or other == each)
+  })
 }
 
 fn Sieve.is_all_lines(self, piece: Piece, cells: [Circle]) -> Bool {
