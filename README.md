@@ -27,6 +27,7 @@ its top or left line, and not those that touch its bottom or right line, as in a
 A cell that touches both lines at a crossing goes to the square below and to the right, even if it
 doesn't reach that square.
 
+The grid isn't found in the picture, so give its spacing and one of its crossings.
 The slide's own grid may be darker or paler than the slide, and may run along the picture's edge. Dark
 lines that are up to 2 pixels wide may be as little as 16 apart, even if the cells are wider than that.
 
