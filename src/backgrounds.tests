@@ -1,5 +1,5 @@
 // Draws slides with margins, stains and uneven light, and compares the count with what was drawn.
-import ./detect { Criteria }
+import ./criteria { Criteria }
 import ./geometry { Circle, Point, direction }
 import ./scenes { Doubts, Scene }
 import ./slides { Ink }

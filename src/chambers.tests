@@ -1,7 +1,8 @@
 // Draws counting chambers with grids of any shade, and compares the count with what was drawn.
 import random
 import ./census { Census }
-import ./detect { Criteria }
+import ./criteria { Criteria }
+import ./detect
 import ./geometry { Circle, Point, direction }
 import ./picture { Picture, Tone }
 import ./slides { Layer, Ruled, Slide, in_tone }

@@ -5,13 +5,14 @@ import math
 import parallel
 import ./circles { Circles }
 import ./cover { Seed }
+import ./criteria { Criteria }
 import ./eraser { Erased }
 import ./geometry { Area, Circle, Point, fit_circle }
 import ./hoops
 import ./junctions { Sieve }
 import ./lines { Line }
 import ./mesh { Mesh }
-import ./outline { Fan, Levels, Rays, Rings, Tracer, blur_reach, ray_count, ways }
+import ./outline { Fan, Levels, Rays, Rings, Tracer, blur_reach, lines_around, ray_count, ways }
 import ./peaks
 import ./picture { Picture, Tone }
 import ./plane { Plane }
@@ -21,15 +22,6 @@ import ./rows { Points }
 import ./shading
 import ./smudges { Nearby, Smudges }
 import ./spot { Shape, Spot }
-
-// What counts as a cell.
-pub data Criteria {
-  tone: Tone = :dark,
-  min_diameter: F64 = 8.0,  // in pixels
-  max_diameter: F64 = 60.0,
-  min_contrast: F64 = 20.0,  // in levels of gray
-  tolerance: F64 = 0.04,     // how far an outline may stray from a circle, as a share of the radius
-}
 
 // The same spot is usually here several times. `scratches` has the points that were rejected.
 pub data Findings { spots: List<Spot>, scratches: List<Point> }
@@ -63,15 +55,6 @@ const scratch_elongation = 3.0
 // How much of a cell an erased line may have taken with it, in pixels.
 const widest_smudge = 8.0
 
-// Anything narrower than this can't be a cell or a clump of cells.
-fn Criteria.thin(self) -> F64 { 0.75 * @min_diameter }
-
-// A picture can't tell a tight row of cells from a scratch, so a strip that's this wide is a clump.
-fn Criteria.row_width(self) -> F64 { max(@min_diameter, 8.0) }
-
-// The widest line that a cell may lie on. The first blur makes even a hairline a few pixels wide.
-fn Criteria.line_width(self) -> F64 { max(@thin(), 6.0) }
-
 pub fn find(source: Picture, criteria: Criteria) -> Findings {
   erased = clean_up(source, criteria)
   smudges = Smudges.of(erased.smudges)
@@ -82,7 +65,7 @@ pub fn find(source: Picture, criteria: Criteria) -> Findings {
 // Erases the lines and the shading that would mislead the search. The lines go first, since pale
 // ones cut the background into pieces.
 pub fn clean_up(source: Picture, criteria: Criteria) -> Erased {
-  (tone, min_height) = (criteria.tone, criteria.min_contrast / 2.0)
+  (tone, min_height) = (criteria.tone, criteria.min_height())
   var erased = eraser.erase(source, tone, min_height)
   evened = if erased.picture is some(clean) {
     shading.even_out(clean, tone, criteria.max_diameter, min_height)
@@ -352,22 +335,6 @@ fn round_around(
   }
 
   none
-}
-
-// A line that's fainter than this doesn't move the outline enough to matter.
-pub fn lines_around(
-  smooth: Plane,
-  circle: Circle,
-  levels: Levels,
-  criteria: Criteria,
-) -> List<Line> {
-  min_height = max(0.12 * levels.contrast(), 0.4 * criteria.min_contrast)
-  lines.Search {
-    smooth,
-    background: levels.background,
-    min_height,
-    max_width: min(criteria.line_width(), F64(smooth.width + smooth.height)),
-  }.around(circle)
 }
 
 // A cell may be slightly oval, but lobes and bumps are the marks of a clump, so they get less

@@ -12,7 +12,8 @@ import ./agenda { Agenda, Job }
 import ./canvas { Canvas }
 import ./census { Census }
 import ./concentration { Concentration, Request }
-import ./detect { Criteria }
+import ./criteria { Criteria }
+import ./detect
 import ./grid { Axis, Grid }
 import ./marks
 import ./netpbm

@@ -11,7 +11,7 @@ type Mended { circle: Circle, is_whole: Bool }
 pub fn meshed_in(smooth: Plane, smudges: Smudges, tile: Area, criteria: Criteria) -> Meshed {
   // Rims are looked for up to twice the size of the largest cell, as everywhere else.
   widest = min(criteria.max_diameter, F64(smooth.width + smooth.height))
-  min_height = criteria.min_contrast / 2.0
+  min_height = criteria.min_height()
   fine = mesh.find(smooth, tile, max_spacing: widest, 0.8 * min_height) else return Meshed {}
   area = tile.grown(mesh.run).within(smooth.width, smooth.height)
   stencil = fine.stencil(smooth, smudges, area, min_height)
@@ -37,7 +37,7 @@ fn judge_hoop(
 ) -> Mended? {
   around = Area.around(rough.center, 1.1 * rough.radius + F64(mesh.run))
   in_view = around.within(smooth.width, smooth.height)
-  stencil = fine.stencil(smooth, smudges, in_view, criteria.min_contrast / 2.0)
+  stencil = fine.stencil(smooth, smudges, in_view, criteria.min_height())
   hoop = try hoops.confirm(stencil, rough)
   wanted = Area.around(hoop.circle.center, 1.1 * hoop.circle.radius + 6.0)
   if not around.covers(wanted) { return none }

@@ -1,4 +1,5 @@
 // Traces a spot's outline, by following rays from its center until they reach the background.
+import ./criteria { Criteria }
 import ./geometry { Circle, Point, direction }
 import ./lines { Line }
 import ./plane { Plane }
@@ -285,4 +286,21 @@ fn points_at(center: Point, lengths: [F64; ray_count], chosen: u64) -> List<Poin
     rest &= rest - 1
     center.moved(ways.at(k), lengths[k])
   })
+}
+
+// The lines that pass by a spot, and may hide part of its outline.
+pub fn lines_around(
+  smooth: Plane,
+  circle: Circle,
+  levels: Levels,
+  criteria: Criteria,
+) -> List<Line> {
+  // A line that's fainter than this doesn't move the outline enough to matter.
+  min_height = max(0.12 * levels.contrast(), 0.4 * criteria.min_contrast)
+  lines.Search {
+    smooth,
+    background: levels.background,
+    min_height,
+    max_width: min(criteria.line_width(), F64(smooth.width + smooth.height)),
+  }.around(circle)
 }

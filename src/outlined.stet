@@ -159,7 +159,7 @@ fn is_from_rim(
 
 // Whether a circle lies in something that's nearly as high as it is.
 fn is_embedded(smooth: Plane, circle: Circle, criteria: Criteria) -> Bool {
-  level = Rings(smooth, circle).inside(0.5) - criteria.min_contrast / 2.0
+  level = Rings(smooth, circle).inside(0.5) - criteria.min_height()
   height_around(smooth, circle) >= level
 }
 

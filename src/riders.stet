@@ -2,10 +2,10 @@
 // spoil its outline. A picture can't always tell that from a nucleus, so it has to reach the
 // outline.
 import parallel
-import ./detect { Criteria }
+import ./criteria { Criteria }
 import ./geometry { Area, Circle, Point, direction, fit_circle }
 import ./lines { Line }
-import ./outline { blur_reach, levels_of, ray_count, ways }
+import ./outline { blur_reach, levels_of, lines_around, ray_count, ways }
 import ./plane { Plane }
 import ./rows { quantile }
 import ./smudges { Smudges }
@@ -34,8 +34,8 @@ fn rider_on(smooth: Plane, smudges: Smudges, cell: Circle, criteria: Criteria) -
   if hints.is_empty() { return none }
 
   nearby = smooth.holding(Area.around(cell.center, cell.radius + 20.0))
-  passing = detect.lines_around(nearby, cell, levels_of(nearby, cell), criteria)
-    + smudges.near(cell).lines()
+  passing =
+    lines_around(nearby, cell, levels_of(nearby, cell), criteria) + smudges.near(cell).lines()
   usual = List.filled_by(3 + (cell.radius / 3.0).to_int_clamped(), depth => {
     quantile(ring(nearby, cell, F64(depth)), 0.5)
   })

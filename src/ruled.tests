@@ -1,5 +1,5 @@
 // Draws slides with dark lines and scratches, and compares the count with what was drawn.
-import ./detect { Criteria }
+import ./criteria { Criteria }
 import ./geometry { Circle, Point, direction }
 import ./scenes { Scene }
 import ./slides { Ink, Layer, Ruled, Slide }

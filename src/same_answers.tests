@@ -3,7 +3,8 @@
 import random
 import ./backgrounds
 import ./chambers { Chamber }
-import ./detect { Criteria }
+import ./criteria { Criteria }
+import ./detect
 import ./geometry { Area, Circle, Point, direction }
 import ./pairs
 import ./picture { Picture, Tone }
@@ -136,7 +137,7 @@ fn any_options(edit rng: random.Rng, tone: Tone, max_diameter: F64) -> Criteria 
 
 // Crowds the first upright and level seams between regions, where the picture has them.
 fn crowded_seams(edit rng: random.Rng, width: Int, height: Int, criteria: Criteria) -> Picture {
-  seam = criteria.region_side(width, height)
+  seam = detect.region_side(criteria, width, height)
   expect seam < max(width, height)
 
   var slide = Slide(width, height)
@@ -167,7 +168,7 @@ test "things on a seam between regions get the plain answers, with any options" 
   var rng = random.new(seed)
   (tone, max_diameter) = (Tone.all[rng.below(2)], between(edit rng, 14.0, 130.0))
   criteria = any_options(edit rng, tone, max_diameter)
-  (long, short) = (criteria.region_side(9999, 9999) + 1 + rng.below(90), 50 + rng.below(60))
+  (long, short) = (detect.region_side(criteria, 9999, 9999) + 1 + rng.below(90), 50 + rng.below(60))
   (width, height) = if rng.chance(0.5) { (long, short) } else { (short, long) }
   expect_same(crowded_seams(edit rng, width, height, criteria), criteria)
 }

@@ -1,7 +1,8 @@
 // A painted slide that knows what's on it, so that a count can be checked against that.
 import random
 import ./census { Census }
-import ./detect { Criteria, Findings }
+import ./criteria { Criteria }
+import ./detect { Findings }
 import ./geometry { Circle, Point, direction }
 import ./picture { Picture, Tone }
 import ./slides { Ink, Slide, in_tone }

@@ -4,7 +4,7 @@ part working
 import unicode
 import ./census { Census, Clump }
 import ./concentration { Concentration }
-import ./detect { Criteria }
+import ./criteria { Criteria }
 import ./grid { Grid }
 import ./sizes { Unit, two_places }
 import ./spot { Spot }

@@ -18,19 +18,19 @@ type TileRims {
 type Survey { peaks: List<Judged> = [], tiles: List<TileRims> = [] }
 
 // Nearly all that's sampled for a cell is within this margin of its peak or its edge.
-fn Criteria.margin(self, width: Size, height: Size) -> Int {
-  (0.8 * @max_diameter).to_int_clamped(32, 32 + width + height)
+fn region_margin(criteria: Criteria, width: Size, height: Size) -> Int {
+  (0.8 * criteria.max_diameter).to_int_clamped(32, 32 + width + height)
 }
 
 // How far apart the seams between regions are, in a picture of this size.
-pub fn Criteria.region_side(self, width: Size, height: Size) -> Int {
-  (8 * @margin(width, height)).round_up(rims.tile)
+pub fn region_side(criteria: Criteria, width: Size, height: Size) -> Int {
+  (8 * region_margin(criteria, width, height)).round_up(rims.tile)
 }
 
 // Both lists are in order, however the regions are cut.
 fn survey(smooth: Plane, smudges: Smudges, candidates: [Circle], criteria: Criteria) -> Survey {
-  margin = criteria.margin(smooth.width, smooth.height)
-  side = criteria.region_side(smooth.width, smooth.height)
+  margin = region_margin(criteria, smooth.width, smooth.height)
+  side = region_side(criteria, smooth.width, smooth.height)
   across = smooth.width.ceil_div(side)
   var places = List.filled(across * smooth.height.ceil_div(side), List<u32>())
   for place, peak in candidates {

@@ -1,7 +1,8 @@
 // Finds the spots in a picture, and judges each one by its outline.
 import math
 import parallel
-import ../detect { Criteria, Findings, Meshed }
+import ../criteria { Criteria }
+import ../detect { Findings, Meshed }
 import ../circles as fast_circles
 import ./circles { Circles }
 import ./cover { Seed }
