@@ -2,7 +2,7 @@
 // its center, so this is how an outlined cell is first noticed.
 import masks
 import ./geometry { Circle, Point, fit_circle }
-import ./plane { Plane, Relief, Run }
+import ./plane { Plane, Surface, Run }
 import ./rows { Points }
 
 // In pixels along the edge.
@@ -76,7 +76,7 @@ pub simd fn Trails.new(smooth: Plane, starts: [Point], max_radius: F64) -> Trail
   trails.rounds.reserve(starts.size / 2)
   for some_starts in starts.chunks(walkers) {
     points = Points<walkers>.padded(some_starts)
-    Relief { heights: levels, slopes } = smooth.relief(points)
+    Surface { heights: levels, slopes } = smooth.surface(points)
     trails.levels.extend(levels[..some_starts.size])
     slopes.add_to(rows.first(some_starts.size), edit trails.slopes)
     Points<walkers>
@@ -138,7 +138,7 @@ simd fn Walkers.step(edit self, smooth: Plane, count: Int, max_radius: F64) -> u
     @points.at(k).moved(@uphills.at(k).quarter_turned(), @senses[k] * step)
   })
 
-  Relief { heights, slopes } = smooth.relief(reached, count)
+  Surface { heights, slopes } = smooth.surface(reached, count)
   (in_view, sides) =
     (smooth.has_each(reached), rows.mask<walkers>(k => slopes.at(k).dot(@uphills.at(k)) > 0.0))
   var off_course = [0.0; walkers], kept = [0.0; walkers]

@@ -29,9 +29,9 @@ pub data Findings { spots: List<Spot>, scratches: List<Point> }
 // `beyond` has a seed for whatever lies just across a line that hides part of the outline.
 type Round { circle: Circle, beyond: List<Seed> }
 
-type Verdict = round(Round, Shape) | irregular(Seed) | scratch(Point) | nothing
+type Judgment = round(Round, Shape) | irregular(Seed) | scratch(Point) | nothing
 
-fn Verdict.cell(self) -> Circle? {
+fn Judgment.cell(self) -> Circle? {
   if self is :round(round, :round) { round.circle } else { none }
 }
 
@@ -84,19 +84,19 @@ fn find_spots(source: Picture, taken: Picture, smudges: Smudges, criteria: Crite
   Survey { peaks: found_peaks, tiles } = take survey(smooth, smudges, candidates, criteria)
   outlined = Outlined.of(tiles)
   var judged = found_peaks.into_filtered(peak => {
-    not is_from_rim(smooth, candidates[peak.place], peak.verdict, outlined, criteria)
+    not is_from_rim(smooth, candidates[peak.place], peak.judgment, outlined, criteria)
   })
 
   for tile in tiles {
     for each in tile.outlines {
-      judged.push(Judged { place: 0, verdict: judge_round(smooth, each.round, criteria) })
+      judged.push(Judged { place: 0, judgment: judge_round(smooth, each.round, criteria) })
     }
   }
 
-  cells = Circles.of(judged.filter_map(each => each.verdict.cell()))
+  cells = Circles.of(judged.filter_map(each => each.judgment.cell()))
   var findings = Findings { spots: [], scratches: [] }, seeds = List<Seed>()
   for each in judged {
-    match each.verdict {
+    match each.judgment {
       :round(round, shape) => {
         findings.spots.push(to_spot(round.circle, shape))
 
@@ -111,14 +111,14 @@ fn find_spots(source: Picture, taken: Picture, smudges: Smudges, criteria: Crite
 
   filling = cover.fill(smooth, seeds, criteria.line_width(), piece => {
     // A strip's peak is about 1.4 times as wide as the strip.
-    verdict = judge(
+    judgment = judge(
       smooth,
       smudges,
       Circle { ..piece, radius: 1.4 * piece.radius },
       outlined.circles,
       criteria,
     )
-    if verdict is :irregular(seed) { seed } else { none }
+    if judgment is :irregular(seed) { seed } else { none }
   })
 
   for tile in tiles {
@@ -169,7 +169,7 @@ fn judge(
   peak: Circle,
   outlined: Circles,
   criteria: Criteria,
-) -> Verdict {
+) -> Judgment {
   rings = Rings(smooth, peak)
   levels = rings.levels()
   if levels.contrast() < criteria.min_contrast { return :nothing }
@@ -200,7 +200,7 @@ simd fn judge_outline(
   rings: Rings,
   levels: Levels,
   criteria: Criteria,
-) -> Verdict {
+) -> Judgment {
   tracer = tracer_for(smooth, peak, levels, criteria)
   var view = View(smooth, peak, levels)
   rays = tracer.trace(edit view.fan)
@@ -247,7 +247,7 @@ fn solid_point(tracer: Tracer, peak: Circle) -> Point {
   in_view.max_by(point => tracer.smooth.sample(point)) else peak.center
 }
 
-fn judge_round(smooth: Plane, round: Round, criteria: Criteria) -> Verdict {
+fn judge_round(smooth: Plane, round: Round, criteria: Criteria) -> Judgment {
   circle = round.circle
   if not is_listed(smooth, circle, criteria) { return :nothing }
 

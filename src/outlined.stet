@@ -130,11 +130,11 @@ fn Outlined.stands_clear(self, point: Point, margin: F64, level: F64) -> Bool {
 fn is_from_rim(
   smooth: Plane,
   peak: Circle,
-  verdict: Verdict,
+  judgment: Judgment,
   outlined: Outlined,
   criteria: Criteria,
 ) -> Bool {
-  match verdict {
+  match judgment {
     // A nucleus is clear of the rim, and stands out from the shade around it. The rim may also be
     // the nucleus of a much larger cell.
     :round(Round { circle, .. }, _) => outlined.circles.any_near(

@@ -50,19 +50,19 @@ fn find_overlooked(
     tile.shoulders.filter(shoulder => not known.are_near(shoulder.start, blur_reach))
   })
 
-  verdicts =
+  judgments =
     parallel.map(loose, shoulder => judge_shoulder(smooth, sieve.smudges, shoulder, criteria))
   var found = List<Spot>(), seeds = List<Seed>()
-  for verdict in verdicts {
-    :round(round, shape) = verdict else continue
+  for judgment in judgments {
+    :round(round, shape) = judgment else continue
     found.push(to_spot(round.circle, shape))
     seeds.extend(round.beyond.filter(seed => not known.are_near(seed.origin, blur_reach)))
   }
 
-  // A round verdict may be about a stronger spot nearby, and leave the edge as loose as it was.
+  // A round judgment may be about a stronger spot nearby, and leave the edge as loose as it was.
   explained = Circles.of((spots + found).map(each => each.circle(farthest_edge)))
   for at, shoulder in loose {
-    if verdicts[at] is :scratch(_) | :nothing { continue }
+    if judgments[at] is :scratch(_) | :nothing { continue }
     if explained.are_near(shoulder.start, blur_reach) { continue }
     if seed_behind(smooth, shoulder, criteria) is some(seed) { seeds.push(seed) }
   }
@@ -77,7 +77,7 @@ fn judge_shoulder(
   smudges: Smudges,
   shoulder: Shoulder,
   criteria: Criteria,
-) -> Verdict {
+) -> Judgment {
   (circle, levels) = (shoulder.circle, shoulder.levels)
   nearby = smooth.holding(Area.around(circle.center, 1.5 * circle.radius + 16.0))
 

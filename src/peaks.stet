@@ -12,7 +12,7 @@ import ./geometry { Area, Circle, Point }
 import ./picture { Picture, Side, Tone }
 import ./plane { base_blur, base_reach, base_weights }
 import ./rows
-import ./strip { Scratch, Strip, batch, gaussian, lanes }
+import ./strip { BlurBuffer, Strip, batch, gaussian, lanes }
 
 const steps_per_octave = 3
 
@@ -67,10 +67,10 @@ pub fn find(source: Picture, tone: Tone, max_radius: F64, min_contrast: F64) -> 
   // Each octave keeps up with the one before, so that little of its first plane is held at once.
   search = Search { source, tone, threshold: F32(least_response * min_contrast) }
   while octaves[0].searched < source.height {
-    var pieces = List<Piece>(), known = min(octaves[0].searched + band_height, source.height)
+    var slabs = List<Slab>(), known = min(octaves[0].searched + band_height, source.height)
     for edit octave in octaves {
-      octave.pieces.append(pieces)
-      pieces = octave.search_up_to(known, search)
+      octave.slabs.append(slabs)
+      slabs = octave.search_up_to(known, search)
       known = octave.searched.ceil_div(2)
     }
   }
@@ -91,14 +91,14 @@ type Search { source: read Picture, tone: Tone, threshold: F32 }
 
 type Peak { level: u8, x: u32, y: u32 }
 
-// The rows above `searched` are done. `pieces` has what's still needed of the first plane, unless
+// The rows above `searched` are done. `slabs` has what's still needed of the first plane, unless
 // that's the picture. A near miss is only a peak by `seam_slack`.
 type Octave {
   width: Side,
   height: Side,
   pixel_size: F64 = 1.0,
   searched: Int = 0,
-  pieces: List<Piece> = [],
+  slabs: List<Slab> = [],
   peaks: List<Peak> = [],
   near_misses: List<Peak> = [],
 }
@@ -119,7 +119,7 @@ fn Octave.circles(self, found: [Peak]) -> List<Circle> {
 }
 
 // Searches as far down as it can with this many rows. Returns what that gives of the next octave.
-fn Octave.search_up_to(edit self, known: Int, search: Search) -> List<Piece> {
+fn Octave.search_up_to(edit self, known: Int, search: Search) -> List<Slab> {
   bottom = if known == @height { known } else { (known - leads[0]) / 2 * 2 }
   if bottom <= @searched { return [] }
 
@@ -130,29 +130,29 @@ fn Octave.search_up_to(edit self, known: Int, search: Search) -> List<Piece> {
   })
 
   @searched = bottom
-  for edit piece in @pieces { piece.drop_above(bottom - leads[0]) }
-  @pieces.retain(piece => not piece.values.is_empty())
-  var pieces = List<Piece>()
+  for edit slab in @slabs { slab.drop_above(bottom - leads[0]) }
+  @slabs.retain(slab => not slab.values.is_empty())
+  var slabs = List<Slab>()
   for tile in take tiles {
     @peaks.extend(tile.peaks)
     @near_misses.extend(tile.near_misses)
-    pieces.push(take tile.halved)
+    slabs.push(take tile.halved)
   }
 
-  pieces
+  slabs
 }
 
 // Part of an octave's first plane, in reading order.
-type Piece { area: Area, values: List<F32> }
+type Slab { area: Area, values: List<F32> }
 
-fn Piece.drop_above(edit self, y: Int) {
+fn Slab.drop_above(edit self, y: Int) {
   top = y.clamp(@area.top, @area.bottom)
   @values = copy @values[(top - @area.top) * @area.width()..]
   @area.top = top
 }
 
-// Copies what the piece has of a row, whose first value is in the column `left`.
-fn Piece.copy_row(self, y: Int, left: Int, edit row: [F32]) {
+// Copies what the slab has of a row, whose first value is in the column `left`.
+fn Slab.copy_row(self, y: Int, left: Int, edit row: [F32]) {
   (first, end) = (max(left, @area.left), min(left + row.size, @area.right))
   if first >= end or y < @area.top or y >= @area.bottom { return }
 
@@ -161,15 +161,15 @@ fn Piece.copy_row(self, y: Int, left: Int, edit row: [F32]) {
 }
 
 // `halved` has every second pixel of every second row, at twice the first blur.
-type Tile { area: Area, halved: Piece, peaks: List<Peak> = [], near_misses: List<Peak> = [] }
+type Tile { area: Area, halved: Slab, peaks: List<Peak> = [], near_misses: List<Peak> = [] }
 
 fn Search.tile(self, octave: Octave, area: Area) -> Tile {
   blank = Strip(area.left - margin, area.right + margin, octave.width, octave.height)
-  var tile = Tile { area, halved: Piece { area: area.halved(), values: [] } }
+  var tile = Tile { area, halved: Slab { area: area.halved(), values: [] } }
   tile.halved.values.reserve_exact(tile.halved.area.size())
   var levels = List.filled(last_level + 2, blank)
   var sharp = copy blank
-  var scratch = Scratch(blank.stride)
+  var buffer = BlurBuffer(blank.stride)
 
   // Each level stays `leads` ahead of `y`, and begins as far above the tile.
   for y in area.top - 2 * margin..area.bottom by batch {
@@ -179,13 +179,13 @@ fn Search.tile(self, octave: Octave, area: Area) -> Tile {
       if top + batch <= max(area.top - leads[level], 0) or top >= octave.height { continue }
 
       if level > 0 {
-        add_level(levels[level - 1], level, top, edit levels[level], edit scratch)
+        add_level(levels[level - 1], level, top, edit levels[level], edit buffer)
       } else if octave.pixel_size == 1.0 {
-        levels[0].add_blurred<5, 16>(sharp, base_weights, top, edit scratch)
+        levels[0].add_blurred<5, 16>(sharp, base_weights, top, edit buffer)
       } else {
         for row in top..top + batch {
           levels[0].add_row(row, (edit values) => {
-            for piece in octave.pieces { piece.copy_row(row, max(blank.left, 0), edit values) }
+            for slab in octave.slabs { slab.copy_row(row, max(blank.left, 0), edit values) }
           })
         }
       }
@@ -200,13 +200,13 @@ fn Search.tile(self, octave: Octave, area: Area) -> Tile {
   tile
 }
 
-fn add_level(finer: Strip, level: Int, top: Int, edit blurred: Strip, edit scratch: Scratch) {
+fn add_level(finer: Strip, level: Int, top: Int, edit blurred: Strip, edit buffer: BlurBuffer) {
   match level {
-    1 => blurred.add_blurred<4, 14>(finer, weights_1, top, edit scratch)
-    2 => blurred.add_blurred<5, 16>(finer, weights_2, top, edit scratch)
-    3 => blurred.add_blurred<6, 18>(finer, weights_3, top, edit scratch)
-    4 => blurred.add_blurred<7, 20>(finer, weights_4, top, edit scratch)
-    else => blurred.add_blurred<8, 22>(finer, weights_5, top, edit scratch)
+    1 => blurred.add_blurred<4, 14>(finer, weights_1, top, edit buffer)
+    2 => blurred.add_blurred<5, 16>(finer, weights_2, top, edit buffer)
+    3 => blurred.add_blurred<6, 18>(finer, weights_3, top, edit buffer)
+    4 => blurred.add_blurred<7, 20>(finer, weights_4, top, edit buffer)
+    else => blurred.add_blurred<8, 22>(finer, weights_5, top, edit buffer)
   }
 }
 

@@ -6,7 +6,7 @@
 import ./geometry { Area, Point }
 import ./picture { Picture, Side, Tone }
 import ./rows { Points, lanes }
-import ./strip { Scratch, Strip, batch }
+import ./strip { BlurBuffer, Strip, batch }
 
 // How blurred a smooth plane is, in pixels.
 pub const base_blur = 1.0
@@ -103,11 +103,11 @@ simd fn Plane.fill(edit self, left: Int, right: Int) {
     return
   }
 
-  var smooth = copy sharp, scratch = Scratch(sharp.stride)
+  var smooth = copy sharp, buffer = BlurBuffer(sharp.stride)
   sharp.add_grays(@source, @tone, @area.top - base_reach)
   for top in @area.top..@area.bottom by batch {
     sharp.add_grays(@source, @tone, top + base_reach)
-    smooth.add_blurred<5, 16>(sharp, base_weights, top, edit scratch)
+    smooth.add_blurred<5, 16>(sharp, base_weights, top, edit buffer)
     @keep(smooth, left, right, top)
   }
 }
@@ -360,25 +360,25 @@ pub simd fn Plane.solid_radius(self, center: Point, limit: F64, level: F64) -> I
 
 // The plane's heights at a row of points, and how much it rises there in a pixel to the right and
 // in a pixel down.
-pub data Relief<n> { heights: [F64; n], slopes: Points<n> }
+pub data Surface<n> { heights: [F64; n], slopes: Points<n> }
 
-pub inline fn Plane.relief<n>(self, points: Points<n>, count: Int = 1 << 30) -> Relief<n> {
-  var relief = Relief { heights: [0.0; n], slopes: Points<n>.zeros() }
+pub inline fn Plane.surface<n>(self, points: Points<n>, count: Int = 1 << 30) -> Surface<n> {
+  var surface = Surface { heights: [0.0; n], slopes: Points<n>.zeros() }
   size = min(count.round_up(lanes), n)
-  @relief_all(
+  @surface_all(
     points.xs[..size],
     points.ys[..size],
-    edit relief.heights[..size],
-    edit relief.slopes.xs[..size],
-    edit relief.slopes.ys[..size],
+    edit surface.heights[..size],
+    edit surface.slopes.xs[..size],
+    edit surface.slopes.ys[..size],
   )
 
-  relief
+  surface
 }
 
 // A slope is the difference of two samples that are half a pixel to each side. With the height,
 // that makes five samples, but they share a square of nine pixels, so those are fetched once.
-simd fn Plane.relief_all(
+simd fn Plane.surface_all(
   self,
   xs: [F64],
   ys: [F64],

@@ -58,10 +58,10 @@ test "a sample is the plain plane's, whatever area is held" (seed: u32) {
 
   expect smooth.sample_row(points)[..] == List.filled_by(304, k => smooth.sample(points.at(k)))
   for start in 0..256 by 48 {
-    relief = smooth.relief(Points<48>.of(k => points.at(start + k)))
+    surface = smooth.surface(Points<48>.of(k => points.at(start + k)))
     for k in 0..48 {
-      expect relief.heights[k] == plain_smooth.sample(points.at(start + k))
-      expect relief.slopes.at(k) == plain_smooth.slope_at(points.at(start + k))
+      expect surface.heights[k] == plain_smooth.sample(points.at(start + k))
+      expect surface.slopes.at(k) == plain_smooth.slope_at(points.at(start + k))
     }
   }
 }

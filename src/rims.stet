@@ -99,10 +99,10 @@ fn slack(circle: Circle) -> F64 { 1.5 + 0.2 * circle.radius }
 simd fn Search.rim_through(self, start: Point, arc: Circle, edit edge: List<Point>) -> Rim? {
   var circle = arc
   for tries in 1..=max_tries {
-    section = try @usual_section(circle.center, edge)
+    profile = try @usual_profile(circle.center, edge)
     guess = circle
     in_view = @in_view(guess, rough_ways)
-    (points, found) = @outer_points(guess, rough_ways, in_view, section)
+    (points, found) = @outer_points(guess, rough_ways, in_view, profile)
     facing = @facing(guess, points, found)
     edge.clear()
     points.add_to(facing, edit edge)
@@ -115,8 +115,8 @@ simd fn Search.rim_through(self, start: Point, arc: Circle, edit edge: List<Poin
     if tries > 1 and not is_enough { return none }
     if tries == max_tries or (is_enough and circle.differs_by(guess) < 0.2 + 0.01 * circle.radius) {
       // Nearly all of the arcs that noise makes along a line end here.
-      if @curved(circle, section, points, facing) == 0 { return none }
-      return @trace(circle, section)
+      if @curved(circle, profile, points, facing) == 0 { return none }
+      return @trace(circle, profile)
     }
   }
 
@@ -127,7 +127,7 @@ inline fn Search.in_view<n>(self, circle: Circle, rays: Points<n>) -> u64 {
   @smooth.has_each(rays.from(circle.center, circle.radius + 1.0))
 }
 
-simd fn Search.trace(self, circle: Circle, section: Section) -> Rim? {
+simd fn Search.trace(self, circle: Circle, profile: Profile) -> Rim? {
   count = rays_for(circle)
   var crossings = List<Crossing>(), edge = List<Point>(), curved = List<Point>()
   crossings.reserve_exact(count)
@@ -136,8 +136,8 @@ simd fn Search.trace(self, circle: Circle, section: Section) -> Rim? {
   for start in 0..count by ray_count {
     rays = rows.ways<ray_count>(count, start)
     in_view = @in_view(circle, rays) & rows.first(count - start)
-    (outers, found) = @outer_points(circle, rays, in_view, section)
-    (inners, hollow) = @inner_points(circle, rays, outers, found, section)
+    (outers, found) = @outer_points(circle, rays, in_view, profile)
+    (inners, hollow) = @inner_points(circle, rays, outers, found, profile)
     rows.each_place(in_view, k => {
       inner: Point? = if rows.has(hollow, k) { inners.at(k) } else { none }
       crossings.push(
@@ -147,18 +147,18 @@ simd fn Search.trace(self, circle: Circle, section: Section) -> Rim? {
 
     facing = @facing(circle, outers, found)
     outers.add_to(facing, edit edge)
-    outers.add_to(@curved(circle, section, outers, facing), edit curved)
+    outers.add_to(@curved(circle, profile, outers, facing), edit curved)
   }
 
   if edge.is_empty() { return none }
 
   Rim {
     circle,
-    bleed: try @bleed(circle.center, edge, section),
-    levels: section.levels(),
+    bleed: try @bleed(circle.center, edge, profile),
+    levels: profile.levels(),
     crossings,
     curved,
-    is_closed: @is_closed(circle, section),
+    is_closed: @is_closed(circle, profile),
   }
 }
 
@@ -187,22 +187,22 @@ simd fn fit_most(points: [Point]) -> Circle? {
 }
 
 // How high the plane is outside a rim, on it and inside it, and how far in the hole begins.
-type Section { foot: F64, crest: F64, hole: F64, depth: F64 }
+type Profile { foot: F64, crest: F64, hole: F64, depth: F64 }
 
-fn Section.levels(self) -> Levels { Levels { inside: @crest, background: @foot } }
+fn Profile.levels(self) -> Levels { Levels { inside: @crest, background: @foot } }
 
-// A rim's section is the median of at most this many.
-const most_sections = 9
+// A rim's profile is the median of at most this many.
+const most_profiles = 9
 
-// A section is sampled this many points at a time. The first are 3 and 1.5 pixels outside the edge.
-const section_row = 16
+// A profile is sampled this many points at a time. The first are 3 and 1.5 pixels outside the edge.
+const profile_row = 16
 
-const section_depths =
-  List.filled_by(section_row, k => if k < 2 { 1.5 * F64(k - 2) } else { F64(k - 2) })
+const profile_depths =
+  List.filled_by(profile_row, k => if k < 2 { 1.5 * F64(k - 2) } else { F64(k - 2) })
 
-// The median section at some points of an outer edge, or none if most have no hole behind them.
-simd fn Search.usual_section(self, center: Point, edge: [Point]) -> Section? {
-  count = min(edge.size, most_sections)
+// The median profile at some points of an outer edge, or none if most have no hole behind them.
+simd fn Search.usual_profile(self, center: Point, edge: [Point]) -> Profile? {
+  count = min(edge.size, most_profiles)
   var found = 0, parts = [[F64.infinity(); 16]; 4]
 
   // A filled cell is ruled out by the first half.
@@ -213,24 +213,24 @@ simd fn Search.usual_section(self, center: Point, edge: [Point]) -> Section? {
     inwards = Points<8>.of(k => starts.at(k).way_to(center))
     for k in 0..8 { depths[k] = starts.at(k).distance_to(center) }
     for at in 0..5 {
-      for k in 0..section_row {
-        points.put(section_row * at + k, starts.at(at).moved(inwards.at(at), section_depths[k]))
+      for k in 0..profile_row {
+        points.put(profile_row * at + k, starts.at(at).moved(inwards.at(at), profile_depths[k]))
       }
     }
 
-    heights = @smooth.sample_row(points, section_row * (end - first))
+    heights = @smooth.sample_row(points, profile_row * (end - first))
     for at in 0..end - first {
-      near = heights[section_row * at..][..section_row]
-      section = @section(starts.at(at), inwards.at(at), depths[at], near) else continue
-      (parts[0][found], parts[1][found]) = (section.foot, section.crest)
-      (parts[2][found], parts[3][found]) = (section.hole, section.depth)
+      near = heights[profile_row * at..][..profile_row]
+      profile = @profile(starts.at(at), inwards.at(at), depths[at], near) else continue
+      (parts[0][found], parts[1][found]) = (profile.foot, profile.crest)
+      (parts[2][found], parts[3][found]) = (profile.hole, profile.depth)
       found += 1
     }
 
     if 2 * (found + count - end) <= count { return none }
   }
 
-  Section {
+  Profile {
     foot: rows.row_quantile(parts[0], found, 0.4),
     crest: rows.row_quantile(parts[1], found, 0.5),
     hole: rows.row_quantile(parts[2], found, 0.5),
@@ -239,9 +239,9 @@ simd fn Search.usual_section(self, center: Point, edge: [Point]) -> Section? {
 }
 
 // Goes from an outer edge toward the center, until the plane has dipped and stopped falling. `near`
-// has the heights at `section_depths`.
-inline fn Search.section(self, edge: Point, inward: Point, distance: F64, near: [F64]) -> Section? {
-  require near.size == section_row
+// has the heights at `profile_depths`.
+inline fn Search.profile(self, edge: Point, inward: Point, distance: F64, near: [F64]) -> Profile? {
+  require near.size == profile_row
 
   last = distance.round().to_int_clamped(0, 1 << 40)
   foot = rows.lower(near[0], near[1])
@@ -262,7 +262,7 @@ inline fn Search.section(self, edge: Point, inward: Point, distance: F64, near: 
     hole = value
   }
 
-  Section { foot, crest, hole, depth: F64(depth) }
+  Profile { foot, crest, hole, depth: F64(depth) }
 }
 
 inline fn Search.height_at(self, edge: Point, inward: Point, depth: Int, near: [F64]) -> F64 {
@@ -277,9 +277,9 @@ simd fn Search.outer_points<n>(
   circle: Circle,
   rays: Points<n>,
   wanted: u64,
-  section: Section,
+  profile: Profile,
 ) -> (Points<n>, u64) {
-  (expected, level) = (rays.from(circle.center, circle.radius), section.levels().at(0.5))
+  (expected, level) = (rays.from(circle.center, circle.radius), profile.levels().at(0.5))
   var outside = @smooth.sample_row(expected, wanted.bit_width()), inside = outside
   var points = expected, going = wanted, found: u64 = 0, unsure: u64 = 0, length = 0.0
   while going != 0 and length < slack(circle) {
@@ -326,9 +326,9 @@ inline fn Search.inner_points<n>(
   rays: Points<n>,
   outers: Points<n>,
   wanted: u64,
-  section: Section,
+  profile: Profile,
 ) -> (Points<n>, u64) {
-  level = (section.crest + section.hole) / 2.0
+  level = (profile.crest + profile.hole) / 2.0
   var reaches = [0.0; n], last = @smooth.sample_row(outers, wanted.bit_width())
   for k in 0..n { reaches[k] = outers.at(k).distance_to(circle.center) }
   var points = outers, going = wanted, found: u64 = 0, length = 0.0
@@ -366,7 +366,7 @@ fn first_fall(from: Point, way: Point, reach: F64, height: fn(Point) -> F64) -> 
 // The `wanted` points where the edge runs within 20 degrees of the circle's way, and not at a slant
 // as a line's may.
 simd fn Search.facing<n>(self, circle: Circle, points: Points<n>, wanted: u64) -> u64 {
-  slopes = @smooth.relief(points, wanted.bit_width()).slopes
+  slopes = @smooth.surface(points, wanted.bit_width()).slopes
   wanted
     & @smooth.has_each(points)
     & rows.mask<n>(k => slopes.at(k).unit().dot(points.at(k).way_to(circle.center)) > 0.94)
@@ -376,7 +376,7 @@ simd fn Search.facing<n>(self, circle: Circle, points: Points<n>, wanted: u64) -
 simd fn Search.curved<n>(
   self,
   circle: Circle,
-  section: Section,
+  profile: Profile,
   points: Points<n>,
   wanted: u64,
 ) -> u64 {
@@ -386,7 +386,7 @@ simd fn Search.curved<n>(
   var sides = [points; 2], flanked = wanted
   for side, aside in [-turn, turn] {
     turned = Points<n>.of(k => rays.at(k).moved(rays.at(k).quarter_turned(), aside).unit())
-    (outers, found) = @outer_points(circle, turned, flanked, section)
+    (outers, found) = @outer_points(circle, turned, flanked, profile)
     sides[side] = outers
     flanked = @facing(circle, outers, found)
     if flanked == 0 { return 0 }
@@ -405,10 +405,10 @@ simd fn Search.curved<n>(
   flanked & rows.mask<n>(k => rooms[k] > 0.0)
 }
 
-simd fn Search.is_closed(self, circle: Circle, section: Section) -> Bool {
+simd fn Search.is_closed(self, circle: Circle, profile: Profile) -> Bool {
   // The middle of the thinnest rim is this far inside its blurred edge.
   middles = ways.from(circle.center, circle.radius - 1.3)
-  (heights, level) = (@smooth.sample_row(middles), section.levels().at(0.5))
+  (heights, level) = (@smooth.sample_row(middles), profile.levels().at(0.5))
   inked = @smooth.has_each(middles) & rows.mask<ray_count>(k => heights[k] >= level)
   10 * inked.count_ones() >= 9 * ray_count
 }
@@ -416,7 +416,7 @@ simd fn Search.is_closed(self, circle: Circle, section: Section) -> Bool {
 // The first blur makes a thin rim fainter and wider, so its true edge is found in the sharp
 // picture, where medians along the edge deal with the noise. Returns none if the rim is too faint
 // there.
-simd fn Search.bleed(self, center: Point, edge: [Point], section: Section) -> F64? {
+simd fn Search.bleed(self, center: Point, edge: [Point], profile: Profile) -> F64? {
   size = edge.size.round_up(rows.lanes)
   var starts = [List.filled(size, center.x), List.filled(size, center.y)]
   var inwards = [List.filled(size, 0.0), List.filled(size, 0.0)], farthest = 0.0
@@ -432,7 +432,7 @@ simd fn Search.bleed(self, center: Point, edge: [Point], section: Section) -> F6
   var sharp = @smooth.sharp()
   if around.size() < 256 * edge.size { sharp.hold(around) }
 
-  depths = List.filled_by(4 * (section.depth.to_int_clamped() + 1), i => F64(i) / 4.0 - 1.0)
+  depths = List.filled_by(4 * (profile.depth.to_int_clamped() + 1), i => F64(i) / 4.0 - 1.0)
   var points = copy starts, values = List.filled(size, 0.0), heights = List<F64>()
   for depth in depths {
     for axis in 0..2 {
@@ -440,7 +440,7 @@ simd fn Search.bleed(self, center: Point, edge: [Point], section: Section) -> F6
     }
 
     sharp.sample_all(points[0], points[1], edit values)
-    heights.push(quantile(values[..edge.size], 0.5) - section.foot)
+    heights.push(quantile(values[..edge.size], 0.5) - profile.foot)
   }
 
   contrast = try heights.max()

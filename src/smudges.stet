@@ -12,28 +12,28 @@ fn Smudge.covers(self, point: Point, reach: F64 = 1.0) -> Bool {
   Line { ..@line, margin: @line.margin + reach }.covers(point)
 }
 
-// All of a picture's smudges, in short pieces that are quick to look up.
-pub type Smudges { pieces: Circles, owners: List<Int>, all: List<Smudge> }
+// All of a picture's smudges, in short stretches that are quick to look up.
+pub type Smudges { stretches: Circles, owners: List<Int>, all: List<Smudge> }
 
-const piece_length = 48.0
+const stretch_length = 48.0
 
 pub fn Smudges.of(take all: List<Smudge>) -> Smudges {
-  var pieces = List<Circle>(), owners = List<Int>()
+  var stretches = List<Circle>(), owners = List<Int>()
   for owner, smudge in all {
-    for at in 0..=((smudge.end - smudge.start) / piece_length).to_int_clamped() {
-      center = smudge.line.through.moved(smudge.line.along, smudge.start + F64(at) * piece_length)
-      pieces.push(Circle { center, radius: piece_length / 2.0 + smudge.line.margin })
+    for at in 0..=((smudge.end - smudge.start) / stretch_length).to_int_clamped() {
+      center = smudge.line.through.moved(smudge.line.along, smudge.start + F64(at) * stretch_length)
+      stretches.push(Circle { center, radius: stretch_length / 2.0 + smudge.line.margin })
       owners.push(owner)
     }
   }
 
-  Smudges { pieces: Circles.of(pieces), owners, all }
+  Smudges { stretches: Circles.of(stretches), owners, all }
 }
 
 pub fn Smudges.near(self, circle: Circle) -> Nearby {
   var found = List<Int>()
   reach = circle.radius + 4.0
-  for at in @pieces.places_near(circle.center, reach) {
+  for at in @stretches.places_near(circle.center, reach) {
     if @all[@owners[at]].covers(circle.center, reach) { found.push_unique(@owners[at]) }
   }
 

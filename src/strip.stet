@@ -109,10 +109,10 @@ pub fn gaussian<n>(sigma: F64) -> [F32; n] {
 }
 
 // Room for a batch that's been blurred down but not yet across.
-pub type Scratch { values: List<F32> }
+pub type BlurBuffer { values: List<F32> }
 
-pub fn Scratch.new(stride: Stride) -> Scratch {
-  Scratch { values: List.filled(batch * stride + 2 * lanes, F32(0)) }
+pub fn BlurBuffer.new(stride: Stride) -> BlurBuffer {
+  BlurBuffer { values: List.filled(batch * stride + 2 * lanes, F32(0)) }
 }
 
 // Adds a batch of rows from `top` down, by blurring those of `source`, which has the same columns.
@@ -123,7 +123,7 @@ pub simd fn Strip.add_blurred<n, span>(
   source: Strip,
   weights: [F32; n],
   top: Int,
-  edit scratch: Scratch,
+  edit buffer: BlurBuffer,
 ) {
   require span == batch + 2 * (n - 1), source.stride == @stride
 
@@ -145,14 +145,14 @@ pub simd fn Strip.add_blurred<n, span>(
         }
       }
 
-      edit run = scratch.values[at * stride + (block + 1) * lanes..][..lanes]
+      edit run = buffer.values[at * stride + (block + 1) * lanes..][..lanes]
       for k in 0..lanes { run[k] = sums[k] }
     }
   }
 
   for y in max(top, 0)..min(top + batch, @height) {
     start = @start(y)
-    padded = scratch.values[(y - top) * stride..][..stride + 2 * lanes]
+    padded = buffer.values[(y - top) * stride..][..stride + 2 * lanes]
     blur_across(padded, weights, edit @values[start..start + stride])
     @repeat_edges(y)
   }

@@ -1,8 +1,8 @@
 // Goes over the picture a region at a time, and judges its rims and peaks while it's in the cache.
 part of detect
 
-// A peak's place in the list of candidates, and its verdict.
-type Judged { place: Int, verdict: Verdict }
+// A peak's place in the list of candidates, and its judgment.
+type Judged { place: Int, judgment: Judgment }
 
 // What a tile has. `number` is its place in reading order. A fragment is a rim that isn't whole,
 // and a shoulder is a curved edge that's no rim's.
@@ -81,10 +81,10 @@ fn survey_region(
 
   outlined = Outlined.of(tiles).circles
   judged = parallel.map(places, place => {
-    Judged { place, verdict: judge(smooth, smudges, candidates[place], outlined, criteria) }
+    Judged { place, judgment: judge(smooth, smudges, candidates[place], outlined, criteria) }
   })
 
-  Survey { peaks: judged.into_filtered(peak => peak.verdict is not :nothing), tiles }
+  Survey { peaks: judged.into_filtered(peak => peak.judgment is not :nothing), tiles }
 }
 
 fn rims_in_tile(

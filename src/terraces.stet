@@ -107,8 +107,8 @@ fn Terrain.terrace(self, first: Int, is_cliff: [Bool], edit is_done: [Bool]) -> 
 // Whether the edge of a terrace with this many blocks is mostly the sides of cells.
 fn Terrain.is_scalloped(self, brinks: [Brink], size: Int) -> Bool {
   count = min(brinks.size, most_brinks)
-  edges = List.filled_by(count, k => @edge_beyond(brinks[k * brinks.size / count])).flatten()
-  starts = edges.map(edge => edge.point)
+  descents = List.filled_by(count, k => @descents_beyond(brinks[k * brinks.size / count])).flatten()
+  starts = descents.map(descent => descent.point)
 
   // A short arc may give a radius that's somewhat too large. And the picture's edge may leave a
   // terrace so small that it could be part of one oversized cell.
@@ -119,18 +119,18 @@ fn Terrain.is_scalloped(self, brinks: [Brink], size: Int) -> Bool {
     // Noise makes arcs on a soft edge too.
     inward = start.way_to((trails.arc(number, edit points) else continue).center)
     (inside, outside) = (start.moved(inward, blur_reach), start.moved(inward, -blur_reach))
-    curved += Int(@smooth.sample(inside) - @smooth.sample(outside) >= 0.45 * edges[number].drop)
+    curved += Int(@smooth.sample(inside) - @smooth.sample(outside) >= 0.45 * descents[number].drop)
   }
 
   // A few curves may just be cells that lie on a short cliff.
   F64(curved) > scalloped_share * F64(max(starts.size, 32))
 }
 
-// A point that's halfway down an edge.
-type Edge { point: Point, drop: F64 }
+// A point that's halfway down a terrace's edge, and how far the edge falls in all.
+type Descent { point: Point, drop: F64 }
 
 // Gives a few points side by side, or none if the cliff goes up.
-fn Terrain.edge_beyond(self, brink: Brink) -> List<Edge> {
+fn Terrain.descents_beyond(self, brink: Brink) -> List<Descent> {
   top = Int(@floor.heights[brink.at])
   var foot = top
   for at in @floor.around(brink.cliff, 3) { foot = min(foot, Int(@floor.heights[at])) }
@@ -143,7 +143,7 @@ fn Terrain.edge_beyond(self, brink: Brink) -> List<Edge> {
     from = @floor.center(brink.at).moved(way.quarter_turned(), aside)
     ray = tracer.follow(from, way)
     if ray.end is not :edge or ray.length >= reach { return none }
-    Edge { point: from.moved(way, ray.length), drop: F64(top - foot) }
+    Descent { point: from.moved(way, ray.length), drop: F64(top - foot) }
   })
 }
 

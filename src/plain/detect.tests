@@ -24,9 +24,9 @@ import ../spot { Shape, Spot }
 // `beyond` has a seed for whatever lies just across a line that hides part of the outline.
 type Round { circle: Circle, beyond: List<Seed> }
 
-type Verdict = round(Round, Shape) | irregular(Seed) | scratch(Point) | nothing
+type Judgment = round(Round, Shape) | irregular(Seed) | scratch(Point) | nothing
 
-fn Verdict.cell(self) -> Circle? {
+fn Judgment.cell(self) -> Circle? {
   if self is :round(round, :round) { round.circle } else { none }
 }
 
@@ -81,16 +81,20 @@ fn find_spots(source: Picture, taken: Picture, smudges: Smudges, criteria: Crite
 
   // A clump is larger than a cell, so the search goes on to twice the largest cell's size.
   candidates = peaks.find(smooth, criteria.max_diameter, criteria.min_contrast)
-  var verdicts = parallel.map(candidates, peak => {
-    verdict = judge(smooth, smudges, peak, criteria)
-    if is_from_rim(smooth, peak, verdict, outlined, criteria) { Verdict.nothing } else { verdict }
+  var judgments = parallel.map(candidates, peak => {
+    judgment = judge(smooth, smudges, peak, criteria)
+    if is_from_rim(smooth, peak, judgment, outlined, criteria) {
+      Judgment.nothing
+    } else {
+      judgment
+    }
   })
 
-  for round in whole_rims { verdicts.push(judge_round(smooth, round, criteria)) }
-  cells = Circles.of(verdicts.filter_map(verdict => verdict.cell()))
+  for round in whole_rims { judgments.push(judge_round(smooth, round, criteria)) }
+  cells = Circles.of(judgments.filter_map(judgment => judgment.cell()))
   var findings = Findings { spots: [], scratches: [] }, seeds = List<Seed>()
-  for at, verdict in verdicts {
-    match verdict {
+  for at, judgment in judgments {
+    match judgment {
       :round(round, shape) => {
         findings.spots.push(to_spot(round.circle, shape))
 
@@ -105,8 +109,8 @@ fn find_spots(source: Picture, taken: Picture, smudges: Smudges, criteria: Crite
 
   filling = cover.fill(smooth, seeds, line_width(criteria), piece => {
     // A strip's peak is about 1.4 times as wide as the strip.
-    verdict = judge(smooth, smudges, Circle { ..piece, radius: 1.4 * piece.radius }, criteria)
-    if verdict is :irregular(seed) { seed } else { none }
+    judgment = judge(smooth, smudges, Circle { ..piece, radius: 1.4 * piece.radius }, criteria)
+    if judgment is :irregular(seed) { seed } else { none }
   })
 
   for at, rim in found_rims {
@@ -177,7 +181,7 @@ fn to_spot(circle: Circle, shape: Shape) -> Spot {
   Spot { x, y, radius, shape }
 }
 
-fn judge(smooth: Plane, smudges: Smudges, peak: Circle, criteria: Criteria) -> Verdict {
+fn judge(smooth: Plane, smudges: Smudges, peak: Circle, criteria: Criteria) -> Judgment {
   levels = outline.levels_of(smooth, peak)
   if levels.contrast() < criteria.min_contrast { return :nothing }
 
@@ -190,7 +194,7 @@ fn judge_outline(
   peak: Circle,
   levels: Levels,
   criteria: Criteria,
-) -> Verdict {
+) -> Judgment {
   reach = max(8.0 * peak.radius, criteria.max_diameter)
   tracer = Tracer { smooth, level: levels.at(shape_level), reach }
   rays = tracer.trace(peak)
@@ -239,7 +243,7 @@ fn solid_point(tracer: Tracer, peak: Circle) -> Point {
   in_view.max_by(point => tracer.smooth.sample(point)) else peak.center
 }
 
-fn judge_round(smooth: Plane, round: Round, criteria: Criteria) -> Verdict {
+fn judge_round(smooth: Plane, round: Round, criteria: Criteria) -> Judgment {
   circle = round.circle
   if not is_listed(smooth, circle, criteria) { return :nothing }
 
@@ -506,11 +510,11 @@ fn is_doubtful(rim: Rim, cells: Circles, criteria: Criteria) -> Bool {
 fn is_from_rim(
   smooth: Plane,
   peak: Circle,
-  verdict: Verdict,
+  judgment: Judgment,
   outlined: Circles,
   criteria: Criteria,
 ) -> Bool {
-  match verdict {
+  match judgment {
     // A nucleus is clear of the rim, and stands out from the shade around it. The rim may also be
     // the nucleus of a much larger cell.
     :round(Round { circle, .. }, _) => outlined.around(circle.center, blur_reach).any(rim => {
@@ -583,7 +587,7 @@ fn find_overlooked(
     }
   }
 
-  // A round verdict may be about a stronger spot nearby, and leave the edge as loose as it was.
+  // A round judgment may be about a stronger spot nearby, and leave the edge as loose as it was.
   explained = Circles.of((spots + found).map(each => to_circle(each, 1.1)))
   for shoulder in wide {
     (circle, levels) = (shoulder.circle, shoulder.levels)
@@ -607,7 +611,7 @@ fn judge_shoulder(
   smudges: Smudges,
   shoulder: Shoulder,
   criteria: Criteria,
-) -> Verdict {
+) -> Judgment {
   (circle, levels) = (shoulder.circle, shoulder.levels)
 
   // Beside a pale line, the slide itself has an edge.

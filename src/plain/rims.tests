@@ -104,10 +104,10 @@ fn slack(circle: Circle) -> F64 { 1.5 + 0.2 * circle.radius }
 fn Search.rim_through(self, start: Point, arc: arcs.Arc) -> Rim? {
   var edge = arc.points, circle = arc.circle
   for tries in 1..=max_tries {
-    section = try @usual_section(circle.center, edge)
+    profile = try @usual_profile(circle.center, edge)
     guess = circle
     in_view = @ways_in_view(guess, rough_rays)
-    edge = in_view.filter_map(way => @facing_point(guess, way, section))
+    edge = in_view.filter_map(way => @facing_point(guess, way, profile))
     circle = try fit_most(edge)
     has_strayed = circle.gap_to(start).abs() > slack(circle)
       or circle.radius > min(2.0 * guess.radius, @max_radius)
@@ -117,8 +117,8 @@ fn Search.rim_through(self, start: Point, arc: arcs.Arc) -> Rim? {
     if tries > 1 and not is_enough { return none }
     if tries == max_tries or (is_enough and circle.differs_by(guess) < 0.2 + 0.01 * circle.radius) {
       // Nearly all of the arcs that noise makes along a line end here.
-      if not edge.any(point => @is_curved(circle, section, point)) { return none }
-      return @trace(circle, section)
+      if not edge.any(point => @is_curved(circle, profile, point)) { return none }
+      return @trace(circle, profile)
     }
   }
 
@@ -130,19 +130,19 @@ fn Search.ways_in_view(self, circle: Circle, count: Int) -> List<Point> {
   all.filter(way => @smooth.has(circle.center.moved(way, circle.radius + 1.0)))
 }
 
-fn Search.trace(self, circle: Circle, section: Section) -> Rim? {
-  crossings = @ways_in_view(circle, rays_for(circle)).map(way => @cross(circle, way, section))
+fn Search.trace(self, circle: Circle, profile: Profile) -> Rim? {
+  crossings = @ways_in_view(circle, rays_for(circle)).map(way => @cross(circle, way, profile))
   edge =
     crossings.filter_map(crossing => crossing.outer()).filter(point => @is_facing(circle, point))
   if edge.is_empty() { return none }
 
   Rim {
     circle,
-    bleed: try @bleed(circle.center, edge, section),
-    levels: section.levels(),
+    bleed: try @bleed(circle.center, edge, profile),
+    levels: profile.levels(),
     crossings,
-    curved: edge.filter(point => @is_curved(circle, section, point)),
-    is_closed: @is_closed(circle, section),
+    curved: edge.filter(point => @is_curved(circle, profile, point)),
+    is_closed: @is_closed(circle, profile),
   }
 }
 
@@ -158,37 +158,37 @@ fn fit_most(points: [Point]) -> Circle? {
 }
 
 // How high the plane is outside a rim, on it and inside it, and how far in the hole begins.
-type Section { foot: F64, crest: F64, hole: F64, depth: F64 }
+type Profile { foot: F64, crest: F64, hole: F64, depth: F64 }
 
-fn Section.levels(self) -> Levels { Levels { inside: @crest, background: @foot } }
+fn Profile.levels(self) -> Levels { Levels { inside: @crest, background: @foot } }
 
-// The median section at some points of an outer edge, or none if most have no hole behind them.
-fn Search.usual_section(self, center: Point, edge: [Point]) -> Section? {
+// The median profile at some points of an outer edge, or none if most have no hole behind them.
+fn Search.usual_profile(self, center: Point, edge: [Point]) -> Profile? {
   count = min(edge.size, 9)
   samples = List.filled_by(count, i => edge[i * edge.size / count])
-  sections = samples.filter_map(point => @section(center, point))
-  if 2 * sections.size <= count { return none }
+  profiles = samples.filter_map(point => @profile(center, point))
+  if 2 * profiles.size <= count { return none }
 
-  Section {
-    foot: quantile(sections.map(each => each.foot), 0.4),
-    crest: quantile(sections.map(each => each.crest), 0.5),
-    hole: quantile(sections.map(each => each.hole), 0.5),
-    depth: quantile(sections.map(each => each.depth), 0.5),
+  Profile {
+    foot: quantile(profiles.map(each => each.foot), 0.4),
+    crest: quantile(profiles.map(each => each.crest), 0.5),
+    hole: quantile(profiles.map(each => each.hole), 0.5),
+    depth: quantile(profiles.map(each => each.depth), 0.5),
   }
 }
 
 // Goes from an outer edge toward the center, until the plane has dipped and stopped falling.
-fn Search.section(self, center: Point, edge: Point) -> Section? {
+fn Search.profile(self, center: Point, edge: Point) -> Profile? {
   inward = edge.way_to(center)
   foot = min(@smooth.sample(edge.moved(inward, -1.5)), @smooth.sample(edge.moved(inward, -3.0)))
-  var crest = @smooth.sample(edge), dip: Section? = none
+  var crest = @smooth.sample(edge), dip: Profile? = none
   for depth in 1..=edge.distance_to(center).round().to_int_clamped() {
     value = @smooth.sample(edge.moved(inward, F64(depth)))
     if edit dip is some(found) {
       if value >= found.hole { break }
       found.hole = value
     } else if value < crest - least_dip * (crest - foot) {
-      dip = Section { foot, crest, hole: value, depth: F64(depth) }
+      dip = Profile { foot, crest, hole: value, depth: F64(depth) }
     }
 
     crest = max(crest, value)
@@ -197,18 +197,18 @@ fn Search.section(self, center: Point, edge: Point) -> Section? {
   if crest - foot < least_height * @min_contrast { none } else { dip }
 }
 
-fn Search.cross(self, circle: Circle, way: Point, section: Section) -> Crossing {
+fn Search.cross(self, circle: Circle, way: Point, profile: Profile) -> Crossing {
   outer =
-    @outer_point(circle, way, section) else return :lost(circle.center.moved(way, circle.radius))
-  level = (section.crest + section.hole) / 2.0
+    @outer_point(circle, way, profile) else return :lost(circle.center.moved(way, circle.radius))
+  level = (profile.crest + profile.hole) / 2.0
   reach = outer.distance_to(circle.center)
   :rim(outer, first_fall(outer, way.reversed(), reach, point => @smooth.sample(point) - level))
 }
 
 // The outer edge that's nearest to the circle along a ray, whether it's outside or inside.
-fn Search.outer_point(self, circle: Circle, way: Point, section: Section) -> Point? {
+fn Search.outer_point(self, circle: Circle, way: Point, profile: Profile) -> Point? {
   expected = circle.center.moved(way, circle.radius)
-  level = section.levels().at(0.5)
+  level = profile.levels().at(0.5)
   outside = first_fall(expected, way, slack(circle), point => @smooth.sample(point) - level)
   reach = outside?.distance_to(expected) else slack(circle)
   first_fall(expected, way.reversed(), reach, point => level - @smooth.sample(point)) else outside
@@ -231,18 +231,18 @@ fn Search.is_facing(self, circle: Circle, point: Point) -> Bool {
   @smooth.has(point) and @smooth.slope_at(point).unit().dot(point.way_to(circle.center)) > 0.94
 }
 
-fn Search.facing_point(self, circle: Circle, way: Point, section: Section) -> Point? {
-  outer = try @outer_point(circle, way, section)
+fn Search.facing_point(self, circle: Circle, way: Point, profile: Profile) -> Point? {
+  outer = try @outer_point(circle, way, profile)
   if @is_facing(circle, outer) { outer } else { none }
 }
 
 // Whether the edge around one of its points bends about as much as the circle does.
-fn Search.is_curved(self, circle: Circle, section: Section, point: Point) -> Bool {
+fn Search.is_curved(self, circle: Circle, profile: Profile, point: Point) -> Bool {
   // An arc that turns this far each way bulges by about 0.7 pixels.
   turn = (1.4 / circle.radius).sqrt()
   way = circle.center.way_to(point)
   [some(before), some(after)] = [-turn, turn].map(aside => {
-    @facing_point(circle, way.moved(way.quarter_turned(), aside).unit(), section)
+    @facing_point(circle, way.moved(way.quarter_turned(), aside).unit(), profile)
   }) else return false
 
   bend = fit_circle([before, point, after]) else return false
@@ -250,10 +250,10 @@ fn Search.is_curved(self, circle: Circle, section: Section, point: Point) -> Boo
     < 0.6 * min(circle.radius, bend.radius) + 0.2 * circle.radius
 }
 
-fn Search.is_closed(self, circle: Circle, section: Section) -> Bool {
+fn Search.is_closed(self, circle: Circle, profile: Profile) -> Bool {
   // The middle of the thinnest rim is this far inside its blurred edge.
   middles = ways.map(way => circle.center.moved(way, circle.radius - 1.3))
-  level = section.levels().at(0.5)
+  level = profile.levels().at(0.5)
   10 * middles.count(point => @smooth.has(point) and @smooth.sample(point) >= level)
     >= 9 * ray_count
 }
@@ -261,11 +261,11 @@ fn Search.is_closed(self, circle: Circle, section: Section) -> Bool {
 // The first blur makes a thin rim fainter and wider, so its true edge is found in the sharp
 // picture, where medians along the edge deal with the noise. Returns none if the rim is too faint
 // there.
-fn Search.bleed(self, center: Point, edge: [Point], section: Section) -> F64? {
-  depths = List.filled_by(4 * (section.depth.to_int_clamped() + 1), i => F64(i) / 4.0 - 1.0)
+fn Search.bleed(self, center: Point, edge: [Point], profile: Profile) -> F64? {
+  depths = List.filled_by(4 * (profile.depth.to_int_clamped() + 1), i => F64(i) / 4.0 - 1.0)
   heights = depths.map(depth => {
     values = edge.map(point => @sharp.sample(point.moved(point.way_to(center), depth)))
-    quantile(values, 0.5) - section.foot
+    quantile(values, 0.5) - profile.foot
   })
 
   contrast = try heights.max()
