@@ -20,14 +20,17 @@ pub fn Blocks.of(source: Picture, tone: Tone) -> Blocks {
 
 // Beyond its edges, the picture repeats its outermost pixels.
 simd fn lowest_in_row(source: Picture, tone: Tone, top: Int) -> List<u8> {
-  (width, flip) = (source.width, tone.flip())
+  width = source.width
   var pairs = List.filled(width.round_up(side), u16(0))
   var lowest = List.filled(pairs.size / side, u8(255))
   for y in top..top + side - 1 {
     (upper, lower) =
       (source.row(min(y, source.height - 1)), source.row(min(y + 1, source.height - 1)))
     edit sums = pairs[..width]
-    for x in 0..width { sums[x] = u16(upper[x] ^ flip) + u16(lower[x] ^ flip) }
+    for x in 0..width {
+      sums[x] = u16(tone.height_of(upper[x])) + u16(tone.height_of(lower[x]))
+    }
+
     pairs[width..].fill(pairs[width - 1])
     lower_to_squares(pairs, edit lowest)
   }

@@ -4,7 +4,7 @@ import ./circles { Circles }
 import ./geometry { Area, Circle, Point }
 import ./grooves { Relief, Shade }
 import ./lines { Line }
-import ./picture { Picture, Tone }
+import ./picture { Heights, Picture, Tone }
 import ./rulings { Ruling }
 import ./smudges { Smudge }
 
@@ -25,32 +25,34 @@ pub fn erase(source: Picture, tone: Tone, min_height: F64) -> Erased {
 
     if found.is_empty() { continue }
 
-    var heights = Heights { picture: erased.picture.take() else copy source, flip: tone.flip() }
+    var eraser = Eraser { picture: erased.picture.take() else copy source, tone }
 
     for ruling in found {
-      cuts = heights.cuts_across(ruling)
+      cuts = eraser.cuts_across(ruling)
       match shade {
-        :pale => heights.raise(cuts, min_height)
-        :dark => for cut in cuts { heights.lower(cut) }
+        :pale => eraser.raise(cuts, min_height)
+        :dark => for cut in cuts { eraser.lower(cut) }
       }
 
       erased.smudges.push(Smudge { line: ruling.line, start: ruling.start, end: ruling.end, shade })
     }
 
-    if shade is :pale { heights.raise_leftovers(tone, found, min_height) }
-    erased.picture = take heights.picture
+    if shade is :pale { eraser.raise_leftovers(found, min_height) }
+    erased.picture = take eraser.picture
   }
 
   erased
 }
 
-// A picture's grays, to be flipped so that cells are high.
-type Heights { picture: Picture, flip: u8 }
+// The copy that lines are taken out of. It's read and written as heights.
+type Eraser { picture: Picture, tone: Tone }
 
-inline fn Heights.at(self, place: Int) -> Int { Int(@picture.pixels[place] ^ @flip) }
+inline fn Eraser.at(self, place: Int) -> Int {
+  Heights { source: @picture, tone: @tone }.at_place(place)
+}
 
-inline fn Heights.put(edit self, place: Int, height: Int) {
-  @picture.pixels[place] = u8(height) ^ @flip
+inline fn Eraser.put(edit self, place: Int, height: Int) {
+  @picture.pixels[place] = @tone.gray_of(u8(height))
 }
 
 // The pixels from `from` up to `to` of a row or a column, where a ruling crosses it. The whole of
@@ -60,7 +62,7 @@ type Cut { origin: Int, stride: Int, size: Int, from: Int, to: Int, slide: Int }
 inline fn Cut.place(self, k: Int) -> Int { @origin + k * @stride }
 
 // There's one in each row, or in each column if the ruling is nearer level than upright.
-fn Heights.cuts_across(self, ruling: Ruling) -> List<Cut> {
+fn Eraser.cuts_across(self, ruling: Ruling) -> List<Cut> {
   Line { through, along, margin } = ruling.line
   (start, way, size, count, stride, pitch) = if along.y.abs() >= along.x.abs() {
     (through, along, @picture.width, @picture.height, 1, @picture.width)
@@ -90,7 +92,7 @@ fn swapped(point: Point) -> Point { Point { x: point.y, y: point.x } }
 
 // The heights `distance` pixels beyond a cut's two ends, or at the picture's edge if that's nearer.
 // An end that's at the edge itself has 0 beyond it.
-inline fn Heights.flanks(self, cut: Cut, distance: Int) -> (Int, Int) {
+inline fn Eraser.flanks(self, cut: Cut, distance: Int) -> (Int, Int) {
   (
     if cut.from > 0 { @at(cut.place(max(cut.from - distance, 0))) } else { 0 },
     if cut.to < cut.size { @at(cut.place(min(cut.to + distance, cut.size) - 1)) } else { 0 },
@@ -98,14 +100,14 @@ inline fn Heights.flanks(self, cut: Cut, distance: Int) -> (Int, Int) {
 }
 
 // The same right beside a pale line. A cut takes in the line's blur, so a cell may end within it.
-inline fn Heights.shores(self, cut: Cut) -> (Int, Int) {
+inline fn Eraser.shores(self, cut: Cut) -> (Int, Int) {
   (before, after) = @flanks(cut, 1)
   if cut.to - cut.from < 4 { return (before, after) }
   (max(before, @at(cut.place(cut.from))), max(after, @at(cut.place(cut.to - 1))))
 }
 
 // Takes out a dark line, apart from what joins on to something beside it, which may be a cell.
-fn Heights.lower(edit self, cut: Cut) {
+fn Eraser.lower(edit self, cut: Cut) {
   (before, after) = @flanks(cut, 1)
   var joined = List.filled(cut.to - cut.from, 0), level = before
   for k in cut.from..cut.to {
@@ -121,7 +123,7 @@ fn Heights.lower(edit self, cut: Cut) {
 }
 
 // Raises a pale line to the slide's height, or to a cell's if it has that on both sides.
-fn Heights.raise(edit self, cuts: [Cut], min_height: F64) {
+fn Eraser.raise(edit self, cuts: [Cut], min_height: F64) {
   var fills = cuts.map(cut => {
     (one, other) = @shores(cut)
     cut.slide.clamp(min(one, other), max(one, other))
@@ -151,7 +153,7 @@ fn Heights.raise(edit self, cuts: [Cut], min_height: F64) {
 }
 
 // How much more there is a little way from the line than right beside it.
-fn Heights.widening(self, cuts: [Cut], min_height: F64) -> Int {
+fn Eraser.widening(self, cuts: [Cut], min_height: F64) -> Int {
   cuts.sum(cut => {
     (near, far) = (@shores(cut), @flanks(cut, 4))
     [far.0 - near.0, far.1 - near.1].sum(more => if F64(more) >= min_height { more } else { 0 })
@@ -163,7 +165,7 @@ const leftover_spacing = 6
 
 // A line may show too little to be followed, in a crowd or across the picture's corner. It's known
 // by being about as pale as the rulings nearby.
-fn Heights.raise_leftovers(edit self, tone: Tone, found: [Ruling], min_height: F64) {
+fn Eraser.raise_leftovers(edit self, found: [Ruling], min_height: F64) {
   var places = List<Circle>(), levels = List<(F64, F64)>()
   for ruling in found {
     for station in ruling.stations {
@@ -174,11 +176,11 @@ fn Heights.raise_leftovers(edit self, tone: Tone, found: [Ruling], min_height: F
   }
 
   filed = Circles.of(places)
-  dips = Relief(@picture, tone, :pale, min_height).dips(leftover_spacing)
+  dips = Relief(@picture, @tone, :pale, min_height).dips(leftover_spacing)
   for dip in dips {
     (x, y) = (dip.x.to_int_clamped(), dip.y.to_int_clamped())
     height = @at(y * @picture.width + x)
-    if F64(@rim_around(x, y) - height) < 1.5 * min_height { continue }
+    if F64(@height_around(x, y) - height) < 1.5 * min_height { continue }
 
     nearby = filed.places_near(dip, rulings.max_gap).map(at => levels[at])
     (slide, least_depth) = nearby.min_by(each => each.0) else continue
@@ -187,7 +189,7 @@ fn Heights.raise_leftovers(edit self, tone: Tone, found: [Ruling], min_height: F
     area = Area.around(dip, F64(2 * leftover_spacing)).within(@picture.width, @picture.height)
     for row in area.top..area.bottom {
       for column in area.left..area.right {
-        fill = min(@rim_around(column, row), slide.to_int_clamped(0, 255))
+        fill = min(@height_around(column, row), slide.to_int_clamped(0, 255))
         place = row * @picture.width + column
         @put(place, max(@at(place), fill))
       }
@@ -199,13 +201,13 @@ fn Heights.raise_leftovers(edit self, tone: Tone, found: [Ruling], min_height: F
 const widest_cut = 9
 
 // How high the picture is on both sides of a pixel, across or down, beyond any line that it's on.
-fn Heights.rim_around(self, x: Int, y: Int) -> Int {
+fn Eraser.height_around(self, x: Int, y: Int) -> Int {
   across = min(@at_or_inside(x - widest_cut, y), @at_or_inside(x + widest_cut, y))
   max(across, min(@at_or_inside(x, y - widest_cut), @at_or_inside(x, y + widest_cut)))
 }
 
 // Beyond the edge, this is the height of what's next to a line there. A margin is wider than that.
-fn Heights.at_or_inside(self, x: Int, y: Int) -> Int {
+fn Eraser.at_or_inside(self, x: Int, y: Int) -> Int {
   (width, height) = (@picture.width, @picture.height)
   (edge_x, edge_y) = (x.clamp(0, width - 1), y.clamp(0, height - 1))
   inner_x = (edge_x + widest_cut * (edge_x - x).sign()).clamp(0, width - 1)

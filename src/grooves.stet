@@ -2,29 +2,23 @@
 import masks
 import parallel
 import ./geometry { Point }
-import ./picture { Picture, Tone }
+import ./picture { Heights, Picture, Side, Tone }
 import ./rows
 
 // A dark line is in the cells' own tone, and a pale one is in the other, whichever that is.
 pub type Shade = pale | dark
 
-// A picture with its grays flipped so that lines of one shade are grooves. A groove is at least
-// `min_depth` below the slide.
-pub type Relief {
-  pub readonly source: read Picture,
-  flip: u8,
-  pub readonly shade: Shade,
-  pub readonly min_depth: F64,
+// A picture's heights, the way up that makes grooves of the lines of one shade. A groove is at
+// least `min_depth` below the slide.
+pub type Relief { heights: Heights, pub readonly shade: Shade, pub readonly min_depth: F64 }
+
+pub fn Relief.new(source: Picture, cells: Tone, shade: Shade, min_depth: F64) -> Relief {
+  tone = if shade is :pale { cells } else { cells.opposite() }
+  Relief { heights: Heights { source, tone }, shade, min_depth }
 }
 
-pub fn Relief.new(source: Picture, tone: Tone, shade: Shade, min_depth: F64) -> Relief {
-  Relief {
-    source,
-    flip: if (tone is :dark) == (shade is :pale) { 255 } else { 0 },
-    shade,
-    min_depth,
-  }
-}
+pub inline fn Relief.width(self) -> Side { @heights.source.width }
+pub inline fn Relief.height(self) -> Side { @heights.source.height }
 
 // A section reaches this many pixels to each side. A line and its blur are within `bank`.
 const side = 14
@@ -39,17 +33,16 @@ pub fn Relief.is_searched(self, point: Point) -> Bool {
 }
 
 fn Relief.has(self, point: Point, inset: F64 = 0.0) -> Bool {
-  inset <= point.x < F64(@source.width) - inset and inset <= point.y < F64(@source.height) - inset
+  inset <= point.x < F64(@width()) - inset and inset <= point.y < F64(@height()) - inset
 }
 
 inline fn Relief.level(self, x: Int, y: Int) -> Int {
-  at = y.clamp(0, @source.height - 1) * @source.width + x.clamp(0, @source.width - 1)
-  Int(@source.pixels[at] ^ @flip)
+  @heights.at(x.clamp(0, @width() - 1), y.clamp(0, @height() - 1))
 }
 
 fn Relief.sample(self, point: Point) -> F64 {
   (left, top) = ((point.x - 0.5).floor(), (point.y - 0.5).floor())
-  (x, y) = (left.to_int_clamped(-1, @source.width), top.to_int_clamped(-1, @source.height))
+  (x, y) = (left.to_int_clamped(-1, @width()), top.to_int_clamped(-1, @height()))
   (across, down) = (point.x - 0.5 - left, point.y - 0.5 - top)
   upper = F64(@level(x, y)) * (1.0 - across) + F64(@level(x + 1, y)) * across
   lower = F64(@level(x, y + 1)) * (1.0 - across) + F64(@level(x + 1, y + 1)) * across
@@ -59,9 +52,9 @@ fn Relief.sample(self, point: Point) -> F64 {
 // Probes one row and one column out of every `spacing`, and returns the points where they dip. Each
 // probe adds up three rows or columns, against the noise.
 pub fn Relief.dips(self, spacing: Int) -> List<Point> {
-  columns = probes(@source.width, spacing)
-  in_rows = parallel.map(probes(@source.height, spacing), y => @dips_in_row(y))
-  in_columns = parallel.filled_by(@source.height.ceil_div(band_height), band => {
+  columns = probes(@width(), spacing)
+  in_rows = parallel.map(probes(@height(), spacing), y => @dips_in_row(y))
+  in_columns = parallel.filled_by(@height().ceil_div(band_height), band => {
     @dips_in_columns(columns, band * band_height)
   })
 
@@ -77,12 +70,13 @@ fn probes(size: Int, spacing: Int) -> List<Int> {
 const unseen: i16 = 2000
 
 simd fn Relief.dips_in_row(self, y: Int) -> List<Point> {
-  var sums = List.filled(@source.width + 2 * bank, unseen)
-  edit inside = sums[bank..][..@source.width]
+  var sums = List.filled(@width() + 2 * bank, unseen)
+  edit inside = sums[bank..][..@width()]
   inside.fill(0)
+  tone = @heights.tone
   for row in y - 1..=y + 1 {
-    grays = @source.row(row.clamp(0, @source.height - 1))[..inside.size]
-    for x in 0..inside.size { inside[x] = inside[x] +% i16(grays[x] ^ @flip) }
+    grays = @heights.source.row(row.clamp(0, @height() - 1))[..inside.size]
+    for x in 0..inside.size { inside[x] = inside[x] +% i16(tone.height_of(grays[x])) }
   }
 
   @dips_among(sums, 1, at => (at, y))
@@ -92,17 +86,19 @@ simd fn Relief.dips_in_row(self, y: Int) -> List<Point> {
 const band_height = 256
 
 fn Relief.dips_in_columns(self, columns: [Int], top: Int) -> List<Point> {
-  bottom = min(top + band_height, @source.height)
-  is_by_edge = top <= edge_reach or bottom >= @source.height - edge_reach
+  bottom = min(top + band_height, @height())
+  is_by_edge = top <= edge_reach or bottom >= @height() - edge_reach
   if @shade is :dark and not is_by_edge { return [] }
 
   var sums = List.filled((bottom - top + 2 * bank) * columns.size, unseen)
-  for y in max(top - bank, 0)..min(bottom + bank, @source.height) {
-    grays = @source.row(y)
+  tone = @heights.tone
+  for y in max(top - bank, 0)..min(bottom + bank, @height()) {
+    grays = @heights.source.row(y)
     edit row = sums[(y - top + bank) * columns.size..][..columns.size]
     for at, x in columns {
       (left, right) = (grays[max(x - 1, 0)], grays[min(x + 1, grays.size - 1)])
-      row[at] = i16(left ^ @flip) + i16(grays[x] ^ @flip) + i16(right ^ @flip)
+      row[at] =
+        i16(tone.height_of(left)) + i16(tone.height_of(grays[x])) + i16(tone.height_of(right))
     }
   }
 
@@ -147,16 +143,16 @@ simd fn Relief.dips_among(
 
 // The way in which the picture changes least around a point, if one stands out.
 pub fn Relief.grain(self, point: Point) -> Point? {
-  if @source.width < 13 or @source.height < 11 { return none }
+  if @width() < 13 or @height() < 11 { return none }
 
-  left = (point.x - 6.0).to_int_clamped(0, @source.width - 13)
-  top = (point.y - 5.0).to_int_clamped(0, @source.height - 11)
+  left = (point.x - 6.0).to_int_clamped(0, @width() - 13)
+  top = (point.y - 5.0).to_int_clamped(0, @height() - 11)
   var xx = 0, xy = 0, yy = 0
   for y in top + 1..top + 10 by 2 {
     (above, row, below) = (
-      @source.row(y - 1)[left..][..13],
-      @source.row(y)[left..][..13],
-      @source.row(y + 1)[left..][..13],
+      @heights.source.row(y - 1)[left..][..13],
+      @heights.source.row(y)[left..][..13],
+      @heights.source.row(y + 1)[left..][..13],
     )
 
     for x in 1..12 {

@@ -1,7 +1,7 @@
 // Follows the background's sharp edges pixel by pixel, since its blocks are too coarse for them. A
 // block on an edge has the low side's height, so the high side is let creep out over it.
 import ./blocks { Blocks }
-import ./picture { Picture, Tone }
+import ./picture { Heights, Picture, Tone }
 
 // How far a block's height may creep, in pixels.
 const reach = 12
@@ -31,14 +31,14 @@ pub fn sharpen(
     }
   }
 
-  ledge = Ledge { source, flip: tone.flip(), step }
+  ledge = Ledge { slide: Heights { source, tone }, step }
   var front = List<Reached>()
   for at in by_edge.filter(each => is_bare[each]) {
     (area, behind) =
       (background.area(at).within(source.width, source.height), background.heights[at])
     for y in area.top..area.bottom {
       for x in area.left..area.right {
-        level = if ledge.at(x, y) - behind < step { behind } else { u8(ledge.at(x, y)) }
+        level = if ledge.slide.at(x, y) - behind < step { behind } else { u8(ledge.slide.at(x, y)) }
         ledge.creep(
           Reached { x: u32(x), y: u32(y), level, behind },
           edit heights.pixels,
@@ -53,15 +53,8 @@ pub fn sharpen(
   }
 }
 
-type Ledge { source: read Picture, flip: u8, step: Int }
-
-inline fn Ledge.has(self, x: Int, y: Int) -> Bool {
-  0 <= x < @source.width and 0 <= y < @source.height
-}
-
-inline fn Ledge.at(self, x: Int, y: Int) -> Int {
-  Int(@source.pixels[y * @source.width + x] ^ @flip)
-}
+// The picture that the background creeps over, and the least difference in it that matters.
+type Ledge { slide: Heights, step: Int }
 
 // A pixel that has been reached. The picture was at `level` on the way, and the background at
 // `behind`, which is lower if that was through a cell. Both go down together over an edge.
@@ -72,10 +65,10 @@ type Reached { x: u32, y: u32, level: u8, behind: u8, is_falling: Bool = false }
 fn Ledge.creep(self, from: Reached, edit heights: [u8], edit front: List<Reached>) {
   for (across, down) in [(-1, 0), (1, 0), (0, -1), (0, 1)] {
     (x, y) = (across + from.x, down + from.y)
-    if not @has(x, y) { continue }
+    if not @slide.has(x, y) { continue }
 
-    drop = max(Int(from.level) - @at(x, y), 0)
-    edit height = heights[y * @source.width + x]
+    drop = max(Int(from.level) - @slide.at(x, y), 0)
+    edit height = heights[y * @slide.source.width + x]
     if Int(from.behind) - drop <= height { continue }
 
     height = from.behind - u8(drop)
@@ -92,12 +85,16 @@ fn Ledge.creep(self, from: Reached, edit heights: [u8], edit front: List<Reached
 fn Ledge.goes_on(self, from: Reached, across: Int, down: Int) -> Bool {
   // Noise mostly lifts a pixel above its block's height.
   level = from.level + @step / 3
-  if @at(from.x + across, from.y + down) < level + @step { return true }
+  if @slide.at(from.x + across, from.y + down) < level + @step { return true }
 
   var in_a_row = 0
   for far in 2..=widest_jump + 2 {
     (x, y) = (from.x + far * across, from.y + far * down)
-    in_a_row = if @has(x, y) and (@at(x, y) - level).abs() < @step { in_a_row + 1 } else { 0 }
+    in_a_row = if @slide.has(x, y) and (@slide.at(x, y) - level).abs() < @step {
+      in_a_row + 1
+    } else {
+      0
+    }
 
     if in_a_row == 2 { return true }
   }

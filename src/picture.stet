@@ -15,9 +15,36 @@ pub fn Picture.row(self, y: Int) -> [u8] {
 // Whether cells are darker or brighter than their background.
 pub type Tone = dark | bright
 
-// A gray and this, by exclusive or, give a height. Cells are always higher than their background.
-pub fn Tone.flip(self) -> u8 {
-  if self is :dark { 255 } else { 0 }
+pub fn Tone.opposite(self) -> Tone {
+  if self is :dark { :bright } else { :dark }
+}
+
+// The search works on heights. Cells are always higher than their background, whatever their tone.
+pub inline fn Tone.height_of(self, gray: u8) -> u8 {
+  gray ^ if self is :dark { 255 } else { 0 }
+}
+
+pub inline fn Tone.gray_of(self, height: u8) -> u8 { @height_of(height) }
+
+test "a cell of either tone is higher than its background, and a height gives its gray back" {
+  (tone, cell, background) = each((Tone.dark, u8(90), u8(200)), (Tone.bright, u8(200), u8(90)))
+  expect tone.height_of(cell) - tone.height_of(background) == 110
+  expect tone.opposite().height_of(cell) == 255 - tone.height_of(cell)
+  expect tone.gray_of(tone.height_of(cell)) == cell
+}
+
+// A picture that's read as heights, in which things of this tone are high.
+pub data Heights { source: read Picture, tone: Tone }
+
+pub inline fn Heights.has(self, x: Int, y: Int) -> Bool {
+  0 <= x < @source.width and 0 <= y < @source.height
+}
+
+pub inline fn Heights.at(self, x: Int, y: Int) -> Int { @at_place(y * @source.width + x) }
+
+// The pixel that's at this place in reading order.
+pub inline fn Heights.at_place(self, place: Int) -> Int {
+  Int(@tone.height_of(@source.pixels[place]))
 }
 
 // Why a file can't be read as a picture.

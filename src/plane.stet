@@ -132,12 +132,12 @@ inline fn Plane.place(self, x: Int, y: Int) -> Int {
 
 // The picture's own heights in an area that's inside it, in reading order.
 pub simd fn Plane.pixels_in(self, wanted: Area) -> List<u8> {
-  var heights = List<u8>()
-  heights.reserve_exact(wanted.size())
-  for y in wanted.top..wanted.bottom { heights.extend(@source.row(y)[wanted.left..wanted.right]) }
-  flip = @tone.flip()
-  for edit height in heights { height ^= flip }
-  heights
+  var pixels = List<u8>()
+  pixels.reserve_exact(wanted.size())
+  for y in wanted.top..wanted.bottom { pixels.extend(@source.row(y)[wanted.left..wanted.right]) }
+  tone = @tone
+  for edit pixel in pixels { pixel = tone.height_of(pixel) }
+  pixels
 }
 
 // Part of a row, which has to be held.
@@ -302,7 +302,7 @@ simd fn Plane.work_out(self, left: Int, top: Int) -> [F32; 4] {
       for k in 0..10 { run[k] = grays[(first + k).clamp(0, @width - 1)] }
     }
 
-    for k in 0..16 { patch[at][k] = strip.height_of(run[k], @tone) }
+    for k in 0..16 { patch[at][k] = F32(@tone.height_of(run[k])) }
   }
 
   if not @is_smooth { return [patch[4][4], patch[4][5], patch[5][4], patch[5][5]] }

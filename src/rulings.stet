@@ -46,7 +46,7 @@ fn min_sightings(shade: Shade) -> Int {
 
 // A line is found if one of the picture's dips is on a clear stretch of it.
 pub fn find(relief: Relief) -> List<Ruling> {
-  var found = List<Ruling>(), followed = Followed(relief.source.width, relief.source.height)
+  var found = List<Ruling>(), followed = Followed(relief.width(), relief.height())
   for dip in relief.dips(probe_spacing) {
     if followed.has(dip) { continue }
 

@@ -18,7 +18,7 @@ pub fn even_out(source: Picture, tone: Tone, max_diameter: F64, min_height: F64)
 
   var evened = enlarged(background, source)
   ledges.sharpen(edit evened, source, tone, background, bare.is_bare, step)
-  subtract(source.pixels, tone.flip(), base, edit evened.pixels)
+  subtract(source.pixels, tone, base, edit evened.pixels)
   evened
 }
 
@@ -129,10 +129,10 @@ fn noise_in(source: Picture) -> Int {
 
 // Turns the background's heights into the grays that the picture would have if they were all
 // `base`.
-simd fn subtract(grays: [u8], flip: u8, base: u8, edit heights: [u8]) {
+simd fn subtract(grays: [u8], tone: Tone, base: u8, edit heights: [u8]) {
   require heights.size == grays.size
 
   for at in 0..grays.size {
-    heights[at] = (grays[at] ^ flip).saturating_sub(heights[at] -% base) ^ flip
+    heights[at] = tone.gray_of(tone.height_of(grays[at]).saturating_sub(heights[at] -% base))
   }
 }

@@ -68,21 +68,16 @@ inline fn Strip.repeat_edges(edit self, y: Int) {
   if end < row.size { row[end..].fill(row[end - 1]) }
 }
 
-// Cells are always higher than their background.
-pub inline fn height_of(gray: u8, tone: Tone) -> F32 {
-  F32(gray ^ if tone is :dark { 255 } else { 0 })
-}
-
 inline fn to_heights(grays: [u8], tone: Tone, edit heights: [F32]) {
   require grays.size == heights.size
 
   var x: Size = 0
   while x + lanes <= grays.size {
-    for k in 0..lanes { heights[x + k] = height_of(grays[x + k], tone) }
+    for k in 0..lanes { heights[x + k] = F32(tone.height_of(grays[x + k])) }
     x += lanes
   }
 
-  for rest in x..grays.size { heights[rest] = height_of(grays[rest], tone) }
+  for rest in x..grays.size { heights[rest] = F32(tone.height_of(grays[rest])) }
 }
 
 // Adds a batch of the picture's rows, from `top` down.
