@@ -310,8 +310,7 @@ fn round_around(
       circle.gap_to(peak.center) > peak.radius / 2.0 or circle.radius > 6.0 * peak.radius
     if has_strayed { return none }
 
-    is_settled = guess.center.distance_to(circle.center) + (guess.radius - circle.radius).abs()
-      < 0.1 * circle.radius + 0.5
+    is_settled = guess.differs_by(circle) < 0.1 * circle.radius + 0.5
     if is_settled
         and rays.hollows == 0
         and is_round(points, circle, criteria.tolerance * circle.radius) {

@@ -1,7 +1,7 @@
 // Takes rulings out of a picture, by filling each one in from its two sides. The search for spots
 // then sees the slide as if it had no such lines.
 import ./circles { Circles }
-import ./geometry { Area, Circle, Point }
+import ./geometry { Area, Circle, Lane, Point }
 import ./grooves { Relief, Shade }
 import ./lines { Line }
 import ./picture { Heights, Picture, Tone }
@@ -55,11 +55,9 @@ inline fn Eraser.put(edit self, place: Int, height: Int) {
   @picture.pixels[place] = @tone.gray_of(u8(height))
 }
 
-// The pixels from `from` up to `to` of a row or a column, where a ruling crosses it. The whole of
-// that has `size` pixels, which are `stride` apart from `origin` on.
-type Cut { origin: Int, stride: Int, size: Int, from: Int, to: Int, slide: Int }
-
-inline fn Cut.place(self, k: Int) -> Int { @origin + k * @stride }
+// The pixels from `from` up to `to` of a row or a column, where a ruling crosses it. `slide` is the
+// bare slide's height there.
+type Cut { lane: Lane, from: Int, to: Int, slide: Int }
 
 // There's one in each row, or in each column if the ruling is nearer level than upright.
 fn Eraser.cuts_across(self, ruling: Ruling) -> List<Cut> {
@@ -78,9 +76,7 @@ fn Eraser.cuts_across(self, ruling: Ruling) -> List<Cut> {
     at = (F64(row) + 0.5 - start.y) / way.y
     middle = start.x + at * way.x
     Cut {
-      origin: row * pitch,
-      stride,
-      size,
+      lane: Lane { origin: row * pitch, stride, size },
       from: (middle - half + 0.5).to_int_clamped(0, size),
       to: (middle + half + 0.5).to_int_clamped(0, size),
       slide: (rulings.slide_at(ruling.stations, at) + 0.5).to_int_clamped(0, 255),
@@ -94,8 +90,12 @@ fn swapped(point: Point) -> Point { Point { x: point.y, y: point.x } }
 // An end that's at the edge itself has 0 beyond it.
 inline fn Eraser.flanks(self, cut: Cut, distance: Int) -> (Int, Int) {
   (
-    if cut.from > 0 { @at(cut.place(max(cut.from - distance, 0))) } else { 0 },
-    if cut.to < cut.size { @at(cut.place(min(cut.to + distance, cut.size) - 1)) } else { 0 },
+    if cut.from > 0 { @at(cut.lane.place(max(cut.from - distance, 0))) } else { 0 },
+    if cut.to < cut.lane.size {
+      @at(cut.lane.place(min(cut.to + distance, cut.lane.size) - 1))
+    } else {
+      0
+    },
   )
 }
 
@@ -103,7 +103,7 @@ inline fn Eraser.flanks(self, cut: Cut, distance: Int) -> (Int, Int) {
 inline fn Eraser.shores(self, cut: Cut) -> (Int, Int) {
   (before, after) = @flanks(cut, 1)
   if cut.to - cut.from < 4 { return (before, after) }
-  (max(before, @at(cut.place(cut.from))), max(after, @at(cut.place(cut.to - 1))))
+  (max(before, @at(cut.lane.place(cut.from))), max(after, @at(cut.lane.place(cut.to - 1))))
 }
 
 // Takes out a dark line, apart from what joins on to something beside it, which may be a cell.
@@ -111,14 +111,14 @@ fn Eraser.lower(edit self, cut: Cut) {
   (before, after) = @flanks(cut, 1)
   var joined = List.filled(cut.to - cut.from, 0), level = before
   for k in cut.from..cut.to {
-    level = min(level, @at(cut.place(k)))
+    level = min(level, @at(cut.lane.place(k)))
     joined[k - cut.from] = level
   }
 
   level = after
   for k in reverse cut.from..cut.to {
-    level = min(level, @at(cut.place(k)))
-    @put(cut.place(k), max(level, joined[k - cut.from]))
+    level = min(level, @at(cut.lane.place(k)))
+    @put(cut.lane.place(k), max(level, joined[k - cut.from]))
   }
 }
 
@@ -148,7 +148,9 @@ fn Eraser.raise(edit self, cuts: [Cut], min_height: F64) {
   }
 
   for at, cut in cuts {
-    for k in cut.from..cut.to { @put(cut.place(k), max(@at(cut.place(k)), fills[at])) }
+    for k in cut.from..cut.to {
+      @put(cut.lane.place(k), max(@at(cut.lane.place(k)), fills[at]))
+    }
   }
 }
 

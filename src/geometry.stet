@@ -61,6 +61,12 @@ pub fn Area.halved(self) -> Area {
   }
 }
 
+// A row or a column of something that's kept in reading order. Its `size` places are `stride`
+// apart, from `origin` on.
+pub data Lane { origin: Int, stride: Int, size: Int }
+
+pub inline fn Lane.place(self, k: Int) -> Int { @origin + k * @stride }
+
 // Returns the direction, of length 1, that's a share of a full turn from the x axis.
 pub fn direction(turns: F64) -> Point { Point { x: (tau * turns).cos(), y: (tau * turns).sin() } }
 

@@ -1,8 +1,8 @@
 // Tells where ink is only lines, even where they cross or fork. lines.stet needs a clear stretch of
 // each line at a set distance, which a cell or the picture's edge may not leave. This follows them
 // until it finds one.
-import ./geometry { Circle, Point, direction }
-import ./lines { Line }
+import ./geometry { Circle, Point }
+import ./lines { Line, slope_count, slopes }
 import ./outline { ray_count, ways }
 import ./plane { Plane }
 import ./rows { Points }
@@ -23,10 +23,6 @@ pub const usual_reach = F64(2 * few_steps) * step
 
 // How far the blur fills in a corner, in pixels.
 const fillet = 1.5
-
-// The last few are only there to fill the row.
-const slope_count = 60
-const slopes = Points<64>.of(k => direction(F64(k) / F64(2 * slope_count)))
 
 // Whether all of the ink that's seen in a circle is on lines, or in the corners between them.
 pub fn Ink.is_all_lines(self, circle: Circle) -> Bool {

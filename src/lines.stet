@@ -29,10 +29,11 @@ pub data Search { smooth: read Plane, background: F64, min_height: F64, max_widt
 // A line has to run straight for this many pixels each way from where it's noticed.
 const half_run = 6
 
-const slope_count = 60
+// A line is looked for at this many slopes, spread over half a turn.
+pub const slope_count = 60
 
 // The last few are only there to fill the row.
-const slopes = Points<64>.of(k => direction(F64(k) / F64(2 * slope_count)))
+pub const slopes = Points<64>.of(k => direction(F64(k) / F64(2 * slope_count)))
 
 // How many points of a ring are handled at a time.
 const ring_row = 64

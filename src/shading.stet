@@ -1,6 +1,7 @@
 // Evens out a picture's background, so that margins, stains and uneven light are gone, and each
 // cell stands as high above the whole slide as it did above what it lay on.
 import ./blocks { Blocks, side }
+import ./geometry { Lane }
 import ./ledges
 import ./picture { Picture, Tone }
 import ./plane { Plane }
@@ -52,11 +53,6 @@ fn filled_in(bare: Bare, base: u8) -> Blocks {
 
   background
 }
-
-// A row or a column of blocks.
-type Lane { origin: Int, stride: Int, size: Int }
-
-inline fn Lane.place(self, k: Int) -> Int { @origin + k * @stride }
 
 // Guesses that the background runs straight under the covered blocks from `first` on. That counts
 // for most if it's short and level, so an edge is carried on under a cell that lies across it.
