@@ -87,7 +87,7 @@ fn Edges.are_round(self, criteria: Criteria) -> Bool {
 
 // Whether a rim that isn't whole is enough of a cell to list. What's in a round cell is part of it.
 fn is_doubtful(rim: Rim, cells: Circles, criteria: Criteria) -> Bool {
-  if is_rider(rim, cells) { return true }
+  if riders.is_rider(rim, cells) { return true }
 
   loose = rim.curved.count(point => not cells.are_near(point, blur_reach))
   is_large = 2.0 * rim.circle.radius > criteria.max_diameter
@@ -95,17 +95,6 @@ fn is_doubtful(rim: Rim, cells: Circles, criteria: Criteria) -> Bool {
 
   // In a heap, little of a rim is clear of the others, but it has no break.
   F64(loose) >= share * F64(rims.rays_for(rim.circle)) or (rim.is_closed and loose >= min_curved)
-}
-
-// Whether a rim lies over the side of a larger cell, and plainly curves for a good part of the way.
-fn is_rider(rim: Rim, cells: Circles) -> Bool {
-  circle = Circle { ..rim.circle, radius: rim.circle.radius - rim.bleed }
-  6 * rim.curved.size >= rims.rays_for(rim.circle)
-    and cells.any_near(circle.center, 0.0, (_, cell) => {
-      // A dent in the cell's own rim curves too.
-      riders.reaches_outline(circle, cell)
-        and rim.curved.any(point => cell.gap_to(point).abs() > blur_reach)
-    })
 }
 
 // A whole rim, and how high the plane is just outside it.

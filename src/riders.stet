@@ -1,19 +1,34 @@
 // Finds a rider: a second cell that lies over the side of another, but sticks out too little to
 // spoil its outline. A picture can't always tell that from a nucleus, so it has to reach the
 // outline.
+//
+// `is_rider` judges one that has been found as a rim, and `find` looks for the others.
 import parallel
+import ./circles { Circles }
 import ./criteria { Criteria }
 import ./geometry { Area, Circle, Point, direction, fit_circle }
 import ./lines { Line }
 import ./outline { blur_reach, levels_of, lines_around, ray_count, ways }
 import ./plane { Plane }
+import ./rims { Rim }
 import ./rows { quantile }
 import ./smudges { Smudges }
 import ./spot { Spot }
 
 // Whether a smaller circle reaches a cell's outline, as nearly as that can be measured.
-pub fn reaches_outline(small: Circle, cell: Circle) -> Bool {
+fn reaches_outline(small: Circle, cell: Circle) -> Bool {
   small.radius < 0.85 * cell.radius and cell.gap_to(small.center) + small.radius > -0.3
+}
+
+// Whether a rim lies over the side of a larger cell, and plainly curves for a good part of the way.
+pub fn is_rider(rim: Rim, cells: Circles) -> Bool {
+  circle = Circle { ..rim.circle, radius: rim.circle.radius - rim.bleed }
+  6 * rim.curved.size >= rims.rays_for(rim.circle)
+    and cells.any_near(circle.center, 0.0, (_, cell) => {
+      // A dent in the cell's own rim curves too.
+      reaches_outline(circle, cell)
+        and rim.curved.any(point => cell.gap_to(point).abs() > blur_reach)
+    })
 }
 
 // Returns a rider for each of the round spots that has any.
@@ -117,13 +132,13 @@ fn Body.rider_at(self, start: Point, criteria: Criteria) -> Circle? {
   // Noise and the steps between pixels move each point, and the blur takes a little off the rest.
   leeway = 0.35 + criteria.tolerance * circle.radius
   on_circle = points.count(point => circle.gap_to(point).abs() < leeway)
-  is_rider = 4 * on_circle >= 3 * points.size
+  is_cell = 4 * on_circle >= 3 * points.size
     and on_circle >= ray_count / 5
     and contrast >= 0.92 * criteria.min_contrast
     and 2.0 * circle.radius + 0.3 >= criteria.min_diameter
     and reaches_outline(circle, @cell)
     and @smooth.has(circle.center)
-  if is_rider { circle } else { none }
+  if is_cell { circle } else { none }
 }
 
 // What's seen of an outline, the circle that most of it follows, and the contrast across it.

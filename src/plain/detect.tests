@@ -492,7 +492,8 @@ fn is_doubtful(rim: Rim, cells: Circles, criteria: Criteria) -> Bool {
   // A rim that lies over the side of a larger cell is a second one.
   circle = Circle { ..rim.circle, radius: rim.circle.radius - rim.bleed }
   is_rider = cells.around(circle.center, 0.0).any(cell => {
-    riders.reaches_outline(circle, cell)
+    circle.radius < 0.85 * cell.radius
+      and cell.gap_to(circle.center) + circle.radius > -0.3
       and rim.curved.any(point => cell.gap_to(point).abs() > blur_reach)
   })
 
