@@ -4,7 +4,9 @@ part of detect
 // `beyond` has a seed for whatever lies just across a line that hides part of the outline.
 type Round { circle: Circle, beyond: List<Seed> }
 
-type Judgment = round(Round, Shape) | irregular(Seed) | scratch(Point) | nothing
+// What the search makes of a peak, a rim or a shoulder. An irregular one has the circle that it was
+// judged from, and a seed to fill it from.
+type Judgment = round(Round, Shape) | irregular(Circle, Seed) | scratch(Point) | nothing
 
 fn Judgment.cell(self) -> Circle? {
   if self is :round(round, :round) { round.circle } else { none }
@@ -94,7 +96,7 @@ simd fn judge_outline(
   // But a clump of outlines is mostly blank, and too low a level would take in the slide around it.
   darkest = Levels { ..levels, inside: rings.inside(0.9) }
   level = max(levels.at(clump_level), darkest.at(0.6 * clump_level))
-  :irregular(Seed { origin: solid_point(tracer, peak), level, reach: tracer.reach })
+  :irregular(peak, Seed { origin: solid_point(tracer, peak), level, reach: tracer.reach })
 }
 
 // The peak's center, unless that's a hole, as it is in a ring of cells.

@@ -85,19 +85,13 @@ fn judge_mended(heights: Picture, hoop: Circle, criteria: Criteria) -> Mended? {
 }
 
 // A whole, mended rim replaces what was made of it with the mesh in the way.
-fn prefer_meshed(smooth: Plane, edit tiles: List<TileRims>) {
-  mended = tiles.flat_map(tile => copy tile.meshed.whole)
-  whole = Circles.of(copy mended)
-  for edit tile in tiles {
-    tile.outlines.retain(each => not is_replaced(each.round.circle, whole))
-    tile.fragments.retain(each => not is_replaced(each.circle, whole))
-  }
-
-  outlines = parallel.map(mended, circle => {
+fn Rims.prefer_mended(edit self, smooth: Plane) {
+  whole = Circles.of(copy @meshed.whole)
+  @outlines.retain(each => not is_replaced(each.round.circle, whole))
+  @fragments.retain(each => not is_replaced(each.circle, whole))
+  @outlines.append(parallel.map(@meshed.whole, circle => {
     Outline { round: Round { circle, beyond: [] }, surround: height_around(smooth, circle) }
-  })
-
-  tiles.push(TileRims { number: tiles.size, outlines })
+  }))
 }
 
 // Whether a rim that didn't mend well was found to be a cell anyway.

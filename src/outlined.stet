@@ -100,13 +100,39 @@ fn is_doubtful(rim: Rim, cells: Circles, criteria: Criteria) -> Bool {
 // A whole rim, and how high the plane is just outside it.
 type Outline { round: Round, surround: F64 }
 
-// All of the whole rims.
+// The rims in a tile, or in the whole picture. A fragment is one that isn't whole.
+type Rims { outlines: List<Outline> = [], fragments: List<Rim> = [], meshed: Meshed = Meshed {} }
+
+fn Rims.append(edit self, take more: Rims) {
+  @outlines.append(take more.outlines)
+  @fragments.append(take more.fragments)
+  @meshed.whole.extend(more.meshed.whole)
+  @meshed.doubtful.extend(more.meshed.doubtful)
+}
+
+// The rims to set aside: those that are neither whole nor part of one of the round `cells`.
+fn Rims.doubtful(self, smooth: Plane, cells: Circles, criteria: Criteria) -> List<Circle> {
+  var found = List<Circle>()
+  for rim in @fragments {
+    if is_listed(smooth, rim.circle, criteria) and is_doubtful(rim, cells, criteria) {
+      found.push(rim.circle)
+    }
+  }
+
+  for rim in @meshed.doubtful {
+    if is_listed(smooth, rim, criteria) and not is_counted(rim, cells) { found.push(rim) }
+  }
+
+  found
+}
+
+// Whole rims, filed so that those near a point are quick to find.
 type Outlined { circles: Circles, surrounds: List<F64> }
 
-fn Outlined.of(tiles: [TileRims]) -> Outlined {
+fn Outlined.of(outlines: [Outline]) -> Outlined {
   Outlined {
-    circles: Circles.of(tiles.flat_map(tile => tile.outlines.map(each => each.round.circle))),
-    surrounds: tiles.flat_map(tile => tile.outlines.map(each => each.surround)),
+    circles: Circles.of(outlines.map(each => each.round.circle)),
+    surrounds: outlines.map(each => each.surround),
   }
 }
 
@@ -116,13 +142,7 @@ fn Outlined.stands_clear(self, point: Point, margin: F64, level: F64) -> Bool {
 }
 
 // Whether a peak only comes from one of these whole rims, which says more than the peak can.
-fn is_from_rim(
-  smooth: Plane,
-  peak: Circle,
-  judgment: Judgment,
-  outlined: Outlined,
-  criteria: Criteria,
-) -> Bool {
+fn is_from_rim(smooth: Plane, judgment: Judgment, outlined: Outlined, criteria: Criteria) -> Bool {
   match judgment {
     // A nucleus is clear of the rim, and stands out from the shade around it. The rim may also be
     // the nucleus of a much larger cell.
@@ -136,7 +156,7 @@ fn is_from_rim(
       },
     )
     // Lines that pass close by merge with the rim into one blot, whose peak is just outside it.
-    :irregular(seed) => outlined.stands_clear(
+    :irregular(peak, seed) => outlined.stands_clear(
       peak.center,
       blur_reach + peak.radius / 4.0,
       seed.level,

@@ -40,36 +40,34 @@ const farthest_edge = 1.1
 // Judges the shoulders that none of `spots` accounts for, each by its own levels.
 fn find_overlooked(
   sieve: Sieve,
-  tiles: [TileRims],
+  by_tile: [List<Shoulder>],
   spots: [Spot],
   criteria: Criteria,
 ) -> List<Spot> {
   smooth = sieve.clean
   known = Circles.of(spots.map(each => each.circle()))
-  loose = tiles.flat_map(tile => {
-    tile.shoulders.filter(shoulder => not known.are_near(shoulder.start, blur_reach))
+  loose = by_tile.flat_map(shoulders => {
+    shoulders.filter(shoulder => not known.are_near(shoulder.start, blur_reach))
   })
 
   judgments =
     parallel.map(loose, shoulder => judge_shoulder(smooth, sieve.smudges, shoulder, criteria))
-  var found = List<Spot>(), seeds = List<Seed>()
+  found = round_spots(judgments)
+  var seeds = List<Seed>()
   for judgment in judgments {
-    :round(round, shape) = judgment else continue
-    found.push(to_spot(round.circle, shape))
-    seeds.extend(round.beyond.filter(seed => not known.are_near(seed.origin, blur_reach)))
+    if judgment is :round(round, _) { seeds.append(round.seeds_clear_of(known)) }
   }
 
   // A round judgment may be about a stronger spot nearby, and leave the edge as loose as it was.
-  explained = Circles.of((spots + found).map(each => each.circle(farthest_edge)))
+  all = spots + found
+  explained = Circles.of(all.map(each => each.circle(farthest_edge)))
   for at, shoulder in loose {
     if judgments[at] is :scratch(_) | :nothing { continue }
     if explained.are_near(shoulder.start, blur_reach) { continue }
     if seed_behind(smooth, shoulder, criteria) is some(seed) { seeds.push(seed) }
   }
 
-  filling = cover.fill(smooth, seeds, criteria.line_width(), _ => none)
-  pieces = sieve.without_lines(filling, seeds.map(seed => seed.origin), spots + found)
-  found + pieces.map(piece => to_spot(piece, :irregular))
+  found + fill_clumps(sieve, seeds, all, _ => none)
 }
 
 fn judge_shoulder(
