@@ -1,4 +1,28 @@
-// Finds the spots in a picture, and judges each one by its outline.
+// Finds the spots in a picture, and judges each one by its outline. README.md lists the steps.
+//
+// The search works on heights, which are grays turned so that cells are high. So "dark" means the
+// cells' own tone, and "pale" the other.
+//
+// It has several words for lines:
+// - A line is any thin, straight mark, printed or scratched, that may hide part of an outline. Most
+//   dark ones stay in the picture, and are found afresh around each spot (lines.stet).
+// - A groove is one cross section of a line that may have to be erased (grooves.stet).
+// - A ruling is a straight run of grooves, and is erased. It's a pale line anywhere, or a dark one
+//   by the picture's edge (rulings.stet).
+// - A smudge is the place where a ruling was erased. An outline is trusted less there
+//   (smudges.stet).
+// - A mesh is a dark grid that's finer than a cell. The pixels that it hides are filled in for one
+//   rim at a time, in a small picture of its own (mesh.stet).
+//
+// And several for the signs of a cell:
+// - A peak is a point that stands out in both position and size (peaks.stet).
+// - An arc is a stretch of an edge that curves around something high (arcs.stet).
+// - A rim is the ring of a cell that's drawn as an outline. It's grown from an arc, and its circle
+//   is its outer edge (rims.stet).
+// - A hoop is a guess at a rim that a mesh has cut up, and its circle runs along the middle of the
+//   scraps. It only counts once it's been mended and found as a rim (hoops.stet).
+// - A shoulder is an arc with something solid behind it, and no hole (overlooked.stet).
+// - A rider is a second cell that lies over the side of another (riders.stet).
 part judging, listing, meshed, outlined, overlooked, roundness, survey
 
 import math

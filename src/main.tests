@@ -226,12 +226,12 @@ test "answers that can't be saved end the run with 3" with scenarios {
   })
 }
 
-// Slides that a teacher sent in.
-const teachers_slides = embed "../test/slides/"
+// Slides that were painted as examples, so their answers are known.
+const painted_slides = embed "../test/slides/"
 
 // Counts one of them, and expects this summary.
 fn expect_count(name: Str, summary: Str, options: Str = "") {
-  slide = teachers_slides.first_where(file => file.0 == name) else panic("no such slide")
+  slide = painted_slides.first_where(file => file.0 == name) else panic("no such slide")
   write_file(name, slide.1)
   expect run_command("{name} --out answers{options}")
     == CommandResult { stdout: "{name}: {summary} set aside\n" }
@@ -342,7 +342,7 @@ test "outlines on a fine, dark grid are counted" with scenarios {
 // 2:2 is, with two sides on the picture's edges.
 fn with_chamber(scene: fn()) {
   with_tool(() => {
-    for (name, contents) in teachers_slides {
+    for (name, contents) in painted_slides {
       if name == "chamber.pgm" or name == "corner.pgm" { write_file(name, contents) }
     }
 
@@ -534,7 +534,7 @@ test "the answers don't overwrite the verdict file" with scenarios {
 // Squares 2:2 and 2:3 of field.pgm are whole. So is 2:4 of empty.pgm, which has no cells.
 fn with_fields(scene: fn()) {
   with_chamber(() => {
-    for (name, contents) in teachers_slides {
+    for (name, contents) in painted_slides {
       if name == "field.pgm" or name == "empty.pgm" { write_file(name, contents) }
       if name == "corner.pgm" { write_file("cut.pgm", contents.first_items(200)) }
     }

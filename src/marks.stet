@@ -1,4 +1,4 @@
-// Draws the answers on a copy of the picture.
+// Draws the answers on the picture's own pixels, so that a large one isn't held twice.
 import ./canvas { Canvas }
 import ./census { Census, Clump }
 import ./geometry { Area, Point }

@@ -1,4 +1,4 @@
-// The modules in plain/ are the program without its tuning. The fast code has to give exactly
+// The modules in plain/ are a slow, simple model of the program. The fast code has to give exactly
 // their answers, to the last bit. To change an answer, change the plain module first.
 import random
 import ./backgrounds

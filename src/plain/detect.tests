@@ -66,7 +66,8 @@ pub fn find(source: Picture, criteria: Criteria) -> Findings {
 fn find_spots(source: Picture, taken: Picture, smudges: Smudges, criteria: Criteria) -> Findings {
   (smooth, found) = smooth_and_rims(source, criteria)
 
-  // The search on a mesh, the sieve and the search for riders aren't tuned, so they're shared.
+  // The search on a mesh, the sieve and the search for riders have no plain versions. This calls
+  // the fast ones, so only the painted slides can show that their answers are wrong.
   clean = fast_plane.Plane.smooth(source, criteria.tone)
   meshed = find_meshed(clean, smudges, criteria)
   mended = fast_circles.Circles.of(copy meshed.whole)
