@@ -4,130 +4,23 @@
 import cli
 import cores
 import io
-import printf
 import system
 import tasks
 import unicode
 import ./agenda { Agenda, Job }
 import ./canvas { Canvas }
-import ./census { Census }
-import ./concentration { Concentration, Request }
-import ./criteria { Criteria }
-import ./detect
-import ./grid { Axis, Grid }
-import ./marks
+import ./counting { Answers, Setback, count }
+import ./file_names { Answer, answer_path, stem_of }
 import ./netpbm
-import ./picture { Picture, Tone }
+import ./options { Options }
+import ./picture { Picture }
 import ./png
-import ./pool { Pool, Share }
-import ./sheet { Sheet }
-import ./sizes { MicronsPerPixel, Unit }
-import ./spot
-import ./squares { Selection }
+import ./pool { Pool }
 import ./verdicts { Verdict }
-import ./volume { Depth, Dilution, Sample }
-
-// Counts and sizes the round cells in microscope pictures, and writes an answer sheet for each.
-data Options {
-  pictures: Pictures,
-  out: cli.File,                  // the folder for the answers
-  grid: Spacing = 100.0,          // the side of a counting square, in pixels
-  grid_x: Position = 0.0,         // where any upright grid line is, in pixels from the left
-  grid_y: Position = 0.0,         // where any level grid line is, in pixels from the top
-  cells: Tone = :dark,            // whether cells are darker or brighter than the slide
-  min_diameter: Diameter = 8.0,   // ignore smaller spots, in pixels
-  max_diameter: Diameter = 60.0,  // set larger spots aside, in pixels
-  contrast: Contrast = 20.0,      // ignore fainter spots, in levels of gray out of 255
-  tolerance: Percent = 4.0,       // how far a cell's outline may stray from a circle, in percent
-  scale: MicronsPerPixel?,        // microns per pixel, to give sizes in microns
-  depth: Depth?,                  // the chamber's depth in microns, to give cells per millilitre
-  dilution: Dilution?,            // how many times the sample was diluted (1 by default)
-  squares: Selection?,            // the squares to use, as in 2:2,3:2-4:5 (default: all whole)
-  verdicts: cli.File?,            // a CSV file of how many cells the teacher sees in each clump
-  pool: Bool,                     // also print one concentration for all the pictures together
-}
-  where min_diameter <= max_diameter, "--min-diameter is above --max-diameter",
-    depth is none or scale is not none, "--depth needs --scale",
-    dilution is none or depth is not none, "--dilution needs --depth",
-    squares is none or depth is not none, "--squares needs --depth",
-    verdicts is none or depth is not none, "--verdicts needs --depth",
-    not pool or depth is not none, "--pool needs --depth"
-
-Options is cli.Cli {
-  pictures as "PICTURE",
-  out as "-o --out FOLDER",
-  cells as "--cells",
-  squares as "--squares LIST",
-  verdicts as "--verdicts FILE"
-}
-
-// No picture has a side of 2^31 pixels.
-const longest_side = 2_147_483_647.0
-
-type Pictures = List<cli.File> where it.size > 0, "name at least one picture"
-type Spacing = F64 where 1.0 <= it <= longest_side, "must be at least 1 pixel, and below 2^31"
-type Position = F64 where 0.0 <= it <= longest_side, "must be at least 0, and below 2^31"
-type Diameter = F64 where 4.0 <= it <= longest_side, "must be at least 4 pixels, and below 2^31"
-type Contrast = F64 where 1.0 <= it <= 255.0, "must be from 1 to 255"
-type Percent = F64 where 0.0 <= it <= 100.0, "must be from 0 to 100"
 
 const picture_refused: u8 = 1
 const verdicts_refused: u8 = 2
 const output_lost: u8 = 3
-
-fn Options.criteria(self) -> Criteria {
-  Criteria {
-    tone: @cells,
-    min_diameter: @min_diameter,
-    max_diameter: @max_diameter,
-    min_contrast: @contrast,
-    tolerance: @tolerance / 100.0,
-  }
-}
-
-fn length_of(pixels: F64) -> spot.Length {
-  spot.length_of(pixels) else panic("the options' ranges fit in a Length")
-}
-
-fn Options.grid_over(self, source: Picture) -> Grid {
-  (spacing, x, y) = (length_of(@grid), length_of(@grid_x), length_of(@grid_y))
-  Grid {
-    columns: Axis(source.width * spot.per_pixel, spacing, x),
-    rows: Axis(source.height * spot.per_pixel, spacing, y),
-  }
-}
-
-// It's the same for every picture. Returns none unless a concentration is asked for.
-fn Options.sample(self) -> Sample? {
-  depth = try @depth
-  scale = @scale else panic("--depth needs --scale")
-  Sample(length_of(@grid), scale, depth, @dilution else 1.0)
-}
-
-// What's saved for each picture. The sheet comes last, so that it's never newer than the others.
-table Answer | suffix: Str {
-  marked     | "-marked.png"
-  cell_list  | "-cells.csv"
-  sheet      | "-sheet.txt"
-}
-
-// The file's name, without its folder.
-fn name_of(file: cli.File) -> Text {
-  (whole, last) = file.text().cut_last('/')
-  last else whole
-}
-
-// The same, without its extension.
-fn stem_of(file: cli.File) -> Text {
-  name = name_of(file)
-  (before, extension) = name.cut_last('.')
-  if extension is none or before.is_empty() { name } else { before }
-}
-
-fn answer_path(options: Options, file: cli.File, answer: Answer) -> Path {
-  name = stem_of(file) + answer.suffix
-  "{options.out.path()}/{name}"
-}
 
 // Says why this run would overwrite something that it needs, if it would. Names are compared
 // without their case, or how their accents are typed, as some disks do.
@@ -224,13 +117,6 @@ fn read_picture(file: cli.File) -> Picture {
   if png.has_signature(contents) { png.decode(contents) } else { netpbm.decode(contents) }
 }
 
-// One picture's answers, ready to be saved. `summary` is a line that sums them up, and `share` is
-// what the picture adds to the pool, if it has a concentration.
-type Answers { marked: Canvas, cell_list: Text, sheet: Text, summary: Text, share: Share? }
-
-// Why a picture has no answers.
-type Setback = unreadable(io.Error) | refused(picture.Problem) | unfit(concentration.Refusal)
-
 type Outcome = counted(Answers) | missed(Setback)
 
 fn read(file: cli.File) -> Picture fails Setback {
@@ -239,134 +125,6 @@ fn read(file: cli.File) -> Picture fails Setback {
       io.Error(reason) => fail Setback.unreadable(reason)
       picture.Problem(problem) => fail Setback.refused(problem)
     }
-  }
-}
-
-fn concentration_of(
-  options: Options,
-  file: cli.File,
-  counted: Census,
-  layout: Grid,
-  given: [Verdict],
-) -> Concentration? fails Setback {
-  // It's given exactly with --depth, and for the squares that were asked for.
-  claim if succeeds { (result is none) == (options.depth is none) }
-  claim if options.depth is none { succeeds }
-  claim if succeeds and result is some(sum) {
-    last concentration.of(counted, layout) returned latest and sum == latest
-  }
-
-  claim before concentration.of(_, _, request) { request.named == options.squares }
-  claim before concentration.of(_, _, request) { request.sample == options.sample() }
-
-  // It has all of the verdicts that name this picture, and no others.
-  claim before concentration.of(_, _, request) {
-    last name_of(file) returned name
-      and last verdicts.about(given, name) returned own
-      and request.verdicts == own
-  }
-
-  request = Request {
-    sample: try options.sample(),
-    named: options.squares,
-    verdicts: verdicts.about(given, name_of(file)),
-  }
-
-  concentration.of(counted, layout, request) catch refusal { fail Setback.unfit(refusal) }
-}
-
-fn count(options: Options, file: cli.File, take source: Picture, given: [Verdict]) -> Answers
-    fails Setback {
-  // All three answers show one census, of the spots that were found in this picture, on one grid.
-  claim detect.find.calls.size == 1 and census.of.calls.size == 1
-  claim before detect.find(searched, criteria) {
-    searched == source and identical(criteria, options.criteria())
-  }
-
-  claim before census.of(spots) {
-    last detect.find returned findings and spots == findings.spots
-  }
-
-  claim before marks.draw(_, counted, _, squares) {
-    last census.of returned latest and counted == latest and squares == options.grid_over(source)
-  }
-
-  claim before Sheet.text(shown) {
-    last census.of returned latest
-      and shown.census == latest
-      and shown.grid == options.grid_over(source)
-  }
-
-  claim before Sheet.cells_csv(shown) {
-    last census.of returned latest
-      and shown.census == latest
-      and shown.grid == options.grid_over(source)
-  }
-
-  // The sheet states the criteria that were used, and it and the list have the unit that was asked
-  // for.
-  claim before Sheet.text(shown) {
-    identical(shown.criteria, options.criteria())
-      and (shown.unit is :pixels) == (options.scale is none)
-  }
-
-  claim before Sheet.cells_csv(listed) { (listed.unit is :pixels) == (options.scale is none) }
-
-  // The sheet and the printed line give one concentration, from that census and that grid. Only
-  // that can refuse a picture here.
-  claim before concentration_of(asked, named, counted, layout, passed) {
-    identical(asked, options)
-      and named == file
-      and passed == given
-      and last census.of returned latest
-      and counted == latest
-      and layout == options.grid_over(source)
-  }
-
-  claim before Sheet.text(shown) {
-    last concentration_of returned latest and shown.concentration == latest
-  }
-
-  claim if succeeds and last concentration_of returned some(sum) {
-    result.summary.ends_with("; {sum.wording()}")
-  }
-
-  claim if fails { concentration_of failed _ }
-
-  // Its share of the pool is from that concentration too.
-  claim if succeeds {
-    last concentration_of returned latest and match latest {
-      some(sum) => result.share == pool.share_of(sum)
-      none => result.share is none
-    }
-  }
-
-  claim if succeeds { last marks.draw returned marked and result.marked == marked }
-  claim if succeeds { last Sheet.text returned text and result.sheet == text }
-  claim if succeeds {
-    last Sheet.cells_csv returned csv and result.cell_list == csv
-  }
-
-  findings = detect.find(source, options.criteria())
-  counted = census.of(findings.spots)
-  answers = Sheet {
-    name: printf.replace_control_chars(name_of(file)),
-    census: counted,
-    grid: options.grid_over(source),
-    unit: if options.scale is some(scale) { Unit.microns(scale) } else { Unit.pixels },
-    criteria: options.criteria(),
-    concentration: concentration_of(options, file, counted, options.grid_over(source), given),
-  }
-
-  cells = counted.cells.size.with_noun("cell", "cells")
-  clumps = counted.clumps.size.with_noun("clump", "clumps")
-  ending = if answers.concentration is some(sum) { "; {sum.wording()}" } else { "" }
-  Answers {
-    marked: marks.draw(take source, counted, findings.scratches, answers.grid),
-    cell_list: answers.cells_csv(),
-    sheet: answers.text(),
-    summary: "{answers.name}: {cells} counted, {clumps} set aside{ending}",
-    share: answers.concentration.map(pool.share_of),
   }
 }
 
