@@ -4,46 +4,6 @@ part of main
 
 type Outcome = counted(Answers) | missed(Setback)
 
-// Saves a picture's answers, or says why it has none. Returns the exit code that this calls for.
-fn deliver(options: Options, file: cli.File, outcome: Outcome, given: [Verdict]) -> u8 {
-  // Answers are saved once, under their own picture's name, and only if it was read.
-  claim save.calls.size <= 1
-  claim before save(_, named, answers) {
-    named == file and match outcome {
-      :counted(ready) => answers == ready
-      :missed(_) => last read(file) returned source
-        and last count(_, file, source) returned latest
-        and answers == latest
-    }
-  }
-
-  claim if succeeds { (result == 0) == (save returned _) }
-  claim if succeeds and outcome is :counted(_) { result == 0 }
-
-  match outcome {
-    :counted(answers) => save(options, file, answers)
-    // It may be one of the answers that have been saved since it was looked for.
-    :missed(:unreadable(io.Error { reason: :missing, .. })) => {
-      answers = count(options, file, read(file), given) catch setback {
-        return report(file, setback)
-      }
-
-      save(options, file, answers)
-    }
-    :missed(setback) => return report(file, setback)
-  }
-
-  0
-}
-
-fn report(file: cli.File, setback: Setback) -> u8 {
-  match setback {
-    :unreadable(reason) => io.report(picture_refused, "cellcount: {reason}")
-    :refused(problem) => io.report(picture_refused, "cellcount: {file}: {problem.message}")
-    :unfit(refusal) => io.report(picture_refused, "cellcount: {file}: {refusal}")
-  }
-}
-
 locked port Batch = Agenda<Picture, Outcome> {
   next,
   add_picture,
@@ -95,7 +55,7 @@ fn do_job(options: Options, core: Size, take job: Job<Picture, Outcome>, given: 
   claim before Batch.add_picture(doer, source) {
     doer == core
       and job is :read(place)
-      and last read(file) returned latest
+      and last read_picture(file) returned latest
       and options.pictures.get(place) == file
       and latest == source
   }
@@ -104,7 +64,7 @@ fn do_job(options: Options, core: Size, take job: Job<Picture, Outcome>, given: 
     doer == core and match outcome {
       :missed(_) => (job is :read(place)
           and options.pictures.get(place) is some(file)
-          and read(file) failed _)
+          and read_picture(file) failed _)
         or (job is :count(place, _)
           and options.pictures.get(place) is some(file)
           and count(_, file) failed _)
@@ -121,13 +81,17 @@ fn do_job(options: Options, core: Size, take job: Job<Picture, Outcome>, given: 
   }
 
   claim before deliver(_, file, outcome) {
+    last retry_if_missing(_, file) returned latest and identical(outcome, latest)
+  }
+
+  claim before retry_if_missing(_, file, outcome) {
     job is :deliver(place, ready)
       and options.pictures.get(place) == file
       and identical(outcome, ready)
   }
 
   match take job {
-    :read(place) => Batch.add_picture(core, read(options.pictures[place])) catch setback {
+    :read(place) => Batch.add_picture(core, read_picture(options.pictures[place])) catch setback {
       Batch.add_answers(core, :missed(setback))
     }
     :count(place, source) => Batch.add_answers(
@@ -136,8 +100,63 @@ fn do_job(options: Options, core: Size, take job: Job<Picture, Outcome>, given: 
     ) catch setback {
       Batch.add_answers(core, :missed(setback))
     }
-    :deliver(place, outcome) =>
-      Batch.add_delivery(core, deliver(options, options.pictures[place], outcome, given))
+    :deliver(place, outcome) => {
+      file = options.pictures[place]
+      settled = retry_if_missing(options, file, outcome, given)
+      Batch.add_delivery(core, deliver(options, file, settled))
+    }
     :stop => {}
+  }
+}
+
+// A picture that was missing may be one of the answers that have been saved since it was looked
+// for. So it's read and counted again when its turn comes to be delivered.
+fn retry_if_missing(
+  options: Options,
+  file: cli.File,
+  take outcome: Outcome,
+  given: [Verdict],
+) -> Outcome {
+  // Answers that are ready are kept. Any new ones are from this picture, as it was just read.
+  claim if outcome is :counted(ready) { result is :counted(answers) and answers == ready }
+  claim if outcome is :missed(_) and result is :counted(answers) {
+    last read_picture(file) returned source
+      and last count(_, file, source) returned latest
+      and answers == latest
+  }
+
+  if outcome is not :missed(:unreadable(io.Error { reason: :missing, .. })) { return outcome }
+
+  answers = count(options, file, read_picture(file), given) catch setback {
+    return :missed(setback)
+  }
+
+  :counted(answers)
+}
+
+// Saves a picture's answers, or says why it has none. Returns the exit code that this calls for.
+fn deliver(options: Options, file: cli.File, outcome: Outcome) -> u8 {
+  // Answers are saved once, under their own picture's name, and only if it was counted.
+  claim save.calls.size <= 1
+  claim before save(_, named, answers) {
+    named == file and outcome is :counted(ready) and answers == ready
+  }
+
+  claim if succeeds { (result == 0) == (save returned _) }
+  claim if succeeds and outcome is :counted(_) { result == 0 }
+
+  match outcome {
+    :counted(answers) => save(options, file, answers)
+    :missed(setback) => return report(file, setback)
+  }
+
+  0
+}
+
+fn report(file: cli.File, setback: Setback) -> u8 {
+  match setback {
+    :unreadable(reason) => io.report(picture_refused, "cellcount: {reason}")
+    :refused(problem) => io.report(picture_refused, "cellcount: {file}: {problem.message}")
+    :unfit(refusal) => io.report(picture_refused, "cellcount: {file}: {refusal}")
   }
 }

@@ -14,8 +14,21 @@ BadVerdicts is Shown {
   fn text(self) -> LogLine { "{@file}: line {@malformed.line}: {@malformed.reason}" }
 }
 
+fn read_picture(file: cli.File) -> Picture fails Setback {
+  // A stray file may be of any size, so nothing is loaded whole unless it begins as a picture does.
+  claim before io.read { begins_as_picture returned true }
+  claim before io.Reader.read_all { begins_as_picture returned true }
+
+  (decode_png_in_pieces(file.path()) else load_whole_and_decode(file.path())) catch e {
+    match e {
+      io.Error(reason) => fail Setback.unreadable(reason)
+      picture.Problem(problem) => fail Setback.refused(problem)
+    }
+  }
+}
+
 // Decodes a PNG as it's read. Returns none if it's something else, or can't be read that way.
-fn stream_png(path: Path) -> Picture? fails picture.Problem {
+fn decode_png_in_pieces(path: Path) -> Picture? fails picture.Problem {
   {
     stat = try io.stat(path)
     if stat.kind is not :file { return none }
@@ -47,27 +60,12 @@ fn begins_as_picture(start: [u8]) -> Bool {
   png.has_signature(start) or netpbm.has_signature(start)
 }
 
-fn read_picture(file: cli.File) -> Picture {
-  // A stray file may be of any size, so nothing is loaded whole unless it begins as a picture does.
-  claim before io.read { begins_as_picture returned true }
-  claim before io.Reader.read_all { begins_as_picture returned true }
-
-  if stream_png(file.path()) is some(source) { return source }
-
-  var input = io.reader(file.path())
+fn load_whole_and_decode(path: Path) -> Picture {
+  var input = io.reader(path)
   _ = input.fill(png.signature.size)
   if not begins_as_picture(input.buffered()) { fail picture.Problem.unknown_format }
 
   // A file is read again if it changes meanwhile, but a pipe can only be read once.
-  contents = if input.size() is none { input.read_all() } else { io.read(file.path()) }
+  contents = if input.size() is none { input.read_all() } else { io.read(path) }
   if png.has_signature(contents) { png.decode(contents) } else { netpbm.decode(contents) }
-}
-
-fn read(file: cli.File) -> Picture fails Setback {
-  read_picture(file) catch e {
-    match e {
-      io.Error(reason) => fail Setback.unreadable(reason)
-      picture.Problem(problem) => fail Setback.refused(problem)
-    }
-  }
 }
