@@ -19,6 +19,11 @@ fn with_tool(scene: fn()) {
   })
 }
 
+// The machine has this many cores, and no files.
+pub fn with_cores(core_count: Int, scene: fn()) {
+  scenarios.run(main, autostart: false, settings: ["STET_CORES={core_count}"], scene)
+}
+
 const sample_summary = "a.pgm: 3 cells counted, 1 clump set aside\n"
 
 fn sample_sheet() -> Text { read_file("out/a-sheet.txt") else "" }
@@ -127,7 +132,7 @@ test "pictures that are counted at the same time are reported in order, each wit
 }
 
 // A narrow slide with this many cells.
-fn slide_of(cells: Int) -> List<u8> {
+pub fn slide_of(cells: Int) -> List<u8> {
   var slide = Slide(20 * cells, 20)
   for at in 0..cells { slide.disc(10.0 + 20.0 * F64(at), 10.0, 5.5) }
   concat(["P5 {20 * cells} 20 255\n", slide.photo().pixels])
@@ -137,7 +142,7 @@ fn slide_of(cells: Int) -> List<u8> {
 test "in whatever order the cores run, a batch ends with each picture's own answers"
     with scenarios {
   set_time_limit(120s)
-  scenarios.run(main, autostart: false, settings: ["STET_CORES={each(1, 2, 3)}"], () => {
+  with_cores(each(1, 2, 3), () => {
     // Every third picture is cut short.
     for number in 1..=7 {
       write_file(
@@ -227,7 +232,7 @@ test "answers that can't be saved end the run with 3" with scenarios {
 }
 
 // Slides that were painted as examples, so their answers are known.
-const painted_slides = embed "../test/slides/"
+pub const painted_slides = embed "../test/slides/"
 
 // Counts one of them, and expects this summary.
 fn expect_count(name: Str, summary: Str, options: Str = "") {
@@ -340,7 +345,7 @@ test "outlines on a fine, dark grid are counted" with scenarios {
 
 // Rows 2 and 3 of chamber.pgm are whole, and so are its columns 2 to 4. Of corner.pgm, only square
 // 2:2 is, with two sides on the picture's edges.
-fn with_chamber(scene: fn()) {
+pub fn with_chamber(scene: fn()) {
   with_tool(() => {
     for (name, contents) in painted_slides {
       if name == "chamber.pgm" or name == "corner.pgm" { write_file(name, contents) }
@@ -350,325 +355,19 @@ fn with_chamber(scene: fn()) {
   })
 }
 
-const on_grid = "--out out --grid 50 --grid-x 20 --grid-y 20"
-const in_chamber = "--out out --grid 50 --grid-x 20 --grid-y 20 --scale 1 --depth 100"
+pub const on_grid = "--out out --grid 50 --grid-x 20 --grid-y 20"
+pub const in_chamber = "--out out --grid 50 --grid-x 20 --grid-y 20 --scale 1 --depth 100"
 
-fn chamber_line(ending: Str) -> Text {
+pub fn chamber_line(ending: Str) -> Text {
   "chamber.pgm: 10 cells counted, 3 clumps set aside; {ending}\n"
 }
 
-const corner_line = "corner.pgm: 3 cells counted, 0 clumps set aside; 8,000,000 cells/mL\n"
+pub const corner_line = "corner.pgm: 3 cells counted, 0 clumps set aside; 8,000,000 cells/mL\n"
 
-fn has_answers(stem: Str) -> Bool {
+pub fn has_answers(stem: Str) -> Bool {
   Answer.all.any(answer => scenarios.read_file_bytes("out/{stem}{answer.suffix}") is not none)
 }
 
-test "the printed line and the sheet give the concentration" with scenarios {
-  (options, ending) = each(
-    ("", "at least 4,000,000 cells/mL, 2 clumps to judge"),
-    ("--squares 2:4", "at least 4,000,000 cells/mL, 1 clump to judge"),
-    ("--squares 2:2,3:2 --dilution 1.5", "6,000,000 cells/mL"),
-  )
-
-  with_chamber(() => {
-    expect run_command("chamber.pgm {in_chamber} {options}")
-      == CommandResult { stdout: chamber_line(ending) }
-    expect read_file("out/chamber-sheet.txt")?.contains("\nConcentration: {ending}\n\nSETTINGS\n")
-      == true
-  })
-}
-
-test "the depth adds a section to the sheet, and changes nothing else" with scenarios {
-  with_chamber(() => {
-    saved = Answer.all.map(answer => "out/chamber{answer.suffix}")
-    _ = run_command("chamber.pgm {on_grid} --scale 1")
-    without = saved.map(path => scenarios.read_file_bytes(path))
-    sections = (read_file(saved[2]) else "").split_text("\n\n").map(section => copy section)
-
-    _ = run_command("chamber.pgm {in_chamber}")
-    for at in 0..2 { expect scenarios.read_file_bytes(saved[at]) == without[at] }
-    var more = (read_file(saved[2]) else "").split_text("\n\n").map(section => copy section)
-    expect more.remove(5).starts_with("CONCENTRATION\n") and more == sections
-  })
-}
-
-test "a picture without the squares gets no answers, and the others still do" with scenarios {
-  with_chamber(() => {
-    expect run_command("corner.pgm {in_chamber} --squares 2:1,2:2") == CommandResult {
-      exit_code: 1,
-      stderr: "cellcount: corner.pgm: square 2:1 isn't whole in it\n",
-    }
-
-    expect not has_answers("corner")
-
-    expect run_command("a.pgm corner.pgm {in_chamber}") == CommandResult {
-      exit_code: 1,
-      stdout: corner_line,
-      stderr: "cellcount: a.pgm: it has no whole square\n",
-    }
-
-    expect not has_answers("a") and has_answers("corner")
-  })
-}
-
-test "a wrong option for the concentration is refused, by name" with scenarios {
-  with_chamber(() => {
-    for (wrong, message) in [
-      ("--depth 100", "--depth needs --scale"),
-      ("--scale 1 --dilution 1", "--dilution needs --depth"),
-      ("--scale 1 --squares 2:2", "--squares needs --depth"),
-      ("--scale 1 --verdicts notes.txt", "--verdicts needs --depth"),
-      ("--scale 1 --pool", "--pool needs --depth"),
-      ("--scale 1 --depth 0.9", "--depth"),
-      ("--scale 1 --depth 10000.1", "--depth"),
-      ("--scale 1 --depth nan", "--depth"),
-      ("--scale 1 --depth 1 --dilution 0.9", "--dilution"),
-      ("--scale 1 --depth 1 --dilution 1000000.1", "--dilution"),
-      ("--scale 1 --depth 1 --squares 3:3-2:2", "--squares"),
-    ] {
-      result = run_command("corner.pgm {on_grid} {wrong}")
-      expect result.exit_code == 2 and result.stderr.contains(message) and not has_answers("corner")
-    }
-  })
-}
-
-fn write_verdicts(lines: Str) {
+pub fn write_verdicts(lines: Str) {
   write_file("verdicts.csv", "picture,clump,row,column,x,y,cells\n{lines}")
-}
-
-fn copy_chamber(path: Str) {
-  write_file(path, scenarios.read_file_bytes("chamber.pgm") else panic("it was written"))
-}
-
-test "verdicts settle the clumps, and may share one out" with scenarios {
-  with_chamber(() => {
-    copy_chamber("slides/chamber.pgm")
-    lines = """
-      picture,clump,row,column,x,y,cells
-      chamber.pgm,2,3,4,142,89,2
-      chamber.pgm,1,2,3,114,52,1
-      chamber.pgm,1,2,4,114,52,1
-      chamber.pgm,3,4,3,94,140,2
-
-      "day 2, last.png",1,2,3,114,52,9
-
-      """
-    write_file("verdicts.csv", lines.replace("\n", "\r\n"))
-    expect run_command("slides/chamber.pgm {in_chamber} --verdicts verdicts.csv")
-      == CommandResult { stdout: chamber_line("6,666,667 cells/mL") }
-  })
-}
-
-test "a clump may be dirt, and the scale, depth and dilution all reach the figure" with scenarios {
-  with_chamber(() => {
-    write_verdicts("chamber.pgm,2,3,4,142,89,0\n")
-    options = "--scale 0.4 --depth 20 --dilution 2.5 --squares 2:2-3:2,3:3-3:4,2:2"
-    expect run_command("chamber.pgm {on_grid} {options} --verdicts verdicts.csv")
-      == CommandResult { stdout: chamber_line("234,375,000 cells/mL") }
-  })
-}
-
-test "a verdict whose number has shifted refuses its picture, and earlier answers stay"
-    with scenarios {
-  with_chamber(() => {
-    _ = run_command("chamber.pgm {in_chamber}")
-    earlier = read_file("out/chamber-sheet.txt")
-
-    write_verdicts("chamber.pgm,1,3,4,142,89,2\n")
-    reason = "the verdict on line 2 doesn't fit: clump 1 is at 114, 52, and not 142, 89"
-    expect run_command("chamber.pgm corner.pgm {in_chamber} --verdicts verdicts.csv")
-      == CommandResult {
-        exit_code: 1,
-        stdout: corner_line,
-        stderr: "cellcount: chamber.pgm: {reason}\n",
-      }
-
-    expect read_file("out/chamber-sheet.txt") == earlier
-  })
-}
-
-test "copies of a slide that are counted at the same time each get only their own verdicts"
-    with scenarios {
-  with_chamber(() => {
-    for name in ["b.pgm", "c.pgm"] { copy_chamber(name) }
-    write_verdicts("c.pgm,1,2,4,114,52,2\nb.pgm,1,2,4,114,52,5\nChamber.pgm,1,2,4,114,52,7\n")
-    result =
-      run_command("b.pgm chamber.pgm c.pgm {in_chamber} --squares 2:4 --verdicts verdicts.csv")
-    expect result.stdout == """
-      b.pgm: 10 cells counted, 3 clumps set aside; 24,000,000 cells/mL
-      chamber.pgm: 10 cells counted, 3 clumps set aside; at least 4,000,000 cells/mL, 1 clump to judge
-      c.pgm: 10 cells counted, 3 clumps set aside; 12,000,000 cells/mL
-
-      """
-  })
-}
-
-test "a bad verdict file stops the run before anything is written" with scenarios {
-  with_chamber(() => {
-    write_verdicts("chamber.pgm,2,3,4,142,89,2\nchamber.pgm,2,3,4,142,89,3\n")
-    for (file, reason) in [
-      ("verdicts.csv", "verdicts.csv: line 3: it repeats the picture, clump and square of line 2"),
-      (
-        "notes.txt",
-        "notes.txt: line 1: the headings have to be picture,clump,row,column,x,y,cells",
-      ),
-      ("gone.csv", `"gone.csv": no such file or folder`),
-    ] {
-      expect run_command("corner.pgm {in_chamber} --verdicts {file}")
-        == CommandResult { exit_code: 2, stderr: "cellcount: {reason}\n" }
-      expect not has_answers("corner")
-    }
-  })
-}
-
-test "the answers don't overwrite the verdict file" with scenarios {
-  path = "out/chamber{each(Answer.all).suffix}"
-  with_chamber(() => {
-    write_file(path, "picture,clump,row,column,x,y,cells\n")
-    result = run_command("corner.pgm chamber.pgm {in_chamber} --verdicts ./{path}")
-    expect result.exit_code == 2 and result.stderr.contains("would overwrite ./{path}")
-    expect read_file(path) == "picture,clump,row,column,x,y,cells\n" and not has_answers("corner")
-  })
-}
-
-// Squares 2:2 and 2:3 of field.pgm are whole. So is 2:4 of empty.pgm, which has no cells.
-fn with_fields(scene: fn()) {
-  with_chamber(() => {
-    for (name, contents) in painted_slides {
-      if name == "field.pgm" or name == "empty.pgm" { write_file(name, contents) }
-      if name == "corner.pgm" { write_file("cut.pgm", contents.first_items(200)) }
-    }
-
-    scene()
-  })
-}
-
-const field_line = "field.pgm: 4 cells counted, 0 clumps set aside; 6,000,000 cells/mL\n"
-
-fn answers_for(stem: Str) -> List<List<u8>> {
-  Answer.all.map(answer => {
-    scenarios.read_file_bytes("out/{stem}{answer.suffix}") else panic("it was saved")
-  })
-}
-
-test "pooling adds one line, in either order, and changes nothing else" with scenarios {
-  pooled = "Pooled from 2 pictures: 5 cells in 3 squares; 6,666,667 cells/mL\n"
-  with_fields(() => {
-    expect run_command("field.pgm corner.pgm {in_chamber}")
-      == CommandResult { stdout: field_line + corner_line }
-    without = answers_for("field") + answers_for("corner")
-
-    expect run_command("field.pgm corner.pgm {in_chamber} --pool")
-      == CommandResult { stdout: field_line + corner_line + pooled }
-    expect run_command("corner.pgm field.pgm {in_chamber} --pool")
-      == CommandResult { stdout: corner_line + field_line + pooled }
-    expect answers_for("field") + answers_for("corner") == without
-    expect run_command("--help").stdout.contains("\n  --pool  ")
-  })
-}
-
-test "a single picture is pooled too" with scenarios {
-  with_fields(() => {
-    expect run_command("field.pgm {in_chamber} --pool --squares 2:3") == CommandResult {
-      stdout: """
-        field.pgm: 4 cells counted, 0 clumps set aside; 4,000,000 cells/mL
-        Pooled from 1 picture: 1 cell in 1 square; 4,000,000 cells/mL
-
-        """,
-    }
-  })
-}
-
-test "empty squares are pooled, and the scale, depth and dilution reach the figure" with scenarios {
-  options = "--scale 0.4 --depth 20 --dilution 2.5 --squares 2:2"
-  with_fields(() => {
-    expect run_command("--pool field.pgm empty.pgm corner.pgm {on_grid} {options}")
-      == CommandResult {
-        stdout: """
-          field.pgm: 4 cells counted, 0 clumps set aside; 625,000,000 cells/mL
-          empty.pgm: 0 cells counted, 0 clumps set aside; 0 cells/mL
-          corner.pgm: 3 cells counted, 0 clumps set aside; 625,000,000 cells/mL
-          Pooled from 3 pictures: 4 cells in 3 squares; 416,666,667 cells/mL
-
-          """,
-      }
-  })
-}
-
-test "the pooled figure is a lower bound until the clumps are judged" with scenarios {
-  with_fields(() => {
-    expect run_command("chamber.pgm corner.pgm {in_chamber} --pool") == CommandResult {
-      stdout: chamber_line("at least 4,000,000 cells/mL, 2 clumps to judge")
-        + corner_line
-        + "Pooled from 2 pictures: 8 cells in 7 squares; "
-        + "at least 4,571,429 cells/mL, 2 clumps to judge\n",
-    }
-
-    write_verdicts("""
-      chamber.pgm,1,2,3,114,52,1
-      chamber.pgm,1,2,4,114,52,1
-      chamber.pgm,2,3,4,142,89,2
-      chamber.pgm,3,4,3,94,140,2
-
-      """)
-    expect run_command("corner.pgm chamber.pgm {in_chamber} --pool --verdicts verdicts.csv")
-      == CommandResult {
-        stdout: corner_line
-          + chamber_line("6,666,667 cells/mL")
-          + "Pooled from 2 pictures: 12 cells in 7 squares; 6,857,143 cells/mL\n",
-      }
-  })
-}
-
-test "a refused picture isn't pooled, even if it has an earlier sheet" with scenarios {
-  refusals = """
-    cellcount: cut.pgm: the file is cut short
-    cellcount: corner.pgm: square 2:3 isn't whole in it
-
-    """
-  with_fields(() => {
-    expect run_command("corner.pgm {in_chamber}").exit_code == 0
-    expect run_command(
-      "field.pgm cut.pgm empty.pgm corner.pgm {in_chamber} --pool --squares 2:2-2:3"
-    )
-      == CommandResult {
-        exit_code: 1,
-        stdout: field_line
-          + "empty.pgm: 0 cells counted, 0 clumps set aside; 0 cells/mL\n"
-          + "Pooled from 2 pictures: 3 cells in 4 squares; 3,000,000 cells/mL\n",
-        stderr: refusals,
-      }
-
-    expect run_command("cut.pgm corner.pgm {in_chamber} --pool --squares 2:3")
-      == CommandResult { exit_code: 1, stderr: refusals }
-  })
-}
-
-test "nothing is pooled if a later picture's answers can't be saved" with scenarios {
-  with_fields(() => {
-    write_file("out/corner-sheet.txt/in-the-way", "")
-    result = run_command("field.pgm corner.pgm {in_chamber} --pool")
-    expect result.exit_code == 3 and result.stdout == field_line
-  })
-}
-
-test "a picture that's only found in its turn is pooled once" with scenarios {
-  with_fields(() => {
-    result = run_command("empty.pgm out/empty-marked.png {in_chamber} --contrast 255 --pool")
-    expect result.exit_code == 0
-    expect result.stdout.ends_with("\nPooled from 2 pictures: 0 cells in 6 squares; 0 cells/mL\n")
-  })
-}
-
-test "in whatever order the cores run, each printed picture is pooled once" with scenarios {
-  set_time_limit(120s)
-  scenarios.run(main, autostart: false, settings: ["STET_CORES={each(1, 3)}"], () => {
-    for number in [1, 2, 4] { write_file("{number}.pgm", slide_of(number)) }
-    simulate(only: [], () => {
-      result = run_command("4.pgm 3.pgm 1.pgm 2.pgm -o out --grid 20 --scale 5 --depth 100 --pool")
-      expect result.exit_code == 1
-      expect result.stdout.lines()[3..]
-        == ["Pooled from 3 pictures: 7 cells in 7 squares; 1,000,000 cells/mL"]
-    })
-  })
 }
