@@ -36,16 +36,17 @@ pub fn slide_of(cells: Int) -> List<u8> {
 }
 
 // Slides that were painted as examples, so their answers are known.
-pub const painted_slides = embed "../test/slides/"
+const painted_slides = embed "../test/slides/"
+
+pub fn painted_slide(name: Str) -> List<u8> {
+  (painted_slides.first_where(file => file.0 == name) else panic("no such slide")).1
+}
 
 // Rows 2 and 3 of chamber.pgm are whole, and so are its columns 2 to 4. Of corner.pgm, only square
 // 2:2 is, with two sides on the picture's edges.
 pub fn with_chamber(scene: fn()) {
   with_tool(() => {
-    for (name, contents) in painted_slides {
-      if name == "chamber.pgm" or name == "corner.pgm" { write_file(name, contents) }
-    }
-
+    for name in ["chamber.pgm", "corner.pgm"] { write_file(name, painted_slide(name)) }
     scene()
   })
 }

@@ -1,7 +1,10 @@
 // Runs the command with --depth, for the concentration.
-import server/scenarios { CommandResult, read_file, run_command }
+import server/scenarios { CommandResult, read_file, run_command, write_file }
 import ../file_names { Answer }
-import ../main { chamber_line, corner_line, has_answers, in_chamber, on_grid, with_chamber }
+import ../main {
+  chamber_line, corner_line, has_answers, in_chamber, on_grid, painted_slide, with_chamber,
+  with_tool,
+}
 
 test "the printed line and the sheet give the concentration" with scenarios {
   (options, ending) = each(
@@ -15,6 +18,16 @@ test "the printed line and the sheet give the concentration" with scenarios {
       == CommandResult { stdout: chamber_line(ending) }
     expect read_file("out/chamber-sheet.txt")?.contains("\nConcentration: {ending}\n\nSETTINGS\n")
       == true
+  })
+}
+
+test "a cell at a crossing counts in the square below and to the right" with scenarios {
+  options = "--grid 50 --scale 1 --depth 100 --squares 2:2"
+  with_tool(() => {
+    write_file("at-crossing.pgm", painted_slide("at-crossing.pgm"))
+    expect run_command("at-crossing.pgm --out answers {options}") == CommandResult {
+      stdout: "at-crossing.pgm: 3 cells counted, 0 clumps set aside; 4,000,000 cells/mL\n",
+    }
   })
 }
 

@@ -1,13 +1,44 @@
 // Runs the command on the painted slides in test/slides/.
 import server/scenarios { CommandResult, read_file, run_command, write_file }
-import ../main { painted_slides, with_tool }
+import ../main { painted_slide, with_tool }
 
 // Counts one of them, and expects this summary.
 fn expect_count(name: Str, summary: Str, options: Str = "") {
-  slide = painted_slides.first_where(file => file.0 == name) else panic("no such slide")
-  write_file(name, slide.1)
+  write_file(name, painted_slide(name))
   expect run_command("{name} --out answers{options}")
     == CommandResult { stdout: "{name}: {summary} set aside\n" }
+}
+
+test "a spot under the smallest diameter is ignored, and one over the largest is set aside"
+    with scenarios {
+  options = " --min-diameter 16 --max-diameter 36"
+  with_tool(() => expect_count("sizes.pgm", "1 cell counted, 1 clump", options))
+}
+
+test "a spot that's fainter than the contrast is ignored" with scenarios {
+  with_tool(() => expect_count("faint.pgm", "1 cell counted, 0 clumps", " --contrast 60"))
+}
+
+test "an oval is a cell within the tolerance, and a clump beyond it" with scenarios {
+  with_tool(() => expect_count("ovals.pgm", "1 cell counted, 1 clump", " --tolerance 12"))
+}
+
+test "colored cells are counted by their grays" with scenarios {
+  with_tool(() => expect_count("colors.ppm", "3 cells counted, 0 clumps"))
+}
+
+test "a cell that the edge cuts is counted by its center, and a broken rim is set aside"
+    with scenarios {
+  with_tool(() => {
+    for name in ["cut-by-edge.pgm", "broken-rims.pgm"] { write_file(name, painted_slide(name)) }
+    expect run_command("cut-by-edge.pgm broken-rims.pgm --out answers") == CommandResult {
+      stdout: """
+        cut-by-edge.pgm: 1 cell counted, 0 clumps set aside
+        broken-rims.pgm: 0 cells counted, 1 clump set aside
+
+        """,
+    }
+  })
 }
 
 test "a cell that's drawn as an outline is counted, and two that overlap are a clump"

@@ -2,18 +2,15 @@
 import server/scenarios { CommandResult, run_command, write_file }
 import ../file_names { Answer }
 import ../main {
-  chamber_line, corner_line, in_chamber, on_grid, painted_slides, slide_of, with_chamber,
-  with_cores, write_verdicts,
+  chamber_line, corner_line, in_chamber, on_grid, painted_slide, slide_of, with_chamber, with_cores,
+  with_tool, write_verdicts,
 }
 
 // Squares 2:2 and 2:3 of field.pgm are whole. So is 2:4 of empty.pgm, which has no cells.
 fn with_fields(scene: fn()) {
   with_chamber(() => {
-    for (name, contents) in painted_slides {
-      if name == "field.pgm" or name == "empty.pgm" { write_file(name, contents) }
-      if name == "corner.pgm" { write_file("cut.pgm", contents.first_items(200)) }
-    }
-
+    for name in ["field.pgm", "empty.pgm"] { write_file(name, painted_slide(name)) }
+    write_file("cut.pgm", painted_slide("corner.pgm").first_items(200))
     scene()
   })
 }
@@ -124,6 +121,21 @@ test "nothing is pooled if a later picture's answers can't be saved" with scenar
     write_file("out/corner-sheet.txt/in-the-way", "")
     result = run_command("field.pgm corner.pgm {in_chamber} --pool")
     expect result.exit_code == 3 and result.stdout == field_line
+  })
+}
+
+test "a failed save is named, and neither a later picture's line nor the pooled one follows"
+    with scenarios {
+  options = "--out answers --grid 40 --scale 1 --depth 100 --pool"
+  with_tool(() => {
+    for stem in ["first", "second", "third"] {
+      write_file("{stem}.pgm", painted_slide("one-cell.pgm"))
+    }
+
+    write_file("answers/second-sheet.txt/keep.txt", "in the way\n")
+    result = run_command("first.pgm second.pgm third.pgm {options}")
+    expect result.exit_code == 3 and result.stderr.contains("second-sheet.txt")
+    expect result.stdout == "first.pgm: 1 cell counted, 0 clumps set aside; 6,250,000 cells/mL\n"
   })
 }
 

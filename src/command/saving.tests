@@ -1,6 +1,6 @@
 // Runs the command to see what it saves, and what it won't overwrite.
 import server/scenarios { CommandResult, read_file, run_command, write_file }
-import ../main { sample_sheet, sample_slide, sample_summary, with_tool }
+import ../main { painted_slide, sample_sheet, sample_slide, sample_summary, with_tool }
 import ../png
 
 test "a picture gets a sheet, a list of its cells and a marked copy" with scenarios {
@@ -23,6 +23,19 @@ test "the answers overwrite neither a picture nor each other" with scenarios {
     overwrite = run_command("a.pgm a-sheet.txt -o .")
     expect overwrite.exit_code == 2 and overwrite.stderr.contains("would overwrite a-sheet.txt")
     expect read_file("a-cells.csv") is none
+  })
+}
+
+test "pictures in two folders would share their answers, if their names differ only in case"
+    with scenarios {
+  with_tool(() => {
+    for path in ["day1/slide.pgm", "day2/Slide.pgm"] {
+      write_file(path, painted_slide("one-cell.pgm"))
+    }
+
+    twins = run_command("day1/slide.pgm day2/Slide.pgm --out answers")
+    expect twins.exit_code == 2 and twins.stdout.is_empty()
+    expect twins.stderr.contains("would share the answers for Slide")
   })
 }
 
