@@ -2,7 +2,7 @@
 import ./criteria { Criteria }
 import ./geometry { Circle, Point, direction }
 import ./scenes { Doubts, Scene }
-import ./slides { Ink }
+import ./slides { Ink, filled }
 
 // A regular polygon around a circle. With many sides, it's as good as round.
 type Patch { inner: Circle, normals: List<Point> }
@@ -138,7 +138,7 @@ test "a packed sheet of cells is one clump, even if it's smooth from side to sid
 test "a giant that's under twice the largest diameter is set aside, even in a corner" {
   var scene = Scene(each(0..60), 140)
   giant = Circle { center: scene.any_point(5.0), radius: scene.between(32.0, 54.0) }
-  scene.slide.ring(giant, 999.0)
+  scene.slide.ring(giant, filled)
   scene.heaped.push(giant)
   expect scene.check() == Doubts {}
 }

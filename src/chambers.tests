@@ -5,12 +5,10 @@ import ./criteria { Criteria }
 import ./detect
 import ./geometry { Circle, Point, direction }
 import ./picture { Picture, Tone }
-import ./slides { Layer, Ruled, Slide, in_tone }
+import ./slides { Layer, Ruled, Slide, between, filled, in_tone }
 import ./spot { Spot }
 
 const side = 160
-
-fn between(edit rng: random.Rng, low: F64, high: F64) -> F64 { low + (high - low) * rng.float() }
 
 // `heaped` has the cells that overlap others, and `lone` has the rest.
 pub type Chamber {
@@ -40,7 +38,7 @@ pub fn Chamber.new(seed: Int) -> Chamber {
 fn Chamber.between(edit self, low: F64, high: F64) -> F64 { between(edit @rng, low, high) }
 
 // `contrast` is in levels of gray.
-fn Chamber.paint(edit self, cell: Circle, contrast: F64, rim: F64 = 999.0) {
+fn Chamber.paint(edit self, cell: Circle, contrast: F64, rim: F64 = filled) {
   @slide.ring(cell, rim, contrast / @slide.lamp)
   @outlines.ring(cell, rim, 1.0)
 }
@@ -57,7 +55,7 @@ fn Chamber.room_for(edit self, radius: F64) -> Circle? {
 pub fn Chamber.scatter(edit self, min_radius: F64 = 5.0) {
   for _ in 0..16 {
     cell = @room_for(@between(min_radius, 15.0)) else continue
-    @paint(cell, @between(30.0, 100.0), if @rng.chance(0.3) { @between(2.0, 3.5) } else { 999.0 })
+    @paint(cell, @between(30.0, 100.0), if @rng.chance(0.3) { @between(2.0, 3.5) } else { filled })
     @lone.push(cell)
   }
 }
@@ -75,13 +73,8 @@ fn Chamber.count(self, layer: Layer) -> Census {
   census.of(detect.find(photo, Criteria { tone }).spots)
 }
 
-fn circle_of(found: Spot) -> Circle {
-  center = Point { x: spot.in_pixels(found.x), y: spot.in_pixels(found.y) }
-  Circle { center, radius: spot.in_pixels(found.radius) }
-}
-
 fn is_on(found: Spot, drawn: [Circle]) -> Bool {
-  drawn.any(cell => cell.gap_to(circle_of(found).center) < 0.0)
+  drawn.any(cell => cell.gap_to(found.circle().center) < 0.0)
 }
 
 // Expects that each lone cell is counted once or set aside, that each heaped one is set aside, and
@@ -91,15 +84,15 @@ fn Chamber.check(self, layer: Layer, error: F64) -> Int {
   counted = @count(layer)
   set_aside = counted.clumps.flat_map(clump => clump.spots)
   for cell in counted.cells {
-    expect @lone.any(drawn => drawn.differs_by(circle_of(cell)) < error)
+    expect @lone.any(drawn => drawn.differs_by(cell.circle()) < error)
   }
 
   for piece in set_aside {
-    expect (@lone + @heaped).any(drawn => drawn.gap_to(circle_of(piece).center) < @grid.width)
+    expect (@lone + @heaped).any(drawn => drawn.gap_to(piece.circle().center) < @grid.width)
   }
 
   for drawn in @heaped {
-    expect set_aside.any(piece => drawn.gap_to(circle_of(piece).center) < circle_of(piece).radius)
+    expect set_aside.any(piece => drawn.gap_to(piece.circle().center) < piece.circle().radius)
   }
 
   for drawn in @lone {
@@ -242,7 +235,7 @@ test "a line along the edge makes no difference to the cells that are clear of i
     is_set_aside = counted.clumps.any(clump => clump.spots.any(piece => is_on(piece, [drawn])))
     expect counted.cells.count(cell => is_on(cell, [drawn])) + Int(is_set_aside) == 1
     if is_clear {
-      expect counted.cells.any(cell => drawn.differs_by(circle_of(cell)) < 0.6)
+      expect counted.cells.any(cell => drawn.differs_by(cell.circle()) < 0.6)
     }
   }
 

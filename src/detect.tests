@@ -1,7 +1,7 @@
 import random
 import ./census { Census }
 import ./geometry { direction }
-import ./slides { Ink, Slide }
+import ./slides { Ink, Slide, between, filled, in_tone }
 
 fn count(slide: Slide, noise: F64 = 4.0) -> Census {
   census.of(find(slide.photo(noise), Criteria {}).spots)
@@ -33,22 +33,6 @@ fn expect_clump(counted: Census, members: [Circle]) {
     expect spot.in_pixels(box.top) < center.y - reach
       and center.y + reach < spot.in_pixels(box.bottom)
   }
-}
-
-fn between(edit rng: random.Rng, low: F64, high: F64) -> F64 { low + (high - low) * rng.float() }
-
-// Paints a straight strip that reaches `reach` pixels each way from its middle.
-fn Slide.strip(
-  edit self,
-  middle: Point,
-  way: Point,
-  reach: F64,
-  width: F64,
-  shade: F64,
-  ink: Ink = :opaque,
-) {
-  (from, to) = (middle.moved(way, -reach), middle.moved(way, reach))
-  @stroke((from.x, from.y), (to.x, to.y), width / 2.0, shade, ink)
 }
 
 test "a cell of any size is counted once, at its true place and size" {
@@ -242,7 +226,7 @@ test "bright cells are found when they're asked for" {
   var slide = Slide(60, 60)
   slide.disc(30.0, 30.0, 9.0)
   photo = slide.photo()
-  negative = Picture { ..photo, pixels: photo.pixels.map(gray => 255 - gray) }
+  negative = in_tone(photo, :bright)
   expect find(negative, Criteria { tone: :bright }) == find(photo, Criteria {})
 }
 
@@ -259,7 +243,7 @@ test "a cell on a line is still one cell, wherever the line cuts it" {
   expect_cell(slide, 45.0, 45.0, radius, error: 0.6)
 }
 
-fn with_crossing(half_width: F64, ink: Ink) -> Slide {
+fn with_grid_crossing(half_width: F64, ink: Ink) -> Slide {
   var slide = Slide(90, 90)
   slide.stroke((45.0, 0.0), (45.0, 90.0), half_width, ink: ink)
   slide.stroke((0.0, 45.0), (90.0, 45.0), half_width, ink: ink)
@@ -267,13 +251,13 @@ fn with_crossing(half_width: F64, ink: Ink) -> Slide {
 }
 
 test "a crossing of lines is neither a cell nor a clump" {
-  expect totals(with_crossing(each(0.5, 1.0, 1.5, 2.0, 2.5), each(Ink.all))) == (0, 0)
+  expect totals(with_grid_crossing(each(0.5, 1.0, 1.5, 2.0, 2.5), each(Ink.all))) == (0, 0)
 }
 
 test "a cell on a crossing is one cell" {
   ink = each(Ink.all)
   (x, y) = each((45.0, 45.0), (49.0, 42.0), (53.0, 53.0))
-  var slide = with_crossing(1.0, ink)
+  var slide = with_grid_crossing(1.0, ink)
   slide.disc(x, y, 8.0, ink: ink)
   expect_cell(slide, x, y, 8.0, error: 0.6)
 }
@@ -282,7 +266,7 @@ test "a clump on a crossing is still a clump" {
   ink = each(Ink.all)
   way = direction(each(0.0, 0.06, 0.125))
   second = Point { x: 45.0, y: 45.0 }.moved(way, each(7.0, 11.0, 16.0))
-  var slide = with_crossing(1.0, ink)
+  var slide = with_grid_crossing(1.0, ink)
   slide.disc(45.0, 45.0, 9.0, ink: ink)
   slide.disc(second.x, second.y, 9.0, ink: ink)
   expect totals(slide) == (0, 1)
@@ -360,22 +344,18 @@ fn scene(seed: Int, ink: Ink) -> Scene {
   Scene { slide, singles, pairs }
 }
 
-fn center_of(found: Spot) -> Point {
-  Point { x: spot.in_pixels(found.x), y: spot.in_pixels(found.y) }
-}
-
 test "on a busy slide, nothing is lost or made up, and few cells are doubted" {
   var singles = 0, cells = 0
   for seed in 0..16 {
     made = scene(seed, Ink.all[seed % 2])
     counted = count(made.slide, noise: 6.0)
-    set_aside = counted.clumps.flat_map(clump => clump.spots).map(member => center_of(member))
+    set_aside = counted.clumps.flat_map(clump => clump.spots).map(member => member.circle().center)
     for cell in counted.cells {
-      expect made.singles.any(single => single.center.distance_to(center_of(cell)) < 1.5)
+      expect made.singles.any(single => single.center.distance_to(cell.circle().center) < 1.5)
     }
 
     for single in made.singles {
-      times_counted = counted.cells.count(cell => single.gap_to(center_of(cell)) < 0.0)
+      times_counted = counted.cells.count(cell => single.gap_to(cell.circle().center) < 0.0)
       is_set_aside = set_aside.any(point => single.gap_to(point) < 0.0)
       expect times_counted + Int(is_set_aside) == 1
     }
@@ -389,7 +369,7 @@ test "on a busy slide, nothing is lost or made up, and few cells are doubted" {
 }
 
 test "asking for smaller cells doesn't turn the grid into clumps" {
-  var slide = with_crossing(1.0, :translucent)
+  var slide = with_grid_crossing(1.0, :translucent)
   slide.disc(45.0, 20.0, 8.0)
   slide.disc(20.0, 20.0, 2.8)
   counted = census.of(find(slide.photo(4.0), Criteria { min_diameter: 4.0 }).spots)
@@ -446,12 +426,7 @@ test "outlines that overlap each other or a filled cell are one clump" {
   distance = (first.radius + radius) * between(edit rng, 0.5, 0.95)
   second = Circle { center: first.center.moved(way, distance), radius }
   slide.ring(first, between(edit rng, 2.0, 4.0), 0.5, ink)
-  slide.ring(
-    second,
-    if rng.chance(0.5) { 2.0 } else { 2.0 * radius },
-    between(edit rng, 0.3, 0.6),
-    ink,
-  )
+  slide.ring(second, if rng.chance(0.5) { 2.0 } else { filled }, between(edit rng, 0.3, 0.6), ink)
   if rng.chance(0.5) {
     slide.strip(first.center.moved(way, first.radius), way.quarter_turned(), 100.0, 2.0, 0.25, ink)
   }
@@ -494,7 +469,7 @@ test "an outline may be bright, hold a nucleus, or be cut by the picture's edge"
   expect_cell(slide, cell.center.x, 30.0, 14.0)
 
   photo = slide.photo()
-  negative = Picture { ..photo, pixels: photo.pixels.map(gray => 255 - gray) }
+  negative = in_tone(photo, :bright)
   expect find(negative, Criteria { tone: :bright }) == find(photo, Criteria {})
 }
 
@@ -583,7 +558,7 @@ test "a cell is as large as its outer edge, however dark and large its nucleus i
     (faint, strong) = faint_and_strong(edit rng)
     cell = circle_at(between(edit rng, 49.0, 51.0), 50.0, between(edit rng, 6.5, 29.0))
     nucleus = between(edit rng, 1.0, cell.radius - 5.0)
-    slide.ring(cell, if rng.chance(0.7) { 2.0 * cell.radius } else { 2.5 }, faint)
+    slide.ring(cell, if rng.chance(0.7) { filled } else { 2.5 }, faint)
     slide.disc(cell.center.x, 50.0, nucleus, strong, :translucent)
     counted = count(slide)
     if counted.cells.is_empty() {
@@ -621,5 +596,5 @@ test "a faint cell is counted or set aside, wherever dark specks lie on it or by
 
   counted = count(slide)
   listed = counted.cells + counted.clumps.flat_map(clump => clump.spots)
-  expect listed.any(each => cell.gap_to(center_of(each)) < 0.0)
+  expect listed.any(each => cell.gap_to(each.circle().center) < 0.0)
 }

@@ -1,7 +1,7 @@
 // Draws cells that overlap, and compares what's found with what was drawn.
 import ./geometry { Circle, Point }
 import ./scenes { Doubts, Scene }
-import ./slides { Ink }
+import ./slides { Ink, filled }
 
 // Paints a cell, and returns it with a smaller circle that sticks out by a length in this range.
 fn cell_and_spot(
@@ -33,9 +33,10 @@ pub fn with_spot(seed: Int, least: F64, most: F64) -> Scene {
   var scene = Scene(seed, 90)
   kind = if least > 0.0 { seed % 5 } else { seed % 3 }
   radius = scene.between(if kind == 4 { 7.0 } else { 4.3 }, 13.0)
-  (cell, spot) = cell_and_spot(edit scene, if kind == 3 { 2.5 } else { 999.0 }, radius, least, most)
+  (cell, spot) =
+    cell_and_spot(edit scene, if kind == 3 { 2.5 } else { filled }, radius, least, most)
   match kind {
-    0 => scene.slide.ring(spot, 999.0, scene.between(0.57, 0.9))
+    0 => scene.slide.ring(spot, filled, scene.between(0.57, 0.9))
     1 => {
       paler = scene.between(146.0, 165.0)
       scene.slide.retouch(
@@ -43,7 +44,7 @@ pub fn with_spot(seed: Int, least: F64, most: F64) -> Scene {
       )
     }
     4 => scene.slide.ring(spot, 2.0, scene.between(0.35, 0.6), :translucent)
-    else => scene.slide.ring(spot, 999.0, scene.between(0.21, 0.6), :translucent)
+    else => scene.slide.ring(spot, filled, scene.between(0.21, 0.6), :translucent)
   }
 
   if least > 0.0 { scene.heaped = [cell, spot] } else { scene.lone = [cell] }
@@ -72,8 +73,8 @@ test "so is one on the outline that's too small or too faint for a cell" {
     (scene.between(4.5, 12.0), scene.between(0.04, 0.13))
   }
 
-  (cell, spot) = cell_and_spot(edit scene, 999.0, radius, 0.0, 0.3)
-  scene.slide.ring(spot, 999.0, shade, :translucent)
+  (cell, spot) = cell_and_spot(edit scene, filled, radius, 0.0, 0.3)
+  scene.slide.ring(spot, filled, shade, :translucent)
   scene.lone = [cell]
   expect scene.check() == Doubts {}
 }

@@ -2,7 +2,7 @@
 import ./criteria { Criteria }
 import ./geometry { Circle, Point, direction }
 import ./scenes { Scene }
-import ./slides { Ink, Layer, Ruled, Slide }
+import ./slides { Ink, Layer, Ruled, Slide, filled }
 
 // Cells on lines that are as wide as README.md allows.
 pub fn with_wide_lines(seed: Int) -> Scene {
@@ -18,7 +18,7 @@ pub fn with_wide_lines(seed: Int) -> Scene {
 
   for _ in 0..12 {
     cell = scene.room_for(scene.between(1.5 * width, 15.0)) else continue
-    scene.slide.ring(cell, 999.0, 0.6, ink)
+    scene.slide.ring(cell, filled, 0.6, ink)
     scene.lone.push(cell)
   }
 
@@ -46,7 +46,7 @@ test "on wide, dark lines, few lone cells are set aside, and no clump runs along
 }
 
 // Two scratches, which mostly cross at a shallow angle and near an edge.
-pub fn with_crossing(seed: Int) -> Scene {
+pub fn with_crossed_scratches(seed: Int) -> Scene {
   var scene = Scene(seed, 100)
   (crossing, turn, ink) = (scene.any_point(), scene.rng.float(), Ink.all[seed % 2])
   apart = scene.between(6.0, if scene.rng.chance(0.8) { 30.0 } else { 90.0 }) / 360.0
@@ -59,7 +59,10 @@ test "no crossing of scratches is a cell, and few are clumps" {
   set_time_limit(120s)
   first = 150 * each(0..4)
   var doubted = 0
-  for seed in first..first + 150 { doubted += Int(with_crossing(seed).check().strays > 0) }
+  for seed in first..first + 150 {
+    doubted += Int(with_crossed_scratches(seed).check().strays > 0)
+  }
+
   expect 8 * doubted <= 150
 }
 
@@ -81,7 +84,7 @@ test "a small cell on a scratch near the edge is still counted or set aside" {
       0.3,
       :opaque,
     )
-    scene.slide.ring(cell, 999.0, 0.5)
+    scene.slide.ring(cell, filled, 0.5)
     scene.lone.push(cell)
     set_aside += scene.check().set_aside
   }
@@ -161,7 +164,7 @@ test "the short pieces of a fine grid that show between two filled cells aren't 
     var scene = Scene(seed, 150)
     (middle, way) = (scene.any_point(72.0), scene.any_way())
     for far in [-38.0, 38.0] {
-      scene.slide.ring(Circle { center: middle.moved(way, far), radius: 23.0 }, 999.0, 0.7)
+      scene.slide.ring(Circle { center: middle.moved(way, far), radius: 23.0 }, filled, 0.7)
     }
 
     add_mesh(edit scene, 16.0)

@@ -10,9 +10,7 @@ import ./pairs
 import ./picture { Picture, Tone }
 import ./plain/detect as plain_detect
 import ./ruled
-import ./slides { Ink, Layer, Slide, in_tone }
-
-fn between(edit rng: random.Rng, low: F64, high: F64) -> F64 { low + (high - low) * rng.float() }
+import ./slides { Ink, Layer, Slide, between, in_tone }
 
 // Scatters cells, outlines and lines of any size and shade, which may overlap and cross the edges.
 fn jumble(edit rng: random.Rng, width: Int, height: Int, things: Int) -> Slide {
@@ -98,7 +96,7 @@ test "slides with a background to even out get the plain answers, with any optio
 
 test "so do cells on wide lines, and scratches that cross" (seed: u32) {
   set_time_limit(120s)
-  for scene in [ruled.with_wide_lines(seed), ruled.with_crossing(seed)] {
+  for scene in [ruled.with_wide_lines(seed), ruled.with_crossed_scratches(seed)] {
     (photo, tone) = scene.photo()
     expect_same(photo, Criteria { tone })
   }

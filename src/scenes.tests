@@ -5,7 +5,7 @@ import ./criteria { Criteria }
 import ./detect { Findings }
 import ./geometry { Circle, Point, direction }
 import ./picture { Picture, Tone }
-import ./slides { Ink, Slide, in_tone }
+import ./slides { Ink, Slide, filled, in_tone }
 import ./spot { Spot }
 
 // `heaped` has the cells that overlap others, and `lone` has the rest.
@@ -21,7 +21,7 @@ pub fn Scene.new(seed: Int, side: Int, lamp: F64 = 220.0) -> Scene {
   Scene { rng: random.new(seed), side: F64(side), slide: Slide(side, side, lamp) }
 }
 
-pub fn Scene.between(edit self, low: F64, high: F64) -> F64 { low + (high - low) * @rng.float() }
+pub fn Scene.between(edit self, low: F64, high: F64) -> F64 { slides.between(edit @rng, low, high) }
 pub fn Scene.any_way(edit self) -> Point { direction(@rng.float()) }
 
 // A point that's at least `inset` pixels inside the picture.
@@ -42,15 +42,18 @@ pub fn Scene.scatter(edit self, suits: fn(Circle) -> Bool) {
     cell = @room_for(@between(5.5, if @rng.chance(0.3) { 29.0 } else { 12.0 })) else continue
     if not suits(cell) { continue }
 
-    @slide.ring(cell, if @rng.chance(0.3) { @between(2.0, 3.5) } else { 999.0 }, @between(0.3, 0.6))
+    @slide.ring(
+      cell,
+      if @rng.chance(0.3) { @between(2.0, 3.5) } else { filled },
+      @between(0.3, 0.6),
+    )
     @lone.push(cell)
   }
 }
 
 // Paints a straight line right across the picture.
 pub fn Scene.line(edit self, through: Point, along: Point, width: F64, shade: F64, ink: Ink) {
-  (from, to) = (through.moved(along, -2.0 * @side), through.moved(along, 2.0 * @side))
-  @slide.stroke((from.x, from.y), (to.x, to.y), width / 2.0, shade, ink)
+  @slide.strip(through, along, 2.0 * @side, width, shade, ink)
 }
 
 // The picture, with some noise or none, and the tone of its cells.

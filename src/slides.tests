@@ -5,6 +5,10 @@ import ./geometry { Area, Circle, Point }
 import ./picture { Picture, Side, Tone }
 import ./plane { Plane }
 
+pub fn between(edit rng: random.Rng, low: F64, high: F64) -> F64 {
+  low + (high - low) * rng.float()
+}
+
 // A light slide. `light` is the share of the lamp's light that gets through each pixel.
 pub type Slide { width: Side, height: Side, pub readonly lamp: F64, light: List<F64> }
 
@@ -48,6 +52,23 @@ fn Slide.darken(edit self, at: Int, shade: F64, ink: Ink) {
 pub fn Slide.disc(edit self, x: F64, y: F64, radius: F64, shade: F64 = 0.4, ink: Ink = :opaque) {
   @stroke((x, y), (x, y), radius, shade, ink)
 }
+
+// Paints a straight strip that reaches `reach` pixels each way from its middle.
+pub fn Slide.strip(
+  edit self,
+  middle: Point,
+  way: Point,
+  reach: F64,
+  width: F64,
+  shade: F64,
+  ink: Ink = :opaque,
+) {
+  (from, to) = (middle.moved(way, -reach), middle.moved(way, reach))
+  @stroke((from.x, from.y), (to.x, to.y), width / 2.0, shade, ink)
+}
+
+// A ring of this thickness has no hole, so it's a filled cell.
+pub const filled = F64.infinity()
 
 // Paints an outline whose outer edge is `circle`. `inside` is the share of the rim's shade that
 // fills it, and `drawn` is the share of the way around that it goes.
