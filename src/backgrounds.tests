@@ -1,7 +1,7 @@
 // Draws slides with margins, stains and uneven light, and compares the count with what was drawn.
 import ./criteria { Criteria }
 import ./geometry { Circle, Point, direction }
-import ./scenes { Doubts, Scene }
+import ./scenes { Doubts, Look, Scene }
 import ./slides { Ink, filled }
 
 // A regular polygon around a circle. With many sides, it's as good as round.
@@ -46,7 +46,7 @@ pub fn with_white(seed: Int) -> Scene {
     }
   }
 
-  scene.scatter(cell => sense * patch.depth(cell.center) >= cell.radius + 10.0)
+  scene.scatter(:all_sizes, cell => sense * patch.depth(cell.center) >= cell.radius + 10.0)
   scene.slide.retouch(
     (point, gray) => 255.0 + (gray - 255.0) * fade(sense * patch.depth(point), 1.0)
   )
@@ -61,7 +61,7 @@ test "the lone cells beside any white are counted, and nothing else is listed" {
 test "so are those under a lamp's bright spot, or a shade that fades in" {
   set_time_limit(120s)
   var scene = Scene(each(0..80), 230)
-  scene.scatter(_ => true)
+  scene.scatter(:all_sizes, _ => true)
   (center, way) = (scene.any_point(60.0), scene.any_way())
   (dimming, spread) = (scene.between(0.1, 0.35), scene.between(45.0, 120.0))
   is_lamp = scene.rng.chance(0.5)
@@ -82,7 +82,7 @@ test "so are those under a lamp's bright spot, or a shade that fades in" {
 fn stained(take scene: Scene, radius: F64, softness: F64, suits: fn(F64, F64) -> Bool) -> Scene {
   (center, dimming) = (scene.any_point(0.4 * scene.side), scene.between(0.06, 0.22))
   patch = any_patch(edit scene, center, radius)
-  scene.scatter(cell => suits(patch.depth(cell.center), cell.radius))
+  scene.scatter(:all_sizes, cell => suits(patch.depth(cell.center), cell.radius))
   scene.slide.retouch((point, gray) => gray * (1.0 - dimming * fade(patch.depth(point), softness)))
   scene
 }
@@ -131,14 +131,13 @@ test "a packed sheet of cells is one clump, even if it's smooth from side to sid
     }
   }
 
-  scene.scatter(_ => true)
+  scene.scatter(:all_sizes, _ => true)
   expect scene.check() == Doubts {} and scene.count().clumps.size == 1
 }
 
 test "a giant that's under twice the largest diameter is set aside, even in a corner" {
   var scene = Scene(each(0..60), 140)
   giant = Circle { center: scene.any_point(5.0), radius: scene.between(32.0, 54.0) }
-  scene.slide.ring(giant, filled)
-  scene.heaped.push(giant)
+  scene.add_heaped(giant, Look { shade: 0.4 })
   expect scene.check() == Doubts {}
 }

@@ -1,8 +1,8 @@
 // Draws slides with dark lines and scratches, and compares the count with what was drawn.
 import ./criteria { Criteria }
 import ./geometry { Circle, Point, direction }
-import ./scenes { Scene }
-import ./slides { Ink, Layer, Ruled, Slide, filled }
+import ./scenes { Look, Scene }
+import ./slides { Ink, Layer, Ruled, filled }
 
 // Cells on lines that are as wide as README.md allows.
 pub fn with_wide_lines(seed: Int) -> Scene {
@@ -18,8 +18,7 @@ pub fn with_wide_lines(seed: Int) -> Scene {
 
   for _ in 0..12 {
     cell = scene.room_for(scene.between(1.5 * width, 15.0)) else continue
-    scene.slide.ring(cell, filled, 0.6, ink)
-    scene.lone.push(cell)
+    scene.add_lone(cell, Look { shade: 0.6, ink })
   }
 
   scene
@@ -84,8 +83,7 @@ test "a small cell on a scratch near the edge is still counted or set aside" {
       0.3,
       :opaque,
     )
-    scene.slide.ring(cell, filled, 0.5)
-    scene.lone.push(cell)
+    scene.add_lone(cell, Look { shade: 0.5 })
     set_aside += scene.check().set_aside
   }
 
@@ -98,7 +96,7 @@ fn add_mesh(edit scene: Scene, spacing: F64) {
   (width, gray) = (scene.between(1.0, 2.0), scene.between(60.0, 160.0))
   grid = Ruled { crossing: scene.any_point(), along, spacing, width, gray }
   layer: Layer = if scene.rng.chance(0.5) { :through } else { :over }
-  scene.slide.rule(grid, layer, Slide(1, 1))
+  scene = scene.ruled(grid, layer)
 }
 
 // Lone outlines, each wider than the squares of the grid that they're on.
@@ -107,8 +105,7 @@ pub fn with_mesh(seed: Int, max_radius: F64 = 29.0) -> Scene {
   spacing = scene.between(16.0, 26.0)
   for _ in 0..12 {
     cell = scene.room_for(scene.between(spacing / 2.0, max_radius)) else continue
-    scene.slide.ring(cell, scene.between(2.0, 3.5), scene.between(0.3, 0.6))
-    scene.lone.push(cell)
+    scene.add_lone(cell, Look { rim: scene.between(2.0, 3.5), shade: scene.between(0.3, 0.6) })
   }
 
   add_mesh(edit scene, spacing)
@@ -136,8 +133,7 @@ test "on a fine, dark grid, two outlines that overlap are still a clump" {
     apart = scene.between(0.8, 1.7) * radius
     for side in [-0.5, 0.5] {
       cell = Circle { center: middle.moved(way, side * apart), radius }
-      scene.slide.ring(cell, 2.5, 0.5)
-      scene.heaped.push(cell)
+      scene.add_heaped(cell, Look { rim: 2.5, shade: 0.5 })
     }
 
     add_mesh(edit scene, 16.0 + F64(seed % 10))

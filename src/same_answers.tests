@@ -2,7 +2,7 @@
 // their answers, to the last bit. To change an answer, change the plain module first.
 import random
 import ./backgrounds
-import ./chambers { Chamber }
+import ./chambers
 import ./criteria { Criteria }
 import ./detect
 import ./geometry { Area, Circle, Point, direction }
@@ -80,10 +80,11 @@ test "faint cells with darker things on them get the plain answers" (seed: u32) 
 }
 
 test "chambers with lines to erase get the plain answers, with any options" (seed: u32) {
-  var rng = random.new(seed), chamber = Chamber(seed)
-  if rng.chance(0.5) { chamber.crop() }
-  chamber.scatter(min_radius: 2.5)
-  (photo, tone) = chamber.photo(Layer.all[rng.below(3)])
+  var rng = random.new(seed), scene = chambers.empty_chamber(seed)
+  var grid = chambers.any_pale_grid(edit scene)
+  if rng.chance(0.5) { chambers.move_to_edge(edit scene, edit grid) }
+  scene.scatter(:small(2.5), _ => true)
+  (photo, tone) = scene.ruled(grid, Layer.all[rng.below(3)]).photo()
   expect_same(photo, any_options(edit rng, tone, between(edit rng, 20.0, 90.0)))
 }
 

@@ -10,7 +10,12 @@ pub fn between(edit rng: random.Rng, low: F64, high: F64) -> F64 {
 }
 
 // A light slide. `light` is the share of the lamp's light that gets through each pixel.
-pub type Slide { width: Side, height: Side, pub readonly lamp: F64, light: List<F64> }
+pub type Slide {
+  pub readonly width: Side,
+  pub readonly height: Side,
+  pub readonly lamp: F64,
+  light: List<F64>,
+}
 
 // `lamp` is the gray of the bare slide.
 pub fn Slide.new(width: Side, height: Side, lamp: F64 = 220.0) -> Slide {
