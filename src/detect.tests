@@ -302,72 +302,6 @@ test "two cells that only share a line between them are both counted" {
   expect totals(slide) == (2, 0)
 }
 
-// Scatters cells and pairs of cells over a slide with a printed grid and some scratches.
-data Scene { slide: Slide, singles: List<Circle>, pairs: List<Circle> }
-
-fn scene(seed: Int, ink: Ink) -> Scene {
-  var rng = random.new(seed), slide = Slide(400, 400)
-  for i in 1..4 {
-    at = 100.0 * F64(i)
-    slide.stroke((at, 0.0), (at, 400.0), 1.0, 0.25, ink)
-    slide.stroke((0.0, at), (400.0, at), 1.0, 0.25, ink)
-  }
-
-  for _ in 0..3 {
-    from = Point { x: 400.0 * rng.float(), y: 400.0 * rng.float() }
-    to = from.moved(direction(rng.float()), 150.0)
-    slide.stroke((from.x, from.y), (to.x, to.y), 0.5 + rng.float(), 0.2 + 0.3 * rng.float(), ink)
-  }
-
-  var singles = List<Circle>(), pairs = List<Circle>()
-  for _ in 0..120 {
-    center = Point { x: 15.0 + 370.0 * rng.float(), y: 15.0 + 370.0 * rng.float() }
-    radius = 6.0 + 7.0 * rng.float()
-    is_pair = rng.chance(0.2)
-    room = Circle { center, radius: if is_pair { 2.0 * radius } else { radius } }
-    if (singles + pairs).any(other => other.gap_to(center) < room.radius + 4.0) { continue }
-
-    shade = 0.3 + 0.25 * rng.float()
-    if is_pair {
-      (way, offset) = (direction(rng.float()), (0.4 + 0.55 * rng.float()) * radius)
-      for member in [center.moved(way, offset), center.moved(way, -offset)] {
-        slide.disc(member.x, member.y, radius, shade, ink)
-      }
-
-      pairs.push(room)
-    } else {
-      slide.disc(center.x, center.y, radius, shade, ink)
-      singles.push(room)
-    }
-  }
-
-  Scene { slide, singles, pairs }
-}
-
-test "on a busy slide, nothing is lost or made up, and few cells are doubted" {
-  var singles = 0, cells = 0
-  for seed in 0..16 {
-    made = scene(seed, Ink.all[seed % 2])
-    counted = count(made.slide, noise: 6.0)
-    set_aside = counted.clumps.flat_map(clump => clump.spots).map(member => member.circle().center)
-    for cell in counted.cells {
-      expect made.singles.any(single => single.center.distance_to(cell.circle().center) < 1.5)
-    }
-
-    for single in made.singles {
-      times_counted = counted.cells.count(cell => single.gap_to(cell.circle().center) < 0.0)
-      is_set_aside = set_aside.any(point => single.gap_to(point) < 0.0)
-      expect times_counted + Int(is_set_aside) == 1
-    }
-
-    for pair in made.pairs { expect set_aside.any(point => pair.gap_to(point) < 0.0) }
-    singles += made.singles.size
-    cells += counted.cells.size
-  }
-
-  expect 100 * cells >= 99 * singles
-}
-
 test "asking for smaller cells doesn't turn the grid into clumps" {
   var slide = with_grid_crossing(1.0, :translucent)
   slide.disc(45.0, 20.0, 8.0)

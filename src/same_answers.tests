@@ -1,15 +1,15 @@
 // The modules in plain/ are a slow, simple model of the program. The fast code has to give exactly
 // their answers, to the last bit. To change an answer, change the plain module first.
 import random
-import ./backgrounds
-import ./chambers
+import ./painted/backgrounds
+import ./painted/chambers
 import ./criteria { Criteria }
 import ./detect
 import ./geometry { Area, Circle, Point, direction }
-import ./pairs
+import ./painted/pairs
 import ./picture { Picture, Tone }
 import ./plain/detect as plain_detect
-import ./ruled
+import ./painted/ruled
 import ./slides { Ink, Layer, Slide, between, in_tone }
 
 // Scatters cells, outlines and lines of any size and shade, which may overlap and cross the edges.

@@ -1,12 +1,12 @@
 // A painted slide that knows what's on it, so that a count can be checked against that.
 import random
-import ./census { Census }
-import ./criteria { Criteria }
-import ./detect { Findings }
-import ./geometry { Circle, Point, direction }
-import ./picture { Picture, Tone }
-import ./slides { Ink, Layer, Ruled, Slide, filled, in_tone }
-import ./spot { Spot }
+import ../census { Census }
+import ../criteria { Criteria }
+import ../detect { Findings }
+import ../geometry { Circle, Point, direction }
+import ../picture { Picture, Tone }
+import ../slides { Ink, Layer, Ruled, Slide, filled, in_tone }
+import ../spot { Spot }
 
 // How a cell is painted. `rim` is its thickness, and `shade` is the share of the light that it
 // stops.

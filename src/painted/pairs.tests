@@ -1,7 +1,7 @@
 // Draws cells that overlap, and compares what's found with what was drawn.
-import ./geometry { Circle, Point }
+import ../geometry { Circle, Point }
 import ./scenes { Doubts, Scene }
-import ./slides { Ink, filled }
+import ../slides { Ink, filled }
 
 // Paints a cell, and returns it with a smaller circle that sticks out by a length in this range.
 fn cell_and_spot(

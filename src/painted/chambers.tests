@@ -1,7 +1,7 @@
 // Draws counting chambers with grids of any shade, and compares the count with what was drawn.
-import ./geometry { Circle, Point, direction }
+import ../geometry { Circle, Point, direction }
 import ./scenes { Look, Scene, expect_once, is_on }
-import ./slides { Layer, Ruled, Slide }
+import ../slides { Layer, Ruled, Slide }
 
 const side = 160
 

@@ -1,8 +1,8 @@
 // Draws slides with margins, stains and uneven light, and compares the count with what was drawn.
-import ./criteria { Criteria }
-import ./geometry { Circle, Point, direction }
+import ../criteria { Criteria }
+import ../geometry { Circle, Point, direction }
 import ./scenes { Doubts, Look, Scene }
-import ./slides { Ink, filled }
+import ../slides { Ink, filled }
 
 // A regular polygon around a circle. With many sides, it's as good as round.
 type Patch { inner: Circle, normals: List<Point> }

@@ -1,8 +1,8 @@
 // Draws slides with dark lines and scratches, and compares the count with what was drawn.
-import ./criteria { Criteria }
-import ./geometry { Circle, Point, direction }
+import ../criteria { Criteria }
+import ../geometry { Circle, Point, direction }
 import ./scenes { Look, Scene }
-import ./slides { Ink, Layer, Ruled, filled }
+import ../slides { Ink, Layer, Ruled, filled }
 
 // Cells on lines that are as wide as README.md allows.
 pub fn with_wide_lines(seed: Int) -> Scene {
