@@ -1,101 +1,8 @@
 import random
-import ./census { Census }
+import ./census
 import ./geometry { direction }
-import ./slides { Ink, Slide, between, filled, in_tone }
-
-fn count(slide: Slide, noise: F64 = 4.0) -> Census {
-  census.of(find(slide.photo(noise), Criteria {}).spots)
-}
-
-// The number of cells, and of clumps.
-fn totals(slide: Slide) -> (Int, Int) {
-  counted = count(slide)
-  (counted.cells.size, counted.clumps.size)
-}
-
-// Expects just this one cell, to within `error` pixels.
-fn expect_cell(slide: Slide, x: F64, y: F64, radius: F64, error: F64 = 0.3) {
-  counted = count(slide)
-  expect (counted.cells.size, counted.clumps.size) == (1, 0)
-  cell = counted.cells[0]
-  expect spot.in_pixels(cell.x).is_near(x, error) and spot.in_pixels(cell.y).is_near(y, error)
-  expect spot.in_pixels(cell.radius).is_near(radius, error)
-}
-
-// Expects no cell, and one clump whose box holds all of these, to within a few pixels.
-fn expect_clump(counted: Census, members: [Circle]) {
-  expect (counted.cells.size, counted.clumps.size) == (0, 1)
-  box = counted.clumps[0].bounds()
-  for member in members {
-    (center, reach) = (member.center, member.radius - 3.0)
-    expect spot.in_pixels(box.left) < center.x - reach
-      and center.x + reach < spot.in_pixels(box.right)
-    expect spot.in_pixels(box.top) < center.y - reach
-      and center.y + reach < spot.in_pixels(box.bottom)
-  }
-}
-
-test "a cell of any size is counted once, at its true place and size" {
-  radius = 4.4 * 1.1.powi(each(0..21))
-  var slide = Slide(110, 100)
-  slide.disc(53.3, 48.6, radius)
-  expect_cell(slide, 53.3, 48.6, radius)
-}
-
-test "a cell that was drawn with hard, stepped edges is still round" {
-  var slide = Slide(50, 50)
-  slide.disc(each(25.0, 25.5, 25.3), each(25.0, 25.5), each(4.5, 5.0, 5.5, 6.0, 7.0, 8.0, 10.0))
-  photo = slide.photo()
-  stepped = Picture {
-    ..photo,
-    pixels: photo.pixels.map(gray => if gray <= 176 { 90 } else { 220 }),
-  }
-
-  counted = census.of(find(stepped, Criteria {}).spots)
-  expect (counted.cells.size, counted.clumps.size) == (1, 0)
-}
-
-test "a cell with a nucleus or a pale center is one cell" {
-  var slide = Slide(80, 80)
-  slide.disc(40.0, 40.0, 14.0, shade: 0.35)
-  slide.disc(40.5, 40.0, each(3.0, 5.0, 7.0), shade: each(0.5, -0.2, -0.5), ink: :translucent)
-  expect_cell(slide, 40.0, 40.0, 14.0, error: 0.6)
-}
-
-test "a cell at the edge is counted if its center is in the picture" {
-  (x, y) = each((1.0, 30.0), (5.0, 30.0), (30.0, 51.0), (57.0, 3.0))
-  var slide = Slide(60, 60)
-  slide.disc(x, y, 10.0)
-  expect_cell(slide, x, y, 10.0, error: 0.6)
-}
-
-test "a cell whose center is beyond the edge is left out" {
-  var slide = Slide(60, 60)
-  slide.disc(each(-2.0, -5.0, -8.0), 30.0, 10.0)
-  expect totals(slide) == (0, 0)
-}
-
-test "specks and faint spots are left out, and a giant is set aside" {
-  var slide = Slide(160, 120)
-  slide.disc(15.0, 20.0, 3.0)
-  slide.disc(15.0, 60.0, 8.0, shade: 0.05)
-  slide.disc(100.0, 60.0, 40.0)
-  counted = count(slide)
-  expect counted.cells.is_empty()
-  expect counted.clumps.map(clump => clump.spots.map(member => member.shape)) == [[:oversized]]
-}
-
-test "cells that are close but apart are counted separately" {
-  radius = each(5.0, 9.0, 14.0)
-  var slide = Slide(120, 120)
-  slide.disc(60.0, 60.0, radius)
-  for i in 0..6 {
-    center = Point { x: 60.0, y: 60.0 }.moved(direction(F64(i) / 6.0), 2.0 * radius + 3.5)
-    slide.disc(center.x, center.y, radius)
-  }
-
-  expect totals(slide) == (7, 0)
-}
+import ./painted/counts { circle_at, count, expect_cell, expect_clump, faint_and_strong, totals }
+import ./slides { Ink, Slide, between, filled }
 
 test "overlapping cells are one clump, and never a cell" {
   radius = each(6.0, 12.0)
@@ -222,14 +129,6 @@ test "a rejected scratch is reported" {
   expect not find(slide.photo(4.0), Criteria {}).scratches.is_empty()
 }
 
-test "bright cells are found when they're asked for" {
-  var slide = Slide(60, 60)
-  slide.disc(30.0, 30.0, 9.0)
-  photo = slide.photo()
-  negative = in_tone(photo, :bright)
-  expect find(negative, Criteria { tone: :bright }) == find(photo, Criteria {})
-}
-
 test "a cell on a line is still one cell, wherever the line cuts it" {
   radius = each(6.0, 12.0)
   way = direction(each(0.0, 0.1))
@@ -317,21 +216,6 @@ test "a tangle that fills the picture is only covered once" {
   expect find(Picture { width: 200, height: 200, pixels }, Criteria {}).spots.size < 200 * 200 / 20
 }
 
-fn circle_at(x: F64, y: F64, radius: F64) -> Circle { Circle { center: Point { x, y }, radius } }
-
-test "an outline of any size and thickness is one cell, as large as its outer edge" {
-  var rng = random.new(each(0..100)), slide = Slide(90, 90)
-  cell = circle_at(
-    between(edit rng, 40.0, 50.0),
-    between(edit rng, 40.0, 50.0),
-    between(edit rng, 4.5, 29.5),
-  )
-  thickness = if rng.chance(0.5) { 2.0 } else { between(edit rng, 2.0, 0.6 * cell.radius) }
-  inside = if rng.chance(0.5) { 0.0 } else { between(edit rng, 0.0, 0.4) }
-  slide.ring(cell, thickness, between(edit rng, 0.15, 0.7), inside: inside)
-  expect_cell(slide, cell.center.x, cell.center.y, cell.radius)
-}
-
 test "an outline is still one cell on a line or a crossing, wherever they cut it" {
   var rng = random.new(each(0..150)), slide = Slide(100, 100)
   (cell, ink) = (circle_at(50.0, 50.0, between(edit rng, 9.0, 25.0)), Ink.all[rng.below(2)])
@@ -366,58 +250,6 @@ test "outlines that overlap each other or a filled cell are one clump" {
   }
 
   expect_clump(count(slide), [first, second])
-}
-
-test "outlines that are close but apart are counted separately" {
-  radius = each(7.0, 11.0, 16.0)
-  var slide = Slide(130, 130)
-  middle = circle_at(65.0, 65.0, radius)
-  slide.ring(middle, 2.0)
-  for i in 0..6 {
-    center = middle.center.moved(direction(F64(i) / 6.0), 2.0 * radius + 3.5)
-    slide.ring(Circle { center, radius }, 2.0)
-  }
-
-  expect totals(slide) == (7, 0)
-}
-
-test "an outline has the same limits of size and contrast as any cell" {
-  var slide = Slide(70, 70)
-  slide.ring(circle_at(35.2, 34.7, 15.0), each(2.0, 5.0), shade: 30.0 / 220.0)
-  (criteria, expected) = each(
-    (Criteria { min_diameter: 29.0, max_diameter: 31.0, min_contrast: 30.0 }, (1, 0)),
-    (Criteria { min_diameter: 31.0 }, (0, 0)),
-    (Criteria { max_diameter: 29.0 }, (0, 1)),
-    (Criteria { min_contrast: 34.0 }, (0, 0)),
-  )
-
-  counted = census.of(find(slide.photo(), criteria).spots)
-  expect (counted.cells.size, counted.clumps.size) == expected
-}
-
-test "an outline may be bright, hold a nucleus, or be cut by the picture's edge" {
-  cell = circle_at(each(30.0, 8.0, 2.0), 30.0, 14.0)
-  var slide = Slide(60, 60)
-  slide.ring(cell, 2.0)
-  if each(false, true) { slide.disc(cell.center.x, 30.0, 5.0) }
-  expect_cell(slide, cell.center.x, 30.0, 14.0)
-
-  photo = slide.photo()
-  negative = in_tone(photo, :bright)
-  expect find(negative, Criteria { tone: :bright }) == find(photo, Criteria {})
-}
-
-test "a thinner rim is a cell if it's strong enough" {
-  var slide = Slide(60, 60)
-  slide.ring(circle_at(30.0, 30.0, 15.0), 1.0)
-  expect_cell(slide, 30.0, 30.0, 15.0, error: 0.6)
-}
-
-test "a broken rim is set aside, and a short arc is a scratch" {
-  (drawn, clumps) = each((0.9, 1), (0.75, 1), (0.5, 1), (0.2, 0))
-  var slide = Slide(80, 80)
-  slide.ring(circle_at(40.0, 40.0, each(10.0, 25.0)), each(2.0, 3.0), drawn: drawn)
-  expect totals(slide) == (0, clumps)
 }
 
 test "a ring of cells is a clump, even if it's nearly as round as a rim" {
@@ -463,47 +295,11 @@ test "the search ends with a huge smallest diameter, and a line along the pictur
   expect find(slide.photo(), Criteria { min_diameter: 2e9, max_diameter: 2e9 }).spots.is_empty()
 }
 
-test "a pale cell isn't lost or shrunk to its dark nucleus" {
-  (radius, nucleus) = each((8.75, 2.5), (20.0, 12.0))
-  var slide = Slide(80, 80)
-  slide.disc(40.0, 40.0, radius, shade: 0.16)
-  slide.disc(40.0, 40.0, nucleus, shade: 0.8, ink: :translucent)
-  expect_cell(slide, 40.0, 40.0, radius)
-}
-
 test "a faint cell that overlaps a strong one makes a clump" {
   var slide = Slide(110, 80)
   slide.disc(40.0, 40.0, 18.4, shade: 0.85)
   slide.disc(59.2, 40.0, 8.1, shade: 0.25)
   expect totals(slide) == (0, 1)
-}
-
-// A shade that stands out by the default contrast, and one that's up to seven times as strong.
-fn faint_and_strong(edit rng: random.Rng) -> (F64, F64) {
-  (between(edit rng, 0.13, 0.4), between(edit rng, 0.4, 0.9))
-}
-
-// Where the nucleus is most of the cell, it draws the measured edge in by up to a pixel or so. And
-// if a peak's level is just that of the cell's body, its outline is ragged and it's set aside.
-test "a cell is as large as its outer edge, however dark and large its nucleus is" {
-  var set_aside = 0
-  for seed in 0..150 {
-    var rng = random.new(seed), slide = Slide(100, 100)
-    (faint, strong) = faint_and_strong(edit rng)
-    cell = circle_at(between(edit rng, 49.0, 51.0), 50.0, between(edit rng, 6.5, 29.0))
-    nucleus = between(edit rng, 1.0, cell.radius - 5.0)
-    slide.ring(cell, if rng.chance(0.7) { filled } else { 2.5 }, faint)
-    slide.disc(cell.center.x, 50.0, nucleus, strong, :translucent)
-    counted = count(slide)
-    if counted.cells.is_empty() {
-      expect_clump(counted, [cell])
-      set_aside += 1
-    } else {
-      expect_cell(slide, cell.center.x, 50.0, cell.radius, error: 1.2)
-    }
-  }
-
-  expect set_aside <= 1
 }
 
 test "a pair is one clump, however much fainter one of its cells is" {
@@ -516,19 +312,4 @@ test "a pair is one clump, however much fainter one of its cells is" {
   slide.disc(65.0, 65.0, first.radius, strong)
   slide.disc(second.center.x, second.center.y, radius, faint, Ink.all[rng.below(2)])
   expect totals(slide) == (0, 1)
-}
-
-test "a faint cell is counted or set aside, wherever dark specks lie on it or by it" {
-  var rng = random.new(each(0..150)), slide = Slide(90, 90)
-  (faint, strong) = faint_and_strong(edit rng)
-  cell = circle_at(45.0, 45.0, between(edit rng, 7.0, 20.0))
-  slide.disc(45.0, 45.0, cell.radius, faint)
-  for _ in 0..=rng.below(3) {
-    speck = cell.center.moved(direction(rng.float()), between(edit rng, 0.0, cell.radius + 5.0))
-    slide.disc(speck.x, speck.y, between(edit rng, 1.0, 3.0), strong, :translucent)
-  }
-
-  counted = count(slide)
-  listed = counted.cells + counted.clumps.flat_map(clump => clump.spots)
-  expect listed.any(each => cell.gap_to(each.circle().center) < 0.0)
 }
