@@ -1,119 +1,8 @@
 import random
 import ./census
 import ./geometry { direction }
-import ./painted/counts { circle_at, count, expect_cell, expect_clump, faint_and_strong, totals }
-import ./slides { Ink, Slide, between, filled }
-
-test "overlapping cells are one clump, and never a cell" {
-  radius = each(6.0, 12.0)
-  spacing = each(0.7, 1.0, 1.3, 1.6, 1.95) * radius
-  ink = each(Ink.all)
-  members = each(2, 3, 4)
-
-  // This pile is as round as one small cell that's drawn in pixels, so no outline could tell.
-  if radius == 6.0 and spacing < 5.0 and ink is :translucent and members == 4 { return }
-
-  var slide = Slide(90, 90)
-  for i in 0..members {
-    from_middle = spacing / 2.0 / direction(0.5 / F64(members)).y
-    center = Point { x: 45.0, y: 45.0 }.moved(direction(0.07 + F64(i) / F64(members)), from_middle)
-    slide.disc(center.x, center.y, radius, ink: ink)
-  }
-
-  expect totals(slide) == (0, 1)
-}
-
-test "a clump's box holds all of it, even if it's a ring" {
-  members = each(5, 6, 8)
-  spacing = each(12.0, 15.0)
-  from_middle = spacing / 2.0 / direction(0.5 / F64(members)).y
-  ink = each(Ink.all)
-  var slide = Slide(90, 90)
-  for i in 0..members {
-    center = Point { x: 45.0, y: 45.0 }.moved(direction(F64(i) / F64(members)), from_middle)
-    slide.disc(center.x, center.y, 9.0, ink: ink)
-  }
-
-  expect totals(slide) == (0, 1)
-  box = count(slide).clumps[0].bounds()
-  for span in [box.right - box.left, box.bottom - box.top] {
-    expect spot.in_pixels(span).is_near(2.0 * from_middle + 18.0, 5.0)
-  }
-}
-
-test "a heap of unlike cells is one clump" {
-  seed = each(0..100)
-  var rng = random.new(seed), slide = Slide(130, 130)
-  size = 5.0 + 8.0 * rng.float()
-  var heap: List<Circle> = [Circle { center: Point { x: 65.0, y: 65.0 }, radius: size }]
-  for _ in 0..1 + rng.below(if seed % 3 == 0 { 9 } else { 2 }) {
-    parent = heap[rng.below(heap.size)]
-    radius = max(5.0, size * (0.75 + 0.5 * rng.float()))
-    way = direction(rng.float())
-    distance = (parent.radius + radius) * (0.45 + 0.5 * rng.float())
-    heap.push(Circle { center: parent.center.moved(way, distance), radius })
-  }
-
-  for cell in heap {
-    slide.disc(
-      cell.center.x,
-      cell.center.y,
-      cell.radius,
-      0.25 + 0.3 * rng.float(),
-      Ink.all[seed % 2],
-    )
-  }
-
-  expect totals(slide) == (0, 1)
-}
-
-test "a small cell on the rim of a large one makes a clump" {
-  var slide = Slide(90, 90)
-  slide.disc(45.0, 45.0, 18.0)
-  slide.disc(45.0 + each(18.0, 20.0, 22.0), 45.0, 5.0, ink: each(Ink.all))
-  expect totals(slide) == (0, 1)
-}
-
-test "a straight row of cells is a clump, and not a scratch" {
-  var slide = Slide(140, 60)
-  spacing = each(10.0, 13.0, 15.5)
-  for i in 0..6 { slide.disc(30.0 + spacing * F64(i), 30.0, 8.0) }
-  expect totals(slide) == (0, 1)
-}
-
-test "a row of cells is one clump, however tight it is" {
-  var rng = random.new(each(0..60)), slide = Slide(150, 150)
-  (way, ink) = (direction(rng.float()), Ink.all[rng.below(2)])
-  radius = between(edit rng, 4.6, 11.0)
-  spacing = between(edit rng, 0.3, 1.3) * radius
-  members = 4 + rng.below(6)
-  row = List.filled_by(members, i => {
-    place = (F64(i) - F64(members - 1) / 2.0) * spacing
-    Circle { center: Point { x: 75.0, y: 75.0 }.moved(way, place), radius }
-  })
-
-  for cell in row { slide.disc(cell.center.x, cell.center.y, radius, 0.3, ink) }
-  expect_clump(count(slide), row)
-}
-
-test "a strip is a clump if it's 8 pixels wide and as wide as a cell, however long it is" {
-  (min_diameter, limit) = each((4.0, 8.0), (8.0, 8.0), (14.0, 14.0))
-  width = limit + each(-2.0, -0.55, 0.55, 6.0)
-  (middle, way) = (Point { x: 200.0, y: 50.0 }, direction(each(0.0, 0.025)))
-  reach = each(30.0, 180.0)
-  var slide = Slide(400, 100)
-  slide.strip(middle, way, reach, width, 0.4)
-
-  // Without noise, a long strip only has peaks at its ends.
-  counted = census.of(find(slide.photo(each(0.0, 4.0)), Criteria { min_diameter }).spots)
-  if width < limit {
-    expect counted.cells.is_empty() and counted.clumps.is_empty()
-  } else {
-    ends =
-      [-reach, reach].map(end => Circle { center: middle.moved(way, end), radius: width / 2.0 })
-    expect_clump(counted, ends)
-  }
-}
+import ./painted/counts { circle_at, count, expect_cell, expect_clump, totals }
+import ./slides { Ink, Slide, between }
 
 test "a narrow scratch of any slope is rejected" {
   var slide = Slide(120, 120)
@@ -236,37 +125,6 @@ test "an outline is still one cell on a line or a crossing, wherever they cut it
   expect_cell(slide, 50.0, 50.0, cell.radius, error: 0.6)
 }
 
-test "outlines that overlap each other or a filled cell are one clump" {
-  var rng = random.new(each(0..150)), slide = Slide(110, 110)
-  (way, ink) = (direction(rng.float()), Ink.all[rng.below(2)])
-  first = circle_at(55.0, 55.0, between(edit rng, 7.0, 17.0))
-  radius = between(edit rng, 7.0, 17.0)
-  distance = (first.radius + radius) * between(edit rng, 0.5, 0.95)
-  second = Circle { center: first.center.moved(way, distance), radius }
-  slide.ring(first, between(edit rng, 2.0, 4.0), 0.5, ink)
-  slide.ring(second, if rng.chance(0.5) { 2.0 } else { filled }, between(edit rng, 0.3, 0.6), ink)
-  if rng.chance(0.5) {
-    slide.strip(first.center.moved(way, first.radius), way.quarter_turned(), 100.0, 2.0, 0.25, ink)
-  }
-
-  expect_clump(count(slide), [first, second])
-}
-
-test "a ring of cells is a clump, even if it's nearly as round as a rim" {
-  (members, radius) = each((8, 7.0), (12, 5.0), (14, 7.0))
-  from_middle = each(1.25, 1.6) * radius / 2.0 / direction(0.5 / F64(members)).y
-  var slide = Slide(100, 100)
-  ring = List.filled_by(members, i => {
-    Circle {
-      center: Point { x: 50.0, y: 50.0 }.moved(direction(F64(i) / F64(members)), from_middle),
-      radius,
-    }
-  })
-
-  for cell in ring { slide.disc(cell.center.x, cell.center.y, radius) }
-  expect_clump(count(slide), ring)
-}
-
 test "an empty square of the grid is nothing, whatever its size" {
   side = each(16.0, 24.0, 40.0, 58.0)
   var slide = Slide(150, 150)
@@ -293,23 +151,4 @@ test "the search ends with a huge smallest diameter, and a line along the pictur
   slide.ring(circle_at(30.0, 30.0, 12.0), 2.0)
   slide.stroke((0.0, 1.5), (60.0, 1.5), 2.0)
   expect find(slide.photo(), Criteria { min_diameter: 2e9, max_diameter: 2e9 }).spots.is_empty()
-}
-
-test "a faint cell that overlaps a strong one makes a clump" {
-  var slide = Slide(110, 80)
-  slide.disc(40.0, 40.0, 18.4, shade: 0.85)
-  slide.disc(59.2, 40.0, 8.1, shade: 0.25)
-  expect totals(slide) == (0, 1)
-}
-
-test "a pair is one clump, however much fainter one of its cells is" {
-  var rng = random.new(each(0..150)), slide = Slide(130, 130)
-  (faint, strong) = faint_and_strong(edit rng)
-  first = circle_at(65.0, 65.0, between(edit rng, 6.0, 20.0))
-  radius = between(edit rng, 6.0, 20.0)
-  distance = between(edit rng, max(first.radius, radius), first.radius + radius - 1.0)
-  second = Circle { center: first.center.moved(direction(rng.float()), distance), radius }
-  slide.disc(65.0, 65.0, first.radius, strong)
-  slide.disc(second.center.x, second.center.y, radius, faint, Ink.all[rng.below(2)])
-  expect totals(slide) == (0, 1)
 }

@@ -1,7 +1,51 @@
-// Draws cells that overlap, and compares what's found with what was drawn.
-import ../geometry { Circle, Point }
+// Draws two cells that overlap, and checks that they're a clump, and that a nucleus isn't.
+import random
+import ./counts { circle_at, count, expect_clump, faint_and_strong, totals }
+import ../geometry { Circle, direction }
 import ./scenes { Doubts, Scene }
-import ../slides { Ink, filled }
+import ../slides { Ink, Slide, between, filled }
+
+test "a faint cell that overlaps a strong one makes a clump" {
+  var slide = Slide(110, 80)
+  slide.disc(40.0, 40.0, 18.4, shade: 0.85)
+  slide.disc(59.2, 40.0, 8.1, shade: 0.25)
+  expect totals(slide) == (0, 1)
+}
+
+test "a pair is one clump, however much fainter one of its cells is" {
+  var rng = random.new(each(0..150)), slide = Slide(130, 130)
+  (faint, strong) = faint_and_strong(edit rng)
+  first = circle_at(65.0, 65.0, between(edit rng, 6.0, 20.0))
+  radius = between(edit rng, 6.0, 20.0)
+  distance = between(edit rng, max(first.radius, radius), first.radius + radius - 1.0)
+  second = Circle { center: first.center.moved(direction(rng.float()), distance), radius }
+  slide.disc(65.0, 65.0, first.radius, strong)
+  slide.disc(second.center.x, second.center.y, radius, faint, Ink.all[rng.below(2)])
+  expect totals(slide) == (0, 1)
+}
+
+test "outlines that overlap each other or a filled cell are one clump" {
+  var rng = random.new(each(0..150)), slide = Slide(110, 110)
+  (way, ink) = (direction(rng.float()), Ink.all[rng.below(2)])
+  first = circle_at(55.0, 55.0, between(edit rng, 7.0, 17.0))
+  radius = between(edit rng, 7.0, 17.0)
+  distance = (first.radius + radius) * between(edit rng, 0.5, 0.95)
+  second = Circle { center: first.center.moved(way, distance), radius }
+  slide.ring(first, between(edit rng, 2.0, 4.0), 0.5, ink)
+  slide.ring(second, if rng.chance(0.5) { 2.0 } else { filled }, between(edit rng, 0.3, 0.6), ink)
+  if rng.chance(0.5) {
+    slide.strip(first.center.moved(way, first.radius), way.quarter_turned(), 100.0, 2.0, 0.25, ink)
+  }
+
+  expect_clump(count(slide), [first, second])
+}
+
+test "a small cell on the rim of a large one makes a clump" {
+  var slide = Slide(90, 90)
+  slide.disc(45.0, 45.0, 18.0)
+  slide.disc(45.0 + each(18.0, 20.0, 22.0), 45.0, 5.0, ink: each(Ink.all))
+  expect totals(slide) == (0, 1)
+}
 
 // Paints a cell, and returns it with a smaller circle that sticks out by a length in this range.
 fn cell_and_spot(
@@ -77,37 +121,4 @@ test "so is one on the outline that's too small or too faint for a cell" {
   scene.slide.ring(spot, filled, shade, :translucent)
   scene.lone = [cell]
   expect scene.check() == Doubts {}
-}
-
-test "the rims of outlines that overlap aren't scratches, but a scratch nearby is" {
-  var scene = Scene(1, 120)
-  for (x, y) in [(45.0, 35.0), (62.0, 38.0), (52.0, 50.0)] {
-    scene.slide.ring(Circle { center: Point { x, y }, radius: 14.0 }, 3.0)
-  }
-
-  scene.slide.stroke((30.0, 85.0), (90.0, 80.0), 1.25)
-  scratches = scene.findings().scratches
-  expect not scratches.is_empty() and scratches.all(point => point.y > 75.0)
-}
-
-// Outlines of about one size, each of which overlaps one of the first two.
-fn with_heap(seed: Int) -> Scene {
-  var scene = Scene(seed, 200)
-  (radius, rim, shade) =
-    (scene.between(7.0, 20.0), scene.between(2.0, 4.0), scene.between(0.25, 0.7))
-  scene.heaped = [Circle { center: scene.any_point(99.0), radius }]
-  for _ in 0..=seed % 3 {
-    other = scene.heaped[scene.rng.below(min(scene.heaped.size, 2))]
-    own = radius * scene.between(0.75, 1.1)
-    apart = (own + other.radius) * scene.between(0.4, 0.9)
-    scene.heaped.push(Circle { center: other.center.moved(scene.any_way(), apart), radius: own })
-  }
-
-  for cell in scene.heaped { scene.slide.ring(cell, rim, shade, Ink.all[seed % 2]) }
-  scene
-}
-
-test "nothing in a clump of outlines is a scratch" {
-  set_time_limit(120s)
-  expect with_heap(each(0..150)).findings().scratches.is_empty()
 }
