@@ -1,15 +1,17 @@
 // The modules in plain/ are a slow, simple model of the program. The fast code has to give exactly
 // their answers, to the last bit. To change an answer, change the plain module first.
 import random
-import ./painted/backgrounds
-import ./painted/chambers
 import ./criteria { Criteria }
 import ./detect
 import ./geometry { Area, Circle, Point, direction }
+import ./painted/backgrounds
+import ./painted/chambers
+import ./painted/dark_lines
+import ./painted/meshes
 import ./painted/pairs
+import ./painted/scratches
 import ./picture { Picture, Tone }
 import ./plain/detect as plain_detect
-import ./painted/ruled
 import ./slides { Ink, Layer, Slide, between, in_tone }
 
 // Scatters cells, outlines and lines of any size and shade, which may overlap and cross the edges.
@@ -97,7 +99,7 @@ test "slides with a background to even out get the plain answers, with any optio
 
 test "so do cells on wide lines, and scratches that cross" (seed: u32) {
   set_time_limit(120s)
-  for scene in [ruled.with_wide_lines(seed), ruled.with_crossed_scratches(seed)] {
+  for scene in [dark_lines.with_wide_lines(seed), scratches.with_crossed_scratches(seed)] {
     (photo, tone) = scene.photo()
     expect_same(photo, Criteria { tone })
   }
@@ -106,7 +108,7 @@ test "so do cells on wide lines, and scratches that cross" (seed: u32) {
 test "so do outlines on a fine grid, with any options" (seed: u32) {
   set_time_limit(120s)
   var rng = random.new(seed)
-  (photo, tone) = ruled.with_mesh(seed, max_radius: 16.0).photo()
+  (photo, tone) = meshes.with_mesh(seed, max_radius: 16.0).photo()
   expect_same(photo, any_options(edit rng, tone, [20.0, 60.0, 2e9][rng.below(3)]))
 }
 
