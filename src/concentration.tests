@@ -86,7 +86,7 @@ fn Strip.counts(self, far_edge: Int, extent: Int) -> Bool {
 }
 
 // All lengths are whole pixels, so boxes often just touch a line, and lines are often on the edge.
-test "it agrees with a count by hand, on any grid" (seed: u32) {
+test "the concentration agrees with a count by hand, on any grid" (seed: u32) {
   var rng = random.new(seed)
   (spacing, x, y) = (1000 * (1 + rng.below(5)), 500 * rng.below(20), 500 * rng.below(20))
   found = census.of(List.filled_by(rng.below(60), _ => Spot {

@@ -127,6 +127,6 @@ test "the counts, the rings and the clumps' numbers read back from the pixels" (
   expect_marks_read_back(300, pen: 1, seed: seed)
 }
 
-test "they read back from a large picture too, whose marks are thicker" {
+test "the thicker marks of a large picture read back from its pixels" {
   expect_marks_read_back(1000, pen: 2, seed: each(0..4))
 }

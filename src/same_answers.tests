@@ -97,7 +97,7 @@ test "slides with a background to even out get the plain answers, with any optio
   expect_same(photo, any_options(edit rng, tone, between(edit rng, 20.0, 90.0)))
 }
 
-test "so do cells on wide lines, and scratches that cross" (seed: u32) {
+test "cells on wide lines, and scratches that cross, get the plain answers" (seed: u32) {
   set_time_limit(120s)
   for scene in [dark_lines.with_wide_lines(seed), scratches.with_crossed_scratches(seed)] {
     (photo, tone) = scene.photo()
@@ -105,14 +105,14 @@ test "so do cells on wide lines, and scratches that cross" (seed: u32) {
   }
 }
 
-test "so do outlines on a fine grid, with any options" (seed: u32) {
+test "outlines on a fine grid get the plain answers, with any options" (seed: u32) {
   set_time_limit(120s)
   var rng = random.new(seed)
   (photo, tone) = meshes.with_mesh(seed, max_radius: 16.0).photo()
   expect_same(photo, any_options(edit rng, tone, [20.0, 60.0, 2e9][rng.below(3)]))
 }
 
-test "so do small cells on the sides of large ones" (seed: u32) {
+test "small cells on the sides of large ones get the plain answers" (seed: u32) {
   (photo, tone) = pairs.with_spot(seed, 1.0, 3.0).photo()
   expect_same(photo, Criteria { tone })
 }
@@ -174,7 +174,7 @@ test "things on a seam between regions get the plain answers, with any options" 
   expect_same(crowded_seams(edit rng, width, height, criteria), criteria)
 }
 
-test "so do things where four regions meet, and between the widest regions" {
+test "things where four regions meet, and between the widest regions, get the plain answers" {
   set_time_limit(120s)
   (width, height, max_diameter) =
     each((540, 530, 16.0), (550, 540, 75.0), (1560, 90, 200.0), (80, 1500, 110.0))

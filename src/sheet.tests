@@ -21,7 +21,7 @@ fn sample() -> Census {
   ])
 }
 
-test "a whole sheet" {
+test "a sheet has its totals, squares, histogram, clumps and settings" {
   counted = sample()
   expect sheet_of(counted, :pixels).text() == """
     Answer sheet for a.png
@@ -56,7 +56,7 @@ test "a whole sheet" {
     """
 }
 
-test "the list of cells, in microns" {
+test "the list of cells gives their sizes in microns, if there's a scale" {
   counted = sample()
   expect sheet_of(counted, :microns(0.5)).cells_csv() == """
     x_px,y_px,diameter_um,row,column

@@ -58,7 +58,7 @@ test "the lone cells beside any white are counted, and nothing else is listed" {
   expect with_white(each(0..100)).check() == Doubts {}
 }
 
-test "so are those under a lamp's bright spot, or a shade that fades in" {
+test "the lone cells under a lamp's bright spot, or a shade that fades in, are all counted" {
   set_time_limit(120s)
   var scene = Scene(each(0..80), 230)
   scene.scatter(:all_sizes, _ => true)
@@ -103,7 +103,7 @@ test "a cell that lies across a stain's sharp edge is counted or set aside" {
   expect scene.check().strays == 0
 }
 
-test "a smaller patch takes in no cell that it doesn't touch" {
+test "a stain that's too small for background takes in no cell that it doesn't touch" {
   set_time_limit(120s)
   seed = each(0..40)
   scene =

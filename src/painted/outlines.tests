@@ -34,7 +34,7 @@ test "an outline has the same limits of size and contrast as any cell" {
   expect (counted.cells.size, counted.clumps.size) == expected
 }
 
-test "a thinner rim is a cell if it's strong enough" {
+test "a rim of 1 pixel is a cell if it's strong enough" {
   var slide = Slide(60, 60)
   slide.ring(circle_at(30.0, 30.0, 15.0), 1.0)
   expect_cell(slide, 30.0, 30.0, 15.0, error: 0.6)

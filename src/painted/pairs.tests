@@ -101,15 +101,15 @@ test "a round spot that crosses a cell's outline makes one clump with it" {
   expect scene.check() == Doubts {} and scene.count().clumps.size == 1
 }
 
-// One that's this far off center sometimes spoils the cell's outline.
-test "one that's over a pixel inside is nearly always part of the cell" {
+// A spot that's this far off center sometimes spoils the cell's outline.
+test "a round spot that's over a pixel inside a cell's outline is nearly always part of it" {
   set_time_limit(120s)
   var set_aside = 0
   for seed in 0..150 { set_aside += with_spot(seed, -5.0, -1.1).check().set_aside }
   expect 20 * set_aside <= 150
 }
 
-test "so is one on the outline that's too small or too faint for a cell" {
+test "a spot on a cell's outline is part of it, if it's too small or too faint for a cell" {
   var scene = Scene(each(0..100), 90)
   (radius, shade) = if scene.rng.chance(0.5) {
     (scene.between(1.5, 3.5), scene.between(0.2, 0.5))
