@@ -1,4 +1,5 @@
-// Draws counting chambers with grids of any shade, and compares the count with what was drawn.
+// Draws counting chambers with pale grids, or with a line of either shade along the edge, and
+// compares the count with what was drawn.
 import ../geometry { Circle, Point, direction }
 import ./scenes { Look, Scene, expect_once, is_on }
 import ../slides { Layer, Ruled, Slide }
@@ -61,7 +62,7 @@ test "a lone cell on a pale grid is counted at its true size, as often as on a d
 // README.md asks for lines that are under a third of a cell's width.
 test "a cell with a pale line drawn over it is counted once or set aside" {
   var scene = empty_chamber(each(0..150))
-  var grid = any_pale_grid(edit scene)
+  grid = any_pale_grid(edit scene)
   scene.scatter(:small(max(5.0, 1.5 * grid.width)), _ => true)
   _ = check_with_grid(scene, grid, :over, error: 2.0)
 }
@@ -92,7 +93,7 @@ test "cells that fill a square of a pale grid are one clump, which takes in no o
 
 test "a faint cell with a dark nucleus or a dark neighbor is found on a pale grid" {
   var scene = empty_chamber(each(0..80))
-  var grid = any_pale_grid(edit scene)
+  grid = any_pale_grid(edit scene)
   for _ in 0..8 {
     radius = scene.between(8.0, 14.0)
     center = (scene.room_for(2.0 * radius) else continue).center
