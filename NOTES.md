@@ -51,8 +51,8 @@ Rules 3, 4 and 5 hold apart from the limits that README.md gives.
 
 ### Lines and scratches
 - A straight line that's under 6 pixels wide is just a line, at any slope, however pale, and however
-  near the edge it runs. Neither it nor the slide beside it is listed. A clump doesn't run along it,
-  or take in the other cells on it.
+  near the edge it runs. Neither it nor the slide beside it is listed, as long as pale lines are at
+  least 30 pixels apart. A clump doesn't run along a line, or take in the other cells on it.
 - A cell with a pale line drawn over it is counted once or set aside, apart from README.md's limit on
   small cells under wide lines.
 - If something other than a round cell lies against the far side of the line that a cell is on, it's
